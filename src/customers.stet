@@ -1,0 +1,141 @@
+// companies.csv and deals.csv, seen as corporate families.
+import json { Json }
+import ./sheet { Sheet }
+
+// `parent` is blank for a top parent, and `owner` is blank if no rep has the company.
+pub data Company { id: Text, parent: Text, owner: Text }
+pub data Deal { id: Text, company: Text, owner: Text }
+
+// A top parent with all its subsidiaries, at any depth. The lists are in order of id, so sorting
+// the files doesn't change a Family.
+pub data Family { top: Text, companies: List<Company>, open_deals: List<Deal> }
+pub Family is Json
+
+pub type Companies {
+  pub readonly sheet: Sheet,
+  id_column: Size,
+  parent_column: Size,
+  owner_column: Size,
+  row_of: Map<Text, Size>,
+  // Each top parent's family, as rows.
+  members: Map<Text, List<Size>> = Map(),
+  // A company is left out if its chain of parents loops or leads out of the file.
+  top_of: Map<Text, Text> = Map(),
+}
+
+pub type Deals {
+  pub readonly sheet: Sheet,
+  id_column: Size,
+  owner_column: Size,
+  row_of: Map<Text, Size>,
+  // Each company's open deals, as rows.
+  open: Map<Text, List<Size>> = Map(),
+}
+
+pub fn Companies.of(take sheet: Sheet) -> Companies {
+  id_column = sheet.column("id")
+  parent_column = sheet.column("parent")
+  owner_column = sheet.column("owner")
+  row_of = sheet.index_by(id_column)
+  var companies = Companies { sheet, id_column, parent_column, owner_column, row_of }
+  companies.find_families()
+  companies
+}
+
+fn Companies.find_families(edit self) {
+  var children = Map<Text, List<Size>>()
+  for at, row in @sheet.rows {
+    children.get_or_insert(row.cells[@parent_column], []).push(at)
+  }
+
+  for top_row in children.get("") else return {
+    top = @sheet.rows[top_row].cells[@id_column]
+    var rows: List<Size> = [top_row], visited = 0
+    while visited < rows.size {
+      id = @sheet.rows[rows[visited]].cells[@id_column]
+      @top_of[id] = top
+      if children.get(id) is some(subsidiaries) { rows.extend(subsidiaries) }
+      visited += 1
+    }
+
+    @members[top] = rows
+  }
+}
+
+fn Companies.at(self, row: Size) -> Company {
+  cells = @sheet.rows[row].cells
+  Company { id: cells[@id_column], parent: cells[@parent_column], owner: cells[@owner_column] }
+}
+
+pub fn Companies.get(self, id: Str) -> Company? { @at(try @row_of.get(id)) }
+
+// Returns none if the company or the column is gone.
+pub fn Companies.field(self, id: Str, column: Str) -> Text? {
+  row = @sheet.rows[try @row_of.get(id)]
+  row.cells[try @sheet.columns.find_where(name => name == column)]
+}
+
+pub fn Companies.top_parent_of(self, id: Str) -> Text? { try @top_of.get(id) }
+
+pub fn Companies.ids(self) -> List<Text> { @row_of.keys() }
+
+// Returns how many companies each rep has.
+pub fn Companies.count_by_owner(self) -> Map<Text, Int> {
+  var counts = Map<Text, Int>()
+  for row in @sheet.rows { counts.increment(row.cells[@owner_column]) }
+  counts
+}
+
+fn is_closed(stage: Str) -> Bool {
+  word = stage.lower_ascii()
+  word == "won" or word == "lost" or word.starts_with("closed")
+}
+
+pub fn Deals.of(take sheet: Sheet) -> Deals {
+  id_column = sheet.column("id")
+  company_column = sheet.column("company")
+  owner_column = sheet.column("owner")
+  stage_column = sheet.column("stage")
+  row_of = sheet.index_by(id_column)
+  var open = Map<Text, List<Size>>()
+  for at, row in sheet.rows {
+    if is_closed(row.cells[stage_column]) { continue }
+    open.get_or_insert(row.cells[company_column], []).push(at)
+  }
+
+  Deals { sheet, id_column, owner_column, row_of, open }
+}
+
+// The deal may be open or closed.
+pub fn Deals.owner_of(self, id: Str) -> Text? {
+  @sheet.rows[try @row_of.get(id)].cells[@owner_column]
+}
+
+// Returns none unless `top` is a top parent.
+pub fn family_of(top: Str, companies: Companies, deals: Deals) -> Family? {
+  members = (try companies.members.get(top)).map(row => companies.at(row))
+  var open_deals = List<Deal>()
+  for company in members {
+    for row in deals.open.get(company.id) else continue {
+      cells = deals.sheet.rows[row].cells
+      open_deals.push(Deal {
+        id: cells[deals.id_column],
+        company: company.id,
+        owner: cells[deals.owner_column],
+      })
+    }
+  }
+
+  Family {
+    top,
+    companies: members.sorted_by(company => company.id[..]),
+    open_deals: open_deals.sorted_by(deal => deal.id[..]),
+  }
+}
+
+// Returns how many more companies the rep would have with this family.
+pub fn Family.new_to(self, rep: Str) -> Size { @companies.count(company => company.owner != rep) }
+
+pub fn Family.is_all_with(self, rep: Str) -> Bool {
+  @companies.all(company => company.owner == rep) and @open_deals.all(deal => deal.owner == rep)
+}

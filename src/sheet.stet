@@ -1,0 +1,112 @@
+// A CSV file that other people keep. Setting a cell leaves every other byte as they wrote it.
+import csv
+import error
+import system
+
+pub type Row {
+  pub readonly line: Size,
+  // Without the spaces around them, so that " A1" and "A1" are the same company.
+  pub readonly cells: List<Text>,
+  // The row as it was written, and any blank rows after it.
+  source: List<u8>,
+}
+
+pub type Sheet {
+  pub readonly file_name: Literal,
+  pub readonly columns: List<Text>,
+  pub readonly rows: List<Row>,
+  // All that comes before the first row.
+  heading: List<u8>,
+}
+
+// Bytes that aren't UTF-8 are escaped reversibly, so that a name saved in another encoding neither
+// stops the tool nor gets changed by it.
+fn text_of(bytes: [u8]) -> Text { system.decode_file_name(bytes) }
+
+fn line_starts(bytes: [u8]) -> List<Size> {
+  var starts: List<Size> = [0]
+  for at, byte in bytes {
+    if byte == '\n' { starts.push(at + 1) }
+  }
+
+  starts
+}
+
+pub fn parse(file_name: Literal, bytes: [u8]) -> Sheet {
+  text = text_of(bytes)
+  var columns = List<Text>(), rows = List<Row>()
+  {
+    var reader = csv.named_reader(text, ',')
+    reader.rename_columns(name => name.trim().lower_ascii())
+    columns = reader.names
+    while reader.next() {
+      if reader.row.all(cell => cell.is_blank()) { continue }
+      cells: List<Text> = reader.row.map(cell => "{cell.trim()}")
+      rows.push(Row { line: reader.line, cells, source: [] })
+    }
+  } catch e {
+    fail error.other("{file_name}: line {e.line}: {e.kind.message()}")
+  }
+
+  starts = line_starts(bytes)
+  var end = bytes.size
+  for at in reverse 0..rows.size {
+    start = starts[rows[at].line - 1]
+    rows[at].source = copy bytes[start..end]
+    end = start
+  }
+
+  Sheet { file_name, columns, rows, heading: copy bytes[..end] }
+}
+
+pub fn Sheet.column(self, name: Str) -> Size {
+  @columns.find_where(column => column == name)
+    else fail error.other("{@file_name} has no column called {name}")
+}
+
+// Returns a failure that says where the row is.
+pub fn Sheet.problem(self, row: Row, what: LogLine) -> error.Error {
+  error.other("{@file_name}: line {row.line}: {what}")
+}
+
+// Returns each row's position by its cell in this column. Fails if one is blank or repeated.
+pub fn Sheet.index_by(self, column: Size) -> Map<Text, Size> {
+  var positions = Map<Text, Size>()
+  for at, row in @rows {
+    key = row.cells[column]
+    if key.is_empty() { fail @problem(row, "the {@columns[column]} is blank") }
+    if positions.get(key) is some(earlier) {
+      fail @problem(row, "{key} is also on line {@rows[earlier].line}")
+    }
+
+    positions[key] = at
+  }
+
+  positions
+}
+
+fn with_cell(source: [u8], column: Size, value: Str) -> List<u8> {
+  changed = csv.with_changes(text_of(source), csv.Writer.for_programs(','), [
+    :set(1, column, value),
+  ]) catch _ {
+    panic("a row that has been parsed once can be parsed again")
+  }
+
+  system.raw_name_bytes(changed)
+}
+
+// In each row whose cell in `key_column` is a key of `values`, sets `column` to that key's value.
+pub fn Sheet.assign(edit self, key_column: Size, column: Size, values: Map<Text, Text>) {
+  for edit row in @rows {
+    value = values.get(row.cells[key_column]) else continue
+    if row.cells[column] == value { continue }
+    row.source = with_cell(row.source, column, value)
+    row.cells[column] = value
+  }
+}
+
+pub fn Sheet.bytes(self) -> List<u8> {
+  var bytes = copy @heading
+  for row in @rows { bytes.extend(row.source) }
+  bytes
+}

@@ -1,0 +1,82 @@
+fn with_owner(bytes: [u8], id: Str, owner: Str) -> List<u8> {
+  var sheet = parse("a.csv", bytes)
+  sheet.assign(sheet.column("id"), sheet.column("owner"), Map.of_pairs([("{id}", "{owner}")]))
+  sheet.bytes()
+}
+
+fn problem_with(text: Str) -> Text {
+  {
+    sheet = parse("a.csv", text)
+    _ = sheet.index_by(sheet.column("id"))
+  } catch e {
+    return "{e}"
+  }
+
+  "none"
+}
+
+test "headings ignore case, cells ignore spaces, and blank rows are skipped" {
+  sheet = parse("a.csv", "\u{feff} ID ,Owner\n\n a ,ann\n,\nb, \n")
+  expect sheet.columns == ["id", "owner"]
+  expect sheet.rows.map(row => (row.line, row.cells.join("/"))) == [(3, "a/ann"), (5, "b/")]
+}
+
+test "an owner is quoted if it has to be" {
+  expect with_owner("id,owner\na,ann\n", "a", "Lee, Bo") == "id,owner\na,\"Lee, Bo\"\n".bytes
+}
+
+test "a cell that's already right isn't rewritten" {
+  expect with_owner("id,owner\na, ann \n", "a", "ann") == "id,owner\na, ann \n".bytes
+}
+
+test "a file that can't be trusted is refused, with its line" {
+  expect problem_with("") == "a.csv has no column called id"
+  expect problem_with("id,x\na,1\n,2\n") == "a.csv: line 3: the id is blank"
+  expect problem_with("id\na\nb\na\n") == `a.csv: line 4: "a" is also on line 2`
+  expect problem_with("id,x\na,1\nb\n").starts_with("a.csv: line 3")
+  expect problem_with("id,x\na,\"1\n").starts_with("a.csv: line 2")
+}
+
+type Note = plain | empty | spaced | needless_quotes | two_lines | latin_1 | escape_character
+
+fn Note.bytes(self) -> List<u8> {
+  match self {
+    :plain => concat(["hi"])
+    :empty => []
+    :spaced => concat(["  hi "])
+    :needless_quotes => concat([`"hi"`])
+    :two_lines => concat(["\"a,\"\"b\"\"\r\n\nc\""])
+    :latin_1 => ['M', 0xfc, 'l']
+    :escape_character => concat(["\u{10fefc}"])
+  }
+}
+
+table Ending  | text: Str {
+  lf          | "\n"
+  crlf        | "\r\n"
+  blank_line  | "\n\r\n"
+  blank_cells | "\n,,,\n"
+}
+
+fn file_of(rows: [(Note, Ending)], is_last_line_ended: Bool, bob_at: Int?) -> List<u8> {
+  var bytes = concat(["\u{feff}note,Owner,id,more\r\n"])
+  for at, row in rows {
+    owner = if bob_at == at { "bob" } else { "ann" }
+    bytes.extend(concat([row.0.bytes(), ",{owner},c{at},", row.0.bytes()]))
+    if is_last_line_ended or at < rows.size - 1 { bytes.extend(row.1.text) }
+  }
+
+  bytes
+}
+
+test "setting a cell changes no other byte" (rows: List<(Note, Ending)>, is_ended: Bool, pick: u8) {
+  at = Int(pick) % (rows.size + 1)
+  expect with_owner(file_of(rows, is_ended, none), "c{at}", "bob") == file_of(rows, is_ended, at)
+}
+
+test "whatever can be parsed is written back the same" (position: u8, byte: u8) {
+  var bytes = file_of([(:two_lines, :crlf), (:latin_1, :blank_line), (:plain, :lf)], true, none)
+  bytes[Int(position) % bytes.size] = byte
+  sheet = parse("a.csv", bytes) catch _ { return }
+  expect sheet.bytes() == bytes
+}
