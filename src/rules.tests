@@ -1,0 +1,42 @@
+// Returns the reps that the rules name for a company with this region and size, or the problem.
+fn reps_for(rules_text: Str, fields: Str) -> Text {
+  {
+    rules = read_rules(sheet.parse("rules.csv", rules_text))
+    companies_text = "id,parent,owner,region,size\na,,,{fields}"
+    companies = Companies.of(sheet.parse("companies.csv", companies_text))
+    check_columns(rules, companies)
+    found = matches(rules, companies, "a")
+    found.rules.map(rule => rule.rep).join(" ") + (found.unreadable.map(name => "?{name}") else "")
+  } catch e {
+    "{e}"
+  }
+}
+
+const territories = "rep,Region,size\nann,West | North,100..\nbob,West,..99.5\ncy,,\n"
+
+test "a company meets each rule whose conditions all hold" {
+  expect reps_for(territories, "West,100") == "ann cy"
+  expect reps_for(territories, "north,5000") == "ann cy"
+  expect reps_for(territories, "West,99.5") == "bob cy"
+  expect reps_for(territories, "West,99.6") == "cy"
+  expect reps_for(territories, "West,-1") == "bob cy"
+  expect reps_for(territories, "Western,100") == "cy"
+  expect reps_for("rep\n", "West,1") == ""
+}
+
+test "a blank isn't in any range" { expect reps_for(territories, "West,") == "cy" }
+
+test "a number that can't be read isn't guessed at, unless the rule is ruled out anyway" {
+  expect reps_for(territories, `West,"1,200"`) == "?size"
+  expect reps_for(territories, "East,lots") == "cy"
+}
+
+test "a mistake in the rules is refused, with its line" {
+  expect reps_for("rep,size\nann,9..1\n", ",")
+    == `rules.csv: line 2: "9..1" isn't a range such as 10..99`
+  expect reps_for("rep,size\nann,1k..\n", ",")
+    == `rules.csv: line 2: "1k.." isn't a range such as 10..99`
+  expect reps_for("rep,size\n,1\n", ",") == "rules.csv: line 2: the rep is blank"
+  expect reps_for("rep,zone\nann,1\n", ",")
+    == "rules.csv: line 2: companies.csv has no column called zone"
+}
