@@ -1,0 +1,33 @@
+// reps.csv, which says how many companies each rep may have, beside how many they do have.
+import ./customers { Family }
+import ./sheet { Sheet }
+
+pub data Capacity { limits: Map<Text, Int>, loads: Map<Text, Int> }
+
+pub fn read_limits(sheet: Sheet) -> Map<Text, Int> {
+  capacity_column = sheet.column("capacity")
+  var limits = Map<Text, Int>()
+  for rep, at in sheet.index_by(sheet.column("rep")) {
+    row = sheet.rows[at]
+    limits[rep] = row.cells[capacity_column].parse_digits(10)
+      else fail sheet.problem(row, "the capacity isn't a whole number of companies")
+  }
+
+  limits
+}
+
+pub fn Capacity.load(self, rep: Str) -> Int { @loads.get(rep) else 0 }
+
+// Returns whether the rep could have the whole family. One who isn't in reps.csv has no room.
+pub fn Capacity.has_room(self, rep: Str, family: Family) -> Bool {
+  @limits.get(rep) is some(limit) and @load(rep) + family.new_to(rep) <= limit
+}
+
+// Counts the family as the rep's, for a move that's only being considered.
+pub fn Capacity.transfer(edit self, family: Family, rep: Str) {
+  for company in family.companies {
+    if company.owner == rep { continue }
+    @loads[company.owner] = @load(company.owner) - 1
+    @loads[rep] = @load(rep) + 1
+  }
+}

@@ -1,0 +1,30 @@
+// What a plan's file holds.
+import json { Json }
+import ./customers { Family }
+
+// A field of the top parent that its rule tested.
+pub data Fact { column: Text, value: Text }
+
+// Gives a whole family to one rep. It assumes that `family` and `facts` are still true, that the
+// rules still choose `to` once the reps in `passed_over` are left out, and that `to` has room.
+pub data Move {
+  to: Text,
+  family: Family,
+  facts: List<Fact>,
+  // The reps that earlier rules named, but who had no room.
+  passed_over: List<Text>,
+  background: Background,
+}
+
+// This is for the reviewer, and may change without harm. `load` is how many companies the rep has
+// just before the move.
+pub data Background { name: Text?, rule_line: Int, load: Int, capacity: Int }
+
+pub type Reason = no_rule | no_room(reps: List<Text>) | unreadable(column: Text) | broken_tree
+pub data LeftOut { company: Text, reason: Reason }
+
+// The moves are in an order in which each rep has room at every step.
+pub data Draft { moves: List<Move> = [], left_out: List<LeftOut> = [] }
+
+pub data Plan { drafted: Moment, follows: Text?, draft: Draft }
+pub Plan is Json { is_saved = true }

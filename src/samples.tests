@@ -1,0 +1,100 @@
+// Small worlds for the other tests.
+import ./capacity
+import ./customers { Companies, Deals }
+import ./rules
+import ./sheet
+import ./world { World }
+
+// The text of the four files.
+pub data Files {
+  companies: Text = """
+    id,name,parent,owner,region,phone
+    acme,Acme,,ann,West,111
+    acme-uk,Acme UK,acme,cy,Europe,222
+    bolt,Bolt,,ann,West,333
+    core,Core,,bob,East,444
+
+    """,
+  deals: Text = """
+    id,company,owner,stage,amount
+    d1,acme,ann,proposal,100
+    d2,acme-uk,cy,new,200
+    d3,acme,ann,won,300
+    d4,core,bob,new,400
+
+    """,
+  rules: Text = "rep,region\nbob,West\ncy,East\n",
+  reps: Text = "rep,capacity\nann,5\nbob,5\ncy,5\n",
+}
+
+pub fn Files.world(self) -> World {
+  World {
+    companies: Companies.of(sheet.parse("companies.csv", @companies)),
+    deals: Deals.of(sheet.parse("deals.csv", @deals)),
+    rules: rules.read_rules(sheet.parse("rules.csv", @rules)),
+    limits: capacity.read_limits(sheet.parse("reps.csv", @reps)),
+  }
+}
+
+pub type Rep = ann | bob | cy
+pub type Region = west | east
+pub type Position = Int where 0 <= it <= 5
+pub data SampleCompany { parent: Position?, owner: Rep, region: Region }
+pub data SampleDeal { company: Position, owner: Rep, is_open: Bool }
+pub data SampleRule { rep: Rep, region: Region? }
+
+// A world to be generated. The ids are positions in these arrays, and parents may form loops.
+pub data Sample {
+  companies: [SampleCompany; 6],
+  deals: [SampleDeal; 4],
+  rules: [SampleRule; 3],
+  limits: [Position; 3],
+}
+
+pub fn Sample.files(self) -> Files {
+  var files = Files {
+    companies: "id,parent,owner,region\n",
+    deals: "id,company,owner,stage\n",
+    rules: "rep,region\n",
+    reps: "rep,capacity\n",
+  }
+
+  for id, company in @companies {
+    parent = company.parent.map(at => "{at}") else ""
+    files.companies.add("{id},{parent},{company.owner.name},{company.region.name}\n")
+  }
+
+  for id, deal in @deals {
+    stage = if deal.is_open { "new" } else { "won" }
+    files.deals.add("{id},{deal.company},{deal.owner.name},{stage}\n")
+  }
+
+  for rule in @rules {
+    files.rules.add("{rule.rep.name},{rule.region?.name else ""}\n")
+  }
+
+  for rep in Rep.all { files.reps.add("{rep.name},{@limits[Int(rep)]}\n") }
+  files
+}
+
+pub fn Sample.top_of(self, id: Position) -> Position? {
+  var at = id
+  for _ in 0..6 { at = @companies[at].parent else return at }
+  none
+}
+
+pub fn Sample.load(self, rep: Rep) -> Int { @companies.count(company => company.owner == rep) }
+
+// Gives a family and its open deals to a rep.
+pub fn Sample.give(edit self, top: Position, rep: Rep) {
+  for id in 0..6 {
+    if @top_of(id) == top { @companies[id].owner = rep }
+  }
+
+  for id in 0..4 {
+    if @deals[id].is_open and @top_of(@deals[id].company) == top { @deals[id].owner = rep }
+  }
+}
+
+pub fn position(id: Str) -> Position { Position.of(id.to_int() else -1) else panic("not an id") }
+pub fn rep_named(name: Str) -> Rep { Rep.from_name(name) else panic("not a rep") }
