@@ -1,47 +1,62 @@
-// program [FILE]
-//
-// Reads the named file, or standard input if there's none, passes the bytes to the rules module,
-// and writes the result to standard output.
+// reassign FOLDER COMMAND PLAN
 import cli
+import error
 import io
-import system
+import printf
+import ./plan { Plan }
+import ./plan_files { Name }
+import ./planner
+import ./report
+import ./workspace { Workspace }
 
-// Reads a file, and writes the result.
-data Options { file: cli.File? }
-
-Options is cli.Cli { file as "FILE" }
-
-// The ways that a run can fail. Each one holds the message for the user.
-type Failure = read_failed(Text) | write_failed(Text)
-
-// This keeps the whole input in memory. If it may be large, use the reader's `each_line` instead.
-fn read_input(file: cli.File?) -> List<u8> {
-  reader = if file is some(named) { io.reader(named.path()) } else { io.stdin() }
-  reader.read_all()
+// Plans a territory reshuffle, and carries out the approved plan one corporate family at a time.
+data Options {
+  folder: cli.File,      // holds companies.csv, deals.csv, rules.csv and reps.csv
+  wait: Duration = 30s,  // how long to wait for a file that's locked or being written
+  command: Command,
 }
 
-// If you add commands that change saved data, have them all save through one function, and check
-// your rules about that data there (`stet doc PROVE-MORE.change`).
-fn run(options: Options) {
-  input = read_input(options.file) catch e { fail Failure.read_failed("{e}") }
-  io.with_stdout(printer => printer(input)) catch e {
-    fail Failure.write_failed("the output is incomplete: {e.text()}")
-  }
+type Command =
+  | plan(plan: Name)  // draft a plan from the rules, and save it
+  | show(plan: Name)  // print a plan, with the facts behind each move
+
+Options is cli.Cli {
+  folder as "FOLDER", wait as "--wait DURATION", command as "COMMAND"
 }
 
-// Prints the message on standard error, with any control characters escaped, and returns the code.
-fn report_error(exit_code: u8, message: Str) -> u8 {
-  io.report(exit_code, "program: {system.unquoted_line(message)}")
+fn print(lines: [Text]) {
+  for line in lines { Console.print(printf.replace_control_chars(line)) }
 }
 
-fn main() -> u8 {
-  options = cli.read<Options>("program") catch e { return cli.report(e) }
-  run(options) catch failure {
-    return match failure {
-      :read_failed(message) => report_error(2, message)
-      :write_failed(message) => report_error(3, message)
+fn draft_plan(space: Workspace, name: Name) -> List<Text> {
+  _turn = space.take_turn()
+  snapshot = space.snapshot()
+  for rule in snapshot.world.rules {
+    if not snapshot.world.limits.has(rule.rep) {
+      fail error.other("rules.csv: line {rule.line}: {rule.rep} isn't in reps.csv")
     }
   }
 
+  draft = planner.draft(snapshot.world, snapshot.world.companies.ids())
+  saved = plan_files.save(space.folder, name, Plan { drafted: Clock.now(), follows: none, draft })
+  report.plan_in_full(saved)
+}
+
+fn run(options: Options) -> u8 {
+  space = Workspace {
+    folder: io.Folder.open_to_edit(options.folder.path()),
+    patience: options.wait,
+  }
+
+  match options.command {
+    :plan(name) => print(draft_plan(space, name))
+    :show(name) => print(report.plan_in_full(plan_files.load(space.folder, name)))
+  }
+
   0
+}
+
+fn main() -> u8 {
+  options = cli.read<Options>("reassign") catch e { return cli.report(e) }
+  run(options) catch e { io.report(2, "reassign: {e}") }
 }

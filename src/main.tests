@@ -1,68 +1,72 @@
-// These tests run the real main on a simulated machine. Add your spec's examples here.
-import server/scenarios { CommandResult, check_concurrent, run_command, start_command }
+// These tests run the real main on a simulated machine, whose folder crm holds the sample files.
+import server/scenarios { CommandResult, read_file, run_command, write_file }
+import ./samples { Files }
 
-// Runs a test's commands on a machine that starts with these files.
-fn with_tool(scene: fn()) {
-  scenarios.run(main, autostart: false, files: [("in", "a\nb\n")], scene)
+fn with_files(files: Files, scene: fn()) {
+  scenarios.run(
+    main,
+    autostart: false,
+    files: [
+      ("crm/companies.csv", files.companies.bytes),
+      ("crm/deals.csv", files.deals.bytes),
+      ("crm/rules.csv", files.rules.bytes),
+      ("crm/reps.csv", files.reps.bytes),
+    ],
+    scene,
+  )
 }
 
-// Commands that may run at the same time on the same files. List every command that writes, and one
-// that reads. The test pauses one command at each of its file operations in turn, and runs the
-// other meanwhile. If two runs never share a file, delete this table and its test.
-table Concurrent | arguments: Str {
-  read           | "in"
+fn contents(name: Str) -> Text { read_file("crm/{name}") else panic("{name} is missing") }
+
+fn edit_file(name: Str, from: Str, to: Str) {
+  expect contents(name).contains(from)
+  write_file("crm/{name}", contents(name).replace(from, to))
 }
 
-test "two commands at once act as if one ran after the other" (
-  first: Concurrent,
-  second: Concurrent,
-) with scenarios {
-  // `busy` lists the messages with which a command refuses to run beside another on purpose.
-  with_tool(() => check_concurrent(first.arguments, second.arguments, busy: ["it's busy"]))
+fn refusal(message: Str) -> CommandResult {
+  CommandResult { exit_code: 2, stderr: "reassign: {message}\n" }
 }
 
-// A test like this one suits a command that writes files. It tries a kill, a power loss and a
-// failing disk at each of the command's file operations, and then runs the command again. `reads`
-// are commands that print the state. Without them, it compares the files.
-//
-//   test "whatever fails, the state is the old one or the new one" with scenarios {
-//     with_tool(() => check_all_or_nothing("append in c", reads: ["show c"]))
-//   }
+test "a plan shows the facts behind each move, and changes no customer file" with scenarios {
+  with_files(Files { reps: "rep,capacity\nbob,2\ncy,5\n" }, () => {
+    expected = """
+      Plan q1: 2 moves
+      bolt (Bolt) -> bob: 1 company, 0 open deals
+        rule on line 2: region is West
+        bob has 1 of 2, and gains 1
+        company bolt, with ann
+      core (Core) -> cy: 1 company, 1 open deal
+        rule on line 3: region is East
+        cy has 1 of 5, and gains 1
+        company core, with bob
+        deal d4 at core, with bob
+      Left as it is: acme: no room with bob
 
-// The generated input uses only a few words, so that the same word often appears more than once.
-table Word | text: Str {
-  a        | "a"
-  b        | "b"
-  blank    | ""
-}
+      """
+    expect run_command("crm plan q1") == CommandResult { stdout: expected }
+    expect contents("companies.csv") == Files {}.companies
+      and contents("deals.csv") == Files {}.deals
 
-// Replace this with a model of your spec: work out the answer in a slow and obvious way, and
-// compare the whole output.
-test "matches a simple model" (words: List<Word>, ends_with_newline: Bool) with scenarios {
-  var input = words.map(word => word.text).join("\n")
-  if ends_with_newline { input += "\n" }
-  expected = input  // Compute this from `words`, as the spec describes.
-  with_tool(() => {
-    expect run_command("", input: input) == CommandResult { stdout: expected }
+    edit_file("companies.csv", "West", "East")
+    expect run_command("crm plan q1") == refusal("there's already a plan called q1")
+    expect run_command("crm show q1") == CommandResult { stdout: expected }
   })
 }
 
-// Write one line for each case. Keep long output in a file:
-// `const expected: [u8] = embed "../test/a.out"`.
-test "the spec's examples, and each exit code" with scenarios {
-  with_tool(() => {
-    expect run_command("in") == CommandResult { stdout: "a\nb\n" }
-    expect run_command("x")
-      == CommandResult { exit_code: 2, stderr: "program: \"x\": no such file or folder\n" }
-    expect run_command("--help").stdout.contains("usage")
+test "a mistake is refused, with its reason" with scenarios {
+  with_files(Files { rules: "rep\nanne\n" }, () => {
+    expect run_command("crm plan q1") == refusal("rules.csv: line 2: anne isn't in reps.csv")
+    expect run_command("crm show q1") == refusal("there's no plan called q1")
+    expect run_command("crm plan ../q1").stderr.contains("can only have letters")
+    expect run_command("nowhere plan q1") == refusal(`"nowhere": no such file or folder`)
+    write_file("crm/plans/q2.json", "\{")
+    expect run_command("crm show q2").stderr.contains("is damaged")
   })
 }
 
-// To choose another code, print with `io.write_stdout`.
-test "a reader that goes away ends the tool with 141" with scenarios {
-  with_tool(() => {
-    process = start_command("in")
-    process.close_output()
-    expect process.wait_for_exit(1m) == 141
+test "a company's name can't send commands to the terminal" with scenarios {
+  with_files(Files {}, () => {
+    edit_file("companies.csv", "Bolt", "\u{1b}[2J")
+    expect run_command("crm plan q1").stdout.contains("bolt (\u{fffd}[2J)")
   })
 }

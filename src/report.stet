@@ -1,0 +1,71 @@
+// Words for people to read. Each function returns lines, which aren't yet safe for a terminal.
+import ./customers { Family }
+import ./plan { LeftOut, Move }
+import ./plan_files { SavedPlan }
+
+fn rep_name(owner: Str) -> Str {
+  if owner.is_empty() { "nobody" } else { owner }
+}
+
+fn size_of(family: Family) -> Text {
+  companies = family.companies.size.with_noun("company", "companies")
+  "{companies}, {family.open_deals.size.with_noun("open deal", "open deals")}"
+}
+
+fn title(move: Move) -> Text {
+  name = move.background.name else ""
+  "{move.family.top}{if name.is_empty() { "" } else { " ({name})" }} -> {move.to}"
+}
+
+fn move_in_full(move: Move) -> List<Text> {
+  facts = move.facts.map(fact => "{fact.column} is {fact.value}").join(", ")
+  reason = if facts.is_empty() { "it takes any family" } else { facts }
+  var lines: List<Text> = [
+    "{title(move)}: {size_of(move.family)}",
+    "  rule on line {move.background.rule_line}: {reason}",
+  ]
+
+  if not move.passed_over.is_empty() { lines.push("  no room with {move.passed_over.join(", ")}") }
+  (load, capacity) = (move.background.load, move.background.capacity)
+  lines.push("  {move.to} has {load} of {capacity}, and gains {move.family.new_to(move.to)}")
+
+  for company in move.family.companies {
+    place = if company.parent.is_empty() { "" } else { " under {company.parent}" }
+    lines.push("  company {company.id}{place}, with {rep_name(company.owner)}")
+  }
+
+  for deal in move.family.open_deals {
+    lines.push("  deal {deal.id} at {deal.company}, with {rep_name(deal.owner)}")
+  }
+
+  lines
+}
+
+pub fn left_out(companies: [LeftOut]) -> List<Text> {
+  var lines = List<Text>()
+  for left in companies {
+    why = match left.reason {
+      :no_rule => continue  // These are only counted, since rules may cover just one region.
+      :no_room(reps) => "no room with {reps.join(", ")}"
+      :unreadable(column) => "a rule needs a number in {column}"
+      :broken_tree => "its chain of parents loops, or leads out of companies.csv"
+    }
+
+    lines.push("Left as it is: {left.company}: {why}")
+  }
+
+  unmatched = companies.count(left => left.reason is :no_rule)
+  if unmatched > 0 {
+    lines.push("Left as it is: {unmatched.with_noun("family", "families")} that no rule matches")
+  }
+
+  lines
+}
+
+pub fn plan_in_full(saved: SavedPlan) -> List<Text> {
+  moves = saved.plan.draft.moves
+  follows = saved.plan.follows.map(name => ", following {name}") else ""
+  var lines: List<Text> = ["Plan {saved.name}{follows}: {moves.size.with_noun("move", "moves")}"]
+  for move in moves { lines.append(move_in_full(move)) }
+  lines + left_out(saved.plan.draft.left_out)
+}
