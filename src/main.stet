@@ -3,6 +3,7 @@ import cli
 import error
 import io
 import printf
+import ./approval { Approver }
 import ./plan { Plan }
 import ./plan_files { Name }
 import ./planner
@@ -17,12 +18,19 @@ data Options {
 }
 
 type Command =
-  | plan(plan: Name)  // draft a plan from the rules, and save it
-  | show(plan: Name)  // print a plan, with the facts behind each move
+  | plan(plan: Name)              // draft a plan from the rules, and save it
+  | show(plan: Name)              // print a plan, with the facts behind each move
+  | approve(plan: Name, Approve)  // record that a plan has been approved, exactly as it is
+
+data Approve {
+  by: Approver,  // who approved it
+}
 
 Options is cli.Cli {
   folder as "FOLDER", wait as "--wait DURATION", command as "COMMAND"
 }
+
+Approve is cli.Cli { by as "--by NAME" }
 
 fn print(lines: [Text]) {
   for line in lines { Console.print(printf.replace_control_chars(line)) }
@@ -42,6 +50,12 @@ fn draft_plan(space: Workspace, name: Name) -> List<Text> {
   report.plan_in_full(saved)
 }
 
+fn approve(space: Workspace, name: Name, by: Approver) -> Text {
+  _turn = space.take_turn()
+  saved = plan_files.load(space.folder, name)
+  report.approved(saved, approval.approve(space.folder, saved, by, Clock.now()))
+}
+
 fn run(options: Options) -> u8 {
   space = Workspace {
     folder: io.Folder.open_to_edit(options.folder.path()),
@@ -51,6 +65,7 @@ fn run(options: Options) -> u8 {
   match options.command {
     :plan(name) => print(draft_plan(space, name))
     :show(name) => print(report.plan_in_full(plan_files.load(space.folder, name)))
+    :approve(name, details) => print([approve(space, name, details.by)])
   }
 
   0

@@ -70,3 +70,14 @@ test "a company's name can't send commands to the terminal" with scenarios {
     expect run_command("crm plan q1").stdout.contains("bolt (\u{fffd}[2J)")
   })
 }
+
+test "an approval names who gave it first" with scenarios {
+  with_files(Files {}, () => {
+    expect run_command("crm approve q1 --by dana") == refusal("there's no plan called q1")
+    expect run_command("crm plan q1").exit_code == 0
+    expect run_command("crm approve q1").exit_code == 2
+    first = run_command("crm approve q1 --by dana")
+    expect first.stdout.starts_with("Plan q1: 3 moves, approved by dana at 20")
+    expect run_command("crm approve q1 --by eve") == first
+  })
+}

@@ -1,4 +1,5 @@
 // Words for people to read. Each function returns lines, which aren't yet safe for a terminal.
+import ./approval { Approval }
 import ./customers { Family }
 import ./plan { LeftOut, Move }
 import ./plan_files { SavedPlan }
@@ -68,4 +69,9 @@ pub fn plan_in_full(saved: SavedPlan) -> List<Text> {
   var lines: List<Text> = ["Plan {saved.name}{follows}: {moves.size.with_noun("move", "moves")}"]
   for move in moves { lines.append(move_in_full(move)) }
   lines + left_out(saved.plan.draft.left_out)
+}
+
+pub fn approved(saved: SavedPlan, approval: Approval) -> Text {
+  moves = saved.plan.draft.moves.size.with_noun("move", "moves")
+  "Plan {saved.name}: {moves}, approved by {approval.by} at {approval.at}"
 }
