@@ -1,0 +1,92 @@
+import ./planner
+import ./samples { Files }
+
+// Plans for one set of files, and returns each move's standing once they've been edited.
+fn standings_after(start: Files, change: fn(edit Files)) -> List<Standing> {
+  friday = start.world()
+  moves = planner.draft(friday, friday.companies.ids()).moves
+  var files = copy start
+  change(edit files)
+  forecast(moves, Set(), files.world()).standings
+}
+
+// Replaces some text in whichever of the sample files has it, and returns what becomes of acme.
+fn acme_after(from: Str, to: Str) -> Standing {
+  standings_after(Files {}, (edit files) => {
+    files.companies = files.companies.replace(from, to)
+    files.deals = files.deals.replace(from, to)
+    files.rules = files.rules.replace(from, to)
+    files.reps = files.reps.replace(from, to)
+    expect files != Files {}
+  })[0]
+}
+
+test "unrelated edits don't block a move" {
+  expect acme_after("111", "999") == :still_valid
+  expect acme_after("Acme UK", "Acme Ltd") == :still_valid
+  expect acme_after("Europe", "Asia") == :still_valid  // Only the top parent's region counts.
+  expect acme_after("proposal,100", "negotiation,150") == :still_valid
+  expect acme_after("d3,acme,ann,won", "d3,acme,cy,lost") == :still_valid
+  expect acme_after("d4,", "d9,acme,ann,won,1\nd4,") == :still_valid
+  expect acme_after("bolt,Bolt,,", "bolt,Bolt,bolt,") == :still_valid
+  expect acme_after("bob,West", "ann,South\nbob,West|North") == :still_valid
+  expect acme_after("bob,5", "bob,3") == :still_valid
+}
+
+test "nor does sorting the rows, or moving the columns" {
+  standings = standings_after(Files {}, (edit files) => {
+    files.deals = "stage,owner,id,company\nnew,bob,d4,core\nnew,cy,d2,acme-uk\nnew,ann,d1,acme\n"
+    lines = files.companies.lines()
+    files.companies = "{lines[0]}\n{lines[1..].reversed().join("\n")}"
+  })
+
+  expect standings == [:still_valid, :still_valid, :still_valid]
+}
+
+test "a change to the family or its open deals overtakes a move" {
+  changed = Standing.overtaken(:family_changed)
+  expect acme_after("acme,cy,Europe", "acme,ann,Europe") == changed
+  expect acme_after("UK,acme,", "UK,bolt,") == changed
+  expect acme_after("Bolt,,", "Bolt,acme-uk,") == changed
+  expect acme_after("Acme,,", "Acme,bolt,") == changed
+  expect acme_after("acme,Acme,,ann,West,111\n", "") == changed
+  expect acme_after("proposal", "won") == changed
+  expect acme_after("won", "reopened") == changed
+  expect acme_after("d4,core", "d4,acme-uk") == changed
+  expect acme_after("d1,acme,ann", "d1,acme,bob") == changed
+}
+
+test "so does a change to the facts, the rules or the room" {
+  expect acme_after("West,111", "East,111") == :overtaken(:facts_changed)
+  expect acme_after("bob,West", "cy,West") == :overtaken(:rules_changed)
+  expect acme_after("bob,West", "ann,\nbob,West") == :overtaken(:rules_changed)
+  expect acme_after("bob,5", "bob,1") == :overtaken(:no_room)
+  expect acme_after("bob,5\n", "") == :overtaken(:no_room)
+}
+
+test "a field that only an earlier rule tests matters once that rule matches" {
+  start = Files { rules: "rep,region,phone\ncy,,900..\nbob,West,\n" }
+  expect standings_after(
+    start,
+    (edit files) => files.companies = files.companies.replace("111", "112"),
+  )[0] == :still_valid
+  expect standings_after(
+    start,
+    (edit files) => files.companies = files.companies.replace("111", "911"),
+  )[0] == :overtaken(:rules_changed)
+}
+
+test "a move that needed another's room is overtaken with it" {
+  start = Files { reps: "rep,capacity\nbob,3\ncy,5\n" }  // The order is acme, core, bolt.
+  expect standings_after(start, (edit files) => files.deals.add("d5,core,bob,new,1\n"))
+    == [:still_valid, :overtaken(:family_changed), :overtaken(:no_room)]
+}
+
+test "a move can use room that a later one makes" {
+  expect standings_after(Files {}, (edit files) => files.reps = "rep,capacity\nbob,3\ncy,5\n")
+    == [:still_valid, :still_valid, :still_valid]
+}
+
+test "a plan that has just been drafted is all valid" (sample: samples.Sample) {
+  expect standings_after(sample.files(), (edit _) => {}).all(standing => standing == :still_valid)
+}
