@@ -1,0 +1,86 @@
+// plans/journal.jsonl, which records each change to the customer files before and after it's made.
+// Use it only during a turn (see Workspace.take_turn).
+import error
+import io
+import json { Json }
+import ./workspace { DataFile }
+
+const path = "plans/journal.jsonl"
+
+pub data Handover { deal: Text, from: Text, to: Text }
+
+// A family's deals move first. Then either its companies move, which finishes it, or the deals are
+// returned.
+pub type Step = deals_moved(handovers: List<Handover>) | family_finished(Finish) | deals_returned
+
+pub data Finish { plan: Text, plan_sha256: Text, family: Text, to: Text }
+
+// What a later run needs to tell whether a file was replaced.
+pub data Swap { file: DataFile, old_sha256: Text, new_sha256: Text, new_inode: Int, step: Step }
+
+pub type Event = swapping(Swap) | done(Step) | abandoned
+
+data Line { at: Moment, event: Event }
+Line is Json { is_saved = true }
+
+pub type Journal {
+  // A swap that was begun, and whose outcome isn't recorded.
+  pub readonly unsettled: Swap? = none,
+  // Deals that have moved ahead of their companies.
+  pub readonly in_transit: List<Handover> = [],
+  // The top parents of the families that have moved, by the digest of their plan.
+  finished: Map<Text, Set<Text>> = Map(),
+}
+
+pub fn Journal.finished_in(self, plan_sha256: Str) -> Set<Text> {
+  @finished.get(plan_sha256) else Set()
+}
+
+fn Journal.follow(edit self, event: Event) {
+  @unsettled = none
+  match event {
+    :swapping(swap) => @unsettled = swap
+    :abandoned => {}
+    :done(:deals_moved(handovers)) => @in_transit = handovers
+    :done(:deals_returned) => @in_transit.clear()
+    :done(:family_finished(finish)) => {
+      @in_transit.clear()
+      @finished.get_or_insert(finish.plan_sha256, Set()).add(finish.family)
+    }
+  }
+}
+
+// Returns the journal, and where its last whole line ends. Each line is synced before the next is
+// written, so a crash can only damage the end.
+fn replay(bytes: [u8]) -> (Journal, Size) {
+  var journal = Journal {}, at = 0, end = 0, lines = 0
+  while bytes[at..].find('\n') is some(length) {
+    start = at
+    at += length + 1
+    line = json.decode_saved<Line>(bytes[start..at]) catch _ { continue }
+    if start != end { fail error.other("{path}: line {lines + 1} is damaged") }
+    journal.follow(line.event)
+    end = at
+    lines += 1
+  }
+
+  (journal, end)
+}
+
+pub fn open(folder: io.Folder) -> Journal {
+  folder.make_folders("plans")
+  var log = folder.open_appender(path)
+  (journal, end) = replay(log.file.read_all())
+  if end < log.size { log.cut_to(end) }
+
+  // A run that was killed may have left a line that isn't durable, and this one will act on it.
+  log.sync()
+  journal
+}
+
+pub fn Journal.record(edit self, folder: io.Folder, event: Event) {
+  var log = folder.open_appender(path)
+  log.add(json.encode(Line { at: Clock.now(), event }) + "\n")
+  log.sync()
+  @follow(event)
+}

@@ -1,0 +1,50 @@
+import system { FakeDisk }
+
+with Fs, Disk, FileInfo, FileControl = FakeDisk.new()
+
+fn finish(family: Str) -> Event {
+  :done(:family_finished(Finish { plan: "q1", plan_sha256: "abc", family, to: "bob" }))
+}
+
+test "a later run learns what's finished, and what's halfway" {
+  folder = io.Folder.open_or_create("crm")
+  handover = Handover { deal: "d1", from: "ann", to: "bob" }
+  step = Step.deals_returned
+  swap = Swap { file: :deals, old_sha256: "1", new_sha256: "2", new_inode: 3, step }
+  var journal = open(folder)
+  for event in [finish("acme"), :done(:deals_moved([handover])), :swapping(swap)] {
+    journal.record(folder, event)
+  }
+
+  expect open(folder) == journal
+  expect journal.finished_in("abc") == Set.of(["acme"]) and journal.finished_in("xyz").is_empty()
+  expect journal.in_transit == [handover] and journal.unsettled == swap
+
+  journal.record(folder, :done(step))
+  expect open(folder).in_transit.is_empty() and open(folder).unsettled is none
+}
+
+test "a torn last line is dropped" {
+  folder = io.Folder.open_or_create("crm")
+  var journal = open(folder)
+  journal.record(folder, finish("acme"))
+  whole = folder.read_text(path)
+  folder.save(path, whole + each("\{\"at", "\0\0\n\0", "{whole.trim()}"))
+
+  journal = open(folder)
+  expect folder.read_text(path) == whole
+  journal.record(folder, finish("bolt"))
+  expect open(folder).finished_in("abc").size == 2
+}
+
+test "damage further up is refused, and left as it is" {
+  folder = io.Folder.open_or_create("crm")
+  var journal = open(folder)
+  journal.record(folder, finish("acme"))
+  journal.record(folder, finish("bolt"))
+  damaged = folder.read_text(path).replace("acme\"", "acme")
+  folder.save(path, damaged)
+
+  expect open(folder) fails _
+  expect folder.read_text(path) == damaged
+}
