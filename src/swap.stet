@@ -1,0 +1,118 @@
+// Replaces a file that others edit without asking, and loses none of their edits.
+//
+// A rename would destroy an edit that came just before it. So the new version is written as a
+// spare, and then exchanged with the file in one system call. The spare is then whatever was really
+// replaced, and is put back if that isn't what was read. The spare also shows a later run whether
+// the exchange happened, however the file has been edited since.
+import error
+import io
+import ./journal { Journal, Step, Swap }
+import ./plan_files { digest_of }
+import ./workspace { DataFile, Workspace }
+
+const spare = "plans/spare.csv"
+
+pub data Replacement { file: DataFile, was: [u8], now: [u8], step: Step }
+
+// Returns false, with the file left as others made it, if it no longer holds `was` or if
+// `is_still_wanted`, which is asked at the last moment, says no. Otherwise the step is recorded.
+pub fn replace<E>(
+  space: Workspace,
+  edit journal: Journal,
+  change: Replacement,
+  is_still_wanted: fn() -> Bool fails E,
+) -> Bool {
+  require journal.unsettled is none
+
+  if change.now == change.was {
+    journal.record(space.folder, :done(change.step))
+    return true
+  }
+
+  name = change.file.file_name
+  space.folder.stage(name, change.now, at: spare)
+  swap = Swap {
+    file: change.file,
+    old_sha256: digest_of(change.was),
+    new_sha256: digest_of(change.now),
+    new_inode: spare_inode(space),
+    step: change.step,
+  }
+
+  journal.record(space.folder, :swapping(swap))
+  if is_still_wanted() and space.folder.read(name) == change.was { exchange(space, name) }
+  settle(space, edit journal, swap)
+}
+
+// Does nothing if another program has the file open for writing.
+fn exchange(space: Workspace, name: Str) {
+  is_supported = space.folder.swap(
+    spare,
+    name,
+    durable: false,
+  ) catch io.Error { reason: :busy, .. } {
+    return
+  }
+
+  if not is_supported {
+    fail error.other("this file system can't exchange two files, so use a local disk")
+  }
+}
+
+fn spare_inode(space: Workspace) -> Int {
+  space.folder.stat(spare)?.inode else fail space.folder.error(spare, :missing)
+}
+
+fn digest_when_closed(space: Workspace, name: Str) -> Text {
+  space.wait_for_writers(name)
+  digest_of(space.folder.read(name))
+}
+
+fn conflict_name(file: DataFile) -> Text { "{file.name}.conflict.csv" }
+
+// Finds out whether the swap was made, and records that. A crash at any point leaves it safe to run
+// again.
+fn settle(space: Workspace, edit journal: Journal, swap: Swap) -> Bool {
+  name = swap.file.file_name
+  known = [swap.old_sha256, swap.new_sha256]
+  var held = digest_when_closed(space, spare)
+  if not known.has(held) and digest_when_closed(space, name) == swap.new_sha256 {
+    exchange(space, name)
+    held = digest_when_closed(space, spare)
+  }
+
+  var is_made = held == swap.old_sha256
+  if not known.has(held) {
+    // Both versions have been edited, and only a person can merge them.
+    is_made = spare_inode(space) != swap.new_inode
+    space.folder.remove(conflict_name(swap.file))
+    space.folder.stage(name, space.folder.read(spare), at: conflict_name(swap.file))
+  }
+
+  space.folder.sync_all(["", "plans"])
+  journal.record(space.folder, if is_made { :done(swap.step) } else { :abandoned })
+  space.folder.remove(spare, durable: false)
+  refuse_conflicts(space)
+  is_made
+}
+
+// The edit that's set aside may be a relevant one, so nothing goes on until it has been merged.
+fn refuse_conflicts(space: Workspace) {
+  for file in DataFile.all {
+    if space.folder.exists(conflict_name(file)) {
+      fail error.other(
+        "{conflict_name(file)} has an edit that {file.file_name} lacks. Copy that edit over, and remove the file"
+      )
+    }
+  }
+}
+
+// Deals with whatever an interrupted `replace` left.
+pub fn recover(space: Workspace, edit journal: Journal) {
+  if journal.unsettled is some(swap) {
+    _ = settle(space, edit journal, copy swap)
+  } else {
+    space.folder.remove(spare, durable: false)
+    refuse_conflicts(space)
+  }
+}

@@ -1,0 +1,89 @@
+import system { FakeDisk }
+
+with Fs, Disk, FileInfo, FileControl = FakeDisk.new()
+
+const step = Step.deals_moved([journal.Handover { deal: "d1", from: "ann", to: "bob" }])
+
+fn space_with(text: Str) -> Workspace {
+  folder = io.Folder.open_or_create("crm")
+  folder.save("deals.csv", text, mode: 0o640)
+  Workspace { folder, patience: 1s }
+}
+
+fn old_to_new() -> Replacement { Replacement { file: :deals, was: "old", now: "new", step } }
+
+// Returns whether the journal says that the step was made.
+fn recovered(space: Workspace) -> Bool {
+  var log = journal.open(space.folder)
+  recover(space, edit log)
+  expect log.unsettled is none and not space.folder.exists(spare)
+  not log.in_transit.is_empty()
+}
+
+// Leaves things as a run does that's killed just before its exchange.
+fn killed_before_exchange() -> Workspace {
+  space = space_with("old")
+  var log = journal.open(space.folder)
+  expect replace(space, edit log, old_to_new(), () => fail error.other("killed")) fails _
+  space
+}
+
+test "a file is replaced only if it's unchanged, and the change is still wanted" {
+  (text, is_wanted) = (each("old", "edited"), each(true, false))
+  space = space_with(text)
+  var log = journal.open(space.folder)
+  is_made = text == "old" and is_wanted
+  expect replace(space, edit log, old_to_new(), () => is_wanted) == is_made
+  expect space.folder.read_text("deals.csv") == if is_made { "new" } else { text }
+  expect recovered(space) == is_made
+}
+
+test "a file that's open for writing isn't replaced" {
+  space = space_with("old")
+  var log = journal.open(space.folder)
+  writer = space.folder.open_to_write("deals.csv")
+  expect not replace(space, edit log, old_to_new(), () => true)
+  writer.add("er")
+  expect space.folder.read_text("deals.csv") == "older"
+}
+
+test "after a crash, later edits can't disguise whether the exchange happened" {
+  (was_exchanged, later) = (each(true, false), each("old", "new", "edited"))
+  space = killed_before_exchange()
+  if was_exchanged { exchange(space, "deals.csv") }
+  space.folder.save("deals.csv", later)
+  expect recovered(space) == was_exchanged
+  expect space.folder.read_text("deals.csv") == later
+}
+
+test "an edit that slips in just before the exchange is put back" {
+  space = killed_before_exchange()
+  space.folder.save("deals.csv", "old, edited")
+  exchange(space, "deals.csv")
+  expect not recovered(space)
+  expect space.folder.read_text("deals.csv") == "old, edited"
+}
+
+test "if both versions are edited, both are kept until a person has merged them" {
+  space = killed_before_exchange()
+  space.folder.save("deals.csv", "old, edited")
+  exchange(space, "deals.csv")
+  space.folder.open_to_write("deals.csv").add(", edited")
+  was_put_back = each(true, false)
+  if was_put_back { exchange(space, "deals.csv") }
+
+  for _ in 0..2 { expect recovered(space) fails _ }
+  expect ["deals.csv", "deals.conflict.csv"].map(name => space.folder.read_text(name)).sorted()
+    == ["new, edited", "old, edited"]
+
+  space.folder.remove("deals.conflict.csv")
+  expect recovered(space) == not was_put_back
+}
+
+test "a disk that can't exchange files is refused" {
+  space = space_with("old")
+  var log = journal.open(space.folder)
+  Fs.supports_swaps = false
+  expect replace(space, edit log, old_to_new(), () => true) fails _
+  expect not recovered(space) and space.folder.read_text("deals.csv") == "old"
+}
