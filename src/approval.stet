@@ -38,9 +38,9 @@ pub fn approve(folder: io.Folder, saved: SavedPlan, by: Approver, now: Moment) -
 
 pub fn load(folder: io.Folder, name: Name) -> ApprovedPlan {
   saved = plan_files.load(folder, name)
-  approval = find(folder, name) else fail error.other("{name} hasn't been approved")
+  approval = find(folder, name) else fail error.other("plan {name} hasn't been approved")
   if approval.plan_sha256 != saved.digest {
-    fail error.other("{name} has been edited since it was approved")
+    fail error.other("plan {name} has been edited since it was approved")
   }
 
   ApprovedPlan { saved, approval }

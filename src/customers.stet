@@ -86,6 +86,21 @@ pub fn Companies.count_by_owner(self) -> Map<Text, Int> {
   counts
 }
 
+// Returns whether each subsidiary is on the same side of this set as its parent. It looks at every
+// row, so it doesn't rely on `find_families`.
+fn Companies.splits_no_family(self, moving: Map<Text, Text>) -> Bool {
+  @sheet.rows.all(row => {
+    parent = row.cells[@parent_column]
+    parent.is_empty() or moving.get(parent) == moving.get(row.cells[@id_column])
+  })
+}
+
+pub fn Companies.give(edit self, family: Family, rep: Str) {
+  owners = Map.of(family.companies, company => (company.id, "{rep}"))
+  if not @splits_no_family(owners) { panic("a family that has just been rechecked is whole") }
+  @sheet.assign(@id_column, @owner_column, owners)
+}
+
 fn is_closed(stage: Str) -> Bool {
   word = stage.lower_ascii()
   word == "won" or word == "lost" or word.starts_with("closed")
@@ -109,6 +124,11 @@ pub fn Deals.of(take sheet: Sheet) -> Deals {
 // The deal may be open or closed.
 pub fn Deals.owner_of(self, id: Str) -> Text? {
   @sheet.rows[try @row_of.get(id)].cells[@owner_column]
+}
+
+// `owners` has the new owner for each deal's id.
+pub fn Deals.set_owners(edit self, owners: Map<Text, Text>) {
+  @sheet.assign(@id_column, @owner_column, owners)
 }
 
 // Returns none unless `top` is a top parent.

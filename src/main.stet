@@ -3,7 +3,9 @@ import cli
 import error
 import io
 import printf
+import ./apply { Run }
 import ./approval { Approver }
+import ./commit
 import ./plan { Plan }
 import ./plan_files { Name }
 import ./planner
@@ -21,6 +23,7 @@ type Command =
   | plan(plan: Name)              // draft a plan from the rules, and save it
   | show(plan: Name)              // print a plan, with the facts behind each move
   | approve(plan: Name, Approve)  // record that a plan has been approved, exactly as it is
+  | apply(plan: Name)             // carry out an approved plan, or resume it
 
 data Approve {
   by: Approver,  // who approved it
@@ -38,6 +41,7 @@ fn print(lines: [Text]) {
 
 fn draft_plan(space: Workspace, name: Name) -> List<Text> {
   _turn = space.take_turn()
+  _ = commit.recover(space)
   snapshot = space.snapshot()
   for rule in snapshot.world.rules {
     if not snapshot.world.limits.has(rule.rep) {
@@ -56,6 +60,15 @@ fn approve(space: Workspace, name: Name, by: Approver) -> Text {
   report.approved(saved, approval.approve(space.folder, saved, by, Clock.now()))
 }
 
+fn apply_plan(space: Workspace, name: Name) {
+  approved = approval.load(space.folder, name)
+  _only_run = space.claim_for_apply()
+  var applying = Run.begin(space, approved)
+  while applying.step(space) is some(at) {
+    print([report.moved(applying.approved.saved.plan.draft.moves[at])])
+  }
+}
+
 fn run(options: Options) -> u8 {
   space = Workspace {
     folder: io.Folder.open_to_edit(options.folder.path()),
@@ -66,6 +79,7 @@ fn run(options: Options) -> u8 {
     :plan(name) => print(draft_plan(space, name))
     :show(name) => print(report.plan_in_full(plan_files.load(space.folder, name)))
     :approve(name, details) => print([approve(space, name, details.by)])
+    :apply(name) => apply_plan(space, name)
   }
 
   0

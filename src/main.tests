@@ -81,3 +81,77 @@ test "an approval names who gave it first" with scenarios {
     expect run_command("crm approve q1 --by eve") == first
   })
 }
+
+fn with_approved_plan(files: Files, scene: fn()) {
+  with_files(files, () => {
+    expect run_command("crm plan q1").exit_code == 0
+    expect run_command("crm approve q1 --by dana").exit_code == 0
+    scene()
+  })
+}
+
+// Returns each row's owner, which is its cell in this column.
+fn owners(name: Str, column: Size) -> Text {
+  contents(name).lines()[1..].map(line => line.split(',').list()[column]).join(" ")
+}
+
+// The companies' owners, and then the deals'.
+fn all_owners() -> Text { "{owners("companies.csv", 3)} / {owners("deals.csv", 2)}" }
+
+const owners_before = "ann cy ann bob / ann cy ann bob"
+const owners_after = "bob bob bob cy / bob bob ann cy"
+
+test "a plan isn't applied unless it's the one that was approved" with scenarios {
+  with_files(Files {}, () => {
+    expect run_command("crm plan q1").exit_code == 0
+    expect run_command("crm apply q1") == refusal("plan q1 hasn't been approved")
+    expect run_command("crm approve q1 --by dana").exit_code == 0
+    edit_file("plans/q1.json", `"to": "cy"`, `"to": "ann"`)
+    expect run_command("crm apply q1") == refusal("plan q1 has been edited since it was approved")
+    expect all_owners() == owners_before
+  })
+}
+
+test "apply moves families with their open deals, and keeps the weekend's edits" with scenarios {
+  with_approved_plan(Files {}, () => {
+    edit_file("companies.csv", "222", `"call, later"`)
+    edit_file("companies.csv", "444\n", "444\nnew,New,,ann,West,555\n")
+    edit_file("deals.csv", "proposal,100", "negotiation,150")
+    expect run_command("crm apply q1").exit_code == 0
+    expect contents("companies.csv") == """
+      id,name,parent,owner,region,phone
+      acme,Acme,,bob,West,111
+      acme-uk,Acme UK,acme,bob,Europe,"call, later"
+      bolt,Bolt,,bob,West,333
+      core,Core,,cy,East,444
+      new,New,,ann,West,555
+
+      """
+    expect contents("deals.csv") == """
+      id,company,owner,stage,amount
+      d1,acme,bob,negotiation,150
+      d2,acme-uk,bob,new,200
+      d3,acme,ann,won,300
+      d4,core,cy,new,400
+
+      """
+  })
+}
+
+test "a finished move isn't made again, even if somebody has undone it" with scenarios {
+  with_approved_plan(Files {}, () => {
+    expect run_command("crm apply q1").exit_code == 0 and all_owners() == owners_after
+    write_file("crm/companies.csv", Files {}.companies)
+    write_file("crm/deals.csv", Files {}.deals)
+    expect run_command("crm apply q1").exit_code == 0 and all_owners() == owners_before
+  })
+}
+
+test "a stray deal joins a family that's already with the right rep" with scenarios {
+  with_approved_plan(
+    Files { deals: "id,company,owner,stage\nd4,core,ann,new\n", rules: "rep,region\nbob,East\n" },
+    () => {
+      expect run_command("crm apply q1").exit_code == 0 and all_owners() == "ann cy ann bob / bob"
+    },
+  )
+}

@@ -75,3 +75,5 @@ pub fn approved(saved: SavedPlan, approval: Approval) -> Text {
   moves = saved.plan.draft.moves.size.with_noun("move", "moves")
   "Plan {saved.name}: {moves}, approved by {approval.by} at {approval.at}"
 }
+
+pub fn moved(move: Move) -> Text { "Moved {title(move)}: {size_of(move.family)}" }

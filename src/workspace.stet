@@ -3,7 +3,7 @@ import error
 import io
 import tasks
 import ./capacity
-import ./customers { Companies, Deals }
+import ./customers { Companies, Deals, Family }
 import ./rules
 import ./sheet { Sheet }
 import ./world { World }
@@ -25,6 +25,13 @@ pub fn Workspace.take_turn(self) -> io.Lock {
   }
 }
 
+// Keeps out a second `apply`, until the result is dropped.
+pub fn Workspace.claim_for_apply(self) -> io.Lock {
+  @folder.subfolder("plans").lock(0s) catch io.Error { reason: :busy, .. } {
+    fail error.other("another apply is running")
+  }
+}
+
 // A file that's open for writing may be half written, and its writer wouldn't see a replacement.
 pub fn Workspace.wait_for_writers(self, name: Str) {
   deadline = Clock.monotonic() + @patience
@@ -35,7 +42,20 @@ pub fn Workspace.wait_for_writers(self, name: Str) {
   }
 }
 
-fn Workspace.read(self, file: DataFile) -> List<u8> {
+// Calls `attempt` until it returns true. It should return false if an edit got in its way.
+pub fn Workspace.keep_trying<E>(self, attempt: fn() -> Bool fails E) {
+  if attempt() { return }
+  deadline = Clock.monotonic() + @patience
+  while not attempt() {
+    // The pause varies, so that it can't fall into step with a script that writes regularly.
+    if Clock.monotonic() >= deadline
+        or tasks.sleep(Duration.from_ms(1 + Random.below(20))) is not :woke {
+      fail error.other("the files keep changing, so try again when they're quieter")
+    }
+  }
+}
+
+pub fn Workspace.read(self, file: DataFile) -> List<u8> {
   @wait_for_writers(file.file_name)
   @folder.read(file.file_name)
 }
@@ -58,4 +78,27 @@ pub fn Workspace.snapshot(self) -> Snapshot {
 
   rules.check_columns(now.rules, now.companies)
   Snapshot { world: now, contents }
+}
+
+// Reads the files again. It only parses them if they've changed.
+pub fn Snapshot.refresh(edit self, space: Workspace) {
+  if DataFile.all.any(file => space.read(file) != @contents[Int(file)]) { self = space.snapshot() }
+}
+
+pub fn Snapshot.bytes(self, file: DataFile) -> [u8] { @contents[Int(file)] }
+
+// Returns whether the other three files still hold what this snapshot does.
+pub fn Snapshot.is_current_apart_from(self, space: Workspace, skipped: DataFile) -> Bool {
+  DataFile.all.all(file => file == skipped or space.folder.read(file.file_name) == @bytes(file))
+}
+
+// These two change the snapshot alone, and return the bytes that it had for that file.
+pub fn Snapshot.give_deals(edit self, family: Family, rep: Str) -> List<u8> {
+  @world.deals.set_owners(Map.of(family.open_deals, deal => (deal.id, "{rep}")))
+  replace(edit @contents[Int(DataFile.deals)], @world.deals.sheet.bytes())
+}
+
+pub fn Snapshot.give_companies(edit self, family: Family, rep: Str) -> List<u8> {
+  @world.companies.give(family, rep)
+  replace(edit @contents[Int(DataFile.companies)], @world.companies.sheet.bytes())
 }

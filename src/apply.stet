@@ -1,0 +1,51 @@
+// Carries out an approved plan, and rechecks each move against the files just before making it.
+import ./approval { ApprovedPlan }
+import ./commit
+import ./journal { Journal }
+import ./recheck
+import ./workspace { Snapshot, Workspace }
+
+// Only one Run at a time may use a folder, since it keeps the journal in memory between its turns.
+pub type Run {
+  pub readonly approved: ApprovedPlan,
+  pub readonly journal: Journal,
+  pub readonly snapshot: Snapshot,
+  // Where to look for the next move.
+  position: Size = 0,
+}
+
+pub fn Run.begin(space: Workspace, take approved: ApprovedPlan) -> Run {
+  _turn = space.take_turn()
+  recovered = commit.recover(space)
+  Run { approved, journal: recovered, snapshot: space.snapshot() }
+}
+
+type Attempt = moved(at: Size) | nothing_left | files_changed
+
+fn Run.attempt(edit self, space: Workspace) -> Attempt {
+  _turn = space.take_turn()
+  @snapshot.refresh(space)
+  moves = @approved.saved.plan.draft.moves
+  finished = @journal.finished_in(@approved.saved.digest)
+  at = recheck.next_valid(moves, finished, @position, @snapshot.world, @snapshot.world.capacity())
+    else return :nothing_left
+
+  if not commit.move_family(space, edit @journal, edit @snapshot, @approved, at) {
+    commit.return_deals(space, edit @journal)
+    return :files_changed
+  }
+
+  @position = at + 1
+  :moved(at)
+}
+
+// Makes one move, and returns its position in the plan. Returns none if no valid move is left.
+pub fn Run.step(edit self, space: Workspace) -> Size? {
+  var outcome = Attempt.files_changed
+  space.keep_trying(() => {
+    outcome = @attempt(space)
+    outcome is not :files_changed
+  })
+
+  if outcome is :moved(at) { at } else { none }
+}

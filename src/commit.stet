@@ -1,0 +1,83 @@
+// Moves one family, all or nothing. Use these functions only during a turn.
+//
+// The deals go first. Replacing companies.csv then moves the parent and its subsidiaries at one
+// instant, and that's the point at which the move counts as made. If it doesn't happen, the deals
+// are returned.
+import ./approval { ApprovedPlan }
+import ./customers { Deals }
+import ./journal { Finish, Handover, Journal, Step }
+import ./sheet
+import ./swap { Replacement }
+import ./workspace { DataFile, Snapshot, Workspace }
+
+fn save(
+  space: Workspace,
+  edit journal: Journal,
+  snapshot: Snapshot,
+  file: DataFile,
+  was: [u8],
+  step: Step,
+) -> Bool {
+  change = Replacement { file, was, now: snapshot.bytes(file), step }
+  swap.replace(space, edit journal, change, () => snapshot.is_current_apart_from(space, file))
+}
+
+// Makes the plan's move at this position, which has to be valid in the snapshot. Returns false if
+// the files have changed since the snapshot, and then `return_deals` has to be called.
+pub fn move_family(
+  space: Workspace,
+  edit journal: Journal,
+  edit snapshot: Snapshot,
+  approved: ApprovedPlan,
+  at: Size,
+) -> Bool {
+  saved = approved.saved
+  move = saved.plan.draft.moves[at]
+  handovers = move.family.open_deals
+    .filter(deal => deal.owner != move.to)
+    .map(deal => Handover { deal: deal.id, from: deal.owner, to: move.to })
+
+  if not handovers.is_empty() {
+    old_deals = snapshot.give_deals(move.family, move.to)
+    if not save(space, edit journal, snapshot, :deals, old_deals, :deals_moved(handovers)) {
+      return false
+    }
+  }
+
+  finish = Finish {
+    plan: saved.name,
+    plan_sha256: saved.digest,
+    family: move.family.top,
+    to: move.to,
+  }
+
+  old_companies = snapshot.give_companies(move.family, move.to)
+  save(space, edit journal, snapshot, :companies, old_companies, :family_finished(finish))
+}
+
+// Gives back the deals that went ahead of a family that didn't follow. One that somebody has since
+// given to a third rep stays with them.
+pub fn return_deals(space: Workspace, edit journal: Journal) {
+  if journal.in_transit.is_empty() { return }
+  space.keep_trying(() => {
+    was = space.read(:deals)
+    var deals = Deals.of(sheet.parse(DataFile.deals.file_name, was))
+    untouched = journal.in_transit.filter(handover => deals.owner_of(handover.deal) == handover.to)
+    deals.set_owners(Map.of(untouched, handover => (handover.deal, handover.from)))
+    now = deals.sheet.bytes()
+    swap.replace(
+      space,
+      edit journal,
+      Replacement { file: :deals, was, now, step: :deals_returned },
+      () => true,
+    )
+  })
+}
+
+// Returns the journal, once no family is left halfway. Call it before reading the customer files.
+pub fn recover(space: Workspace) -> Journal {
+  var recovered = journal.open(space.folder)
+  swap.recover(space, edit recovered)
+  return_deals(space, edit recovered)
+  recovered
+}
