@@ -2,7 +2,7 @@
 import ./approval { ApprovedPlan }
 import ./commit
 import ./journal { Journal }
-import ./recheck
+import ./recheck { Forecast }
 import ./workspace { Snapshot, Workspace }
 
 // Only one Run at a time may use a folder, since it keeps the journal in memory between its turns.
@@ -48,4 +48,10 @@ pub fn Run.step(edit self, space: Workspace) -> Size? {
   })
 
   if outcome is :moved(at) { at } else { none }
+}
+
+// Says where each move stands, as of the last step.
+pub fn Run.forecast(self) -> Forecast {
+  saved = @approved.saved
+  recheck.forecast(saved.plan.draft.moves, @journal.finished_in(saved.digest), @snapshot.world)
 }

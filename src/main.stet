@@ -9,6 +9,7 @@ import ./commit
 import ./plan { Plan }
 import ./plan_files { Name }
 import ./planner
+import ./recheck
 import ./report
 import ./workspace { Workspace }
 
@@ -24,6 +25,7 @@ type Command =
   | show(plan: Name)              // print a plan, with the facts behind each move
   | approve(plan: Name, Approve)  // record that a plan has been approved, exactly as it is
   | apply(plan: Name)             // carry out an approved plan, or resume it
+  | status(plan: Name)            // list the moves that are finished, still valid and overtaken
 
 data Approve {
   by: Approver,  // who approved it
@@ -60,13 +62,29 @@ fn approve(space: Workspace, name: Name, by: Approver) -> Text {
   report.approved(saved, approval.approve(space.folder, saved, by, Clock.now()))
 }
 
-fn apply_plan(space: Workspace, name: Name) {
+fn status(space: Workspace, name: Name) -> List<Text> {
+  saved = plan_files.load(space.folder, name)
+  _turn = space.take_turn()
+  finished = commit.recover(space).finished_in(saved.digest)
+  snapshot = space.snapshot()
+  forecast = recheck.forecast(saved.plan.draft.moves, finished, snapshot.world)
+  report.standings(saved, forecast, snapshot.world, is_brief: false)
+}
+
+// Returns 0 if every move is finished, and otherwise 1.
+fn apply_plan(space: Workspace, name: Name) -> u8 {
   approved = approval.load(space.folder, name)
   _only_run = space.claim_for_apply()
   var applying = Run.begin(space, approved)
   while applying.step(space) is some(at) {
     print([report.moved(applying.approved.saved.plan.draft.moves[at])])
   }
+
+  forecast = applying.forecast()
+  print(
+    report.standings(applying.approved.saved, forecast, applying.snapshot.world, is_brief: true)
+  )
+  if forecast.standings.all(standing => standing is :finished) { 0 } else { 1 }
 }
 
 fn run(options: Options) -> u8 {
@@ -79,7 +97,8 @@ fn run(options: Options) -> u8 {
     :plan(name) => print(draft_plan(space, name))
     :show(name) => print(report.plan_in_full(plan_files.load(space.folder, name)))
     :approve(name, details) => print([approve(space, name, details.by)])
-    :apply(name) => apply_plan(space, name)
+    :apply(name) => return apply_plan(space, name)
+    :status(name) => print(status(space, name))
   }
 
   0

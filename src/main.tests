@@ -155,3 +155,31 @@ test "a stray deal joins a family that's already with the right rep" with scenar
     },
   )
 }
+
+test "status sorts the moves, and apply makes just the valid ones" with scenarios {
+  with_approved_plan(Files {}, () => {
+    edit_file("deals.csv", "proposal", "won")
+    expect run_command("crm status q1").stdout == """
+      Still valid: bolt (Bolt) -> bob
+      Still valid: core (Core) -> cy
+      Overtaken: acme (Acme) -> bob
+        deal d1 is no longer an open deal of this family
+      Plan q1: 0 finished, 2 still valid, 1 overtaken
+
+      """
+
+    expect run_command("crm apply q1").exit_code == 1
+    expect all_owners() == "ann cy bob cy / ann cy ann cy"
+
+    edit_file("deals.csv", "d4,core,cy", "d4,core,bob")
+    expect run_command("crm status q1").stdout == """
+      Finished: bolt (Bolt) -> bob
+      Finished, but changed since: core (Core) -> cy
+        deal d4 is now with bob, not cy
+      Overtaken: acme (Acme) -> bob
+        deal d1 is no longer an open deal of this family
+      Plan q1: 2 finished, 0 still valid, 1 overtaken
+
+      """
+  })
+}

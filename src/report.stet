@@ -1,12 +1,11 @@
 // Words for people to read. Each function returns lines, which aren't yet safe for a terminal.
 import ./approval { Approval }
 import ./customers { Family }
+import ./explain { rep_name }
 import ./plan { LeftOut, Move }
 import ./plan_files { SavedPlan }
-
-fn rep_name(owner: Str) -> Str {
-  if owner.is_empty() { "nobody" } else { owner }
-}
+import ./recheck { Forecast }
+import ./world { World }
 
 fn size_of(family: Family) -> Text {
   companies = family.companies.size.with_noun("company", "companies")
@@ -77,3 +76,40 @@ pub fn approved(saved: SavedPlan, approval: Approval) -> Text {
 }
 
 pub fn moved(move: Move) -> Text { "Moved {title(move)}: {size_of(move.family)}" }
+
+fn entry(label: Str, move: Move, details: [Text]) -> List<Text> {
+  var lines: List<Text> = ["{label}: {title(move)}"]
+  for detail in details { lines.push("  {detail}") }
+  lines
+}
+
+// Lists the moves in their three groups. If `is_brief`, it only counts those that need no
+// attention.
+pub fn standings(saved: SavedPlan, forecast: Forecast, world: World, is_brief: Bool) -> List<Text> {
+  var finished = List<Text>(), valid = List<Text>(), overtaken = List<Text>()
+  for at, move in saved.plan.draft.moves {
+    match forecast.standings[at] {
+      :finished => {
+        changes = explain.changed_since(move, world)
+        if not changes.is_empty() {
+          finished.append(entry("Finished, but changed since", move, changes))
+        } else if not is_brief {
+          finished.append(entry("Finished", move, []))
+        }
+      }
+      :still_valid => if not is_brief { valid.append(entry("Still valid", move, [])) }
+      :overtaken(obstacle) => {
+        reasons = explain.why_overtaken(move, obstacle, world, forecast.capacity)
+        overtaken.append(entry("Overtaken", move, reasons))
+      }
+    }
+  }
+
+  counts = [
+    "{forecast.standings.count(standing => standing is :finished)} finished",
+    "{forecast.standings.count(standing => standing is :still_valid)} still valid",
+    "{forecast.standings.count(standing => standing is :overtaken(_))} overtaken",
+  ]
+
+  finished + valid + overtaken + ["Plan {saved.name}: {counts.join(", ")}"]
+}
