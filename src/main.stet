@@ -6,10 +6,11 @@ import printf
 import ./apply { Run }
 import ./approval { Approver }
 import ./commit
+import ./follow_up
 import ./plan { Plan }
 import ./plan_files { Name }
 import ./planner
-import ./recheck
+import ./recheck { Standing }
 import ./report
 import ./workspace { Workspace }
 
@@ -71,6 +72,18 @@ fn status(space: Workspace, name: Name) -> List<Text> {
   report.standings(saved, forecast, snapshot.world, is_brief: false)
 }
 
+fn draft_follow_up(space: Workspace, applied: Run, standings: [Standing]) -> List<Text> {
+  saved = applied.approved.saved
+  draft = follow_up.draft(saved.plan.draft.moves, standings, applied.snapshot.world)
+  outcome = if draft.moves.is_empty() {
+    "No follow-up plan: there's no move to propose for the overtaken families"
+  } else {
+    report.follow_up(follow_up.save(space.folder, saved.name, draft, Clock.now()))
+  }
+
+  report.left_out(draft.left_out) + [outcome]
+}
+
 // Returns 0 if every move is finished, and otherwise 1.
 fn apply_plan(space: Workspace, name: Name) -> u8 {
   approved = approval.load(space.folder, name)
@@ -84,7 +97,9 @@ fn apply_plan(space: Workspace, name: Name) -> u8 {
   print(
     report.standings(applying.approved.saved, forecast, applying.snapshot.world, is_brief: true)
   )
-  if forecast.standings.all(standing => standing is :finished) { 0 } else { 1 }
+  if forecast.standings.all(standing => standing is :finished) { return 0 }
+  print(draft_follow_up(space, applying, forecast.standings))
+  1
 }
 
 fn run(options: Options) -> u8 {

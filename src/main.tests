@@ -183,3 +183,45 @@ test "status sorts the moves, and apply makes just the valid ones" with scenario
       """
   })
 }
+
+fn last_line(command: Str) -> Text { run_command(command).stdout.lines().last() else "" }
+
+test "overtaken moves get a follow-up plan, which needs its own approval" with scenarios {
+  with_approved_plan(Files {}, () => {
+    edit_file("companies.csv", "West,111", "East,111")
+    edit_file("companies.csv", "444\n", "444\nnew,New,,ann,West,555\n")
+    expect run_command("crm apply q1") == CommandResult {
+      exit_code: 1,
+      stdout: """
+        Moved bolt (Bolt) -> bob: 1 company, 0 open deals
+        Moved core (Core) -> cy: 1 company, 1 open deal
+        Overtaken: acme (Acme) -> bob
+          region was "West", and is now "East"
+        Plan q1: 2 finished, 0 still valid, 1 overtaken
+        Follow-up plan q1-followup-1: 1 move, to be approved and applied by itself
+
+        """,
+    }
+
+    expect last_line("crm apply q1").starts_with("Follow-up plan q1-followup-1:")
+    edit_file("deals.csv", "proposal", "won")
+    expect last_line("crm apply q1").starts_with("Follow-up plan q1-followup-2:")
+
+    expect run_command("crm apply q1-followup-2").exit_code == 2
+    expect run_command("crm approve q1-followup-2 --by dana").exit_code == 0
+    expect run_command("crm apply q1-followup-2").exit_code == 0
+    expect all_owners() == "cy cy bob cy ann / ann cy ann cy"
+    expect last_line("crm apply q1").starts_with("No follow-up plan")
+  })
+}
+
+test "a follow-up plans for the family that a company has since joined" with scenarios {
+  with_approved_plan(Files {}, () => {
+    edit_file("companies.csv", "Bolt,,", "Bolt,core,")
+    edit_file("companies.csv", "acme,Acme,,ann,West,111\n", "")
+    expect run_command("crm apply q1").stdout
+      .contains("Left as it is: acme-uk: its chain of parents")
+    expect run_command("crm show q1-followup-1").stdout
+      .starts_with("Plan q1-followup-1, following q1: 1 move\ncore (Core) -> cy: 2 companies")
+  })
+}

@@ -113,3 +113,8 @@ pub fn standings(saved: SavedPlan, forecast: Forecast, world: World, is_brief: B
 
   finished + valid + overtaken + ["Plan {saved.name}: {counts.join(", ")}"]
 }
+
+pub fn follow_up(saved: SavedPlan) -> Text {
+  moves = saved.plan.draft.moves.size.with_noun("move", "moves")
+  "Follow-up plan {saved.name}: {moves}, to be approved and applied by itself"
+}
