@@ -1,4 +1,5 @@
 // Carries out an approved plan, and rechecks each move against the files just before making it.
+import tasks
 import ./approval { ApprovedPlan }
 import ./commit
 import ./journal { Journal }
@@ -30,17 +31,24 @@ fn Run.attempt(edit self, space: Workspace) -> Attempt {
   at = recheck.next_valid(moves, finished, @position, @snapshot.world, @snapshot.world.capacity())
     else return :nothing_left
 
-  if not commit.move_family(space, edit @journal, edit @snapshot, @approved, at) {
+  // Ctrl-C lets this family finish.
+  is_moved = tasks.uncanceled(forever, () => {
+    if commit.move_family(space, edit @journal, edit @snapshot, @approved, at) { return true }
     commit.return_deals(space, edit @journal)
-    return :files_changed
-  }
+    false
+  })
 
+  if not is_moved { return :files_changed }
   @position = at + 1
   :moved(at)
 }
 
-// Makes one move, and returns its position in the plan. Returns none if no valid move is left.
+// Makes one move, and returns its position in the plan. Returns none if no valid move is left, or
+// if the task has been canceled.
 pub fn Run.step(edit self, space: Workspace) -> Size? {
+  // The pause lets in a program that's waiting for its turn.
+  if tasks.sleep(1ms) is not :woke { return none }
+
   var outcome = Attempt.files_changed
   space.keep_trying(() => {
     outcome = @attempt(space)

@@ -3,6 +3,8 @@ import cli
 import error
 import io
 import printf
+import sockets
+import tasks
 import ./apply { Run }
 import ./approval { Approver }
 import ./commit
@@ -13,6 +15,9 @@ import ./planner
 import ./recheck { Standing }
 import ./report
 import ./workspace { Workspace }
+
+// How long a family has to finish after a signal. Being cut off is safe too.
+const grace = 10s
 
 // Plans a territory reshuffle, and carries out the approved plan one corporate family at a time.
 data Options {
@@ -98,7 +103,12 @@ fn apply_plan(space: Workspace, name: Name) -> u8 {
     report.standings(applying.approved.saved, forecast, applying.snapshot.world, is_brief: true)
   )
   if forecast.standings.all(standing => standing is :finished) { return 0 }
-  print(draft_follow_up(space, applying, forecast.standings))
+  if tasks.is_canceled() {
+    print(["Stopped between families. Apply the plan again to resume it"])
+  } else {
+    print(draft_follow_up(space, applying, forecast.standings))
+  }
+
   1
 }
 
@@ -121,5 +131,10 @@ fn run(options: Options) -> u8 {
 
 fn main() -> u8 {
   options = cli.read<Options>("reassign") catch e { return cli.report(e) }
-  run(options) catch e { io.report(2, "reassign: {e}") }
+  (exit_code, received) = sockets.until_signal([:int, :term, :hup], grace, () => {
+    run(options) catch e { io.report(2, "reassign: {e}") }
+  })
+
+  if received is some(signal) { Signals.exit_with_signal(signal) }
+  exit_code
 }

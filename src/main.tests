@@ -1,5 +1,6 @@
 // These tests run the real main on a simulated machine, whose folder crm holds the sample files.
-import server/scenarios { CommandResult, read_file, run_command, write_file }
+import sim
+import server/scenarios { CommandResult, read_file, run_command, start_command, write_file }
 import ./samples { Files }
 
 fn with_files(files: Files, scene: fn()) {
@@ -223,5 +224,30 @@ test "a follow-up plans for the family that a company has since joined" with sce
       .contains("Left as it is: acme-uk: its chain of parents")
     expect run_command("crm show q1-followup-1").stdout
       .starts_with("Plan q1-followup-1, following q1: 1 move\ncore (Core) -> cy: 2 companies")
+  })
+}
+
+// Each family is where it began or where the plan sends it, with its deals, in the plan's order.
+const owners_between = [
+  owners_before,
+  "bob bob ann bob / bob bob ann bob",
+  "bob bob bob bob / bob bob ann bob",
+  owners_after,
+]
+
+test "a signal stops apply between families, and it can be resumed" with scenarios {
+  with_approved_plan(Files {}, () => {
+    applying = start_command("crm apply q1")
+    operation = each(40..200)
+    (exit_code, _) = sim.pause_at_file_operation(
+      operation,
+      1m,
+      () => applying.wait_for_exit(1m),
+      _ => { applying.signal(:term) },
+    )
+
+    expect exit_code == 143
+    expect owners_between.has(all_owners())
+    expect run_command("crm apply q1").exit_code == 0 and all_owners() == owners_after
   })
 }
