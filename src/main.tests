@@ -1,6 +1,10 @@
 // These tests run the real main on a simulated machine, whose folder crm holds the sample files.
 import sim
-import server/scenarios { CommandResult, read_file, run_command, start_command, write_file }
+import tasks
+import server/scenarios {
+  CommandResult, HostProcess, check_concurrent, power_loss, read_file, run_command, start_command,
+  write_file,
+}
 import ./samples { Files }
 
 fn with_files(files: Files, scene: fn()) {
@@ -249,5 +253,127 @@ test "a signal stops apply between families, and it can be resumed" with scenari
     expect exit_code == 143
     expect owners_between.has(all_owners())
     expect run_command("crm apply q1").exit_code == 0 and all_owners() == owners_after
+  })
+}
+
+fn finished_count() -> Size {
+  status = run_command("crm status q1")
+  expect status.exit_code == 0
+  status.stdout.count("Finished: ")
+}
+
+test "after a kill, a power cut or a failing disk, status tells the truth and apply resumes"
+    with scenarios {
+  set_time_limit(120s)
+  with_approved_plan(Files {}, () => {
+    first = simulate(() => run_command("crm apply q1"))
+
+    // A parent and its subsidiaries are together even before anything has been recovered.
+    expect owners_between.any(both => both.starts_with(owners("companies.csv", 3)))
+
+    finished = finished_count()
+    expect all_owners() == owners_between[finished] and finished >= first.stdout.count("Moved ")
+    second = run_command("crm apply q1")
+    expect second.exit_code == 0 and second.stdout.count("Moved ") == 3 - finished
+
+    power_loss()
+    expect all_owners() == owners_after and finished_count() == 3
+  })
+}
+
+// A plan that moves only acme, which keeps the tests that try every file operation short.
+fn with_one_move(scene: fn()) {
+  with_approved_plan(Files { rules: "rep,id\nbob,acme\n" }, scene)
+}
+
+const most_file_operations = 220
+
+// Runs apply, and does something else just before one of its file operations. Under `each`, it
+// tries them all. Returns apply's exit code.
+fn apply_while(interfere: concurrent fn(HostProcess)) -> Int {
+  operation = each(1..=most_file_operations)
+  applying = start_command("crm apply q1")
+  (exit_code, interfered) = sim.pause_at_file_operation(
+    operation,
+    1m,
+    () => applying.wait_for_exit(5m),
+    _ => interfere(applying),
+  )
+  if operation == most_file_operations { expect interfered is none }
+  if interfered is none { interfere(applying) }
+  exit_code else panic("apply didn't end")
+}
+
+fn acme_has_moved() -> Bool { owners("companies.csv", 3).starts_with("bob") }
+
+test "an unrelated edit at any instant is kept, and doesn't block the move" with scenarios {
+  set_time_limit(120s)
+  with_one_move(() => {
+    (name, from) = each(("companies.csv", "222"), ("deals.csv", "200"))
+    expect apply_while(_ => edit_file(name, from, "edited")) == 0
+    expect contents(name).contains("edited") and all_owners() == owners_between[1]
+  })
+}
+
+test "a subsidiary that's added at any instant is never left behind by the move" with scenarios {
+  set_time_limit(120s)
+  with_one_move(() => {
+    exit_code = apply_while(_ => {
+      owner = if acme_has_moved() { "bob" } else { "ann" }
+      edit_file("companies.csv", "444\n", "444\nnew,New,acme,{owner},West,555\n")
+    })
+
+    expect (exit_code, all_owners()) is (0, "bob bob ann bob bob / bob bob ann bob")
+      | (1, "ann cy ann bob ann / ann cy ann bob")
+  })
+}
+
+test "a deal that closes after a kill at any instant keeps its family from moving" with scenarios {
+  set_time_limit(120s)
+  with_one_move(() => {
+    _ = apply_while(applying => applying.signal(:kill))
+    had_moved = acme_has_moved()
+    edit_file("deals.csv", "proposal", "won")
+    expect run_command("crm apply q1").exit_code == if had_moved { 0 } else { 1 }
+    expect all_owners() == owners_between[if had_moved { 1 } else { 0 }]
+    expect contents("deals.csv").contains("won,100")
+  })
+}
+
+test "a recovery can itself be interrupted, and leaves a deal that somebody has given away"
+    with scenarios {
+  set_time_limit(120s)
+  with_one_move(() => {
+    applying = start_command("crm apply q1")
+    while owners("deals.csv", 2).starts_with("ann") { _ = tasks.sleep(100us) }
+    applying.signal(:kill)
+    expect all_owners() == "ann cy ann bob / bob bob ann bob"
+
+    edit_file("deals.csv", "d2,acme-uk,bob", "d2,acme-uk,dee")
+    _ = simulate(() => run_command("crm status q1"))
+    expect finished_count() == 0 and all_owners() == "ann cy ann bob / ann dee ann bob"
+  })
+}
+
+test "two applies at once act as if one ran after the other" with scenarios {
+  set_time_limit(120s)
+  with_one_move(() => {
+    check_concurrent("crm apply q1", "crm apply q1", reads: ["crm status q1"], busy: [
+      "another apply is running",
+    ])
+  })
+}
+
+test "others can look and plan during an apply, and never see half a family" with scenarios {
+  set_time_limit(120s)
+  with_approved_plan(Files {}, () => {
+    commands = ["crm apply q1", "crm status q1", "crm plan q2"]
+    results =
+      simulate(only: [], () => tasks.map_index(3, at => run_command("--wait 1h {commands[at]}")))
+    expect results.all(result => result.exit_code == 0) and all_owners() == owners_after
+    expect results[1].stdout.ends_with(" 0 overtaken\n")
+      and not results[1].stdout.contains("changed")
+    expect results[2].stdout.contains("company acme, with ann")
+      == results[2].stdout.contains("deal d1 at acme, with ann")
   })
 }

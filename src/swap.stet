@@ -76,8 +76,12 @@ fn settle(space: Workspace, edit journal: Journal, swap: Swap) -> Bool {
   name = swap.file.file_name
   known = [swap.old_sha256, swap.new_sha256]
   var held = digest_when_closed(space, spare)
-  if not known.has(held) and digest_when_closed(space, name) == swap.new_sha256 {
-    exchange(space, name)
+  if not known.has(held) {
+    // The spare has an edit. It's either the old version, edited just before the exchange, or the
+    // new one, edited just before a power cut undid the exchange. It goes back in the file's place,
+    // unless the other version has been edited too.
+    other = if spare_inode(space) == swap.new_inode { swap.old_sha256 } else { swap.new_sha256 }
+    if digest_when_closed(space, name) == other { exchange(space, name) }
     held = digest_when_closed(space, spare)
   }
 

@@ -64,6 +64,13 @@ test "an edit that slips in just before the exchange is put back" {
   expect space.folder.read_text("deals.csv") == "old, edited"
 }
 
+test "so is an edit of the new version, if a power cut undoes the exchange" {
+  space = killed_before_exchange()
+  space.folder.open_to_write(spare).add(", edited")
+  expect recovered(space)
+  expect space.folder.read_text("deals.csv") == "new, edited"
+}
+
 test "if both versions are edited, both are kept until a person has merged them" {
   space = killed_before_exchange()
   space.folder.save("deals.csv", "old, edited")
