@@ -1,0 +1,117 @@
+#!/usr/bin/env python3
+"""Tries the built program, $PROGRAM, with real kills, a real racing writer and large files."""
+import csv
+import os
+import random
+import subprocess
+import threading
+import time
+from pathlib import Path
+
+PROGRAM = os.environ["PROGRAM"]
+
+
+def run(*arguments):
+    return subprocess.run([PROGRAM, *arguments], capture_output=True, text=True, timeout=300)
+
+
+def approved_folder(name, families, moving, size=3):
+    """Makes families that are each a chain of companies, and a plan to give some of them to bob."""
+    companies, deals = ["id,parent,owner,region"], ["id,company,owner,stage"]
+    for family in range(families):
+        for level in range(size):
+            parent = f"{family}-{level - 1}" if level else ""
+            companies.append(f"{family}-{level},{parent},ann,{'West' if family < moving else 'East'}")
+            deals.append(f"{family}-{level},{family}-{level},ann,new")
+
+    os.mkdir(name)
+    Path(name, "companies.csv").write_text("\n".join(companies) + "\n")
+    Path(name, "deals.csv").write_text("\n".join(deals) + "\n")
+    Path(name, "rules.csv").write_text("rep,region\nbob,West\n")
+    Path(name, "reps.csv").write_text(f"rep,capacity\nbob,{moving * size}\n")
+    assert run(name, "plan", "q1").returncode == 0
+    assert run(name, "approve", "q1", "--by", "dana").returncode == 0
+    return name
+
+
+def moved_families(folder, name):
+    """Returns the families that bob has in this file, and fails if one is split."""
+    owners = {}
+    with open(Path(folder, name)) as file:
+        for row in csv.DictReader(file):
+            family = row["id"].split("-")[0]
+            assert owners.setdefault(family, row["owner"]) == row["owner"], f"{family} is split"
+    return {family for family, owner in owners.items() if owner == "bob"}
+
+
+def check_moved(folder, count):
+    assert len(moved_families(folder, "companies.csv")) == count
+    assert moved_families(folder, "deals.csv") == moved_families(folder, "companies.csv")
+
+
+def kills():
+    folder = approved_folder("kills", 200, 200)
+    for _ in range(30):
+        process = subprocess.Popen([PROGRAM, folder, "apply", "q1"], stdout=subprocess.DEVNULL)
+        time.sleep(random.uniform(0.005, 0.04))
+        process.kill()
+        process.wait()
+        count = len(moved_families(folder, "companies.csv"))
+        status = run(folder, "status", "q1").stdout
+        assert status.endswith(f": {count} finished, {200 - count} still valid, 0 overtaken\n"), status
+        check_moved(folder, count)
+
+    assert run(folder, "apply", "q1").returncode == 0
+    check_moved(folder, 200)
+
+
+def racing_writer():
+    """The writer takes no lock. It keeps pace with the moves, so that a slow disk is not starved."""
+    folder = approved_folder("race", 100, 100)
+    added, done = [], threading.Event()
+
+    def add_rows():
+        while not done.wait(random.uniform(0, 0.03)):
+            if Path(folder, "plans/journal.jsonl").read_text().count("family_finished") <= len(added) / 2:
+                continue
+            name = random.choice(["companies.csv", "deals.csv"])
+            added.append((name, f"extra{len(added)},,cy,won\n"))
+            with open(Path(folder, name), "a") as file:
+                file.write(added[-1][1])
+
+    assert run(folder, "status", "q1").returncode == 0
+    writer = threading.Thread(target=add_rows, daemon=True)
+    writer.start()
+    while (result := run(folder, "apply", "q1")).returncode != 0:
+        # Two edits fell on either side of an exchange, so merge them as the message says.
+        [conflict] = Path(folder).glob("*.conflict.csv")
+        assert conflict.name in result.stderr, result.stderr
+        live = Path(folder, conflict.name.replace(".conflict", ""))
+        present = set(live.read_text().splitlines())
+        with open(live, "a") as file:
+            for row in conflict.read_text().splitlines():
+                if row.startswith("extra") and row not in present:
+                    file.write(row + "\n")
+        conflict.unlink()
+
+    done.set()
+    writer.join()
+    assert added
+    for name, row in added:
+        assert Path(folder, name).read_text().count(row) == 1, f"{row} was lost"
+    check_moved(folder, 100)
+
+
+def large_files():
+    folder = approved_folder("many", 50_000, 20)
+    assert run(folder, "apply", "q1").returncode == 0
+    check_moved(folder, 20)
+
+    folder = approved_folder("deep", 1, 1, size=100_000)
+    assert run(folder, "apply", "q1").returncode == 0
+    check_moved(folder, 1)
+
+
+kills()
+racing_writer()
+large_files()
