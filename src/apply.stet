@@ -18,6 +18,8 @@ pub type Run {
 pub fn Run.begin(space: Workspace, take approved: ApprovedPlan) -> Run {
   _turn = space.take_turn()
   recovered = commit.recover(space)
+  space.check_writable(:companies)
+  space.check_writable(:deals)
   Run { approved, journal: recovered, snapshot: space.snapshot() }
 }
 

@@ -1,9 +1,10 @@
 // These tests run the real main on a simulated machine, whose folder crm holds the sample files.
+import file_details
 import sim
 import tasks
 import server/scenarios {
-  CommandResult, HostProcess, check_concurrent, power_loss, read_file, run_command, start_command,
-  write_file,
+  CommandResult, HostProcess, check_concurrent, main_host, power_loss, read_file, run_command,
+  start_command, write_file,
 }
 import ./samples { Files }
 
@@ -149,6 +150,15 @@ test "a finished move isn't made again, even if somebody has undone it" with sce
     write_file("crm/companies.csv", Files {}.companies)
     write_file("crm/deals.csv", Files {}.deals)
     expect run_command("crm apply q1").exit_code == 0 and all_owners() == owners_before
+  })
+}
+
+test "a read-only customer file isn't changed" with scenarios {
+  with_approved_plan(Files {}, () => {
+    main_host()
+      .run_function(() => file_details.chmod("crm/companies.csv", 0o444) catch e { panic("{e}") })
+    expect run_command("crm apply q1").stderr.contains("denied")
+    expect all_owners() == owners_before
   })
 }
 

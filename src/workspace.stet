@@ -32,6 +32,11 @@ pub fn Workspace.claim_for_apply(self) -> io.Lock {
   }
 }
 
+// An exchange needs no permission on the file, but one that's read-only isn't meant to change.
+pub fn Workspace.check_writable(self, file: DataFile) {
+  _ = @folder.open_to_write(file.file_name, create: false, durable: false)
+}
+
 // A file that's open for writing may be half written, and its writer wouldn't see a replacement.
 pub fn Workspace.wait_for_writers(self, name: Str) {
   deadline = Clock.monotonic() + @patience
