@@ -18,13 +18,24 @@ pub fn read_limits(sheet: Sheet) -> Map<Text, Int> {
 
 pub fn Capacity.load(self, rep: Str) -> Int { @loads.get(rep) else 0 }
 
+pub spec fn Capacity.fits(self, rep: Str, family: Family) -> Bool {
+  gained = family.companies.count(company => company.owner != rep)
+  @limits.get(rep) is some(limit) and (@loads.get(rep) else 0) + gained <= limit
+}
+
 // Returns whether the rep could have the whole family. One who isn't in reps.csv has no room.
 pub fn Capacity.has_room(self, rep: Str, family: Family) -> Bool {
+  claim result == @fits(rep, family)
+
   @limits.get(rep) is some(limit) and @load(rep) + family.new_to(rep) <= limit
 }
 
 // Counts the family as the rep's, for a move that's only being considered.
 pub fn Capacity.transfer(edit self, family: Family, rep: Str) {
+  // A family that fits leaves its rep within their limit, and adds to nobody else's load.
+  claim if (old self).fits(rep, family) { @limits.get(rep) is some(limit) and @load(rep) <= limit }
+  claim every other: Text { other == rep or @load(other) <= (old self).load(other) }
+
   for company in family.companies {
     if company.owner == rep { continue }
     @loads[company.owner] = @load(company.owner) - 1

@@ -6,6 +6,7 @@
 import ./approval { ApprovedPlan }
 import ./customers { Deals }
 import ./journal { Finish, Handover, Journal, Step }
+import ./recheck
 import ./sheet
 import ./swap { Replacement }
 import ./workspace { DataFile, Snapshot, Workspace }
@@ -22,8 +23,15 @@ fn save(
   swap.replace(space, edit journal, change, () => snapshot.is_current_apart_from(space, file))
 }
 
-// Makes the plan's move at this position, which has to be valid in the snapshot. Returns false if
-// the files have changed since the snapshot, and then `return_deals` has to be called.
+spec fn may_make(approved: ApprovedPlan, at: Size, journal: Journal, snapshot: Snapshot) -> Bool {
+  moves = approved.saved.plan.draft.moves
+  at < moves.size
+    and not journal.finished_in(approved.saved.digest).has(moves[at].family.top)
+    and recheck.assumptions_hold(moves[at], snapshot.world, snapshot.world.capacity())
+}
+
+// Makes the plan's move at this position. Returns false if the files have changed since the
+// snapshot, and then `return_deals` has to be called.
 pub fn move_family(
   space: Workspace,
   edit journal: Journal,
@@ -31,6 +39,8 @@ pub fn move_family(
   approved: ApprovedPlan,
   at: Size,
 ) -> Bool {
+  proved require may_make(approved, at, journal, snapshot)
+
   saved = approved.saved
   move = saved.plan.draft.moves[at]
   handovers = move.family.open_deals

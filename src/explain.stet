@@ -88,7 +88,7 @@ pub fn why_overtaken(
   match obstacle {
     :family_changed => family_changes(move.family, world)
     :facts_changed => fact_changes(move, world)
-    :rules_changed => ["the rules now choose {recheck.observe(move, world).choice else "nobody"}"]
+    :rules_changed => ["the rules now choose {recheck.choice(move, world) else "nobody"}"]
     :no_room => [lack_of_room(move, capacity)]
   }
 }

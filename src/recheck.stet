@@ -1,40 +1,44 @@
 // Decides whether what a move assumed is still true.
 import ./capacity { Capacity }
-import ./customers { Family }
-import ./plan { Fact, Move }
+import ./plan { Move }
 import ./world { World }
-
-// What's true now of the things that a move assumed. Nothing else in the files can block it.
-pub data Present {
-  family: Family?,
-  // A fact whose column is gone is left out.
-  facts: List<Fact>,
-  // The first rep that the rules name, apart from those whom the plan passed over.
-  choice: Text?,
-}
 
 pub type Obstacle = family_changed | facts_changed | rules_changed | no_room
 
-pub fn observe(move: Move, world: World) -> Present {
-  top = move.family.top
-  family = world.family(top) else return Present { family: none, facts: [], choice: none }
-  facts = move.facts.filter_map(fact => Fact {
-    column: fact.column,
-    value: try world.companies.field(top, fact.column),
-  })
+// Returns the first rep that the rules now name, apart from those whom the plan passed over. The
+// move's top parent has to be a company still.
+pub fn choice(move: Move, world: World) -> Text? {
+  matches = world.matches(move.family.top)
+  matches.rules.first_where(rule => not move.passed_over.has(rule.rep))?.rep
+}
 
-  matches = world.matches(top)
-  choice = matches.rules.first_where(rule => not move.passed_over.has(rule.rep))?.rep
-  Present { family, facts, choice }
+// All that a move assumes. Nothing else in the files can block it.
+pub spec fn assumptions_hold(move: Move, world: World, capacity: Capacity) -> Bool {
+  world.family(move.family.top) == move.family
+    and (every fact in move.facts {
+      world.companies.field(move.family.top, fact.column) == fact.value
+    })
+    and choice(move, world) == move.to
+    and capacity.fits(move.to, move.family)
 }
 
 // Returns none if the move may be made.
-pub fn obstacle(move: Move, now: Present, capacity: Capacity) -> Obstacle? {
-  if now.family != move.family { return :family_changed }
-  if now.facts != move.facts { return :facts_changed }
-  if now.choice != move.to { return :rules_changed }
+pub fn obstacle(move: Move, world: World, capacity: Capacity) -> Obstacle? {
+  claim (result is none) == assumptions_hold(move, world, capacity)
+
+  top = move.family.top
+  if world.family(top) != move.family { return :family_changed }
+  if move.facts.any(fact => world.companies.field(top, fact.column) != fact.value) {
+    return :facts_changed
+  }
+
+  if choice(move, world) != move.to { return :rules_changed }
   if not capacity.has_room(move.to, move.family) { return :no_room }
   none
+}
+
+fn is_ready(move: Move, finished: Set<Text>, world: World, capacity: Capacity) -> Bool {
+  not finished.has(move.family.top) and obstacle(move, world, capacity) is none
 }
 
 // Returns the position of the next move that can be made, looking from `start` and then around from
@@ -46,16 +50,24 @@ pub fn next_valid(
   world: World,
   capacity: Capacity,
 ) -> Size? {
-  for step in 0..moves.size {
-    at = (start + step) % moves.size
-    move = moves[at]
-    if not finished.has(move.family.top)
-        and obstacle(move, observe(move, world), capacity) is none {
-      return at
+  claim if result is some(at) {
+    at < moves.size
+      and not finished.has(moves[at].family.top)
+      and assumptions_hold(moves[at], world, capacity)
+  }
+
+  // No valid move is skipped.
+  claim if result is none {
+    every move in moves {
+      finished.has(move.family.top) or not assumptions_hold(move, world, capacity)
     }
   }
 
-  none
+  for at in start..moves.size {
+    if is_ready(moves[at], finished, world, capacity) { return at }
+  }
+
+  moves.first_items(start).find_where(move => is_ready(move, finished, world, capacity))
 }
 
 pub type Standing = finished | still_valid | overtaken(Obstacle)
@@ -76,7 +88,7 @@ pub fn forecast(moves: [Move], finished: Set<Text>, world: World) -> Forecast {
   standings: List<Standing> = moves.map(move => {
     if finished.has(move.family.top) { return Standing.finished }
     if made.has(move.family.top) { return Standing.still_valid }
-    :overtaken(obstacle(move, observe(move, world), capacity) else panic("no valid move is left"))
+    :overtaken(obstacle(move, world, capacity) else panic("no valid move is left"))
   })
 
   Forecast { standings, capacity }
