@@ -41,6 +41,18 @@ pub fn move_family(
 ) -> Bool {
   proved require may_make(approved, at, journal, snapshot)
 
+  spec planned = approved.saved.plan.draft.moves[at]
+  claim before Snapshot.give_deals(_, family, rep) {
+    family == planned.family and rep == planned.to
+  }
+
+  claim before Snapshot.give_companies(_, family, rep) {
+    family == planned.family and rep == planned.to
+  }
+
+  // The companies never move ahead of their deals.
+  claim before save(file: file) { file == :deals or not save(file: :deals) returned false }
+
   saved = approved.saved
   move = saved.plan.draft.moves[at]
   handovers = move.family.open_deals

@@ -91,14 +91,65 @@ pub fn Companies.count_by_owner(self) -> Map<Text, Int> {
 fn Companies.splits_no_family(self, moving: Map<Text, Text>) -> Bool {
   @sheet.rows.all(row => {
     parent = row.cells[@parent_column]
-    parent.is_empty() or moving.get(parent) == moving.get(row.cells[@id_column])
+    parent.is_empty() or moving.has(parent) == moving.has(row.cells[@id_column])
   })
 }
 
+spec fn Companies.owner_at(self, row: Int) -> Text? { @cell(row, @owner_column) }
+
+spec fn Companies.cell(self, row: Int, column: Int) -> Text? {
+  if 0 <= row < @sheet.rows.size and 0 <= column < @sheet.rows[row].cells.size {
+    @sheet.rows[row].cells[column]
+  } else {
+    none
+  }
+}
+
+spec fn Companies.is_parent_of(self, parent: Int, child: Int) -> Bool {
+  @cell(child, @parent_column) is some(id) and not id.is_empty() and @cell(parent, @id_column) == id
+}
+
 pub fn Companies.give(edit self, family: Family, rep: Str) {
-  owners = Map.of(family.companies, company => (company.id, "{rep}"))
+  claim @sheet.rows.size == (old self).sheet.rows.size
+  claim every row in 0..@sheet.rows.size {
+    if (old self).cell(row, @id_column) is some(id)
+        and family.companies.any(company => company.id == id) {
+      @owner_at(row) == rep
+    } else {
+      @owner_at(row) == (old self).owner_at(row)
+    }
+  }
+
+  // Any company that gets a new owner gets this rep, and so do its parent and its subsidiaries.
+  claim every one in 0..@sheet.rows.size {
+    every other in 0..@sheet.rows.size {
+      if @owner_at(one) != (old self).owner_at(one)
+          and ((old self).is_parent_of(one, other) or (old self).is_parent_of(other, one)) {
+        @owner_at(one) == rep and @owner_at(other) == rep
+      }
+    }
+  }
+
+  spec before = self
+  var owners = Map<Text, Text>()
+  for at, company in family.companies {
+    invariant every _, owner in owners { owner == rep }
+    invariant every id: Text {
+      owners.has(id) == family.companies[..at].any(done => done.id == id)
+    }
+
+    owners[company.id] = rep
+  }
+
   if not @splits_no_family(owners) { panic("a family that has just been rechecked is whole") }
   @sheet.assign(@id_column, @owner_column, owners)
+  prove every row in 0..@sheet.rows.size {
+    if before.cell(row, @id_column) is some(id) and owners.has(id) {
+      @owner_at(row) == rep
+    } else {
+      @owner_at(row) == before.owner_at(row)
+    }
+  }
 }
 
 fn is_closed(stage: Str) -> Bool {

@@ -9,12 +9,31 @@ import ./apply { Run }
 import ./approval { Approver }
 import ./commit
 import ./follow_up
+import ./journal
 import ./plan { Plan }
 import ./plan_files { Name }
 import ./planner
 import ./recheck { Standing }
 import ./report
+import ./swap
 import ./workspace { Workspace }
+
+// A customer file is only replaced to make an approved move, or to take back half of one.
+claim never uses swap.replace except [commit.move_family, commit.return_deals]
+
+claim never uses files except [
+  files.read,
+  io.Folder.open_to_edit,
+  io.Folder.lock,
+  io.Folder.subfolder,
+  Workspace.check_writable,
+  swap.replace,
+  swap.recover,
+  journal.open,
+  journal.Journal.record,
+  plan_files.save,
+  approval.approve,
+]
 
 // How long a family has to finish after a signal. Being cut off is safe too.
 const grace = 10s

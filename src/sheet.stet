@@ -95,8 +95,28 @@ fn with_cell(source: [u8], column: Size, value: Str) -> List<u8> {
   system.raw_name_bytes(changed)
 }
 
+// A row that isn't named is left exactly as it was, and in one that is, only that cell changes.
+pub spec fn is_assigned(
+  was: Row,
+  now: Row,
+  key_column: Size,
+  column: Size,
+  values: Map<Text, Text>,
+) -> Bool {
+  if key_column >= was.cells.size { return false }
+  value = values.get(was.cells[key_column]) else return now == was
+  now.cells.size == was.cells.size and every at in 0..was.cells.size {
+    now.cells[at] == if at == column { value } else { was.cells[at] }
+  }
+}
+
 // In each row whose cell in `key_column` is a key of `values`, sets `column` to that key's value.
 pub fn Sheet.assign(edit self, key_column: Size, column: Size, values: Map<Text, Text>) {
+  claim @rows.size == (old @rows).size
+  claim every at in 0..@rows.size {
+    is_assigned((old @rows)[at], @rows[at], key_column, column, values)
+  }
+
   for edit row in @rows {
     value = values.get(row.cells[key_column]) else continue
     if row.cells[column] == value { continue }
