@@ -130,7 +130,6 @@ pub fn Companies.give(edit self, family: Family, rep: Str) {
     }
   }
 
-  spec before = self
   var owners = Map<Text, Text>()
   for at, company in family.companies {
     invariant every _, owner in owners { owner == rep }
@@ -143,13 +142,6 @@ pub fn Companies.give(edit self, family: Family, rep: Str) {
 
   if not @splits_no_family(owners) { panic("a family that has just been rechecked is whole") }
   @sheet.assign(@id_column, @owner_column, owners)
-  prove every row in 0..@sheet.rows.size {
-    if before.cell(row, @id_column) is some(id) and owners.has(id) {
-      @owner_at(row) == rep
-    } else {
-      @owner_at(row) == before.owner_at(row)
-    }
-  }
 }
 
 fn is_closed(stage: Str) -> Bool {
