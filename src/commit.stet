@@ -4,8 +4,9 @@
 // instant, and that's the point at which the move counts as made. If it doesn't happen, the deals
 // are returned.
 import ./approval { ApprovedPlan }
-import ./customers { Deals }
+import ./customers { Companies, Deals }
 import ./journal { Finish, Handover, Journal, Step }
+import ./plan { Move }
 import ./recheck
 import ./sheet
 import ./swap { Replacement }
@@ -21,6 +22,18 @@ fn save(
 ) -> Bool {
   change = Replacement { file, was, now: snapshot.bytes(file), step }
   swap.replace(space, edit journal, change, () => snapshot.is_current_apart_from(space, file))
+}
+
+fn handovers_for(move: Move) -> List<Handover> {
+  moving = Set.of(
+    move.family.companies.filter(company => company.owner != move.to).map(company => company.id)
+  )
+  move.family.open_deals.filter(deal => deal.owner != move.to).map(deal => Handover {
+    deal: deal.id,
+    from: deal.owner,
+    to: move.to,
+    company: if moving.has(deal.company) { deal.company } else { none },
+  })
 }
 
 spec fn may_make(approved: ApprovedPlan, at: Size, journal: Journal, snapshot: Snapshot) -> Bool {
@@ -55,10 +68,7 @@ pub fn move_family(
 
   saved = approved.saved
   move = saved.plan.draft.moves[at]
-  handovers = move.family.open_deals
-    .filter(deal => deal.owner != move.to)
-    .map(deal => Handover { deal: deal.id, from: deal.owner, to: move.to })
-
+  handovers = handovers_for(move)
   if not handovers.is_empty() {
     old_deals = snapshot.give_deals(move.family, move.to)
     if not save(space, edit journal, snapshot, :deals, old_deals, :deals_moved(handovers)) {
@@ -77,15 +87,22 @@ pub fn move_family(
   save(space, edit journal, snapshot, :companies, old_companies, :family_finished(finish))
 }
 
-// Gives back the deals that went ahead of a family that didn't follow. One that somebody has since
-// given to a third rep stays with them.
+// A deal stays where it is if somebody has since given it to a third rep, or has moved its company
+// after it by hand.
+fn should_return(handover: Handover, companies: Companies, deals: Deals) -> Bool {
+  has_followed = handover.company is some(id) and companies.get(id)?.owner == handover.to
+  deals.owner_of(handover.deal) == handover.to and not has_followed
+}
+
+// Gives back the deals that went ahead of a family that didn't follow.
 pub fn return_deals(space: Workspace, edit journal: Journal) {
   if journal.in_transit.is_empty() { return }
   space.keep_trying(() => {
+    companies = Companies.of(sheet.parse(DataFile.companies.file_name, space.read(:companies)))
     was = space.read(:deals)
     var deals = Deals.of(sheet.parse(DataFile.deals.file_name, was))
-    untouched = journal.in_transit.filter(handover => deals.owner_of(handover.deal) == handover.to)
-    deals.set_owners(Map.of(untouched, handover => (handover.deal, handover.from)))
+    returning = journal.in_transit.filter(handover => should_return(handover, companies, deals))
+    deals.set_owners(Map.of(returning, handover => (handover.deal, handover.from)))
     now = deals.sheet.bytes()
     swap.replace(
       space,

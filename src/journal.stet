@@ -7,7 +7,8 @@ import ./workspace { DataFile }
 
 const path = "plans/journal.jsonl"
 
-pub data Handover { deal: Text, from: Text, to: Text }
+// `company` is the deal's company, if that's to change hands too.
+pub data Handover { deal: Text, from: Text, to: Text, company: Text? = none }
 
 // A family's deals move first. Then either its companies move, which finishes it, or the deals are
 // returned.

@@ -352,15 +352,30 @@ test "a deal that closes after a kill at any instant keeps its family from movin
   })
 }
 
+// Leaves acme's deals with bob, and its companies where they were.
+fn kill_halfway() {
+  applying = start_command("crm apply q1")
+  while owners("deals.csv", 2).starts_with("ann") { _ = tasks.sleep(100us) }
+  applying.signal(:kill)
+  expect all_owners() == "ann cy ann bob / bob bob ann bob"
+}
+
+test "deals aren't taken back from a family that somebody has finished moving by hand"
+    with scenarios {
+  with_one_move(() => {
+    kill_halfway()
+    edit_file("companies.csv", "Acme,,ann", "Acme,,bob")
+    edit_file("companies.csv", "acme,cy", "acme,bob")
+    expect last_line("crm apply q1").starts_with("No follow-up plan")
+    expect all_owners() == owners_between[1]
+  })
+}
+
 test "a recovery can itself be interrupted, and leaves a deal that somebody has given away"
     with scenarios {
   set_time_limit(120s)
   with_one_move(() => {
-    applying = start_command("crm apply q1")
-    while owners("deals.csv", 2).starts_with("ann") { _ = tasks.sleep(100us) }
-    applying.signal(:kill)
-    expect all_owners() == "ann cy ann bob / bob bob ann bob"
-
+    kill_halfway()
     edit_file("deals.csv", "d2,acme-uk,bob", "d2,acme-uk,dee")
     _ = simulate(() => run_command("crm status q1"))
     expect finished_count() == 0 and all_owners() == "ann cy ann bob / ann dee ann bob"
