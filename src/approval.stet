@@ -36,12 +36,18 @@ pub fn approve(folder: io.Folder, saved: SavedPlan, by: Approver, now: Moment) -
   approval
 }
 
-pub fn load(folder: io.Folder, name: Name) -> ApprovedPlan {
-  saved = plan_files.load(folder, name)
-  approval = find(folder, name) else fail error.other("plan {name} hasn't been approved")
+// Returns none if the plan hasn't been approved, and fails if it has been edited since.
+pub fn approval_of(folder: io.Folder, saved: SavedPlan) -> Approval? {
+  approval = try find(folder, saved.name)
   if approval.plan_sha256 != saved.digest {
-    fail error.other("plan {name} has been edited since it was approved")
+    fail error.other("plan {saved.name} has been edited since it was approved")
   }
 
+  approval
+}
+
+pub fn load(folder: io.Folder, name: Name) -> ApprovedPlan {
+  saved = plan_files.load(folder, name)
+  approval = approval_of(folder, saved) else fail error.other("plan {name} hasn't been approved")
   ApprovedPlan { saved, approval }
 }

@@ -88,8 +88,12 @@ fn approve(space: Workspace, name: Name, by: Approver) -> Text {
 }
 
 fn status(space: Workspace, name: Name) -> List<Text> {
-  saved = plan_files.load(space.folder, name)
   _turn = space.take_turn()
+  saved = plan_files.load(space.folder, name)
+
+  // The journal knows a plan by its digest, so an edited one would seem to have no finished moves.
+  _ = approval.approval_of(space.folder, saved)
+
   finished = commit.recover(space).finished_in(saved.digest)
   snapshot = space.snapshot()
   forecast = recheck.forecast(saved.plan.draft.moves, finished, snapshot.world)

@@ -116,6 +116,7 @@ test "a plan isn't applied unless it's the one that was approved" with scenarios
     expect run_command("crm approve q1 --by dana").exit_code == 0
     edit_file("plans/q1.json", `"to": "cy"`, `"to": "ann"`)
     expect run_command("crm apply q1") == refusal("plan q1 has been edited since it was approved")
+    expect run_command("crm status q1") == refusal("plan q1 has been edited since it was approved")
     expect all_owners() == owners_before
   })
 }
