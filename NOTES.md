@@ -20,3 +20,25 @@ SPEC.md is a short brief, so these were decided without the owner.
 4. Nobody's edit is lost, and an edit to an unrelated field never blocks a move.
 5. No move puts a rep over capacity.
 6. After any interruption, I'm told truly which moves are finished, and none is made twice.
+
+## Other rules
+- Headings, stages and the words in rules ignore ASCII case. Ids and reps don't. Spaces around a cell
+  and rows that are all blank are ignored.
+- A file that isn't valid CSV, lacks a needed column, or has a blank or repeated id stops the command.
+  So does a file that's a symbolic link, and for `apply`, a customer file that's read-only.
+- A company whose chain of parents loops or leads out of the file is left as it is, and listed. A deal
+  whose company isn't in the file is ignored.
+- A blank field is in no range. A field that isn't a plain number of up to four decimal places stops
+  the rules at the first one that depends on it, and the family is listed if no earlier rule took it.
+- Families are placed in order of id, and every first choice is tried before any second choice.
+- A rep who is over capacity loses families to later rules, until they're within it.
+- `plan` refuses a rule whose rep isn't in reps.csv. After that, such a rep just has no room.
+- A plan's name has only letters, digits, - and _, and a saved plan is never replaced.
+- Anyone who can write to the folder can approve. Approving again keeps the first approver, unless
+  the file has been edited, and then it counts as a new plan with no finished moves.
+- Being overtaken isn't final. If the edit is undone, the move is valid again.
+- `apply` drafts the follow-up once no valid move is left. It covers the overtaken moves' companies,
+  in whichever families they're in now. It isn't saved if it has no moves, or an earlier one's moves.
+- A deal that moved ahead of its family is taken back even if it has closed since. It stays if
+  somebody has given it to a third rep, or has moved its company after it by hand.
+- Only one `apply` runs in a folder at a time, and a second is refused.

@@ -1,0 +1,5 @@
+rep,capacity
+ann,5
+bob,3
+cy,3
+dee,3
