@@ -20,6 +20,7 @@ SPEC.md is a short brief, so these were decided without the owner.
 4. Nobody's edit is lost, and an edit to an unrelated field never blocks a move.
 5. No move puts a rep over capacity.
 6. After any interruption, I'm told truly which moves are finished, and none is made twice.
+7. An interruption alone doesn't change which families move.
 
 ## Other rules
 - Headings, stages and the words in rules ignore ASCII case. Ids and reps don't. Spaces around a cell
@@ -36,6 +37,8 @@ SPEC.md is a short brief, so these were decided without the owner.
 - A plan's name has only letters, digits, - and _, and a saved plan is never replaced.
 - Anyone who can write to the folder can approve. Approving again keeps the first approver, unless
   the file has been edited, and then it counts as a new plan with no finished moves.
+- `apply` looks for its next move from just after the plan's latest finished one, and then around from
+  the top. That decides between two moves that want the same room.
 - Being overtaken isn't final. If the edit is undone, the move is valid again.
 - `apply` drafts the follow-up once no valid move is left. It covers the overtaken moves' companies,
   in whichever families they're in now. It isn't saved if it has no moves, or an earlier one's moves.

@@ -11,8 +11,6 @@ pub type Run {
   pub readonly approved: ApprovedPlan,
   pub readonly journal: Journal,
   pub readonly snapshot: Snapshot,
-  // Where to look for the next move.
-  position: Size = 0,
 }
 
 pub fn Run.begin(space: Workspace, take approved: ApprovedPlan) -> Run {
@@ -29,9 +27,8 @@ fn Run.attempt(edit self, space: Workspace) -> Attempt {
   _turn = space.take_turn()
   @snapshot.refresh(space)
   moves = @approved.saved.plan.draft.moves
-  finished = @journal.finished_in(@approved.saved.digest)
-  at = recheck.next_valid(moves, finished, @position, @snapshot.world, @snapshot.world.capacity())
-    else return :nothing_left
+  progress = @journal.progress_of(@approved.saved.digest)
+  at = recheck.next_move(moves, progress, @snapshot.world) else return :nothing_left
 
   // Ctrl-C lets this family finish.
   is_moved = tasks.uncanceled(forever, () => {
@@ -40,9 +37,7 @@ fn Run.attempt(edit self, space: Workspace) -> Attempt {
     false
   })
 
-  if not is_moved { return :files_changed }
-  @position = at + 1
-  :moved(at)
+  if is_moved { :moved(at) } else { :files_changed }
 }
 
 // Makes one move, and returns its position in the plan. Returns none if no valid move is left, or
@@ -63,5 +58,5 @@ pub fn Run.step(edit self, space: Workspace) -> Size? {
 // Says where each move stands, as of the last step.
 pub fn Run.forecast(self) -> Forecast {
   saved = @approved.saved
-  recheck.forecast(saved.plan.draft.moves, @journal.finished_in(saved.digest), @snapshot.world)
+  recheck.forecast(saved.plan.draft.moves, @journal.progress_of(saved.digest), @snapshot.world)
 }

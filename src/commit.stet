@@ -39,7 +39,7 @@ fn handovers_for(move: Move) -> List<Handover> {
 spec fn may_make(approved: ApprovedPlan, at: Size, journal: Journal, snapshot: Snapshot) -> Bool {
   moves = approved.saved.plan.draft.moves
   at < moves.size
-    and not journal.finished_in(approved.saved.digest).has(moves[at].family.top)
+    and not journal.progress_of(approved.saved.digest).finished.has(moves[at].family.top)
     and recheck.assumptions_hold(moves[at], snapshot.world, snapshot.world.capacity())
 }
 

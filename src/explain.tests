@@ -1,4 +1,5 @@
 import ./planner
+import ./progress { Progress }
 import ./samples { Files }
 
 // Replaces some text in the sample files, and returns why acme's move is overtaken.
@@ -12,7 +13,7 @@ fn why(from: Str, to: Str) -> Text {
     reps: start.reps.replace(from, to),
   }.world()
 
-  forecast = recheck.forecast(moves, Set(), now)
+  forecast = recheck.forecast(moves, Progress.new(), now)
   :overtaken(obstacle) = forecast.standings[0] else return "it isn't"
   why_overtaken(moves[0], obstacle, now, forecast.capacity).join("; ")
 }

@@ -3,6 +3,7 @@
 import error
 import io
 import json { Json }
+import ./progress { Progress }
 import ./workspace { DataFile }
 
 const path = "plans/journal.jsonl"
@@ -29,12 +30,12 @@ pub type Journal {
   pub readonly unsettled: Swap? = none,
   // Deals that have moved ahead of their companies.
   pub readonly in_transit: List<Handover> = [],
-  // The top parents of the families that have moved, by the digest of their plan.
-  finished: Map<Text, Set<Text>> = Map(),
+  // Each plan's progress, by its digest.
+  plans: Map<Text, Progress> = Map(),
 }
 
-pub fn Journal.finished_in(self, plan_sha256: Str) -> Set<Text> {
-  @finished.get(plan_sha256) else Set()
+pub fn Journal.progress_of(self, plan_sha256: Str) -> Progress {
+  @plans.get(plan_sha256) else Progress.new()
 }
 
 fn Journal.follow(edit self, event: Event) {
@@ -46,7 +47,7 @@ fn Journal.follow(edit self, event: Event) {
     :done(:deals_returned) => @in_transit.clear()
     :done(:family_finished(finish)) => {
       @in_transit.clear()
-      @finished.get_or_insert(finish.plan_sha256, Set()).add(finish.family)
+      @plans.get_or_insert(finish.plan_sha256, Progress.new()).add(finish.family)
     }
   }
 }

@@ -17,7 +17,8 @@ test "a later run learns what's finished, and what's halfway" {
   }
 
   expect open(folder) == journal
-  expect journal.finished_in("abc") == Set.of(["acme"]) and journal.finished_in("xyz").is_empty()
+  expect journal.progress_of("abc").finished == Set.of(["acme"])
+  expect journal.progress_of("xyz").finished.is_empty()
   expect journal.in_transit == [handover] and journal.unsettled == swap
 
   journal.record(folder, :done(step))
@@ -34,7 +35,8 @@ test "a torn last line is dropped" {
   journal = open(folder)
   expect folder.read_text(path) == whole
   journal.record(folder, finish("bolt"))
-  expect open(folder).finished_in("abc").size == 2
+  expect open(folder).progress_of("abc").finished.size == 2
+  expect open(folder).progress_of("abc").latest == "bolt"
 }
 
 test "damage further up is refused, and left as it is" {

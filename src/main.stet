@@ -94,9 +94,9 @@ fn status(space: Workspace, name: Name) -> List<Text> {
   // The journal knows a plan by its digest, so an edited one would seem to have no finished moves.
   _ = approval.approval_of(space.folder, saved)
 
-  finished = commit.recover(space).finished_in(saved.digest)
+  progress = commit.recover(space).progress_of(saved.digest)
   snapshot = space.snapshot()
-  forecast = recheck.forecast(saved.plan.draft.moves, finished, snapshot.world)
+  forecast = recheck.forecast(saved.plan.draft.moves, progress, snapshot.world)
   report.standings(saved, forecast, snapshot.world, is_brief: false)
 }
 

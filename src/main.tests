@@ -269,6 +269,32 @@ test "a signal stops apply between families, and it can be resumed" with scenari
   })
 }
 
+// The plan is a, b, c. Once bob's capacity is cut, b's move makes room for just one of the others.
+const rivals_for_room = Files {
+  companies: "id,name,parent,owner,region\na,,,ann,West\nb,,,bob,East\nc,,,ann,West\n",
+  deals: "id,company,owner,stage\n",
+  reps: "rep,capacity\nann,2\nbob,2\ncy,2\n",
+}
+
+test "an interruption doesn't change which of two families gets the last place" with scenarios {
+  with_approved_plan(rivals_for_room, () => {
+    edit_file("reps.csv", "bob,2", "bob,1")
+    foretold = run_command("crm status q1").stdout
+    expect foretold.starts_with("Still valid: b -> cy\nStill valid: c -> bob\nOvertaken: a -> bob")
+
+    applying = start_command("crm apply q1")
+    while owners("companies.csv", 3) == "ann bob ann" { _ = tasks.sleep(100us) }
+    applying.signal(each(:int, :kill))
+    _ = applying.wait_for_exit(1m)
+    expect owners("companies.csv", 3) == "ann cy ann"
+
+    expect run_command("crm status q1").stdout
+      .starts_with("Finished: b -> cy\nStill valid: c -> bob\nOvertaken: a -> bob")
+    expect run_command("crm apply q1").exit_code == 1
+    expect owners("companies.csv", 3) == "ann cy bob"
+  })
+}
+
 fn finished_count() -> Size {
   status = run_command("crm status q1")
   expect status.exit_code == 0

@@ -1,6 +1,7 @@
 // Decides whether what a move assumed is still true.
 import ./capacity { Capacity }
 import ./plan { Move }
+import ./progress { Progress }
 import ./world { World }
 
 pub type Obstacle = family_changed | facts_changed | rules_changed | no_room
@@ -43,7 +44,7 @@ fn is_ready(move: Move, finished: Set<Text>, world: World, capacity: Capacity) -
 
 // Returns the position of the next move that can be made, looking from `start` and then around from
 // the top, since a later move may have made room for an earlier one.
-pub fn next_valid(
+fn next_valid(
   moves: [Move],
   finished: Set<Text>,
   start: Size,
@@ -70,15 +71,19 @@ pub fn next_valid(
   moves.first_items(start).find_where(move => is_ready(move, finished, world, capacity))
 }
 
+// Returns the position of the move to make now, or none if no valid move is left.
+pub fn next_move(moves: [Move], progress: Progress, world: World) -> Size? {
+  next_valid(moves, progress.finished, progress.position(moves), world, world.capacity())
+}
+
 pub type Standing = finished | still_valid | overtaken(Obstacle)
 
 // `capacity` is as it will be once the valid moves have been made.
 pub data Forecast { standings: List<Standing>, capacity: Capacity }
 
-// Says what would become of each move if the plan were resumed now. `finished` has the top parents
-// of the families that it has already moved.
-pub fn forecast(moves: [Move], finished: Set<Text>, world: World) -> Forecast {
-  var capacity = world.capacity(), made = copy finished, start = 0
+// Says what would become of each move if the plan were resumed now.
+pub fn forecast(moves: [Move], progress: Progress, world: World) -> Forecast {
+  var capacity = world.capacity(), made = copy progress.finished, start = progress.position(moves)
   while next_valid(moves, made, start, world, capacity) is some(at) {
     capacity.transfer(moves[at].family, moves[at].to)
     made.add(moves[at].family.top)
@@ -86,7 +91,7 @@ pub fn forecast(moves: [Move], finished: Set<Text>, world: World) -> Forecast {
   }
 
   standings: List<Standing> = moves.map(move => {
-    if finished.has(move.family.top) { return Standing.finished }
+    if progress.finished.has(move.family.top) { return Standing.finished }
     if made.has(move.family.top) { return Standing.still_valid }
     :overtaken(obstacle(move, world, capacity) else panic("no valid move is left"))
   })

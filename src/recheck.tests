@@ -7,7 +7,7 @@ fn standings_after(start: Files, change: fn(edit Files)) -> List<Standing> {
   moves = planner.draft(friday, friday.companies.ids()).moves
   var files = copy start
   change(edit files)
-  forecast(moves, Set(), files.world()).standings
+  forecast(moves, Progress.new(), files.world()).standings
 }
 
 // Replaces some text in whichever of the sample files has it, and returns what becomes of acme.

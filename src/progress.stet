@@ -1,0 +1,23 @@
+// How far a plan has got. This is all that a run knows of the moves before it, whether it made them
+// itself or has been resumed, so an interruption can't change what it does next.
+import ./plan { Move }
+
+pub type Progress {
+  // The top parents of the families that have moved.
+  pub readonly finished: Set<Text> = Set(),
+  // The one that moved last.
+  pub readonly latest: Text? = none,
+}
+
+pub fn Progress.new() -> Progress { Progress {} }
+
+pub fn Progress.add(edit self, top: Str) {
+  @finished.add(top)
+  @latest = top
+}
+
+// Returns where to look for the next move, which is just after the latest.
+pub fn Progress.position(self, moves: [Move]) -> Size {
+  at = moves.find_where(move => move.family.top == @latest) else return 0
+  at + 1
+}
