@@ -35,6 +35,7 @@ SPEC.md is a short brief, so these were decided without the owner.
 - A rep who is over capacity loses families to later rules, until they're within it.
 - `plan` refuses a rule whose rep isn't in reps.csv. After that, such a rep just has no room.
 - A plan's name has only letters, digits, - and _, and a saved plan is never replaced.
+- A plan that has been edited to move a family twice is refused.
 - Anyone who can write to the folder can approve. Approving again keeps the first approver, unless
   the file has been edited, and then it counts as a new plan with no finished moves.
 - `apply` looks for its next move from just after the plan's latest finished one, and then around from

@@ -121,6 +121,15 @@ test "a plan isn't applied unless it's the one that was approved" with scenarios
   })
 }
 
+test "a plan that was edited to move a family twice can't be approved" with scenarios {
+  with_files(Files {}, () => {
+    expect run_command("crm plan q1").exit_code == 0
+    edit_file("plans/q1.json", `"top": "core"`, `"top": "bolt"`)
+    expect run_command("crm approve q1 --by dana")
+      == refusal(`"plans/q1.json" is damaged: it moves a family twice`)
+  })
+}
+
 test "apply moves families with their open deals, and keeps the weekend's edits" with scenarios {
   with_approved_plan(Files {}, () => {
     edit_file("companies.csv", "222", `"call, later"`)

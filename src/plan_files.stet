@@ -36,6 +36,11 @@ pub fn find(folder: io.Folder, name: Name) -> SavedPlan? {
     fail error.other("{plan_path(name)} is damaged: {e}")
   }
 
+  // The journal knows a move by its family, so it would call both finished after making one.
+  if Set.of(plan.draft.moves.map(move => move.family.top)).size != plan.draft.moves.size {
+    fail error.other("{plan_path(name)} is damaged: it moves a family twice")
+  }
+
   SavedPlan { name, digest: digest_of(bytes), plan }
 }
 
