@@ -7,8 +7,8 @@ import server/scenarios {
   CommandResult, HostProcess, check_concurrent, main_host, power_loss, read_file, run_command,
   start_command, write_file,
 }
-import ./plan { Move }
-import ./samples { Files, Position, Region, Rep, Sample, SampleDeal, SampleRule }
+import ./model { ModelMove, WeekendEdit }
+import ./samples { Files, Sample }
 
 fn with_files(files: Files, scene: fn()) {
   scenarios.run(
@@ -441,54 +441,8 @@ test "others can look and plan during an apply, and never see half a family" wit
   })
 }
 
-type WeekendEdit =
-  | parent(Position, Position?)
-  | owner(Position, Rep)
-  | region(Position, Region)
-  | deal(Position, SampleDeal)
-  | rule(Position, SampleRule)
-  | limit(Rep, Position)
-
-fn after_weekend(friday: Sample, edits: [WeekendEdit]) -> Sample {
-  var sample = copy friday
-  for change in edits {
-    match change {
-      :parent(id, parent) => sample.companies[id].parent = parent
-      :owner(id, rep) => sample.companies[id].owner = rep
-      :region(id, region) => sample.companies[id].region = region
-      :deal(id, deal) => sample.deals[id % 4] = deal
-      :rule(at, rule) => sample.rules[at % 3] = rule
-      :limit(rep, limit) => sample.limits[Int(rep)] = limit
-    }
-  }
-
-  sample
-}
-
-// README.md's list of what a move assumes, worked out slowly and without the program's code.
-fn model_allows(move: Move, friday: Sample, now: Sample) -> Bool {
-  (top, rep) = (samples.position(move.family.top), samples.rep_named(move.to))
-  for id in 0..6 {
-    if friday.top_of(id) != top and now.top_of(id) != top { continue }
-    (was, company) = (friday.companies[id], now.companies[id])
-    if (was.parent, was.owner) != (company.parent, company.owner) { return false }
-  }
-
-  for id in 0..4 {
-    (was, deal) = (friday.deals[id], now.deals[id])
-    is_involved = (was.is_open and friday.top_of(was.company) == top)
-      or (deal.is_open and now.top_of(deal.company) == top)
-    if is_involved and was != deal { return false }
-  }
-
-  region = now.companies[top].region
-  if not move.facts.is_empty() and region != friday.companies[top].region { return false }
-  chosen = now.rules.first_where(
-    rule => (rule.region else region) == region and not move.passed_over.has(rule.rep.name)
-  )
-  var moved = copy now
-  moved.give(top, rep)
-  chosen?.rep == rep and moved.load(rep) <= now.limits[Int(rep)]
+fn saved_moves(name: Str) -> List<ModelMove> {
+  model.from_plan(json.decode<Plan>(contents("plans/{name}.json")).draft.moves)
 }
 
 test "whatever is edited, apply does what a model says, and what status foretold" (
@@ -497,27 +451,21 @@ test "whatever is edited, apply does what a model says, and what status foretold
 ) with scenarios {
   set_time_limit(120s)
   with_approved_plan(friday.files(), () => {
-    var model = after_weekend(friday, edits.filter_map(change => change))
-    monday = model.files()
-    write_file("crm/companies.csv", monday.companies)
-    write_file("crm/deals.csv", monday.deals)
-    write_file("crm/rules.csv", monday.rules)
-    write_file("crm/reps.csv", monday.reps)
+    moves = model.full_plan(friday)
+    expect saved_moves("q1") == moves
 
-    var left = json.decode<Plan>(contents("plans/q1.json")).draft.moves, made = 0
-    for _ in 0..6 {
-      left.retain(move => {
-        if not model_allows(move, friday, model) { return true }
-        model.give(samples.position(move.family.top), samples.rep_named(move.to))
-        made += 1
-        false
-      })
-    }
+    monday = model.after_weekend(friday, edits.filter_map(change => change))
+    files = monday.files()
+    write_file("crm/companies.csv", files.companies)
+    write_file("crm/deals.csv", files.deals)
+    write_file("crm/rules.csv", files.rules)
+    write_file("crm/reps.csv", files.reps)
 
+    outcome = model.apply(moves, friday, monday)
     expect last_line("crm status q1")
-      == "Plan q1: 0 finished, {made} still valid, {left.size} overtaken"
-    expect run_command("crm apply q1").exit_code == if left.is_empty() { 0 } else { 1 }
-    expect contents("companies.csv") == model.files().companies
-    expect contents("deals.csv") == model.files().deals
+      == "Plan q1: 0 finished, {outcome.made.size} still valid, {outcome.overtaken.size} overtaken"
+    expect run_command("crm apply q1").exit_code == if outcome.overtaken.is_empty() { 0 } else { 1 }
+    expect contents("companies.csv") == outcome.end.files().companies
+    expect contents("deals.csv") == outcome.end.files().deals
   })
 }

@@ -1,3 +1,4 @@
+import ./model
 import ./samples { Files, Rep, Sample }
 
 fn draft_for(files: Files) -> Draft {
@@ -77,8 +78,7 @@ test "every move follows a rule and fits, and no family is left that could be pl
   planned = draft_for(start.files())
   for move in planned.moves {
     (top, rep) = (samples.position(move.family.top), samples.rep_named(move.to))
-    region = sample.companies[top].region
-    expect sample.rules.any(rule => rule.rep == rep and (rule.region else region) == region)
+    expect model.rules_met(sample, top).any(rule => rule.rep == rep)
     before = copy sample
     sample.give(top, rep)
     expect sample != before and sample.load(rep) <= sample.limits[Int(rep)]
@@ -87,10 +87,8 @@ test "every move follows a rule and fits, and no family is left that could be pl
   for top in 0..6 {
     if sample.top_of(top) != top { continue }
     is_left_out = planned.left_out.any(left => left.company == "{top}")
-    region = sample.companies[top].region
     var is_placed = false
-    for rule in sample.rules {
-      if (rule.region else region) != region { continue }
+    for rule in model.rules_met(sample, top) {
       var given = copy sample
       given.give(top, rule.rep)
       if given == sample { is_placed = true }
@@ -99,4 +97,8 @@ test "every move follows a rule and fits, and no family is left that could be pl
 
     expect is_placed or is_left_out
   }
+}
+
+test "the plan is the one that a model drafts" (sample: Sample) {
+  expect model.from_plan(draft_for(sample.files()).moves) == model.full_plan(sample)
 }

@@ -39,9 +39,11 @@ pub fn Files.world(self) -> World {
 pub type Rep = ann | bob | cy
 pub type Region = west | east
 pub type Position = Int where 0 <= it <= 5
-pub data SampleCompany { parent: Position?, owner: Rep, region: Region }
+pub type Staff = number(Position) | blank | words
+pub data Range { low: Position?, high: Position? } where (low else 0) <= (high else 5)
+pub data SampleCompany { parent: Position?, owner: Rep, region: Region, staff: Staff }
 pub data SampleDeal { company: Position, owner: Rep, is_open: Bool }
-pub data SampleRule { rep: Rep, region: Region? }
+pub data SampleRule { rep: Rep, region: Region?, staff: Range? }
 
 // A world to be generated. The ids are positions in these arrays, and parents may form loops.
 pub data Sample {
@@ -51,17 +53,26 @@ pub data Sample {
   limits: [Position; 3],
 }
 
+fn cell(number: Position?) -> Text { number.map(n => "{n}") else "" }
+
 pub fn Sample.files(self) -> Files {
   var files = Files {
-    companies: "id,parent,owner,region\n",
+    companies: "id,parent,owner,region,staff\n",
     deals: "id,company,owner,stage\n",
-    rules: "rep,region\n",
+    rules: "rep,region,staff\n",
     reps: "rep,capacity\n",
   }
 
   for id, company in @companies {
-    parent = company.parent.map(at => "{at}") else ""
-    files.companies.add("{id},{parent},{company.owner.name},{company.region.name}\n")
+    staff = match company.staff {
+      :number(count) => "{count}"
+      :blank => ""
+      :words => "a few"
+    }
+
+    files.companies.add(
+      "{id},{cell(company.parent)},{company.owner.name},{company.region.name},{staff}\n"
+    )
   }
 
   for id, deal in @deals {
@@ -70,7 +81,8 @@ pub fn Sample.files(self) -> Files {
   }
 
   for rule in @rules {
-    files.rules.add("{rule.rep.name},{rule.region?.name else ""}\n")
+    staff = rule.staff.map(range => "{cell(range.low)}..{cell(range.high)}") else ""
+    files.rules.add("{rule.rep.name},{rule.region?.name else ""},{staff}\n")
   }
 
   for rep in Rep.all { files.reps.add("{rep.name},{@limits[Int(rep)]}\n") }

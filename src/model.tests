@@ -1,0 +1,144 @@
+// What README.md and NOTES.md say, worked out slowly and without the program's code.
+import ./plan { Move }
+import ./samples { Position, Region, Rep, Sample, SampleDeal, SampleRule, Staff }
+
+pub type WeekendEdit =
+  | parent(Position, Position?)
+  | owner(Position, Rep)
+  | region(Position, Region)
+  | staff(Position, Staff)
+  | deal(Position, SampleDeal)
+  | rule(Position, SampleRule)
+  | limit(Rep, Position)
+
+pub fn after_weekend(friday: Sample, edits: [WeekendEdit]) -> Sample {
+  var sample = copy friday
+  for change in edits {
+    match change {
+      :parent(id, parent) => sample.companies[id].parent = parent
+      :owner(id, rep) => sample.companies[id].owner = rep
+      :region(id, region) => sample.companies[id].region = region
+      :staff(id, staff) => sample.companies[id].staff = staff
+      :deal(id, deal) => sample.deals[id % 4] = deal
+      :rule(at, rule) => sample.rules[at % 3] = rule
+      :limit(rep, limit) => sample.limits[Int(rep)] = limit
+    }
+  }
+
+  sample
+}
+
+// Returns the rules that a company meets, as far as the first that needs a number it hasn't got.
+pub fn rules_met(sample: Sample, id: Position) -> List<SampleRule> {
+  company = sample.companies[id]
+  var met = List<SampleRule>()
+  for rule in sample.rules {
+    if (rule.region else company.region) != company.region { continue }
+    if rule.staff is some(range) {
+      match company.staff {
+        :number(count) => if count < (range.low else 0) or count > (range.high else 5) { continue }
+        :blank => continue
+        :words => break
+      }
+    }
+
+    met.push(rule)
+  }
+
+  met
+}
+
+fn fits(sample: Sample, top: Position, rep: Rep) -> Bool {
+  var moved = copy sample
+  moved.give(top, rep)
+  moved.load(rep) <= sample.limits[Int(rep)]
+}
+
+// `tested` is the columns that the chosen rule looked at.
+pub data ModelMove { top: Position, rep: Rep, tested: List<Text>, passed_over: List<Rep> }
+
+pub fn from_plan(moves: [Move]) -> List<ModelMove> {
+  moves.map(move => ModelMove {
+    top: samples.position(move.family.top),
+    rep: samples.rep_named(move.to),
+    tested: move.facts.map(fact => fact.column),
+    passed_over: move.passed_over.map(name => samples.rep_named(name)),
+  })
+}
+
+// Plans for the families that these companies are in.
+pub fn draft(start: Sample, ids: [Position]) -> List<ModelMove> {
+  var sample = copy start, moves = List<ModelMove>(), placed = Set<Int>()
+  for choices in 1..=3 {
+    for _ in 0..6 {
+      for top in 0..6 {
+        if placed.has(top) or not ids.any(id => start.top_of(id) == top) { continue }
+        met = rules_met(start, top)
+        choice =
+          met.first_items(choices).find_where(rule => fits(sample, top, rule.rep)) else continue
+        rule = met[choice]
+        placed.add(top)
+        before = copy sample
+        sample.give(top, rule.rep)
+        if sample == before { continue }
+
+        var tested = List<Text>()
+        if rule.region is not none { tested.push("region") }
+        if rule.staff is not none { tested.push("staff") }
+        passed_over = met[..choice].map(earlier => earlier.rep)
+        moves.push(ModelMove { top, rep: rule.rep, tested, passed_over })
+      }
+    }
+  }
+
+  moves
+}
+
+pub fn full_plan(sample: Sample) -> List<ModelMove> { draft(sample, [0, 1, 2, 3, 4, 5]) }
+
+// README.md's list of what a move assumes.
+fn allows(move: ModelMove, friday: Sample, now: Sample) -> Bool {
+  top = move.top
+  for id in 0..6 {
+    if friday.top_of(id) != top and now.top_of(id) != top { continue }
+    (was, company) = (friday.companies[id], now.companies[id])
+    if (was.parent, was.owner) != (company.parent, company.owner) { return false }
+  }
+
+  for id in 0..4 {
+    (was, deal) = (friday.deals[id], now.deals[id])
+    is_involved = (was.is_open and friday.top_of(was.company) == top)
+      or (deal.is_open and now.top_of(deal.company) == top)
+    if is_involved and was != deal { return false }
+  }
+
+  (was, parent) = (friday.companies[top], now.companies[top])
+  if move.tested.has("region") and parent.region != was.region { return false }
+  if move.tested.has("staff") and parent.staff != was.staff { return false }
+  met = rules_met(now, top)
+  met.first_where(rule => not move.passed_over.has(rule.rep))?.rep == move.rep
+    and fits(now, top, move.rep)
+}
+
+// `made` is in the order that the moves are made, and `end` is the files afterward.
+pub data Outcome { made: List<ModelMove>, overtaken: List<ModelMove>, end: Sample }
+
+// Goes round and round the plan that was drafted on Friday, and is never interrupted.
+pub fn apply(moves: [ModelMove], friday: Sample, monday: Sample) -> Outcome {
+  var outcome = Outcome { made: [], overtaken: copy moves, end: monday }
+  for _ in 0..6 {
+    for move in moves {
+      if outcome.made.has(move) or not allows(move, friday, outcome.end) { continue }
+      outcome.end.give(move.top, move.rep)
+      outcome.made.push(move)
+      outcome.overtaken.retain(other => other != move)
+    }
+  }
+
+  outcome
+}
+
+pub fn follow_up(outcome: Outcome, friday: Sample) -> List<ModelMove> {
+  ids: List<Position> = [0, 1, 2, 3, 4, 5]
+  draft(outcome.end, ids.filter(id => outcome.overtaken.any(move => friday.top_of(id) == move.top)))
+}
