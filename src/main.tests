@@ -1,13 +1,14 @@
 // These tests run the real main on a simulated machine, whose folder crm holds the sample files.
 import file_details
 import json
+import random
 import sim
 import tasks
 import server/scenarios {
   CommandResult, HostProcess, check_concurrent, main_host, power_loss, read_file, run_command,
   start_command, write_file,
 }
-import ./model { ModelMove, WeekendEdit }
+import ./model { ModelMove, Outcome, WeekendEdit }
 import ./samples { Files, Sample }
 
 fn with_files(files: Files, scene: fn()) {
@@ -445,16 +446,54 @@ fn saved_moves(name: Str) -> List<ModelMove> {
   model.from_plan(json.decode<Plan>(contents("plans/{name}.json")).draft.moves)
 }
 
-test "whatever is edited, apply does what a model says, and what status foretold" (
-  friday: Sample,
-  edits: [WeekendEdit?; 3],
-) with scenarios {
-  set_time_limit(120s)
+fn expect_files(sample: Sample) {
+  expect contents("companies.csv") == sample.files().companies
+  expect contents("deals.csv") == sample.files().deals
+}
+
+// Expects the files to have the model's first few moves, and status to foretell just the rest.
+fn expect_on_course(monday: Sample, outcome: Outcome) {
+  status = run_command("crm status q1").stdout
+  finished = status.count("Finished: ")
+  var now = copy monday
+  for at, move in outcome.made {
+    label = if at < finished { "Finished" } else { "Still valid" }
+    expect status.contains("{label}: {move.top} -> {move.rep.name}\n")
+    if at < finished { now.give(move.top, move.rep) }
+  }
+
+  (valid, overtaken) = (outcome.made.size - finished, outcome.overtaken.size)
+  expect status.ends_with(
+    "Plan q1: {finished} finished, {valid} still valid, {overtaken} overtaken\n"
+  )
+  expect_files(now)
+}
+
+type Cause = ctrl_c | kill | power_cut
+type Operation = Int where 1 <= it <= 2 * most_file_operations
+data Interruption { cause: Cause, operation: Operation }
+
+fn apply_until(interruption: Interruption) {
+  applying = start_command("crm apply q1")
+  _ = sim.pause_at_file_operation(
+    interruption.operation,
+    1m,
+    () => applying.wait_for_exit(5m),
+    _ => {
+      match interruption.cause {
+        :ctrl_c => applying.signal(:int)
+        :kill => applying.signal(:kill)
+        :power_cut => power_loss()
+      }
+    },
+  )
+}
+
+fn compare_with_model(friday: Sample, monday: Sample, interruptions: [Interruption]) {
   with_approved_plan(friday.files(), () => {
     moves = model.full_plan(friday)
     expect saved_moves("q1") == moves
 
-    monday = model.after_weekend(friday, edits.filter_map(change => change))
     files = monday.files()
     write_file("crm/companies.csv", files.companies)
     write_file("crm/deals.csv", files.deals)
@@ -462,10 +501,53 @@ test "whatever is edited, apply does what a model says, and what status foretold
     write_file("crm/reps.csv", files.reps)
 
     outcome = model.apply(moves, friday, monday)
-    expect last_line("crm status q1")
-      == "Plan q1: 0 finished, {outcome.made.size} still valid, {outcome.overtaken.size} overtaken"
+    expect finished_count() == 0
+    expect_on_course(monday, outcome)
+    for interruption in interruptions {
+      apply_until(interruption)
+      expect_on_course(monday, outcome)
+    }
+
     expect run_command("crm apply q1").exit_code == if outcome.overtaken.is_empty() { 0 } else { 1 }
-    expect contents("companies.csv") == outcome.end.files().companies
-    expect contents("deals.csv") == outcome.end.files().deals
+    expect_files(outcome.end)
+
+    // However many runs it took, there's at most one follow-up, and it waits for its approval.
+    follow_up = model.follow_up(outcome, friday)
+    expect (read_file("crm/plans/q1-followup-1.json") is none) == follow_up.is_empty()
+    expect read_file("crm/plans/q1-followup-2.json") is none
+    if follow_up.is_empty() { return }
+
+    expect saved_moves("q1-followup-1") == follow_up
+    expect run_command("crm apply q1-followup-1").exit_code == 2
+    expect run_command("crm approve q1-followup-1 --by dana").exit_code == 0
+    expect run_command("crm apply q1-followup-1").exit_code == 0
+    expect_files(model.apply(follow_up, outcome.end, outcome.end).end)
   })
+}
+
+test "whatever is edited, apply does what a model says, and what status foretold" (
+  friday: Sample,
+  edits: [WeekendEdit?; 3],
+  interruptions: [Interruption?; 2],
+) with scenarios {
+  set_time_limit(120s)
+  monday = model.after_weekend(friday, edits.filter_map(change => change))
+  compare_with_model(friday, monday, interruptions.filter_map(interruption => interruption))
+}
+
+test "so it does when a busy plan is interrupted again and again" with scenarios {
+  set_time_limit(120s)
+  var rng = random.new(each(0..100))
+  loop {
+    (friday, monday) = model.draw_weekend(edit rng)
+    outcome = model.apply(model.full_plan(friday), friday, monday)
+    if outcome.made.size < 2 or outcome.overtaken.is_empty() { continue }
+
+    compare_with_model(friday, monday, List.filled_by(4, _ => Interruption {
+      cause: Cause.all[rng.below(3)],
+      operation: 1 + rng.below(most_file_operations),
+    }))
+
+    return
+  }
 }

@@ -1,4 +1,5 @@
 // What README.md and NOTES.md say, worked out slowly and without the program's code.
+import random { Rng }
 import ./plan { Move }
 import ./samples { Position, Region, Rep, Sample, SampleDeal, SampleRule, Staff }
 
@@ -26,6 +27,28 @@ pub fn after_weekend(friday: Sample, edits: [WeekendEdit]) -> Sample {
   }
 
   sample
+}
+
+// Returns a Friday's files, and Monday's. A capacity always changes, since that's what makes the
+// order of the moves matter.
+pub fn draw_weekend(edit rng: Rng) -> (Sample, Sample) {
+  friday = samples.draw(edit rng)
+  other = samples.draw(edit rng)
+  var edits: List<WeekendEdit> = [:limit(Rep.all[rng.below(3)], 1 + rng.below(3))]
+  for _ in 0..rng.below(3) {
+    id: Position = rng.below(6)
+    company = other.companies[id]
+    edits.push(match rng.below(6) {
+      0 => :parent(id, company.parent)
+      1 => :owner(id, company.owner)
+      2 => :region(id, company.region)
+      3 => :staff(id, company.staff)
+      4 => :deal(id, other.deals[id % 4])
+      else => :rule(id, other.rules[id % 3])
+    })
+  }
+
+  (friday, after_weekend(friday, edits))
 }
 
 // Returns the rules that a company meets, as far as the first that needs a number it hasn't got.

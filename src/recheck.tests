@@ -1,3 +1,6 @@
+import random
+import ./follow_up
+import ./model
 import ./planner
 import ./samples { Files }
 
@@ -89,4 +92,37 @@ test "a move can use room that a later one makes" {
 
 test "a plan that has just been drafted is all valid" (sample: samples.Sample) {
   expect standings_after(sample.files(), (edit _) => {}).all(standing => standing == :still_valid)
+}
+
+// Each step starts afresh from the files and the progress, as a run that's resumed does.
+test "wherever a plan is resumed, the same moves are foretold, made and followed up" {
+  set_time_limit(120s)
+  var rng = random.new(1)
+  for _ in 0..3000 {
+    (friday, monday) = model.draw_weekend(edit rng)
+    drafted_in = friday.files().world()
+    moves = planner.draft(drafted_in, drafted_in.companies.ids()).moves
+    planned = model.full_plan(friday)
+    expect model.from_plan(moves) == planned
+
+    outcome = model.apply(planned, friday, monday)
+    var now = copy monday, progress = Progress.new()
+    for done in 0..=outcome.made.size {
+      world = now.files().world()
+      standings = forecast(moves, progress, world).standings
+      for at, move in planned {
+        expect (standings[at] == :finished) == outcome.made[..done].has(move)
+        expect (standings[at] == :still_valid) == outcome.made[done..].has(move)
+      }
+
+      expect next_move(moves, progress, world).map(at => planned[at]) == outcome.made.get(done)
+      if outcome.made.get(done) is some(move) {
+        now.give(move.top, move.rep)
+        progress.add("{move.top}")
+      } else {
+        expect model.from_plan(follow_up.draft(moves, standings, world).moves)
+          == model.follow_up(outcome, friday)
+      }
+    }
+  }
 }

@@ -1,4 +1,6 @@
 // Small worlds for the other tests.
+import arrays
+import random { Rng }
 import ./capacity
 import ./customers { Companies, Deals }
 import ./rules
@@ -51,6 +53,43 @@ pub data Sample {
   deals: [SampleDeal; 4],
   rules: [SampleRule; 3],
   limits: [Position; 3],
+}
+
+fn draw_rep(edit rng: Rng) -> Rep { Rep.all[rng.below(3)] }
+fn draw_region(edit rng: Rng) -> Region { Region.all[rng.below(2)] }
+
+// Generated samples are mostly loops and reps with no room. These have several families that
+// compete for it.
+pub fn draw(edit rng: Rng) -> Sample {
+  Sample {
+    companies: arrays.map([0; 6], _ => SampleCompany {
+      parent: if rng.chance(0.2) { rng.below(6) } else { none },
+      owner: draw_rep(edit rng),
+      region: draw_region(edit rng),
+      staff: if rng.chance(0.9) {
+        :number(rng.below(6))
+      } else if rng.chance(0.5) {
+        :blank
+      } else {
+        :words
+      },
+    }),
+    deals: arrays.map([0; 4], _ => SampleDeal {
+      company: rng.below(6),
+      owner: draw_rep(edit rng),
+      is_open: rng.chance(0.7),
+    }),
+    rules: arrays.map([0; 3], _ => SampleRule {
+      rep: draw_rep(edit rng),
+      region: if rng.chance(0.6) { draw_region(edit rng) } else { none },
+      staff: if rng.chance(0.4) {
+        Range { low: rng.below(3), high: 2 + rng.below(4) }
+      } else {
+        none
+      },
+    }),
+    limits: arrays.map([0; 3], _ => 2 + rng.below(4)),
+  }
 }
 
 fn cell(number: Position?) -> Text { number.map(n => "{n}") else "" }
