@@ -1,6 +1,7 @@
 // companies.csv and deals.csv, seen as corporate families.
 import json { Json }
-import ./sheet { Sheet }
+import ./sheet { Row, Sheet, is_index }
+import ./tree { Link, Tree }
 
 // `parent` is blank for a top parent, and `owner` is blank if no rep has the company.
 pub data Company { id: Text, parent: Text, owner: Text }
@@ -17,11 +18,17 @@ pub type Companies {
   parent_column: Size,
   owner_column: Size,
   row_of: Map<Text, Size>,
-  // Each top parent's family, as rows.
-  members: Map<Text, List<Size>> = Map(),
-  // A company is left out if its chain of parents loops or leads out of the file.
-  top_of: Map<Text, Text> = Map(),
+  tree: Tree,
 }
+  claim @sheet.columns.get(@id_column) == "id"
+  claim @sheet.columns.get(@parent_column) == "parent"
+  claim @sheet.columns.get(@owner_column) == "owner"
+  claim is_index(@row_of, @sheet.rows, @id_column)
+  claim @tree.links.size == @sheet.rows.size
+  claim every at, row in @sheet.rows {
+    @tree.links[at].id == row.cell(@id_column)
+      and @tree.links[at].parent == row.cell(@parent_column)
+  }
 
 pub type Deals {
   pub readonly sheet: Sheet,
@@ -33,34 +40,26 @@ pub type Deals {
 }
 
 pub fn Companies.of(take sheet: Sheet) -> Companies {
+  claim if succeeds { result.sheet == old sheet }
+
   id_column = sheet.column("id")
   parent_column = sheet.column("parent")
   owner_column = sheet.column("owner")
   row_of = sheet.index_by(id_column)
-  var companies = Companies { sheet, id_column, parent_column, owner_column, row_of }
-  companies.find_families()
-  companies
+  links = sheet.rows.map(row => Link { id: row.cells[id_column], parent: row.cells[parent_column] })
+  Companies { sheet, id_column, parent_column, owner_column, row_of, tree: Tree.of(links) }
 }
 
-fn Companies.find_families(edit self) {
-  var children = Map<Text, List<Size>>()
-  for at, row in @sheet.rows {
-    children.get_or_insert(row.cells[@parent_column], []).push(at)
-  }
-
-  for top_row in children.get("") else return {
-    top = @sheet.rows[top_row].cells[@id_column]
-    var rows: List<Size> = [top_row], visited = 0
-    while visited < rows.size {
-      id = @sheet.rows[rows[visited]].cells[@id_column]
-      @top_of[id] = top
-      if children.get(id) is some(subsidiaries) { rows.extend(subsidiaries) }
-      visited += 1
-    }
-
-    @members[top] = rows
-  }
+// Each company as the file has it, in the order of the rows.
+pub spec fn Companies.listed(self) -> [Company] {
+  @sheet.rows.map(row => Company {
+    id: row.cell(@id_column),
+    parent: row.cell(@parent_column),
+    owner: row.cell(@owner_column),
+  })
 }
+
+pub spec fn Companies.top_parent(self, id: Text) -> Text? { tree.top_parent(@tree.links, id) }
 
 fn Companies.at(self, row: Size) -> Company {
   cells = @sheet.rows[row].cells
@@ -75,7 +74,11 @@ pub fn Companies.field(self, id: Str, column: Str) -> Text? {
   row.cells[try @sheet.columns.find_where(name => name == column)]
 }
 
-pub fn Companies.top_parent_of(self, id: Str) -> Text? { try @top_of.get(id) }
+pub fn Companies.top_parent_of(self, id: Str) -> Text? {
+  claim result == @top_parent(id)
+
+  @tree.top_parent_of(id)
+}
 
 pub fn Companies.ids(self) -> List<Text> { @row_of.keys() }
 
@@ -87,7 +90,7 @@ pub fn Companies.count_by_owner(self) -> Map<Text, Int> {
 }
 
 // Returns whether each subsidiary is on the same side of this set as its parent. It looks at every
-// row, so it doesn't rely on `find_families`.
+// row, so it doesn't rely on the tree.
 fn Companies.splits_no_family(self, moving: Map<Text, Text>) -> Bool {
   @sheet.rows.all(row => {
     parent = row.cells[@parent_column]
@@ -176,7 +179,7 @@ pub fn Deals.set_owners(edit self, owners: Map<Text, Text>) {
 
 // Returns none unless `top` is a top parent.
 pub fn family_of(top: Str, companies: Companies, deals: Deals) -> Family? {
-  members = (try companies.members.get(top)).map(row => companies.at(row))
+  members = (try companies.tree.members_of(top)).map(row => companies.at(row))
   var open_deals = List<Deal>()
   for company in members {
     for row in deals.open.get(company.id) else continue {

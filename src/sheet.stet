@@ -11,6 +11,8 @@ pub type Row {
   source: List<u8>,
 }
 
+pub spec fn Row.cell(self, column: Int) -> Text { @cells.get(column) else "" }
+
 pub type Sheet {
   pub readonly file_name: Literal,
   pub readonly columns: List<Text>,
@@ -60,6 +62,8 @@ pub fn parse(file_name: Literal, bytes: [u8]) -> Sheet {
 }
 
 pub fn Sheet.column(self, name: Str) -> Size {
+  claim if succeeds { @columns.get(result) == name }
+
   @columns.find_where(column => column == name)
     else fail error.other("{@file_name} has no column called {name}")
 }
@@ -69,10 +73,20 @@ pub fn Sheet.problem(self, row: Row, what: LogLine) -> error.Error {
   error.other("{@file_name}: line {row.line}: {what}")
 }
 
+pub spec fn is_index(positions: Map<Text, Size>, rows: [Row], column: Size) -> Bool {
+  (every key, at in positions {
+    key != "" and at < rows.size and rows[at].cell(column) == key
+  }) and every at, row in rows { positions.get(row.cell(column)) == at }
+}
+
 // Returns each row's position by its cell in this column. Fails if one is blank or repeated.
 pub fn Sheet.index_by(self, column: Size) -> Map<Text, Size> {
+  claim if succeeds { is_index(result, @rows, column) }
+
   var positions = Map<Text, Size>()
   for at, row in @rows {
+    invariant is_index(positions, @rows[..at], column)
+
     key = row.cells[column]
     if key.is_empty() { fail @problem(row, "the {@columns[column]} is blank") }
     if positions.get(key) is some(earlier) {
@@ -112,7 +126,7 @@ pub spec fn is_assigned(
 
 // In each row whose cell in `key_column` is a key of `values`, sets `column` to that key's value.
 pub fn Sheet.assign(edit self, key_column: Size, column: Size, values: Map<Text, Text>) {
-  claim @rows.size == (old @rows).size
+  claim @columns == old @columns and @rows.size == (old @rows).size
   claim every at in 0..@rows.size {
     is_assigned((old @rows)[at], @rows[at], key_column, column, values)
   }
