@@ -33,11 +33,19 @@ pub type Companies {
 pub type Deals {
   pub readonly sheet: Sheet,
   id_column: Size,
+  company_column: Size,
   owner_column: Size,
+  stage_column: Size,
   row_of: Map<Text, Size>,
   // Each company's open deals, as rows.
-  open: Map<Text, List<Size>> = Map(),
+  open: Map<Text, List<Size>>,
 }
+  claim @sheet.columns.get(@id_column) == "id"
+  claim @sheet.columns.get(@company_column) == "company"
+  claim @sheet.columns.get(@owner_column) == "owner"
+  claim @sheet.columns.get(@stage_column) == "stage"
+  claim is_index(@row_of, @sheet.rows, @id_column)
+  claim lists_open(@open, @sheet.rows, @company_column, @stage_column)
 
 pub fn Companies.of(take sheet: Sheet) -> Companies {
   claim if succeeds { result.sheet == old sheet }
@@ -62,6 +70,8 @@ pub spec fn Companies.listed(self) -> [Company] {
 pub spec fn Companies.top_parent(self, id: Text) -> Text? { tree.top_parent(@tree.links, id) }
 
 fn Companies.at(self, row: Size) -> Company {
+  claim @listed().get(row) == result
+
   cells = @sheet.rows[row].cells
   Company { id: cells[@id_column], parent: cells[@parent_column], owner: cells[@owner_column] }
 }
@@ -147,12 +157,34 @@ pub fn Companies.give(edit self, family: Family, rep: Str) {
   @sheet.assign(@id_column, @owner_column, owners)
 }
 
+spec fn is_open_stage(stage: Text) -> Bool {
+  word = stage.lower_ascii()
+  word != "won" and word != "lost" and not word.starts_with("closed")
+}
+
 fn is_closed(stage: Str) -> Bool {
+  claim result == not is_open_stage(stage)
+
   word = stage.lower_ascii()
   word == "won" or word == "lost" or word.starts_with("closed")
 }
 
+spec fn lists_open(open: Map<Text, List<Size>>, rows: [Row], company: Size, stage: Size) -> Bool {
+  (every id, found in open {
+    found.all_distinct(at => at) and every at in found {
+      at < rows.size and rows[at].cell(company) == id and is_open_stage(rows[at].cell(stage))
+    }
+  })
+    and every at, row in rows {
+      if is_open_stage(row.cell(stage)) {
+        open.get(row.cell(company)) is some(found) and found.any(other => other == at)
+      }
+    }
+}
+
 pub fn Deals.of(take sheet: Sheet) -> Deals {
+  claim if succeeds { result.sheet == old sheet }
+
   id_column = sheet.column("id")
   company_column = sheet.column("company")
   owner_column = sheet.column("owner")
@@ -160,11 +192,26 @@ pub fn Deals.of(take sheet: Sheet) -> Deals {
   row_of = sheet.index_by(id_column)
   var open = Map<Text, List<Size>>()
   for at, row in sheet.rows {
+    invariant lists_open(open, sheet.rows[..at], company_column, stage_column)
+
     if is_closed(row.cells[stage_column]) { continue }
     open.get_or_insert(row.cells[company_column], []).push(at)
   }
 
-  Deals { sheet, id_column, owner_column, row_of, open }
+  Deals { sheet, id_column, company_column, owner_column, stage_column, row_of, open }
+}
+
+// Each deal as the file has it, open or closed, in the order of the rows.
+pub spec fn Deals.listed(self) -> [Deal] {
+  @sheet.rows.map(row => Deal {
+    id: row.cell(@id_column),
+    company: row.cell(@company_column),
+    owner: row.cell(@owner_column),
+  })
+}
+
+pub spec fn Deals.is_open(self, at: Int) -> Bool {
+  @sheet.rows.get(at) is some(row) and is_open_stage(row.cell(@stage_column))
 }
 
 // The deal may be open or closed.
@@ -177,26 +224,96 @@ pub fn Deals.set_owners(edit self, owners: Map<Text, Text>) {
   @sheet.assign(@id_column, @owner_column, owners)
 }
 
-// Returns none unless `top` is a top parent.
-pub fn family_of(top: Str, companies: Companies, deals: Deals) -> Family? {
-  members = (try companies.tree.members_of(top)).map(row => companies.at(row))
-  var open_deals = List<Deal>()
-  for company in members {
-    for row in deals.open.get(company.id) else continue {
-      cells = deals.sheet.rows[row].cells
-      open_deals.push(Deal {
-        id: cells[deals.id_column],
-        company: company.id,
-        owner: cells[deals.owner_column],
-      })
+// `found` has each company whose chain of parents ends at `top`, and no other.
+pub spec fn Companies.are_below(self, top: Text, found: [Company]) -> Bool {
+  (every company in found { @listed().has(company) and @top_parent(company.id) == top })
+    and every company in @listed() {
+      if @top_parent(company.id) == top { found.has(company) }
     }
+}
+
+// `found` has each open deal of these companies, and no other.
+pub spec fn Deals.are_open_at(self, members: [Company], found: [Deal]) -> Bool {
+  (every deal in found {
+    members.any(company => company.id == deal.company)
+      and any at, listed in @listed() { listed == deal and @is_open(at) }
+  })
+    and every at, deal in @listed() {
+      if @is_open(at) and members.any(company => company.id == deal.company) { found.has(deal) }
+    }
+}
+
+// The family is just as the files have it, with nothing missing, added or repeated.
+pub spec fn is_family(family: Family, companies: Companies, deals: Deals) -> Bool {
+  companies.top_parent(family.top) == family.top
+    and companies.are_below(family.top, family.companies)
+    and deals.are_open_at(family.companies, family.open_deals)
+    and family.companies.strictly_sorted((a, b) => a.id < b.id)
+    and family.open_deals.strictly_sorted((a, b) => a.id < b.id)
+}
+
+fn Companies.below(self, top: Str) -> List<Company>? {
+  claim (result is not none) == (@top_parent(top) == top)
+  claim if result is some(found) { @are_below(top, found) }
+  claim if result is some(found) { found.strictly_sorted((a, b) => a.id < b.id) }
+
+  members = (try @tree.members_of(top)).map(row => @at(row))
+  prove @are_below(top, members)
+  prove members.all_distinct(company => company.id)
+  members.sorted_by(company => company.id[..])
+}
+
+fn Deals.at(self, row: Size) -> Deal {
+  claim @listed().get(row) == result
+
+  cells = @sheet.rows[row].cells
+  Deal { id: cells[@id_column], company: cells[@company_column], owner: cells[@owner_column] }
+}
+
+fn Deals.open_at(self, members: [Company]) -> List<Deal> {
+  proved require members.all_distinct(company => company.id)
+  claim @are_open_at(members, result)
+  claim result.strictly_sorted((a, b) => a.id < b.id)
+
+  var rows = List<Size>()
+  for done, company in members {
+    invariant rows.all_distinct(row => row)
+    invariant every row in rows {
+      @is_open(row) and members[..done].any(member => member.id == @listed()[row].company)
+    }
+
+    invariant every row, deal in @listed() {
+      if @is_open(row) and members[..done].any(member => member.id == deal.company) {
+        rows.any(other => other == row)
+      }
+    }
+
+    if @open.get(company.id) is some(open) { rows.extend(open) }
   }
 
-  Family {
-    top,
-    companies: members.sorted_by(company => company.id[..]),
-    open_deals: open_deals.sorted_by(deal => deal.id[..]),
-  }
+  found = rows.map(row => @at(row))
+  prove @are_open_at(members, found)
+  prove found.all_distinct(deal => deal.id)
+  found.sorted_by(deal => deal.id[..])
+}
+
+// Returns none unless `top` is a top parent.
+pub fn family_of(top: Str, companies: Companies, deals: Deals) -> Family? {
+  claim (result is not none) == (companies.top_parent(top) == top)
+  claim if result is some(family) { family.top == top and is_family(family, companies, deals) }
+
+  members = try companies.below(top)
+  open_deals = deals.open_at(members)
+  Family { top, companies: members, open_deals }
+}
+
+// Only one Family describes a top parent's, so a recorded one is still true just if it's the same.
+pub proof fn family_is_unique(one: Family, other: Family, companies: Companies, deals: Deals) {
+  require one.top == other.top, is_family(one, companies, deals), is_family(other, companies, deals)
+  claim one == other
+
+  same_members_sorted(one.companies, other.companies, (a, b) => a.id < b.id)
+  same_members_sorted(one.open_deals, other.open_deals, (a, b) => a.id < b.id)
 }
 
 // Returns how many more companies the rep would have with this family.
