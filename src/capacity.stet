@@ -1,5 +1,5 @@
 // reps.csv, which says how many companies each rep may have, beside how many they do have.
-import ./customers { Family }
+import ./customers { Company, Family }
 import ./sheet { Sheet }
 
 pub data Capacity { limits: Map<Text, Int>, loads: Map<Text, Int> }
@@ -16,6 +16,8 @@ pub fn read_limits(sheet: Sheet) -> Map<Text, Int> {
   limits
 }
 
+pub spec fn Capacity.count(self, rep: Text) -> Int { @loads.get(rep) else 0 }
+
 pub fn Capacity.load(self, rep: Str) -> Int { @loads.get(rep) else 0 }
 
 pub spec fn Capacity.fits(self, rep: Str, family: Family) -> Bool {
@@ -30,13 +32,27 @@ pub fn Capacity.has_room(self, rep: Str, family: Family) -> Bool {
   @limits.get(rep) is some(limit) and @load(rep) + family.new_to(rep) <= limit
 }
 
+// How a rep's number of companies changes when these are given to `to`.
+pub spec fn gain(rep: Text, companies: [Company], to: Text) -> Int {
+  (if rep == to { companies.size } else { 0 }) - companies.count(company => company.owner == rep)
+}
+
 // Counts the family as the rep's, for a move that's only being considered.
 pub fn Capacity.transfer(edit self, family: Family, rep: Str) {
+  claim identical(@limits, old @limits)
+  claim every other: Text {
+    @count(other) == (old self).count(other) + gain(other, family.companies, rep)
+  }
+
   // A family that fits leaves its rep within their limit, and adds to nobody else's load.
   claim if (old self).fits(rep, family) { @limits.get(rep) is some(limit) and @load(rep) <= limit }
   claim every other: Text { other == rep or @load(other) <= (old self).load(other) }
 
-  for company in family.companies {
+  for done, company in family.companies {
+    invariant every other: Text {
+      @count(other) == (old self).count(other) + gain(other, family.companies[..done], rep)
+    }
+
     if company.owner == rep { continue }
     @loads[company.owner] = @load(company.owner) - 1
     @loads[rep] = @load(rep) + 1

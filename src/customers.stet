@@ -76,10 +76,22 @@ fn Companies.at(self, row: Size) -> Company {
   Company { id: cells[@id_column], parent: cells[@parent_column], owner: cells[@owner_column] }
 }
 
-pub fn Companies.get(self, id: Str) -> Company? { @at(try @row_of.get(id)) }
+pub fn Companies.get(self, id: Str) -> Company? {
+  claim result == @listed().first_where(company => company.id == id)
+
+  @at(try @row_of.get(id))
+}
+
+// The cell that's in this company's row, under this heading.
+pub spec fn Companies.value(self, id: Text, column: Text) -> Text? {
+  row = try @sheet.rows.find_where(row => row.cell(@id_column) == id)
+  @sheet.rows[row].cell(try @sheet.columns.find_where(name => name == column))
+}
 
 // Returns none if the company or the column is gone.
 pub fn Companies.field(self, id: Str, column: Str) -> Text? {
+  claim result == @value(id, column)
+
   row = @sheet.rows[try @row_of.get(id)]
   row.cells[try @sheet.columns.find_where(name => name == column)]
 }
@@ -90,12 +102,29 @@ pub fn Companies.top_parent_of(self, id: Str) -> Text? {
   @tree.top_parent_of(id)
 }
 
-pub fn Companies.ids(self) -> List<Text> { @row_of.keys() }
+pub fn Companies.ids(self) -> List<Text> {
+  claim every id: Text { result.has(id) == @listed().any(company => company.id == id) }
+
+  @row_of.keys()
+}
+
+pub spec fn Companies.load(self, rep: Text) -> Int {
+  @listed().count(company => company.owner == rep)
+}
 
 // Returns how many companies each rep has.
 pub fn Companies.count_by_owner(self) -> Map<Text, Int> {
+  claim every rep: Text { (result.get(rep) else 0) == @load(rep) }
+
   var counts = Map<Text, Int>()
-  for row in @sheet.rows { counts.increment(row.cells[@owner_column]) }
+  for at, row in @sheet.rows {
+    invariant every rep: Text {
+      (counts.get(rep) else 0) == @listed()[..at].count(company => company.owner == rep)
+    }
+
+    counts.increment(row.cells[@owner_column])
+  }
+
   counts
 }
 

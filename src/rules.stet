@@ -25,8 +25,43 @@ fn parse_test(cell: Str) -> Test? {
   :between(low, high)
 }
 
+// It's none if the test needs a number, and the value isn't one.
+spec fn Test.accepts(self, value: Text) -> Bool? {
+  match self {
+    :one_of(words) => any word in words { word.equals_no_case_ascii(value) }
+    :between(low, high) => {
+      if value == "" { return false }
+      number = try Number.read(value)
+      not (low is some(least) and number < least) and not (high is some(most) and number > most)
+    }
+  }
+}
+
+spec fn Condition.outcome(self, companies: Companies, id: Text) -> Bool? {
+  @test.accepts(try companies.value(id, @column))
+}
+
+// A rule that's neither met nor ruled out depends on a number that can't be read.
+pub spec fn Rule.is_met(self, companies: Companies, id: Text) -> Bool {
+  every condition in @conditions { condition.outcome(companies, id) == true }
+}
+
+pub spec fn Rule.is_ruled_out(self, companies: Companies, id: Text) -> Bool {
+  any condition in @conditions { condition.outcome(companies, id) == false }
+}
+
+// The rules that the company meets, in order, as far as the first that can't be decided.
+pub spec fn rules_met(rules: [Rule], companies: Companies, id: Text) -> [Rule] {
+  decided = rules.find_where(
+    rule => not rule.is_met(companies, id) and not rule.is_ruled_out(companies, id)
+  ) else rules.size
+  rules[..decided].filter(rule => rule.is_met(companies, id))
+}
+
 // Returns none if the test needs a number, and the value isn't one.
 fn Test.passes(self, value: Str) -> Bool? {
+  claim result == @accepts(value)
+
   match self {
     :one_of(words) => words.any(word => word.equals_no_case_ascii(value))
     :between(low, high) => {
@@ -73,6 +108,9 @@ pub fn check_columns(rules: [Rule], companies: Companies) {
 type Verdict = met | not_met | unreadable(column: Text)
 
 fn Rule.verdict(self, companies: Companies, id: Str) -> Verdict {
+  claim (result is :met) == @is_met(companies, id)
+  claim (result is :not_met) == @is_ruled_out(companies, id)
+
   var verdict = Verdict.met
   for condition in @conditions {
     value = companies.field(id, condition.column) else panic("the columns have been checked")
@@ -88,8 +126,15 @@ fn Rule.verdict(self, companies: Companies, id: Str) -> Verdict {
 
 // `id` has to be a company, and the rules have to have passed `check_columns`.
 pub fn matches(rules: [Rule], companies: Companies, id: Str) -> Matches {
+  claim result.rules == rules_met(rules, companies, id)
+
   var met = List<Rule>()
-  for rule in rules {
+  for at, rule in rules {
+    invariant met == rules[..at].filter(earlier => earlier.is_met(companies, id))
+    invariant every earlier in rules[..at] {
+      earlier.is_met(companies, id) or earlier.is_ruled_out(companies, id)
+    }
+
     match rule.verdict(companies, id) {
       :met => met.push(rule)
       :not_met => {}

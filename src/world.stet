@@ -10,5 +10,8 @@ pub fn World.family(self, top: Str) -> Family? { customers.family_of(top, @compa
 pub fn World.matches(self, top: Str) -> Matches { rules.matches(@rules, @companies, top) }
 
 pub fn World.capacity(self) -> Capacity {
+  claim identical(result.limits, @limits)
+  claim every rep: Text { result.count(rep) == @companies.load(rep) }
+
   Capacity { limits: @limits, loads: @companies.count_by_owner() }
 }
