@@ -40,7 +40,7 @@ spec fn may_make(approved: ApprovedPlan, at: Size, journal: Journal, snapshot: S
   moves = approved.saved.plan.draft.moves
   at < moves.size
     and not journal.progress_of(approved.saved.digest).finished.has(moves[at].family.top)
-    and recheck.assumptions_hold(moves[at], snapshot.world, snapshot.world.capacity())
+    and recheck.assumptions_hold(moves[at], snapshot.world, [])
 }
 
 // Makes the plan's move at this position. Returns false if the files have changed since the

@@ -1,34 +1,53 @@
 // Decides whether what a move assumed is still true.
 import ./capacity { Capacity }
+import ./customers
 import ./plan { Move }
 import ./progress { Progress }
+import ./rules
 import ./world { World }
 
 pub type Obstacle = family_changed | facts_changed | rules_changed | no_room
 
-// Returns the first rep that the rules now name, apart from those whom the plan passed over. The
-// move's top parent has to be a company still.
+// The first rep that the rules name, apart from those whom the plan passed over.
+spec fn chosen_rep(move: Move, world: World) -> Text? {
+  met = rules.rules_met(world.rules, world.companies, move.family.top)
+  met.first_where(rule => not move.passed_over.has(rule.rep))?.rep
+}
+
+// The move's top parent has to be a company still.
 pub fn choice(move: Move, world: World) -> Text? {
+  claim result == chosen_rep(move, world)
+
   matches = world.matches(move.family.top)
   matches.rules.first_where(rule => not move.passed_over.has(rule.rep))?.rep
 }
 
-// All that a move assumes. Nothing else in the files can block it.
-pub spec fn assumptions_hold(move: Move, world: World, capacity: Capacity) -> Bool {
-  world.family(move.family.top) == move.family
+// All that a move assumes, apart from room.
+pub spec fn facts_hold(move: Move, world: World) -> Bool {
+  customers.is_family(move.family, world.companies, world.deals)
     and (every fact in move.facts {
-      world.companies.field(move.family.top, fact.column) == fact.value
+      world.companies.value(move.family.top, fact.column) == fact.value
     })
-    and choice(move, world) == move.to
-    and capacity.fits(move.to, move.family)
+    and chosen_rep(move, world) == move.to
+}
+
+// All that a move assumes, once the moves in `made` have used up room or freed it. Nothing else in
+// the files can block it. This is worded in terms of the rows, and calls none of the program's
+// code.
+pub spec fn assumptions_hold(move: Move, world: World, made: [Move]) -> Bool {
+  facts_hold(move, world) and world.has_room(move.to, move.family, made)
 }
 
 // Returns none if the move may be made.
 pub fn obstacle(move: Move, world: World, capacity: Capacity) -> Obstacle? {
-  claim (result is none) == assumptions_hold(move, world, capacity)
+  claim (result is none) == (facts_hold(move, world) and capacity.fits(move.to, move.family))
+  claim (result is :no_room)
+    == (facts_hold(move, world) and not capacity.fits(move.to, move.family))
+  claim (result is :family_changed)
+    == not customers.is_family(move.family, world.companies, world.deals)
 
   top = move.family.top
-  if world.family(top) != move.family { return :family_changed }
+  if not world.has_family(move.family) { return :family_changed }
   if move.facts.any(fact => world.companies.field(top, fact.column) != fact.value) {
     return :facts_changed
   }
@@ -38,7 +57,15 @@ pub fn obstacle(move: Move, world: World, capacity: Capacity) -> Obstacle? {
   none
 }
 
+spec fn can_go(move: Move, finished: Set<Text>, world: World, capacity: Capacity) -> Bool {
+  not finished.has(move.family.top)
+    and facts_hold(move, world)
+    and capacity.fits(move.to, move.family)
+}
+
 fn is_ready(move: Move, finished: Set<Text>, world: World, capacity: Capacity) -> Bool {
+  claim result == can_go(move, finished, world, capacity)
+
   not finished.has(move.family.top) and obstacle(move, world, capacity) is none
 }
 
@@ -52,16 +79,11 @@ fn next_valid(
   capacity: Capacity,
 ) -> Size? {
   claim if result is some(at) {
-    at < moves.size
-      and not finished.has(moves[at].family.top)
-      and assumptions_hold(moves[at], world, capacity)
+    at < moves.size and can_go(moves[at], finished, world, capacity)
   }
 
-  // No valid move is skipped.
   claim if result is none {
-    every move in moves {
-      finished.has(move.family.top) or not assumptions_hold(move, world, capacity)
-    }
+    every move in moves { not can_go(move, finished, world, capacity) }
   }
 
   for at in start..moves.size {
@@ -73,6 +95,19 @@ fn next_valid(
 
 // Returns the position of the move to make now, or none if no valid move is left.
 pub fn next_move(moves: [Move], progress: Progress, world: World) -> Size? {
+  claim if result is some(at) {
+    at < moves.size
+      and not progress.finished.has(moves[at].family.top)
+      and assumptions_hold(moves[at], world, [])
+  }
+
+  // No valid move is skipped.
+  claim if result is none {
+    every move in moves {
+      progress.finished.has(move.family.top) or not assumptions_hold(move, world, [])
+    }
+  }
+
   next_valid(moves, progress.finished, progress.position(moves), world, world.capacity())
 }
 
