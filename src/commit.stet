@@ -11,6 +11,7 @@ import ./recheck
 import ./sheet
 import ./swap { Replacement }
 import ./workspace { DataFile, Snapshot, Workspace }
+import ./world
 
 fn save(
   space: Workspace,
@@ -20,11 +21,17 @@ fn save(
   was: [u8],
   step: Step,
 ) -> Bool {
+  claim before swap.replace(_, _, written, _) {
+    written.file == file and written.now == snapshot.bytes(file) and written.step == step
+  }
+
   change = Replacement { file, was, now: snapshot.bytes(file), step }
   swap.replace(space, edit journal, change, () => snapshot.is_current_apart_from(space, file))
 }
 
 fn handovers_for(move: Move) -> List<Handover> {
+  claim result.is_empty() == every deal in move.family.open_deals { deal.owner == move.to }
+
   moving = Set.of(
     move.family.companies.filter(company => company.owner != move.to).map(company => company.id)
   )
@@ -62,6 +69,24 @@ pub fn move_family(
   claim before Snapshot.give_companies(_, family, rep) {
     family == planned.family and rep == planned.to
   }
+
+  // What's written is the rows as they were read, with just this family's owners changed.
+  claim before save(snapshot: saved, file: file) {
+    match file {
+      :deals => saved.bytes(file) == saved.world.deals.sheet.bytes()
+        and world.has_given_deals(
+          saved.world.deals,
+          (old snapshot).world,
+          planned.family.top,
+          planned.to,
+        )
+      :companies => saved.bytes(file) == saved.world.companies.sheet.bytes()
+        and saved.world.is_after((old snapshot).world, planned)
+      :rules | :reps => false
+    }
+  }
+
+  claim if succeeds and result { snapshot.world.is_after((old snapshot).world, planned) }
 
   // The companies never move ahead of their deals.
   claim before save(file: file) { file == :deals or not save(file: :deals) returned false }

@@ -151,8 +151,15 @@ spec fn Companies.is_parent_of(self, parent: Int, child: Int) -> Bool {
   @cell(child, @parent_column) is some(id) and not id.is_empty() and @cell(parent, @id_column) == id
 }
 
+pub spec fn Companies.differs_only_in_owners(self, was: Companies) -> Bool {
+  @sheet.differs_only_in(was.sheet, @owner_column)
+    and @tree.links == was.tree.links
+    and (@id_column, @parent_column, @owner_column)
+      == (was.id_column, was.parent_column, was.owner_column)
+}
+
 pub fn Companies.give(edit self, family: Family, rep: Str) {
-  claim @sheet.rows.size == (old self).sheet.rows.size
+  claim @differs_only_in_owners(old self)
   claim every row in 0..@sheet.rows.size {
     if (old self).cell(row, @id_column) is some(id)
         and family.companies.any(company => company.id == id) {
@@ -245,11 +252,24 @@ pub spec fn Deals.is_open(self, at: Int) -> Bool {
 
 // The deal may be open or closed.
 pub fn Deals.owner_of(self, id: Str) -> Text? {
+  claim result == @listed().first_where(deal => deal.id == id)?.owner
+
   @sheet.rows[try @row_of.get(id)].cells[@owner_column]
+}
+
+pub spec fn Deals.differs_only_in_owners(self, was: Deals) -> Bool {
+  @sheet.differs_only_in(was.sheet, @owner_column)
+    and (@id_column, @company_column, @owner_column, @stage_column)
+      == (was.id_column, was.company_column, was.owner_column, was.stage_column)
 }
 
 // `owners` has the new owner for each deal's id.
 pub fn Deals.set_owners(edit self, owners: Map<Text, Text>) {
+  claim @differs_only_in_owners(old self)
+  claim every at, deal in (old self).listed() {
+    @listed()[at].owner == (owners.get(deal.id) else deal.owner)
+  }
+
   @sheet.assign(@id_column, @owner_column, owners)
 }
 

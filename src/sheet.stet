@@ -124,9 +124,17 @@ pub spec fn is_assigned(
   }
 }
 
+pub spec fn Sheet.differs_only_in(self, was: Sheet, column: Size) -> Bool {
+  @columns == was.columns and @rows.size == was.rows.size and every at, row in @rows {
+    every other in 0..@columns.size {
+      other == column or row.cell(other) == was.rows[at].cell(other)
+    }
+  }
+}
+
 // In each row whose cell in `key_column` is a key of `values`, sets `column` to that key's value.
 pub fn Sheet.assign(edit self, key_column: Size, column: Size, values: Map<Text, Text>) {
-  claim @columns == old @columns and @rows.size == (old @rows).size
+  claim @differs_only_in(old self, column)
   claim every at in 0..@rows.size {
     is_assigned((old @rows)[at], @rows[at], key_column, column, values)
   }

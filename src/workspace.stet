@@ -99,11 +99,21 @@ pub fn Snapshot.is_current_apart_from(self, space: Workspace, skipped: DataFile)
 
 // These two change the snapshot alone, and return the bytes that it had for that file.
 pub fn Snapshot.give_deals(edit self, family: Family, rep: Str) -> List<u8> {
-  @world.deals.set_owners(Map.of(family.open_deals, deal => (deal.id, "{rep}")))
+  proved require customers.is_family(family, @world.companies, @world.deals)
+  claim world.has_given_deals(@world.deals, old @world, family.top, rep)
+  claim identical(@world, World { ..old @world, deals: @world.deals })
+  claim @bytes(:deals) == @world.deals.sheet.bytes()
+
+  @world.give_deals(family, rep)
   replace(edit @contents[Int(DataFile.deals)], @world.deals.sheet.bytes())
 }
 
 pub fn Snapshot.give_companies(edit self, family: Family, rep: Str) -> List<u8> {
-  @world.companies.give(family, rep)
+  proved require @world.companies.are_below(family.top, family.companies)
+  claim world.has_given_companies(@world.companies, old @world.companies, family.top, rep)
+  claim identical(@world, World { ..old @world, companies: @world.companies })
+  claim @bytes(:companies) == @world.companies.sheet.bytes()
+
+  @world.give_companies(family, rep)
   replace(edit @contents[Int(DataFile.companies)], @world.companies.sheet.bytes())
 }

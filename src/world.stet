@@ -42,3 +42,42 @@ pub fn World.capacity(self) -> Capacity {
 
   Capacity { limits: @limits, loads: @companies.count_by_owner() }
 }
+
+// The rep has this top parent and every company below it, and nothing else in the file has changed.
+pub spec fn has_given_companies(now: Companies, was: Companies, top: Text, rep: Text) -> Bool {
+  now.differs_only_in_owners(was) and every at, company in was.listed() {
+    now.listed()[at].owner == if was.top_parent(company.id) == top { rep } else { company.owner }
+  }
+}
+
+// The rep has every open deal of those companies, and nothing else in the file has changed.
+pub spec fn has_given_deals(now: Deals, was: World, top: Text, rep: Text) -> Bool {
+  now.differs_only_in_owners(was.deals) and every at, deal in was.deals.listed() {
+    is_moved = was.deals.is_open(at) and was.companies.top_parent(deal.company) == top
+    now.listed()[at].owner == if is_moved { rep } else { deal.owner }
+  }
+}
+
+// All that a move does.
+pub spec fn World.is_after(self, was: World, move: Move) -> Bool {
+  has_given_companies(@companies, was.companies, move.family.top, move.to)
+    and has_given_deals(@deals, was, move.family.top, move.to)
+    and @rules == was.rules
+    and identical(@limits, was.limits)
+}
+
+pub fn World.give_deals(edit self, family: Family, rep: Str) {
+  proved require customers.is_family(family, @companies, @deals)
+  claim has_given_deals(@deals, old self, family.top, rep)
+  claim identical(self, World { ..old self, deals: @deals })
+
+  @deals.set_owners(Map.of(family.open_deals, deal => (deal.id, "{rep}")))
+}
+
+pub fn World.give_companies(edit self, family: Family, rep: Str) {
+  proved require @companies.are_below(family.top, family.companies)
+  claim has_given_companies(@companies, old @companies, family.top, rep)
+  claim identical(self, World { ..old self, companies: @companies })
+
+  @companies.give(family, rep)
+}
