@@ -5,8 +5,8 @@
 // are returned.
 import ./approval { ApprovedPlan }
 import ./customers { Companies, Deals }
-import ./journal { Finish, Handover, Journal, Step }
-import ./plan { Move }
+import ./handovers
+import ./journal { Finish, Journal, Step }
 import ./recheck
 import ./sheet
 import ./swap { Replacement }
@@ -27,20 +27,6 @@ fn save(
 
   change = Replacement { file, was, now: snapshot.bytes(file), step }
   swap.replace(space, edit journal, change, () => snapshot.is_current_apart_from(space, file))
-}
-
-fn handovers_for(move: Move) -> List<Handover> {
-  claim result.is_empty() == every deal in move.family.open_deals { deal.owner == move.to }
-
-  moving = Set.of(
-    move.family.companies.filter(company => company.owner != move.to).map(company => company.id)
-  )
-  move.family.open_deals.filter(deal => deal.owner != move.to).map(deal => Handover {
-    deal: deal.id,
-    from: deal.owner,
-    to: move.to,
-    company: if moving.has(deal.company) { deal.company } else { none },
-  })
 }
 
 spec fn may_make(approved: ApprovedPlan, at: Size, journal: Journal, snapshot: Snapshot) -> Bool {
@@ -88,15 +74,25 @@ pub fn move_family(
 
   claim if succeeds and result { snapshot.world.is_after((old snapshot).world, planned) }
 
+  // The journal is told of just the deals that go ahead, and then of this family.
+  claim before save(file: file, step: step) {
+    match step {
+      :deals_moved(listed) => file == :deals and handovers.are_for(listed, planned)
+      :family_finished(done) => file == :companies
+        and (done.plan_sha256, done.family) == (approved.saved.digest, planned.family.top)
+      :deals_returned => false
+    }
+  }
+
   // The companies never move ahead of their deals.
   claim before save(file: file) { file == :deals or not save(file: :deals) returned false }
 
   saved = approved.saved
   move = saved.plan.draft.moves[at]
-  handovers = handovers_for(move)
-  if not handovers.is_empty() {
+  ahead = handovers.of(move)
+  if not ahead.is_empty() {
     old_deals = snapshot.give_deals(move.family, move.to)
-    if not save(space, edit journal, snapshot, :deals, old_deals, :deals_moved(handovers)) {
+    if not save(space, edit journal, snapshot, :deals, old_deals, :deals_moved(ahead)) {
       return false
     }
   }
@@ -112,23 +108,22 @@ pub fn move_family(
   save(space, edit journal, snapshot, :companies, old_companies, :family_finished(finish))
 }
 
-// A deal stays where it is if somebody has since given it to a third rep, or has moved its company
-// after it by hand.
-fn should_return(handover: Handover, companies: Companies, deals: Deals) -> Bool {
-  has_followed = handover.company is some(id) and companies.get(id)?.owner == handover.to
-  deals.owner_of(handover.deal) == handover.to and not has_followed
-}
-
 // Gives back the deals that went ahead of a family that didn't follow.
 pub fn return_deals(space: Workspace, edit journal: Journal) {
+  claim before handovers.take_back(_, listed, _) { listed == (old journal).in_transit }
+  claim before swap.replace(_, _, change, _) {
+    change.file == :deals
+      and last handovers.take_back returned deals
+      and change.now == deals.sheet.bytes()
+  }
+
   if journal.in_transit.is_empty() { return }
+  ahead = copy journal.in_transit
   space.keep_trying(() => {
     companies = Companies.of(sheet.parse(DataFile.companies.file_name, space.read(:companies)))
     was = space.read(:deals)
-    var deals = Deals.of(sheet.parse(DataFile.deals.file_name, was))
-    returning = journal.in_transit.filter(handover => should_return(handover, companies, deals))
-    deals.set_owners(Map.of(returning, handover => (handover.deal, handover.from)))
-    now = deals.sheet.bytes()
+    deals = Deals.of(sheet.parse(DataFile.deals.file_name, was))
+    now = handovers.take_back(deals, ahead, companies).sheet.bytes()
     swap.replace(
       space,
       edit journal,

@@ -1,4 +1,6 @@
 // companies.csv and deals.csv, seen as corporate families.
+part proofs/customers
+
 import json { Json }
 import ./sheet { Row, Sheet, is_index }
 import ./tree { Link, Tree }
@@ -354,15 +356,6 @@ pub fn family_of(top: Str, companies: Companies, deals: Deals) -> Family? {
   members = try companies.below(top)
   open_deals = deals.open_at(members)
   Family { top, companies: members, open_deals }
-}
-
-// Only one Family describes a top parent's, so a recorded one is still true just if it's the same.
-pub proof fn family_is_unique(one: Family, other: Family, companies: Companies, deals: Deals) {
-  require one.top == other.top, is_family(one, companies, deals), is_family(other, companies, deals)
-  claim one == other
-
-  same_members_sorted(one.companies, other.companies, (a, b) => a.id < b.id)
-  same_members_sorted(one.open_deals, other.open_deals, (a, b) => a.id < b.id)
 }
 
 // Returns how many more companies the rep would have with this family.

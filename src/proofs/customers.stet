@@ -1,0 +1,43 @@
+// Facts about the two files that other modules' proofs use.
+part of customers
+
+pub proof fn ids_are_unique(companies: Companies, deals: Deals) {
+  claim companies.listed().all_distinct(company => company.id)
+  claim deals.listed().all_distinct(deal => deal.id)
+}
+
+// Only one Family describes a top parent's, so a recorded one is still true just if it's the same.
+pub proof fn family_is_unique(one: Family, other: Family, companies: Companies, deals: Deals) {
+  require one.top == other.top, is_family(one, companies, deals), is_family(other, companies, deals)
+  claim one == other
+
+  same_members_sorted(one.companies, other.companies, (a, b) => a.id < b.id)
+  same_members_sorted(one.open_deals, other.open_deals, (a, b) => a.id < b.id)
+}
+
+pub proof fn deals_stay(now: Deals, was: Deals) {
+  require now.differs_only_in_owners(was)
+  claim now.listed().size == was.listed().size
+  claim every at, deal in was.listed() {
+    now.listed()[at].id == deal.id
+      and now.listed()[at].company == deal.company
+      and now.is_open(at) == was.is_open(at)
+  }
+}
+
+pub proof fn family_has_deals(family: Family, companies: Companies, deals: Deals) {
+  require is_family(family, companies, deals)
+  claim every at, deal in deals.listed() {
+    family.open_deals.has(deal)
+      == (deals.is_open(at) and companies.top_parent(deal.company) == family.top)
+  }
+
+  ids_are_unique(companies, deals)
+  prove every id: Text {
+    (companies.top_parent(id) == family.top) == family.companies.any(company => company.id == id)
+  } by {
+    if companies.tree.links.find_where(link => link.id == id) is some(row) {
+      prove companies.listed()[row].id == id
+    }
+  }
+}
