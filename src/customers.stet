@@ -361,6 +361,13 @@ pub fn family_of(top: Str, companies: Companies, deals: Deals) -> Family? {
 // Returns how many more companies the rep would have with this family.
 pub fn Family.new_to(self, rep: Str) -> Size { @companies.count(company => company.owner != rep) }
 
+pub spec fn Family.is_with(self, rep: Text) -> Bool {
+  (every company in @companies { company.owner == rep })
+    and every deal in @open_deals { deal.owner == rep }
+}
+
 pub fn Family.is_all_with(self, rep: Str) -> Bool {
+  claim result == @is_with(rep)
+
   @companies.all(company => company.owner == rep) and @open_deals.all(deal => deal.owner == rep)
 }

@@ -92,8 +92,14 @@ pub fn read_rules(sheet: Sheet) -> List<Rule> {
   rules
 }
 
+pub spec fn Rule.tested(self) -> [Text] { @conditions.map(condition => condition.column) }
+
 // Returns the columns of companies.csv that the rule looks at.
-pub fn Rule.columns(self) -> List<Text> { @conditions.map(condition => condition.column) }
+pub fn Rule.columns(self) -> List<Text> {
+  claim result == @tested()
+
+  @conditions.map(condition => condition.column)
+}
 
 pub fn check_columns(rules: [Rule], companies: Companies) {
   for rule in rules {
