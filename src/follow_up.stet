@@ -6,18 +6,58 @@ import ./planner
 import ./recheck { Standing }
 import ./world { World }
 
-// Plans afresh for each company of an overtaken move, in whichever family it's in now. The plan
-// should have no valid moves left, since this sets no room aside for them.
-pub fn draft(moves: [Move], standings: [Standing], world: World) -> Draft {
+// The company was in a move that has been overtaken, and is still in the file.
+spec fn needs_follow_up(id: Text, moves: [Move], standings: [Standing], world: World) -> Bool {
+  world.companies.listed().any(company => company.id == id) and any at, move in moves {
+    standings.get(at) is some(:overtaken(_))
+      and move.family.companies.any(company => company.id == id)
+  }
+}
+
+fn overtaken_companies(moves: [Move], standings: [Standing], world: World) -> List<Text> {
+  claim every id: Text {
+    result.has(id) == needs_follow_up(id, moves, standings, world)
+  }
+
   var ids = List<Text>()
   for at, move in moves {
+    invariant every id: Text {
+      ids.has(id) == needs_follow_up(id, moves[..at], standings, world)
+    }
+
     if standings[at] is not :overtaken(_) { continue }
-    for company in move.family.companies {
+    for done, company in move.family.companies {
+      invariant every id: Text {
+        ids.has(id)
+          == (needs_follow_up(id, moves[..at], standings, world)
+            or (world.companies.listed().any(each => each.id == id)
+              and move.family.companies[..done].any(each => each.id == id)))
+      }
+
       if world.companies.get(company.id) is not none { ids.push(company.id) }
     }
   }
 
-  planner.draft(world, ids)
+  ids
+}
+
+// Plans afresh for each company of an overtaken move, in whichever family it's in now. The plan
+// should have no valid moves left, since this sets no room aside for them.
+pub fn draft(moves: [Move], standings: [Standing], world: World) -> Draft {
+  claim planner.are_justified(result.moves, world)
+  claim every id: Text {
+    if needs_follow_up(id, moves, standings, world) { planner.covers(result, id, world) }
+  }
+
+  // It moves no family that the overtaken moves have nothing to do with.
+  claim every move in result.moves {
+    any id: Text {
+      needs_follow_up(id, moves, standings, world)
+        and world.companies.top_parent(id) == move.family.top
+    }
+  }
+
+  planner.draft(world, overtaken_companies(moves, standings, world))
 }
 
 // The background is ignored, so that a plan which is under review isn't drafted again for it.
@@ -34,6 +74,16 @@ fn are_same_moves(first: [Move], second: [Move]) -> Bool {
 
 // Saves the draft as ORIGINAL-followup-N, unless an earlier run has saved the same moves.
 pub fn save(folder: io.Folder, original: Name, take draft: Draft, now: Moment) -> SavedPlan {
+  proved require plan.moves_each_once(draft.moves)
+
+  // Whether it's new or not, the plan that's named makes the moves that were drafted.
+  claim if succeeds { result.plan.draft.moves.size == (old draft).moves.size }
+  claim if succeeds {
+    every at, move in (old draft).moves {
+      Move { ..result.plan.draft.moves[at], background: move.background } == move
+    }
+  }
+
   var number = 1
   loop {
     name: Name = "{original}-followup-{number}"

@@ -16,6 +16,8 @@ pub data Move {
   background: Background,
 }
 
+pub spec fn moves_each_once(moves: [Move]) -> Bool { moves.all_distinct(move => move.family.top) }
+
 // This is for the reviewer, and may change without harm. `load` is how many companies the rep has
 // just before the move.
 pub data Background { name: Text?, rule_line: Int, load: Int, capacity: Int }

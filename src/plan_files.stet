@@ -4,7 +4,7 @@ import error
 import io
 import json
 import sha256
-import ./plan { Plan }
+import ./plan { Plan, moves_each_once }
 
 pub type Name = Text where is_name(it), "can only have letters, digits, - and _"
 
@@ -14,6 +14,7 @@ fn is_name(text: Str) -> Bool {
 
 // `digest` is the SHA-256 of the plan's file.
 pub type SavedPlan { pub readonly name: Name, pub readonly digest: Text, pub readonly plan: Plan }
+  claim moves_each_once(@plan.draft.moves)
 
 fn plan_path(name: Name) -> Text { "plans/{name}.json" }
 
@@ -21,6 +22,9 @@ pub fn digest_of(bytes: [u8]) -> Text { codec.hex(sha256.sha256(bytes)) }
 
 // Never replaces a plan, since somebody may be reviewing it.
 pub fn save(folder: io.Folder, name: Name, plan: Plan) -> SavedPlan {
+  proved require moves_each_once(plan.draft.moves)
+  claim if succeeds { result.plan == plan }
+
   text = json.pretty(json.encode(plan)) + "\n"
   folder.make_folders("plans")
   folder.save_new(plan_path(name), text) catch io.Error { reason: :exists, .. } {

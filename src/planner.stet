@@ -24,7 +24,7 @@ pub spec fn is_justified(move: Move, world: World, earlier: [Move]) -> Bool {
 
 // No family moves twice, or to a rep who has all of it already.
 pub spec fn are_justified(moves: [Move], world: World) -> Bool {
-  moves.all_distinct(move => move.family.top) and every at, move in moves {
+  plan.moves_each_once(moves) and every at, move in moves {
     is_justified(move, world, moves[..at]) and not move.family.is_with(move.to)
   }
 }
