@@ -4,6 +4,7 @@
 // instant, and that's the point at which the move counts as made. If it doesn't happen, the deals
 // are returned.
 import ./approval { ApprovedPlan }
+import ./course
 import ./customers { Companies, Deals }
 import ./handovers
 import ./journal { Finish, Journal, Step }
@@ -31,9 +32,11 @@ fn save(
 
 spec fn may_make(approved: ApprovedPlan, at: Size, journal: Journal, snapshot: Snapshot) -> Bool {
   moves = approved.saved.plan.draft.moves
+  progress = journal.progress_of(approved.saved.digest)
   at < moves.size
-    and not journal.progress_of(approved.saved.digest).finished.has(moves[at].family.top)
+    and not progress.finished.has(moves[at].family.top)
     and recheck.assumptions_hold(moves[at], snapshot.world, [])
+    and course.of(moves, progress, snapshot.world).first() == moves[at]
 }
 
 // Makes the plan's move at this position. Returns false if the files have changed since the

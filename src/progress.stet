@@ -16,8 +16,14 @@ pub fn Progress.add(edit self, top: Str) {
   @latest = top
 }
 
-// Returns where to look for the next move, which is just after the latest.
+// Where to look for the next move, which is just after the latest.
+pub spec fn Progress.place_in(self, moves: [Move]) -> Int {
+  (moves.find_where(move => move.family.top == @latest) else -1) + 1
+}
+
 pub fn Progress.position(self, moves: [Move]) -> Size {
+  claim result == @place_in(moves)
+
   at = moves.find_where(move => move.family.top == @latest) else return 0
   at + 1
 }

@@ -1,5 +1,6 @@
 // Decides whether what a move assumed is still true.
 import ./capacity { Capacity }
+import ./course
 import ./customers
 import ./plan { Move }
 import ./progress { Progress }
@@ -78,19 +79,26 @@ fn next_valid(
   world: World,
   capacity: Capacity,
 ) -> Size? {
-  claim if result is some(at) {
-    at < moves.size and can_go(moves[at], finished, world, capacity)
-  }
+  spec ready = moves.map(move => can_go(move, finished, world, capacity))
+  claim result == course.first_from(ready, start)
 
-  claim if result is none {
-    every move in moves { not can_go(move, finished, world, capacity) }
-  }
-
+  prove ready.size == moves.size
+    and every at, move in moves { ready[at] == can_go(move, finished, world, capacity) }
   for at in start..moves.size {
-    if is_ready(moves[at], finished, world, capacity) { return at }
+    invariant every earlier in start..at { not ready[earlier] }
+
+    if is_ready(moves[at], finished, world, capacity) {
+      proof course.is_first_from(ready, start, at)
+      return at
+    }
   }
 
-  moves.first_items(start).find_where(move => is_ready(move, finished, world, capacity))
+  found = moves.first_items(start).find_where(move => is_ready(move, finished, world, capacity))
+  prove found == course.first_from(ready, start) by {
+    if found is some(at) { course.is_first_from(ready, start, at) }
+  }
+
+  found
 }
 
 // Returns the position of the move to make now, or none if no valid move is left.
@@ -108,7 +116,12 @@ pub fn next_move(moves: [Move], progress: Progress, world: World) -> Size? {
     }
   }
 
-  next_valid(moves, progress.finished, progress.position(moves), world, world.capacity())
+  claim course.of(moves, progress, world).first()
+    == if result is some(at) { moves[at] } else { none }
+
+  capacity = world.capacity()
+  proof same_are_ready(moves, progress.finished, world, capacity, [])
+  next_valid(moves, progress.finished, progress.position(moves), world, capacity)
 }
 
 pub type Standing = finished | still_valid | overtaken(Obstacle)
@@ -118,18 +131,70 @@ pub data Forecast { standings: List<Standing>, capacity: Capacity }
 
 // Says what would become of each move if the plan were resumed now.
 pub fn forecast(moves: [Move], progress: Progress, world: World) -> Forecast {
-  var capacity = world.capacity(), made = copy progress.finished, start = progress.position(moves)
-  while next_valid(moves, made, start, world, capacity) is some(at) {
-    capacity.transfer(moves[at].family, moves[at].to)
-    made.add(moves[at].family.top)
-    start = at + 1
+  proved require plan.moves_each_once(moves)
+
+  spec coming = course.of(moves, progress, world)
+  claim result.standings.size == moves.size and world.is_counted_by(result.capacity, coming)
+  claim every at, move in moves {
+    is_finished = progress.finished.has(move.family.top)
+    match result.standings[at] {
+      :finished => is_finished
+      :still_valid => not is_finished and coming.has(move) and facts_hold(move, world)
+      // It couldn't be made even with the room that the valid moves free.
+      :overtaken(_) =>
+        not is_finished and not coming.has(move) and not assumptions_hold(move, world, coming)
+    }
   }
 
+  // Nobody who's to be given a family ends up over capacity.
+  claim every move in coming {
+    world.limits.get(move.to) is some(limit) and world.load(move.to, coming) <= limit
+  }
+
+  var capacity = world.capacity(), moved = copy progress.finished, start = progress.position(moves)
+  spec var made = moves[..0]
+  loop {
+    invariant world.is_counted_by(capacity, made)
+    invariant coming
+      == made + course.onward(moves, course.unfinished(moves, moved), start, world, made)
+    invariant every move in moves {
+      moved.has(move.family.top) == (progress.finished.has(move.family.top) or made.has(move))
+    }
+
+    invariant every move in made {
+      facts_hold(move, world)
+        and world.limits.get(move.to) is some(limit)
+        and capacity.count(move.to) <= limit
+    }
+
+    proof same_are_ready(moves, moved, world, capacity, made)
+    at = next_valid(moves, moved, start, world, capacity) else break
+    spec waiting = course.unfinished(moves, moved)
+    capacity.transfer(moves[at].family, moves[at].to)
+    moved.add(moves[at].family.top)
+    prove course.unfinished(moves, moved) == waiting.with_item_at(at, false)
+    start = at + 1
+    spec made = made + [moves[at]]
+  }
+
+  prove made == coming
   standings: List<Standing> = moves.map(move => {
     if progress.finished.has(move.family.top) { return Standing.finished }
-    if made.has(move.family.top) { return Standing.still_valid }
+    if moved.has(move.family.top) { return Standing.still_valid }
     :overtaken(obstacle(move, world, capacity) else panic("no valid move is left"))
   })
 
   Forecast { standings, capacity }
+}
+
+proof fn same_are_ready(
+  moves: [Move],
+  finished: Set<Text>,
+  world: World,
+  capacity: Capacity,
+  made: [Move],
+) {
+  require world.is_counted_by(capacity, made)
+  claim moves.map(move => can_go(move, finished, world, capacity))
+    == course.ready_moves(moves, course.unfinished(moves, finished), world, made)
 }
