@@ -1,8 +1,12 @@
 // The moves that a plan will make if nobody edits the files. It's only for claims: `status` is
 // proved to foretell this course, and `apply` to follow it.
+part proofs/course
+
+import ./customers
 import ./plan { Move }
 import ./progress { Progress }
 import ./recheck { assumptions_hold }
+import ./rules
 import ./world { World }
 
 // The first position that's ready, looking from `start` and then around from the top.
@@ -39,13 +43,35 @@ pub spec fn of(moves: [Move], progress: Progress, world: World) -> [Move] {
   onward(moves, unfinished(moves, progress.finished), progress.place_in(moves), world, [])
 }
 
-pub proof fn is_first_from(ready: [Bool], start: Int, at: Int) {
-  require 0 <= at < ready.size, ready[at]
-  require every other, is_ready in ready {
-    if is_ready {
-      if at >= start { other < start or other >= at } else { at <= other < start }
-    }
-  }
+// Once the course's first move has been made and recorded, what's left is the rest of that course.
+// So it doesn't matter whether the same run goes on, or another starts from the files and the
+// journal.
+pub proof fn goes_on(
+  moves: [Move],
+  move: Move,
+  was: World,
+  before: Progress,
+  now: World,
+  after: Progress,
+) {
+  require plan.moves_each_once(moves), of(moves, before, was).first() == move
+  require now.is_after(was, move), after.is_after(before, move.family.top)
+  claim of(moves, before, was) == [move] + of(moves, after, now)
 
-  claim first_from(ready, start) == at
+  spec waiting = unfinished(moves, before.finished)
+  if first_from(ready_moves(moves, waiting, was, []), before.place_in(moves)) is some(at) {
+    prove moves[at] == move and recheck.assumptions_hold(move, was, [])
+    prove after.place_in(moves) == at + 1
+    prove unfinished(moves, after.finished) == waiting.with_item_at(at, false)
+    world.loads_change(now.companies, was.companies, move.family, move.to)
+    prove every other in moves {
+      if other.family.top != move.family.top {
+        recheck.facts_hold(other, now) == recheck.facts_hold(other, was)
+      }
+    } by {
+      other_facts_stay(now, was, move, other)
+    }
+
+    same_onward(moves, waiting.with_item_at(at, false), at + 1, now, was, move, [])
+  }
 }

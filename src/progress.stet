@@ -11,7 +11,13 @@ pub type Progress {
 
 pub fn Progress.new() -> Progress { Progress {} }
 
+pub spec fn Progress.is_after(self, was: Progress, top: Text) -> Bool {
+  @latest == top and every id: Text { @finished.has(id) == (id == top or was.finished.has(id)) }
+}
+
 pub fn Progress.add(edit self, top: Str) {
+  claim @is_after(old self, top)
+
   @finished.add(top)
   @latest = top
 }

@@ -150,3 +150,13 @@ pub fn matches(rules: [Rule], companies: Companies, id: Str) -> Matches {
 
   Matches { rules: met, unreadable: none }
 }
+
+pub proof fn same_values_meet_the_same(rules: [Rule], one: Companies, other: Companies, id: Text) {
+  require every column: Text { one.value(id, column) == other.value(id, column) }
+  claim rules_met(rules, one, id) == rules_met(rules, other, id)
+
+  prove every rule in rules {
+    rule.is_met(one, id) == rule.is_met(other, id)
+      and rule.is_ruled_out(one, id) == rule.is_ruled_out(other, id)
+  }
+}

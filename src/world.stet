@@ -81,3 +81,31 @@ pub fn World.give_companies(edit self, family: Family, rep: Str) {
 
   @companies.give(family, rep)
 }
+
+// The rows' count for each rep changes by just what the family's list of companies says it will.
+pub proof fn loads_change(now: Companies, was: Companies, family: Family, to: Text) {
+  require was.are_below(family.top, family.companies),
+    family.companies.all_distinct(company => company.id)
+  require has_given_companies(now, was, family.top, to)
+  claim every rep: Text {
+    now.load(rep) == was.load(rep) + gain(rep, family.companies, to)
+  }
+
+  customers.family_is_its_rows(was, family)
+  customers.companies_stay(now, was)
+  spec rows = was.listed().filter(company => was.top_parent(company.id) == family.top)
+  prove every rep: Text {
+    now.load(rep) == was.load(rep) + gain(rep, family.companies, to)
+  } by {
+    prove every n in 0..=was.listed().size {
+      now.listed()[..n].count(company => company.owner == rep)
+        == was.listed()[..n].count(company => company.owner == rep) + gain(
+          rep,
+          was.listed()[..n].filter(company => was.top_parent(company.id) == family.top),
+          to,
+        )
+    }
+
+    prove gain(rep, rows, to) == gain(rep, family.companies, to)
+  }
+}

@@ -41,3 +41,39 @@ pub proof fn family_has_deals(family: Family, companies: Companies, deals: Deals
     }
   }
 }
+
+pub proof fn companies_stay(now: Companies, was: Companies) {
+  require now.differs_only_in_owners(was)
+  claim now.listed().size == was.listed().size
+  claim every at, company in was.listed() {
+    now.listed()[at].id == company.id and now.listed()[at].parent == company.parent
+  }
+
+  claim every id: Text { now.top_parent(id) == was.top_parent(id) }
+}
+
+pub proof fn values_stay(now: Companies, was: Companies, id: Text) {
+  require now.differs_only_in_owners(was)
+  require every at, company in was.listed() {
+    if company.id == id { now.listed()[at].owner == company.owner }
+  }
+
+  claim every column: Text { now.value(id, column) == was.value(id, column) }
+
+  prove now.sheet.rows.find_where(row => row.cell(now.id_column) == id)
+    == was.sheet.rows.find_where(row => row.cell(was.id_column) == id)
+}
+
+pub proof fn family_is_its_rows(companies: Companies, family: Family) {
+  require companies.are_below(family.top, family.companies),
+    family.companies.all_distinct(company => company.id)
+  claim is_permutation(
+    family.companies,
+    companies.listed().filter(company => companies.top_parent(company.id) == family.top),
+  )
+
+  spec rows = companies.listed().filter(company => companies.top_parent(company.id) == family.top)
+  prove companies.listed().all_distinct(company => company.id)
+  prove rows.all_distinct(company => company.id)
+  prove every company: Company { rows.has(company) == family.companies.has(company) }
+}
