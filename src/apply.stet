@@ -2,6 +2,7 @@
 import tasks
 import ./approval { ApprovedPlan }
 import ./commit
+import ./course
 import ./journal { Journal }
 import ./recheck { Forecast }
 import ./workspace { Snapshot, Workspace }
@@ -24,6 +25,13 @@ pub fn Run.begin(space: Workspace, take approved: ApprovedPlan) -> Run {
 type Attempt = moved(at: Size) | nothing_left | files_changed
 
 fn Run.attempt(edit self, space: Workspace) -> Attempt {
+  // It only stops when the course has been run.
+  claim if succeeds and result is :nothing_left {
+    saved = @approved.saved
+    course.of(saved.plan.draft.moves, @journal.progress_of(saved.digest), @snapshot.world)
+      .is_empty()
+  }
+
   _turn = space.take_turn()
   @snapshot.refresh(space)
   moves = @approved.saved.plan.draft.moves

@@ -22,6 +22,10 @@ fn save(
   was: [u8],
   step: Step,
 ) -> Bool {
+  claim if succeeds {
+    if result { journal.is_after(old journal, step) } else { journal.says_the_same(old journal) }
+  }
+
   claim before swap.replace(_, _, written, _) {
     written.file == file and written.now == snapshot.bytes(file) and written.step == step
   }
@@ -77,6 +81,30 @@ pub fn move_family(
 
   claim if succeeds and result { snapshot.world.is_after((old snapshot).world, planned) }
 
+  // By the rows' own count, the rep ends within their capacity, and nobody else gains a company.
+  claim if succeeds and result {
+    snapshot.world.limits.get(planned.to) is some(limit)
+      and snapshot.world.companies.load(planned.to) <= limit
+      and every other: Text {
+        other == planned.to
+          or snapshot.world.companies.load(other) <= (old snapshot).world.companies.load(other)
+      }
+  }
+
+  // The move counts as finished just if it was made, and then the rest of the course is unchanged.
+  spec progress = (old journal).progress_of(approved.saved.digest)
+  spec moves = approved.saved.plan.draft.moves
+  claim if succeeds and not result {
+    identical(journal.progress_of(approved.saved.digest), progress)
+  }
+
+  claim if succeeds and result {
+    now = journal.progress_of(approved.saved.digest)
+    now.is_after(progress, planned.family.top)
+      and course.of(moves, progress, (old snapshot).world)
+        == [planned] + course.of(moves, now, snapshot.world)
+  }
+
   // The journal is told of just the deals that go ahead, and then of this family.
   claim before save(file: file, step: step) {
     match step {
@@ -108,7 +136,25 @@ pub fn move_family(
   }
 
   old_companies = snapshot.give_companies(move.family, move.to)
-  save(space, edit journal, snapshot, :companies, old_companies, :family_finished(finish))
+  if not save(space, edit journal, snapshot, :companies, old_companies, :family_finished(finish)) {
+    return false
+  }
+
+  proof world.loads_change(
+    snapshot.world.companies,
+    (old snapshot).world.companies,
+    move.family,
+    move.to,
+  )
+  proof course.goes_on(
+    moves,
+    move,
+    (old snapshot).world,
+    progress,
+    snapshot.world,
+    journal.progress_of(saved.digest),
+  )
+  true
 }
 
 // Gives back the deals that went ahead of a family that didn't follow.

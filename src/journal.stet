@@ -38,7 +38,27 @@ pub fn Journal.progress_of(self, plan_sha256: Str) -> Progress {
   @plans.get(plan_sha256) else Progress.new()
 }
 
+pub spec fn Journal.says_the_same(self, was: Journal) -> Bool {
+  identical(@plans, was.plans) and @in_transit == was.in_transit
+}
+
+// Only a family's finish adds to a plan's progress, and only to its own plan's.
+pub spec fn Journal.is_after(self, was: Journal, step: Step) -> Bool {
+  match step {
+    :deals_moved(handovers) => identical(@plans, was.plans) and @in_transit == handovers
+    :deals_returned => identical(@plans, was.plans) and @in_transit.is_empty()
+    :family_finished(finish) => @in_transit.is_empty()
+      and @progress_of(finish.plan_sha256)
+        .is_after(was.progress_of(finish.plan_sha256), finish.family)
+      and every other: Text {
+        other == finish.plan_sha256 or identical(@plans.get(other), was.plans.get(other))
+      }
+  }
+}
+
 fn Journal.follow(edit self, event: Event) {
+  claim if event is :done(step) { @is_after(old self, step) } else { @says_the_same(old self) }
+
   @unsettled = none
   match event {
     :swapping(swap) => @unsettled = swap
@@ -81,6 +101,15 @@ pub fn open(folder: io.Folder) -> Journal {
 }
 
 pub fn Journal.record(edit self, folder: io.Folder, event: Event) {
+  claim if succeeds and event is :done(step) {
+    @is_after(old self, step)
+  } else {
+    @says_the_same(old self)
+  }
+
+  // Nothing is acted on until it would survive a power cut.
+  claim before Journal.follow(_, _) { io.Appender.sync returned _ }
+
   var log = folder.open_appender(path)
   log.add(json.encode(Line { at: Clock.now(), event }) + "\n")
   log.sync()

@@ -23,6 +23,18 @@ pub fn replace<E>(
   is_still_wanted: fn() -> Bool fails E,
 ) -> Bool {
   require journal.unsettled is none
+  claim if succeeds {
+    if result {
+      journal.is_after(old journal, change.step)
+    } else {
+      journal.says_the_same(old journal)
+    }
+  }
+
+  // The journal hears of an exchange before it's made.
+  claim before exchange(_, _) {
+    any Journal.record(_, _, event) returned _ { event is :swapping(_) }
+  }
 
   if change.now == change.was {
     journal.record(space.folder, :done(change.step))
@@ -73,6 +85,14 @@ fn conflict_name(file: DataFile) -> Text { "{file.name}.conflict.csv" }
 // Finds out whether the swap was made, and records that. A crash at any point leaves it safe to run
 // again.
 fn settle(space: Workspace, edit journal: Journal, swap: Swap) -> Bool {
+  claim if succeeds {
+    if result {
+      journal.is_after(old journal, swap.step)
+    } else {
+      journal.says_the_same(old journal)
+    }
+  }
+
   name = swap.file.file_name
   known = [swap.old_sha256, swap.new_sha256]
   var held = digest_when_closed(space, spare)
