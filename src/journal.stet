@@ -90,6 +90,8 @@ fn replay(bytes: [u8]) -> (Journal, Size) {
 }
 
 pub fn open(folder: io.Folder) -> Journal {
+  claim if succeeds { io.Appender.sync returned _ }
+
   folder.make_folders("plans")
   var log = folder.open_appender(path)
   (journal, end) = replay(log.file.read_all())

@@ -162,14 +162,18 @@ test "a finished move isn't made again, even if somebody has undone it" with sce
     expect run_command("crm apply q1").exit_code == 0 and all_owners() == owners_after
     write_file("crm/companies.csv", Files {}.companies)
     write_file("crm/deals.csv", Files {}.deals)
-    expect run_command("crm apply q1").exit_code == 0 and all_owners() == owners_before
+    again = run_command("crm apply q1")
+    expect again.exit_code == 0 and all_owners() == owners_before
+    expect again.stdout.contains(
+      "Finished, but changed since: bolt (Bolt) -> bob\n  company bolt is now with ann, not bob\n"
+    )
   })
 }
 
 test "a read-only customer file isn't changed" with scenarios {
   with_approved_plan(Files {}, () => {
-    main_host()
-      .run_function(() => file_details.chmod("crm/companies.csv", 0o444) catch e { panic("{e}") })
+    name = each("companies.csv", "deals.csv")
+    main_host().run_function(() => file_details.chmod("crm/{name}", 0o444) catch e { panic("{e}") })
     expect run_command("crm apply q1").stderr.contains("denied")
     expect all_owners() == owners_before
   })
@@ -305,6 +309,21 @@ test "an interruption doesn't change which of two families gets the last place" 
   })
 }
 
+test "no follow-up is drafted while valid moves are left, since they need their room"
+    with scenarios {
+  with_approved_plan(rivals_for_room, () => {
+    edit_file("companies.csv", "a,,,ann,West", "a,,,ann,East")
+    applying = start_command("crm apply q1")
+    while owners("companies.csv", 3) == "ann bob ann" { _ = tasks.sleep(100us) }
+    applying.signal(:int)
+    expect applying.wait_for_exit(1m) == 130
+    expect applying.stdout()
+      .ends_with("Stopped between families. Apply the plan again to resume it\n")
+    expect read_file("crm/plans/q1-followup-1.json") is none
+    expect last_line("crm apply q1").starts_with("Follow-up plan q1-followup-1: 1 move")
+  })
+}
+
 fn finished_count() -> Size {
   status = run_command("crm status q1")
   expect status.exit_code == 0
@@ -377,6 +396,33 @@ test "a subsidiary that's added at any instant is never left behind by the move"
   })
 }
 
+fn journal_text() -> Text { read_file("crm/plans/journal.jsonl") else "" }
+
+// The files are compared once more after each exchange is journaled. So an edit that comes before
+// that line has to stop the exchange, and only a later one may count as coming after the move.
+test "a relevant edit to any file stops a move that's under way" with scenarios {
+  set_time_limit(120s)
+  with_one_move(() => {
+    (name, from, to) = each(
+      ("companies.csv", "UK,acme,", "UK,,"),
+      ("deals.csv", "proposal", "won"),
+      ("rules.csv", "bob", "cy"),
+      ("reps.csv", "bob,5", "bob,2"),
+    )
+
+    exit_code = apply_while(_ => {
+      write_file("journal-at-edit", journal_text())
+      edit_file(name, from, to)
+    })
+
+    then = read_file("journal-at-edit") else panic("the edit wasn't made")
+    expect contents(name).contains(to)
+    expect (exit_code, all_owners()) == (1, owners_before)
+      or (then.contains("family_finished") and (exit_code, all_owners()) == (0, owners_between[1]))
+    if not then.contains("deals_moved") { expect not journal_text().contains("deals_returned") }
+  })
+}
+
 test "a deal that closes after a kill at any instant keeps its family from moving" with scenarios {
   set_time_limit(120s)
   with_one_move(() => {
@@ -405,6 +451,14 @@ test "deals aren't taken back from a family that somebody has finished moving by
     edit_file("companies.csv", "acme,cy", "acme,bob")
     expect last_line("crm apply q1").starts_with("No follow-up plan")
     expect all_owners() == owners_between[1]
+  })
+}
+
+test "a plan that's drafted after a kill doesn't record half a move as a fact" with scenarios {
+  with_one_move(() => {
+    kill_halfway()
+    expect run_command("crm plan q2").stdout.contains("deal d1 at acme, with ann")
+    expect all_owners() == owners_before
   })
 }
 
