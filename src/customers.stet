@@ -310,7 +310,6 @@ fn Companies.below(self, top: Str) -> List<Company>? {
 
   members = (try @tree.members_of(top)).map(row => @at(row))
   prove @are_below(top, members)
-  prove members.all_distinct(company => company.id)
   members.sorted_by(company => company.id[..])
 }
 

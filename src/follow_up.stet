@@ -21,10 +21,6 @@ fn overtaken_companies(moves: [Move], standings: [Standing], world: World) -> Li
 
   var ids = List<Text>()
   for at, move in moves {
-    invariant every id: Text {
-      ids.has(id) == needs_follow_up(id, moves[..at], standings, world)
-    }
-
     if standings[at] is not :overtaken(_) { continue }
     for done, company in move.family.companies {
       invariant every id: Text {

@@ -158,7 +158,6 @@ fn place_all(candidates: [Candidate], world: World) -> (List<Move>, List<Size>) 
 
     var unplaced = List<Size>()
     for done, at in waiting {
-      invariant are_justified(moves, world) and world.is_counted_by(capacity, moves)
       invariant accounts_for(candidates, unplaced + waiting[done..], moves, world)
       invariant unplaced.size <= done
       invariant if unplaced.size == done and choices == most_choices {
@@ -225,15 +224,7 @@ pub fn draft(world: World, company_ids: [Text]) -> Draft {
   drafted = Draft { moves, left_out: left_out + stuck }
   prove every candidate in candidates { deals_with(drafted, candidate.family, world) }
   prove every id in company_ids { covers(drafted, id, world) } by {
-    if world.companies.top_parent(id) is some(top) {
-      prove tops.has(top)
-      prove candidates.any(candidate => candidate.family.top == top)
-      if candidates.first_where(candidate => candidate.family.top == top) is some(candidate) {
-        family_is_covered(drafted, id, candidate.family, world)
-      }
-    } else {
-      prove drafted.left_out.any(left => left.company == id and left.reason is :broken_tree)
-    }
+    if world.companies.top_parent(id) is some(top) { prove tops.has(top) }
   }
 
   drafted

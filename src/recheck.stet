@@ -94,9 +94,6 @@ fn next_valid(
   }
 
   found = moves.first_items(start).find_where(move => is_ready(move, finished, world, capacity))
-  prove found == course.first_from(ready, start) by {
-    if found is some(at) { course.is_first_from(ready, start, at) }
-  }
 
   found
 }

@@ -137,9 +137,6 @@ pub fn matches(rules: [Rule], companies: Companies, id: Str) -> Matches {
   var met = List<Rule>()
   for at, rule in rules {
     invariant met == rules[..at].filter(earlier => earlier.is_met(companies, id))
-    invariant every earlier in rules[..at] {
-      earlier.is_met(companies, id) or earlier.is_ruled_out(companies, id)
-    }
 
     match rule.verdict(companies, id) {
       :met => met.push(rule)

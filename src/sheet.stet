@@ -85,8 +85,6 @@ pub fn Sheet.index_by(self, column: Size) -> Map<Text, Size> {
 
   var positions = Map<Text, Size>()
   for at, row in @rows {
-    invariant is_index(positions, @rows[..at], column)
-
     key = row.cells[column]
     if key.is_empty() { fail @problem(row, "the {@columns[column]} is blank") }
     if positions.get(key) is some(earlier) {

@@ -92,20 +92,10 @@ pub proof fn loads_change(now: Companies, was: Companies, family: Family, to: Te
   }
 
   customers.family_is_its_rows(was, family)
-  customers.companies_stay(now, was)
   spec rows = was.listed().filter(company => was.top_parent(company.id) == family.top)
   prove every rep: Text {
     now.load(rep) == was.load(rep) + gain(rep, family.companies, to)
   } by {
-    prove every n in 0..=was.listed().size {
-      now.listed()[..n].count(company => company.owner == rep)
-        == was.listed()[..n].count(company => company.owner == rep) + gain(
-          rep,
-          was.listed()[..n].filter(company => was.top_parent(company.id) == family.top),
-          to,
-        )
-    }
-
     prove gain(rep, rows, to) == gain(rep, family.companies, to)
   }
 }

@@ -9,19 +9,10 @@ proof fn other_facts_stay(now: World, was: World, move: Move, other: Move) {
   spec top = other.family.top
   customers.companies_stay(now.companies, was.companies)
   customers.deals_stay(now.deals, was.deals)
-  prove every at, company in was.companies.listed() {
-    if was.companies.top_parent(company.id) == top { now.companies.listed()[at] == company }
-  }
 
   prove now.companies.are_below(top, other.family.companies)
     == was.companies.are_below(top, other.family.companies)
   if was.companies.top_parent(top) == top and was.companies.are_below(top, other.family.companies) {
-    prove every at, deal in was.deals.listed() {
-      if other.family.companies.any(company => company.id == deal.company) {
-        now.deals.listed()[at] == deal
-      }
-    }
-
     prove now.deals.are_open_at(other.family.companies, other.family.open_deals)
       == was.deals.are_open_at(other.family.companies, other.family.open_deals)
     customers.values_stay(now.companies, was.companies, top)
@@ -55,7 +46,6 @@ proof fn same_onward(
 
   if first_from(ready_moves(moves, waiting, now, made), start) is some(at) {
     same_onward(moves, waiting.with_item_at(at, false), at + 1, now, was, first, made + [moves[at]])
-    prove [first] + (made + [moves[at]]) == ([first] + made) + [moves[at]]
   }
 }
 

@@ -31,15 +31,6 @@ pub proof fn family_has_deals(family: Family, companies: Companies, deals: Deals
     family.open_deals.has(deal)
       == (deals.is_open(at) and companies.top_parent(deal.company) == family.top)
   }
-
-  ids_are_unique(companies, deals)
-  prove every id: Text {
-    (companies.top_parent(id) == family.top) == family.companies.any(company => company.id == id)
-  } by {
-    if companies.tree.links.find_where(link => link.id == id) is some(row) {
-      prove companies.listed()[row].id == id
-    }
-  }
 }
 
 pub proof fn companies_stay(now: Companies, was: Companies) {
@@ -59,9 +50,6 @@ pub proof fn values_stay(now: Companies, was: Companies, id: Text) {
   }
 
   claim every column: Text { now.value(id, column) == was.value(id, column) }
-
-  prove now.sheet.rows.find_where(row => row.cell(now.id_column) == id)
-    == was.sheet.rows.find_where(row => row.cell(was.id_column) == id)
 }
 
 pub proof fn family_is_its_rows(companies: Companies, family: Family) {

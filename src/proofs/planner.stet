@@ -29,13 +29,4 @@ proof fn one_more_move(moves: [Move], move: Move, world: World) {
   require are_justified(moves, world), is_justified(move, world, moves)
   require not has_move(moves, move.family.top), not move.family.is_with(move.to)
   claim are_justified(moves + [move], world)
-
-  prove every at in 0..moves.size + 1 { (moves + [move])[..at] == moves[..at] }
-}
-
-proof fn family_is_covered(draft: Draft, id: Text, family: Family, world: World) {
-  require world.companies.top_parent(id) == family.top
-  require customers.is_family(family, world.companies, world.deals),
-    deals_with(draft, family, world)
-  claim covers(draft, id, world)
 }

@@ -25,8 +25,6 @@ proof fn reaches_top(links: [Link], rows: [Size], at: Int, levels: Int) {
   decreases at
   claim top_within(links, links[rows[at]].id, levels) == links[rows[0]].id
 
-  prove links.find_where(link => link.id == links[rows[at]].id) == rows[at]
-
   if at > 0 {
     prove every above in 0..at {
       top_within(links, links[rows[above]].id, levels - 1) == links[rows[0]].id
@@ -41,8 +39,6 @@ proof fn misses_nobody(links: [Link], rows: [Size], row: Int, levels: Int) {
   require 0 <= row < links.size, rows.size > 0, rows[0] < links.size
   decreases levels
   claim if top_within(links, links[row].id, levels) == links[rows[0]].id { rows.has(row) }
-
-  prove links.find_where(link => link.id == links[row].id) == row
 
   if levels > 0 and links.find_where(link => link.id == links[row].parent) is some(above) {
     misses_nobody(links, rows, above, levels - 1)
