@@ -118,6 +118,13 @@ pub fn move_family(
   // The companies never move ahead of their deals.
   claim before save(file: file) { file == :deals or not save(file: :deals) returned false }
 
+  // Neither file is skipped, unless no deal needs a new owner.
+  claim if succeeds and result {
+    save(file: :companies) returned true
+      and (save(file: :deals) returned true
+        or every deal in planned.family.open_deals { deal.owner == planned.to })
+  }
+
   saved = approved.saved
   move = saved.plan.draft.moves[at]
   ahead = handovers.of(move)

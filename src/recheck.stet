@@ -93,9 +93,7 @@ fn next_valid(
     }
   }
 
-  found = moves.first_items(start).find_where(move => is_ready(move, finished, world, capacity))
-
-  found
+  moves.first_items(start).find_where(move => is_ready(move, finished, world, capacity))
 }
 
 // Returns the position of the move to make now, or none if no valid move is left.
