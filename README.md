@@ -55,6 +55,10 @@ still be read. Only owner cells are ever changed, and every other byte is kept.
 
 - Ctrl-C stops `apply` between families. After a kill, a power cut or a disk error, one family's
   deals may have moved ahead of its companies. The next `plan`, `status` or `apply` takes them back.
+- A resumed `apply` goes on from where the last one stopped. If nobody edits the files, it moves just
+  the families that `status` called still valid, however often it's interrupted.
+- All four files are read once more just before one is replaced. An edit to one of the other three
+  in the instant after that is kept, but counts as coming after the move.
 - Each file is replaced by an atomic exchange, and put back if an edit slipped in first. If edits
   land on both versions, the other is kept as companies.conflict.csv or deals.conflict.csv, and
   nothing goes on until you've merged and removed it. The folder has to be on a local disk.
@@ -68,18 +72,47 @@ still be read. Only owner cells are ever changed, and every other byte is kept.
 
 ## What's proved, and what's only tested
 
+The proofs are about the files' rows as they were last read and parsed, and the journal as it's held
+in memory. `stet prove --list-claims` prints the claims.
+
 Proved:
-- A move is only begun if it's in a plan whose digest matches its approval, the journal doesn't have
-  it as finished, and its assumptions hold in the files as they were last read. The search for the
-  next move misses none whose assumptions hold. Parsing the files, finding families, counting each
-  rep's companies and matching rules are only tested.
-- The step that gives a family to a rep sets the owner of each of its companies, and of no other.
-  Setting owners changes no other cell of the parsed rows. Choosing which deals to set, and writing
-  the rows back byte for byte, are only tested.
+- **Families, counts and rules.** A family is just the companies whose chain of parents ends at its top
+  parent, and their open deals, each once. A rep's count is the number of rows that they own. A company
+  meets a rule just when every condition holds. The claims below use these definitions, and not the
+  code that works them out.
+- **When a move is made.** It's only begun if it's in a plan whose digest matches its approval, the
+  journal doesn't have it as finished, and its assumptions hold. The search for the next move misses
+  none whose assumptions hold.
+- **What a move changes.** It gives its rep every company and open deal of its family, and changes no
+  other cell. The rep ends within capacity, and nobody else gains a company. It adds that family alone
+  to the plan's finished ones.
+- **Taking deals back.** The journal is given just the deals that go ahead. Only those are taken back,
+  each to the rep who had it, unless somebody has given it to a third rep or moved its company after
+  it. If nothing was edited, every deal ends up as it began.
+- **Status.** A move is finished just if the journal says so, and still valid just if `apply` would go
+  on to make it. Any other is overtaken, and couldn't be made even after the valid ones.
+- **Resuming.** The next move depends only on the plan, the rows and the journal. Once it's made, what's
+  left to do is the rest of what was foretold. That a new run reads back the same rows and journal is
+  only tested.
+- **Plans.** Each move is by the first rule that the family meets and whose rep has room after the
+  earlier moves, and records every field that the rule tested. No family moves twice. Every family
+  either moves, is already with a rep whose rule it meets, or is listed and fits with none of them.
+  Which family gets scarce room, and whether one that's with a later rule's rep goes to an earlier
+  one's, are only tested.
+- **Follow-up plans.** The same holds of them, for just the families that the overtaken moves'
+  companies are now in.
 
-Checked on every move: no company changes hands without its parent and its subsidiaries.
+Checked on every move, straight from the rows: no company changes hands without its parent and its
+subsidiaries.
 
-Only tested: the planner, follow-up plans, and all that's said above about interruptions and other
-writers. The tests try kills, power cuts, disk errors and racing edits at each file operation on a
-simulated disk, compare whole runs with a plain model, and run the built program against real kills
-and a real racing writer.
+Only tested:
+- Parsing the CSV files, the rules' cells and the capacities, and writing rows back byte for byte.
+- Saving and loading plans, approvals and the journal, and that each command passes on the right ones.
+- Exchanging a file, telling afterward whether that happened, and the rest of what's said above about
+  kills, power cuts and other writers.
+- All that's printed, including why a move was overtaken or a family left out.
+
+The tests try kills, power cuts, disk errors and racing edits at each file operation on a simulated
+disk. They compare whole runs with a plain model (src/model.tests), with range rules, weekend edits,
+repeated interruptions and the follow-up plan. They also run the built program against real kills and
+a real racing writer.
