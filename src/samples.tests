@@ -1,5 +1,4 @@
 // Small worlds for the other tests.
-import arrays
 import random { Rng }
 import ./capacity
 import ./customers { Companies, Deals }
@@ -58,38 +57,48 @@ pub data Sample {
 fn draw_rep(edit rng: Rng) -> Rep { Rep.all[rng.below(3)] }
 fn draw_region(edit rng: Rng) -> Region { Region.all[rng.below(2)] }
 
+fn draw_company(edit rng: Rng) -> SampleCompany {
+  var staff = Staff.number(rng.below(6))
+  if rng.chance(0.1) {
+    staff = if rng.chance(0.5) { :blank } else { :words }
+  }
+
+  SampleCompany {
+    parent: if rng.chance(0.2) { rng.below(6) } else { none },
+    owner: draw_rep(edit rng),
+    region: draw_region(edit rng),
+    staff,
+  }
+}
+
+fn draw_deal(edit rng: Rng) -> SampleDeal {
+  SampleDeal { company: rng.below(6), owner: draw_rep(edit rng), is_open: rng.chance(0.7) }
+}
+
+fn draw_rule(edit rng: Rng) -> SampleRule {
+  range = Range { low: rng.below(3), high: 2 + rng.below(4) }
+  SampleRule {
+    rep: draw_rep(edit rng),
+    region: if rng.chance(0.6) { draw_region(edit rng) } else { none },
+    staff: if rng.chance(0.4) { range } else { none },
+  }
+}
+
 // Generated samples are mostly loops and reps with no room. These have several families that
 // compete for it.
 pub fn draw(edit rng: Rng) -> Sample {
-  Sample {
-    companies: arrays.map([0; 6], _ => SampleCompany {
-      parent: if rng.chance(0.2) { rng.below(6) } else { none },
-      owner: draw_rep(edit rng),
-      region: draw_region(edit rng),
-      staff: if rng.chance(0.9) {
-        :number(rng.below(6))
-      } else if rng.chance(0.5) {
-        :blank
-      } else {
-        :words
-      },
-    }),
-    deals: arrays.map([0; 4], _ => SampleDeal {
-      company: rng.below(6),
-      owner: draw_rep(edit rng),
-      is_open: rng.chance(0.7),
-    }),
-    rules: arrays.map([0; 3], _ => SampleRule {
-      rep: draw_rep(edit rng),
-      region: if rng.chance(0.6) { draw_region(edit rng) } else { none },
-      staff: if rng.chance(0.4) {
-        Range { low: rng.below(3), high: 2 + rng.below(4) }
-      } else {
-        none
-      },
-    }),
-    limits: arrays.map([0; 3], _ => 2 + rng.below(4)),
+  var sample = Sample {
+    companies: [draw_company(edit rng); 6],
+    deals: [draw_deal(edit rng); 4],
+    rules: [draw_rule(edit rng); 3],
+    limits: [0; 3],
   }
+
+  for edit company in sample.companies { company = draw_company(edit rng) }
+  for edit deal in sample.deals { deal = draw_deal(edit rng) }
+  for edit rule in sample.rules { rule = draw_rule(edit rng) }
+  for edit limit in sample.limits { limit = 2 + rng.below(4) }
+  sample
 }
 
 fn cell(number: Position?) -> Text { number.map(n => "{n}") else "" }
