@@ -108,6 +108,7 @@ subsidiaries.
 Only tested:
 - Parsing the CSV files, the rules' cells and the capacities, and writing rows back byte for byte.
 - Saving and loading plans, approvals and the journal, and that each command passes on the right ones.
+- That a move which is begun gets through. The claims would let it give up with an error.
 - Exchanging a file, telling afterward whether that happened, and the rest of what's said above about
   kills, power cuts and other writers.
 - All that's printed, including why a move was overtaken or a family left out.
