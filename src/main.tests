@@ -1,5 +1,6 @@
 // These tests run the real main on a simulated machine, whose folder crm holds the sample files.
 import file_details
+import io
 import json
 import random
 import sim
@@ -393,6 +394,41 @@ test "a subsidiary that's added at any instant is never left behind by the move"
 
     expect (exit_code, all_owners()) is (0, "bob bob ann bob bob / bob bob ann bob")
       | (1, "ann cy ann bob ann / ann cy ann bob")
+  })
+}
+
+// Empties a file, as an editor does when it begins to save, and keeps it open.
+fn begin_saving(name: Str) -> io.File {
+  main_host()
+    .run_function(
+      () => {
+        file = io.open_to_write("crm/{name}")
+        file.resize(0)
+        file
+      } catch e {
+        panic("{e}")
+      }
+    )
+}
+
+fn finish_saving(take file: io.File, text: Str) {
+  main_host().run_function(() => file.add(text) catch e { panic("{e}") })
+}
+
+test "a file that's halfway through being saved doesn't stop a move" with scenarios {
+  set_time_limit(120s)
+  with_one_move(() => {
+    text = contents("rules.csv")
+    applying = start_command("crm apply q1")
+    (_, saving) = sim.pause_at_file_operation(
+      each(1..=most_file_operations),
+      1m,
+      () => applying.wait_for_exit(500ms),
+      _ => begin_saving("rules.csv"),
+    )
+
+    if take saving is some(file) { finish_saving(file, text) }
+    expect applying.wait_for_exit(5m) == 0 and all_owners() == owners_between[1]
   })
 }
 
