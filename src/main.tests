@@ -11,6 +11,7 @@ import server/scenarios {
 }
 import ./model { ModelMove, Outcome, WeekendEdit }
 import ./samples { Files, Sample }
+import ./workspace { DataFile }
 
 fn with_files(files: Files, scene: fn()) {
   scenarios.run(
@@ -397,13 +398,22 @@ test "a subsidiary that's added at any instant is never left behind by the move"
   })
 }
 
-// Empties a file, as an editor does when it begins to save, and keeps it open.
-fn begin_saving(name: Str) -> io.File {
+// How far an editor has got with saving a file.
+type Saving = emptied | heading_written | renamed_away
+
+// Returns the file if the editor has it open.
+fn begin_saving(name: Str, saving: Saving) -> io.File? {
+  heading = contents(name).lines()[0] + "\n"
   main_host()
     .run_function(
       () => {
+        if saving is :renamed_away {
+          io.rename("crm/{name}", "crm/{name}~")
+          return none
+        }
+
         file = io.open_to_write("crm/{name}")
-        file.resize(0)
+        file.resize(if saving is :emptied { 0 } else { heading.size })
         file
       } catch e {
         panic("{e}")
@@ -411,24 +421,54 @@ fn begin_saving(name: Str) -> io.File {
     )
 }
 
-fn finish_saving(take file: io.File, text: Str) {
-  main_host().run_function(() => file.add(text) catch e { panic("{e}") })
+// Runs a command, and begins a slow save that changes nothing just before one of its file
+// operations. Under `each`, it tries them all. Returns what the command printed.
+fn output_during_save(command: Str, most_operations: Int, name: Str, saving: Saving) -> Text {
+  operation = each(1..=most_operations)
+  running = start_command(command)
+  (_, begun) = sim.pause_at_file_operation(
+    operation,
+    1m,
+    () => running.wait_for_exit(500ms),
+    _ => (contents(name), begin_saving(name, saving)),
+  )
+
+  if operation == most_operations { expect begun is none }
+  if take begun is some((text, open_file)) {
+    if open_file is some(file) {
+      main_host().run_function(() => file.write_at(0, text) catch e { panic("{e}") })
+    } else {
+      write_file("crm/{name}", text)
+    }
+  }
+
+  expect running.wait_for_exit(5m) == 0
+  running.stdout()
 }
 
-test "a file that's halfway through being saved doesn't stop a move" with scenarios {
+test "however and whenever a file is saved, apply waits for all of it" with scenarios {
   set_time_limit(120s)
   with_one_move(() => {
-    text = contents("rules.csv")
-    applying = start_command("crm apply q1")
-    (_, saving) = sim.pause_at_file_operation(
-      each(1..=most_file_operations),
-      1m,
-      () => applying.wait_for_exit(500ms),
-      _ => begin_saving("rules.csv"),
+    name = each(DataFile.all).file_name
+    expect output_during_save("crm apply q1", most_file_operations, name, each(Saving.all)) == """
+      Moved acme (Acme) -> bob: 2 companies, 2 open deals
+      Plan q1: 1 finished, 0 still valid, 0 overtaken
+
+      """
+    expect all_owners() == owners_between[1]
+  })
+}
+
+test "so do status and plan" with scenarios {
+  set_time_limit(120s)
+  with_one_move(() => {
+    (command, expected) = each(
+      ("crm status q1", run_command("crm status q1").stdout),
+      ("crm plan q2", run_command("crm show q1").stdout.replace("q1", "q2")),
     )
 
-    if take saving is some(file) { finish_saving(file, text) }
-    expect applying.wait_for_exit(5m) == 0 and all_owners() == owners_between[1]
+    name = each(DataFile.all).file_name
+    expect output_during_save(command, 100, name, each(Saving.all)) == expected
   })
 }
 
