@@ -356,7 +356,7 @@ fn with_one_move(scene: fn()) {
   with_approved_plan(Files { rules: "rep,id\nbob,acme\n" }, scene)
 }
 
-const most_file_operations = 220
+const most_file_operations = 280
 
 // Runs apply, and does something else just before one of its file operations. Under `each`, it
 // tries them all. Returns apply's exit code.

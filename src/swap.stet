@@ -52,17 +52,16 @@ pub fn replace<E>(
   }
 
   journal.record(space.folder, :swapping(swap))
-  if is_still_wanted() and space.folder.read(name) == change.was { exchange(space, name) }
+  if is_still_wanted() and space.holds(name, change.was) { exchange(space, name) }
   settle(space, edit journal, swap)
 }
 
-// Does nothing if another program has the file open for writing.
+// Does nothing if another program has the file open for writing, or has renamed it away.
 fn exchange(space: Workspace, name: Str) {
-  is_supported = space.folder.swap(
-    spare,
-    name,
-    durable: false,
-  ) catch io.Error { reason: :busy, .. } {
+  is_supported = space.folder.swap(spare, name, durable: false) catch io.Error {
+    reason: :busy | :missing,
+    ..,
+  } {
     return
   }
 
@@ -75,10 +74,7 @@ fn spare_inode(space: Workspace) -> Int {
   space.folder.stat(spare)?.inode else fail space.folder.error(spare, :missing)
 }
 
-fn digest_when_closed(space: Workspace, name: Str) -> Text {
-  space.wait_for_writers(name)
-  digest_of(space.folder.read(name))
-}
+fn digest_when_closed(space: Workspace, name: Str) -> Text { digest_of(space.read_saved(name)) }
 
 fn conflict_name(file: DataFile) -> Text { "{file.name}.conflict.csv" }
 

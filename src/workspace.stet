@@ -15,6 +15,9 @@ pub table DataFile | file_name: Literal {
   reps             | "reps.csv"
 }
 
+// Some editors save by renaming the old file away, so it's missing until they've made the new one.
+const longest_absence = 1s
+
 // `patience` is how long to wait for another program to get out of the way.
 pub data Workspace { folder: io.Folder, patience: Duration }
 
@@ -34,11 +37,26 @@ pub fn Workspace.claim_for_apply(self) -> io.Lock {
 
 // An exchange needs no permission on the file, but one that's read-only isn't meant to change.
 pub fn Workspace.check_writable(self, file: DataFile) {
-  _ = @folder.open_to_write(file.file_name, create: false, durable: false)
+  _ = @folder.open_to_write(
+    file.file_name,
+    create: false,
+    durable: false,
+  ) catch io.Error { reason: :missing, .. } {
+    return  // An editor is saving it, or else reading it will fail.
+  }
+}
+
+fn Workspace.wait_for_file(self, name: Str) {
+  deadline = Clock.monotonic() + min(@patience, longest_absence)
+  while not @folder.exists(name) {
+    if Clock.monotonic() >= deadline or tasks.sleep(5ms) is not :woke {
+      fail @folder.error(name, :missing)
+    }
+  }
 }
 
 // A file that's open for writing may be half written, and its writer wouldn't see a replacement.
-pub fn Workspace.wait_for_writers(self, name: Str) {
+fn Workspace.wait_for_writers(self, name: Str) {
   deadline = Clock.monotonic() + @patience
   while @folder.is_open_for_writing(name) == true {
     if Clock.monotonic() >= deadline or tasks.sleep(5ms) is not :woke {
@@ -60,10 +78,29 @@ pub fn Workspace.keep_trying<E>(self, attempt: fn() -> Bool fails E) {
   }
 }
 
-pub fn Workspace.read(self, file: DataFile) -> List<u8> {
-  @wait_for_writers(file.file_name)
-  @folder.read(file.file_name)
+// Returns whether the file has just these bytes, without waiting.
+pub fn Workspace.holds(self, name: Str, bytes: [u8]) -> Bool {
+  (@folder.read(name) catch io.Error { reason: :missing, .. } { return false }) == bytes
 }
+
+// Returns what the file holds when nobody is partway through saving it. A save can begin or end at
+// any instant, so the file has to read the same before and after it's seen to have no writer.
+pub fn Workspace.read_saved(self, name: Str) -> List<u8> {
+  var bytes = List<u8>()
+  @keep_trying(() => {
+    bytes = @folder.read(name) catch io.Error { reason: :missing, .. } {
+      @wait_for_file(name)
+      return false
+    }
+
+    @wait_for_writers(name)
+    @holds(name, bytes)
+  })
+
+  bytes
+}
+
+pub fn Workspace.read(self, file: DataFile) -> List<u8> { @read_saved(file.file_name) }
 
 // The four files, and what they mean. `world` is always what `contents` would parse to.
 pub type Snapshot { pub readonly world: World, contents: [List<u8>; 4] }
@@ -94,7 +131,7 @@ pub fn Snapshot.bytes(self, file: DataFile) -> [u8] { @contents[Int(file)] }
 
 // Returns whether the other three files still hold what this snapshot does.
 pub fn Snapshot.is_current_apart_from(self, space: Workspace, skipped: DataFile) -> Bool {
-  DataFile.all.all(file => file == skipped or space.folder.read(file.file_name) == @bytes(file))
+  DataFile.all.all(file => file == skipped or space.holds(file.file_name, @bytes(file)))
 }
 
 // These two change the snapshot alone, and return the bytes that it had for that file.
