@@ -65,6 +65,7 @@ still be read. Only owner cells are ever changed, and every other byte is kept.
 - It waits for a program that has a file open for writing, for up to `--wait` (30s). Linux only
   reveals that to the file's owner and root, so other users' scripts should take turns with it, as
   in `flock crm ./sync.sh`. It waits a second for a missing file, since some editors save by renaming.
+  A half-written file that nobody has open looks whole to it.
 - It can't stop somebody from saving an old copy of a file over a finished move. `status` lists such
   a move as "Finished, but changed since".
 - Both files are rewritten for each family. With 10,000 companies and 20,000 deals, that took 14 ms a

@@ -421,27 +421,32 @@ fn begin_saving(name: Str, saving: Saving) -> io.File? {
     )
 }
 
-// Runs a command, and begins a slow save that changes nothing just before one of its file
-// operations. Under `each`, it tries them all. Returns what the command printed.
-fn output_during_save(command: Str, most_operations: Int, name: Str, saving: Saving) -> Text {
-  operation = each(1..=most_operations)
-  running = start_command(command)
+// Begins a slow save, which changes nothing, just before one of a command's file operations.
+// Returns false if the command ended first.
+fn save_during(running: HostProcess, operation: Int, name: Str, saving: Saving) -> Bool {
   (_, begun) = sim.pause_at_file_operation(
     operation,
     1m,
-    () => running.wait_for_exit(500ms),
+    () => running.wait_for_exit(300ms),
     _ => (contents(name), begin_saving(name, saving)),
   )
 
-  if operation == most_operations { expect begun is none }
-  if take begun is some((text, open_file)) {
-    if open_file is some(file) {
-      main_host().run_function(() => file.write_at(0, text) catch e { panic("{e}") })
-    } else {
-      write_file("crm/{name}", text)
-    }
+  (text, open_file) = take begun else return false
+  if open_file is some(file) {
+    main_host().run_function(() => file.write_at(0, text) catch e { panic("{e}") })
+  } else {
+    write_file("crm/{name}", text)
   }
 
+  true
+}
+
+// Under `each`, this tries a save before every file operation. Returns what the command printed.
+fn output_during_save(command: Str, most_operations: Int, name: Str, saving: Saving) -> Text {
+  operation = each(1..=most_operations)
+  running = start_command(command)
+  was_saved = save_during(running, operation, name, saving)
+  if operation == most_operations { expect not was_saved }
   expect running.wait_for_exit(5m) == 0
   running.stdout()
 }
@@ -469,6 +474,18 @@ test "so do status and plan" with scenarios {
 
     name = each(DataFile.all).file_name
     expect output_during_save(command, 100, name, each(Saving.all)) == expected
+  })
+}
+
+test "a file isn't taken as whole because two saves were caught at the same point" with scenarios {
+  set_time_limit(120s)
+  with_one_move(() => {
+    running = start_command("crm status q1")
+    for operation in [each(1..=100), each(1..=8)] {
+      _ = save_during(running, operation, "rules.csv", :heading_written)
+    }
+
+    expect running.wait_for_exit(5m) == 0 and running.stdout().starts_with("Still valid")
   })
 }
 

@@ -55,10 +55,12 @@ fn Workspace.wait_for_file(self, name: Str) {
   }
 }
 
+fn Workspace.has_writer(self, name: Str) -> Bool { @folder.is_open_for_writing(name) == true }
+
 // A file that's open for writing may be half written, and its writer wouldn't see a replacement.
 fn Workspace.wait_for_writers(self, name: Str) {
   deadline = Clock.monotonic() + @patience
-  while @folder.is_open_for_writing(name) == true {
+  while @has_writer(name) {
     if Clock.monotonic() >= deadline or tasks.sleep(5ms) is not :woke {
       fail error.other("another program has {name} open for writing")
     }
@@ -84,17 +86,17 @@ pub fn Workspace.holds(self, name: Str, bytes: [u8]) -> Bool {
 }
 
 // Returns what the file holds when nobody is partway through saving it. A save can begin or end at
-// any instant, so the file has to read the same before and after it's seen to have no writer.
+// any instant, so the file is read twice, and mustn't have a writer before, between or after.
 pub fn Workspace.read_saved(self, name: Str) -> List<u8> {
   var bytes = List<u8>()
   @keep_trying(() => {
+    @wait_for_writers(name)
     bytes = @folder.read(name) catch io.Error { reason: :missing, .. } {
       @wait_for_file(name)
       return false
     }
 
-    @wait_for_writers(name)
-    @holds(name, bytes)
+    not @has_writer(name) and @holds(name, bytes) and not @has_writer(name)
   })
 
   bytes
