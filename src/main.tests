@@ -528,12 +528,25 @@ test "a deal that closes after a kill at any instant keeps its family from movin
   })
 }
 
+fn hold_open(name: Str) -> io.File {
+  main_host().run_function(() => io.open_to_write("crm/{name}") catch e { panic("{e}") })
+}
+
 // Leaves acme's deals with bob, and its companies where they were.
 fn kill_halfway() {
   applying = start_command("crm apply q1")
   while owners("deals.csv", 2).starts_with("ann") { _ = tasks.sleep(100us) }
   applying.signal(:kill)
   expect all_owners() == "ann cy ann bob / bob bob ann bob"
+}
+
+test "a spreadsheet that's opened halfway through a move doesn't split the family" with scenarios {
+  with_one_move(() => {
+    applying = start_command("crm apply q1")
+    while owners("deals.csv", 2).starts_with("ann") { _ = tasks.sleep(100us) }
+    _spreadsheet = hold_open("companies.csv")
+    expect applying.wait_for_exit(5m) == 2 and all_owners() == owners_before
+  })
 }
 
 test "deals aren't taken back from a family that somebody has finished moving by hand"
