@@ -338,6 +338,10 @@ test "after a kill, a power cut or a failing disk, status tells the truth and ap
   with_approved_plan(Files {}, () => {
     first = simulate(() => run_command("crm apply q1"))
 
+    if first.exit_code == 2 {
+      expect owners_between.has(all_owners()) or first.stderr.contains(half_move_warning)
+    }
+
     // A parent and its subsidiaries are together even before anything has been recovered.
     expect owners_between.any(both => both.starts_with(owners("companies.csv", 3)))
 
@@ -546,6 +550,45 @@ test "a spreadsheet that's opened halfway through a move doesn't split the famil
     while owners("deals.csv", 2).starts_with("ann") { _ = tasks.sleep(100us) }
     _spreadsheet = hold_open("companies.csv")
     expect applying.wait_for_exit(5m) == 2 and all_owners() == owners_before
+  })
+}
+
+// What somebody can do to a file that leaves it unusable for longer than apply will wait.
+type Trouble = held_open | invalid | renamed_away
+
+fn make_trouble(name: Str, trouble: Trouble) -> io.File? {
+  match trouble {
+    :held_open => return hold_open(name)
+    :invalid => write_file("crm/{name}", contents(name) + "\"")
+    :renamed_away => _ = begin_saving(name, :renamed_away)
+  }
+
+  none
+}
+
+const half_move_warning = "deals may have moved ahead of its companies"
+
+test "whatever stops apply, it leaves no family split unless deals.csv is at fault, and then says so"
+    with scenarios {
+  set_time_limit(120s)
+  with_one_move(() => {
+    (name, trouble) = (each(DataFile.all).file_name, each(Trouble.all))
+    applying = start_command("crm --wait 20ms apply q1")
+    (exit_code, open_file) = sim.pause_at_file_operation(
+      each(1..=most_file_operations),
+      1m,
+      () => applying.wait_for_exit(5m),
+      _ => make_trouble(name, trouble),
+    )
+
+    _ = take open_file
+    if read_file("crm/{name}~") is some(text) { write_file("crm/{name}", text) }
+    write_file("crm/{name}", contents(name).trim_suffix("\""))
+    is_warned = applying.stderr().contains(half_move_warning)
+    expect exit_code is some(0 | 2) and (name == "deals.csv" or not is_warned)
+    expect is_warned or owners_between.has(all_owners())
+
+    expect run_command("crm apply q1").exit_code == 0 and all_owners() == owners_between[1]
   })
 }
 
