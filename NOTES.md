@@ -44,5 +44,6 @@ SPEC.md is a short brief, so these were decided without the owner.
 - `apply` drafts the follow-up once no valid move is left. It covers the overtaken moves' companies,
   in whichever families they're in now. It isn't saved if it has no moves, or an earlier one's moves.
 - A deal that moved ahead of its family is taken back even if it has closed since. It stays if
-  somebody has given it to a third rep, or has moved its company after it by hand.
+  somebody has given it to a third rep, or has moved its company after it by hand. The run that
+  moved it takes it back even if companies.csv can't be read, but a later one needs that file.
 - Only one `apply` runs in a folder at a time, and a second is refused.

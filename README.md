@@ -53,8 +53,11 @@ still be read. Only owner cells are ever changed, and every other byte is kept.
 
 ## Interruptions and other writers
 
-- Ctrl-C stops `apply` between families. After a kill, a power cut or a disk error, one family's
-  deals may have moved ahead of its companies. The next `plan`, `status` or `apply` takes them back.
+- Ctrl-C stops `apply` between families. If it's pressed again, or the family takes more than 10
+  seconds, it acts as a kill.
+- After a kill or a power cut, one family's deals may have moved ahead of its companies. After an
+  error, `apply` takes them back itself, or says that it couldn't, as when deals.csv is being held
+  open. The next `plan`, `status` or `apply` takes back any that are left.
 - A resumed `apply` goes on from where the last one stopped. If nobody edits the files, it moves just
   the families that `status` called still valid, however often it's interrupted.
 - All four files are read once more just before one is replaced. An edit to one of the other three

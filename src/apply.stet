@@ -40,9 +40,13 @@ fn Run.attempt(edit self, space: Workspace) -> Attempt {
 
   // Ctrl-C lets this family finish.
   is_moved = tasks.uncanceled(forever, () => {
-    if commit.move_family(space, edit @journal, edit @snapshot, @approved, at) { return true }
-    commit.return_deals(space, edit @journal)
-    false
+    is_made = commit.move_family(space, edit @journal, edit @snapshot, @approved, at) catch e {
+      commit.back_out_after_failure(space)
+      fail e
+    }
+
+    if not is_made { commit.back_out(space, edit @journal) }
+    is_made
   })
 
   if is_moved { :moved(at) } else { :files_changed }

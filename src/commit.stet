@@ -3,6 +3,8 @@
 // The deals go first. Replacing companies.csv then moves the parent and its subsidiaries at one
 // instant, and that's the point at which the move counts as made. If it doesn't happen, the deals
 // are returned.
+import error
+import io
 import ./approval { ApprovedPlan }
 import ./course
 import ./customers { Companies, Deals }
@@ -44,7 +46,7 @@ spec fn may_make(approved: ApprovedPlan, at: Size, journal: Journal, snapshot: S
 }
 
 // Makes the plan's move at this position. Returns false if the files have changed since the
-// snapshot, and then `return_deals` has to be called.
+// snapshot, and then `back_out` has to be called. If it fails, call `back_out_after_failure`.
 pub fn move_family(
   space: Workspace,
   edit journal: Journal,
@@ -165,7 +167,11 @@ pub fn move_family(
 }
 
 // Gives back the deals that went ahead of a family that didn't follow.
-pub fn return_deals(space: Workspace, edit journal: Journal) {
+fn return_deals(
+  space: Workspace,
+  edit journal: Journal,
+  read_companies: fn() -> Companies? fails io.Error | error.Error,
+) {
   claim before handovers.take_back(_, listed, _) { listed == (old journal).in_transit }
   claim before swap.replace(_, _, change, _) {
     change.file == :deals
@@ -176,10 +182,9 @@ pub fn return_deals(space: Workspace, edit journal: Journal) {
   if journal.in_transit.is_empty() { return }
   ahead = copy journal.in_transit
   space.keep_trying(() => {
-    companies = Companies.of(sheet.parse(DataFile.companies.file_name, space.read(:companies)))
     was = space.read(:deals)
     deals = Deals.of(sheet.parse(DataFile.deals.file_name, was))
-    now = handovers.take_back(deals, ahead, companies).sheet.bytes()
+    now = handovers.take_back(deals, ahead, read_companies()).sheet.bytes()
     swap.replace(
       space,
       edit journal,
@@ -189,10 +194,48 @@ pub fn return_deals(space: Workspace, edit journal: Journal) {
   })
 }
 
+fn parse_companies(bytes: [u8]) -> Companies {
+  Companies.of(sheet.parse(DataFile.companies.file_name, bytes))
+}
+
+fn with_half_move_warning(problem: LogLine) -> error.Error {
+  error.other(
+    "{problem}. A family's deals may have moved ahead of its companies. Once that's dealt with, run status or apply to take them back"
+  )
+}
+
+// Leaves no family halfway, or else fails and says that it may have.
+fn undo_half_move(
+  space: Workspace,
+  edit journal: Journal,
+  read_companies: fn() -> Companies? fails io.Error | error.Error,
+) {
+  {
+    swap.recover(space, edit journal)
+    return_deals(space, edit journal, read_companies)
+  } catch e {
+    if journal.unsettled is none and journal.in_transit.is_empty() { fail e }
+    fail with_half_move_warning("{e}")
+  }
+}
+
+// Undoes a move that this run has just given up. Trouble with companies.csv is often the reason, so
+// this doesn't wait for that file, and does without it if it can't be read.
+pub fn back_out(space: Workspace, edit journal: Journal) {
+  undo_half_move(space, edit journal, () => {
+    parse_companies(space.folder.read(DataFile.companies.file_name)) catch _ { return none }
+  })
+}
+
+// A write that failed may still have reached the journal's file, so this reads it again.
+pub fn back_out_after_failure(space: Workspace) {
+  var reopened = journal.open(space.folder) catch e { fail with_half_move_warning("{e}") }
+  back_out(space, edit reopened)
+}
+
 // Returns the journal, once no family is left halfway. Call it before reading the customer files.
 pub fn recover(space: Workspace) -> Journal {
   var recovered = journal.open(space.folder)
-  swap.recover(space, edit recovered)
-  return_deals(space, edit recovered)
+  undo_half_move(space, edit recovered, () => parse_companies(space.read(:companies)))
   recovered
 }

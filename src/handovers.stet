@@ -38,10 +38,12 @@ pub fn of(move: Move) -> List<Handover> {
 }
 
 // The deal went ahead. Nobody has since given it to a third rep, or moved its company after it.
-spec fn is_stranded(deal: Deal, handover: Handover, companies: Companies) -> Bool {
-  handover.deal == deal.id and deal.owner == handover.to and not any company in companies.listed() {
-    handover.company == company.id and company.owner == handover.to
-  }
+spec fn is_stranded(deal: Deal, handover: Handover, companies: Companies?) -> Bool {
+  handover.deal == deal.id
+    and deal.owner == handover.to
+    and not (companies is some(known) and any company in known.listed() {
+      handover.company == company.id and company.owner == handover.to
+    })
 }
 
 // Each stranded deal is back with the rep who had it, and nothing else in the file has changed.
@@ -49,7 +51,7 @@ pub spec fn are_taken_back(
   now: Deals,
   was: Deals,
   handovers: [Handover],
-  companies: Companies,
+  companies: Companies?,
 ) -> Bool {
   now.differs_only_in_owners(was) and every at, deal in was.listed() {
     owner = now.listed()[at].owner
@@ -63,16 +65,19 @@ pub spec fn are_taken_back(
   }
 }
 
-fn should_return(handover: Handover, companies: Companies, deals: Deals) -> Bool {
+fn should_return(handover: Handover, companies: Companies?, deals: Deals) -> Bool {
   claim every deal in deals.listed() {
     if deal.id == handover.deal { result == is_stranded(deal, handover, companies) }
   }
 
-  has_followed = handover.company is some(id) and companies.get(id)?.owner == handover.to
+  has_followed = handover.company is some(id)
+    and companies is some(known)
+    and known.get(id)?.owner == handover.to
   deals.owner_of(handover.deal) == handover.to and not has_followed
 }
 
-pub fn take_back(take deals: Deals, handovers: [Handover], companies: Companies) -> Deals {
+// `companies` is none if that file can't be read, and then no company counts as having followed.
+pub fn take_back(take deals: Deals, handovers: [Handover], companies: Companies?) -> Deals {
   claim are_taken_back(result, old deals, handovers, companies)
 
   returning = handovers.filter(handover => should_return(handover, companies, deals))

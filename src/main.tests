@@ -585,8 +585,12 @@ test "whatever stops apply, it leaves no family split unless deals.csv is at fau
     if read_file("crm/{name}~") is some(text) { write_file("crm/{name}", text) }
     write_file("crm/{name}", contents(name).trim_suffix("\""))
     is_warned = applying.stderr().contains(half_move_warning)
-    expect exit_code is some(0 | 2) and (name == "deals.csv" or not is_warned)
-    expect is_warned or owners_between.has(all_owners())
+    expect exit_code is some(0 | 2)
+    expect owners_between.has(all_owners()) or (name == "deals.csv" and is_warned)
+
+    // A file that's opened during its exchange may yet be edited, and then it will be put back.
+    is_undecided = applying.stderr().contains("spare.csv open for writing")
+    if name != "deals.csv" { expect is_warned == is_undecided }
 
     expect run_command("crm apply q1").exit_code == 0 and all_owners() == owners_between[1]
   })
