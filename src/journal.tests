@@ -50,3 +50,14 @@ test "damage further up is refused, and left as it is" {
   expect open(folder) fails _
   expect folder.read_text(path) == damaged
 }
+
+test "a journal that a newer version wrote is refused, and not emptied" {
+  folder = io.Folder.open_or_create("crm")
+  var journal = open(folder)
+  for family in ["acme", "bolt"] { journal.record(folder, finish(family)) }
+  newer = folder.read_text(path).replace(`{"at"`, `{"user":"dana","at"`)
+  folder.save(path, newer)
+
+  expect open(folder) fails _
+  expect folder.read_text(path) == newer
+}
