@@ -61,3 +61,39 @@ test "a journal that a newer version wrote is refused, and not emptied" {
   expect open(folder) fails _
   expect folder.read_text(path) == newer
 }
+
+// A crash can leave the last line garbled or cut short, and nothing else.
+type Damage = intact | garbled | cut_short | newer_field | newer_event
+
+fn Damage.done_to(self, line: Str) -> Text {
+  match self {
+    :intact => line
+    :garbled => "\0\0{line[2..]}"
+    :cut_short => line[..20]
+    :newer_field => line.replace(`{"at"`, `{"user":"dana","at"`)
+    :newer_event => line.replace("done", "undone")
+  }
+}
+
+test "a journal only ever loses what a crash could have torn" {
+  folder = io.Folder.open_or_create("crm")
+  var journal = open(folder)
+  for family in ["acme", "bolt", "core"] { journal.record(folder, finish(family)) }
+  lines = folder.read_text(path).lines()
+  damage = [each(Damage.all), each(Damage.all), each(Damage.all)]
+  text = List.filled_by(3, at => damage[at].done_to(lines[at])).join("\n") + each("\n", "")
+  folder.save(path, text)
+
+  whole = match damage {
+    [:intact, :intact, :intact] => 3
+    [:intact, :intact, :garbled | :cut_short] => 2
+    else => {
+      expect open(folder) fails _
+      expect folder.read_text(path) == text
+      return
+    }
+  }
+
+  expect open(folder).progress_of("abc").finished.size == whole
+  expect folder.read_text(path) == lines[..whole].join("\n") + "\n"
+}
