@@ -46,4 +46,6 @@ SPEC.md is a short brief, so these were decided without the owner.
 - A deal that moved ahead of its family is taken back even if it has closed since. It stays if
   somebody has given it to a third rep, or has moved its company after it by hand. The run that
   moved it takes it back even if companies.csv can't be read, but a later one needs that file.
+- A last line of the journal that a crash could have torn is dropped. Any other line that can't be
+  read stops `plan`, `status` and `apply`, and is left as it is.
 - Only one `apply` runs in a folder at a time, and a second is refused.

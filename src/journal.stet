@@ -72,17 +72,27 @@ fn Journal.follow(edit self, event: Event) {
   }
 }
 
-// Returns the journal, and where its last whole line ends. Each line is synced before the next is
-// written, so a crash can only damage the end.
+// Each line is synced before the next is written, so a crash can only tear the last one. A line
+// that's good JSON wasn't torn, and may be from a newer version.
+fn could_be_torn(tail: [u8]) -> Bool {
+  (line, rest) = tail.cut('\n')
+  if rest is some(after) and after.any(byte => byte != 0 and not byte.is_space()) { return false }
+  _ = json.parse(line) catch _ { return true }
+  false
+}
+
+// Returns the journal, and where its last whole line ends.
 fn replay(bytes: [u8]) -> (Journal, Size) {
-  var journal = Journal {}, at = 0, end = 0, lines = 0
-  while bytes[at..].find('\n') is some(length) {
-    start = at
-    at += length + 1
-    line = json.decode_saved<Line>(bytes[start..at]) catch _ { continue }
-    if start != end { fail error.other("{path}: line {lines + 1} is damaged") }
+  var journal = Journal {}, end = 0, lines = 0
+  while end < bytes.size {
+    (text, _) = bytes[end..].cut('\n')
+    line = json.decode_saved<Line>(text) catch _ {
+      if could_be_torn(bytes[end..]) { break }
+      fail error.other("{path}: line {lines + 1} is damaged, or is from a newer version")
+    }
+
     journal.follow(line.event)
-    end = at
+    end = min(end + text.size + 1, bytes.size)
     lines += 1
   }
 
@@ -94,8 +104,10 @@ pub fn open(folder: io.Folder) -> Journal {
 
   folder.make_folders("plans")
   var log = folder.open_appender(path)
-  (journal, end) = replay(log.file.read_all())
+  bytes = log.file.read_all()
+  (journal, end) = replay(bytes)
   if end < log.size { log.cut_to(end) }
+  if end > 0 and bytes[end - 1] != '\n' { log.add("\n") }
 
   // A run that was killed may have left a line that isn't durable, and this one will act on it.
   log.sync()

@@ -30,7 +30,7 @@ test "a torn last line is dropped" {
   var journal = open(folder)
   journal.record(folder, finish("acme"))
   whole = folder.read_text(path)
-  folder.save(path, whole + each("\{\"at", "\0\0\n\0", "{whole.trim()}"))
+  folder.save(path, whole + each("\{\"at", "\0\0\n\0", "{whole[..whole.size - 2]}"))
 
   journal = open(folder)
   expect folder.read_text(path) == whole
