@@ -249,6 +249,20 @@ test "overtaken moves get a follow-up plan, which needs its own approval" with s
   })
 }
 
+test "a follow-up that has been applied isn't offered again" with scenarios {
+  with_approved_plan(Files {}, () => {
+    edit_file("companies.csv", "West,333", "East,333")
+    expect last_line("crm apply q1").starts_with("Follow-up plan q1-followup-1:")
+    expect run_command("crm approve q1-followup-1 --by dana").exit_code == 0
+    expect run_command("crm apply q1-followup-1").exit_code == 0
+
+    edit_file("companies.csv", "Bolt,,cy", "Bolt,,ann")
+    for _ in 0..2 {
+      expect last_line("crm apply q1").starts_with("Follow-up plan q1-followup-2:")
+    }
+  })
+}
+
 test "a follow-up plans for the family that a company has since joined" with scenarios {
   with_approved_plan(Files {}, () => {
     edit_file("companies.csv", "Bolt,,", "Bolt,core,")
