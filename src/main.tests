@@ -667,6 +667,13 @@ fn saved_moves(name: Str) -> List<ModelMove> {
   model.from_plan(json.decode<Plan>(contents("plans/{name}.json")).draft.moves)
 }
 
+fn write_files(files: Files) {
+  write_file("crm/companies.csv", files.companies)
+  write_file("crm/deals.csv", files.deals)
+  write_file("crm/rules.csv", files.rules)
+  write_file("crm/reps.csv", files.reps)
+}
+
 fn expect_files(sample: Sample) {
   expect contents("companies.csv") == sample.files().companies
   expect contents("deals.csv") == sample.files().deals
@@ -715,11 +722,7 @@ fn compare_with_model(friday: Sample, monday: Sample, interruptions: [Interrupti
     moves = model.full_plan(friday)
     expect saved_moves("q1") == moves
 
-    files = monday.files()
-    write_file("crm/companies.csv", files.companies)
-    write_file("crm/deals.csv", files.deals)
-    write_file("crm/rules.csv", files.rules)
-    write_file("crm/reps.csv", files.reps)
+    write_files(monday.files())
 
     outcome = model.apply(moves, friday, monday)
     expect finished_count() == 0
@@ -738,11 +741,16 @@ fn compare_with_model(friday: Sample, monday: Sample, interruptions: [Interrupti
     expect read_file("crm/plans/q1-followup-2.json") is none
     if follow_up.is_empty() { return }
 
-    expect saved_moves("q1-followup-1") == follow_up
-    expect run_command("crm apply q1-followup-1").exit_code == 2
-    expect run_command("crm approve q1-followup-1 --by dana").exit_code == 0
-    expect run_command("crm apply q1-followup-1").exit_code == 0
-    expect_files(model.apply(follow_up, outcome.end, outcome.end).end)
+    // Whichever plan is offered makes its moves, even once an old copy has undone an earlier one's.
+    for name in ["q1-followup-1", "q1-followup-2"] {
+      write_files(outcome.end.files())
+      expect last_line("crm apply q1").starts_with("Follow-up plan {name}:")
+      expect saved_moves(name) == follow_up
+      expect run_command("crm apply {name}").exit_code == 2
+      expect run_command("crm approve {name} --by dana").exit_code == 0
+      expect run_command("crm apply {name}").exit_code == 0
+      expect_files(model.apply(follow_up, outcome.end, outcome.end).end)
+    }
   })
 }
 
