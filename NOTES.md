@@ -42,7 +42,8 @@ SPEC.md is a short brief, so these were decided without the owner.
   the top. That decides between two moves that want the same room.
 - Being overtaken isn't final. If the edit is undone, the move is valid again.
 - `apply` drafts the follow-up once no valid move is left. It covers the overtaken moves' companies,
-  in whichever families they're in now. It isn't saved if it has no moves, or an earlier one's moves.
+  in whichever families they're in now. It isn't saved if it has no moves, or if it has the same ones
+  as an earlier follow-up that hasn't moved anything.
 - A deal that moved ahead of its family is taken back even if it has closed since. It stays if
   somebody has given it to a third rep, or has moved its company after it by hand. The run that
   moved it takes it back even if companies.csv can't be read, but a later one needs that file.

@@ -1,5 +1,6 @@
 // Drafts a new plan for the moves that were overtaken. It needs its own approval.
 import io
+import ./journal { Journal }
 import ./plan { Draft, Move, Plan }
 import ./plan_files { Name, SavedPlan }
 import ./planner
@@ -68,11 +69,18 @@ fn are_same_moves(first: [Move], second: [Move]) -> Bool {
   first.size == second.size and every at in 0..first.size { is_same_move(first[at], second[at]) }
 }
 
-// Saves the draft as ORIGINAL-followup-N, unless an earlier run has saved the same moves.
-pub fn save(folder: io.Folder, original: Name, take draft: Draft, now: Moment) -> SavedPlan {
+// Saves the draft as ORIGINAL-followup-N, unless an earlier run has saved the same moves and none
+// of them has been made. A plan never makes a move twice, even if it has been undone.
+pub fn save(
+  folder: io.Folder,
+  journal: Journal,
+  original: Name,
+  take draft: Draft,
+  now: Moment,
+) -> SavedPlan {
   proved require plan.moves_each_once(draft.moves)
 
-  // Whether it's new or not, the plan that's named makes the moves that were drafted.
+  // Whether it's new or not, the plan that's named has the moves that were drafted.
   claim if succeeds { result.plan.draft.moves.size == (old draft).moves.size }
   claim if succeeds {
     every at, move in (old draft).moves {
@@ -85,7 +93,8 @@ pub fn save(folder: io.Folder, original: Name, take draft: Draft, now: Moment) -
     name: Name = "{original}-followup-{number}"
     earlier = plan_files.find(folder, name)
       else return plan_files.save(folder, name, Plan { drafted: now, follows: original, draft })
-    if are_same_moves(earlier.plan.draft.moves, draft.moves) { return earlier }
+    is_unused = journal.progress_of(earlier.digest).finished.is_empty()
+    if is_unused and are_same_moves(earlier.plan.draft.moves, draft.moves) { return earlier }
     number += 1
   }
 }

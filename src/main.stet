@@ -106,7 +106,7 @@ fn draft_follow_up(space: Workspace, applied: Run, standings: [Standing]) -> Lis
   outcome = if draft.moves.is_empty() {
     "No follow-up plan: there's no move to propose for the overtaken families"
   } else {
-    report.follow_up(follow_up.save(space.folder, saved.name, draft, Clock.now()))
+    report.follow_up(follow_up.save(space.folder, applied.journal, saved.name, draft, Clock.now()))
   }
 
   report.left_out(draft.left_out) + [outcome]
