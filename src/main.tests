@@ -159,6 +159,13 @@ test "apply moves families with their open deals, and keeps the weekend's edits"
   })
 }
 
+test "a second column with an unrelated heading doesn't block a move" with scenarios {
+  with_approved_plan(Files {}, () => {
+    edit_file("companies.csv", "\n", ",Phone\n")
+    expect run_command("crm apply q1").exit_code == 0 and all_owners() == owners_after
+  })
+}
+
 test "a finished move isn't made again, even if somebody has undone it" with scenarios {
   with_approved_plan(Files {}, () => {
     expect run_command("crm apply q1").exit_code == 0 and all_owners() == owners_after
