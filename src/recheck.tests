@@ -3,6 +3,7 @@ import ./follow_up
 import ./model
 import ./planner
 import ./samples { Files }
+import ./workspace { DataFile }
 
 // Plans for one set of files, and returns each move's standing once they've been edited.
 fn standings_after(start: Files, change: fn(edit Files)) -> List<Standing> {
@@ -44,6 +45,62 @@ test "nor does sorting the rows, or moving the columns" {
   })
 
   expect standings == [:still_valid, :still_valid, :still_valid]
+}
+
+fn with_column(text: Str, heading: Str, is_first: Bool) -> Text {
+  var widened = ""
+  for at, line in text.lines() {
+    cell = if at == 0 { heading } else { "" }
+    widened.add(if is_first { "{cell},{line}\n" } else { "{line},{cell}\n" })
+  }
+
+  widened
+}
+
+// The files are only refused if there's no telling which of two columns to go by.
+test "nor does a new column, unless it has the heading of one that's used" {
+  heading = each(
+    "",
+    "notes",
+    "id",
+    "name",
+    "parent",
+    "owner",
+    "region",
+    "phone",
+    "company",
+    "stage",
+    "amount",
+    "rep",
+    "capacity",
+  )
+  (written, is_first) = (each(heading, " {heading.upper_ascii()}"), each(true, false))
+  var files = Files {}
+  used: List<Text> = match each(DataFile.all) {
+    :companies => {
+      files.companies = with_column(files.companies, written, is_first)
+      ["id", "parent", "owner", "region"]
+    }
+    :deals => {
+      files.deals = with_column(files.deals, written, is_first)
+      ["id", "company", "owner", "stage"]
+    }
+    :rules => {
+      files.rules = with_column(files.rules, written, is_first)
+      ["rep", "region"]
+    }
+    :reps => {
+      files.reps = with_column(files.reps, written, is_first)
+      ["rep", "capacity"]
+    }
+  }
+
+  if used.has(heading) {
+    expect files.world() fails _
+  } else {
+    expect standings_after(Files {}, (edit now) => now = copy files)
+      == [:still_valid, :still_valid, :still_valid]
+  }
 }
 
 test "a change to the family or its open deals overtakes a move" {

@@ -29,12 +29,15 @@ pub data Files {
 }
 
 pub fn Files.world(self) -> World {
-  World {
+  parsed = World {
     companies: Companies.of(sheet.parse("companies.csv", @companies)),
     deals: Deals.of(sheet.parse("deals.csv", @deals)),
     rules: rules.read_rules(sheet.parse("rules.csv", @rules)),
     limits: capacity.read_limits(sheet.parse("reps.csv", @reps)),
   }
+
+  rules.check_columns(parsed.rules, parsed.companies)
+  parsed
 }
 
 pub type Rep = ann | bob | cy
