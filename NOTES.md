@@ -25,8 +25,9 @@ SPEC.md is a short brief, so these were decided without the owner.
 ## Other rules
 - Headings, stages and the words in rules ignore ASCII case. Ids and reps don't. Spaces around a cell
   and rows that are all blank are ignored.
-- A file that isn't valid CSV, lacks a needed column, or has a blank or repeated id stops the command.
-  So does a file that's a symbolic link, and for `apply`, a customer file that's read-only.
+- A file that isn't valid CSV, lacks a needed column or has it twice, or has a blank or repeated id
+  stops the command. So does a file that's a symbolic link, and for `apply`, a customer file that's
+  read-only.
 - A company whose chain of parents loops or leads out of the file is left as it is, and listed. A deal
   whose company isn't in the file is ignored.
 - A blank field is in no range. A field that isn't a plain number of up to four decimal places stops

@@ -73,6 +73,11 @@ fn Test.passes(self, value: Str) -> Bool? {
 }
 
 pub fn read_rules(sheet: Sheet) -> List<Rule> {
+  // Every column of this file is used, so no heading may be repeated.
+  for heading in sheet.columns {
+    if not heading.is_empty() { _ = sheet.column(heading) }
+  }
+
   rep_column = sheet.column("rep")
   var rules = List<Rule>()
   for row in sheet.rows {
@@ -107,6 +112,8 @@ pub fn check_columns(rules: [Rule], companies: Companies) {
       if column.is_empty() or not companies.sheet.columns.has(column) {
         fail error.other("rules.csv: line {rule.line}: companies.csv has no column called {column}")
       }
+
+      _ = companies.sheet.column(column)  // This fails if there are two.
     }
   }
 }

@@ -38,10 +38,14 @@ pub fn parse(file_name: Literal, bytes: [u8]) -> Sheet {
   text = text_of(bytes)
   var columns = List<Text>(), rows = List<Row>()
   {
-    var reader = csv.named_reader(text, ',')
-    reader.rename_columns(name => name.trim().lower_ascii())
-    columns = reader.names
+    // A named_reader would refuse any repeated heading, even one that nothing here uses.
+    var reader = csv.reader(text, ',')
+    if reader.next() { columns = reader.row.map(name => name.trim().lower_ascii()) }
     while reader.next() {
+      if reader.row.size != columns.size {
+        fail csv.ParseError { line: reader.line, kind: :wrong_cell_count }
+      }
+
       if reader.row.all(cell => cell.is_blank()) { continue }
       cells: List<Text> = reader.row.map(cell => "{cell.trim()}")
       rows.push(Row { line: reader.line, cells, source: [] })
@@ -61,8 +65,13 @@ pub fn parse(file_name: Literal, bytes: [u8]) -> Sheet {
   Sheet { file_name, columns, rows, heading: copy bytes[..end] }
 }
 
+// Fails unless just one column has this heading.
 pub fn Sheet.column(self, name: Str) -> Size {
   claim if succeeds { @columns.get(result) == name }
+
+  if @columns.count(column => column == name) > 1 {
+    fail error.other("{@file_name} has two columns called {name}")
+  }
 
   @columns.find_where(column => column == name)
     else fail error.other("{@file_name} has no column called {name}")
