@@ -29,6 +29,10 @@ test "a cell that's already right isn't rewritten" {
   expect with_owner("id,owner\na, ann \n", "a", "ann") == "id,owner\na, ann \n".bytes
 }
 
+test "a byte-order mark that was pasted into an owner's cell is replaced with it" {
+  expect with_owner("owner,id\n\u{feff}ann,a\n", "a", "bob") == "owner,id\nbob,a\n".bytes
+}
+
 test "a file that can't be trusted is refused, with its line" {
   expect problem_with("") == "a.csv has no column called id"
   expect problem_with("id,x\na,1\n,2\n") == "a.csv: line 3: the id is blank"
