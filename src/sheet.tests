@@ -84,3 +84,31 @@ test "whatever can be parsed is written back the same" (position: u8, byte: u8) 
   sheet = parse("a.csv", bytes) catch _ { return }
   expect sheet.bytes() == bytes
 }
+
+const odd_cells: List<Text> = [
+  "",
+  "ann",
+  "\u{feff}",
+  "\u{feff}ann",
+  `"a,""b"""`,
+  "\"\n\r\"",
+  "#a",
+  "=a",
+]
+
+// The proofs are about the cells in memory, so the next run has to read the same ones.
+test "a sheet that has been changed reads back as it's held" {
+  (was, other, given) = (each(odd_cells), each(odd_cells), each(odd_cells))
+  owner = parse("a.csv", "id,owner\na,{given}").rows[0].cells[1]
+  var sheet = parse(
+    "a.csv",
+    each(
+      "owner,id,note\n{was},a,{other}",
+      "note,owner,id\r\n{other},{was},a\r\n",
+      "note,id,owner\n{other},a,{was}",
+    ),
+  )
+
+  sheet.assign(sheet.column("id"), sheet.column("owner"), Map.of_pairs([("a", owner)]))
+  expect parse("a.csv", sheet.bytes()) == sheet
+}
