@@ -107,13 +107,15 @@ pub fn Sheet.index_by(self, column: Size) -> Map<Text, Size> {
 }
 
 fn with_cell(source: [u8], column: Size, value: Str) -> List<u8> {
-  changed = csv.with_changes(text_of(source), csv.Writer.for_programs(','), [
-    :set(1, column, value),
+  // The row goes after a blank line, or a byte-order mark in its first cell would count as the
+  // file's.
+  changed = csv.with_changes("\n{text_of(source)}", csv.Writer.for_programs(','), [
+    :set(2, column, value),
   ]) catch _ {
     panic("a row that has been parsed once can be parsed again")
   }
 
-  system.raw_name_bytes(changed)
+  system.raw_name_bytes(changed[1..])
 }
 
 // A row that isn't named is left exactly as it was, and in one that is, only that cell changes.
