@@ -628,6 +628,16 @@ test "deals aren't taken back from a family that somebody has finished moving by
   })
 }
 
+test "nor are they by the run that moved them" with scenarios {
+  with_one_move(() => {
+    applying = start_command("crm apply q1")
+    while owners("deals.csv", 2).starts_with("ann") { _ = tasks.sleep(100us) }
+    edit_file("companies.csv", "Acme,,ann", "Acme,,bob")
+    edit_file("companies.csv", "acme,cy", "acme,bob")
+    expect applying.wait_for_exit(5m) == 1 and all_owners() == owners_between[1]
+  })
+}
+
 test "a plan that's drafted after a kill doesn't record half a move as a fact" with scenarios {
   with_one_move(() => {
     kill_halfway()
