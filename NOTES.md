@@ -12,6 +12,21 @@ SPEC.md is a short brief, so these were decided without the owner.
 - **May two full reps trade families?** No. Families move one at a time, and a run may stop after
   any of them, so the first half of the trade would leave a rep over capacity.
 - **Does a follow-up plan need its own approval?** Yes.
+- **Is "no room with bob" an assumption?** No, though the plan prints it. If bob has room by Monday,
+  the family still goes to the rep who was approved. It could be overtaken instead.
+- **Should a mistake in an unrelated row stop every move?** It does, until it's mended: a stray
+  quote, a totals row with no id, a new rep with no capacity, or a renamed column that any rule
+  tests. Rows that can't be read could be skipped, but one might belong to the family.
+- **May a family move without a row that mistypes its id?** Yes. If a subsidiary or an open deal is
+  added under `ACME` and not `acme`, `apply` leaves it behind and says nothing. It could warn, or stop.
+- **Is a move finished if an old copy has undone it?** Yes. It's listed as changed since, but `apply`
+  exits with 0 and drafts no follow-up, even if that left its deals and companies with different reps.
+- **Should a plan that's edited and approved again keep its finished moves?** It doesn't, so they're
+  listed as overtaken.
+- **What does an approval vouch for?** The file as it is when `approve` runs, which may not be as it
+  was when it was reviewed. `show` could print a digest for `approve` to ask for.
+- **Should likely typos in a rule be refused?** They're taken as written: `0...99` is 0 to 0.99,
+  `10-99` is a word, and `East|` matches a blank too.
 
 ## Rules that must always hold
 1. Nothing moves unless it's in the plan that was approved, exactly as it was approved.

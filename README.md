@@ -26,7 +26,8 @@ The last command prints:
     Follow-up plan q1-followup-1: 1 move, to be approved and applied by itself
 
 `show PLAN` prints a saved plan again. To resume after any interruption, run `apply` again. It exits
-with 0 if every move is finished, and 1 if some were overtaken. Any command exits with 2 on an error.
+with 0 if every move is finished, and 1 if some were overtaken. Any command exits with 2 on an error,
+or 101 if its output can't be written.
 
 ## The folder
 
@@ -38,7 +39,8 @@ with 0 if every move is finished, and 1 if some were overtaken. Any command exit
 | rules.csv | rep, and any columns of companies.csv | A cell is blank for anything, `West\|North` for either, or a range with its ends, such as `10..99` or `1000..`. |
 
 A family goes to the first rule that its top parent matches and whose rep has room for all of it.
-Plans, approvals and a journal of every change are kept in plans/.
+Plans, approvals and a journal of every change are kept in plans/. Don't remove the journal, or the
+spare.csv that an interruption may leave, since they're how it knows what has moved.
 
 ## What a move assumes
 
@@ -67,8 +69,12 @@ still be read. Only owner cells are ever changed, and every other byte is kept.
   nothing goes on until you've merged and removed it. The folder has to be on a local disk.
 - It waits for a program that has a file open for writing, for up to `--wait` (30s). Linux only
   reveals that to the file's owner and root, so other users' scripts should take turns with it, as
-  in `flock crm ./sync.sh`. It waits a second for a missing file, since some editors save by renaming.
-  A half-written file that nobody has open looks whole to it.
+  in `flock crm ./sync.sh`. Otherwise what they write to a file that has been replaced is lost.
+- It waits a second for a missing file, since some editors save by renaming. A half-written
+  file that nobody has open looks whole to it.
+- Any edit during a move makes it start again. If a script writes more often than a move takes, and
+  doesn't take turns, `apply` gives up after `--wait`.
+- A hard link to a customer file keeps the old version.
 - It can't stop somebody from saving an old copy of a file over a finished move. `status` lists such
   a move as "Finished, but changed since".
 - Both files are rewritten for each family. With 10,000 companies and 20,000 deals, that took 14 ms a
@@ -92,7 +98,8 @@ Proved:
   to the plan's finished ones.
 - **Taking deals back.** The journal is given just the deals that go ahead. Only those are taken back,
   each to the rep who had it, unless somebody has given it to a third rep or moved its company after
-  it. If nothing was edited, every deal ends up as it began.
+  it. If nothing was edited, every deal ends up as it began. That they're taken back whenever a move
+  stops halfway, and that companies.csv is read first if it can be, are only tested.
 - **Status.** A move is finished just if the journal says so, and still valid just if `apply` would go
   on to make it. Any other is overtaken, and couldn't be made even after the valid ones.
 - **Resuming.** The next move depends only on the plan, the rows and the journal. Once it's made, what's
@@ -111,13 +118,14 @@ subsidiaries.
 
 Only tested:
 - Parsing the CSV files, the rules' cells and the capacities, and writing rows back byte for byte.
+- Reading a file only when it's whole.
 - Saving and loading plans, approvals and the journal, and that each command passes on the right ones.
 - That a move which is begun gets through. The claims would let it give up with an error.
 - Exchanging a file, telling afterward whether that happened, and the rest of what's said above about
-  kills, power cuts and other writers.
+  kills, power cuts, errors and other writers.
 - All that's printed, including why a move was overtaken or a family left out.
 
-The tests try kills, power cuts, disk errors and racing edits at each file operation on a simulated
-disk. They compare whole runs with a plain model (src/model.tests), with range rules, weekend edits,
-repeated interruptions and the follow-up plan. They also run the built program against real kills and
-a real racing writer.
+The tests try kills, power cuts, disk errors, racing edits, slow saves and unusable files at each file
+operation on a simulated disk. They compare whole runs with a plain model (src/model.tests), with
+range rules, weekend edits, repeated interruptions and the follow-up plan. They also run the built
+program against real kills and a real racing writer.
