@@ -166,6 +166,38 @@ test "a second column with an unrelated heading doesn't block a move" with scena
   })
 }
 
+// The files in example/.
+const example = Files {
+  companies: """
+    id,name,parent,owner,region,employees,phone
+    acme,Acme Group,,ann,West,5200,555-0101
+    acme-uk,Acme UK,acme,cy,Europe,300,555-0102
+    bolt,Bolt Foods,,ann,West,80,555-0103
+    core,Core Health,,bob,East,950,555-0104
+
+    """,
+  deals: """
+    id,company,owner,stage,amount
+    d1,acme,ann,Proposal,120000
+    d2,acme-uk,cy,Discovery,30000
+    d3,acme,ann,Closed Won,75000
+    d4,core,bob,Negotiation,48000
+
+    """,
+  rules: "rep,region,employees\nbob,West|Northwest,1000..\ndee,West|Northwest,\ncy,East,\n",
+  reps: "rep,capacity\nann,5\nbob,3\ncy,3\ndee,3\n",
+}
+
+const example_owners_after = "bob bob dee cy / bob bob ann cy"
+
+test "a quote in a company's name doesn't block a move, and is kept" with scenarios {
+  with_approved_plan(example, () => {
+    edit_file("companies.csv", "Bolt Foods", `Bolt 12" Foods`)
+    expect run_command("crm apply q1").exit_code == 0 and all_owners() == example_owners_after
+    expect contents("companies.csv").contains("\nbolt,Bolt 12\" Foods,,dee,West,80,555-0103\n")
+  })
+}
+
 test "a finished move isn't made again, even if somebody has undone it" with scenarios {
   with_approved_plan(Files {}, () => {
     expect run_command("crm apply q1").exit_code == 0 and all_owners() == owners_after
