@@ -112,3 +112,34 @@ test "a sheet that has been changed reads back as it's held" {
   sheet.assign(sheet.column("id"), sheet.column("owner"), Map.of_pairs([("a", owner)]))
   expect parse("a.csv", sheet.bytes()) == sheet
 }
+
+// Every text of up to four of these characters that can be a cell without quotes around it.
+fn unquoted_cells() -> List<Text> {
+  var cells: List<Text> = [""]
+  for _ in 0..4 {
+    cells = [""] + cells.flat_map(cell => ["{cell}a", "{cell} ", "{cell}\"", "{cell}\u{feff}"])
+  }
+
+  cells.filter(cell => not cell.starts_with("\""))
+}
+
+test "a cell that doesn't begin with a quote is read as it's written, and stays that way" {
+  (ending, owner) = (each("", "\n", "\r\n"), each("ann", `"ann"`, `a"n`))
+  given = if owner.starts_with("\"") { `"bob"` } else { "bob" }
+  for cell in unquoted_cells() {
+    before = "\u{feff}\"a,\"\"\",id,owner,{cell}\n{cell},a,ann,\"\n,\"\n{cell},b,"
+    after = ",{cell}{ending}"
+    text = "{before}{owner}{after}"
+    sheet = parse("a.csv", text)
+    expect sheet.columns == [`a,"`, "id", "owner", cell.trim()]
+    expect sheet.rows.map(row => (row.line, row.cells[0][..]))
+      == [(2, cell.trim()), (4, cell.trim())]
+    expect sheet.rows[1].cells[3] == cell.trim()
+    expect with_owner(text, "b", "bob") == "{before}{given}{after}".bytes
+  }
+}
+
+test "a cell that does begin with one has to end with it" {
+  expect problem_with("id,x\na,1\"\nb,\"2\n") == "a.csv: line 3: a quote isn't closed"
+  expect problem_with("id,x\na,1\"\nb,\"2\"3\n").starts_with("a.csv: line 3: there's text after")
+}
