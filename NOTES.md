@@ -4,8 +4,8 @@
 - **Is an edit relevant if it wouldn't change the decision?** It is if the approver saw that value as
   a reason. So a parent that grows from 1,200 to 1,250 employees is overtaken if its rule tests
   `employees`, though the rule still matches.
-- **Should a mistake in an unrelated row stop every move?** It does, until it's mended: a stray
-  quote, a totals row with no id, a new rep with no capacity, or a renamed column that any rule
+- **Should a mistake in an unrelated row stop every move?** It does, until it's mended: a totals
+  row with no id, a new rep with no capacity, or a renamed column that any rule
   tests. Rows that can't be read could be skipped, but one might belong to the family.
 - **May a family move without a row that mistypes its id?** Yes. If a subsidiary or an open deal is
   added under `ACME` and not `acme`, `apply` leaves it behind and says nothing. It could warn, or stop.
@@ -28,10 +28,11 @@
   and programs go on editing.
 - Headings, stages and the words in rules ignore ASCII case. Ids and reps don't. Spaces around a cell
   and rows that are all blank are ignored.
-- A file that isn't valid CSV, lacks a needed column or has it twice, or has a blank or repeated id
-  stops the command. So does a file that's a symbolic link, and for `apply`, a customer file that's
-  read-only.
-- So does renaming a column that any rule tests.
+- A quote is an ordinary character in a cell that doesn't begin with one, even if only spaces come
+  before it.
+- An unclosed quote, text after a closing quote, a wrong number of cells, a blank or repeated id, or a
+  needed column that's missing or repeated stops the command. That includes a column that any rule
+  tests. So does a file that's a symbolic link, and for `apply`, a customer file that's read-only.
 - A company whose chain of parents loops or leads out of the file is left as it is, and listed. A deal
   whose company isn't in the file is ignored.
 - A blank field is in no range. A field that isn't a plain number of up to four decimal places stops

@@ -34,8 +34,42 @@ fn line_starts(bytes: [u8]) -> List<Size> {
   starts
 }
 
+// Returns where the cell that begins at `start` ends. A quote is an ordinary character unless the
+// cell begins with one.
+fn cell_end(bytes: [u8], start: Size) -> Size {
+  is_quoted = bytes.get(start) == '"'
+  var is_in_quotes = false
+  for at in start..bytes.size {
+    if is_quoted and bytes[at] == '"' { is_in_quotes = not is_in_quotes }
+    if not is_in_quotes and bytes[at] is ',' | '\r' | '\n' { return at }
+  }
+
+  bytes.size
+}
+
+fn quoted(cell: Str) -> Text { "\"{cell.replace("\"", "\"\"")}\"" }
+
+// Puts quotes around each cell that has an ordinary quote in it, so that the csv library accepts
+// it. The library's own `repair` would leave out a cell whose quote comes after spaces.
+fn as_strict_csv(text: Str) -> Text {
+  var strict = "", copied = 0, start = text.size - text.trim_prefix("\u{feff}").size
+  while start < text.size {
+    end = cell_end(text, start)
+    cell = text[start..end]
+    if cell.has('"') and not cell.starts_with("\"") {
+      strict.add(text[copied..start])
+      strict.add(quoted(cell))
+      copied = end
+    }
+
+    start = end + 1
+  }
+
+  strict + text[copied..]
+}
+
 pub fn parse(file_name: Literal, bytes: [u8]) -> Sheet {
-  text = text_of(bytes)
+  text = as_strict_csv(text_of(bytes))
   var columns = List<Text>(), rows = List<Row>()
   {
     // A named_reader would refuse any repeated heading, even one that nothing here uses.
@@ -106,16 +140,15 @@ pub fn Sheet.index_by(self, column: Size) -> Map<Text, Size> {
   positions
 }
 
+// A cell that had quotes around it keeps them.
 fn with_cell(source: [u8], column: Size, value: Str) -> List<u8> {
-  // The row goes after a blank line, or a byte-order mark in its first cell would count as the
-  // file's.
-  changed = csv.with_changes("\n{text_of(source)}", csv.Writer.for_programs(','), [
-    :set(2, column, value),
-  ]) catch _ {
-    panic("a row that has been parsed once can be parsed again")
-  }
+  var start = 0
+  for _ in 0..column { start = cell_end(source, start) + 1 }
 
-  system.raw_name_bytes(changed[1..])
+  needs_quotes =
+    source.get(start) == '"' or value.bytes.any(byte => byte is ',' | '"' | '\r' | '\n')
+  cell = system.raw_name_bytes(if needs_quotes { quoted(value) } else { "{value}" })
+  concat([source[..start], cell, source[cell_end(source, start)..]])
 }
 
 // A row that isn't named is left exactly as it was, and in one that is, only that cell changes.
