@@ -198,6 +198,21 @@ test "a quote in a company's name doesn't block a move, and is kept" with scenar
   })
 }
 
+test "nor does a totals row" with scenarios {
+  with_approved_plan(example, () => {
+    (name, totals) = each(
+      ("companies.csv", ",Total,,,,6530,\n"),
+      ("deals.csv", ",,,,273000\n"),
+      ("reps.csv", ",14\n"),
+    )
+
+    write_file("crm/{name}", contents(name) + totals)
+    expect run_command("crm apply q1").exit_code == 0
+    edit_file(name, totals, "")
+    expect all_owners() == example_owners_after
+  })
+}
+
 test "a finished move isn't made again, even if somebody has undone it" with scenarios {
   with_approved_plan(Files {}, () => {
     expect run_command("crm apply q1").exit_code == 0 and all_owners() == owners_after
