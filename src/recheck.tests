@@ -103,6 +103,55 @@ test "nor does a new column, unless it has the heading of one that's used" {
   }
 }
 
+// Returns a row that has text in just the columns whose bits are set.
+fn row_filling(columns: Size, bits: Int) -> Text {
+  List.filled_by(columns, at => if (bits >> at) & 1 == 1 { "x" } else { " " }).join(",")
+}
+
+fn with_row(text: Str, at: Size, row: Str) -> Text {
+  var lines: List<Text> = text.lines().map(line => "{line}")
+  lines.insert(min(at, lines.size), row)
+  lines.join("\n") + "\n"
+}
+
+// Returns the two customer files, once acme has been given to bob.
+fn with_acme_moved(files: Files) -> (Text, Text) {
+  var world = files.world()
+  family = world.family("acme") else panic("acme is a top parent")
+  world.give_deals(family, "bob")
+  world.give_companies(family, "bob")
+  (world.companies.sheet.bytes().utf8_lossy(), world.deals.sheet.bytes().utf8_lossy())
+}
+
+// This tries every mix of blank cells, at each place in the file.
+test "nor does a row without an id, which is kept, unless it might be somebody's" {
+  var files = Files {}, (companies, deals) = with_acme_moved(files), is_somebodys = false
+  at = each(1..=5)
+  match each(DataFile.companies, :deals, :reps) {
+    :companies => {
+      row = row_filling(6, 2 * each(0..32))
+      files.companies = with_row(files.companies, at, row)
+      companies = with_row(companies, at, row)
+      is_somebodys = row.split(',').list()[2..4].has("x")
+    }
+    :deals => {
+      row = row_filling(5, 2 * each(0..16))
+      files.deals = with_row(files.deals, at, row)
+      deals = with_row(deals, at, row)
+      is_somebodys = row.split(',').list()[1..3].has("x")
+    }
+    else => files.reps = with_row(files.reps, at, each(",14", " ,many", ","))
+  }
+
+  if is_somebodys {
+    expect files.world() fails _
+  } else {
+    expect standings_after(Files {}, (edit now) => now = copy files)
+      == [:still_valid, :still_valid, :still_valid]
+    expect with_acme_moved(files) == (companies, deals)
+  }
+}
+
 test "a change to the family or its open deals overtakes a move" {
   changed = Standing.overtaken(:family_changed)
   expect acme_after("acme,cy,Europe", "acme,ann,Europe") == changed
