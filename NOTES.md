@@ -4,8 +4,8 @@
 - **Is an edit relevant if it wouldn't change the decision?** It is if the approver saw that value as
   a reason. So a parent that grows from 1,200 to 1,250 employees is overtaken if its rule tests
   `employees`, though the rule still matches.
-- **Should a mistake in an unrelated row stop every move?** It does, until it's mended: a totals
-  row with no id, a new rep with no capacity, or a renamed column that any rule
+- **Should a mistake in an unrelated row stop every move?** It does, until it's mended: a new
+  rep with no capacity, or a renamed column that any rule
   tests. Rows that can't be read could be skipped, but one might belong to the family.
 - **May a family move without a row that mistypes its id?** Yes. If a subsidiary or an open deal is
   added under `ACME` and not `acme`, `apply` leaves it behind and says nothing. It could warn, or stop.
@@ -30,9 +30,12 @@
   and rows that are all blank are ignored.
 - A quote is an ordinary character in a cell that doesn't begin with one, even if only spaces come
   before it.
-- An unclosed quote, text after a closing quote, a wrong number of cells, a blank or repeated id, or a
-  needed column that's missing or repeated stops the command. That includes a column that any rule
-  tests. So does a file that's a symbolic link, and for `apply`, a customer file that's read-only.
+- A row is ignored, and kept as it's written, if its id, owner and parent (for a deal, company) are all
+  blank, or in reps.csv if its rep is blank.
+- Any other blank id stops the command. So does a repeated id, an unclosed quote, text after a closing
+  quote, a wrong number of cells, or a needed column that's missing or repeated, including one that
+  any rule tests. So does a file that's a symbolic link, and for `apply`, a customer file that's
+  read-only.
 - A company whose chain of parents loops or leads out of the file is left as it is, and listed. A deal
   whose company isn't in the file is ignored.
 - A blank field is in no range. A field that isn't a plain number of up to four decimal places stops

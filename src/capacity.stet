@@ -4,10 +4,12 @@ import ./sheet { Sheet }
 
 pub data Capacity { limits: Map<Text, Int>, loads: Map<Text, Int> }
 
-pub fn read_limits(sheet: Sheet) -> Map<Text, Int> {
+pub fn read_limits(take sheet: Sheet) -> Map<Text, Int> {
   capacity_column = sheet.column("capacity")
+  rep_column = sheet.column("rep")
+  sheet.ignore_blanks([rep_column])
   var limits = Map<Text, Int>()
-  for rep, at in sheet.index_by(sheet.column("rep")) {
+  for rep, at in sheet.index_by(rep_column) {
     row = sheet.rows[at]
     limits[rep] = row.cells[capacity_column].parse_digits(10)
       else fail sheet.problem(row, "the capacity isn't a whole number of companies")

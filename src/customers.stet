@@ -50,11 +50,18 @@ pub type Deals {
   claim lists_open(@open, @sheet.rows, @company_column, @stage_column)
 
 pub fn Companies.of(take sheet: Sheet) -> Companies {
-  claim if succeeds { result.sheet == old sheet }
+  claim if succeeds {
+    result.sheet.lacks_only_blanks(old sheet, [
+      result.id_column,
+      result.parent_column,
+      result.owner_column,
+    ])
+  }
 
   id_column = sheet.column("id")
   parent_column = sheet.column("parent")
   owner_column = sheet.column("owner")
+  sheet.ignore_blanks([id_column, parent_column, owner_column])
   row_of = sheet.index_by(id_column)
   links = sheet.rows.map(row => Link { id: row.cells[id_column], parent: row.cells[parent_column] })
   Companies { sheet, id_column, parent_column, owner_column, row_of, tree: Tree.of(links) }
@@ -221,12 +228,19 @@ spec fn lists_open(open: Map<Text, List<Size>>, rows: [Row], company: Size, stag
 }
 
 pub fn Deals.of(take sheet: Sheet) -> Deals {
-  claim if succeeds { result.sheet == old sheet }
+  claim if succeeds {
+    result.sheet.lacks_only_blanks(old sheet, [
+      result.id_column,
+      result.company_column,
+      result.owner_column,
+    ])
+  }
 
   id_column = sheet.column("id")
   company_column = sheet.column("company")
   owner_column = sheet.column("owner")
   stage_column = sheet.column("stage")
+  sheet.ignore_blanks([id_column, company_column, owner_column])
   row_of = sheet.index_by(id_column)
   var open = Map<Text, List<Size>>()
   for at, row in sheet.rows {

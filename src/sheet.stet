@@ -7,7 +7,7 @@ pub type Row {
   pub readonly line: Size,
   // Without the spaces around them, so that " A1" and "A1" are the same company.
   pub readonly cells: List<Text>,
-  // The row as it was written, and any blank rows after it.
+  // The row as it was written, and any blank or ignored rows after it.
   source: List<u8>,
 }
 
@@ -114,6 +114,34 @@ pub fn Sheet.column(self, name: Str) -> Size {
 // Returns a failure that says where the row is.
 pub fn Sheet.problem(self, row: Row, what: LogLine) -> error.Error {
   error.other("{@file_name}: line {row.line}: {what}")
+}
+
+spec fn Sheet.written(self) -> [u8] { @heading + @rows.flat_map(row => row.source) }
+
+// Just the rows that have nothing in any of these columns are gone, and no byte is.
+pub spec fn Sheet.lacks_only_blanks(self, was: Sheet, columns: [Size]) -> Bool {
+  kept = was.rows.filter(row => columns.any(column => row.cell(column) != ""))
+  (@file_name, @columns) == (was.file_name, was.columns)
+    and @written() == was.written()
+    and @rows.map(row => (row.line, row.cells)) == kept.map(row => (row.line, row.cells))
+}
+
+// Leaves out the rows that have nothing in any of these columns, such as totals. They're still
+// written back.
+pub fn Sheet.ignore_blanks(edit self, columns: [Size]) {
+  claim @lacks_only_blanks(old self, columns)
+
+  for at, row in replace(edit @rows, []) {
+    invariant @written() == (old @heading) + (old @rows)[..at].flat_map(done => done.source)
+
+    if columns.any(column => not row.cells[column].is_empty()) {
+      @rows.push(row)
+    } else if @rows.is_empty() {
+      @heading.extend(row.source)
+    } else {
+      @rows[@rows.size - 1].source.extend(row.source)
+    }
+  }
 }
 
 pub spec fn is_index(positions: Map<Text, Size>, rows: [Row], column: Size) -> Bool {
