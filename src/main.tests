@@ -213,6 +213,13 @@ test "nor does a totals row" with scenarios {
   })
 }
 
+test "nor does a new rep who has no capacity yet" with scenarios {
+  with_approved_plan(example, () => {
+    edit_file("reps.csv", "dee,3\n", "dee,3\neve,\n")
+    expect run_command("crm apply q1").exit_code == 0 and all_owners() == example_owners_after
+  })
+}
+
 test "a finished move isn't made again, even if somebody has undone it" with scenarios {
   with_approved_plan(Files {}, () => {
     expect run_command("crm apply q1").exit_code == 0 and all_owners() == owners_after
