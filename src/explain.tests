@@ -32,5 +32,5 @@ test "each kind of relevant edit is named" {
   expect why("bob,West", "cy,West") == "the rules now choose cy"
   expect why("bob,West\n", "") == "the rules now choose nobody"
   expect why("bob,5", "bob,2") == "bob would have 3 of 2"
-  expect why("bob,5\n", "") == "bob is no longer in reps.csv"
+  expect why("bob,5\n", "") == "bob has no capacity in reps.csv"
 }

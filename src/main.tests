@@ -66,7 +66,8 @@ test "a plan shows the facts behind each move, and changes no customer file" wit
 
 test "a mistake is refused, with its reason" with scenarios {
   with_files(Files { rules: "rep\nanne\n" }, () => {
-    expect run_command("crm plan q1") == refusal("rules.csv: line 2: anne isn't in reps.csv")
+    expect run_command("crm plan q1")
+      == refusal("rules.csv: line 2: anne has no capacity in reps.csv")
     expect run_command("crm show q1") == refusal("there's no plan called q1")
     expect run_command("crm plan ../q1").stderr.contains("can only have letters")
     expect run_command("nowhere plan q1") == refusal(`"nowhere": no such file or folder`)
@@ -217,6 +218,27 @@ test "nor does a new rep who has no capacity yet" with scenarios {
   with_approved_plan(example, () => {
     edit_file("reps.csv", "dee,3\n", "dee,3\neve,\n")
     expect run_command("crm apply q1").exit_code == 0 and all_owners() == example_owners_after
+  })
+}
+
+test "to every command, a rep with a blank capacity is one who isn't listed" with scenarios {
+  with_approved_plan(example, () => {
+    (rep, capacity) = each(("ann", 5), ("bob", 3), ("cy", 3), ("dee", 3))
+    edit_file("reps.csv", "{rep},{capacity}\n", each("", "{rep},\n", "{rep}, \n"))
+    reason = "{rep} has no capacity in reps.csv"
+    planned = run_command("crm plan q2")
+    if ["bob", "dee", "cy"].find(rep) is some(at) {
+      expect planned == refusal("rules.csv: line {at + 2}: {reason}")
+    } else {
+      expect planned.exit_code == 0
+    }
+
+    overtaken = if rep == "ann" { 0 } else { 1 }
+    for command in ["crm status q1", "crm apply q1"] {
+      output = run_command(command).stdout
+      expect output.contains(" {overtaken} overtaken\n")
+      expect output.count("-> {rep}\n  {reason}\n") == overtaken
+    }
   })
 }
 

@@ -67,8 +67,12 @@ test "what can't be planned is listed with its reason" {
 
 test "a capacity has to be a whole number" {
   expect Files {
-    reps: "rep,capacity\nann,{each("", "-1", "1.5", "99999999999999999999")}\n",
+    reps: "rep,capacity\nann,{each("-1", "1.5", "99999999999999999999")}\n",
   }.world() fails _
+}
+
+test "a rep can't be listed twice, even with no capacity" {
+  expect Files { reps: "rep,capacity\nann,{each("", "1")}\nann,\n" }.world() fails _
 }
 
 test "every move follows a rule and fits, and no family is left that could be placed" (
