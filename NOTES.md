@@ -4,9 +4,6 @@
 - **Is an edit relevant if it wouldn't change the decision?** It is if the approver saw that value as
   a reason. So a parent that grows from 1,200 to 1,250 employees is overtaken if its rule tests
   `employees`, though the rule still matches.
-- **Should a mistake in an unrelated row stop every move?** It does, until it's mended: a new
-  rep with no capacity, or a renamed column that any rule
-  tests. Rows that can't be read could be skipped, but one might belong to the family.
 - **May a family move without a row that mistypes its id?** Yes. If a subsidiary or an open deal is
   added under `ACME` and not `acme`, `apply` leaves it behind and says nothing. It could warn, or stop.
 - **Is a move finished if an old copy has undone it?** Yes. It's listed as changed since, but `apply`
@@ -47,7 +44,9 @@
   family still goes to the rep who was approved.
 - Families are placed in order of id, and every first choice is tried before any second choice.
 - A rep who is over capacity loses families to later rules, until they're within it.
-- `plan` refuses a rule whose rep isn't in reps.csv. After that, such a rep just has no room.
+- A rep who isn't in reps.csv, or whose capacity is blank, has no capacity. `plan` refuses a rule that
+  names one. After that, such a rep just has no room. Any other capacity that isn't a whole number
+  stops the command.
 - A plan's name has only letters, digits, - and _, and a saved plan is never replaced.
 - A plan that has been edited to move a family twice is refused.
 - An approval is for the plan's file as it is when `approve` runs, which may not be as it was when it

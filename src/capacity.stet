@@ -4,6 +4,7 @@ import ./sheet { Sheet }
 
 pub data Capacity { limits: Map<Text, Int>, loads: Map<Text, Int> }
 
+// A rep whose capacity is blank is left out, like one who isn't listed.
 pub fn read_limits(take sheet: Sheet) -> Map<Text, Int> {
   capacity_column = sheet.column("capacity")
   rep_column = sheet.column("rep")
@@ -11,6 +12,7 @@ pub fn read_limits(take sheet: Sheet) -> Map<Text, Int> {
   var limits = Map<Text, Int>()
   for rep, at in sheet.index_by(rep_column) {
     row = sheet.rows[at]
+    if row.cells[capacity_column].is_empty() { continue }
     limits[rep] = row.cells[capacity_column].parse_digits(10)
       else fail sheet.problem(row, "the capacity isn't a whole number of companies")
   }
@@ -27,7 +29,7 @@ pub spec fn Capacity.fits(self, rep: Str, family: Family) -> Bool {
   @limits.get(rep) is some(limit) and (@loads.get(rep) else 0) + gained <= limit
 }
 
-// Returns whether the rep could have the whole family. One who isn't in reps.csv has no room.
+// Returns whether the rep could have the whole family. One with no capacity has no room.
 pub fn Capacity.has_room(self, rep: Str, family: Family) -> Bool {
   claim result == @fits(rep, family)
 

@@ -75,7 +75,7 @@ fn fact_changes(move: Move, world: World) -> List<Text> {
 }
 
 fn lack_of_room(move: Move, capacity: Capacity) -> Text {
-  limit = capacity.limits.get(move.to) else return "{move.to} is no longer in reps.csv"
+  limit = capacity.limits.get(move.to) else return "{move.to} has no capacity in reps.csv"
   "{move.to} would have {capacity.load(move.to) + move.family.new_to(move.to)} of {limit}"
 }
 

@@ -72,7 +72,7 @@ fn draft_plan(space: Workspace, name: Name) -> List<Text> {
   snapshot = space.snapshot()
   for rule in snapshot.world.rules {
     if not snapshot.world.limits.has(rule.rep) {
-      fail error.other("rules.csv: line {rule.line}: {rule.rep} isn't in reps.csv")
+      fail error.other("rules.csv: line {rule.line}: {rule.rep} has no capacity in reps.csv")
     }
   }
 
