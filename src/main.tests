@@ -242,6 +242,14 @@ test "to every command, a rep with a blank capacity is one who isn't listed" wit
   })
 }
 
+test "a field may change, so long as it still passes its rule's cell" with scenarios {
+  with_approved_plan(example, () => {
+    edit_file("companies.csv", "5200", "5205")
+    edit_file("companies.csv", "West,80", "WEST,80")
+    expect run_command("crm apply q1").exit_code == 0 and all_owners() == example_owners_after
+  })
+}
+
 test "a finished move isn't made again, even if somebody has undone it" with scenarios {
   with_approved_plan(Files {}, () => {
     expect run_command("crm apply q1").exit_code == 0 and all_owners() == owners_after
