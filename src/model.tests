@@ -135,9 +135,9 @@ fn allows(move: ModelMove, friday: Sample, now: Sample) -> Bool {
     if is_involved and was != deal { return false }
   }
 
-  (was, parent) = (friday.companies[top], now.companies[top])
-  if move.tested.has("region") and parent.region != was.region { return false }
-  if move.tested.has("staff") and parent.staff != was.staff { return false }
+  // Monday's fields still have to pass Friday's rule.
+  approved = rules_met(friday, top)[move.passed_over.size]
+  if rules_met(Sample { ..now, rules: [approved; 3] }, top).is_empty() { return false }
   met = rules_met(now, top)
   met.first_where(rule => not move.passed_over.has(rule.rep))?.rep == move.rep
     and fits(now, top, move.rep)

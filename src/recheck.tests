@@ -173,6 +173,39 @@ test "so does a change to the facts, the rules or the room" {
   expect acme_after("bob,5\n", "") == :overtaken(:no_room)
 }
 
+const sizes: List<Text> = ["", "9", "10", "10.0", "99", "99.5", "100", "big", "BIG", "1 000"]
+
+// Each cell, with the sizes above that pass it.
+const size_cells: List<(Text, List<Text>)> = [
+  ("10..99", ["10", "10.0", "99"]),
+  ("10..", ["10", "10.0", "99", "99.5", "100"]),
+  ("..10", ["9", "10", "10.0"]),
+  ("10 | Big", ["10", "big", "BIG"]),
+  ("9|", ["", "9"]),
+]
+
+fn with_size(size: Str, cell: Str) -> Files {
+  Files { companies: "id,parent,owner,size\na,,ann,{size}\n", rules: "rep,size\nbob,{cell}\n" }
+}
+
+test "a move needs its field to pass the cell that was approved, and the rules to agree" {
+  ((approved, passing), (cell, passing_now)) = (each(size_cells), each(size_cells))
+  for was in passing {
+    for size in sizes {
+      expected: Standing = if not passing.has(size) {
+        :overtaken(:facts_changed)
+      } else if not passing_now.has(size) {
+        :overtaken(:rules_changed)
+      } else {
+        :still_valid
+      }
+
+      expect standings_after(with_size(was, approved), (edit now) => now = with_size(size, cell))
+        == [expected]
+    }
+  }
+}
+
 test "a field that only an earlier rule tests matters once that rule matches" {
   start = Files { rules: "rep,region,phone\ncy,,900..\nbob,West,\n" }
   expect standings_after(
