@@ -1,9 +1,6 @@
 # Notes
 
 ## Open questions
-- **Is an edit relevant if it wouldn't change the decision?** It is if the approver saw that value as
-  a reason. So a parent that grows from 1,200 to 1,250 employees is overtaken if its rule tests
-  `employees`, though the rule still matches.
 - **May a family move without a row that mistypes its id?** Yes. If a subsidiary or an open deal is
   added under `ACME` and not `acme`, `apply` leaves it behind and says nothing. It could warn, or stop.
 - **Is a move finished if an old copy has undone it?** Yes. It's listed as changed since, but `apply`
@@ -56,10 +53,12 @@
   made are listed as overtaken.
 - `apply` looks for its next move from just after the plan's latest finished one, and then around from
   the top. That decides between two moves that want the same room.
+- A plan shows each tested field beside its rule's cell, as in `employees is 5200 (1000..)`. An
+  overtaken move's reason names only the fields that fail.
 - Being overtaken isn't final. If the edit is undone, the move is valid again.
 - `apply` drafts the follow-up once no valid move is left. It covers the overtaken moves' companies,
   in whichever families they're in now. It isn't saved if it has no moves, or if it has the same ones
-  as an earlier follow-up that hasn't moved anything.
+  as an earlier follow-up that hasn't moved anything, with the same values and cells.
 - A deal that moved ahead of its family is taken back even if it has closed since. It stays if
   somebody has given it to a third rep, or has moved its company after it by hand. The run that
   moved it takes it back even if companies.csv can't be read, but a later one needs that file.

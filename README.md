@@ -46,7 +46,9 @@ spare.csv that an interruption may leave, since they're how it knows what has mo
 
 - The family has the same companies, with the same parents and owners.
 - It has the same open deals, at the same companies and with the same owners.
-- The top parent's fields that its rule tested have the same values.
+- Each field of the top parent that its rule tested still passes that rule's cell, as the cell was when
+  the plan was drafted. A value that a range can't read fails. An older plan, which shows no cells,
+  needs the exact values.
 - The rules still choose that rep, leaving out any whom the plan passed over for lack of room.
 - That rep still has room.
 
@@ -106,8 +108,9 @@ Proved:
   left to do is the rest of what was foretold. That a new run reads back the same rows and journal is
   only tested.
 - **Plans.** Each move is by the first rule that the family meets and whose rep has room after the
-  earlier moves, and records every field that the rule tested. No family moves twice. Every family
-  either moves, is already with a rep whose rule it meets, or is listed and fits with none of them.
+  earlier moves, and records every field that the rule tested, with its value and the rule's cell. No
+  family moves twice. Every family either moves, is already with a rep whose rule it meets, or is
+  listed and fits with none of them.
   Which family gets scarce room, and whether one that's with a later rule's rep goes to an earlier
   one's, are only tested.
 - **Follow-up plans.** The same holds of them, for just the families that the overtaken moves'

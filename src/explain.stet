@@ -66,7 +66,7 @@ fn fact_changes(move: Move, world: World) -> List<Text> {
   move.facts.filter_map(fact => {
     value = world.companies.field(move.family.top, fact.column)
       else return "the column {fact.column} is gone"
-    if value == fact.value {
+    if recheck.still_holds(fact, value) {
       none
     } else {
       "{fact.column} was \"{fact.value}\", and is now \"{value}\""

@@ -43,11 +43,11 @@ test "a plan shows the facts behind each move, and changes no customer file" wit
     expected = """
       Plan q1: 2 moves
       bolt (Bolt) -> bob: 1 company, 0 open deals
-        rule on line 2: region is West
+        rule on line 2: region is West (West)
         bob has 1 of 2, and gains 1
         company bolt, with ann
       core (Core) -> cy: 1 company, 1 open deal
-        rule on line 3: region is East
+        rule on line 3: region is East (East)
         cy has 1 of 5, and gains 1
         company core, with bob
         deal d4 at core, with bob
@@ -247,6 +247,90 @@ test "a field may change, so long as it still passes its rule's cell" with scena
     edit_file("companies.csv", "5200", "5205")
     edit_file("companies.csv", "West,80", "WEST,80")
     expect run_command("crm apply q1").exit_code == 0 and all_owners() == example_owners_after
+  })
+}
+
+test "the approver sees the cells, and a rule that's widened later approves nothing"
+    with scenarios {
+  with_files(example, () => {
+    expected = """
+      Plan q1: 3 moves
+      acme (Acme Group) -> bob: 2 companies, 2 open deals
+        rule on line 2: region is West (West|Northwest), employees is 5200 (1000..)
+        bob has 1 of 3, and gains 2
+        company acme, with ann
+        company acme-uk under acme, with cy
+        deal d1 at acme, with ann
+        deal d2 at acme-uk, with cy
+      bolt (Bolt Foods) -> dee: 1 company, 0 open deals
+        rule on line 3: region is West (West|Northwest)
+        dee has 0 of 3, and gains 1
+        company bolt, with ann
+      core (Core Health) -> cy: 1 company, 1 open deal
+        rule on line 4: region is East (East)
+        cy has 0 of 3, and gains 1
+        company core, with bob
+        deal d4 at core, with bob
+
+      """
+    expect run_command("crm plan q1") == CommandResult { stdout: expected }
+
+    edit_file("companies.csv", "West,5200", "Northwest,5205")
+    edit_file("companies.csv", "West,80", "WEST,80")
+    edit_file("companies.csv", "East", "South")
+    edit_file("rules.csv", "East", "East|South")
+    expect run_command("crm show q1") == CommandResult { stdout: expected }
+    expect run_command("crm status q1") == CommandResult {
+      stdout: """
+        Still valid: acme (Acme Group) -> bob
+        Still valid: bolt (Bolt Foods) -> dee
+        Overtaken: core (Core Health) -> cy
+          region was "East", and is now "South"
+        Plan q1: 0 finished, 2 still valid, 1 overtaken
+
+        """,
+    }
+  })
+}
+
+test "an overtaken move's reason names only the fields that fail" with scenarios {
+  with_approved_plan(example, () => {
+    size = each("999", "lots", "")
+    edit_file("companies.csv", "West,5200", "Northwest,{size}")
+    expect run_command("crm status q1").stdout
+      .contains("-> bob\n  employees was \"5200\", and is now \"{size}\"\nPlan q1:")
+  })
+}
+
+const plan_without_cells: [u8] = embed "golden/plan_without_cells.json"
+
+// The example's plan, as it was saved before plans had the rules' cells.
+fn with_older_plan(scene: fn()) {
+  with_files(example, () => {
+    write_file("crm/plans/q1.json", plan_without_cells)
+    expect run_command("crm approve q1 --by dana").exit_code == 0
+    scene()
+  })
+}
+
+test "an older plan prints as it did, and still needs the exact values" with scenarios {
+  with_older_plan(() => {
+    expect run_command("crm show q1").stdout
+      .contains("\n  rule on line 2: region is West, employees is 5200\n")
+
+    edit_file("companies.csv", "5200", "5205")
+    edit_file("reps.csv", "cy,3", "cy,")
+    expect run_command("crm status q1") == CommandResult {
+      stdout: """
+        Still valid: bolt (Bolt Foods) -> dee
+        Overtaken: acme (Acme Group) -> bob
+          employees was "5200", and is now "5205"
+        Overtaken: core (Core Health) -> cy
+          cy has no capacity in reps.csv
+        Plan q1: 0 finished, 1 still valid, 2 overtaken
+
+        """,
+    }
   })
 }
 

@@ -2,10 +2,11 @@
 import json { Json }
 import ./customers { Family }
 
-// A field of the top parent that its rule tested.
-pub data Fact { column: Text, value: Text }
+// A field of the top parent that its rule tested, and that has to go on passing the rule's `cell`.
+// Older plans have no cells, and were approved for the exact value.
+pub data Fact { column: Text, value: Text, cell: Text? = none }
 
-// Gives a whole family to one rep. It assumes that `family` and `facts` are still true, that the
+// Gives a whole family to one rep. It assumes that `family` and `facts` still hold, that the
 // rules still choose `to` once the reps in `passed_over` are left out, and that `to` has room.
 pub data Move {
   to: Text,

@@ -5,18 +5,27 @@ import ./capacity { Capacity }
 import ./customers { Family }
 import ./plan { Background, Draft, Fact, LeftOut, Move, Reason }
 import ./recheck
-import ./rules { Matches, rules_met }
+import ./rules { Matches, Rule, rules_met }
 import ./world { World }
 
+// The move records every field that the rule tests, with its value and the rule's cell.
+spec fn records_facts(move: Move, rule: Rule, world: World) -> Bool {
+  move.facts.size == rule.conditions.size and every at, fact in move.facts {
+    fact.column == rule.conditions[at].column
+      and fact.cell == rule.conditions[at].cell
+      and world.companies.value(move.family.top, fact.column) == fact.value
+  }
+}
+
 // The move is by the first rule that the family meets and whose rep has room after the earlier
-// moves. It records every field that the rule tested, and its assumptions hold.
+// moves. It records that rule's facts, and its assumptions hold.
 pub spec fn is_justified(move: Move, world: World, earlier: [Move]) -> Bool {
   met = rules_met(world.rules, world.companies, move.family.top)
   choice = move.passed_over.size
   recheck.assumptions_hold(move, world, earlier)
     and choice < met.size
     and met[choice].rep == move.to
-    and move.facts.map(fact => fact.column) == met[choice].tested()
+    and records_facts(move, met[choice], world)
     and every at, rep in move.passed_over {
       rep == met[at].rep and not world.has_room(rep, move.family, earlier)
     }
@@ -72,15 +81,14 @@ fn Candidate.move(self, choice: Size, world: World, capacity: Capacity) -> Move 
   proved require @is_true(world) and choice < @matches.rules.size
   claim result.family == @family and result.to == @matches.rules[choice].rep
   claim result.passed_over == @matches.rules[..choice].map(earlier => earlier.rep)
-  claim result.facts.map(fact => fact.column) == @matches.rules[choice].tested()
-  claim every fact in result.facts {
-    world.companies.value(@family.top, fact.column) == fact.value
-  }
+  claim records_facts(result, @matches.rules[choice], world)
 
   rule = @matches.rules[choice]
-  facts = rule.columns().map(column => Fact {
-    column,
-    value: world.companies.field(@family.top, column) else panic("the rule has read this field"),
+  facts = rule.conditions.map(condition => Fact {
+    column: condition.column,
+    value: world.companies.field(@family.top, condition.column)
+      else panic("the rule has read this field"),
+    cell: condition.cell,
   })
 
   Move {

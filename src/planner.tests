@@ -15,7 +15,7 @@ test "a family goes by its top parent, and the move records why" {
   move = draft_for(Files {}).moves[0]
   expect move.family.companies.map(company => company.id) == ["acme", "acme-uk"]
   expect move.family.open_deals.map(deal => deal.id) == ["d1", "d2"]
-  expect move.facts == [Fact { column: "region", value: "West" }]
+  expect move.facts == [Fact { column: "region", value: "West", cell: "West" }]
   expect move.background == Background { name: "Acme", rule_line: 2, load: 1, capacity: 5 }
 }
 

@@ -2,7 +2,7 @@
 import ./capacity { Capacity }
 import ./course
 import ./customers
-import ./plan { Move }
+import ./plan { Fact, Move }
 import ./progress { Progress }
 import ./rules
 import ./world { World }
@@ -23,18 +23,31 @@ pub fn choice(move: Move, world: World) -> Text? {
   matches.rules.first_where(rule => not move.passed_over.has(rule.rep))?.rep
 }
 
+spec fn allows(fact: Fact, field: Text?) -> Bool {
+  value = field else return false
+  if fact.cell is some(cell) { rules.cell_accepts(cell, value) } else { value == fact.value }
+}
+
+// `field` is the value that's in the file now, or none if its column is gone.
+pub fn still_holds(fact: Fact, field: Text?) -> Bool {
+  claim result == allows(fact, field)
+
+  value = field else return false
+  if fact.cell is some(cell) { rules.passes_cell(cell, value) } else { value == fact.value }
+}
+
 // All that a move assumes, apart from room.
 pub spec fn facts_hold(move: Move, world: World) -> Bool {
   customers.is_family(move.family, world.companies, world.deals)
     and (every fact in move.facts {
-      world.companies.value(move.family.top, fact.column) == fact.value
+      allows(fact, world.companies.value(move.family.top, fact.column))
     })
     and chosen_rep(move, world) == move.to
 }
 
 // All that a move assumes, once the moves in `made` have used up room or freed it. Nothing else in
-// the files can block it. This is worded in terms of the rows, and calls none of the program's
-// code.
+// the files can block it. This is worded in terms of the rows, and the only code of the program's
+// that it calls is the parser of a rule's cell.
 pub spec fn assumptions_hold(move: Move, world: World, made: [Move]) -> Bool {
   facts_hold(move, world) and world.has_room(move.to, move.family, made)
 }
@@ -49,7 +62,7 @@ pub fn obstacle(move: Move, world: World, capacity: Capacity) -> Obstacle? {
 
   top = move.family.top
   if not world.has_family(move.family) { return :family_changed }
-  if move.facts.any(fact => world.companies.field(top, fact.column) != fact.value) {
+  if move.facts.any(fact => not still_holds(fact, world.companies.field(top, fact.column))) {
     return :facts_changed
   }
 

@@ -2,7 +2,7 @@
 import ./approval { Approval }
 import ./customers { Family }
 import ./explain { rep_name }
-import ./plan { LeftOut, Move }
+import ./plan { Fact, LeftOut, Move }
 import ./plan_files { SavedPlan }
 import ./recheck { Forecast }
 import ./world { World }
@@ -17,8 +17,12 @@ fn title(move: Move) -> Text {
   "{move.family.top}{if name.is_empty() { "" } else { " ({name})" }} -> {move.to}"
 }
 
+fn fact_in_full(fact: Fact) -> Text {
+  "{fact.column} is {fact.value}{fact.cell.map(cell => " ({cell})") else ""}"
+}
+
 fn move_in_full(move: Move) -> List<Text> {
-  facts = move.facts.map(fact => "{fact.column} is {fact.value}").join(", ")
+  facts = move.facts.map(fact_in_full).join(", ")
   reason = if facts.is_empty() { "it takes any family" } else { facts }
   var lines: List<Text> = [
     "{title(move)}: {size_of(move.family)}",

@@ -6,9 +6,14 @@ import ./sheet { Sheet }
 type Number = Decimal(4)
 type Test = one_of(List<Text>) | between(low: Number?, high: Number?)
 
-data Condition { column: Text, test: Test }
+pub type Condition { pub readonly column: Text, pub readonly cell: Text, test: Test }
+  claim parse_test(@cell) == @test
 
-pub type Rule { pub readonly line: Size, pub readonly rep: Text, conditions: List<Condition> }
+pub type Rule {
+  pub readonly line: Size,
+  pub readonly rep: Text,
+  pub readonly conditions: List<Condition>,
+}
 
 // The rules that a company meets, best first. The list stops short if a rule needs a number from a
 // field that holds something else, since any rule below it would be a guess. `unreadable` is then
@@ -72,6 +77,18 @@ fn Test.passes(self, value: Str) -> Bool? {
   }
 }
 
+pub spec fn cell_accepts(cell: Text, value: Text) -> Bool {
+  parse_test(cell) is some(test) and test.accepts(value) == true
+}
+
+// Returns whether a value passes a cell that was copied from rules.csv. One that a range can't read
+// doesn't.
+pub fn passes_cell(cell: Str, value: Str) -> Bool {
+  claim result == cell_accepts(cell, value)
+
+  parse_test(cell) is some(test) and test.passes(value) == true
+}
+
 pub fn read_rules(sheet: Sheet) -> List<Rule> {
   // Every column of this file is used, so no heading may be repeated.
   for heading in sheet.columns {
@@ -88,7 +105,7 @@ pub fn read_rules(sheet: Sheet) -> List<Rule> {
     for at, cell in row.cells {
       if at == rep_column or cell.is_empty() { continue }
       test = parse_test(cell) else fail sheet.problem(row, "{cell} isn't a range such as 10..99")
-      conditions.push(Condition { column: sheet.columns[at], test })
+      conditions.push(Condition { column: sheet.columns[at], cell, test })
     }
 
     rules.push(Rule { line: row.line, rep, conditions })
@@ -97,18 +114,10 @@ pub fn read_rules(sheet: Sheet) -> List<Rule> {
   rules
 }
 
-pub spec fn Rule.tested(self) -> [Text] { @conditions.map(condition => condition.column) }
-
-// Returns the columns of companies.csv that the rule looks at.
-pub fn Rule.columns(self) -> List<Text> {
-  claim result == @tested()
-
-  @conditions.map(condition => condition.column)
-}
-
 pub fn check_columns(rules: [Rule], companies: Companies) {
   for rule in rules {
-    for column in rule.columns() {
+    for condition in rule.conditions {
+      column = condition.column
       if column.is_empty() or not companies.sheet.columns.has(column) {
         fail error.other("rules.csv: line {rule.line}: companies.csv has no column called {column}")
       }
