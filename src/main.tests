@@ -340,10 +340,35 @@ test "a finished move isn't made again, even if somebody has undone it" with sce
     write_file("crm/companies.csv", Files {}.companies)
     write_file("crm/deals.csv", Files {}.deals)
     again = run_command("crm apply q1")
-    expect again.exit_code == 0 and all_owners() == owners_before
+    expect again.exit_code == 1 and all_owners() == owners_before
     expect again.stdout.contains(
       "Finished, but changed since: bolt (Bolt) -> bob\n  company bolt is now with ann, not bob\n"
     )
+  })
+}
+
+test "a move that an old copy has undone isn't a success, and gets a follow-up" with scenarios {
+  with_approved_plan(example, () => {
+    expect run_command("crm apply q1").exit_code == 0
+    write_file("crm/deals.csv", example.deals)
+    expect run_command("crm apply q1") == CommandResult {
+      exit_code: 1,
+      stdout: """
+        Finished, but changed since: acme (Acme Group) -> bob
+          deal d1 is now with ann, not bob
+          deal d2 is now with cy, not bob
+        Finished, but changed since: core (Core Health) -> cy
+          deal d4 is now with bob, not cy
+        Plan q1: 3 finished, 0 still valid, 0 overtaken
+        Follow-up plan q1-followup-1: 2 moves, to be approved and applied by itself
+
+        """,
+    }
+
+    expect contents("deals.csv") == example.deals
+    expect run_command("crm approve q1-followup-1 --by dana").exit_code == 0
+    expect run_command("crm apply q1-followup-1").exit_code == 0
+    expect run_command("crm apply q1").exit_code == 0 and all_owners() == example_owners_after
   })
 }
 
