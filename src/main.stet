@@ -112,8 +112,31 @@ fn draft_follow_up(space: Workspace, applied: Run, standings: [Standing]) -> Lis
   report.left_out(draft.left_out) + [outcome]
 }
 
-// Returns 0 if every move is finished, and otherwise 1.
+// Reports on a run that has made its last move, and returns the exit code.
+fn conclude(space: Workspace, applied: Run) -> u8 {
+  spec progress = applied.journal.progress_of(applied.approved.saved.digest)
+  claim if succeeds {
+    (result == 0) == every move in applied.approved.saved.plan.draft.moves {
+      progress.finished.has(move.family.top)
+        and not recheck.has_gone_back(move, applied.snapshot.world)
+    }
+  }
+
+  forecast = applied.forecast()
+  print(report.standings(applied.approved.saved, forecast, applied.snapshot.world, is_brief: true))
+  if forecast.standings.all(standing => standing is :finished) { return 0 }
+  if tasks.is_canceled() {
+    print(["Stopped between families. Apply the plan again to resume it"])
+  } else {
+    print(draft_follow_up(space, applied, forecast.standings))
+  }
+
+  1
+}
+
 fn apply_plan(space: Workspace, name: Name) -> u8 {
+  claim if succeeds { last conclude returned exit_code and result == exit_code }
+
   approved = approval.load(space.folder, name)
   _only_run = space.claim_for_apply()
   var applying = Run.begin(space, approved)
@@ -121,18 +144,7 @@ fn apply_plan(space: Workspace, name: Name) -> u8 {
     print([report.moved(applying.approved.saved.plan.draft.moves[at])])
   }
 
-  forecast = applying.forecast()
-  print(
-    report.standings(applying.approved.saved, forecast, applying.snapshot.world, is_brief: true)
-  )
-  if forecast.standings.all(standing => standing is :finished) { return 0 }
-  if tasks.is_canceled() {
-    print(["Stopped between families. Apply the plan again to resume it"])
-  } else {
-    print(draft_follow_up(space, applying, forecast.standings))
-  }
-
-  1
+  conclude(space, applying)
 }
 
 fn run(options: Options) -> u8 {

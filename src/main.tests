@@ -990,3 +990,25 @@ test "so it does when a busy plan is interrupted again and again" with scenarios
     return
   }
 }
+
+test "and when the files are edited after the moves have been made" with scenarios {
+  set_time_limit(120s)
+  var rng = random.new(each(0..200))
+  friday = samples.draw(edit rng)
+  outcome = model.apply(model.full_plan(friday), friday, friday)
+  later = model.draw_aftermath(edit rng, friday, outcome.end)
+  with_approved_plan(friday.files(), () => {
+    expect run_command("crm apply q1").exit_code == 0
+    write_files(later.files())
+
+    edited = Outcome { ..outcome, end: later }
+    again = run_command("crm apply q1")
+    expect again.exit_code == if model.outstanding(edited, friday).is_empty() { 0 } else { 1 }
+    expect again.stdout.contains(": {outcome.made.size} finished, 0 still valid, 0 overtaken\n")
+    expect_files(later)
+
+    is_drafted = read_file("crm/plans/q1-followup-1.json") is not none
+    expect model.follow_up(edited, friday)
+      == if is_drafted { saved_moves("q1-followup-1") } else { [] }
+  })
+}

@@ -51,6 +51,26 @@ pub fn draw_weekend(edit rng: Rng) -> (Sample, Sample) {
   (friday, after_weekend(friday, edits))
 }
 
+// Returns the files once a few rows have been put back as they were on Friday, given to any rep,
+// closed or moved elsewhere.
+pub fn draw_aftermath(edit rng: Rng, friday: Sample, applied: Sample) -> Sample {
+  other = samples.draw(edit rng)
+  var edits = List<WeekendEdit>()
+  for _ in 0..1 + rng.below(4) {
+    id: Position = rng.below(6)
+    edits.push(match rng.below(6) {
+      0 => :owner(id, friday.companies[id].owner)
+      1 => :owner(id, other.companies[id].owner)
+      2 => :parent(id, other.companies[id].parent)
+      3 => :deal(id, friday.deals[id % 4])
+      4 => :deal(id, SampleDeal { ..friday.deals[id % 4], is_open: false })
+      else => :deal(id, other.deals[id % 4])
+    })
+  }
+
+  after_weekend(applied, edits)
+}
+
 // Returns the rules that a company meets, as far as the first that needs a number it hasn't got.
 pub fn rules_met(sample: Sample, id: Position) -> List<SampleRule> {
   company = sample.companies[id]
@@ -161,7 +181,29 @@ pub fn apply(moves: [ModelMove], friday: Sample, monday: Sample) -> Outcome {
   outcome
 }
 
+// Something that the move gave a new owner is back with Friday's, and isn't a closed deal.
+fn is_undone(move: ModelMove, friday: Sample, now: Sample) -> Bool {
+  var moved = copy friday
+  moved.give(move.top, move.rep)
+  for id, was in friday.companies {
+    if moved.companies[id] != was and now.companies[id].owner == was.owner { return true }
+  }
+
+  for id, was in friday.deals {
+    deal = now.deals[id]
+    if moved.deals[id] != was and deal.is_open and deal.owner == was.owner { return true }
+  }
+
+  false
+}
+
+// The moves that are overtaken or undone.
+pub fn outstanding(outcome: Outcome, friday: Sample) -> List<ModelMove> {
+  outcome.overtaken + outcome.made.filter(move => is_undone(move, friday, outcome.end))
+}
+
 pub fn follow_up(outcome: Outcome, friday: Sample) -> List<ModelMove> {
   ids: List<Position> = [0, 1, 2, 3, 4, 5]
-  draft(outcome.end, ids.filter(id => outcome.overtaken.any(move => friday.top_of(id) == move.top)))
+  moves = outstanding(outcome, friday)
+  draft(outcome.end, ids.filter(id => moves.any(move => friday.top_of(id) == move.top)))
 }

@@ -132,6 +132,21 @@ pub fn next_move(moves: [Move], progress: Progress, world: World) -> Size? {
   next_valid(moves, progress.finished, progress.position(moves), world, capacity)
 }
 
+// A company or a still-open deal that the move handed over is back with the owner whom the plan
+// recorded.
+pub spec fn has_gone_back(move: Move, world: World) -> Bool {
+  (any was in move.family.companies {
+    was.owner != move.to and any company in world.companies.listed() {
+      company.id == was.id and company.owner == was.owner
+    }
+  })
+    or any was in move.family.open_deals {
+      was.owner != move.to and any at, deal in world.deals.listed() {
+        deal.id == was.id and deal.owner == was.owner and world.deals.is_open(at)
+      }
+    }
+}
+
 pub type Standing = finished | still_valid | overtaken(Obstacle)
 
 // `capacity` is as it will be once the valid moves have been made.
