@@ -3,8 +3,6 @@
 ## Open questions
 - **May a family move without a row that mistypes its id?** Yes. If a subsidiary or an open deal is
   added under `ACME` and not `acme`, `apply` leaves it behind and says nothing. It could warn, or stop.
-- **Is a move finished if an old copy has undone it?** Yes. It's listed as changed since, but `apply`
-  exits with 0 and drafts no follow-up, even if that left its deals and companies with different reps.
 - **Should likely typos in a rule be refused?** They're taken as written: `0...99` is 0 to 0.99,
   `10-99` is a word, and `East|` matches a blank too.
 
@@ -16,6 +14,7 @@
 5. No move puts a rep over capacity.
 6. After any interruption, I'm told truly which moves are finished, and none is made twice.
 7. An interruption alone doesn't change which families move.
+8. `apply` never exits with 0 while one of the plan's moves is undone.
 
 ## Other rules
 - The customer files are two CSV files in a folder, companies.csv and deals.csv, which other people
@@ -56,9 +55,11 @@
 - A plan shows each tested field beside its rule's cell, as in `employees is 5200 (1000..)`. An
   overtaken move's reason names only the fields that fail.
 - Being overtaken isn't final. If the edit is undone, the move is valid again.
-- `apply` drafts the follow-up once no valid move is left. It covers the overtaken moves' companies,
-  in whichever families they're in now. It isn't saved if it has no moves, or if it has the same ones
-  as an earlier follow-up that hasn't moved anything, with the same values and cells.
+- Nor is being undone. It lasts while something that the move handed over is back with the recorded
+  owner, even if a later plan put it there. A change to a third rep alone isn't an undoing.
+- `apply` drafts the follow-up once no valid move is left. It covers the companies of the overtaken
+  and undone moves, in whichever families they're in now. It isn't saved if it has no moves, or if it
+  has the same ones as an earlier follow-up that hasn't moved anything, with the same values and cells.
 - A deal that moved ahead of its family is taken back even if it has closed since. It stays if
   somebody has given it to a third rep, or has moved its company after it by hand. The run that
   moved it takes it back even if companies.csv can't be read, but a later one needs that file.

@@ -26,8 +26,8 @@ The last command prints:
     Follow-up plan q1-followup-1: 1 move, to be approved and applied by itself
 
 `show PLAN` prints a saved plan again. To resume after any interruption, run `apply` again. It exits
-with 0 if every move is finished, and 1 if some were overtaken. Any command exits with 2 on an error,
-or 101 if its output can't be written.
+with 0 if every move is finished, and 1 if some were overtaken or undone. Any command exits with 2 on
+an error, or 101 if its output can't be written.
 
 ## The folder
 
@@ -78,7 +78,9 @@ still be read. Only owner cells are ever changed, and every other byte is kept.
   doesn't take turns, `apply` gives up after `--wait`.
 - A hard link to a customer file keeps the old version.
 - It can't stop somebody from saving an old copy of a file over a finished move. `status` lists such
-  a move as "Finished, but changed since".
+  a move as "Finished, but changed since". If a company or a still-open deal that it handed over is
+  back with the owner whom the plan recorded, the move is *undone*. It still counts as finished and is
+  never made again, but `apply` exits with 1 and covers its companies in the follow-up plan.
 - Both files are rewritten for each family. With 10,000 companies and 20,000 deals, that took 14 ms a
   family, and the time grows with their size.
 
@@ -104,6 +106,8 @@ Proved:
   stops halfway, and that companies.csv is read first if it can be, are only tested.
 - **Status.** A move is finished just if the journal says so, and still valid just if `apply` would go
   on to make it. Any other is overtaken, and couldn't be made even after the valid ones.
+- **The exit code.** Unless it ends with an error or a signal, `apply` exits with 0 just if every move
+  is finished and none is undone. That it reads the files again after its last move is only tested.
 - **Resuming.** The next move depends only on the plan, the rows and the journal. Once it's made, what's
   left to do is the rest of what was foretold. That a new run reads back the same rows and journal is
   only tested.
@@ -113,8 +117,8 @@ Proved:
   listed and fits with none of them.
   Which family gets scarce room, and whether one that's with a later rule's rep goes to an earlier
   one's, are only tested.
-- **Follow-up plans.** The same holds of them, for just the families that the overtaken moves'
-  companies are now in.
+- **Follow-up plans.** The same holds of them, for just the families that the overtaken and undone
+  moves' companies are now in.
 
 Checked on every move, straight from the rows: no company changes hands without its parent and its
 subsidiaries.

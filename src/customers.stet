@@ -273,6 +273,16 @@ pub fn Deals.owner_of(self, id: Str) -> Text? {
   @sheet.rows[try @row_of.get(id)].cells[@owner_column]
 }
 
+pub fn Deals.owner_if_open(self, id: Str) -> Text? {
+  claim every owner: Text {
+    (result == owner)
+      == any at, deal in @listed() { deal.id == id and deal.owner == owner and @is_open(at) }
+  }
+
+  cells = @sheet.rows[try @row_of.get(id)].cells
+  if is_closed(cells[@stage_column]) { none } else { cells[@owner_column] }
+}
+
 pub spec fn Deals.differs_only_in_owners(self, was: Deals) -> Bool {
   @sheet.differs_only_in(was.sheet, @owner_column)
     and (@id_column, @company_column, @owner_column, @stage_column)

@@ -1,4 +1,4 @@
-// Drafts a new plan for the moves that were overtaken. It needs its own approval.
+// Drafts a new plan for the moves that were overtaken or undone. It needs its own approval.
 import io
 import ./journal { Journal }
 import ./plan { Draft, Move, Plan }
@@ -7,22 +7,22 @@ import ./planner
 import ./recheck { Standing }
 import ./world { World }
 
-// The company was in a move that has been overtaken, and is still in the file.
+// The company was in a move that has been overtaken or undone, and is still in the file.
 spec fn needs_follow_up(id: Text, moves: [Move], standings: [Standing], world: World) -> Bool {
   world.companies.listed().any(company => company.id == id) and any at, move in moves {
-    standings.get(at) is some(:overtaken(_))
+    standings.get(at) is some(:overtaken(_) | :undone)
       and move.family.companies.any(company => company.id == id)
   }
 }
 
-fn overtaken_companies(moves: [Move], standings: [Standing], world: World) -> List<Text> {
+fn companies_to_cover(moves: [Move], standings: [Standing], world: World) -> List<Text> {
   claim every id: Text {
     result.has(id) == needs_follow_up(id, moves, standings, world)
   }
 
   var ids = List<Text>()
   for at, move in moves {
-    if standings[at] is not :overtaken(_) { continue }
+    if standings[at] is not :overtaken(_) | :undone { continue }
     for done, company in move.family.companies {
       invariant every id: Text {
         ids.has(id)
@@ -38,15 +38,15 @@ fn overtaken_companies(moves: [Move], standings: [Standing], world: World) -> Li
   ids
 }
 
-// Plans afresh for each company of an overtaken move, in whichever family it's in now. The plan
-// should have no valid moves left, since this sets no room aside for them.
+// Plans afresh for each company of an overtaken or undone move, in whichever family it's in now.
+// The plan should have no valid moves left, since this sets no room aside for them.
 pub fn draft(moves: [Move], standings: [Standing], world: World) -> Draft {
   claim planner.are_justified(result.moves, world)
   claim every id: Text {
     if needs_follow_up(id, moves, standings, world) { planner.covers(result, id, world) }
   }
 
-  // It moves no family that the overtaken moves have nothing to do with.
+  // It moves no family that those moves have nothing to do with.
   claim every move in result.moves {
     any id: Text {
       needs_follow_up(id, moves, standings, world)
@@ -54,7 +54,7 @@ pub fn draft(moves: [Move], standings: [Standing], world: World) -> Draft {
     }
   }
 
-  planner.draft(world, overtaken_companies(moves, standings, world))
+  planner.draft(world, companies_to_cover(moves, standings, world))
 }
 
 // The background is ignored, so that a plan which is under review isn't drafted again for it.

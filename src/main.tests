@@ -372,6 +372,33 @@ test "a move that an old copy has undone isn't a success, and gets a follow-up" 
   })
 }
 
+test "nor is one that's undone while apply is still running" with scenarios {
+  with_approved_plan(example, () => {
+    applying = start_command("crm apply q1")
+    while not owners("companies.csv", 3).contains("dee") { _ = tasks.sleep(100us) }
+    write_file("crm/deals.csv", example.deals)
+    expect applying.wait_for_exit(5m) == 1 and all_owners() == "bob bob dee cy / ann cy ann cy"
+    expect applying.stdout().contains("Follow-up plan q1-followup-1: 1 move")
+  })
+}
+
+test "a move isn't undone by a third rep, a closed deal, or what it didn't hand over"
+    with scenarios {
+  with_approved_plan(Files { ..example, deals: example.deals.replace("uk,cy", "uk,bob") }, () => {
+    expect run_command("crm apply q1").exit_code == 0
+    (name, from, to) = each(
+      ("companies.csv", "acme,bob", "acme,ann"),
+      ("deals.csv", "bob,Proposal", "cy,Proposal"),
+      ("deals.csv", "bob,Proposal", "ann,Closed Won"),
+      ("deals.csv", "uk,bob", "uk,cy"),
+    )
+
+    edit_file(name, from, to)
+    again = run_command("crm apply q1")
+    expect again.exit_code == 0 and again.stdout.starts_with("Finished, but changed since: acme")
+  })
+}
+
 test "a read-only customer file isn't changed" with scenarios {
   with_approved_plan(Files {}, () => {
     name = each("companies.csv", "deals.csv")

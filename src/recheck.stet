@@ -147,7 +147,19 @@ pub spec fn has_gone_back(move: Move, world: World) -> Bool {
     }
 }
 
-pub type Standing = finished | still_valid | overtaken(Obstacle)
+fn is_undone(move: Move, world: World) -> Bool {
+  claim result == has_gone_back(move, world)
+
+  move.family.companies.any(
+    was => was.owner != move.to and world.companies.get(was.id)?.owner == was.owner
+  )
+    or move.family.open_deals.any(
+      was => was.owner != move.to and world.deals.owner_if_open(was.id) == was.owner
+    )
+}
+
+// An undone move is listed and counted as finished, and is never made again.
+pub type Standing = finished | undone | still_valid | overtaken(Obstacle)
 
 // `capacity` is as it will be once the valid moves have been made.
 pub data Forecast { standings: List<Standing>, capacity: Capacity }
@@ -161,7 +173,8 @@ pub fn forecast(moves: [Move], progress: Progress, world: World) -> Forecast {
   claim every at, move in moves {
     is_finished = progress.finished.has(move.family.top)
     match result.standings[at] {
-      :finished => is_finished
+      :finished => is_finished and not has_gone_back(move, world)
+      :undone => is_finished and has_gone_back(move, world)
       :still_valid => not is_finished and coming.has(move) and facts_hold(move, world)
       // It couldn't be made even with the room that the valid moves free.
       :overtaken(_) =>
@@ -202,7 +215,10 @@ pub fn forecast(moves: [Move], progress: Progress, world: World) -> Forecast {
 
   prove made == coming
   standings: List<Standing> = moves.map(move => {
-    if progress.finished.has(move.family.top) { return Standing.finished }
+    if progress.finished.has(move.family.top) {
+      return if is_undone(move, world) { Standing.undone } else { Standing.finished }
+    }
+
     if moved.has(move.family.top) { return Standing.still_valid }
     :overtaken(obstacle(move, world, capacity) else panic("no valid move is left"))
   })

@@ -93,7 +93,7 @@ pub fn standings(saved: SavedPlan, forecast: Forecast, world: World, is_brief: B
   var finished = List<Text>(), valid = List<Text>(), overtaken = List<Text>()
   for at, move in saved.plan.draft.moves {
     match forecast.standings[at] {
-      :finished => {
+      :finished | :undone => {
         changes = explain.changed_since(move, world)
         if not changes.is_empty() {
           finished.append(entry("Finished, but changed since", move, changes))
@@ -110,7 +110,7 @@ pub fn standings(saved: SavedPlan, forecast: Forecast, world: World, is_brief: B
   }
 
   counts = [
-    "{forecast.standings.count(standing => standing is :finished)} finished",
+    "{forecast.standings.count(standing => standing is :finished | :undone)} finished",
     "{forecast.standings.count(standing => standing is :still_valid)} still valid",
     "{forecast.standings.count(standing => standing is :overtaken(_))} overtaken",
   ]
