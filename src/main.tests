@@ -399,6 +399,22 @@ test "a move isn't undone by a third rep, a closed deal, or what it didn't hand 
   })
 }
 
+test "rows under a mistyped id are warned of, and change no move" with scenarios {
+  with_approved_plan(example, () => {
+    edit_file("companies.csv", "0104\n", "0104\nacme-fr,Acme France,ACME,ann,Europe,40,555-0105\n")
+    edit_file("deals.csv", "48000\n", "48000\nd9,ACME,ann,Proposal,1000\n")
+    warnings = """
+      Warning: company acme-fr is under ACME, which isn't in companies.csv
+      Warning: deal d9 is at ACME, which isn't in companies.csv
+      """
+
+    (command, counts) = each(("status", "0 finished, 3"), ("apply", "3 finished, 0"))
+    result = run_command("crm {command} q1")
+    expect result.exit_code == 0
+    expect result.stdout.ends_with("\n{warnings}\nPlan q1: {counts} still valid, 0 overtaken\n")
+  })
+}
+
 test "a read-only customer file isn't changed" with scenarios {
   with_approved_plan(Files {}, () => {
     name = each("companies.csv", "deals.csv")
