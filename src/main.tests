@@ -1055,3 +1055,34 @@ test "and when the files are edited after the moves have been made" with scenari
       == if is_drafted { saved_moves("q1-followup-1") } else { [] }
   })
 }
+
+// Some of the sample's companies are taken out, and the rows are in reverse order.
+test "every row that names a company which isn't in the file is warned of, and no other" (
+  sample: Sample,
+  is_gone: [Bool; 6],
+) with scenarios {
+  var expected = "", files = sample.files()
+  for id, company in sample.companies {
+    if not is_gone[id] and company.parent is some(parent) and is_gone[parent] {
+      expected.add("Warning: company {id} is under {parent}, which isn't in companies.csv\n")
+    }
+  }
+
+  for id, deal in sample.deals {
+    if deal.is_open and is_gone[deal.company] {
+      expected.add("Warning: deal {id} is at {deal.company}, which isn't in companies.csv\n")
+    }
+  }
+
+  (companies, deals) = (files.companies.lines(), files.deals.lines())
+  kept = companies[1..].filter(row => not is_gone[samples.position(row.cut(',').0)])
+  files.companies = "{companies[0]}\n{kept.reversed().join("\n")}"
+  files.deals = "{deals[0]}\n{deals[1..].reversed().join("\n")}\nunplaced,,ann,new\n"
+  with_approved_plan(files, () => {
+    for command in ["crm status q1", "crm apply q1"] {
+      result = run_command(command)
+      expect result.exit_code == 0 and result.stdout.contains("{expected}Plan q1: ")
+      expect result.stdout.count("Warning") == expected.count("Warning")
+    }
+  })
+}
