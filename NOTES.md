@@ -1,8 +1,6 @@
 # Notes
 
 ## Open questions
-- **May a family move without a row that mistypes its id?** Yes. If a subsidiary or an open deal is
-  added under `ACME` and not `acme`, `apply` leaves it behind and says nothing. It could warn, or stop.
 - **Should likely typos in a rule be refused?** They're taken as written: `0...99` is 0 to 0.99,
   `10-99` is a word, and `East|` matches a blank too.
 
@@ -30,7 +28,9 @@
   any rule tests. So does a file that's a symbolic link, and for `apply`, a customer file that's
   read-only.
 - A company whose chain of parents loops or leads out of the file is left as it is, and listed. A deal
-  whose company isn't in the file is ignored.
+  whose company isn't in the file is left as it is too.
+- Just before their line of counts, `status` and `apply` warn of every company whose parent, and then
+  every open deal whose company, is neither blank nor in companies.csv, each in order of id.
 - A blank field is in no range. A field that isn't a plain number of up to four decimal places stops
   the rules at the first one that depends on it, and the family is listed if no earlier rule took it.
 - Capacity counts companies, with each subsidiary as one. Deals don't count. A change to a capacity

@@ -55,6 +55,13 @@ spare.csv that an interruption may leave, since they're how it knows what has mo
 If one of these is false, the move is overtaken. No other edit blocks it, so long as the files can
 still be read. Only owner cells are ever changed, and every other byte is kept.
 
+It doesn't guess at a mistyped id. If a subsidiary or an open deal is added under `ACME` and not
+`acme`, the family moves without it. `status` and `apply` warn of such a row, but that changes no move
+and no exit code. A typo that spells another company's id gets no warning.
+
+    Warning: company acme-fr is under ACME, which isn't in companies.csv
+    Warning: deal d9 is at ACME, which isn't in companies.csv
+
 ## Interruptions and other writers
 
 - Ctrl-C stops `apply` between families. If it's pressed again, or the family takes more than 10
@@ -130,7 +137,7 @@ Only tested:
 - That a move which is begun gets through. The claims would let it give up with an error.
 - Exchanging a file, telling afterward whether that happened, and the rest of what's said above about
   kills, power cuts, errors and other writers.
-- All that's printed, including why a move was overtaken or a family left out.
+- All that's printed, including the warnings, and why a move was overtaken or a family left out.
 
 The tests try kills, power cuts, disk errors, racing edits, slow saves and unusable files at each file
 operation on a simulated disk. They compare whole runs with a plain model (src/model.tests), with

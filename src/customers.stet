@@ -381,6 +381,28 @@ pub fn family_of(top: Str, companies: Companies, deals: Deals) -> Family? {
   Family { top, companies: members, open_deals }
 }
 
+fn Companies.is_unknown(self, id: Str) -> Bool { not id.is_empty() and not @row_of.has(id) }
+
+// Returns the companies whose parent isn't in the file, in order of id.
+pub fn Companies.strays(self) -> List<Company> {
+  var found = List<Company>()
+  for at, row in @sheet.rows {
+    if @is_unknown(row.cells[@parent_column]) { found.push(@at(at)) }
+  }
+
+  found.sorted_by(company => company.id[..])
+}
+
+// Returns the open deals whose company isn't in its file, in order of id.
+pub fn Deals.strays(self, companies: Companies) -> List<Deal> {
+  var found = List<Deal>()
+  for id, rows in @open {
+    if companies.is_unknown(id) { found.append(rows.map(row => @at(row))) }
+  }
+
+  found.sorted_by(deal => deal.id[..])
+}
+
 // Returns how many more companies the rep would have with this family.
 pub fn Family.new_to(self, rep: Str) -> Size { @companies.count(company => company.owner != rep) }
 

@@ -87,6 +87,14 @@ fn entry(label: Str, move: Move, details: [Text]) -> List<Text> {
   lines
 }
 
+// These rows are in no family, so a mistyped id would otherwise leave one behind unnoticed.
+fn warnings(world: World) -> List<Text> {
+  companies =
+    world.companies.strays().map(company => "company {company.id} is under {company.parent}")
+  deals = world.deals.strays(world.companies).map(deal => "deal {deal.id} is at {deal.company}")
+  (companies + deals).map(stray => "Warning: {stray}, which isn't in companies.csv")
+}
+
 // Lists the moves in their three groups. If `is_brief`, it only counts those that need no
 // attention.
 pub fn standings(saved: SavedPlan, forecast: Forecast, world: World, is_brief: Bool) -> List<Text> {
@@ -115,7 +123,7 @@ pub fn standings(saved: SavedPlan, forecast: Forecast, world: World, is_brief: B
     "{forecast.standings.count(standing => standing is :overtaken(_))} overtaken",
   ]
 
-  finished + valid + overtaken + ["Plan {saved.name}: {counts.join(", ")}"]
+  finished + valid + overtaken + warnings(world) + ["Plan {saved.name}: {counts.join(", ")}"]
 }
 
 pub fn follow_up(saved: SavedPlan) -> Text {
