@@ -415,6 +415,14 @@ test "rows under a mistyped id are warned of, and change no move" with scenarios
   })
 }
 
+test "a rule with three dots in a row is refused" with scenarios {
+  with_files(example, () => {
+    edit_file("rules.csv", "Northwest,\n", "Northwest,0...99\n")
+    expect run_command("crm plan q1")
+      == refusal(`rules.csv: line 3: "0...99" isn't a range such as 10..99`)
+  })
+}
+
 test "a read-only customer file isn't changed" with scenarios {
   with_approved_plan(Files {}, () => {
     name = each("companies.csv", "deals.csv")
