@@ -40,3 +40,41 @@ test "a mistake in the rules is refused, with its line" {
   expect reps_for("rep,zone\nann,1\n", ",")
     == "rules.csv: line 2: companies.csv has no column called zone"
 }
+
+// Returns each way to read a cell as two ends with .. between them.
+fn readings(cell: Str) -> List<(Str, Str)> {
+  var found = List<(Str, Str)>()
+  for at in 0..cell.size {
+    if cell[at..].starts_with("..") { found.push((cell[..at].trim(), cell[at + 2..].trim())) }
+  }
+
+  found
+}
+
+// This tries every cell of up to six of these characters.
+test "a cell is a list of words, or a range that can be read in just one way, or is refused" {
+  var cells: List<Text> = [""]
+  for _ in 0..6 {
+    cells =
+      [""] + cells.flat_map(cell => ["1", "9", ".", " ", "-", "|"].map(next => "{cell}{next}"))
+  }
+
+  for cell in cells {
+    expect parse_test(cell) == match readings(cell) {
+      [] => Test.one_of(cell.split('|').map(word => "{word.trim()}"))
+      [(first, second)] => {
+        (low, high) = (Number.read(first), Number.read(second))
+        is_numeric = (first == "" or low is not none) and (second == "" or high is not none)
+        is_backward = low is some(least) and high is some(most) and least > most
+        if is_numeric and not is_backward { Test.between(low, high) } else { none }
+      }
+      else => none
+    }
+  }
+}
+
+test "a dash doesn't make a range, and a bar at the end allows a blank" {
+  expect reps_for("rep,size\nann,10-99\n", ",50") == ""
+  expect reps_for("rep,size\nann,10-99\n", ",10-99") == "ann"
+  expect reps_for("rep,region\nann,East|\n", each("East,", ",")) == "ann"
+}
