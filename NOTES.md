@@ -1,8 +1,7 @@
 # Notes
 
 ## Open questions
-- **Should likely typos in a rule be refused?** They're taken as written: `0...99` is 0 to 0.99,
-  `10-99` is a word, and `East|` matches a blank too.
+None.
 
 ## Rules that must always hold
 1. Nothing moves unless it's in the plan that was approved, exactly as it was approved.
@@ -31,6 +30,8 @@
   whose company isn't in the file is left as it is too.
 - Just before their line of counts, `status` and `apply` warn of every company whose parent, and then
   every open deal whose company, is neither blank nor in companies.csv, each in order of id.
+- A rule's cell with three dots in a row is refused, like any other bad range. `10-99` is a word, and
+  `East|` matches a blank too.
 - A blank field is in no range. A field that isn't a plain number of up to four decimal places stops
   the rules at the first one that depends on it, and the family is listed if no earlier rule took it.
 - Capacity counts companies, with each subsidiary as one. Deals don't count. A change to a capacity

@@ -21,6 +21,9 @@ pub type Rule {
 pub data Matches { rules: List<Rule>, unreadable: Text? }
 
 fn parse_test(cell: Str) -> Test? {
+  // The third dot would pass for a decimal point.
+  if cell.contains("...") { return none }
+
   (before, some(after)) =
     cell.cut_text("..") else return :one_of(cell.split('|').map(word => "{word.trim()}"))
 
