@@ -423,6 +423,76 @@ test "a rule with three dots in a row is refused" with scenarios {
   })
 }
 
+test "an older plan gets through a weekend of stray edits, and then an old copy" with scenarios {
+  with_older_plan(() => {
+    companies = example.companies.replace("Bolt Foods", `Bolt 12" Foods`)
+      + "acme-fr,Acme France,ACME,ann,Europe,40,555-0105\n,Total,,,,6570,\n"
+    deals = example.deals
+      + "d9,ACME,ann,Proposal,1000\nd8,gone,ann,Closed Lost,500\nd7,,ann,Discovery,200\n,,,,274700\n"
+    write_files(Files { ..example, companies, deals, reps: example.reps + "eve,\n,14\n" })
+    expect run_command("crm apply q1") == CommandResult {
+      stdout: """
+        Moved acme (Acme Group) -> bob: 2 companies, 2 open deals
+        Moved bolt (Bolt Foods) -> dee: 1 company, 0 open deals
+        Moved core (Core Health) -> cy: 1 company, 1 open deal
+        Warning: company acme-fr is under ACME, which isn't in companies.csv
+        Warning: deal d9 is at ACME, which isn't in companies.csv
+        Plan q1: 3 finished, 0 still valid, 0 overtaken
+
+        """,
+    }
+
+    expect contents("companies.csv")
+      == companies
+        .replace("Group,,ann", "Group,,bob")
+        .replace("acme,cy", "acme,bob")
+        .replace("Foods,,ann", "Foods,,dee")
+        .replace("Health,,bob", "Health,,cy")
+    expect contents("deals.csv")
+      == deals
+        .replace("d1,acme,ann", "d1,acme,bob")
+        .replace("acme-uk,cy", "acme-uk,bob")
+        .replace("core,bob", "core,cy")
+
+    write_file("crm/deals.csv", example.deals.replace("core,bob", "core,dee"))
+    expect run_command("crm apply q1") == CommandResult {
+      exit_code: 1,
+      stdout: """
+        Finished, but changed since: acme (Acme Group) -> bob
+          deal d1 is now with ann, not bob
+          deal d2 is now with cy, not bob
+        Finished, but changed since: core (Core Health) -> cy
+          deal d4 is now with dee, not cy
+        Warning: company acme-fr is under ACME, which isn't in companies.csv
+        Plan q1: 3 finished, 0 still valid, 0 overtaken
+        Follow-up plan q1-followup-1: 1 move, to be approved and applied by itself
+
+        """,
+    }
+
+    expect run_command("crm show q1-followup-1") == CommandResult {
+      stdout: """
+        Plan q1-followup-1, following q1: 1 move
+        acme (Acme Group) -> bob: 2 companies, 2 open deals
+          rule on line 2: region is West (West|Northwest), employees is 5200 (1000..)
+          bob has 2 of 3, and gains 0
+          company acme, with bob
+          company acme-uk under acme, with bob
+          deal d1 at acme, with ann
+          deal d2 at acme-uk, with cy
+
+        """,
+    }
+  })
+}
+
+test "a subsidiary with no id still stops apply" with scenarios {
+  with_older_plan(() => {
+    edit_file("companies.csv", "0104\n", "0104\n,Acme France,acme,,Europe,40,555-0105\n")
+    expect run_command("crm apply q1") == refusal("companies.csv: line 6: the id is blank")
+  })
+}
+
 test "a read-only customer file isn't changed" with scenarios {
   with_approved_plan(Files {}, () => {
     name = each("companies.csv", "deals.csv")
