@@ -1,7 +1,12 @@
 # Notes
 
 ## Open questions
-None.
+- **Should `"Bolt" Foods` in a name stop every move?** It does, since the cell begins with a quote and
+  has text after the closing one. It could be read as it's written.
+- **Is a cell such as ` "won"`, with a space before its quote, quoted?** No. The quotes are part of its
+  value, so that stage counts as open.
+- **Should a harmless change draft another follow-up?** It does. If acme grows while q1-followup-1 is
+  waiting, `apply q1` offers q1-followup-2, with today's value, though the first is still valid.
 
 ## Rules that must always hold
 1. Nothing moves unless it's in the plan that was approved, exactly as it was approved.
@@ -18,8 +23,7 @@ None.
   and programs go on editing.
 - Headings, stages and the words in rules ignore ASCII case. Ids and reps don't. Spaces around a cell
   and rows that are all blank are ignored.
-- A quote is an ordinary character in a cell that doesn't begin with one, even if only spaces come
-  before it.
+- A quote is an ordinary character in a cell that doesn't begin with one.
 - A row is ignored, and kept as it's written, if its id, owner and parent (for a deal, company) are all
   blank, or in reps.csv if its rep is blank.
 - Any other blank id stops the command. So does a repeated id, an unclosed quote, text after a closing

@@ -111,8 +111,9 @@ Proved:
   each to the rep who had it, unless somebody has given it to a third rep or moved its company after
   it. If nothing was edited, every deal ends up as it began. That they're taken back whenever a move
   stops halfway, and that companies.csv is read first if it can be, are only tested.
-- **Status.** A move is finished just if the journal says so, and still valid just if `apply` would go
-  on to make it. Any other is overtaken, and couldn't be made even after the valid ones.
+- **Status.** A move is finished just if the journal says so, whether it's undone or not, and still
+  valid just if `apply` would go on to make it. Any other is overtaken, and couldn't be made even after
+  the valid ones.
 - **The exit code.** Unless it ends with an error or a signal, `apply` exits with 0 just if every move
   is finished and none is undone. That it reads the files again after its last move is only tested.
 - **Resuming.** The next move depends only on the plan, the rows and the journal. Once it's made, what's
@@ -141,5 +142,5 @@ Only tested:
 
 The tests try kills, power cuts, disk errors, racing edits, slow saves and unusable files at each file
 operation on a simulated disk. They compare whole runs with a plain model (src/model.tests), with
-range rules, weekend edits, repeated interruptions and the follow-up plan. They also run the built
-program against real kills and a real racing writer.
+range rules, weekend edits, repeated interruptions, undone moves and the follow-up plan. They also run
+the built program against real kills and a real racing writer.
