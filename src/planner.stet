@@ -160,6 +160,8 @@ fn place_all(candidates: [Candidate], world: World) -> (List<Move>, List<Size>) 
   while choices <= most_choices {
     invariant are_justified(moves, world) and world.is_counted_by(capacity, moves)
     invariant accounts_for(candidates, waiting, moves, world)
+
+    // The last pass placed nobody, so whoever is still waiting has been tried with every rule.
     invariant if choices > most_choices {
       every at in waiting { fits_nowhere(candidates[at].family, world, moves) }
     }

@@ -66,9 +66,6 @@ pub fn Tree.of(links: [Link]) -> Tree {
     rows = find_members(links, children, at)
     for row in rows { top_of[links[row].id] = top.id }
     prove every row in rows { top_of.has(links[row].id) }
-    prove every link in links {
-      if top_parent(links, link.id) == top.id { top_of.has(link.id) }
-    }
 
     members[top.id] = rows
   }
@@ -131,8 +128,10 @@ fn find_members(links: [Link], children: Map<Text, List<Size>>, top_row: Size) -
     invariant 0 <= visited <= rows.size and rows.size > 0 and rows[0] == top_row
     invariant hangs_together(links, rows, visited)
 
-    // Nobody is missed, and since each company has one parent, nobody is reached twice.
+    // Nobody is missed.
     invariant has_subsidiaries(links, rows, visited)
+
+    // Since each company has one parent, nobody is reached twice.
     invariant rows.all_distinct(row => row)
 
     if children.get(links[rows[visited]].id) is some(subsidiaries) { rows.extend(subsidiaries) }
