@@ -175,4 +175,12 @@ pub proof fn same_values_meet_the_same(rules: [Rule], one: Companies, other: Com
     rule.is_met(one, id) == rule.is_met(other, id)
       and rule.is_ruled_out(one, id) == rule.is_ruled_out(other, id)
   }
+
+  // Without these steps, the proof needs a long search.
+  prove rules.find_where(rule => not rule.is_met(one, id) and not rule.is_ruled_out(one, id))
+    == rules.find_where(rule => not rule.is_met(other, id) and not rule.is_ruled_out(other, id))
+  prove every end in 0..=rules.size {
+    rules[..end].filter(rule => rule.is_met(one, id))
+      == rules[..end].filter(rule => rule.is_met(other, id))
+  }
 }
