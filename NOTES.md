@@ -1,12 +1,11 @@
 # Notes
 
 ## Open questions
-- **Should `"Bolt" Foods` in a name stop every move?** It does, since the cell begins with a quote and
-  has text after the closing one. It could be read as it's written.
-- **Is a cell such as ` "won"`, with a space before its quote, quoted?** No. The quotes are part of its
-  value, so that stage counts as open.
-- **Should a harmless change draft another follow-up?** It does. If acme grows while q1-followup-1 is
-  waiting, `apply q1` offers q1-followup-2, with today's value, though the first is still valid.
+- **When does the top parent's owner have to have room?** When the family is placed, counting the
+  plan's earlier moves. If ann is over capacity she may lose a small family, and then a large one whose
+  going would have left room for the first. The plan doesn't go back and return it.
+- **Can a rep be called `team:west`?** Not usefully. In a rule or after "no room with", that name always
+  means the team. So a rep whose name begins with `team:` can't be named by a rule, and is on no team.
 
 ## Rules that must always hold
 1. Nothing moves unless it's in the plan that was approved, exactly as it was approved.
@@ -17,19 +16,27 @@
 6. After any interruption, I'm told truly which moves are finished, and none is made twice.
 7. An interruption alone doesn't change which families move.
 8. `apply` never exits with 0 while one of the plan's moves is undone.
+9. A plan never takes a family from its top parent's owner while that rep is on its first rule's team
+   and has room for all of it.
+10. No move goes to anyone but the approved rep, not even to a teammate.
+11. If nobody edits the files, `apply` leaves each rep with the count that `loads` foretold, however
+    often it's interrupted.
 
 ## Other rules
 - The customer files are two CSV files in a folder, companies.csv and deals.csv, which other people
   and programs go on editing.
-- Headings, stages and the words in rules ignore ASCII case. Ids and reps don't. Spaces around a cell
-  and rows that are all blank are ignored.
-- A quote is an ordinary character in a cell that doesn't begin with one.
+- Headings, stages and the words in rules ignore ASCII case. Ids, reps, teams and the prefix `team:`
+  don't. Spaces around a cell and rows that are all blank are ignored.
+- A quote is an ordinary character in a cell that doesn't begin with one, even if only a space comes
+  before it. So the stage ` "won"` counts as open.
 - A row is ignored, and kept as it's written, if its id, owner and parent (for a deal, company) are all
   blank, or in reps.csv if its rep is blank.
 - Any other blank id stops the command. So does a repeated id, an unclosed quote, text after a closing
-  quote, a wrong number of cells, or a needed column that's missing or repeated, including one that
-  any rule tests. So does a file that's a symbolic link, and for `apply`, a customer file that's
-  read-only.
+  quote, as in `"Bolt" Foods`, a wrong number of cells, or a needed column that's missing or repeated,
+  including one that any rule tests. So does a file that's a symbolic link, and for `apply`, a customer
+  file that's read-only.
+- A second `team` column in reps.csv only stops the command if a rule names a team. Otherwise `loads`
+  shows the first.
 - A company whose chain of parents loops or leads out of the file is left as it is, and listed. A deal
   whose company isn't in the file is left as it is too.
 - Just before their line of counts, `status` and `apply` warn of every company whose parent, and then
@@ -42,12 +49,17 @@
   only overtakes a move if there's no longer room.
 - Two full reps can't trade families, since a run may stop after the first half of the trade.
 - "No room with bob" isn't an assumption, though the plan prints it. If bob has room by Monday, the
-  family still goes to the rep who was approved.
+  family still goes to the rep who was approved. Nor is "no room with team:west", who is least full, or
+  who else is on the team.
+- "No room with" lists each choice that was passed over, so two rules for one team list it twice.
+- Passing over the top parent's owner doesn't pass over their team.
 - Families are placed in order of id, and every first choice is tried before any second choice.
-- A rep who is over capacity loses families to later rules, until they're within it.
+- A team's rule gives the top parent's owner as a choice, if they're on the team, and then the team.
+- Names are put in order by their bytes, so `Zoe` comes before `ann`.
+- A rep who is over capacity loses families to later choices, until they're within it.
 - A rep who isn't in reps.csv, or whose capacity is blank, has no capacity. `plan` refuses a rule that
-  names one. After that, such a rep just has no room. Any other capacity that isn't a whole number
-  stops the command.
+  names one, or names their team or a team that has nobody. After that, such a rep or an empty team
+  just has no room, in a follow-up too. Any other capacity that isn't a whole number stops the command.
 - A plan's name has only letters, digits, - and _, and a saved plan is never replaced.
 - A plan that has been edited to move a family twice is refused.
 - An approval is for the plan's file as it is when `approve` runs, which may not be as it was when it
@@ -65,9 +77,11 @@
 - `apply` drafts the follow-up once no valid move is left. It covers the companies of the overtaken
   and undone moves, in whichever families they're in now. It isn't saved if it has no moves, or if it
   has the same ones as an earlier follow-up that hasn't moved anything, with the same values and cells.
+  So if acme grows while q1-followup-1 is waiting, `apply q1` offers q1-followup-2, though the first is
+  still valid.
 - A deal that moved ahead of its family is taken back even if it has closed since. It stays if
   somebody has given it to a third rep, or has moved its company after it by hand. The run that
   moved it takes it back even if companies.csv can't be read, but a later one needs that file.
 - A last line of the journal that a crash could have torn is dropped. Any other line that can't be
-  read stops `plan`, `status` and `apply`, and is left as it is.
+  read stops `plan`, `status`, `loads` and `apply`, and is left as it is.
 - Only one `apply` runs in a folder at a time, and a second is refused.
