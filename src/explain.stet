@@ -3,6 +3,7 @@ import ./capacity { Capacity }
 import ./customers { Family }
 import ./plan { Move }
 import ./recheck { Obstacle }
+import ./roster
 import ./world { World }
 
 pub fn rep_name(owner: Str) -> Str {
@@ -74,6 +75,11 @@ fn fact_changes(move: Move, world: World) -> List<Text> {
   })
 }
 
+fn new_choice(move: Move, world: World) -> Text {
+  name = recheck.choice(move, world) else "nobody"
+  "the rules now choose {name}{if roster.is_team(name) { ", and {move.to} isn't on it" } else { "" }}"
+}
+
 fn lack_of_room(move: Move, capacity: Capacity) -> Text {
   limit = capacity.limits.get(move.to) else return "{move.to} has no capacity in reps.csv"
   "{move.to} would have {capacity.load(move.to) + move.family.new_to(move.to)} of {limit}"
@@ -88,7 +94,7 @@ pub fn why_overtaken(
   match obstacle {
     :family_changed => family_changes(move.family, world)
     :facts_changed => fact_changes(move, world)
-    :rules_changed => ["the rules now choose {recheck.choice(move, world) else "nobody"}"]
+    :rules_changed => [new_choice(move, world)]
     :no_room => [lack_of_room(move, capacity)]
   }
 }

@@ -30,6 +30,7 @@ test "each kind of relevant edit is named" {
     == "deal d1 is now at acme-uk; deal d1 is now with cy, not ann"
   expect why("West,111", "East,111") == `region was "West", and is now "East"`
   expect why("bob,West", "cy,West") == "the rules now choose cy"
+  expect why("bob,West", "team:west,West") == "the rules now choose team:west, and bob isn't on it"
   expect why("bob,West\n", "") == "the rules now choose nobody"
   expect why("bob,5", "bob,2") == "bob would have 3 of 2"
   expect why("bob,5\n", "") == "bob has no capacity in reps.csv"

@@ -334,6 +334,24 @@ test "an older plan prints as it did, and still needs the exact values" with sce
   })
 }
 
+test "an older plan's move is made if the rules now name its rep's team" with scenarios {
+  with_older_plan(() => {
+    write_file("crm/reps.csv", "rep,capacity,team\nbob,3,big\ncy,3,\ndee,3,\neve,9,big\n")
+    edit_file("rules.csv", "bob", "team:big")
+    edit_file("rules.csv", "dee", "team:big")
+    expect run_command("crm status q1") == CommandResult {
+      stdout: """
+        Still valid: acme (Acme Group) -> bob
+        Still valid: core (Core Health) -> cy
+        Overtaken: bolt (Bolt Foods) -> dee
+          the rules now choose team:big, and dee isn't on it
+        Plan q1: 0 finished, 2 still valid, 1 overtaken
+
+        """,
+    }
+  })
+}
+
 test "a finished move isn't made again, even if somebody has undone it" with scenarios {
   with_approved_plan(Files {}, () => {
     expect run_command("crm apply q1").exit_code == 0 and all_owners() == owners_after

@@ -7,7 +7,7 @@ import ./customers { Family }
 pub data Fact { column: Text, value: Text, cell: Text? = none }
 
 // Gives a whole family to one rep. It assumes that `family` and `facts` still hold, that the
-// rules still choose `to` once the reps in `passed_over` are left out, and that `to` has room.
+// rules still choose `to` or their team once `passed_over` is left out, and that `to` has room.
 pub data Move {
   to: Text,
   family: Family,

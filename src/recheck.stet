@@ -9,15 +9,15 @@ import ./world { World }
 
 pub type Obstacle = family_changed | facts_changed | rules_changed | no_room
 
-// The first rep that the rules name, apart from those whom the plan passed over.
-spec fn chosen_rep(move: Move, world: World) -> Text? {
+// The first rep or team that the rules name, apart from those whom the plan passed over.
+spec fn chosen_name(move: Move, world: World) -> Text? {
   met = rules.rules_met(world.rules, world.companies, move.family.top)
   met.first_where(rule => not move.passed_over.has(rule.rep))?.rep
 }
 
 // The move's top parent has to be a company still.
 pub fn choice(move: Move, world: World) -> Text? {
-  claim result == chosen_rep(move, world)
+  claim result == chosen_name(move, world)
 
   matches = world.matches(move.family.top)
   matches.rules.first_where(rule => not move.passed_over.has(rule.rep))?.rep
@@ -42,12 +42,13 @@ pub spec fn facts_hold(move: Move, world: World) -> Bool {
     and (every fact in move.facts {
       allows(fact, world.companies.value(move.family.top, fact.column))
     })
-    and chosen_rep(move, world) == move.to
+    and chosen_name(move, world) is some(name)
+    and world.roster.stands_for(name, move.to)
 }
 
 // All that a move assumes, once the moves in `made` have used up room or freed it. Nothing else in
 // the files can block it. This is worded in terms of the rows, and the only code of the program's
-// that it calls is the parser of a rule's cell.
+// that it calls is the parser of a rule's cell, and the test for a team's name.
 pub spec fn assumptions_hold(move: Move, world: World, made: [Move]) -> Bool {
   facts_hold(move, world) and world.has_room(move.to, move.family, made)
 }
@@ -66,7 +67,8 @@ pub fn obstacle(move: Move, world: World, capacity: Capacity) -> Obstacle? {
     return :facts_changed
   }
 
-  if choice(move, world) != move.to { return :rules_changed }
+  name = choice(move, world) else return :rules_changed
+  if not world.roster.names(name, move.to) { return :rules_changed }
   if not capacity.has_room(move.to, move.family) { return :no_room }
   none
 }

@@ -73,6 +73,7 @@ test "nor does a new column, unless it has the heading of one that's used" {
     "amount",
     "rep",
     "capacity",
+    "team",
   )
   (written, is_first) = (each(heading, " {heading.upper_ascii()}"), each(true, false))
   var files = Files {}
@@ -171,6 +172,36 @@ test "so does a change to the facts, the rules or the room" {
   expect acme_after("bob,West", "ann,\nbob,West") == :overtaken(:rules_changed)
   expect acme_after("bob,5", "bob,1") == :overtaken(:no_room)
   expect acme_after("bob,5\n", "") == :overtaken(:no_room)
+}
+
+fn on_teams(ann: Str, bob: Str, cy: Str) -> Text {
+  "rep,capacity,Team\nann,5,{ann}\nbob,5,{bob}\ncy,5,{cy}\n,15,west\n"
+}
+
+// Returns what becomes of acme's move to bob, once the first rule names this instead.
+fn acme_by_rule(name: Str, reps: Str) -> Standing {
+  standings_after(Files {}, (edit files) => {
+    files.rules = files.rules.replace("bob", name)
+    files.reps = reps
+  })[0]
+}
+
+test "the rules still choose a rep if they name exactly the team that the rep is on now" {
+  (ann, cy) = (each("", "west"), each("", "west"))
+  expect acme_by_rule("team:west", on_teams(ann, each("west", " west "), cy)) == :still_valid
+  expect acme_by_rule("bob", on_teams(ann, "east", cy)) == :still_valid
+
+  changed = Standing.overtaken(:rules_changed)
+  expect acme_by_rule("team:west", on_teams(ann, each("", "east", "West"), cy)) == changed
+  expect acme_by_rule(each("west", "Team:west", "cy"), on_teams(ann, "west", cy)) == changed
+  expect acme_by_rule("team:", on_teams(ann, "", cy)) == changed
+  expect acme_by_rule("team:west", Files {}.reps) == changed
+}
+
+test "a second team column only matters if a rule names a team" {
+  reps = with_column(on_teams("", "west", ""), "team", each(true, false))
+  expect acme_by_rule("bob", reps) == :still_valid
+  expect acme_by_rule("team:west", reps) fails _
 }
 
 const sizes: List<Text> = ["", "9", "10", "10.0", "99", "99.5", "100", "big", "BIG", "1 000"]

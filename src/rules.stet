@@ -1,6 +1,7 @@
 // rules.csv, which says who should have a family, going by the fields of its top parent.
 import error
 import ./customers { Companies }
+import ./roster
 import ./sheet { Sheet }
 
 type Number = Decimal(4)
@@ -11,6 +12,7 @@ pub type Condition { pub readonly column: Text, pub readonly cell: Text, test: T
 
 pub type Rule {
   pub readonly line: Size,
+  // A rep, or a team such as team:west.
   pub readonly rep: Text,
   pub readonly conditions: List<Condition>,
 }
@@ -116,6 +118,8 @@ pub fn read_rules(sheet: Sheet) -> List<Rule> {
 
   rules
 }
+
+pub fn name_a_team(rules: [Rule]) -> Bool { rules.any(rule => roster.is_team(rule.rep)) }
 
 pub fn check_columns(rules: [Rule], companies: Companies) {
   for rule in rules {

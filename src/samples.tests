@@ -2,6 +2,7 @@
 import random { Rng }
 import ./capacity
 import ./customers { Companies, Deals }
+import ./roster { Roster }
 import ./rules
 import ./sheet
 import ./world { World }
@@ -29,11 +30,14 @@ pub data Files {
 }
 
 pub fn Files.world(self) -> World {
+  all_rules = rules.read_rules(sheet.parse("rules.csv", @rules))
+  reps = sheet.parse("reps.csv", @reps)
   parsed = World {
     companies: Companies.of(sheet.parse("companies.csv", @companies)),
     deals: Deals.of(sheet.parse("deals.csv", @deals)),
-    rules: rules.read_rules(sheet.parse("rules.csv", @rules)),
-    limits: capacity.read_limits(sheet.parse("reps.csv", @reps)),
+    limits: capacity.read_limits(reps),
+    roster: Roster.of(reps, rules.name_a_team(all_rules)),
+    rules: all_rules,
   }
 
   rules.check_columns(parsed.rules, parsed.companies)

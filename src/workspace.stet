@@ -4,6 +4,7 @@ import io
 import tasks
 import ./capacity
 import ./customers { Companies, Deals, Family }
+import ./roster { Roster }
 import ./rules
 import ./sheet { Sheet }
 import ./world { World }
@@ -113,11 +114,16 @@ fn parse(file: DataFile, contents: [List<u8>; 4]) -> Sheet {
 
 pub fn Workspace.snapshot(self) -> Snapshot {
   contents = [@read(:companies), @read(:deals), @read(:rules), @read(:reps)]
+  companies = Companies.of(parse(:companies, contents))
+  deals = Deals.of(parse(:deals, contents))
+  all_rules = rules.read_rules(parse(:rules, contents))
+  reps = parse(:reps, contents)
   now = World {
-    companies: Companies.of(parse(:companies, contents)),
-    deals: Deals.of(parse(:deals, contents)),
-    rules: rules.read_rules(parse(:rules, contents)),
-    limits: capacity.read_limits(parse(:reps, contents)),
+    companies,
+    deals,
+    limits: capacity.read_limits(reps),
+    roster: Roster.of(reps, rules.name_a_team(all_rules)),
+    rules: all_rules,
   }
 
   rules.check_columns(now.rules, now.companies)

@@ -2,9 +2,16 @@
 import ./capacity { Capacity, gain }
 import ./customers { Companies, Deals, Family }
 import ./plan { Move }
+import ./roster { Roster }
 import ./rules { Matches, Rule }
 
-pub data World { companies: Companies, deals: Deals, rules: List<Rule>, limits: Map<Text, Int> }
+pub data World {
+  companies: Companies,
+  deals: Deals,
+  rules: List<Rule>,
+  limits: Map<Text, Int>,
+  roster: Roster,
+}
 
 pub fn World.family(self, top: Str) -> Family? { customers.family_of(top, @companies, @deals) }
 
@@ -64,6 +71,7 @@ pub spec fn World.is_after(self, was: World, move: Move) -> Bool {
     and has_given_deals(@deals, was, move.family.top, move.to)
     and @rules == was.rules
     and identical(@limits, was.limits)
+    and identical(@roster, was.roster)
 }
 
 pub fn World.give_deals(edit self, family: Family, rep: Str) {

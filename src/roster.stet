@@ -1,0 +1,40 @@
+// Who is in reps.csv, and on which team. A team goes by the name that rules use, such as team:west.
+import ./sheet { Sheet }
+
+const team_prefix = "team:"
+
+pub fn is_team(name: Str) -> Bool { name.starts_with(team_prefix) }
+
+pub type Roster { teams: Map<Text, Text> }
+  claim every rep, team in @teams { is_team(team) and not is_team(rep) }
+
+// Unless a rule names a team, that column is an unrelated one, and so it may be repeated.
+pub fn Roster.of(take sheet: Sheet, is_team_named: Bool) -> Roster {
+  rep_column = sheet.column("rep")
+  sheet.ignore_blanks([rep_column])
+  team_column = sheet.columns.find("team") else return Roster { teams: Map() }
+  if is_team_named { _ = sheet.column("team") }  // This fails if there are two.
+
+  var teams = Map<Text, Text>()
+  for rep, at in sheet.index_by(rep_column) {
+    // A plan couldn't say whether it had passed over a rep called team:west, or that team.
+    cell = sheet.rows[at].cells[team_column]
+    if cell.is_empty() or is_team(rep) { continue }
+    teams[rep] = "{team_prefix}{cell}"
+  }
+
+  Roster { teams }
+}
+
+pub spec fn Roster.is_on(self, rep: Text, team: Text) -> Bool { @teams.get(rep) == team }
+
+// The name is this rep's, or their team's.
+pub spec fn Roster.stands_for(self, name: Text, rep: Text) -> Bool {
+  if is_team(name) { @is_on(rep, name) } else { name == rep }
+}
+
+pub fn Roster.names(self, name: Str, rep: Str) -> Bool {
+  claim result == @stands_for(name, rep)
+
+  if is_team(name) { @teams.get(rep) == name } else { name == rep }
+}
