@@ -36,6 +36,31 @@ pub fn Capacity.has_room(self, rep: Str, family: Family) -> Bool {
   @limits.get(rep) is some(limit) and @load(rep) + family.new_to(rep) <= limit
 }
 
+// How much of a rep's capacity would be filled.
+data Share { rep: Str, load: Int, limit: Int } where limit > 0
+
+// The fractions are cross-multiplied, so nothing is rounded. A tie goes by name.
+fn Share.is_before(self, other: Share) -> Bool {
+  (i128(@load) * other.limit, @rep) < (i128(other.load) * @limit, other.rep)
+}
+
+// Of the reps who have room for the family, returns the one who would be least full with it.
+pub fn Capacity.least_full(self, reps: [Text], family: Family) -> Text? {
+  var least: Share? = none
+  for rep in reps {
+    limit = @limits.get(rep) else continue
+    load = @load(rep) + family.new_to(rep)
+    if load > limit { continue }
+
+    // A family has at least one company, so a limit of 0 leaves no room.
+    share = Share { rep, load, limit }
+    if least is some(other) and not share.is_before(other) { continue }
+    least = share
+  }
+
+  least?.rep
+}
+
 // How a rep's number of companies changes when these are given to `to`.
 pub spec fn gain(rep: Text, companies: [Company], to: Text) -> Int {
   (if rep == to { companies.size } else { 0 }) - companies.count(company => company.owner == rep)

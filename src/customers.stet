@@ -403,6 +403,11 @@ pub fn Deals.strays(self, companies: Companies) -> List<Deal> {
   found.sorted_by(deal => deal.id[..])
 }
 
+// Returns who has the top parent. It's blank if nobody does.
+pub fn Family.top_owner(self) -> Text? {
+  @companies.first_where(company => company.id == @top)?.owner
+}
+
 // Returns how many more companies the rep would have with this family.
 pub fn Family.new_to(self, rep: Str) -> Size { @companies.count(company => company.owner != rep) }
 

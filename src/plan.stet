@@ -12,7 +12,7 @@ pub data Move {
   to: Text,
   family: Family,
   facts: List<Fact>,
-  // The reps that earlier rules named, but who had no room.
+  // The family's earlier choices, each a rep or a team, which had no room.
   passed_over: List<Text>,
   background: Background,
 }

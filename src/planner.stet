@@ -5,6 +5,7 @@ import ./capacity { Capacity }
 import ./customers { Family }
 import ./plan { Background, Draft, Fact, LeftOut, Move, Reason }
 import ./recheck
+import ./roster { Roster }
 import ./rules { Matches, Rule, rules_met }
 import ./world { World }
 
@@ -17,17 +18,25 @@ spec fn records_facts(move: Move, rule: Rule, world: World) -> Bool {
   }
 }
 
-// The move is by the first rule that the family meets and whose rep has room after the earlier
-// moves. It records that rule's facts, and its assumptions hold.
+// The reps and teams that these rules offer a family, best first.
+spec fn choices_by(met: [Rule], family: Family, roster: Roster) -> [Text] {
+  owner = family.top_owner() else ""
+  met.flat_map(rule => if roster.is_on(owner, rule.rep) { [owner, rule.rep] } else { [rule.rep] })
+}
+
+// The move is by the family's first choice that has room after the earlier moves, and if that's a
+// team, to its least full member. It records that choice's rule's facts, and its assumptions hold.
 pub spec fn is_justified(move: Move, world: World, earlier: [Move]) -> Bool {
   met = rules_met(world.rules, world.companies, move.family.top)
-  choice = move.passed_over.size
+  choices = choices_by(met, move.family, world.roster)
+  taken = move.passed_over.size
   recheck.assumptions_hold(move, world, earlier)
-    and choice < met.size
-    and met[choice].rep == move.to
-    and records_facts(move, met[choice], world)
-    and every at, rep in move.passed_over {
-      rep == met[at].rep and not world.has_room(rep, move.family, earlier)
+    and taken < choices.size
+    and world.is_least_full(move.to, choices[taken], move.family, earlier)
+    and met.first_where(rule => not move.passed_over.has(rule.rep)) is some(chosen)
+    and records_facts(move, chosen, world)
+    and every at, name in move.passed_over {
+      name == choices[at] and world.is_full(name, move.family, earlier)
     }
 }
 
@@ -40,14 +49,18 @@ pub spec fn are_justified(moves: [Move], world: World) -> Bool {
 
 pub spec fn has_move(moves: [Move], top: Text) -> Bool { moves.any(move => move.family.top == top) }
 
-// The family is already with a rep whom the rules name for it.
+// The family is already with a rep whom the rules name for it, or whose team they name.
 pub spec fn is_settled(family: Family, world: World) -> Bool {
-  any rule in rules_met(world.rules, world.companies, family.top) { family.is_with(rule.rep) }
+  any rule in rules_met(world.rules, world.companies, family.top) {
+    any rep: Text {
+      world.roster.stands_for(rule.rep, rep) and family.is_with(rep)
+    }
+  }
 }
 
 pub spec fn fits_nowhere(family: Family, world: World, made: [Move]) -> Bool {
   every rule in rules_met(world.rules, world.companies, family.top) {
-    not world.has_room(rule.rep, family, made)
+    world.is_full(rule.rep, family, made)
   }
 }
 
@@ -70,20 +83,49 @@ pub spec fn covers(draft: Draft, id: Text, world: World) -> Bool {
   }
 }
 
-data Candidate { family: Family, matches: Matches }
+// A rep or a team, and which of the family's rules offers it.
+data Choice { name: Text, rule: Size }
+data Candidate { family: Family, matches: Matches, choices: List<Choice> }
 
-// Returns which of the candidate's first `count` rules is the first to name a rep with room.
-fn Candidate.first_with_room(self, count: Size, capacity: Capacity) -> Size? {
-  @matches.rules.first_items(count).find_where(rule => capacity.has_room(rule.rep, @family))
+fn Candidate.new(top: Str, world: World) -> Candidate {
+  family = world.family(top) else panic("a top parent has a family")
+  owner = family.top_owner() else panic("a family has its top parent")
+  team = world.roster.team_of(owner)
+  matches = world.matches(top)
+  var choices = List<Choice>()
+  for at, rule in matches.rules {
+    if team == rule.rep { choices.push(Choice { name: owner, rule: at }) }
+    choices.push(Choice { name: rule.rep, rule: at })
+  }
+
+  Candidate { family, matches, choices }
 }
 
-fn Candidate.move(self, choice: Size, world: World, capacity: Capacity) -> Move {
-  proved require @is_true(world) and choice < @matches.rules.size
-  claim result.family == @family and result.to == @matches.rules[choice].rep
-  claim result.passed_over == @matches.rules[..choice].map(earlier => earlier.rep)
-  claim records_facts(result, @matches.rules[choice], world)
+// Returns the rep whom this rep's or team's name would give the family to, if any has room.
+fn taker(name: Str, family: Family, world: World, capacity: Capacity) -> Text? {
+  if roster.is_team(name) {
+    return capacity.least_full(world.roster.members_of(name), family)
+  }
 
-  rule = @matches.rules[choice]
+  if capacity.has_room(name, family) { name } else { none }
+}
+
+// Returns which of the candidate's first `count` choices is the first with room, and its rep.
+fn Candidate.first_with_room(self, count: Size, world: World, capacity: Capacity) -> (Size, Text)? {
+  for at, choice in @choices.first_items(count) {
+    if taker(choice.name, @family, world, capacity) is some(rep) { return (at, rep) }
+  }
+
+  none
+}
+
+fn Candidate.move(self, choice: Size, rep: Str, world: World, capacity: Capacity) -> Move {
+  proved require @is_true(world) and choice < @choices.size
+  claim result.family == @family and result.to == rep
+  claim result.passed_over == @choices[..choice].map(earlier => earlier.name)
+  claim records_facts(result, @matches.rules[@choices[choice].rule], world)
+
+  rule = @matches.rules[@choices[choice].rule]
   facts = rule.conditions.map(condition => Fact {
     column: condition.column,
     value: world.companies.field(@family.top, condition.column)
@@ -92,22 +134,22 @@ fn Candidate.move(self, choice: Size, world: World, capacity: Capacity) -> Move 
   })
 
   Move {
-    to: rule.rep,
+    to: rep,
     family: @family,
     facts,
-    passed_over: @matches.rules[..choice].map(earlier => earlier.rep),
+    passed_over: @choices[..choice].map(earlier => earlier.name),
     background: Background {
       name: world.companies.field(@family.top, "name"),
       rule_line: rule.line,
-      load: capacity.load(rule.rep),
-      capacity: capacity.limits.get(rule.rep) else panic("a rep with room has a limit"),
+      load: capacity.load(rep),
+      capacity: capacity.limits.get(rep) else panic("a rep with room has a limit"),
     },
   }
 }
 
 fn Candidate.why_not_placed(self) -> Reason {
   if @matches.unreadable is some(column) { return :unreadable(column) }
-  if @matches.rules.is_empty() { :no_rule } else { :no_room(@matches.rules.map(rule => rule.rep)) }
+  if @choices.is_empty() { :no_rule } else { :no_room(@choices.map(choice => choice.name)) }
 }
 
 // Places the family if one of its first few choices has room, and returns whether it did.
@@ -127,16 +169,16 @@ fn Candidate.place(
       and moves == old moves + [move]
       and move.family == @family)
   claim if result { has_move(moves, @family.top) or is_settled(@family, world) }
-  claim if not result and choices >= @matches.rules.size { fits_nowhere(@family, world, moves) }
+  claim if not result and choices >= @choices.size { fits_nowhere(@family, world, moves) }
 
-  choice = @first_with_room(choices, capacity) else return false
-  rep = @matches.rules[choice].rep
+  (choice, rep) = @first_with_room(choices, world, capacity) else return false
   if @family.is_all_with(rep) { return true }
 
-  move = @move(choice, world, capacity)
-  prove every at in 0..choice { not world.has_room(move.passed_over[at], @family, moves) }
+  move = @move(choice, rep, world, capacity)
+  prove every at in 0..choice { world.is_full(move.passed_over[at], @family, moves) }
   prove world.has_room(rep, @family, moves)
-  prove @matches.rules.find_where(rule => not move.passed_over.has(rule.rep)) == choice
+  prove @matches.rules.find_where(rule => not move.passed_over.has(rule.rep))
+    == @choices[choice].rule
   prove is_justified(move, world, moves)
   proof one_more_move(moves, move, world)
   moves.push(move)
@@ -151,17 +193,17 @@ fn place_all(candidates: [Candidate], world: World) -> (List<Move>, List<Size>) 
   claim are_justified(result.0, world) and accounts_for(candidates, result.1, result.0, world)
   claim every at in result.1 { fits_nowhere(candidates[at].family, world, result.0) }
 
-  most_choices = candidates.map(candidate => candidate.matches.rules.size).max() else 0
+  most_choices = candidates.map(candidate => candidate.choices.size).max() else 0
   var moves = List<Move>(), waiting: List<Size> = List.filled_by(candidates.size, at => at)
 
-  // One move can make room for another, so nobody settles for a later rule until no family can be
+  // One move can make room for another, so nobody settles for a later choice until no family can be
   // placed by an earlier one.
   var capacity = world.capacity(), choices = 1
   while choices <= most_choices {
     invariant are_justified(moves, world) and world.is_counted_by(capacity, moves)
     invariant accounts_for(candidates, waiting, moves, world)
 
-    // The last pass placed nobody, so whoever is still waiting has been tried with every rule.
+    // The last pass placed nobody, so whoever is still waiting has been tried with every choice.
     invariant if choices > most_choices {
       every at in waiting { fits_nowhere(candidates[at].family, world, moves) }
     }
@@ -189,10 +231,7 @@ fn candidates_for(tops: Set<Text>, world: World) -> List<Candidate> {
   claim every top in tops { result.any(candidate => candidate.family.top == top) }
   claim result.all_distinct(candidate => candidate.family.top)
 
-  tops.keys().sorted().map(top => Candidate {
-    family: world.family(top) else panic("a top parent has a family"),
-    matches: world.matches(top),
-  })
+  tops.keys().sorted().map(top => Candidate(top, world))
 }
 
 // Plans for the families that these companies are in.

@@ -55,6 +55,62 @@ test "two full reps don't trade" {
   expect moves_for(files) == ""
 }
 
+// One team has every family.
+fn for_team(companies: Str, reps: Str) -> Files {
+  Files {
+    companies: "id,parent,owner\n{companies}",
+    deals: "id,company,owner,stage\n",
+    rules: "rep\nteam:west\n",
+    reps: "rep,capacity,team\n{reps}",
+  }
+}
+
+test "a team's families go to whoever would be least full, and a tie goes by name" {
+  files = for_team("a,,\nb,,\nc,,\nd,,\ne,,\n", "cy,2,west\nbob,4,west\nann,0,west\ndee,99,\n")
+  expect moves_for(files) == "a>bob b>bob c>cy d>bob e>bob"
+}
+
+test "a share counts the family, and the companies of it that the rep has already only once" {
+  expect moves_for(for_team("a,,\nz,,bob\n", "ann,1,west\nbob,9,west\n")) == "a>bob"
+  expect moves_for(for_team("a,,\na2,a,bob\n", "ann,3,west\nbob,4,west\n")) == "a>bob"
+}
+
+test "shares are compared exactly, however large the capacities" {
+  reps = "ann,{Int.max_value() - 1},west\nbob,{Int.max_value()},west\n"
+  expect moves_for(for_team("a,,\na2,a,\na3,a,\n", reps)) == "a>bob"
+}
+
+test "a family stays with its top parent's owner, or is brought there, if they're on the team" {
+  files = for_team("a,,ann\nb,,ann\nb2,b,bob\nc,,ann\n", "ann,4,west\nbob,99,west\n")
+  expect moves_for(files) == "b>ann"
+  expect moves_for(Files { ..files, deals: "{files.deals}d,c,bob,new\n" }) == "b>ann c>ann"
+}
+
+test "it waits for a later family to make room with that owner, before it goes to the team" {
+  files = for_team("a,,ann\na2,a,bob\nb,,cy\nb2,b,ann\n", "ann,2,west\nbob,9,west\n")
+  expect moves_for(files) == "b>bob a>ann"
+}
+
+test "an owner with no room is passed over for their team, ahead of a later rule" {
+  files = Files {
+    ..for_team("a,,ann\nb,,ann\nc,,ann\n", "ann,1,west\nbob,1,west\ncy,9,\n"),
+    rules: "rep\nteam:west\ncy\n",
+  }
+
+  expect moves_for(files) == "a>bob b>cy"
+  expect draft_for(files).moves.map(move => move.passed_over.join(" ")) == ["ann", "ann team:west"]
+}
+
+test "a team with nobody, or nobody with a capacity, has no room" {
+  expect draft_for(for_team("a,,cy\n", each("ann,5,east\n", "ann,,west\n"))).left_out
+    == [LeftOut { company: "a", reason: :no_room(["team:west"]) }]
+}
+
+test "a rep who is named like a team is on none" {
+  files = for_team("a,,team:west\n", "team:west,{each(0, 9)},west\nann,1,west\n")
+  expect moves_for(files) == "a>ann" and draft_for(files).moves[0].passed_over.is_empty()
+}
+
 test "what can't be planned is listed with its reason" {
   files = Files {
     companies: "id,parent,owner,size\na,a,ann,1\nb,gone,ann,1\nc,,ann,1\nd,,ann,big\n",

@@ -39,6 +39,30 @@ pub spec fn World.has_room(self, rep: Text, family: Family, made: [Move]) -> Boo
   @limits.get(rep) is some(limit) and @load(rep, made) + gain(rep, family.companies, rep) <= limit
 }
 
+// Nobody whom this rep's or team's name stands for could have the whole family.
+pub spec fn World.is_full(self, name: Text, family: Family, made: [Move]) -> Bool {
+  every rep: Text {
+    not (@roster.stands_for(name, rep) and @has_room(rep, family, made))
+  }
+}
+
+// With the family, `rep` would have a smaller share of their capacity filled than `other` would
+// with it, or the same share and an earlier name.
+spec fn World.is_less_full(self, rep: Text, other: Text, family: Family, made: [Move]) -> Bool {
+  ours = (@load(rep, made) + gain(rep, family.companies, rep)) * (@limits.get(other) else 0)
+  theirs = (@load(other, made) + gain(other, family.companies, other)) * (@limits.get(rep) else 0)
+  ours < theirs or (ours == theirs and rep < other)
+}
+
+// The name stands for this rep, who has room, and would be less full than any other such rep.
+pub spec fn World.is_least_full(self, rep: Text, name: Text, family: Family, made: [Move]) -> Bool {
+  @roster.stands_for(name, rep) and @has_room(rep, family, made) and every other: Text {
+    if other != rep and @roster.stands_for(name, other) and @has_room(other, family, made) {
+      @is_less_full(rep, other, family, made)
+    }
+  }
+}
+
 pub spec fn World.is_counted_by(self, capacity: Capacity, made: [Move]) -> Bool {
   identical(capacity.limits, @limits)
     and every rep: Text { capacity.count(rep) == @load(rep, made) }
