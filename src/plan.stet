@@ -20,8 +20,8 @@ pub data Move {
 pub spec fn moves_each_once(moves: [Move]) -> Bool { moves.all_distinct(move => move.family.top) }
 
 // This is for the reviewer, and may change without harm. `load` is how many companies the rep has
-// just before the move.
-pub data Background { name: Text?, rule_line: Int, load: Int, capacity: Int }
+// just before the move. `team` is the one that the rule named, if it did.
+pub data Background { name: Text?, rule_line: Int, load: Int, capacity: Int, team: Text? = none }
 
 pub type Reason = no_rule | no_room(reps: List<Text>) | unreadable(column: Text) | broken_tree
 pub data LeftOut { company: Text, reason: Reason }

@@ -143,6 +143,7 @@ fn Candidate.move(self, choice: Size, rep: Str, world: World, capacity: Capacity
       rule_line: rule.line,
       load: capacity.load(rep),
       capacity: capacity.limits.get(rep) else panic("a rep with room has a limit"),
+      team: if roster.is_team(rule.rep) { rule.rep } else { none },
     },
   }
 }

@@ -21,6 +21,11 @@ fn fact_in_full(fact: Fact) -> Text {
   "{fact.column} is {fact.value}{fact.cell.map(cell => " ({cell})") else ""}"
 }
 
+// An owner who's on the team and has room comes first, so is never picked for being least full.
+fn why_this_member(move: Move) -> Str {
+  if move.family.top_owner() == move.to { "has the top parent" } else { "would be least full" }
+}
+
 fn move_in_full(move: Move) -> List<Text> {
   facts = move.facts.map(fact_in_full).join(", ")
   reason = if facts.is_empty() { "it takes any family" } else { facts }
@@ -28,6 +33,10 @@ fn move_in_full(move: Move) -> List<Text> {
     "{title(move)}: {size_of(move.family)}",
     "  rule on line {move.background.rule_line}: {reason}",
   ]
+
+  if move.background.team is some(team) {
+    lines.push("  {team}, where {move.to} {why_this_member(move)}")
+  }
 
   if not move.passed_over.is_empty() { lines.push("  no room with {move.passed_over.join(", ")}") }
   (load, capacity) = (move.background.load, move.background.capacity)
