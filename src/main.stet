@@ -11,15 +11,17 @@ import ./approval { Approver }
 import ./commit
 import ./follow_up
 import ./journal
+import ./loads
 import ./plan { Plan }
-import ./plan_files { Name }
+import ./plan_files { Name, SavedPlan }
 import ./planner
+import ./progress { Progress }
 import ./recheck { Standing }
 import ./report
 import ./roster
 import ./rules { Rule }
 import ./swap
-import ./workspace { Workspace }
+import ./workspace { Snapshot, Workspace }
 import ./world { World }
 
 // A customer file is only replaced to make an approved move, or to take back half of one.
@@ -55,6 +57,7 @@ type Command =
   | approve(plan: Name, Approve)  // record that a plan has been approved, exactly as it is
   | apply(plan: Name)             // carry out an approved plan, or resume it
   | status(plan: Name)            // list the moves that are finished, still valid and overtaken
+  | loads(plan: Name)             // count each rep's companies, now and after the valid moves
 
 data Approve {
   by: Approver,  // who approved it
@@ -105,7 +108,8 @@ fn approve(space: Workspace, name: Name, by: Approver) -> Text {
   report.approved(saved, approval.approve(space.folder, saved, by, Clock.now()))
 }
 
-fn status(space: Workspace, name: Name) -> List<Text> {
+// Returns a plan, how far it has got, and the files once no family is left halfway.
+fn look_at(space: Workspace, name: Name) -> (SavedPlan, Progress, Snapshot) {
   _turn = space.take_turn()
   saved = plan_files.load(space.folder, name)
 
@@ -113,9 +117,18 @@ fn status(space: Workspace, name: Name) -> List<Text> {
   _ = approval.approval_of(space.folder, saved)
 
   progress = commit.recover(space).progress_of(saved.digest)
-  snapshot = space.snapshot()
+  (saved, progress, space.snapshot())
+}
+
+fn status(space: Workspace, name: Name) -> List<Text> {
+  (saved, progress, snapshot) = look_at(space, name)
   forecast = recheck.forecast(saved.plan.draft.moves, progress, snapshot.world)
   report.standings(saved, forecast, snapshot.world, is_brief: false)
+}
+
+fn balance(space: Workspace, name: Name) -> List<Text> {
+  (saved, progress, snapshot) = look_at(space, name)
+  report.balance(loads.foretell(saved.plan.draft.moves, progress, snapshot.world), snapshot.world)
 }
 
 fn draft_follow_up(space: Workspace, applied: Run, standings: [Standing]) -> List<Text> {
@@ -177,6 +190,7 @@ fn run(options: Options) -> u8 {
     :approve(name, details) => print([approve(space, name, details.by)])
     :apply(name) => return apply_plan(space, name)
     :status(name) => print(status(space, name))
+    :loads(name) => print(balance(space, name))
   }
 
   0

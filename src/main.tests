@@ -470,6 +470,51 @@ test "a move needs its own rep to be on the team with room, and never goes to a 
   })
 }
 
+test "loads counts each rep's companies, now and after the valid moves" with scenarios {
+  with_files(west_team, () => {
+    expect run_command("crm plan q1").exit_code == 0
+    expect run_command("crm loads q1") == CommandResult {
+      stdout: """
+        ann (team:west): 2 now, 3 after, capacity 4
+        bob (team:west): 2 now, 3 after, capacity 8
+        cy (team:west): 0 now, 1 after, capacity 4
+        dee: 2 now, 1 after, capacity 5
+        eve: 1 now, 0 after, no capacity
+
+        """,
+    }
+
+    write_file("crm/reps.csv", changed_team + ",42,west\n")
+    expect run_command("crm loads q1") == CommandResult {
+      stdout: """
+        ann (team:west): 2 now, 2 after, capacity 1, over by 1
+        bob (team:west): 2 now, 3 after, capacity 8
+        cy (team:east): 0 now, 0 after, capacity 4
+        dee: 2 now, 3 after, capacity 5
+        eve: 1 now, 0 after, no capacity
+        fay (team:west): 0 now, 0 after, capacity 20
+        gus (team:west): 0 now, 0 after, no capacity
+
+        """,
+    }
+  })
+}
+
+test "loads fails just as status does" with scenarios {
+  with_approved_plan(west_team, () => {
+    match each(0..5) {
+      0 => main_host().run_function(() => io.remove("crm/plans/q1.json") catch e { panic("{e}") })
+      1 => edit_file("plans/q1.json", `"to": "cy"`, `"to": "ann"`)
+      2 => write_file("crm/plans/journal.jsonl", "damaged\ndamaged\n")
+      3 => edit_file("reps.csv", "cy,4", "cy,many")
+      else => edit_file("companies.csv", "bolt,", "acme,")
+    }
+
+    refused = run_command("crm loads q1")
+    expect refused.exit_code == 2 and refused == run_command("crm status q1")
+  })
+}
+
 const full_team = Files {
   companies: """
     id,name,parent,owner,region
@@ -1184,6 +1229,14 @@ test "a plan that's drafted after a kill doesn't record half a move as a fact" w
   })
 }
 
+test "loads takes back half a move first" with scenarios {
+  with_one_move(() => {
+    kill_halfway()
+    expect run_command("crm loads q1").stdout.contains("\nbob: 1 now, 3 after, capacity 5\n")
+    expect all_owners() == owners_before
+  })
+}
+
 test "a recovery can itself be interrupted, and leaves a deal that somebody has given away"
     with scenarios {
   set_time_limit(120s)
@@ -1204,17 +1257,23 @@ test "two applies at once act as if one ran after the other" with scenarios {
   })
 }
 
+fn counts_after(printed: Str) -> List<Text> {
+  printed.lines().map(line => "{line.cut(',').1 else ""}")
+}
+
 test "others can look and plan during an apply, and never see half a family" with scenarios {
   set_time_limit(120s)
   with_approved_plan(Files {}, () => {
-    commands = ["crm apply q1", "crm status q1", "crm plan q2"]
+    commands = ["crm apply q1", "crm status q1", "crm plan q2", "crm loads q1"]
+    foretold = counts_after(run_command("crm loads q1").stdout)
     results =
-      simulate(only: [], () => tasks.map_index(3, at => run_command("--wait 1h {commands[at]}")))
+      simulate(only: [], () => tasks.map_index(4, at => run_command("--wait 1h {commands[at]}")))
     expect results.all(result => result.exit_code == 0) and all_owners() == owners_after
     expect results[1].stdout.ends_with(" 0 overtaken\n")
       and not results[1].stdout.contains("changed")
     expect results[2].stdout.contains("company acme, with ann")
       == results[2].stdout.contains("deal d1 at acme, with ann")
+    expect counts_after(results[3].stdout) == foretold
   })
 }
 

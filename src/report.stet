@@ -2,6 +2,7 @@
 import ./approval { Approval }
 import ./customers { Family }
 import ./explain { rep_name }
+import ./loads { Load }
 import ./plan { Fact, LeftOut, Move }
 import ./plan_files { SavedPlan }
 import ./recheck { Forecast }
@@ -133,6 +134,19 @@ pub fn standings(saved: SavedPlan, forecast: Forecast, world: World, is_brief: B
   ]
 
   finished + valid + overtaken + warnings(world) + ["Plan {saved.name}: {counts.join(", ")}"]
+}
+
+fn beside_capacity(count: Int, capacity: Int?) -> Text {
+  limit = capacity else return "no capacity"
+  "capacity {limit}{if count > limit { ", over by {count - limit}" } else { "" }}"
+}
+
+pub fn balance(loads: [Load], world: World) -> List<Text> {
+  loads.map(load => {
+    team = world.roster.team_of(load.rep).map(name => " ({name})") else ""
+    capacity = beside_capacity(load.after, world.limits.get(load.rep))
+    "{load.rep}{team}: {load.now} now, {load.after} after, {capacity}"
+  })
 }
 
 pub fn follow_up(saved: SavedPlan) -> Text {

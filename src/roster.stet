@@ -5,7 +5,11 @@ const team_prefix = "team:"
 
 pub fn is_team(name: Str) -> Bool { name.starts_with(team_prefix) }
 
-pub type Roster { teams: Map<Text, Text>, members: Map<Text, List<Text>> }
+pub type Roster {
+  pub readonly reps: List<Text>,
+  teams: Map<Text, Text>,
+  members: Map<Text, List<Text>>,
+}
   claim are_same_teams(@teams, @members)
 
 spec fn are_same_teams(teams: Map<Text, Text>, members: Map<Text, List<Text>>) -> Bool {
@@ -21,11 +25,13 @@ spec fn are_same_teams(teams: Map<Text, Text>, members: Map<Text, List<Text>>) -
 pub fn Roster.of(take sheet: Sheet, is_team_named: Bool) -> Roster {
   rep_column = sheet.column("rep")
   sheet.ignore_blanks([rep_column])
-  team_column = sheet.columns.find("team") else return Roster { teams: Map(), members: Map() }
+  rows = sheet.index_by(rep_column)
+  reps = rows.keys()
+  team_column = sheet.columns.find("team") else return Roster { reps, teams: Map(), members: Map() }
   if is_team_named { _ = sheet.column("team") }  // This fails if there are two.
 
   var teams = Map<Text, Text>(), members = Map<Text, List<Text>>()
-  for rep, at in sheet.index_by(rep_column) {
+  for rep, at in rows {
     invariant are_same_teams(teams, members)
 
     // A plan couldn't say whether it had passed over a rep called team:west, or that team.
@@ -36,7 +42,7 @@ pub fn Roster.of(take sheet: Sheet, is_team_named: Bool) -> Roster {
     members.get_or_insert(team, []).push(rep)
   }
 
-  Roster { teams, members }
+  Roster { reps, teams, members }
 }
 
 pub spec fn Roster.is_on(self, rep: Text, team: Text) -> Bool { @teams.get(rep) == team }
