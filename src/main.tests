@@ -1293,8 +1293,10 @@ fn expect_files(sample: Sample) {
   expect contents("deals.csv") == sample.files().deals
 }
 
-// Expects the files to have the model's first few moves, and status to foretell just the rest.
+// Expects the files to have the model's first few moves, and status and loads to foretell just the
+// rest.
 fn expect_on_course(monday: Sample, outcome: Outcome) {
+  loads = run_command("crm loads q1")
   status = run_command("crm status q1").stdout
   finished = status.count("Finished: ")
   var now = copy monday
@@ -1308,6 +1310,7 @@ fn expect_on_course(monday: Sample, outcome: Outcome) {
   expect status.ends_with(
     "Plan q1: {finished} finished, {valid} still valid, {overtaken} overtaken\n"
   )
+  expect loads == CommandResult { stdout: model.loads(now, outcome.end) }
   expect_files(now)
 }
 

@@ -1,7 +1,7 @@
 // What README.md and NOTES.md say, worked out slowly and without the program's code.
 import random { Rng }
 import ./plan { Move }
-import ./samples { Position, Region, Rep, Sample, SampleDeal, SampleRule, Staff }
+import ./samples { Assignee, Position, Region, Rep, Sample, SampleDeal, SampleRule, Staff, Team }
 
 pub type WeekendEdit =
   | parent(Position, Position?)
@@ -11,6 +11,7 @@ pub type WeekendEdit =
   | deal(Position, SampleDeal)
   | rule(Position, SampleRule)
   | limit(Rep, Position)
+  | team(Rep, Team?)
 
 pub fn after_weekend(friday: Sample, edits: [WeekendEdit]) -> Sample {
   var sample = copy friday
@@ -23,6 +24,7 @@ pub fn after_weekend(friday: Sample, edits: [WeekendEdit]) -> Sample {
       :deal(id, deal) => sample.deals[id % 4] = deal
       :rule(at, rule) => sample.rules[at % 3] = rule
       :limit(rep, limit) => sample.limits[Int(rep)] = limit
+      :team(rep, team) => sample.teams[Int(rep)] = team
     }
   }
 
@@ -38,12 +40,13 @@ pub fn draw_weekend(edit rng: Rng) -> (Sample, Sample) {
   for _ in 0..rng.below(3) {
     id: Position = rng.below(6)
     company = other.companies[id]
-    edits.push(match rng.below(6) {
+    edits.push(match rng.below(7) {
       0 => :parent(id, company.parent)
       1 => :owner(id, company.owner)
       2 => :region(id, company.region)
       3 => :staff(id, company.staff)
       4 => :deal(id, other.deals[id % 4])
+      5 => :team(Rep.all[id % 3], other.teams[id % 3])
       else => :rule(id, other.rules[id % 3])
     })
   }
@@ -98,38 +101,72 @@ fn fits(sample: Sample, top: Position, rep: Rep) -> Bool {
 }
 
 // `tested` is the columns that the chosen rule looked at.
-pub data ModelMove { top: Position, rep: Rep, tested: List<Text>, passed_over: List<Rep> }
+pub data ModelMove {
+  top: Position,
+  rep: Rep,
+  team: Text?,
+  tested: List<Text>,
+  passed_over: List<Assignee>,
+}
 
 pub fn from_plan(moves: [Move]) -> List<ModelMove> {
   moves.map(move => ModelMove {
     top: samples.position(move.family.top),
     rep: samples.rep_named(move.to),
+    team: move.background.team,
     tested: move.facts.map(fact => fact.column),
-    passed_over: move.passed_over.map(name => samples.rep_named(name)),
+    passed_over: move.passed_over.map(name => samples.assignee_named(name)),
+  })
+}
+
+// Returns a family's choices, best first, each with the rule that gives it.
+fn choices_for(sample: Sample, top: Position) -> List<(Assignee, SampleRule)> {
+  owner = sample.companies[top].owner
+  var choices = List<(Assignee, SampleRule)>()
+  for rule in rules_met(sample, top) {
+    if rule.to is :team(team) and sample.teams[Int(owner)] == team {
+      choices.push((:rep(owner), rule))
+    }
+
+    choices.push((rule.to, rule))
+  }
+
+  choices
+}
+
+// Shares are in sixtieths, which every capacity here divides. The reps come in order of name.
+fn least_full(sample: Sample, top: Position, assignee: Assignee) -> Rep? {
+  sample.reps_of(assignee).filter(rep => fits(sample, top, rep)).min_by(rep => {
+    var moved = copy sample
+    moved.give(top, rep)
+    60 * moved.load(rep) / sample.limits[Int(rep)]
   })
 }
 
 // Plans for the families that these companies are in.
 pub fn draft(start: Sample, ids: [Position]) -> List<ModelMove> {
   var sample = copy start, moves = List<ModelMove>(), placed = Set<Int>()
-  for choices in 1..=3 {
+  for count in 1..=6 {
     for _ in 0..6 {
       for top in 0..6 {
         if placed.has(top) or not ids.any(id => start.top_of(id) == top) { continue }
-        met = rules_met(start, top)
-        choice =
-          met.first_items(choices).find_where(rule => fits(sample, top, rule.rep)) else continue
-        rule = met[choice]
+        choices = choices_for(start, top)
+        at = choices.first_items(count)
+            .find_where(choice => least_full(sample, top, choice.0) is not none)
+          else continue
+        (assignee, rule) = choices[at]
+        rep = least_full(sample, top, assignee) else panic("it has room")
         placed.add(top)
         before = copy sample
-        sample.give(top, rule.rep)
+        sample.give(top, rep)
         if sample == before { continue }
 
         var tested = List<Text>()
         if rule.region is not none { tested.push("region") }
         if rule.staff is not none { tested.push("staff") }
-        passed_over = met[..choice].map(earlier => earlier.rep)
-        moves.push(ModelMove { top, rep: rule.rep, tested, passed_over })
+        passed_over = choices[..at].map(earlier => earlier.0)
+        team: Text? = if rule.to is :team(_) { rule.to.written() } else { none }
+        moves.push(ModelMove { top, rep, team, tested, passed_over })
       }
     }
   }
@@ -156,11 +193,11 @@ fn allows(move: ModelMove, friday: Sample, now: Sample) -> Bool {
   }
 
   // Monday's fields still have to pass Friday's rule.
-  approved = rules_met(friday, top)[move.passed_over.size]
+  approved = choices_for(friday, top)[move.passed_over.size].1
   if rules_met(Sample { ..now, rules: [approved; 3] }, top).is_empty() { return false }
   met = rules_met(now, top)
-  met.first_where(rule => not move.passed_over.has(rule.rep))?.rep == move.rep
-    and fits(now, top, move.rep)
+  chosen = met.first_where(rule => not move.passed_over.has(rule.to)) else return false
+  now.reps_of(chosen.to).has(move.rep) and fits(now, top, move.rep)
 }
 
 // `made` is in the order that the moves are made, and `end` is the files afterward.
@@ -206,4 +243,18 @@ pub fn follow_up(outcome: Outcome, friday: Sample) -> List<ModelMove> {
   ids: List<Position> = [0, 1, 2, 3, 4, 5]
   moves = outstanding(outcome, friday)
   draft(outcome.end, ids.filter(id => moves.any(move => friday.top_of(id) == move.top)))
+}
+
+// What `loads` prints, if the files will be `end` once the plan has been applied.
+pub fn loads(now: Sample, end: Sample) -> Text {
+  var text = ""
+  for rep in Rep.all {
+    (after, limit) = (end.load(rep), now.limits[Int(rep)])
+    text.add(rep.name)
+    if now.teams[Int(rep)] is some(team) { text.add(" (team:{team.name})") }
+    text.add(": {now.load(rep)} now, {after} after, capacity {limit}")
+    text.add(if after > limit { ", over by {after - limit}\n" } else { "\n" })
+  }
+
+  text + "yan (team:red): 0 now, 0 after, capacity 0\nzed (team:blue): 0 now, 0 after, capacity 0\n"
 }

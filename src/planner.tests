@@ -1,3 +1,4 @@
+import random
 import ./model
 import ./samples { Files, Rep, Sample }
 
@@ -138,7 +139,7 @@ test "every move follows a rule and fits, and no family is left that could be pl
   planned = draft_for(start.files())
   for move in planned.moves {
     (top, rep) = (samples.position(move.family.top), samples.rep_named(move.to))
-    expect model.rules_met(sample, top).any(rule => rule.rep == rep)
+    expect model.rules_met(sample, top).any(rule => sample.reps_of(rule.to).has(rep))
     before = copy sample
     sample.give(top, rep)
     expect sample != before and sample.load(rep) <= sample.limits[Int(rep)]
@@ -148,15 +149,36 @@ test "every move follows a rule and fits, and no family is left that could be pl
     if sample.top_of(top) != top { continue }
     is_left_out = planned.left_out.any(left => left.company == "{top}")
     var is_placed = false
-    for rule in model.rules_met(sample, top) {
+    for rep in model.rules_met(sample, top).flat_map(rule => sample.reps_of(rule.to)) {
       var given = copy sample
-      given.give(top, rule.rep)
+      given.give(top, rep)
       if given == sample { is_placed = true }
-      if is_left_out { expect given.load(rule.rep) > sample.limits[Int(rule.rep)] }
+      if is_left_out { expect given.load(rep) > sample.limits[Int(rep)] }
     }
 
     expect is_placed or is_left_out
   }
+}
+
+test "no family is taken from an owner who is on its first rule's team and has room" {
+  var rng = random.new(1), taken = 0
+  for _ in 0..3000 {
+    var sample = samples.draw(edit rng)
+    for move in model.from_plan(draft_for(sample.files()).moves) {
+      owner = sample.companies[move.top].owner
+      first = model.rules_met(sample, move.top)[0].to
+      if move.rep != owner and first is :team(_) and sample.reps_of(first).has(owner) {
+        var kept = copy sample
+        kept.give(move.top, owner)
+        expect kept.load(owner) > sample.limits[Int(owner)]
+        taken += 1
+      }
+
+      sample.give(move.top, move.rep)
+    }
+  }
+
+  expect taken > 100
 }
 
 test "the plan is the one that a model drafts" (sample: Sample) {

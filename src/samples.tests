@@ -45,13 +45,15 @@ pub fn Files.world(self) -> World {
 }
 
 pub type Rep = ann | bob | cy
+pub type Team = red | blue
+pub type Assignee = rep(Rep) | team(Team)
 pub type Region = west | east
 pub type Position = Int where 0 <= it <= 5
 pub type Staff = number(Position) | blank | words
 pub data Range { low: Position?, high: Position? } where (low else 0) <= (high else 5)
 pub data SampleCompany { parent: Position?, owner: Rep, region: Region, staff: Staff }
 pub data SampleDeal { company: Position, owner: Rep, is_open: Bool }
-pub data SampleRule { rep: Rep, region: Region?, staff: Range? }
+pub data SampleRule { to: Assignee, region: Region?, staff: Range? }
 
 // A world to be generated. The ids are positions in these arrays, and parents may form loops.
 pub data Sample {
@@ -59,9 +61,15 @@ pub data Sample {
   deals: [SampleDeal; 4],
   rules: [SampleRule; 3],
   limits: [Position; 3],
+  teams: [Team?; 3],
 }
 
 fn draw_rep(edit rng: Rng) -> Rep { Rep.all[rng.below(3)] }
+
+fn draw_team(edit rng: Rng) -> Team {
+  if rng.chance(0.75) { :red } else { :blue }
+}
+
 fn draw_region(edit rng: Rng) -> Region { Region.all[rng.below(2)] }
 
 fn draw_company(edit rng: Rng) -> SampleCompany {
@@ -85,7 +93,7 @@ fn draw_deal(edit rng: Rng) -> SampleDeal {
 fn draw_rule(edit rng: Rng) -> SampleRule {
   range = Range { low: rng.below(3), high: 2 + rng.below(4) }
   SampleRule {
-    rep: draw_rep(edit rng),
+    to: if rng.chance(0.4) { :team(draw_team(edit rng)) } else { :rep(draw_rep(edit rng)) },
     region: if rng.chance(0.6) { draw_region(edit rng) } else { none },
     staff: if rng.chance(0.4) { range } else { none },
   }
@@ -99,13 +107,25 @@ pub fn draw(edit rng: Rng) -> Sample {
     deals: [draw_deal(edit rng); 4],
     rules: [draw_rule(edit rng); 3],
     limits: [0; 3],
+    teams: [none; 3],
   }
 
   for edit company in sample.companies { company = draw_company(edit rng) }
   for edit deal in sample.deals { deal = draw_deal(edit rng) }
   for edit rule in sample.rules { rule = draw_rule(edit rng) }
   for edit limit in sample.limits { limit = 2 + rng.below(4) }
+  for edit team in sample.teams {
+    if rng.chance(0.8) { team = draw_team(edit rng) }
+  }
+
   sample
+}
+
+pub fn Assignee.written(self) -> Text {
+  match self {
+    :rep(rep) => rep.name
+    :team(team) => "team:{team.name}"
+  }
 }
 
 fn cell(number: Position?) -> Text { number.map(n => "{n}") else "" }
@@ -115,7 +135,8 @@ pub fn Sample.files(self) -> Files {
     companies: "id,parent,owner,region,staff\n",
     deals: "id,company,owner,stage\n",
     rules: "rep,region,staff\n",
-    reps: "rep,capacity\n",
+    // These two never have room. They're here since `plan` would refuse a team with nobody.
+    reps: "rep,capacity,team\nyan,0,red\nzed,0,blue\n",
   }
 
   for id, company in @companies {
@@ -137,10 +158,13 @@ pub fn Sample.files(self) -> Files {
 
   for rule in @rules {
     staff = rule.staff.map(range => "{cell(range.low)}..{cell(range.high)}") else ""
-    files.rules.add("{rule.rep.name},{rule.region?.name else ""},{staff}\n")
+    files.rules.add("{rule.to.written()},{rule.region?.name else ""},{staff}\n")
   }
 
-  for rep in Rep.all { files.reps.add("{rep.name},{@limits[Int(rep)]}\n") }
+  for rep in reverse Rep.all {
+    files.reps.add("{rep.name},{@limits[Int(rep)]},{@teams[Int(rep)]?.name else ""}\n")
+  }
+
   files
 }
 
@@ -151,6 +175,13 @@ pub fn Sample.top_of(self, id: Position) -> Position? {
 }
 
 pub fn Sample.load(self, rep: Rep) -> Int { @companies.count(company => company.owner == rep) }
+
+pub fn Sample.reps_of(self, assignee: Assignee) -> List<Rep> {
+  match assignee {
+    :rep(rep) => [rep]
+    :team(team) => Rep.all.filter(rep => @teams[Int(rep)] == team)
+  }
+}
 
 // Gives a family and its open deals to a rep.
 pub fn Sample.give(edit self, top: Position, rep: Rep) {
@@ -165,3 +196,8 @@ pub fn Sample.give(edit self, top: Position, rep: Rep) {
 
 pub fn position(id: Str) -> Position { Position.of(id.to_int() else -1) else panic("not an id") }
 pub fn rep_named(name: Str) -> Rep { Rep.from_name(name) else panic("not a rep") }
+
+pub fn assignee_named(name: Str) -> Assignee {
+  team = name.strip_prefix("team:") else return :rep(rep_named(name))
+  :team(Team.from_name(team) else panic("not a team"))
+}
