@@ -44,10 +44,38 @@ fn Share.is_before(self, other: Share) -> Bool {
   (i128(@load) * other.limit, @rep) < (i128(other.load) * @limit, other.rep)
 }
 
+pub spec fn Capacity.count_with(self, rep: Text, family: Family) -> Int {
+  @count(rep) + family.companies.count(company => company.owner != rep)
+}
+
+spec fn Capacity.is_first_among(self, rep: Text, reps: [Text], family: Family) -> Bool {
+  reps.has(rep) and @fits(rep, family) and every other in reps {
+    ours = @count_with(rep, family) * (@limits.get(other) else 0)
+    theirs = @count_with(other, family) * (@limits.get(rep) else 0)
+    if @fits(other, family) {
+      (@limits.get(other) else 0) > 0 and (ours < theirs or (ours == theirs and rep <= other))
+    }
+  }
+}
+
 // Of the reps who have room for the family, returns the one who would be least full with it.
 pub fn Capacity.least_full(self, reps: [Text], family: Family) -> Text? {
+  claim if result is some(rep) {
+    @is_first_among(rep, reps, family)
+  } else {
+    every rep in reps { not @fits(rep, family) }
+  }
+
   var least: Share? = none
-  for rep in reps {
+  for done, rep in reps {
+    invariant if least is some(best) {
+      @is_first_among(best.rep, reps[..done], family)
+        and best.load == @count_with(best.rep, family)
+        and @limits.get(best.rep) == best.limit
+    } else {
+      every earlier in reps[..done] { not @fits(earlier, family) }
+    }
+
     limit = @limits.get(rep) else continue
     load = @load(rep) + family.new_to(rep)
     if load > limit { continue }

@@ -107,6 +107,15 @@ pub fn move_family(
         == [planned] + course.of(moves, now, snapshot.world)
   }
 
+  // So each rep is still headed for the count that `loads` foretold.
+  claim if succeeds and result {
+    rest = course.of(moves, journal.progress_of(approved.saved.digest), snapshot.world)
+    every rep: Text {
+      snapshot.world.load(rep, rest)
+        == (old snapshot).world.load(rep, course.of(moves, progress, (old snapshot).world))
+    }
+  }
+
   // The journal is told of just the deals that go ahead, and then of this family.
   claim before save(file: file, step: step) {
     match step {

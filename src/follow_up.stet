@@ -41,7 +41,7 @@ fn companies_to_cover(moves: [Move], standings: [Standing], world: World) -> Lis
 // Plans afresh for each company of an overtaken or undone move, in whichever family it's in now.
 // The plan should have no valid moves left, since this sets no room aside for them.
 pub fn draft(moves: [Move], standings: [Standing], world: World) -> Draft {
-  claim planner.are_justified(result.moves, world)
+  claim planner.are_justified(result.moves, world) and planner.respects_owners(result.moves, world)
   claim every id: Text {
     if needs_follow_up(id, moves, standings, world) { planner.covers(result, id, world) }
   }

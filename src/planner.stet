@@ -1,8 +1,8 @@
 // Works out the moves that the rules ask for.
 part proofs/planner
 
-import ./capacity { Capacity }
-import ./customers { Family }
+import ./capacity { Capacity, gain }
+import ./customers { Company, Family }
 import ./plan { Background, Draft, Fact, LeftOut, Move, Reason }
 import ./recheck
 import ./roster { Roster }
@@ -20,8 +20,14 @@ spec fn records_facts(move: Move, rule: Rule, world: World) -> Bool {
 
 // The reps and teams that these rules offer a family, best first.
 spec fn choices_by(met: [Rule], family: Family, roster: Roster) -> [Text] {
-  owner = family.top_owner() else ""
-  met.flat_map(rule => if roster.is_on(owner, rule.rep) { [owner, rule.rep] } else { [rule.rep] })
+  rule = met.last() else return []
+  earlier = choices_by(met[..met.size - 1], family, roster)
+  if family.companies.first_where(company => company.id == family.top) is some(top)
+      and roster.is_on(top.owner, rule.rep) {
+    earlier + [top.owner, rule.rep]
+  } else {
+    earlier + [rule.rep]
+  }
 }
 
 // The move is by the family's first choice that has room after the earlier moves, and if that's a
@@ -44,6 +50,23 @@ pub spec fn is_justified(move: Move, world: World, earlier: [Move]) -> Bool {
 pub spec fn are_justified(moves: [Move], world: World) -> Bool {
   plan.moves_each_once(moves) and every at, move in moves {
     is_justified(move, world, moves[..at]) and not move.family.is_with(move.to)
+  }
+}
+
+// This is the top parent, and its owner is on its first rule's team and has room for the family.
+spec fn is_entitled(top: Company, family: Family, world: World, made: [Move]) -> Bool {
+  top.id == family.top
+    and rules_met(world.rules, world.companies, top.id).first() is some(rule)
+    and world.roster.is_on(top.owner, rule.rep)
+    and world.has_room(top.owner, family, made)
+}
+
+// No move takes a family from such an owner.
+pub spec fn respects_owners(moves: [Move], world: World) -> Bool {
+  every at, move in moves {
+    every top in world.companies.listed() {
+      if is_entitled(top, move.family, world, moves[..at]) { move.to == top.owner }
+    }
   }
 }
 
@@ -88,12 +111,18 @@ data Choice { name: Text, rule: Size }
 data Candidate { family: Family, matches: Matches, choices: List<Choice> }
 
 fn Candidate.new(top: Str, world: World) -> Candidate {
+  claim result.is_true(world) and result.family.top == top
+
   family = world.family(top) else panic("a top parent has a family")
   owner = family.top_owner() else panic("a family has its top parent")
   team = world.roster.team_of(owner)
   matches = world.matches(top)
   var choices = List<Choice>()
   for at, rule in matches.rules {
+    invariant choices.map(choice => choice.name)
+      == choices_by(matches.rules[..at], family, world.roster)
+    invariant follow_rules(choices, matches.rules[..at], world.roster)
+
     if team == rule.rep { choices.push(Choice { name: owner, rule: at }) }
     choices.push(Choice { name: rule.rep, rule: at })
   }
@@ -103,6 +132,25 @@ fn Candidate.new(top: Str, world: World) -> Candidate {
 
 // Returns the rep whom this rep's or team's name would give the family to, if any has room.
 fn taker(name: Str, family: Family, world: World, capacity: Capacity) -> Text? {
+  claim every made: [Move] {
+    if world.is_counted_by(capacity, made) {
+      if result is some(rep) {
+        world.is_least_full(rep, name, family, made)
+      } else {
+        world.is_full(name, family, made)
+      }
+    }
+  }
+
+  prove every made: [Move] {
+    if world.is_counted_by(capacity, made) {
+      every rep: Text {
+        capacity.count_with(rep, family) == world.load(rep, made) + gain(rep, family.companies, rep)
+          and capacity.fits(rep, family) == world.has_room(rep, family, made)
+      }
+    }
+  }
+
   if roster.is_team(name) {
     return capacity.least_full(world.roster.members_of(name), family)
   }
@@ -112,7 +160,26 @@ fn taker(name: Str, family: Family, world: World, capacity: Capacity) -> Text? {
 
 // Returns which of the candidate's first `count` choices is the first with room, and its rep.
 fn Candidate.first_with_room(self, count: Size, world: World, capacity: Capacity) -> (Size, Text)? {
+  claim every made: [Move] {
+    if world.is_counted_by(capacity, made) {
+      if result is some((at, rep)) {
+        at < @choices.size
+          and world.is_least_full(rep, @choices[at].name, @family, made)
+          and every earlier in @choices[..at] { world.is_full(earlier.name, @family, made) }
+      } else {
+        count < @choices.size
+          or every choice in @choices { world.is_full(choice.name, @family, made) }
+      }
+    }
+  }
+
   for at, choice in @choices.first_items(count) {
+    invariant every made: [Move] {
+      if world.is_counted_by(capacity, made) {
+        every earlier in @choices[..at] { world.is_full(earlier.name, @family, made) }
+      }
+    }
+
     if taker(choice.name, @family, world, capacity) is some(rep) { return (at, rep) }
   }
 
@@ -237,7 +304,7 @@ fn candidates_for(tops: Set<Text>, world: World) -> List<Candidate> {
 
 // Plans for the families that these companies are in.
 pub fn draft(world: World, company_ids: [Text]) -> Draft {
-  claim are_justified(result.moves, world)
+  claim are_justified(result.moves, world) and respects_owners(result.moves, world)
   claim every id in company_ids { covers(result, id, world) }
   claim every left in result.left_out { not has_move(result.moves, left.company) }
   claim every move in result.moves {
@@ -266,6 +333,7 @@ pub fn draft(world: World, company_ids: [Text]) -> Draft {
 
   candidates = candidates_for(tops, world)
   (moves, unplaced) = place_all(candidates, world)
+  proof owners_come_first(moves, world)
   stuck = unplaced.map(at => LeftOut {
     company: candidates[at].family.top,
     reason: candidates[at].why_not_placed(),

@@ -48,7 +48,7 @@ pub spec fn facts_hold(move: Move, world: World) -> Bool {
 
 // All that a move assumes, once the moves in `made` have used up room or freed it. Nothing else in
 // the files can block it. This is worded in terms of the rows, and the only code of the program's
-// that it calls is the parser of a rule's cell, and the test for a team's name.
+// that it calls is the parser of a rule's cell.
 pub spec fn assumptions_hold(move: Move, world: World, made: [Move]) -> Bool {
   facts_hold(move, world) and world.has_room(move.to, move.family, made)
 }

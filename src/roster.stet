@@ -3,7 +3,13 @@ import ./sheet { Sheet }
 
 const team_prefix = "team:"
 
-pub fn is_team(name: Str) -> Bool { name.starts_with(team_prefix) }
+pub spec fn names_team(name: Text) -> Bool { name.starts_with(team_prefix) }
+
+pub fn is_team(name: Str) -> Bool {
+  claim result == names_team(name)
+
+  name.starts_with(team_prefix)
+}
 
 pub type Roster {
   pub readonly reps: List<Text>,
@@ -14,7 +20,7 @@ pub type Roster {
 
 spec fn are_same_teams(teams: Map<Text, Text>, members: Map<Text, List<Text>>) -> Bool {
   (every rep, team in teams {
-    is_team(team) and not is_team(rep) and members.get(team) is some(reps) and reps.has(rep)
+    names_team(team) and not names_team(rep) and members.get(team) is some(reps) and reps.has(rep)
   })
     and every team, reps in members {
       every rep in reps { teams.get(rep) == team }
@@ -33,6 +39,7 @@ pub fn Roster.of(take sheet: Sheet, is_team_named: Bool) -> Roster {
   var teams = Map<Text, Text>(), members = Map<Text, List<Text>>()
   for rep, at in rows {
     invariant are_same_teams(teams, members)
+    invariant every done, _ in teams { not _rest.has(done) }
 
     // A plan couldn't say whether it had passed over a rep called team:west, or that team.
     cell = sheet.rows[at].cells[team_column]
@@ -49,7 +56,7 @@ pub spec fn Roster.is_on(self, rep: Text, team: Text) -> Bool { @teams.get(rep) 
 
 // The name is this rep's, or their team's.
 pub spec fn Roster.stands_for(self, name: Text, rep: Text) -> Bool {
-  if is_team(name) { @is_on(rep, name) } else { name == rep }
+  if names_team(name) { @is_on(rep, name) } else { name == rep }
 }
 
 pub fn Roster.team_of(self, rep: Str) -> Text? { @teams.get(rep) }

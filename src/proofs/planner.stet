@@ -4,6 +4,20 @@ part of planner
 spec fn Candidate.is_true(self, world: World) -> Bool {
   customers.is_family(@family, world.companies, world.deals)
     and @matches.rules == rules_met(world.rules, world.companies, @family.top)
+    and @choices.map(choice => choice.name) == choices_by(@matches.rules, @family, world.roster)
+    and follow_rules(@choices, @matches.rules, world.roster)
+}
+
+// Each choice is what its rule names or a member of that team, and follows what earlier rules name.
+spec fn follow_rules(choices: [Choice], met: [Rule], roster: Roster) -> Bool {
+  (every rule in met { choices.any(choice => choice.name == rule.rep) })
+    and every at, choice in choices {
+      choice.rule < met.size
+        and (choice.name == met[choice.rule].rep or roster.is_on(choice.name, met[choice.rule].rep))
+        and every rule in met[..choice.rule] {
+          choices[..at].any(earlier => earlier.name == rule.rep)
+        }
+    }
 }
 
 // Each candidate has a move, needs none, or is still waiting, and there are no other moves.
@@ -29,4 +43,40 @@ proof fn one_more_move(moves: [Move], move: Move, world: World) {
   require are_justified(moves, world), is_justified(move, world, moves)
   require not has_move(moves, move.family.top), not move.family.is_with(move.to)
   claim are_justified(moves + [move], world)
+}
+
+proof fn owners_come_first(moves: [Move], world: World) {
+  require are_justified(moves, world)
+  claim respects_owners(moves, world)
+
+  prove every at, move in moves {
+    every top in world.companies.listed() {
+      if is_entitled(top, move.family, world, moves[..at]) { move.to == top.owner }
+    }
+  } by {
+    owner_comes_first(move, world, moves[..at], top)
+  }
+}
+
+proof fn owner_is_first_choice(met: [Rule], family: Family, roster: Roster, top: Company) {
+  require family.companies.first_where(company => company.id == family.top) == top
+  require met.size > 0 and roster.is_on(top.owner, met[0].rep)
+  claim choices_by(met, family, roster).first() == top.owner
+
+  if met.size > 1 {
+    owner_is_first_choice(met[..met.size - 1], family, roster, top)
+  }
+}
+
+proof fn owner_comes_first(move: Move, world: World, earlier: [Move], top: Company) {
+  require is_justified(move, world, earlier), world.companies.listed().has(top)
+  require is_entitled(top, move.family, world, earlier)
+  claim move.to == top.owner
+
+  spec met = rules_met(world.rules, world.companies, move.family.top)
+  customers.ids_are_unique(world.companies, world.deals)
+  prove move.family.companies.has(top)
+  owner_is_first_choice(met, move.family, world.roster, top)
+  prove world.roster.stands_for(top.owner, top.owner)
+  prove move.passed_over.size == 0
 }
