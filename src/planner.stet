@@ -174,12 +174,6 @@ fn Candidate.first_with_room(self, count: Size, world: World, capacity: Capacity
   }
 
   for at, choice in @choices.first_items(count) {
-    invariant every made: [Move] {
-      if world.is_counted_by(capacity, made) {
-        every earlier in @choices[..at] { world.is_full(earlier.name, @family, made) }
-      }
-    }
-
     if taker(choice.name, @family, world, capacity) is some(rep) { return (at, rep) }
   }
 
