@@ -3,9 +3,11 @@
 import csv
 import os
 import random
+import re
 import subprocess
 import threading
 import time
+from collections import Counter
 from pathlib import Path
 
 PROGRAM = os.environ["PROGRAM"]
@@ -49,13 +51,17 @@ def check_moved(folder, count):
     assert moved_families(folder, "deals.csv") == moved_families(folder, "companies.csv")
 
 
+def apply_until_killed(folder, plan):
+    process = subprocess.Popen([PROGRAM, folder, "apply", plan], stdout=subprocess.DEVNULL)
+    time.sleep(random.uniform(0.005, 0.04))
+    process.kill()
+    process.wait()
+
+
 def kills():
     folder = approved_folder("kills", 200, 200)
     for _ in range(30):
-        process = subprocess.Popen([PROGRAM, folder, "apply", "q1"], stdout=subprocess.DEVNULL)
-        time.sleep(random.uniform(0.005, 0.04))
-        process.kill()
-        process.wait()
+        apply_until_killed(folder, "q1")
         count = len(moved_families(folder, "companies.csv"))
         status = run(folder, "status", "q1").stdout
         assert status.endswith(f": {count} finished, {200 - count} still valid, 0 overtaken\n"), status
@@ -112,6 +118,38 @@ def large_files():
     check_moved(folder, 1)
 
 
+def share_with_team(folder, capacities):
+    """Drafts and approves the plan `shared`, which gives every family to one team."""
+    rows = [f"rep{at:03},{capacity},west\n" for at, capacity in enumerate(capacities)]
+    Path(folder, "reps.csv").write_text("rep,capacity,team\nann,,\n" + "".join(rows))
+    Path(folder, "rules.csv").write_text("rep\nteam:west\n")
+    assert run(folder, "plan", "shared").returncode == 0
+    assert run(folder, "approve", "shared", "--by", "dana").returncode == 0
+
+
+def foretold(folder):
+    lines = re.findall(r"^(\w+).*, (\d+) after", run(folder, "loads", "shared").stdout, re.M)
+    return Counter({rep: int(count) for rep, count in lines})
+
+
+def teams():
+    folder = approved_folder("team", 100, 1)
+    share_with_team(folder, [60, 120, 180, 240])
+    expected = Counter(rep000=30, rep001=60, rep002=90, rep003=120)
+    for _ in range(15):
+        assert +foretold(folder) == expected
+        apply_until_killed(folder, "shared")
+
+    assert run(folder, "apply", "shared").returncode == 0
+    with open(Path(folder, "companies.csv")) as file:
+        assert Counter(row["owner"] for row in csv.DictReader(file)) == expected
+
+    folder = approved_folder("large-team", 50_000, 1)
+    share_with_team(folder, [1000] * 500)
+    assert list((+foretold(folder)).values()) == [300] * 500
+
+
 kills()
 racing_writer()
 large_files()
+teams()
