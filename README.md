@@ -35,12 +35,34 @@ an error, or 101 if its output can't be written.
 |-|-|-|
 | companies.csv | id, parent, owner, and any others | A family is a company with no parent, and all those below it. |
 | deals.csv | id, company, owner, stage, and any others | A deal is open unless its stage is `won`, `lost` or starts with `closed`. |
-| reps.csv | rep, capacity | The most companies that the rep may have. |
-| rules.csv | rep, and any columns of companies.csv | A cell is blank for anything, `West\|North` for either, or a range with its ends, such as `10..99` or `1000..`. |
+| reps.csv | rep, capacity, and optionally team | The most companies that the rep may have, and their one team or a blank. |
+| rules.csv | rep, and any columns of companies.csv | The rep may be a team, such as `team:west`. Any other cell is blank for anything, `West\|North` for either, or a range with its ends, such as `10..99` or `1000..`. |
 
-A family goes to the first rule that its top parent matches and whose rep has room for all of it.
+A family goes to the first rule that its top parent matches and that has a rep with room for all of it.
 Plans, approvals and a journal of every change are kept in plans/. Don't remove the journal, or the
 spare.csv that an interruption may leave, since they're how it knows what has moved.
+
+## Teams
+
+A rule for `team:west` means the reps whose team is exactly `west`. `plan` refuses it if there are none,
+or if one has no capacity. It gives a family up to two choices, ahead of any later rule's:
+
+1. The owner of its top parent, if they're on the team. The family stays, or is brought together there.
+2. The team. Of the members with room for the whole family, it goes to the one who would then have the
+   smallest share of their capacity filled, counting the plan's earlier moves. A tie goes by name.
+
+Families are placed in order of id, and every first choice is tried before any second choice. The plan
+says which it was, and lists any choices that it passed over:
+
+    team:west, where cy would be least full
+    no room with ann
+
+`loads PLAN` shows the balance, and needs no approval. It counts the companies of each rep who is in
+reps.csv or owns one, now and after the moves that `status` calls still valid:
+
+    ann (team:west): 5 now, 4 after, capacity 3, over by 1
+    dee: 2 now, 3 after, capacity 5
+    eve: 2 now, 0 after, no capacity
 
 ## What a move assumes
 
@@ -49,11 +71,13 @@ spare.csv that an interruption may leave, since they're how it knows what has mo
 - Each field of the top parent that its rule tested still passes that rule's cell, as the cell was when
   the plan was drafted. A value that a range can't read fails. An older plan, which shows no cells,
   needs the exact values.
-- The rules still choose that rep, leaving out any whom the plan passed over for lack of room.
+- The first rule that the family meets names that rep, or the team that they're on now. This leaves
+  out the rules for any rep or team that the plan passed over for lack of room.
 - That rep still has room.
 
 If one of these is false, the move is overtaken. No other edit blocks it, so long as the files can
-still be read. Only owner cells are ever changed, and every other byte is kept.
+still be read. A move never goes to a teammate instead, whoever is least full by then. Only owner cells
+are ever changed, and every other byte is kept.
 
 It doesn't guess at a mistyped id. If a subsidiary or an open deal is added under `ACME` and not
 `acme`, the family moves without it. `status` and `apply` warn of such a row, but that changes no move
@@ -68,7 +92,7 @@ and no exit code. A typo that spells another company's id gets no warning.
   seconds, it acts as a kill.
 - After a kill or a power cut, one family's deals may have moved ahead of its companies. After an
   error, `apply` takes them back itself, or says that it couldn't, as when deals.csv is being held
-  open. The next `plan`, `status` or `apply` takes back any that are left.
+  open. The next `plan`, `status`, `loads` or `apply` takes back any that are left.
 - A resumed `apply` goes on from where the last one stopped. If nobody edits the files, it moves just
   the families that `status` called still valid, however often it's interrupted.
 - All four files are read once more just before one is replaced. An edit to one of the other three
@@ -119,12 +143,18 @@ Proved:
 - **Resuming.** The next move depends only on the plan, the rows and the journal. Once it's made, what's
   left to do is the rest of what was foretold. That a new run reads back the same rows and journal is
   only tested.
-- **Plans.** Each move is by the first rule that the family meets and whose rep has room after the
-  earlier moves, and records every field that the rule tested, with its value and the rule's cell. No
-  family moves twice. Every family either moves, is already with a rep whose rule it meets, or is
+- **Plans.** Each move is by the family's first choice that has room after the earlier moves, and
+  records every field that its rule tested, with its value and the rule's cell. No family moves twice.
+  Every family either moves, is already with a rep whom one of its rules names, alone or by team, or is
   listed and fits with none of them.
   Which family gets scarce room, and whether one that's with a later rule's rep goes to an earlier
   one's, are only tested.
+- **Teams.** A move by a team's choice goes to the member with room who would be least full, by exact
+  shares and then by name. No move takes a family from its top parent's owner, if they're on its first
+  rule's team and have room for it after the plan's earlier moves.
+- **Loads.** `loads` has one entry for each rep who is in reps.csv or owns a company, in order of name,
+  with their count now and after the still valid moves. Making the next of those moves leaves every
+  rep's count after as it was.
 - **Follow-up plans.** The same holds of them, for just the families that the overtaken and undone
   moves' companies are now in.
 
@@ -132,15 +162,18 @@ Checked on every move, straight from the rows: no company changes hands without 
 subsidiaries.
 
 Only tested:
-- Parsing the CSV files, the rules' cells and the capacities, and writing rows back byte for byte.
+- Parsing the CSV files, the rules' cells, the capacities and who is in reps.csv on which team, and
+  writing rows back byte for byte.
+- That `plan` refuses a rep with no capacity, or a team with nobody.
 - Reading a file only when it's whole.
 - Saving and loading plans, approvals and the journal, and that each command passes on the right ones.
 - That a move which is begun gets through. The claims would let it give up with an error.
 - Exchanging a file, telling afterward whether that happened, and the rest of what's said above about
   kills, power cuts, errors and other writers.
-- All that's printed, including the warnings, and why a move was overtaken or a family left out.
+- All that's printed, including the warnings, "over by", why a team's member was chosen, and why a move
+  was overtaken or a family left out.
 
 The tests try kills, power cuts, disk errors, racing edits, slow saves and unusable files at each file
 operation on a simulated disk. They compare whole runs with a plain model (src/model.tests), with
-range rules, weekend edits, repeated interruptions, undone moves and the follow-up plan. They also run
-the built program against real kills and a real racing writer.
+range rules, teams, weekend edits, repeated interruptions, `loads`, undone moves and the follow-up plan.
+They also run the built program against real kills and a real racing writer.
