@@ -1,11 +1,11 @@
 # Notes
 
 ## Open questions
-- **When does the top parent's owner have to have room?** When the family is placed, counting the
-  plan's earlier moves. If ann is over capacity she may lose a small family, and then a large one whose
-  going would have left room for the first. The plan doesn't go back and return it.
-- **Can a rep be called `team:west`?** Not usefully. In a rule or after "no room with", that name always
-  means the team. So a rep whose name begins with `team:` can't be named by a rule, and is on no team.
+- **Should a hold on one company stop its whole family?** It does, by rule 3, even if the held company
+  is a subsidiary, or is already with the new rep. Each held company is listed under its own id, and the
+  rest of its family gets no line. So if only acme-uk is held, the plan doesn't mention acme.
+- **Should two `hold` columns stop the command if both are blank?** They do, though nothing is on hold
+  and such a file used to be read.
 
 ## Rules that must always hold
 1. Nothing moves unless it's in the plan that was approved, exactly as it was approved.
@@ -21,6 +21,8 @@
 10. No move goes to anyone but the approved rep, not even to a teammate.
 11. If nobody edits the files, `apply` leaves each rep with the count that `loads` foretold, however
     often it's interrupted.
+12. A company's owner is never changed while it's on hold.
+13. If nothing is on hold, a `hold` column changes no answer.
 
 ## Other rules
 - The customer files are two CSV files in a folder, companies.csv and deals.csv, which other people
@@ -37,16 +39,26 @@
   file that's read-only.
 - A second `team` column in reps.csv only stops the command if a rule names a team. Otherwise `loads`
   shows the first.
-- A company whose chain of parents loops or leads out of the file is left as it is, and listed. A deal
-  whose company isn't in the file is left as it is too.
+- A company is on hold while its cell under `hold` isn't blank. Any text counts, even `no`, and is given
+  as the reason. A second `hold` column stops any command that reads companies.csv.
+- A plan or a follow-up lists every held company of the families that it covers, whatever the rules say,
+  in order of id among the other families that are left. Such a family isn't counted as matching no rule.
+- A hold on any company that a move recorded overtakes it, in an older plan too. Each such hold is
+  given, in place of any other reason. A held company that has since joined the family is only said to
+  have joined.
+- A hold doesn't affect a finished move, and doesn't keep one from being undone. Nor does it keep a
+  deal that moved ahead of its family from being taken back.
+- Clearing a hold adds no move to a saved plan, which goes on showing the hold as it was.
+- A company whose chain of parents loops or leads out of the file is left as it is, and listed for that,
+  even if it's on hold. A deal whose company isn't in the file is left as it is too.
 - Just before their line of counts, `status` and `apply` warn of every company whose parent, and then
   every open deal whose company, is neither blank nor in companies.csv, each in order of id.
 - A rule's cell with three dots in a row is refused, like any other bad range. `10-99` is a word, and
   `East|` matches a blank too.
 - A blank field is in no range. A field that isn't a plain number of up to four decimal places stops
   the rules at the first one that depends on it, and the family is listed if no earlier rule took it.
-- Capacity counts companies, with each subsidiary as one. Deals don't count. A change to a capacity
-  only overtakes a move if there's no longer room.
+- Capacity counts companies, held or not, with each subsidiary as one. Deals don't count. A change to a
+  capacity only overtakes a move if there's no longer room.
 - Two full reps can't trade families, since a run may stop after the first half of the trade.
 - "No room with bob" isn't an assumption, though the plan prints it. If bob has room by Monday, the
   family still goes to the rep who was approved. Nor is "no room with team:west", who is least full, or
@@ -55,6 +67,11 @@
 - Passing over the top parent's owner doesn't pass over their team.
 - Families are placed in order of id, and every first choice is tried before any second choice.
 - A team's rule gives the top parent's owner as a choice, if they're on the team, and then the team.
+- That owner has to have room when the family is placed, counting the plan's earlier moves. So a rep who
+  is over capacity may lose a small family, and then a large one whose going would have left room for
+  the first. The plan doesn't go back and return it.
+- In a rule or after "no room with", `team:west` always means the team. So a rep whose name begins with
+  `team:` can't be named by a rule, and is on no team.
 - Names are put in order by their bytes, so `Zoe` comes before `ann`.
 - A rep who is over capacity loses families to later choices, until they're within it.
 - A rep who isn't in reps.csv, or whose capacity is blank, has no capacity. `plan` refuses a rule that
