@@ -8,6 +8,7 @@ import ./tree { Link, Tree }
 // `parent` is blank for a top parent, and `owner` is blank if no rep has the company.
 pub data Company { id: Text, parent: Text, owner: Text }
 pub data Deal { id: Text, company: Text, owner: Text }
+pub data Hold { company: Text, why: Text }
 
 // A top parent with all its subsidiaries, at any depth. The lists are in order of id, so sorting
 // the files doesn't change a Family.
@@ -19,6 +20,7 @@ pub type Companies {
   id_column: Size,
   parent_column: Size,
   owner_column: Size,
+  hold_column: Size?,
   row_of: Map<Text, Size>,
   tree: Tree,
 }
@@ -61,10 +63,19 @@ pub fn Companies.of(take sheet: Sheet) -> Companies {
   id_column = sheet.column("id")
   parent_column = sheet.column("parent")
   owner_column = sheet.column("owner")
+  hold_column: Size? = if sheet.columns.has("hold") { sheet.column("hold") } else { none }
   sheet.ignore_blanks([id_column, parent_column, owner_column])
   row_of = sheet.index_by(id_column)
   links = sheet.rows.map(row => Link { id: row.cells[id_column], parent: row.cells[parent_column] })
-  Companies { sheet, id_column, parent_column, owner_column, row_of, tree: Tree.of(links) }
+  Companies {
+    sheet,
+    id_column,
+    parent_column,
+    owner_column,
+    hold_column,
+    row_of,
+    tree: Tree.of(links),
+  }
 }
 
 // Each company as the file has it, in the order of the rows.
@@ -103,6 +114,25 @@ pub fn Companies.field(self, id: Str, column: Str) -> Text? {
 
   row = @sheet.rows[try @row_of.get(id)]
   row.cells[try @sheet.columns.find_where(name => name == column)]
+}
+
+// Returns why the company is on hold, or none if it isn't or is gone.
+fn Companies.hold_on(self, id: Str) -> Text? {
+  column = try @hold_column
+  why = @sheet.rows[try @row_of.get(id)].cells[column]
+  if why.is_empty() { none } else { why }
+}
+
+// A family stays together, so a hold on any of its companies keeps them all where they are.
+pub fn Companies.has_hold_in(self, family: Family) -> Bool {
+  family.companies.any(company => @hold_on(company.id) is not none)
+}
+
+pub fn Companies.holds_in(self, family: Family) -> List<Hold> {
+  family.companies.filter_map(company => Hold {
+    company: company.id,
+    why: try @hold_on(company.id),
+  })
 }
 
 pub fn Companies.top_parent_of(self, id: Str) -> Text? {

@@ -603,6 +603,103 @@ test "a plan from before there were teams is applied under them, and followed up
   })
 }
 
+const some_on_hold = Files {
+  companies: """
+    id,name,parent,owner,region,Hold
+    acme,Acme Group,,ann,West,
+    acme-uk,Acme UK,acme,ann,Europe,
+    eel,Eel Energy,,ann,North,"legal, ask first"
+    bolt,Bolt Foods,,cy,West, renewal in March\u{20}
+    core,Core Health,,ann,East,
+    dyn,Dyn Labs,,bob,West,no
+    fig,Fig Farms,,ann,West,\u{20}\u{20}
+    gum,Gum Works,,ann,North,
+    lost,Lost Ltd,gone,ann,West,audit
+
+    """,
+  deals: "id,company,owner,stage\nd1,acme,ann,Proposal\nd2,bolt,cy,Closed Won\n",
+  reps: "rep,capacity\nann,9\nbob,4\ncy,1\n",
+}
+
+test "a plan lists the companies that are on hold, and clearing one adds nothing to it"
+    with scenarios {
+  with_files(some_on_hold, () => {
+    expected = """
+      Plan q1: 2 moves
+      acme (Acme Group) -> bob: 2 companies, 1 open deal
+        rule on line 2: region is West (West)
+        bob has 1 of 4, and gains 2
+        company acme, with ann
+        company acme-uk under acme, with ann
+        deal d1 at acme, with ann
+      fig (Fig Farms) -> bob: 1 company, 0 open deals
+        rule on line 2: region is West (West)
+        bob has 3 of 4, and gains 1
+        company fig, with ann
+      Left as it is: lost: its chain of parents loops, or leads out of companies.csv
+      Left as it is: bolt: on hold (renewal in March)
+      Left as it is: core: no room with cy
+      Left as it is: dyn: on hold (no)
+      Left as it is: eel: on hold (legal, ask first)
+      Left as it is: 1 family that no rule matches
+
+      """
+    expect run_command("crm plan q1") == CommandResult { stdout: expected }
+
+    edit_file("companies.csv", " renewal in March ", "")
+    expect run_command("crm show q1") == CommandResult { stdout: expected }
+    expect run_command("crm status q1") == CommandResult {
+      stdout: """
+        Still valid: acme (Acme Group) -> bob
+        Still valid: fig (Fig Farms) -> bob
+        Warning: company lost is under gone, which isn't in companies.csv
+        Plan q1: 0 finished, 2 still valid, 0 overtaken
+
+        """,
+    }
+  })
+}
+
+test "a held company counts toward its owner's capacity" with scenarios {
+  files = Files {
+    companies: """
+      id,name,parent,owner,region,hold
+      bolt,Bolt Foods,,ann,West,renewal in March
+      core,Core Health,,ann,West,
+
+      """,
+    deals: "id,company,owner,stage\n",
+    rules: "rep,region\nteam:west,West\n",
+    reps: "rep,capacity,team\nann,1,west\nbob,3,west\n",
+  }
+
+  with_files(files, () => {
+    expect run_command("crm plan q1") == CommandResult {
+      stdout: """
+        Plan q1: 1 move
+        core (Core Health) -> bob: 1 company, 0 open deals
+          rule on line 2: region is West (West)
+          team:west, where bob would be least full
+          no room with ann
+          bob has 0 of 3, and gains 1
+          company core, with ann
+        Left as it is: bolt: on hold (renewal in March)
+
+        """,
+    }
+  })
+}
+
+test "two hold columns stop the command" with scenarios {
+  with_approved_plan(some_on_hold, () => {
+    row = "bolt,Bolt Foods,,cy,West,,{each("audit", "")}"
+    write_file("crm/companies.csv", "id,name,parent,owner,region,hold,HOLD\n{row}\n")
+    for command in ["plan q2", "status q1", "loads q1", "apply q1"] {
+      expect run_command("crm {command}") == refusal("companies.csv has two columns called hold")
+    }
+  })
+}
+
 test "a finished move isn't made again, even if somebody has undone it" with scenarios {
   with_approved_plan(Files {}, () => {
     expect run_command("crm apply q1").exit_code == 0 and all_owners() == owners_after

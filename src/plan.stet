@@ -23,7 +23,13 @@ pub spec fn moves_each_once(moves: [Move]) -> Bool { moves.all_distinct(move => 
 // just before the move. `team` is the one that the rule named, if it did.
 pub data Background { name: Text?, rule_line: Int, load: Int, capacity: Int, team: Text? = none }
 
-pub type Reason = no_rule | no_room(reps: List<Text>) | unreadable(column: Text) | broken_tree
+pub type Reason =
+  | no_rule
+  | no_room(reps: List<Text>)
+  | unreadable(column: Text)
+  | broken_tree
+  | on_hold(why: Text)
+
 pub data LeftOut { company: Text, reason: Reason }
 
 // The moves are in an order in which each rep has room at every step.

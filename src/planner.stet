@@ -296,6 +296,11 @@ fn candidates_for(tops: Set<Text>, world: World) -> List<Candidate> {
   tops.keys().sorted().map(top => Candidate(top, world))
 }
 
+fn list_holds(candidates: [Candidate], world: World) -> List<LeftOut> {
+  holds = candidates.flat_map(candidate => world.companies.holds_in(candidate.family))
+  holds.map(hold => LeftOut { company: hold.company, reason: :on_hold(hold.why) })
+}
+
 // Plans for the families that these companies are in.
 pub fn draft(world: World, company_ids: [Text]) -> Draft {
   claim are_justified(result.moves, world) and respects_owners(result.moves, world)
@@ -325,7 +330,9 @@ pub fn draft(world: World, company_ids: [Text]) -> Draft {
     }
   }
 
-  candidates = candidates_for(tops, world)
+  var candidates = candidates_for(tops, world)
+  held = list_holds(candidates, world)
+  candidates.retain(candidate => not world.companies.has_hold_in(candidate.family))
   (moves, unplaced) = place_all(candidates, world)
   proof owners_come_first(moves, world)
   stuck = unplaced.map(at => LeftOut {
@@ -333,7 +340,7 @@ pub fn draft(world: World, company_ids: [Text]) -> Draft {
     reason: candidates[at].why_not_placed(),
   })
 
-  drafted = Draft { moves, left_out: left_out + stuck }
+  drafted = Draft { moves, left_out: left_out + (stuck + held).sorted_by(left => left.company[..]) }
   prove every candidate in candidates { deals_with(drafted, candidate.family, world) }
   prove every id in company_ids { covers(drafted, id, world) } by {
     if world.companies.top_parent(id) is some(top) { prove tops.has(top) }

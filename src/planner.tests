@@ -122,6 +122,42 @@ test "what can't be planned is listed with its reason" {
     == [:broken_tree, :broken_tree, :no_rule, :unreadable("size")]
 }
 
+// bob takes any family, and has room for two more companies.
+fn with_holds(companies: Str) -> Files {
+  Files {
+    companies: "id,parent,owner,hold\n{companies}",
+    rules: "rep\nbob\n",
+    reps: "rep,capacity\nbob,2\n",
+  }
+}
+
+fn held(company: Str, why: Str) -> LeftOut { LeftOut { company, reason: :on_hold(why) } }
+
+test "a hold on any company keeps its whole family, even if that one needs no new owner" {
+  owner = each("ann", "bob")
+  expect draft_for(with_holds("a,,{owner},audit\nb,a,ann,\n"))
+    == Draft { left_out: [held("a", "audit")] }
+  expect draft_for(with_holds("a,,ann,\nb,a,{owner},audit\n"))
+    == Draft { left_out: [held("b", "audit")] }
+}
+
+test "each held company is listed by its own id, and its family takes no room" {
+  planned = draft_for(with_holds("z,a,ann,sale\na,,ann,audit\nb,,ann,\nc,,ann,\nd,,ann,\n"))
+  expect planned.moves.map(move => move.family.top) == ["b", "c"]
+  expect planned.left_out
+    == [held("a", "audit"), LeftOut { company: "d", reason: :no_room(["bob"]) }, held("z", "sale")]
+}
+
+test "a hold is listed in place of a number that can't be read, and for the whole family" {
+  files = Files {
+    companies: "id,parent,owner,size,hold\na,,ann,big,\nb,a,ann,1,audit\nc,,ann,big,\n",
+    rules: "rep,size\nbob,5..\n",
+  }
+
+  expect draft(files.world(), ["a", "c"]).left_out
+    == [held("b", "audit"), LeftOut { company: "c", reason: :unreadable("size") }]
+}
+
 test "a capacity has to be a whole number" {
   expect Files {
     reps: "rep,capacity\nann,{each("-1", "1.5", "99999999999999999999")}\n",

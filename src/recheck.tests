@@ -74,6 +74,7 @@ test "nor does a new column, unless it has the heading of one that's used" {
     "rep",
     "capacity",
     "team",
+    "hold",
   )
   (written, is_first) = (each(heading, " {heading.upper_ascii()}"), each(true, false))
   var files = Files {}

@@ -63,6 +63,7 @@ pub fn left_out(companies: [LeftOut]) -> List<Text> {
       :no_room(reps) => "no room with {reps.join(", ")}"
       :unreadable(column) => "a rule needs a number in {column}"
       :broken_tree => "its chain of parents loops, or leads out of companies.csv"
+      :on_hold(why) => "on hold ({why})"
     }
 
     lines.push("Left as it is: {left.company}: {why}")
