@@ -12,6 +12,10 @@ pub fn rep_name(owner: Str) -> Str {
 
 fn new_owner(was: Str, now: Str) -> Text { "is now with {rep_name(now)}, not {rep_name(was)}" }
 
+fn holds(family: Family, world: World) -> List<Text> {
+  world.companies.holds_in(family).map(hold => "company {hold.company} is on hold ({hold.why})")
+}
+
 fn company_changes(was: Family, now: Family, world: World) -> List<Text> {
   var changes = List<Text>()
   members = Set.of(now.companies.map(company => company.id))
@@ -92,6 +96,7 @@ pub fn why_overtaken(
   capacity: Capacity,
 ) -> List<Text> {
   match obstacle {
+    :on_hold => holds(move.family, world)
     :family_changed => family_changes(move.family, world)
     :facts_changed => fact_changes(move, world)
     :rules_changed => [new_choice(move, world)]

@@ -3,9 +3,8 @@ import ./progress { Progress }
 import ./samples { Files }
 
 // Replaces some text in the sample files, and returns why acme's move is overtaken.
-fn why(from: Str, to: Str) -> Text {
-  start = Files {}
-  moves = planner.draft(start.world(), ["acme"]).moves
+fn why(from: Str, to: Str, start: Files = Files {}) -> Text {
+  moves = planner.draft(Files {}.world(), ["acme"]).moves
   now = Files {
     companies: start.companies.replace(from, to),
     deals: start.deals.replace(from, to),
@@ -34,4 +33,34 @@ test "each kind of relevant edit is named" {
   expect why("bob,West\n", "") == "the rules now choose nobody"
   expect why("bob,5", "bob,2") == "bob would have 3 of 2"
   expect why("bob,5\n", "") == "bob has no capacity in reps.csv"
+}
+
+// The sample files, with these cells for acme, acme-uk and bolt in a column `hold`.
+fn with_holds(acme: Str, acme_uk: Str, bolt: Str) -> Files {
+  cells = ["hold", acme, acme_uk, bolt, ""]
+  var companies = ""
+  for at, line in Files {}.companies.lines() { companies.add("{line},{cells[at]}\n") }
+  Files { companies }
+}
+
+test "each hold on one of the move's companies is given, in place of any other reason" {
+  (from, to) = each(
+    ("111", "999"),
+    ("UK,acme,", "UK,,"),
+    ("UK,acme,", "UK,gone,"),
+    ("proposal", "won"),
+    ("West,111", "East,111"),
+    ("bob,West", "cy,West"),
+    ("bob,5", "bob,2"),
+  )
+
+  expect why(from, to, with_holds("", "no", "")) == "company acme-uk is on hold (no)"
+  expect why(from, to, with_holds("audit", "0", "sale"))
+    == "company acme is on hold (audit); company acme-uk is on hold (0)"
+  expect why(from, to, with_holds(" ", `""`, "sale")) == why(from, to)
+}
+
+test "a held company that joins the family overtakes the move as any other would" {
+  expect why("Bolt,,", "Bolt,acme,", with_holds("", "", "sale"))
+    == "company bolt has joined the family"
 }

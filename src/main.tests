@@ -700,6 +700,132 @@ test "two hold columns stop the command" with scenarios {
   })
 }
 
+const before_holds = Files {
+  companies: """
+    id,name,parent,owner,region
+    acme,Acme Group,,ann,West
+    acme-uk,Acme UK,acme,ann,Europe
+    bolt,Bolt Foods,,cy,West
+    core,Core Health,,ann,East
+
+    """,
+  deals: some_on_hold.deals,
+  reps: "rep,capacity\nann,5\nbob,3\ncy,1\n",
+}
+
+// Writes one company's hold, which is its last cell. It adds the column if that's missing.
+fn set_hold(id: Str, why: Str) {
+  var text = contents("companies.csv"), edited = ""
+  if not text.contains(",hold\n") {
+    text = text.replace("\n", ",\n")
+    text.insert(text.find('\n') else panic("it has a heading"), "hold")
+  }
+
+  for line in text.lines() {
+    edited.add(
+      if line.starts_with("{id},") { "{line.cut_last(',').0},{why}\n" } else { "{line}\n" }
+    )
+  }
+
+  write_file("crm/companies.csv", edited)
+}
+
+test "a hold overtakes a move until it's cleared, and changes nothing once that has finished"
+    with scenarios {
+  with_approved_plan(before_holds, () => {
+    set_hold("bolt", "renewal in March")
+    edit_file("companies.csv", "cy,West", "cy,North")
+    expect run_command("crm status q1") == CommandResult {
+      stdout: """
+        Still valid: acme (Acme Group) -> bob
+        Overtaken: bolt (Bolt Foods) -> bob
+          company bolt is on hold (renewal in March)
+        Overtaken: core (Core Health) -> cy
+          cy would have 2 of 1
+        Plan q1: 0 finished, 1 still valid, 2 overtaken
+
+        """,
+    }
+
+    edit_file("companies.csv", "cy,North", "cy,West")
+    companies = contents("companies.csv")
+    expect run_command("crm apply q1") == CommandResult {
+      exit_code: 1,
+      stdout: """
+        Moved acme (Acme Group) -> bob: 2 companies, 1 open deal
+        Overtaken: bolt (Bolt Foods) -> bob
+          company bolt is on hold (renewal in March)
+        Overtaken: core (Core Health) -> cy
+          cy would have 2 of 1
+        Plan q1: 1 finished, 0 still valid, 2 overtaken
+        Left as it is: bolt: on hold (renewal in March)
+        Left as it is: core: no room with cy
+        No follow-up plan: there's no move to propose for the overtaken families
+
+        """,
+    }
+
+    expect contents("companies.csv")
+      == companies.replace("Group,,ann", "Group,,bob").replace("acme,ann", "acme,bob")
+    expect contents("deals.csv") == before_holds.deals.replace("acme,ann", "acme,bob")
+
+    set_hold("bolt", "")
+    counts = "Plan q1: 3 finished, 0 still valid, 0 overtaken\n"
+    expect run_command("crm apply q1") == CommandResult {
+      stdout: """
+        Moved bolt (Bolt Foods) -> bob: 1 company, 0 open deals
+        Moved core (Core Health) -> cy: 1 company, 0 open deals
+        {counts}
+        """,
+    }
+
+    set_hold("core", "audit")
+    expect run_command("crm apply q1") == CommandResult { stdout: counts }
+    expect all_owners() == "bob bob bob cy / bob cy"
+  })
+}
+
+test "a subsidiary's hold keeps its family and their deals, in an older plan too" with scenarios {
+  with_older_plan(() => {
+    set_hold("acme-uk", "audit")
+    expect run_command("crm loads q1").stdout.contains("\nbob: 1 now, 0 after, capacity 3\n")
+    expect run_command("crm apply q1") == CommandResult {
+      exit_code: 1,
+      stdout: """
+        Moved bolt (Bolt Foods) -> dee: 1 company, 0 open deals
+        Moved core (Core Health) -> cy: 1 company, 1 open deal
+        Overtaken: acme (Acme Group) -> bob
+          company acme-uk is on hold (audit)
+        Plan q1: 2 finished, 0 still valid, 1 overtaken
+        Left as it is: acme-uk: on hold (audit)
+        No follow-up plan: there's no move to propose for the overtaken families
+
+        """,
+    }
+
+    expect all_owners() == "ann cy dee cy / ann cy ann cy"
+  })
+}
+
+test "a held company's move can still be undone, but gets no follow-up" with scenarios {
+  with_approved_plan(example, () => {
+    expect run_command("crm apply q1").exit_code == 0
+    edit_file("companies.csv", "Foods,,dee", "Foods,,ann")
+    set_hold("bolt", "audit")
+    expect run_command("crm apply q1") == CommandResult {
+      exit_code: 1,
+      stdout: """
+        Finished, but changed since: bolt (Bolt Foods) -> dee
+          company bolt is now with ann, not dee
+        Plan q1: 3 finished, 0 still valid, 0 overtaken
+        Left as it is: bolt: on hold (audit)
+        No follow-up plan: there's no move to propose for the overtaken families
+
+        """,
+    }
+  })
+}
+
 test "a finished move isn't made again, even if somebody has undone it" with scenarios {
   with_approved_plan(Files {}, () => {
     expect run_command("crm apply q1").exit_code == 0 and all_owners() == owners_after
@@ -1230,6 +1356,23 @@ test "a deal that closes after a kill at any instant keeps its family from movin
     expect run_command("crm apply q1").exit_code == if had_moved { 0 } else { 1 }
     expect all_owners() == owners_between[if had_moved { 1 } else { 0 }]
     expect contents("deals.csv").contains("won,100")
+  })
+}
+
+test "a company that's put on hold at any instant keeps the owner that it has then" with scenarios {
+  set_time_limit(120s)
+  with_one_move(() => {
+    (id, is_killed) = (each("acme", "acme-uk"), each(false, true))
+    _ = apply_while(applying => {
+      if is_killed { applying.signal(:kill) }
+      set_hold(id, "audit")
+      write_file("companies-at-hold", contents("companies.csv"))
+    })
+
+    exit_code = run_command("crm apply q1").exit_code
+    expect contents("companies.csv") == read_file("companies-at-hold")
+    expect (exit_code, all_owners())
+      == if acme_has_moved() { (0, owners_between[1]) } else { (1, owners_before) }
   })
 }
 

@@ -7,7 +7,7 @@ import ./progress { Progress }
 import ./rules
 import ./world { World }
 
-pub type Obstacle = family_changed | facts_changed | rules_changed | no_room
+pub type Obstacle = on_hold | family_changed | facts_changed | rules_changed | no_room
 
 // The first rep or team that the rules name, apart from those whom the plan passed over.
 spec fn chosen_name(move: Move, world: World) -> Text? {
@@ -62,6 +62,7 @@ pub fn obstacle(move: Move, world: World, capacity: Capacity) -> Obstacle? {
     == not customers.is_family(move.family, world.companies, world.deals)
 
   top = move.family.top
+  if world.companies.has_hold_in(move.family) { return :on_hold }
   if not world.has_family(move.family) { return :family_changed }
   if move.facts.any(fact => not still_holds(fact, world.companies.field(top, fact.column))) {
     return :facts_changed
