@@ -1624,8 +1624,14 @@ test "whatever is edited, apply does what a model says, and what status foretold
 test "so it does when a busy plan is interrupted again and again" with scenarios {
   set_time_limit(120s)
   var rng = random.new(each(0..100))
+  has_holds = each(false, true)
   loop {
-    (friday, monday) = model.draw_weekend(edit rng)
+    (friday, monday) = if has_holds {
+      model.draw_weekend_with_holds(edit rng)
+    } else {
+      model.draw_weekend(edit rng)
+    }
+
     outcome = model.apply(model.full_plan(friday), friday, monday)
     if outcome.made.size < 2 or outcome.overtaken.is_empty() { continue }
 
@@ -1643,7 +1649,8 @@ test "and when the files are edited after the moves have been made" with scenari
   var rng = random.new(each(0..200))
   friday = samples.draw(edit rng)
   outcome = model.apply(model.full_plan(friday), friday, friday)
-  later = model.draw_aftermath(edit rng, friday, outcome.end)
+  var later = model.draw_aftermath(edit rng, friday, outcome.end)
+  if each(false, true) { later.holds = samples.draw_holds(edit rng) }
   with_approved_plan(friday.files(), () => {
     expect run_command("crm apply q1").exit_code == 0
     write_files(later.files())

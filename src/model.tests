@@ -12,6 +12,7 @@ pub type WeekendEdit =
   | rule(Position, SampleRule)
   | limit(Rep, Position)
   | team(Rep, Team?)
+  | hold(Position, Position?)
 
 pub fn after_weekend(friday: Sample, edits: [WeekendEdit]) -> Sample {
   var sample = copy friday
@@ -25,6 +26,7 @@ pub fn after_weekend(friday: Sample, edits: [WeekendEdit]) -> Sample {
       :rule(at, rule) => sample.rules[at % 3] = rule
       :limit(rep, limit) => sample.limits[Int(rep)] = limit
       :team(rep, team) => sample.teams[Int(rep)] = team
+      :hold(at, id) => sample.holds[at % 2] = id
     }
   }
 
@@ -52,6 +54,14 @@ pub fn draw_weekend(edit rng: Rng) -> (Sample, Sample) {
   }
 
   (friday, after_weekend(friday, edits))
+}
+
+// The same, with holds that are there all weekend, or are cleared or set during it.
+pub fn draw_weekend_with_holds(edit rng: Rng) -> (Sample, Sample) {
+  var (friday, monday) = draw_weekend(edit rng)
+  if rng.chance(0.5) { friday.holds = samples.draw_holds(edit rng) }
+  monday.holds = if rng.chance(0.3) { friday.holds } else { samples.draw_holds(edit rng) }
+  (friday, monday)
 }
 
 // Returns the files once a few rows have been put back as they were on Friday, given to any rep,
@@ -150,6 +160,7 @@ pub fn draft(start: Sample, ids: [Position]) -> List<ModelMove> {
     for _ in 0..6 {
       for top in 0..6 {
         if placed.has(top) or not ids.any(id => start.top_of(id) == top) { continue }
+        if start.has_hold_under(top) { continue }
         choices = choices_for(start, top)
         at = choices.first_items(count)
             .find_where(choice => least_full(sample, top, choice.0) is not none)
@@ -181,6 +192,7 @@ fn allows(move: ModelMove, friday: Sample, now: Sample) -> Bool {
   top = move.top
   for id in 0..6 {
     if friday.top_of(id) != top and now.top_of(id) != top { continue }
+    if now.is_held(id) { return false }
     (was, company) = (friday.companies[id], now.companies[id])
     if (was.parent, was.owner) != (company.parent, company.owner) { return false }
   }

@@ -182,7 +182,7 @@ test "every move follows a rule and fits, and no family is left that could be pl
   }
 
   for top in 0..6 {
-    if sample.top_of(top) != top { continue }
+    if sample.top_of(top) != top or sample.has_hold_under(top) { continue }
     is_left_out = planned.left_out.any(left => left.company == "{top}")
     var is_placed = false
     for rep in model.rules_met(sample, top).flat_map(rule => sample.reps_of(rule.to)) {
@@ -215,6 +215,33 @@ test "no family is taken from an owner who is on its first rule's team and has r
   }
 
   expect taken > 100
+}
+
+test "a held company is listed just once, and nothing else in its family is moved or listed" {
+  var rng = random.new(1)
+  for _ in 0..3000 {
+    sample = Sample { ..samples.draw(edit rng), holds: samples.draw_holds(edit rng) }
+    planned = draft_for(sample.files())
+    for id in 0..6 {
+      reasons = planned.left_out.filter(left => left.company == "{id}").map(left => left.reason)
+      top = sample.top_of(id) else {
+        expect reasons == [:broken_tree]
+        continue
+      }
+
+      if sample.has_hold_under(top) {
+        expect reasons == if sample.is_held(id) { [Reason.on_hold("audit {id}")] } else { [] }
+        expect planned.moves.all(move => move.family.top != "{top}")
+      } else {
+        expect reasons.all(reason => reason is not :on_hold(_))
+      }
+    }
+
+    expect planned.left_out
+      .filter(left => left.reason is not :broken_tree)
+      .map(left => left.company)
+      .is_sorted()
+  }
 }
 
 test "the plan is the one that a model drafts" (sample: Sample) {

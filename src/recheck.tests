@@ -269,8 +269,14 @@ test "a plan that has just been drafted is all valid" (sample: samples.Sample) {
 test "wherever a plan is resumed, the same moves are foretold, made and followed up" {
   set_time_limit(120s)
   var rng = random.new(1)
+  has_holds = each(false, true)
   for _ in 0..3000 {
-    (friday, monday) = model.draw_weekend(edit rng)
+    (friday, monday) = if has_holds {
+      model.draw_weekend_with_holds(edit rng)
+    } else {
+      model.draw_weekend(edit rng)
+    }
+
     drafted_in = friday.files().world()
     moves = planner.draft(drafted_in, drafted_in.companies.ids()).moves
     planned = model.full_plan(friday)

@@ -62,6 +62,8 @@ pub data Sample {
   rules: [SampleRule; 3],
   limits: [Position; 3],
   teams: [Team?; 3],
+  // The companies that are on hold.
+  holds: [Position?; 2] = [none; 2],
 }
 
 fn draw_rep(edit rng: Rng) -> Rep { Rep.all[rng.below(3)] }
@@ -121,6 +123,10 @@ pub fn draw(edit rng: Rng) -> Sample {
   sample
 }
 
+pub fn draw_holds(edit rng: Rng) -> [Position?; 2] {
+  [rng.below(6), if rng.chance(0.3) { rng.below(6) } else { none }]
+}
+
 pub fn Assignee.written(self) -> Text {
   match self {
     :rep(rep) => rep.name
@@ -132,7 +138,7 @@ fn cell(number: Position?) -> Text { number.map(n => "{n}") else "" }
 
 pub fn Sample.files(self) -> Files {
   var files = Files {
-    companies: "id,parent,owner,region,staff\n",
+    companies: "id,parent,owner,region,staff,hold\n",
     deals: "id,company,owner,stage\n",
     rules: "rep,region,staff\n",
     // These two never have room. They're here since `plan` would refuse a team with nobody.
@@ -146,8 +152,9 @@ pub fn Sample.files(self) -> Files {
       :words => "a few"
     }
 
+    hold = if @is_held(id) { "audit {id}" } else { "" }
     files.companies.add(
-      "{id},{cell(company.parent)},{company.owner.name},{company.region.name},{staff}\n"
+      "{id},{cell(company.parent)},{company.owner.name},{company.region.name},{staff},{hold}\n"
     )
   }
 
@@ -172,6 +179,12 @@ pub fn Sample.top_of(self, id: Position) -> Position? {
   var at = id
   for _ in 0..6 { at = @companies[at].parent else return at }
   none
+}
+
+pub fn Sample.is_held(self, id: Position) -> Bool { @holds.any(held => held == id) }
+
+pub fn Sample.has_hold_under(self, top: Position) -> Bool {
+  @holds.any(held => held is some(id) and @top_of(id) == top)
 }
 
 pub fn Sample.load(self, rep: Rep) -> Int { @companies.count(company => company.owner == rep) }
