@@ -39,7 +39,7 @@ def approved_folder(name, families, moving, size=3):
 def moved_families(folder, name):
     """Returns the families that bob has in this file, and fails if one is split."""
     owners = {}
-    with open(Path(folder, name)) as file:
+    with open(Path(folder, name), encoding="latin-1") as file:
         for row in csv.DictReader(file):
             family = row["id"].split("-")[0]
             assert owners.setdefault(family, row["owner"]) == row["owner"], f"{family} is split"
@@ -149,7 +149,30 @@ def teams():
     assert list((+foretold(folder)).values()) == [300] * 500
 
 
+def put_on_hold(folder, held):
+    path = Path(folder, "companies.csv")
+    heading, *rows = path.read_bytes().splitlines()
+    cells = [row + (b",pr\xfcfung" if row.split(b",")[0].decode() in held else b",") for row in rows]
+    path.write_bytes(b"\n".join([heading + b",hold", *cells, b""]))
+
+
+def holds():
+    """The holds are on subsidiaries, and their reason isn't UTF-8."""
+    folder = approved_folder("holds", 50_000, 20)
+    held = {f"{family}-2" for family in range(0, 50_000, 2)}
+    put_on_hold(folder, held)
+    planned = run(folder, "plan", "q2").stdout
+    assert re.findall(r"^Left as it is: (.*): on hold", planned, re.M) == sorted(held)
+    assert run(folder, "show", "q2").stdout == planned
+
+    result = run(folder, "apply", "q1")
+    assert result.returncode == 1 and result.stdout.count(" is on hold (") == 10, result.stdout
+    check_moved(folder, 10)
+    assert moved_families(folder, "companies.csv") == {str(family) for family in range(1, 20, 2)}
+
+
 kills()
 racing_writer()
 large_files()
 teams()
+holds()
