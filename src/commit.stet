@@ -81,6 +81,11 @@ pub fn move_family(
     }
   }
 
+  // No company that's on hold is written with a new owner.
+  claim before save(snapshot: saved) {
+    saved.world.companies.keeps_held_owners((old snapshot).world.companies)
+  }
+
   claim if succeeds and result { snapshot.world.is_after((old snapshot).world, planned) }
 
   // By the rows' own count, the rep ends within their capacity, and nobody else gains a company.
@@ -154,6 +159,11 @@ pub fn move_family(
   }
 
   old_companies = snapshot.give_companies(move.family, move.to)
+  proof customers.held_owners_stay(
+    snapshot.world.companies,
+    (old snapshot).world.companies,
+    move.family,
+  )
   if not save(space, edit journal, snapshot, :companies, old_companies, :family_finished(finish)) {
     return false
   }

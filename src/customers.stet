@@ -27,6 +27,8 @@ pub type Companies {
   claim @sheet.columns.get(@id_column) == "id"
   claim @sheet.columns.get(@parent_column) == "parent"
   claim @sheet.columns.get(@owner_column) == "owner"
+  claim @hold_column == @sheet.columns.find_where(name => name == "hold")
+  claim every at, name in @sheet.columns { name != "hold" or @hold_column == at }
   claim is_index(@row_of, @sheet.rows, @id_column)
   claim @tree.links.size == @sheet.rows.size
   claim every at, row in @sheet.rows {
@@ -116,19 +118,39 @@ pub fn Companies.field(self, id: Str, column: Str) -> Text? {
   row.cells[try @sheet.columns.find_where(name => name == column)]
 }
 
+pub spec fn Companies.is_held_for(self, id: Text, why: Text) -> Bool {
+  @value(id, "hold") == why and why != ""
+}
+
+pub spec fn Companies.is_held(self, family: Family) -> Bool {
+  any company in family.companies { @value(company.id, "hold") is some(why) and why != "" }
+}
+
 // Returns why the company is on hold, or none if it isn't or is gone.
 fn Companies.hold_on(self, id: Str) -> Text? {
+  claim result == if @value(id, "hold") == "" { none } else { @value(id, "hold") }
+
   column = try @hold_column
+  prove @sheet.columns.find_where(name => name == "hold") == column
   why = @sheet.rows[try @row_of.get(id)].cells[column]
+  prove @value(id, "hold") == why
   if why.is_empty() { none } else { why }
 }
 
 // A family stays together, so a hold on any of its companies keeps them all where they are.
 pub fn Companies.has_hold_in(self, family: Family) -> Bool {
+  claim result == @is_held(family)
+
   family.companies.any(company => @hold_on(company.id) is not none)
 }
 
 pub fn Companies.holds_in(self, family: Family) -> List<Hold> {
+  claim every hold: Hold {
+    result.has(hold)
+      == (@is_held_for(hold.company, hold.why)
+        and family.companies.any(company => company.id == hold.company))
+  }
+
   family.companies.filter_map(company => Hold {
     company: company.id,
     why: try @hold_on(company.id),
@@ -195,6 +217,17 @@ pub spec fn Companies.differs_only_in_owners(self, was: Companies) -> Bool {
     and @tree.links == was.tree.links
     and (@id_column, @parent_column, @owner_column)
       == (was.id_column, was.parent_column, was.owner_column)
+}
+
+// Any row that had something under the heading `hold` has the owner that it had.
+pub spec fn Companies.keeps_held_owners(self, was: Companies) -> Bool {
+  every at, row in was.sheet.rows {
+    every column, heading in was.sheet.columns {
+      if heading == "hold" and row.cell(column) != "" {
+        @listed()[at].owner == was.listed()[at].owner
+      }
+    }
+  }
 }
 
 pub fn Companies.give(edit self, family: Family, rep: Str) {

@@ -2,7 +2,7 @@
 part proofs/planner
 
 import ./capacity { Capacity, gain }
-import ./customers { Company, Family }
+import ./customers { Company, Family, Hold }
 import ./plan { Background, Draft, Fact, LeftOut, Move, Reason }
 import ./recheck
 import ./roster { Roster }
@@ -95,14 +95,28 @@ spec fn deals_with(draft: Draft, family: Family, world: World) -> Bool {
     or (is_listed and fits_nowhere(family, world, draft.moves))
 }
 
-// The draft deals with this company's family, or lists the company as having none.
+// Each of the family's held companies is listed, with its reason.
+spec fn lists_holds(left_out: [LeftOut], family: Family, world: World) -> Bool {
+  every company in family.companies {
+    if world.companies.value(company.id, "hold") is some(why) and why != "" {
+      left_out.has(LeftOut { company: company.id, reason: :on_hold(why) })
+    }
+  }
+}
+
+// The draft deals with this company's family, or lists its holds, or lists the company as having
+// none.
 pub spec fn covers(draft: Draft, id: Text, world: World) -> Bool {
   top = world.companies.top_parent(id)
     else return draft.left_out.any(left => left.company == id and left.reason is :broken_tree)
   any family: Family {
     family.top == top
       and customers.is_family(family, world.companies, world.deals)
-      and deals_with(draft, family, world)
+      and if world.companies.is_held(family) {
+        lists_holds(draft.left_out, family, world)
+      } else {
+        deals_with(draft, family, world)
+      }
   }
 }
 
@@ -223,6 +237,7 @@ fn Candidate.place(
   edit moves: List<Move>,
 ) -> Bool {
   proved require @is_true(world) and not has_move(moves, @family.top)
+  proved require not world.companies.is_held(@family)
   proved require are_justified(moves, world) and world.is_counted_by(capacity, moves)
   claim are_justified(moves, world) and world.is_counted_by(capacity, moves)
   claim moves == old moves
@@ -251,6 +266,7 @@ fn Candidate.place(
 // Returns the moves, and the positions of the candidates that couldn't be placed.
 fn place_all(candidates: [Candidate], world: World) -> (List<Move>, List<Size>) {
   proved require every candidate in candidates { candidate.is_true(world) }
+  proved require every candidate in candidates { not world.companies.is_held(candidate.family) }
   proved require candidates.all_distinct(candidate => candidate.family.top)
   claim are_justified(result.0, world) and accounts_for(candidates, result.1, result.0, world)
   claim every at in result.1 { fits_nowhere(candidates[at].family, world, result.0) }
@@ -297,8 +313,48 @@ fn candidates_for(tops: Set<Text>, world: World) -> List<Candidate> {
 }
 
 fn list_holds(candidates: [Candidate], world: World) -> List<LeftOut> {
+  claim every candidate in candidates { lists_holds(result, candidate.family, world) }
+  claim every left in result {
+    left.reason is :on_hold(why) and world.companies.is_held_for(left.company, why)
+  }
+
   holds = candidates.flat_map(candidate => world.companies.holds_in(candidate.family))
+  prove every candidate in candidates {
+    every company in candidate.family.companies {
+      if world.companies.value(company.id, "hold") is some(why) and why != "" {
+        holds.has(Hold { company: company.id, why })
+      }
+    }
+  }
+
   holds.map(hold => LeftOut { company: hold.company, reason: :on_hold(hold.why) })
+}
+
+fn draft_without_holds(candidates: [Candidate], world: World) -> Draft {
+  proved require every candidate in candidates { candidate.is_true(world) }
+  proved require every candidate in candidates { not world.companies.is_held(candidate.family) }
+  proved require candidates.all_distinct(candidate => candidate.family.top)
+  claim are_justified(result.moves, world)
+  claim every candidate in candidates { deals_with(result, candidate.family, world) }
+  claim every move in result.moves { candidates.any(candidate => candidate.family == move.family) }
+  claim every left in result.left_out {
+    not has_move(result.moves, left.company) and left.reason is not :on_hold(_)
+  }
+
+  (moves, unplaced) = place_all(candidates, world)
+  stuck = unplaced.map(at => LeftOut {
+    company: candidates[at].family.top,
+    reason: candidates[at].why_not_placed(),
+  })
+
+  Draft { moves, left_out: stuck }
+}
+
+fn in_order(take listed: List<LeftOut>) -> List<LeftOut> {
+  claim every left: LeftOut { result.has(left) == (old listed).has(left) }
+
+  listed.sort_by(left => left.company[..])
+  listed
 }
 
 // Plans for the families that these companies are in.
@@ -306,6 +362,10 @@ pub fn draft(world: World, company_ids: [Text]) -> Draft {
   claim are_justified(result.moves, world) and respects_owners(result.moves, world)
   claim every id in company_ids { covers(result, id, world) }
   claim every left in result.left_out { not has_move(result.moves, left.company) }
+  claim every left in result.left_out {
+    if left.reason is :on_hold(why) { world.companies.is_held_for(left.company, why) }
+  }
+
   claim every move in result.moves {
     any id in company_ids { world.companies.top_parent(id) == move.family.top }
   }
@@ -317,7 +377,10 @@ pub fn draft(world: World, company_ids: [Text]) -> Draft {
         == any earlier in company_ids[..done] { world.companies.top_parent(earlier) == top }
     }
 
-    invariant every left in left_out { world.companies.top_parent(left.company) is none }
+    invariant every left in left_out {
+      left.reason is :broken_tree and world.companies.top_parent(left.company) is none
+    }
+
     invariant every earlier in company_ids[..done] {
       world.companies.top_parent(earlier) is not none
         or left_out.any(left => left.company == earlier and left.reason is :broken_tree)
@@ -331,17 +394,20 @@ pub fn draft(world: World, company_ids: [Text]) -> Draft {
   }
 
   var candidates = candidates_for(tops, world)
+  spec all = candidates
   held = list_holds(candidates, world)
   candidates.retain(candidate => not world.companies.has_hold_in(candidate.family))
-  (moves, unplaced) = place_all(candidates, world)
+  Draft { moves, left_out: stuck } = take draft_without_holds(candidates, world)
   proof owners_come_first(moves, world)
-  stuck = unplaced.map(at => LeftOut {
-    company: candidates[at].family.top,
-    reason: candidates[at].why_not_placed(),
-  })
+  prove every left in held { not has_move(moves, left.company) }
 
-  drafted = Draft { moves, left_out: left_out + (stuck + held).sorted_by(left => left.company[..]) }
+  drafted = Draft { moves, left_out: left_out + in_order(stuck + held) }
   prove every candidate in candidates { deals_with(drafted, candidate.family, world) }
+  prove every candidate in all { lists_holds(drafted.left_out, candidate.family, world) }
+  prove every candidate in all {
+    world.companies.is_held(candidate.family) or deals_with(drafted, candidate.family, world)
+  }
+
   prove every id in company_ids { covers(drafted, id, world) } by {
     if world.companies.top_parent(id) is some(top) { prove tops.has(top) }
   }

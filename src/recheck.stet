@@ -39,6 +39,7 @@ pub fn still_holds(fact: Fact, field: Text?) -> Bool {
 // All that a move assumes, apart from room.
 pub spec fn facts_hold(move: Move, world: World) -> Bool {
   customers.is_family(move.family, world.companies, world.deals)
+    and not world.companies.is_held(move.family)
     and (every fact in move.facts {
       allows(fact, world.companies.value(move.family.top, fact.column))
     })
@@ -58,8 +59,10 @@ pub fn obstacle(move: Move, world: World, capacity: Capacity) -> Obstacle? {
   claim (result is none) == (facts_hold(move, world) and capacity.fits(move.to, move.family))
   claim (result is :no_room)
     == (facts_hold(move, world) and not capacity.fits(move.to, move.family))
-  claim (result is :family_changed)
-    == not customers.is_family(move.family, world.companies, world.deals)
+  claim (result is :on_hold) == world.companies.is_held(move.family)
+  claim result is :on_hold
+    or (result is :family_changed)
+      == not customers.is_family(move.family, world.companies, world.deals)
 
   top = move.family.top
   if world.companies.has_hold_in(move.family) { return :on_hold }

@@ -102,6 +102,9 @@ pub fn parse(file_name: Literal, bytes: [u8]) -> Sheet {
 // Fails unless just one column has this heading.
 pub fn Sheet.column(self, name: Str) -> Size {
   claim if succeeds { @columns.get(result) == name }
+  claim if succeeds {
+    every at, heading in @columns { heading != name or at == result }
+  }
 
   if @columns.count(column => column == name) > 1 {
     fail error.other("{@file_name} has two columns called {name}")

@@ -9,6 +9,7 @@ proof fn other_facts_stay(now: World, was: World, move: Move, other: Move) {
   spec top = other.family.top
   customers.companies_stay(now.companies, was.companies)
   customers.deals_stay(now.deals, was.deals)
+  customers.holds_stay(now.companies, was.companies)
 
   prove now.companies.are_below(top, other.family.companies)
     == was.companies.are_below(top, other.family.companies)

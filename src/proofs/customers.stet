@@ -65,3 +65,33 @@ pub proof fn family_is_its_rows(companies: Companies, family: Family) {
   prove rows.all_distinct(company => company.id)
   prove every company: Company { rows.has(company) == family.companies.has(company) }
 }
+
+pub proof fn holds_stay(now: Companies, was: Companies) {
+  require now.differs_only_in_owners(was)
+  claim every id: Text { now.value(id, "hold") == was.value(id, "hold") }
+}
+
+pub proof fn held_owners_stay(now: Companies, was: Companies, family: Family) {
+  require now.differs_only_in_owners(was)
+  require was.are_below(family.top, family.companies), not was.is_held(family)
+  require every at, company in was.listed() {
+    was.top_parent(company.id) == family.top or now.listed()[at].owner == company.owner
+  }
+
+  claim now.keeps_held_owners(was)
+
+  prove every at, row in was.sheet.rows {
+    every column, heading in was.sheet.columns {
+      if heading == "hold" and row.cell(column) != "" {
+        now.listed()[at].owner == was.listed()[at].owner
+      }
+    }
+  } by {
+    spec company = was.listed()[at]
+    prove was.sheet.columns.find_where(name => name == "hold") == column
+    prove was.sheet.rows.find_where(other => other.cell(was.id_column) == company.id) == at
+    prove was.value(company.id, "hold") == row.cell(column)
+    prove not family.companies.has(company)
+    prove now.listed()[at].owner == company.owner
+  }
+}
