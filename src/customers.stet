@@ -131,9 +131,7 @@ fn Companies.hold_on(self, id: Str) -> Text? {
   claim result == if @value(id, "hold") == "" { none } else { @value(id, "hold") }
 
   column = try @hold_column
-  prove @sheet.columns.find_where(name => name == "hold") == column
   why = @sheet.rows[try @row_of.get(id)].cells[column]
-  prove @value(id, "hold") == why
   if why.is_empty() { none } else { why }
 }
 

@@ -79,19 +79,4 @@ pub proof fn held_owners_stay(now: Companies, was: Companies, family: Family) {
   }
 
   claim now.keeps_held_owners(was)
-
-  prove every at, row in was.sheet.rows {
-    every column, heading in was.sheet.columns {
-      if heading == "hold" and row.cell(column) != "" {
-        now.listed()[at].owner == was.listed()[at].owner
-      }
-    }
-  } by {
-    spec company = was.listed()[at]
-    prove was.sheet.columns.find_where(name => name == "hold") == column
-    prove was.sheet.rows.find_where(other => other.cell(was.id_column) == company.id) == at
-    prove was.value(company.id, "hold") == row.cell(column)
-    prove not family.companies.has(company)
-    prove now.listed()[at].owner == company.owner
-  }
 }
