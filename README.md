@@ -33,7 +33,7 @@ an error, or 101 if its output can't be written.
 
 | File | Columns | |
 |-|-|-|
-| companies.csv | id, parent, owner, and any others | A family is a company with no parent, and all those below it. |
+| companies.csv | id, parent, owner, optionally hold, and any others | A family is a company with no parent, and all those below it. |
 | deals.csv | id, company, owner, stage, and any others | A deal is open unless its stage is `won`, `lost` or starts with `closed`. |
 | reps.csv | rep, capacity, and optionally team | The most companies that the rep may have, and their one team or a blank. |
 | rules.csv | rep, and any columns of companies.csv | The rep may be a team, such as `team:west`. Any other cell is blank for anything, `West\|North` for either, or a range with its ends, such as `10..99` or `1000..`. |
@@ -64,8 +64,25 @@ reps.csv or owns one, now and after the moves that `status` calls still valid:
     dee: 2 now, 3 after, capacity 5
     eve: 2 now, 0 after, no capacity
 
+## Holds
+
+To leave an account alone, write why in its cell under `hold` in companies.csv. Any text counts, even
+`no`. A family stays together, so a hold on a subsidiary keeps the whole family and its deals. Its
+companies still count toward their owners' capacity. A plan or a follow-up lists each held company:
+
+    Left as it is: bolt: on hold (renewal in March)
+
+A hold that's set after the plan was drafted overtakes the move, and is given in place of any other reason:
+
+    Overtaken: bolt (Bolt Foods) -> bob
+      company bolt is on hold (renewal in March)
+
+Clear the cell and run `apply` again, and that move is judged as before. A family that was held when
+the plan was drafted needs a new plan. A hold doesn't affect a move that has finished.
+
 ## What a move assumes
 
+- None of the family's companies is on hold.
 - The family has the same companies, with the same parents and owners.
 - It has the same open deals, at the same companies and with the same owners.
 - Each field of the top parent that its rule tested still passes that rule's cell, as the cell was when
@@ -99,7 +116,8 @@ and no exit code. A typo that spells another company's id gets no warning.
   in the instant after that is kept, but counts as coming after the move.
 - Each file is replaced by an atomic exchange, and put back if an edit slipped in first. If edits
   land on both versions, the other is kept as companies.conflict.csv or deals.conflict.csv, and
-  nothing goes on until you've merged and removed it. The folder has to be on a local disk.
+  nothing goes on until you've merged and removed it. The move may then stand, even if the edit that
+  slipped in was a hold. The folder has to be on a local disk.
 - It waits for a program that has a file open for writing, for up to `--wait` (30s). Linux only
   reveals that to the file's owner and root, so other users' scripts should take turns with it, as
   in `flock crm ./sync.sh`. Otherwise what they write to a file that has been replaced is lost.
@@ -131,6 +149,10 @@ Proved:
 - **What a move changes.** It gives its rep every company and open deal of its family, and changes no
   other cell. The rep ends within capacity, and nobody else gains a company. It adds that family alone
   to the plan's finished ones.
+- **Holds.** No move writes a new owner in a row that had anything under `hold`. A plan has no move for
+  a family with a hold, lists each of its held companies with the reason, and calls no other company
+  held. A move is refused for a hold, ahead of any other reason, just if one of its companies has one.
+  The order of the list, and noticing a hold that's set while a move is under way, are only tested.
 - **Taking deals back.** The journal is given just the deals that go ahead. Only those are taken back,
   each to the rep who had it, unless somebody has given it to a third rep or moved its company after
   it. If nothing was edited, every deal ends up as it began. That they're taken back whenever a move
@@ -145,8 +167,8 @@ Proved:
   only tested.
 - **Plans.** Each move is by the family's first choice that has room after the earlier moves, and
   records every field that its rule tested, with its value and the rule's cell. No family moves twice.
-  Every family either moves, is already with a rep whom one of its rules names, alone or by team, or is
-  listed and fits with none of them.
+  Every family without a hold either moves, is already with a rep whom one of its rules names, alone or
+  by team, or is listed and fits with none of them.
   Which family gets scarce room, and whether one that's with a later rule's rep goes to an earlier
   one's, are only tested.
 - **Teams.** A move by a team's choice goes to the member with room who would be least full, by exact
@@ -165,6 +187,7 @@ Only tested:
 - Parsing the CSV files, the rules' cells, the capacities and who is in reps.csv on which team, and
   writing rows back byte for byte.
 - That `plan` refuses a rep with no capacity, or a team with nobody.
+- That a file with no `hold` column, or a blank one, gets the answers that it did before there were holds.
 - Reading a file only when it's whole.
 - Saving and loading plans, approvals and the journal, and that each command passes on the right ones.
 - That a move which is begun gets through. The claims would let it give up with an error.
@@ -175,5 +198,5 @@ Only tested:
 
 The tests try kills, power cuts, disk errors, racing edits, slow saves and unusable files at each file
 operation on a simulated disk. They compare whole runs with a plain model (src/model.tests), with
-range rules, teams, weekend edits, repeated interruptions, `loads`, undone moves and the follow-up plan.
-They also run the built program against real kills and a real racing writer.
+range rules, teams, holds, weekend edits, repeated interruptions, `loads`, undone moves and the
+follow-up plan. They also run the built program against real kills and a real racing writer.
