@@ -135,50 +135,49 @@ and no exit code. A typo that spells another company's id gets no warning.
 
 ## What's proved, and what's only tested
 
-The proofs are about the files' rows as they were last read and parsed, and the journal as it's held
-in memory. `stet prove --list-claims` prints the claims.
+The proofs are about the files' rows as they were last read, and the journal as it's held in memory.
+Reading and saving them is only tested, and so is all that's printed. `stet prove --list-claims` prints
+the claims, and REVIEWS.md lists the known bugs.
 
 Proved:
 - **Families, counts and rules.** A family is just the companies whose chain of parents ends at its top
-  parent, and their open deals, each once. A rep's count is the number of rows that they own. A company
-  meets a rule just when every condition holds. The claims below use these definitions, and not the
-  code that works them out.
-- **When a move is made.** It's only begun if it's in a plan whose digest matches its approval, the
-  journal doesn't have it as finished, and its assumptions hold. The search for the next move misses
-  none whose assumptions hold.
+  parent, and their open deals, each once. A rep's count is the number of companies that they own. A
+  family's rules are those whose every cell its top parent passes, stopping at any rule that depends on
+  a number which can't be read.
+- **When a move is made.** It's only begun if its plan is the one that was approved, the journal doesn't
+  have it as finished, and its assumptions hold. The search for the next move misses none of those.
 - **What a move changes.** It gives its rep every company and open deal of its family, and changes no
-  other cell. The rep ends within capacity, and nobody else gains a company. It adds that family alone
-  to the plan's finished ones.
-- **Holds.** No move writes a new owner in a row that had anything under `hold`. A plan has no move for
-  a family with a hold, lists each of its held companies with the reason, and calls no other company
-  held. A move is refused for a hold, ahead of any other reason, just if one of its companies has one.
-  The order of the list, and noticing a hold that's set while a move is under way, are only tested.
-- **Taking deals back.** The journal is given just the deals that go ahead. Only those are taken back,
-  each to the rep who had it, unless somebody has given it to a third rep or moved its company after
-  it. If nothing was edited, every deal ends up as it began. That they're taken back whenever a move
-  stops halfway, and that companies.csv is read first if it can be, are only tested.
-- **Status.** A move is finished just if the journal says so, whether it's undone or not, and still
-  valid just if `apply` would go on to make it. Any other is overtaken, and couldn't be made even after
-  the valid ones.
-- **The exit code.** Unless it ends with an error or a signal, `apply` exits with 0 just if every move
-  is finished and none is undone. That it reads the files again after its last move is only tested.
-- **Resuming.** The next move depends only on the plan, the rows and the journal. Once it's made, what's
-  left to do is the rest of what was foretold. That a new run reads back the same rows and journal is
-  only tested.
-- **Plans.** Each move is by the family's first choice that has room after the earlier moves, and
+  other cell. The rep ends within capacity, and nobody else gains a company. That family, and no other,
+  is then recorded as finished.
+- **Holds.** No move changes the owner of a company that was on hold when the file was last read. A plan
+  has no move for a family with a hold, lists each of its held companies with the reason, and calls no
+  other company held. Noticing a hold that's set while a move is under way is only tested.
+- **Taking deals back.** Only the deals that moved ahead of their family are taken back. Each goes to the
+  rep who had it, unless somebody has given it to a third rep or moved its company after it. If nothing
+  was edited, every deal ends up as it began. That this happens whenever a move stops halfway, and that
+  companies.csv is read first if it can be, are only tested.
+- **Status.** A move is called finished just if the journal says so, even if it has been undone. It's
+  still valid just if `apply` would make it, with no more edits. Any other is overtaken, and couldn't be
+  made even after the valid ones. That the journal is right after an interruption is only tested.
+- **The exit code.** At the end of a run, `apply` chooses 0 just if every move is finished and none is
+  undone. That it reads the files again first, and then exits with that code, are only tested.
+- **Resuming.** The next move depends only on the plan, the rows and the journal. If nobody edits the
+  files, making it leaves just the rest of the moves that `status` called still valid.
+- **Plans.** Each move goes to the family's first choice that has room after the earlier moves, and
   records every field that its rule tested, with its value and the rule's cell. No family moves twice.
-  Every family without a hold either moves, is already with a rep whom one of its rules names, alone or
-  by team, or is listed and fits with none of them.
-  Which family gets scarce room, and whether one that's with a later rule's rep goes to an earlier
-  one's, are only tested.
-- **Teams.** A move by a team's choice goes to the member with room who would be least full, by exact
-  shares and then by name. No move takes a family from its top parent's owner, if they're on its first
-  rule's team and have room for it after the plan's earlier moves.
+  A family without a hold only stays if it's already with a rep whom one of its rules names, alone or by
+  team, or else if none of those reps has room and the plan records it as left. Which family gets scarce
+  room is only tested. So is moving a family away from a rep whom its rules name, when an earlier rule's
+  rep has room or its own rep is over capacity.
+- **Teams.** No move takes a family from its top parent's owner, if they're on its first rule's team and
+  have room for it after the plan's earlier moves. When a team's rule doesn't give a family to that
+  owner, it goes to the member with room who would be least full. A tie goes by name.
 - **Loads.** `loads` has one entry for each rep who is in reps.csv or owns a company, in order of name,
-  with their count now and after the still valid moves. Making the next of those moves leaves every
-  rep's count after as it was.
-- **Follow-up plans.** The same holds of them, for just the families that the overtaken and undone
-  moves' companies are now in.
+  with their count now and after the still valid moves. Making those moves doesn't change the counts
+  that it foretells.
+- **Follow-up plans.** A follow-up is drafted by the same rules as a plan. It covers each family that now
+  has a company of an overtaken or undone move, and moves no other. If an earlier follow-up is offered
+  again, it has the same moves, but its list of holds and other families left may be out of date.
 
 Checked on every move, straight from the rows: no company changes hands without its parent and its
 subsidiaries.
@@ -186,15 +185,17 @@ subsidiaries.
 Only tested:
 - Parsing the CSV files, the rules' cells, the capacities and who is in reps.csv on which team, and
   writing rows back byte for byte.
-- That `plan` refuses a rep with no capacity, or a team with nobody.
+- That `plan` considers every company in the file, and refuses a rep with no capacity or a team with
+  nobody.
 - That a file with no `hold` column, or a blank one, gets the answers that it did before there were holds.
 - Reading a file only when it's whole.
 - Saving and loading plans, approvals and the journal, and that each command passes on the right ones.
 - That a move which is begun gets through. The claims would let it give up with an error.
 - Exchanging a file, telling afterward whether that happened, and the rest of what's said above about
   kills, power cuts, errors and other writers.
-- All that's printed, including the warnings, "over by", why a team's member was chosen, and why a move
-  was overtaken or a family left out.
+- All that's printed and its order, including the warnings, "over by", why a team's member was chosen,
+  why a family without a hold was left, and why a move was overtaken. That includes giving a hold in
+  place of any other reason.
 
 The tests try kills, power cuts, disk errors, racing edits, slow saves and unusable files at each file
 operation on a simulated disk. They compare whole runs with a plain model (src/model.tests), with
