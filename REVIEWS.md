@@ -90,3 +90,99 @@ Running:
   rows aren't counted. A hard link to it silently keeps the old owners.
 - **A journal whose last line is cut short after a whole run stops `plan`, `status` and `apply`.** They
   say that spare.csv is missing, and to run `status` or `apply`, which doesn't help.
+
+## 2027-01-09, of 066c6c1 (the same code, a second review)
+
+This looked where the review above didn't, and doesn't repeat its findings. Tried on the built program:
+- 1,000 folders whose ids and reps have NULs, line breaks, quotes and bytes that aren't UTF-8. They had
+  1,486 kills, several in a row and also in `status` and `loads`, with edits or a copy of the whole folder
+  in between. Every row and count came out right.
+- Writers who append, rewrite in place or save by renaming, about 100 times a second. No added row was lost.
+- `status` and `flock` during a long `apply`, a closed or full output, odd values of `--wait`, lone CRs,
+  changes of permissions, mixed encodings, rules on `owner`, and long tables of rules.
+
+Not tried: real power cuts, and running as anyone but root. Four bugs were found. None moved a wrong family.
+
+### Bugs, worst first
+
+**1. `apply` can make a private customer file readable by everyone, with no warning.** In a copy of
+example/ called crm, plan and approve q1, with a umask of 022. Then save companies.csv unchanged during
+the move, as an editor that renames does. The delays only make the timing certain:
+
+    chown 1234:1234 crm/companies.csv; chmod 660 crm/companies.csv
+    strace -f -o /dev/null -e inject=unlinkat:delay_exit=2s:when=2 -e inject=fsync:delay_exit=200ms \
+      ./reassign crm apply q1 &
+    until grep -q '"done"' crm/plans/journal.jsonl && [ ! -e crm/plans/spare.csv ]; do sleep .01; done
+    mv crm/companies.csv old
+    until [ -e crm/plans/spare.csv ]; do sleep .01; done
+    cp -p old crm/companies.csv; wait; ls -ln crm/companies.csv
+
+- Right: mode 660 and owner 1234:1234, as both versions had. README.md allows for such editors, and says
+  that only owner cells are ever changed.
+- Seen: mode 644 and owner root, and `apply` finished every move. Anyone can now read the file, and those
+  who kept it can't write to it. deals.csv loses its mode in the same way.
+- With no delays, 50,000 companies and 100,000 deals, one save that left the file missing for 5 ms turned
+  600 into 644 in 6 of 100 runs.
+
+**2. A `chmod` during `apply` can be silently undone.** With the same folder and plan, and mode 644:
+
+    strace -f -o /dev/null -e inject=renameat2:delay_enter=2s:when=2 ./reassign crm apply q1 &
+    sleep 1; chmod 600 crm/companies.csv; wait; ls -l crm/companies.csv
+
+- Right: 600. Nobody's edit is lost (rule 4), and a change to the file's text at that moment is kept.
+- Seen: 644 again, and exit code 0. With no delay, on the large folder above, 9 of 60 single `chmod`s at
+  random times were lost.
+
+**3. `plan` and `status` take minutes when rules.csv has many rows.** There are 150,000 companies with no
+parents or deals, spread evenly over 40,000 zip codes. Under `rep,zip` there's one rule for each code, as
+in `r0,10000`, shared among 100 reps who all have room.
+- Right: a few seconds. With 100 rules that are ranges of codes, `plan` takes 2.7 s and `status` 1.5 s.
+- Seen: 185 s for `plan`, and 177 s for each `status`. With 50,000 companies it's 55 s each. A row for each
+  code is the natural way around the long lists that the review above found too costly.
+- Fallback rules are slow too. 250 rules `r0,West` to `r249,West`, a capacity of 200 each and 50,000
+  unowned companies took `plan` 53 s and 3.9 GB. As one team, those reps take 0.7 s.
+
+**4. `status` and `loads` take minutes after a capacity is lowered.** ann has e000000 to e019999, in region
+e, and bob has w000000 to w019999, in region w. The rules are `bob,e` and `ann,w`, under `rep,region`.
+Run `plan` with capacities of 40,000, which takes under a second. Then lower ann's to 20,001 and bob's to
+20,000.
+- Right: all 40,000 moves are still valid, and that takes about a second. It's 0.16 s before the edit.
+- Seen: the right answer, after 233 s for `status` and 222 s for `loads`. Bug 3 of the review above has
+  the same shape, but is in `plan`, which is fast here.
+
+### For the owner to decide
+
+Each was seen, and could hurt a user. README.md or NOTES.md allows most of them.
+
+Plans:
+- **With rules on `owner`, a follow-up can reverse the approved plan.** `bob,ann` and `ann,bob` trade two
+  books. core was overtaken, and q1-followup-1 gave it to ann. `apply q1` then offered q1-followup-2,
+  which gives it back to bob. An old copy of deals.csv also gets a follow-up that returns whole families.
+- **With just `bob,ann`, nothing mends a family after an old copy of deals.csv.** acme is with bob and its
+  deals aren't. No rule matches it now, so neither a follow-up nor a new plan has a move for it.
+- **A rule that was passed over can still block a move.** bob was full, so acme was to go to dee, whose
+  rule only tests the region. Its employees changed from `5200` to `"5,200"`, and the move was overtaken:
+  "the rules now choose nobody". Any number there gives dee, and README.md says that bob's rule is left out.
+- **A second choice can take the room that a first choice was waiting for.** Family a's second choice
+  freed a place with xi. b took it as its second choice, though its third had room. c, whose only choice
+  was xi, was left.
+- **A rep who is over capacity can't be given a deal at their own company,** though deals don't count. One
+  unrelated company put ann over, so that move was overtaken, and the family stayed split.
+- **A plan that's removed and drafted again keeps the old approval's file.** `loads` then refuses it as
+  "edited since it was approved", though it's meant to be looked at before approval.
+
+Text:
+- **A no-break space, as pasted from a web page, counts as text.** After `Won`, it made a won deal change
+  hands. After the heading `hold`, it lifted every hold. Alone in a hold cell, it gives "on hold ( )".
+- **Files in different encodings can put a rep over capacity.** José had two companies in a Latin-1
+  companies.csv, and a capacity of 2 in a UTF-8 reps.csv. `apply` gave him a third and exited with 0. A
+  rule for `Zürich` didn't match. Only `loads` shows that there are two Josés.
+- **A space after a closing quote stops every move,** as in `"1,000" ` at the end of a closed deal's row,
+  though NOTES.md says that spaces around a cell are ignored.
+
+Running:
+- **Root's `apply` replaces a read-only customer file.** NOTES.md says that such a file stops it.
+- **Plans are readable by everyone when the customer files aren't.** With those at mode 600, q1.json was
+  644. It has the companies' names, owners and open deals, and the fields that the rules tested.
+- **If the folder is replaced during `apply`, it goes on in the old one.** After `mv crm crm.old` and a new
+  crm, it said that every move was finished and exited with 0. Nothing had moved in crm.
