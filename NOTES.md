@@ -1,11 +1,7 @@
 # Notes
 
 ## Open questions
-- **Should a hold on one company stop its whole family?** It does, by rule 3, even if the held company
-  is a subsidiary, or is already with the new rep. Each held company is listed under its own id, and the
-  rest of its family gets no line. So if only acme-uk is held, the plan doesn't mention acme.
-- **Should two `hold` columns stop the command if both are blank?** They do, though nothing is on hold
-  and such a file used to be read.
+None.
 
 ## Rules that must always hold
 1. Nothing moves unless it's in the plan that was approved, exactly as it was approved.
@@ -40,7 +36,9 @@
 - A second `team` column in reps.csv only stops the command if a rule names a team. Otherwise `loads`
   shows the first.
 - A company is on hold while its cell under `hold` isn't blank. Any text counts, even `no`, and is given
-  as the reason. A second `hold` column stops any command that reads companies.csv.
+  as the reason. A second `hold` column stops any command that reads companies.csv, even if both are blank.
+- A hold stops its whole family, even if the held company is a subsidiary, or is already with the new
+  rep. Each held company is listed under its own id, and the rest of its family gets no line.
 - A plan or a follow-up lists every held company of the families that it covers, whatever the rules say,
   in order of id among the other families that are left. Such a family isn't counted as matching no rule.
 - A hold on any company that a move recorded overtakes it, in an older plan too. Each such hold is
