@@ -1320,6 +1320,51 @@ test "a file isn't taken as whole because two saves were caught at the same poin
   })
 }
 
+fn in_crm<T: Owned>(act: fn(io.Folder) -> T fails io.Error) -> T {
+  main_host().run_function(() => act(io.Folder.open_to_edit("crm")) catch e { panic("{e}") })
+}
+
+fn set_access(name: Str, mode: Int?, owner: Int?) {
+  in_crm(crm => file_details.set_metadata(crm, name, mode: mode, user: owner, group: owner))
+}
+
+fn access(name: Str) -> Text {
+  file = in_crm(crm => file_details.metadata_in(crm, name)) else panic("{name} is missing")
+  "{file.mode.to_radix(8, 3)} {file.user}:{file.group}"
+}
+
+// Saves a new file under this name in one step, as an editor that renames does.
+fn save_as_new(name: Str, text: Str, mode: Int, owner: Int) {
+  write_file("crm/draft", text)
+  set_access("draft", mode, owner)
+  in_crm(crm => crm.rename("draft", name, durable: false))
+}
+
+// The file is missing from one of apply's operations until there's a spare, or apply has to wait.
+test "a private file stays private if an editor saves it unchanged during a move" with scenarios {
+  set_time_limit(120s)
+  with_one_move(() => {
+    name = each("companies.csv", "deals.csv")
+    set_access(name, 0o660, 1234)
+    applying = start_command("crm apply q1")
+    _ = sim.pause_at_file_operation(
+      each(1..=most_file_operations),
+      1m,
+      () => {
+        while read_file("crm/{name}") is not none and applying.wait_for_exit(100us) is none {}
+        for _ in 0..100 {
+          if read_file("crm/plans/spare.csv") is none { _ = tasks.sleep(100us) }
+        }
+      },
+      _ => { _ = begin_saving(name, :renamed_away) },
+    )
+
+    if read_file("crm/{name}~") is some(text) { save_as_new(name, text, 0o660, 1234) }
+    expect applying.wait_for_exit(5m) == 0 and all_owners() == owners_between[1]
+    expect access(name) == "660 1234:1234"
+  })
+}
+
 fn journal_text() -> Text { read_file("crm/plans/journal.jsonl") else "" }
 
 // The files are compared once more after each exchange is journaled. So an edit that comes before
