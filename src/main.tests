@@ -1344,8 +1344,8 @@ fn save_as_new(name: Str, text: Str, mode: Int, owner: Int) {
 test "a private file stays private if an editor saves it unchanged during a move" with scenarios {
   set_time_limit(120s)
   with_one_move(() => {
+    for file in ["companies.csv", "deals.csv"] { set_access(file, 0o660, 1234) }
     name = each("companies.csv", "deals.csv")
-    set_access(name, 0o660, 1234)
     applying = start_command("crm apply q1")
     _ = sim.pause_at_file_operation(
       each(1..=most_file_operations),
@@ -1359,9 +1359,38 @@ test "a private file stays private if an editor saves it unchanged during a move
       _ => { _ = begin_saving(name, :renamed_away) },
     )
 
+    if read_file("crm/plans/spare.csv") is not none {
+      expect access("plans/spare.csv") is "660 1234:1234" | "600 0:0"
+    }
+
     if read_file("crm/{name}~") is some(text) { save_as_new(name, text, 0o660, 1234) }
     expect applying.wait_for_exit(5m) == 0 and all_owners() == owners_between[1]
     expect access(name) == "660 1234:1234"
+  })
+}
+
+// The ways to change a file that begins as 660 1234:1234, and what each leaves.
+table AccessChange | leaves: Str {
+  chmod            | "600 1234:1234"
+  chown            | "660 77:77"
+  saved_with_edit  | "640 88:88"
+}
+
+fn change_access(name: Str, change: AccessChange) {
+  match change {
+    :chmod => set_access(name, 0o600, none)
+    :chown => set_access(name, none, 77)
+    :saved_with_edit => save_as_new(name, contents(name).replace(",2", ",9"), 0o640, 88)
+  }
+}
+
+test "a file keeps the mode and owner that it's given at any instant" with scenarios {
+  set_time_limit(120s)
+  with_one_move(() => {
+    (name, change) = (each("companies.csv", "deals.csv"), each(AccessChange.all))
+    set_access(name, 0o660, 1234)
+    expect apply_while(_ => change_access(name, change)) == 0
+    expect access(name) == change.leaves and all_owners() == owners_between[1]
   })
 }
 
@@ -1431,6 +1460,40 @@ fn kill_halfway() {
   while owners("deals.csv", 2).starts_with("ann") { _ = tasks.sleep(100us) }
   applying.signal(:kill)
   expect all_owners() == "ann cy ann bob / bob bob ann bob"
+}
+
+// Kills a command once it has journaled this step's exchange, and before it has made it.
+fn kill_before(command: Str, step: Str) {
+  running = start_command(command)
+  while not journal_text().contains(step) { _ = tasks.sleep(100us) }
+  running.signal(:kill)
+}
+
+// Makes the exchange that a killed command was about to.
+fn exchange_spare(name: Str) { expect in_crm(crm => crm.swap("plans/spare.csv", name)) }
+
+test "a mode or an owner that's given while an edit is being put back is kept too" with scenarios {
+  set_time_limit(120s)
+  with_one_move(() => {
+    set_access("companies.csv", 0o660, 1234)
+    kill_before("crm apply q1", "family_finished")
+    edit_file("companies.csv", "222", "edited")
+    exchange_spare("companies.csv")
+
+    (change, operation) = (each(AccessChange.chmod, :chown), each(1..=most_file_operations))
+    running = start_command("crm status q1")
+    (exit_code, changed) = sim.pause_at_file_operation(
+      operation,
+      1m,
+      () => running.wait_for_exit(5m),
+      _ => change_access("companies.csv", change),
+    )
+
+    if changed is none { return }
+    expect exit_code == 0 and operation < most_file_operations
+    expect access("companies.csv") == change.leaves and all_owners() == owners_before
+    expect contents("companies.csv").contains("edited")
+  })
 }
 
 test "a spreadsheet that's opened halfway through a move doesn't split the family" with scenarios {

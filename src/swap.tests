@@ -1,3 +1,4 @@
+import file_details
 import system { FakeDisk }
 
 with Fs, Disk, FileInfo, FileControl = FakeDisk.new()
@@ -85,6 +86,46 @@ test "if both versions are edited, both are kept until a person has merged them"
 
   space.folder.remove("deals.conflict.csv")
   expect recovered(space) == not was_put_back
+}
+
+fn mode_and_owner(space: Workspace) -> (Int, Int, Int) {
+  file = file_details.metadata_of(space.folder.open("deals.csv"))
+  (file.mode, file.user, file.group)
+}
+
+fn set_some(space: Workspace, mode: Int?, user: Int?, group: Int?) {
+  file_details.set_metadata(space.folder, "deals.csv", mode: mode, user: user, group: group)
+}
+
+test "whichever version stays after a crash has the last mode, user and group that were given" {
+  space = killed_before_exchange()
+  set_some(space, each(none, 0o600), each(none, 11), each(none, 12))
+  if each(false, true) { space.folder.open_to_write("deals.csv").add(", edited") }
+  (mode, user, group) = mode_and_owner(space)
+  if each(false, true) { exchange(space, "deals.csv") }
+
+  later: (Int?, Int?, Int?) = (each(none, 0o2664), each(none, 21), each(none, 22))
+  set_some(space, later.0, later.1, later.2)
+  _ = recovered(space)
+  expect mode_and_owner(space) == (later.0 else mode, later.1 else user, later.2 else group)
+}
+
+test "a spare that never took the file's place passes nothing on to it" {
+  space = killed_before_exchange()
+  file_details.set_metadata(space.folder, spare, mode: 0o644, user: 11, group: 12)
+  expect not recovered(space) and mode_and_owner(space) == (0o640, 0, 0)
+}
+
+// If the group can't be kept, the user's own group mustn't get its rights.
+test "a user who may not give files away can still replace a colleague's" {
+  space = space_with("old")
+  group = each(50, 60)
+  file_details.set_metadata(space.folder, mode: 0o777)
+  set_some(space, 0o664, 11, group)
+  (Fs.user, Fs.group) = (22, 50)
+  var log = journal.open(space.folder)
+  expect replace(space, edit log, old_to_new(), () => true)
+  expect mode_and_owner(space) == (if group == 50 { 0o664 } else { 0o644 }, 22, 50)
 }
 
 test "a disk that can't exchange files is refused" {
