@@ -1,7 +1,9 @@
 # Notes
 
 ## Open questions
-None.
+- **Should `apply` refuse a customer file whose owner it can't keep?** It doesn't, which is the one
+  exception to rule 14. Linux only lets root give a file away, so a colleague's file becomes that of
+  whoever runs `apply`. Refusing would let any colleague's save block every move, against rule 4.
 
 ## Rules that must always hold
 1. Nothing moves unless it's in the plan that was approved, exactly as it was approved.
@@ -19,6 +21,7 @@ None.
     often it's interrupted.
 12. A company's owner is never changed while it's on hold.
 13. If nothing is on hold, a `hold` column changes no answer.
+14. A customer file that `apply` replaces keeps the mode and owner that other people last gave it.
 
 ## Other rules
 - The customer files are two CSV files in a folder, companies.csv and deals.csv, which other people

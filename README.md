@@ -118,6 +118,11 @@ and no exit code. A typo that spells another company's id gets no warning.
   land on both versions, the other is kept as companies.conflict.csv or deals.conflict.csv, and
   nothing goes on until you've merged and removed it. The move may then stand, even if the edit that
   slipped in was a hold. The folder has to be on a local disk.
+- A file that's replaced keeps the mode, user and group that it was last given, even during the move.
+  One that slipped in just before the exchange is copied over just after it, or by the next command if
+  `apply` is killed. So changing them on a spare.csv that's the old version counts as changing the file's.
+  Only root may give a file away, so a colleague's file becomes yours. If you aren't in its group, it
+  loses that too, and its mode is narrowed.
 - It waits for a program that has a file open for writing, for up to `--wait` (30s). Linux only
   reveals that to the file's owner and root, so other users' scripts should take turns with it, as
   in `flock crm ./sync.sh`. Otherwise what they write to a file that has been replaced is lost.

@@ -3,6 +3,7 @@
 import error
 import io
 import json { Json }
+import ./access { Access }
 import ./progress { Progress }
 import ./workspace { DataFile }
 
@@ -18,7 +19,15 @@ pub type Step = deals_moved(handovers: List<Handover>) | family_finished(Finish)
 pub data Finish { plan: Text, plan_sha256: Text, family: Text, to: Text }
 
 // What a later run needs to tell whether a file was replaced.
-pub data Swap { file: DataFile, old_sha256: Text, new_sha256: Text, new_inode: Int, step: Step }
+pub data Swap {
+  file: DataFile,
+  old_sha256: Text,
+  new_sha256: Text,
+  new_inode: Int,
+  // The new version's mode and owner as it was written. Older journals lack it.
+  new_access: Access? = none,
+  step: Step,
+}
 
 pub type Event = swapping(Swap) | done(Step) | abandoned
 

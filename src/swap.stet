@@ -5,7 +5,9 @@
 // replaced, and is put back if that isn't what was read. The spare also shows a later run whether
 // the exchange happened, however the file has been edited since.
 import error
+import file_details
 import io
+import ./access { Access }
 import ./journal { Journal, Step, Swap }
 import ./plan_files { digest_of }
 import ./workspace { DataFile, Workspace }
@@ -42,18 +44,45 @@ pub fn replace<E>(
   }
 
   name = change.file.file_name
-  space.folder.stage(name, change.now, at: spare)
+  copied = stage(space, name, change.now, at: spare) catch io.Error { reason: :missing, .. } {
+    return false
+  }
+
   swap = Swap {
     file: change.file,
     old_sha256: digest_of(change.was),
     new_sha256: digest_of(change.now),
     new_inode: spare_inode(space),
+    new_access: spare_access(space),
     step: change.step,
   }
 
   journal.record(space.folder, :swapping(swap))
-  if is_still_wanted() and space.holds(name, change.was) { exchange(space, name) }
+  if is_still_wanted()
+      and space.holds(name, change.was)
+      and access.at(space.folder, name) == copied {
+    exchange(space, name)
+  }
+
   settle(space, edit journal, swap)
+}
+
+// Writes another version of a file, and returns the mode and owner that it copied. If an editor has
+// renamed the file away, it fails with `missing` and leaves nothing there.
+fn stage(space: Workspace, name: Str, bytes: [u8], at: Str) -> Access {
+  var copied: Access? = none
+  space.folder.stage_with(name, at: at, mode: 0o600, fill: add => {
+    // The library copies nothing from a file that's missing for a moment, and doesn't say so.
+    original = space.folder.open(name)
+    copied = access.of(original)
+    if access.at(space.folder, at) != copied {
+      _ = file_details.copy_permissions(original, space.folder.open(at))
+    }
+
+    add(bytes)
+  })
+
+  copied else panic("the file has been filled")
 }
 
 // Does nothing if another program has the file open for writing, or has renamed it away.
@@ -72,6 +101,29 @@ fn exchange(space: Workspace, name: Str) {
 
 fn spare_inode(space: Workspace) -> Int {
   space.folder.stat(spare)?.inode else fail space.folder.error(spare, :missing)
+}
+
+fn spare_access(space: Workspace) -> Access {
+  access.at(space.folder, spare) else fail space.folder.error(spare, :missing)
+}
+
+// After an exchange, passes on any mode or owner that the version which is now the spare was given
+// at the last moment. `start` is what the other had when it took that one's place.
+fn keep_access(space: Workspace, name: Str, start: Access) {
+  replaced = spare_access(space)
+  if replaced == start { return }
+  file = space.open(name)
+  access.give(file, access.latest(start, replaced, access.of(file)))
+}
+
+// Exchanges the two versions again, and keeps any mode or owner that either has been given.
+fn put_back(space: Workspace, swap: Swap) {
+  name = swap.file.file_name
+  if swap.new_access is some(start) { keep_access(space, name, start) }
+  current = access.of(space.open(name))
+  access.give(space.folder.open(spare), current)
+  exchange(space, name)
+  keep_access(space, name, current)
 }
 
 fn digest_when_closed(space: Workspace, name: Str) -> Text { digest_of(space.read_saved(name)) }
@@ -97,7 +149,7 @@ fn settle(space: Workspace, edit journal: Journal, swap: Swap) -> Bool {
     // new one, edited just before a power cut undid the exchange. It goes back in the file's place,
     // unless the other version has been edited too.
     other = if spare_inode(space) == swap.new_inode { swap.old_sha256 } else { swap.new_sha256 }
-    if digest_when_closed(space, name) == other { exchange(space, name) }
+    if digest_when_closed(space, name) == other { put_back(space, swap) }
     held = digest_when_closed(space, spare)
   }
 
@@ -106,9 +158,10 @@ fn settle(space: Workspace, edit journal: Journal, swap: Swap) -> Bool {
     // Both versions have been edited, and only a person can merge them.
     is_made = spare_inode(space) != swap.new_inode
     space.folder.remove(conflict_name(swap.file))
-    space.folder.stage(name, space.folder.read(spare), at: conflict_name(swap.file))
+    _ = stage(space, name, space.folder.read(spare), at: conflict_name(swap.file))
   }
 
+  if is_made and swap.new_access is some(start) { keep_access(space, name, start) }
   space.folder.sync_all(["", "plans"])
   journal.record(space.folder, if is_made { :done(swap.step) } else { :abandoned })
   space.folder.remove(spare, durable: false)

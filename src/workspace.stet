@@ -103,6 +103,21 @@ pub fn Workspace.read_saved(self, name: Str) -> List<u8> {
   bytes
 }
 
+// Opens the file, and waits for it if an editor has renamed it away.
+pub fn Workspace.open(self, name: Str) -> io.File {
+  var file: io.File? = none
+  @keep_trying(() => {
+    file = @folder.open(name) catch io.Error { reason: :missing, .. } {
+      @wait_for_file(name)
+      return false
+    }
+
+    true
+  })
+
+  take file else panic("the last attempt opened it")
+}
+
 pub fn Workspace.read(self, file: DataFile) -> List<u8> { @read_saved(file.file_name) }
 
 // The four files, and what they mean. `world` is always what `contents` would parse to.
