@@ -1496,6 +1496,32 @@ test "a mode or an owner that's given while an edit is being put back is kept to
   })
 }
 
+// Replaces some text as `sed -i` does, which makes a new file whether or not it finds any.
+fn sed(name: Str, from: Str, to: Str) {
+  save_as_new(name, contents(name).replace(from, to), 0o644, 0)
+}
+
+test "after a kill and an edit of every CSV file, a move is finished just if it was made"
+    with scenarios {
+  with_approved_plan(example, () => {
+    kill_before("crm apply q1", "family_finished")
+    was_made = each(false, true)
+    if was_made { exchange_spare("companies.csv") }
+    for name in ["companies.csv", "deals.csv", "reps.csv", "rules.csv", "plans/spare.csv"] {
+      sed(name, "555-0101", "555-0199")
+    }
+
+    expect run_command("crm status q1").stderr.contains("companies.conflict.csv")
+    in_crm(crm => crm.remove("companies.conflict.csv"))
+    label = if was_made { "Finished" } else { "Still valid" }
+    expect run_command("crm status q1").stdout.starts_with("{label}: acme (Acme Group) -> bob\n")
+    expect all_owners() == owners_between[if was_made { 1 } else { 0 }]
+
+    expect run_command("crm apply q1").exit_code == 0 and all_owners() == example_owners_after
+    expect contents("companies.csv").contains("555-0199")
+  })
+}
+
 test "a spreadsheet that's opened halfway through a move doesn't split the family" with scenarios {
   with_one_move(() => {
     applying = start_command("crm apply q1")
