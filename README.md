@@ -118,6 +118,12 @@ and no exit code. A typo that spells another company's id gets no warning.
   land on both versions, the other is kept as companies.conflict.csv or deals.conflict.csv, and
   nothing goes on until you've merged and removed it. The move may then stand, even if the edit that
   slipped in was a hold. The folder has to be on a local disk.
+- The spare.csv that a kill leaves shows whether the exchange happened. If anything has written to it,
+  such as a search and replace in every CSV file, it may be kept as a conflict too, and the owners
+  decide: the move is finished only if companies.csv then has all its companies with the approved rep.
+  Otherwise its deals are taken back. So if the spare was written to, and one of those companies has also
+  been given away or removed, a move that was made counts as never made. If they're all back with their
+  old owners, it's made again. Copying the folder counts as writing, unless it keeps the files' times.
 - A file that's replaced keeps the mode, user and group that it was last given, even during the move.
   One that slipped in just before the exchange is copied over just after it, or by the next command if
   `apply` is killed. So changing them on a spare.csv that's the old version counts as changing the file's.

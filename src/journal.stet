@@ -3,6 +3,7 @@
 import error
 import io
 import json { Json }
+import system { FileTime }
 import ./access { Access }
 import ./progress { Progress }
 import ./workspace { DataFile }
@@ -24,9 +25,11 @@ pub data Swap {
   old_sha256: Text,
   new_sha256: Text,
   new_inode: Int,
-  // The new version's mode and owner as it was written. Older journals lack it.
-  new_access: Access? = none,
   step: Step,
+  // When the old version was last written, and the mode and owner that the new one began with.
+  // Older journals have neither.
+  old_modified: FileTime? = none,
+  new_access: Access? = none,
 }
 
 pub type Event = swapping(Swap) | done(Step) | abandoned

@@ -3,11 +3,12 @@
 // A rename would destroy an edit that came just before it. So the new version is written as a
 // spare, and then exchanged with the file in one system call. The spare is then whatever was really
 // replaced, and is put back if that isn't what was read. The spare also shows a later run whether
-// the exchange happened, however the file has been edited since.
+// the exchange happened, however the file has been edited since, unless it has been written to too.
 import error
 import file_details
 import io
 import ./access { Access }
+import ./evidence
 import ./journal { Journal, Step, Swap }
 import ./plan_files { digest_of }
 import ./workspace { DataFile, Workspace }
@@ -52,7 +53,8 @@ pub fn replace<E>(
     file: change.file,
     old_sha256: digest_of(change.was),
     new_sha256: digest_of(change.now),
-    new_inode: spare_inode(space),
+    old_modified: space.open(name).stat().modified,
+    new_inode: spare_stat(space).inode,
     new_access: spare_access(space),
     step: change.step,
   }
@@ -99,8 +101,8 @@ fn exchange(space: Workspace, name: Str) {
   }
 }
 
-fn spare_inode(space: Workspace) -> Int {
-  space.folder.stat(spare)?.inode else fail space.folder.error(spare, :missing)
+fn spare_stat(space: Workspace) -> io.Stat {
+  space.folder.stat(spare) else fail space.folder.error(spare, :missing)
 }
 
 fn spare_access(space: Workspace) -> Access {
@@ -130,6 +132,24 @@ fn digest_when_closed(space: Workspace, name: Str) -> Text { digest_of(space.rea
 
 fn conflict_name(file: DataFile) -> Text { "{file.name}.conflict.csv" }
 
+// Returns whether the spare is the file that was staged, with an edit that keeps its move.
+fn is_new_version(space: Workspace, swap: Swap) -> Bool {
+  if spare_stat(space).inode != swap.new_inode { return false }
+  :family_finished(finish) = swap.step else return true
+  evidence.has_arrived(space, finish, space.read_saved(spare)) catch error.Error(_) { false }
+}
+
+// `held` is the spare's digest. An edit could make it match the old version, but not its time.
+fn was_made(space: Workspace, journal: Journal, swap: Swap, held: Str) -> Bool {
+  if held == swap.new_sha256 { return false }
+  if held == swap.old_sha256
+      and (swap.old_modified is none or swap.old_modified == spare_stat(space).modified) {
+    return true
+  }
+
+  evidence.shows_made(space, journal, swap.step, space.read_saved(spare))
+}
+
 // Finds out whether the swap was made, and records that. A crash at any point leaves it safe to run
 // again.
 fn settle(space: Workspace, edit journal: Journal, swap: Swap) -> Bool {
@@ -148,15 +168,14 @@ fn settle(space: Workspace, edit journal: Journal, swap: Swap) -> Bool {
     // The spare has an edit. It's either the old version, edited just before the exchange, or the
     // new one, edited just before a power cut undid the exchange. It goes back in the file's place,
     // unless the other version has been edited too.
-    other = if spare_inode(space) == swap.new_inode { swap.old_sha256 } else { swap.new_sha256 }
+    other = if is_new_version(space, swap) { swap.old_sha256 } else { swap.new_sha256 }
     if digest_when_closed(space, name) == other { put_back(space, swap) }
     held = digest_when_closed(space, spare)
   }
 
-  var is_made = held == swap.old_sha256
+  is_made = was_made(space, journal, swap, held)
   if not known.has(held) {
     // Both versions have been edited, and only a person can merge them.
-    is_made = spare_inode(space) != swap.new_inode
     space.folder.remove(conflict_name(swap.file))
     _ = stage(space, name, space.folder.read(spare), at: conflict_name(swap.file))
   }

@@ -22,10 +22,11 @@ fn recovered(space: Workspace) -> Bool {
 }
 
 // Leaves things as a run does that's killed just before its exchange.
-fn killed_before_exchange() -> Workspace {
-  space = space_with("old")
+fn killed_before_exchange(was: Str = "old", now: Str = "new") -> Workspace {
+  space = space_with(was)
   var log = journal.open(space.folder)
-  expect replace(space, edit log, old_to_new(), () => fail error.other("killed")) fails _
+  change = Replacement { file: :deals, was, now, step }
+  expect replace(space, edit log, change, () => fail error.other("killed")) fails _
   space
 }
 
@@ -73,16 +74,18 @@ test "so is an edit of the new version, if a power cut undoes the exchange" {
 }
 
 test "if both versions are edited, both are kept until a person has merged them" {
-  space = killed_before_exchange()
-  space.folder.save("deals.csv", "old, edited")
+  was = "id,company,owner,stage\nd1,acme,ann,new"
+  now = was.replace("ann", "bob")
+  space = killed_before_exchange(was, now)
+  space.folder.save("deals.csv", "{was} lead")
   exchange(space, "deals.csv")
-  space.folder.open_to_write("deals.csv").add(", edited")
+  space.folder.open_to_write("deals.csv").add(" lead")
   was_put_back = each(true, false)
   if was_put_back { exchange(space, "deals.csv") }
 
   for _ in 0..2 { expect recovered(space) fails _ }
   expect ["deals.csv", "deals.conflict.csv"].map(name => space.folder.read_text(name)).sorted()
-    == ["new, edited", "old, edited"]
+    == ["{was} lead", "{now} lead"]
 
   space.folder.remove("deals.conflict.csv")
   expect recovered(space) == not was_put_back
