@@ -1087,6 +1087,91 @@ test "a follow-up plans for the family that a company has since joined" with sce
   })
 }
 
+const trade = Files {
+  ..example,
+  rules: "rep,owner\nbob,ann\nann,bob\n",
+  reps: "rep,capacity\nann,9\nbob,9\n",
+}
+
+test "a follow-up doesn't reverse a trade of two books" with scenarios {
+  with_approved_plan(trade, () => {
+    edit_file("deals.csv", "Negotiation", "Closed Won")
+    deals = contents("deals.csv")
+    expect run_command("crm apply q1") == CommandResult {
+      exit_code: 1,
+      stdout: """
+        Moved acme (Acme Group) -> bob: 2 companies, 2 open deals
+        Moved bolt (Bolt Foods) -> bob: 1 company, 0 open deals
+        Overtaken: core (Core Health) -> ann
+          deal d4 is no longer an open deal of this family
+        Plan q1: 2 finished, 0 still valid, 1 overtaken
+        Follow-up plan q1-followup-1: 1 move, to be approved and applied by itself
+
+        """,
+    }
+
+    expect run_command("crm approve q1-followup-1 --by dana").exit_code == 0
+    expect run_command("crm apply q1-followup-1").exit_code == 0
+    expect last_line("crm apply q1").starts_with("No follow-up plan")
+
+    write_file("crm/deals.csv", deals)
+    expect run_command("crm apply q1") == CommandResult {
+      exit_code: 1,
+      stdout: """
+        Finished, but changed since: acme (Acme Group) -> bob
+          deal d1 is now with ann, not bob
+          deal d2 is now with cy, not bob
+        Overtaken: core (Core Health) -> ann
+          company core is now with ann, not bob
+          deal d4 is no longer an open deal of this family
+        Plan q1: 2 finished, 0 still valid, 1 overtaken
+        Left as it is: acme: the rules test its owner, which has changed
+        Left as it is: core: the rules test its owner, which has changed
+        No follow-up plan: there's no move to propose for the overtaken families
+
+        """,
+    }
+  })
+}
+
+test "it only leaves a family if its new owner changes its first rule" with scenarios {
+  rules = "rep,owner,region\nbob,ann,\ndee,,West\ncy,,East\n"
+  with_approved_plan(Files { ..example, rules, reps: "rep,capacity\nbob,9\ncy,9\ndee,9\n" }, () => {
+    edit_file("companies.csv", "Group,,ann", "Group,,bob")
+    edit_file("companies.csv", "Health,,bob", "Health,,dee")
+    expect run_command("crm apply q1") == CommandResult {
+      exit_code: 1,
+      stdout: """
+        Moved bolt (Bolt Foods) -> bob: 1 company, 0 open deals
+        Overtaken: acme (Acme Group) -> bob
+          company acme is now with bob, not ann
+        Overtaken: core (Core Health) -> cy
+          company core is now with dee, not bob
+        Plan q1: 1 finished, 0 still valid, 2 overtaken
+        Left as it is: acme: the rules test its owner, which has changed
+        Follow-up plan q1-followup-1: 1 move, to be approved and applied by itself
+
+        """,
+    }
+
+    expect run_command("crm show q1-followup-1") == CommandResult {
+      stdout: """
+        Plan q1-followup-1, following q1: 1 move
+        core (Core Health) -> cy: 1 company, 1 open deal
+          rule on line 4: region is East (East)
+          cy has 1 of 9, and gains 1
+          company core, with dee
+          deal d4 at core, with bob
+        Left as it is: acme: the rules test its owner, which has changed
+
+        """,
+    }
+
+    // A new plan goes by today's owners.
+    expect run_command("crm plan q2").stdout.contains("\nacme (Acme Group) -> dee: ")
+  })
+}
+
 // Each family is where it began or where the plan sends it, with its deals, in the plan's order.
 const owners_between = [
   owners_before,
