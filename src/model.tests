@@ -90,6 +90,7 @@ pub fn rules_met(sample: Sample, id: Position) -> List<SampleRule> {
   var met = List<SampleRule>()
   for rule in sample.rules {
     if (rule.region else company.region) != company.region { continue }
+    if (rule.owner else company.owner) != company.owner { continue }
     if rule.staff is some(range) {
       match company.staff {
         :number(count) => if count < (range.low else 0) or count > (range.high else 5) { continue }
@@ -175,6 +176,7 @@ pub fn draft(start: Sample, ids: [Position]) -> List<ModelMove> {
         var tested = List<Text>()
         if rule.region is not none { tested.push("region") }
         if rule.staff is not none { tested.push("staff") }
+        if rule.owner is not none { tested.push("owner") }
         passed_over = choices[..at].map(earlier => earlier.0)
         team: Text? = if rule.to is :team(_) { rule.to.written() } else { none }
         moves.push(ModelMove { top, rep, team, tested, passed_over })
@@ -251,10 +253,34 @@ pub fn outstanding(outcome: Outcome, friday: Sample) -> List<ModelMove> {
   outcome.overtaken + outcome.made.filter(move => is_undone(move, friday, outcome.end))
 }
 
-pub fn follow_up(outcome: Outcome, friday: Sample) -> List<ModelMove> {
+// The top parents of the families that now have a company of an outstanding move.
+fn tops_to_follow_up(outcome: Outcome, friday: Sample) -> List<Position> {
   ids: List<Position> = [0, 1, 2, 3, 4, 5]
   moves = outstanding(outcome, friday)
-  draft(outcome.end, ids.filter(id => moves.any(move => friday.top_of(id) == move.top)))
+  covered = ids.filter(id => moves.any(move => friday.top_of(id) == move.top))
+  ids.filter(top => covered.any(id => outcome.end.top_of(id) == top))
+}
+
+// Those of them that have no hold, and whose change of owner alone alters their first rule.
+pub fn left_for_their_owners(outcome: Outcome, friday: Sample) -> List<Position> {
+  tops_to_follow_up(outcome, friday).filter(top => {
+    move = (outcome.made + outcome.overtaken).first_where(move => friday.top_of(top) == move.top)
+      else return false
+    unchanged = after_weekend(outcome.end, [:owner(top, friday.companies[top].owner)])
+    var was = rules_met(unchanged, top), now = rules_met(outcome.end, top)
+    for rule in rules_met(unchanged, top) {
+      if not move.passed_over.has(rule.to) { continue }
+      was.retain(other => other.to != rule.to)
+      now.retain(other => other.to != rule.to)
+    }
+
+    was.first() != now.first() and not outcome.end.has_hold_under(top)
+  })
+}
+
+pub fn follow_up(outcome: Outcome, friday: Sample) -> List<ModelMove> {
+  left = left_for_their_owners(outcome, friday)
+  draft(outcome.end, tops_to_follow_up(outcome, friday).filter(top => not left.has(top)))
 }
 
 // What `loads` prints, if the files will be `end` once the plan has been applied.

@@ -185,7 +185,7 @@ test "every move follows a rule and fits, and no family is left that could be pl
     if sample.top_of(top) != top or sample.has_hold_under(top) { continue }
     is_left_out = planned.left_out.any(left => left.company == "{top}")
     var is_placed = false
-    for rep in model.rules_met(sample, top).flat_map(rule => sample.reps_of(rule.to)) {
+    for rep in model.rules_met(start, top).flat_map(rule => sample.reps_of(rule.to)) {
       var given = copy sample
       given.give(top, rep)
       if given == sample { is_placed = true }

@@ -53,7 +53,7 @@ pub type Staff = number(Position) | blank | words
 pub data Range { low: Position?, high: Position? } where (low else 0) <= (high else 5)
 pub data SampleCompany { parent: Position?, owner: Rep, region: Region, staff: Staff }
 pub data SampleDeal { company: Position, owner: Rep, is_open: Bool }
-pub data SampleRule { to: Assignee, region: Region?, staff: Range? }
+pub data SampleRule { to: Assignee, region: Region?, staff: Range?, owner: Rep? = none }
 
 // A world to be generated. The ids are positions in these arrays, and parents may form loops.
 pub data Sample {
@@ -123,6 +123,13 @@ pub fn draw(edit rng: Rng) -> Sample {
   sample
 }
 
+// Makes some of the rules test the owner.
+pub fn Sample.draw_owner_cells(edit self, edit rng: Rng) {
+  for edit rule in @rules {
+    if rng.chance(0.6) { rule.owner = draw_rep(edit rng) }
+  }
+}
+
 pub fn draw_holds(edit rng: Rng) -> [Position?; 2] {
   [rng.below(6), if rng.chance(0.3) { rng.below(6) } else { none }]
 }
@@ -140,7 +147,7 @@ pub fn Sample.files(self) -> Files {
   var files = Files {
     companies: "id,parent,owner,region,staff,hold\n",
     deals: "id,company,owner,stage\n",
-    rules: "rep,region,staff\n",
+    rules: "rep,region,staff,owner\n",
     // These two never have room. They're here since `plan` would refuse a team with nobody.
     reps: "rep,capacity,team\nyan,0,red\nzed,0,blue\n",
   }
@@ -165,7 +172,9 @@ pub fn Sample.files(self) -> Files {
 
   for rule in @rules {
     staff = rule.staff.map(range => "{cell(range.low)}..{cell(range.high)}") else ""
-    files.rules.add("{rule.to.written()},{rule.region?.name else ""},{staff}\n")
+    files.rules.add(
+      "{rule.to.written()},{rule.region?.name else ""},{staff},{rule.owner?.name else ""}\n"
+    )
   }
 
   for rep in reverse Rep.all {
