@@ -23,6 +23,7 @@
 13. If nothing is on hold, a `hold` column changes no answer.
 14. A customer file that `apply` replaces keeps the mode and owner that other people last gave it.
 15. A move is never called finished unless its companies did reach the approved rep.
+16. A follow-up never moves a family just because it has reached its approved rep.
 
 ## Other rules
 - The customer files are two CSV files in a folder, companies.csv and deals.csv, which other people
@@ -98,6 +99,11 @@
   has the same ones as an earlier follow-up that hasn't moved anything, with the same values and cells.
   So if acme grows while q1-followup-1 is waiting, `apply q1` offers q1-followup-2, though the first is
   still valid.
+- A follow-up leaves a family for its change of owner whichever of the plan's moves recorded its top
+  parent, even a finished one, or as a subsidiary. It does so even if both first rules name one rep,
+  or the family is all with its approved rep. Both owners are tried with today's rules and fields.
+- For that, a move passed over every rule for a rep or team in its "no room with", so long as the
+  recorded owner would still meet one of them. Otherwise only the new owner brings them up, so they count.
 - A deal that moved ahead of its family is taken back even if it has closed since. It stays if
   somebody has given it to a third rep, or has moved its company after it by hand. The run that
   moved it takes it back even if companies.csv can't be read, but a later one needs that file.

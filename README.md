@@ -103,6 +103,18 @@ and no exit code. A typo that spells another company's id gets no warning.
     Warning: company acme-fr is under ACME, which isn't in companies.csv
     Warning: deal d9 is at ACME, which isn't in companies.csv
 
+## Follow-ups under rules on `owner`
+
+A follow-up goes by the rules again, so with `bob,ann` and `ann,bob` under `rep,owner`, it would trade a
+family back. It therefore makes no move for a family whose top parent has changed hands since the plan
+recorded it, if that alone alters which rule it meets first, or whether it meets any. Rules that the
+move passed over don't count. This goes for undone moves too, and a hold is listed instead.
+
+    Left as it is: core: the rules test its owner, which has changed
+
+Such a family is left to be mended by hand, and may be split until then. A new plan goes by today's
+owners, so it would trade the books again.
+
 ## Interruptions and other writers
 
 - Ctrl-C stops `apply` between families. If it's pressed again, or the family takes more than 10

@@ -1,10 +1,12 @@
 // Drafts a new plan for the moves that were overtaken or undone. It needs its own approval.
 import io
+import ./customers { Company, Family }
 import ./journal { Journal }
-import ./plan { Draft, Move, Plan }
+import ./plan { Draft, LeftOut, Move, Plan }
 import ./plan_files { Name, SavedPlan }
 import ./planner
 import ./recheck { Standing }
+import ./rules
 import ./world { World }
 
 // The company was in a move that has been overtaken or undone, and is still in the file.
@@ -38,13 +40,82 @@ fn companies_to_cover(moves: [Move], standings: [Standing], world: World) -> Lis
   ids
 }
 
+// The company has changed hands since the move recorded it, and that alone alters which rule it
+// meets first. A move records whom it passed over, so their rules are left out. But if it's only
+// the new owner that brings up such a rep, that rule wasn't passed over.
+spec fn alters_first_rule(was: Company, move: Move, world: World) -> Bool {
+  before = rules.rules_met_under(world.rules, world.companies, was.id, was.owner)
+  now = rules.rules_met(world.rules, world.companies, was.id)
+  skipped = move.passed_over.filter(name => before.any(rule => rule.rep == name))
+  world.companies.value(was.id, "owner") != was.owner
+    and before.first_where(rule => not skipped.has(rule.rep))
+      != now.first_where(rule => not skipped.has(rule.rep))
+}
+
+fn has_new_first_rule(was: Company, move: Move, world: World) -> Bool {
+  claim result == alters_first_rule(was, move, world)
+
+  if world.companies.field(was.id, "owner") == was.owner { return false }
+  before = rules.matches(world.rules, world.companies, was.id, was.owner).rules
+  now = world.matches(was.id).rules
+  skipped = move.passed_over.filter(name => before.any(rule => rule.rep == name))
+  before.first_where(rule => not skipped.has(rule.rep))
+    != now.first_where(rule => not skipped.has(rule.rep))
+}
+
+// Going by the rules again could undo what was approved, as when two reps trade their books.
+spec fn is_redirected(top: Text, moves: [Move], world: World) -> Bool {
+  any move in moves {
+    any was in move.family.companies { was.id == top and alters_first_rule(was, move, world) }
+  }
+}
+
+fn redirected_among(tops: Set<Text>, moves: [Move], world: World) -> Set<Text> {
+  claim every top: Text {
+    result.has(top) == (tops.has(top) and is_redirected(top, moves, world))
+  }
+
+  var found = Set<Text>()
+  for move in moves {
+    for was in move.family.companies {
+      if tops.has(was.id) and has_new_first_rule(was, move, world) { found.add(was.id) }
+    }
+  }
+
+  found
+}
+
+spec fn has_hold(top: Text, world: World) -> Bool {
+  any family: Family {
+    family.top == top
+      and customers.is_family(family, world.companies, world.deals)
+      and world.companies.is_held(family)
+  }
+}
+
+fn is_on_hold(top: Str, world: World) -> Bool {
+  claim result == has_hold(top, world)
+
+  world.family(top) is some(family) and world.companies.has_hold_in(family)
+}
+
 // Plans afresh for each company of an overtaken or undone move, in whichever family it's in now.
 // The plan should have no valid moves left, since this sets no room aside for them.
 pub fn draft(moves: [Move], standings: [Standing], world: World) -> Draft {
   claim planner.are_justified(result.moves, world) and planner.respects_owners(result.moves, world)
   claim every id: Text {
-    if needs_follow_up(id, moves, standings, world) { planner.covers(result, id, world) }
+    if needs_follow_up(id, moves, standings, world) {
+      if world.companies.top_parent(id) is some(top)
+          and is_redirected(top, moves, world)
+          and not has_hold(top, world) {
+        result.left_out.has(LeftOut { company: top, reason: :owner_changed })
+      } else {
+        planner.covers(result, id, world)
+      }
+    }
   }
+
+  claim every move in result.moves { not is_redirected(move.family.top, moves, world) }
 
   // It moves no family that those moves have nothing to do with.
   claim every move in result.moves {
@@ -54,7 +125,17 @@ pub fn draft(moves: [Move], standings: [Standing], world: World) -> Draft {
     }
   }
 
-  planner.draft(world, companies_to_cover(moves, standings, world))
+  ids = companies_to_cover(moves, standings, world)
+  tops = Set.of(ids.filter_map(id => world.companies.top_parent_of(id)))
+  var staying = redirected_among(tops, moves, world)
+  staying.retain(top => not is_on_hold(top, world))  // The planner lists the hold instead.
+
+  rest = planner.draft(
+    world,
+    ids.filter(id => not (world.companies.top_parent_of(id) is some(top) and staying.has(top))),
+  )
+  listed = staying.map(top => LeftOut { company: top, reason: :owner_changed })
+  Draft { ..rest, left_out: planner.in_order(rest.left_out + listed) }
 }
 
 // The background is ignored, so that a plan which is under review isn't drafted again for it.

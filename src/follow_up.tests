@@ -31,7 +31,7 @@ const reason = ": the rules test its owner, which has changed"
 test "under rules on owner, a follow-up moves and lists the families that a model does" {
   set_time_limit(120s)
   var rng = random.new(1), listed = 0
-  for _ in 0..5000 {
+  for _ in 0..15_000 {
     (friday, outcome) = draw_history(edit rng)
     drafted = follow_up_of(friday, outcome) else continue
     expect model.from_plan(drafted.moves) == model.follow_up(outcome, friday)

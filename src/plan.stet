@@ -29,6 +29,7 @@ pub type Reason =
   | unreadable(column: Text)
   | broken_tree
   | on_hold(why: Text)
+  | owner_changed
 
 pub data LeftOut { company: Text, reason: Reason }
 

@@ -350,10 +350,11 @@ fn draft_without_holds(candidates: [Candidate], world: World) -> Draft {
   Draft { moves, left_out: stuck }
 }
 
-fn in_order(take listed: List<LeftOut>) -> List<LeftOut> {
+// Companies that are in no family stay first, and the rest are in order of id.
+pub fn in_order(take listed: List<LeftOut>) -> List<LeftOut> {
   claim every left: LeftOut { result.has(left) == (old listed).has(left) }
 
-  listed.sort_by(left => left.company[..])
+  listed.sort_by(left => if left.reason is :broken_tree { "" } else { left.company[..] })
   listed
 }
 
@@ -401,7 +402,7 @@ pub fn draft(world: World, company_ids: [Text]) -> Draft {
   proof owners_come_first(moves, world)
   prove every left in held { not has_move(moves, left.company) }
 
-  drafted = Draft { moves, left_out: left_out + in_order(stuck + held) }
+  drafted = Draft { moves, left_out: in_order(left_out + stuck + held) }
   prove every candidate in candidates { deals_with(drafted, candidate.family, world) }
   prove every candidate in all { lists_holds(drafted.left_out, candidate.family, world) }
   prove every candidate in all {

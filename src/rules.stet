@@ -47,25 +47,31 @@ spec fn Test.accepts(self, value: Text) -> Bool? {
   }
 }
 
-spec fn Condition.outcome(self, companies: Companies, id: Text) -> Bool? {
+spec fn Condition.outcome(self, companies: Companies, id: Text, owner: Text?) -> Bool? {
+  if @column == "owner" and owner is some(rep) { return @test.accepts(rep) }
   @test.accepts(try companies.value(id, @column))
 }
 
 // A rule that's neither met nor ruled out depends on a number that can't be read.
-pub spec fn Rule.is_met(self, companies: Companies, id: Text) -> Bool {
-  every condition in @conditions { condition.outcome(companies, id) == true }
+pub spec fn Rule.is_met(self, companies: Companies, id: Text, owner: Text?) -> Bool {
+  every condition in @conditions { condition.outcome(companies, id, owner) == true }
 }
 
-pub spec fn Rule.is_ruled_out(self, companies: Companies, id: Text) -> Bool {
-  any condition in @conditions { condition.outcome(companies, id) == false }
+pub spec fn Rule.is_ruled_out(self, companies: Companies, id: Text, owner: Text?) -> Bool {
+  any condition in @conditions { condition.outcome(companies, id, owner) == false }
 }
 
-// The rules that the company meets, in order, as far as the first that can't be decided.
-pub spec fn rules_met(rules: [Rule], companies: Companies, id: Text) -> [Rule] {
+// The rules that the company meets, in order, as far as the first that can't be decided. With
+// an `owner`, it's those that it would meet if that were its owner.
+pub spec fn rules_met_under(rules: [Rule], companies: Companies, id: Text, owner: Text?) -> [Rule] {
   decided = rules.find_where(
-    rule => not rule.is_met(companies, id) and not rule.is_ruled_out(companies, id)
+    rule => not rule.is_met(companies, id, owner) and not rule.is_ruled_out(companies, id, owner)
   ) else rules.size
-  rules[..decided].filter(rule => rule.is_met(companies, id))
+  rules[..decided].filter(rule => rule.is_met(companies, id, owner))
+}
+
+pub spec fn rules_met(rules: [Rule], companies: Companies, id: Text) -> [Rule] {
+  rules_met_under(rules, companies, id, none)
 }
 
 // Returns none if the test needs a number, and the value isn't one.
@@ -136,13 +142,18 @@ pub fn check_columns(rules: [Rule], companies: Companies) {
 
 type Verdict = met | not_met | unreadable(column: Text)
 
-fn Rule.verdict(self, companies: Companies, id: Str) -> Verdict {
-  claim (result is :met) == @is_met(companies, id)
-  claim (result is :not_met) == @is_ruled_out(companies, id)
+fn Rule.verdict(self, companies: Companies, id: Str, owner: Text?) -> Verdict {
+  claim (result is :met) == @is_met(companies, id, owner)
+  claim (result is :not_met) == @is_ruled_out(companies, id, owner)
 
   var verdict = Verdict.met
   for condition in @conditions {
-    value = companies.field(id, condition.column) else panic("the columns have been checked")
+    value: Text = if condition.column == "owner" and owner is some(rep) {
+      rep
+    } else {
+      companies.field(id, condition.column) else panic("the columns have been checked")
+    }
+
     match condition.test.passes(value) {
       some(true) => {}
       some(false) => return :not_met
@@ -154,14 +165,14 @@ fn Rule.verdict(self, companies: Companies, id: Str) -> Verdict {
 }
 
 // `id` has to be a company, and the rules have to have passed `check_columns`.
-pub fn matches(rules: [Rule], companies: Companies, id: Str) -> Matches {
-  claim result.rules == rules_met(rules, companies, id)
+pub fn matches(rules: [Rule], companies: Companies, id: Str, owner: Text? = none) -> Matches {
+  claim result.rules == rules_met_under(rules, companies, id, owner)
 
   var met = List<Rule>()
   for at, rule in rules {
-    invariant met == rules[..at].filter(earlier => earlier.is_met(companies, id))
+    invariant met == rules[..at].filter(earlier => earlier.is_met(companies, id, owner))
 
-    match rule.verdict(companies, id) {
+    match rule.verdict(companies, id, owner) {
       :met => met.push(rule)
       :not_met => {}
       :unreadable(column) => return Matches { rules: met, unreadable: column }
@@ -176,15 +187,19 @@ pub proof fn same_values_meet_the_same(rules: [Rule], one: Companies, other: Com
   claim rules_met(rules, one, id) == rules_met(rules, other, id)
 
   prove every rule in rules {
-    rule.is_met(one, id) == rule.is_met(other, id)
-      and rule.is_ruled_out(one, id) == rule.is_ruled_out(other, id)
+    rule.is_met(one, id, none) == rule.is_met(other, id, none)
+      and rule.is_ruled_out(one, id, none) == rule.is_ruled_out(other, id, none)
   }
 
   // Without these steps, the proof needs a long search.
-  prove rules.find_where(rule => not rule.is_met(one, id) and not rule.is_ruled_out(one, id))
-    == rules.find_where(rule => not rule.is_met(other, id) and not rule.is_ruled_out(other, id))
+  prove rules.find_where(
+    rule => not rule.is_met(one, id, none) and not rule.is_ruled_out(one, id, none)
+  )
+    == rules.find_where(
+      rule => not rule.is_met(other, id, none) and not rule.is_ruled_out(other, id, none)
+    )
   prove every end in 0..=rules.size {
-    rules[..end].filter(rule => rule.is_met(one, id))
-      == rules[..end].filter(rule => rule.is_met(other, id))
+    rules[..end].filter(rule => rule.is_met(one, id, none))
+      == rules[..end].filter(rule => rule.is_met(other, id, none))
   }
 }
