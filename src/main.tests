@@ -302,6 +302,51 @@ test "an overtaken move's reason names only the fields that fail" with scenarios
   })
 }
 
+const similar_ids = Files {
+  companies: "id,parent,owner,region\n001Gv7qJ,,ann,East\n001Gv7qj,,ann,West\n001Gv7qk,,ann,East\n",
+  deals: "id,company,owner,stage\n",
+  rules: "rep,ID,region\nbob,001Gv7qJ|001Gv7qK,\ncy,,west\n",
+  reps: "rep,capacity\nbob,3\ncy,3\n",
+}
+
+test "a rule for one account doesn't move another whose id only differs in case" with scenarios {
+  with_files(similar_ids, () => {
+    expect run_command("crm plan q1") == CommandResult {
+      stdout: """
+        Plan q1: 2 moves
+        001Gv7qJ -> bob: 1 company, 0 open deals
+          rule on line 2: id is 001Gv7qJ (001Gv7qJ|001Gv7qK)
+          bob has 0 of 3, and gains 1
+          company 001Gv7qJ, with ann
+        001Gv7qj -> cy: 1 company, 0 open deals
+          rule on line 3: region is West (west)
+          cy has 0 of 3, and gains 1
+          company 001Gv7qj, with ann
+        Left as it is: 1 family that no rule matches
+
+        """,
+    }
+  })
+}
+
+// The plan is edited to be what was drafted when ids ignored case, with or without the rule's cell.
+test "a saved move that only matched by ignoring an id's case is overtaken" with scenarios {
+  with_files(Files { ..similar_ids, rules: "rep,id\nbob,001Gv7qj\n" }, () => {
+    (cell, reason) = each(
+      (`"001Gv7qJ"`, `id is "001Gv7qj", which doesn't match 001Gv7qJ`),
+      ("null", "the rules now choose nobody"),
+    )
+
+    expect run_command("crm plan q1").exit_code == 0
+    edit_file("plans/q1.json", `"cell": "001Gv7qj"`, "\"cell\": {cell}")
+    edit_file("rules.csv", "7qj", "7qJ")
+    expect run_command("crm approve q1 --by dana").exit_code == 0
+    applied = run_command("crm apply q1")
+    expect applied.stdout.starts_with("Overtaken: 001Gv7qj -> bob\n  {reason}\n")
+    expect applied.exit_code == 1 and contents("companies.csv") == similar_ids.companies
+  })
+}
+
 const plan_without_cells: [u8] = embed "golden/plan_without_cells.json"
 
 // The example's plan, as it was saved before plans had the rules' cells.
