@@ -146,6 +146,13 @@ fn Rule.verdict(self, companies: Companies, id: Str, owner: Text?) -> Verdict {
   claim (result is :met) == @is_met(companies, id, owner)
   claim (result is :not_met) == @is_ruled_out(companies, id, owner)
 
+  // A rule that lists accounts is never met by one that it doesn't list.
+  claim every condition in @conditions {
+    if result is :met and condition.column == "id" and condition.test is :one_of(words) {
+      words.has(id)
+    }
+  }
+
   var verdict = Verdict.met
   for condition in @conditions {
     value: Text = if condition.column == "owner" and owner is some(rep) {

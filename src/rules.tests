@@ -78,3 +78,14 @@ test "a dash doesn't make a range, and a bar at the end allows a blank" {
   expect reps_for("rep,size\nann,10-99\n", ",10-99") == "ann"
   expect reps_for("rep,region\nann,East|\n", each("East,", ",")) == "ann"
 }
+
+test "a word matches in its exact case under id, and in any case under every other heading" {
+  column = each("id", "owner", "region", "id2")
+  (word, value) = (each("ab", "Ab", "aB", "AB", "b"), each("ab", "Ab", "aB", "AB"))
+  (heading, cell) = (each(column, column.upper_ascii()), each(word, "x | {word}"))
+  rules = read_rules(sheet.parse("rules.csv", "rep,{heading}\nbob,{cell}\n"))
+  text = "ID,parent,owner,region,id2\n{value},,{value},{value},{value}\n"
+  companies = Companies.of(sheet.parse("companies.csv", text))
+  expect (matches(rules, companies, value).rules.size == 1)
+    == (word == value or (column != "id" and word != "b"))
+}
