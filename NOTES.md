@@ -28,8 +28,8 @@
 ## Other rules
 - The customer files are two CSV files in a folder, companies.csv and deals.csv, which other people
   and programs go on editing.
-- Headings, stages and the words in rules ignore ASCII case. Ids, reps, teams and the prefix `team:`
-  don't. Spaces around a cell and rows that are all blank are ignored.
+- Headings, stages and the words in rules ignore ASCII case, except for a word under `id`. Ids, reps,
+  teams and the prefix `team:` don't. Spaces around a cell and rows that are all blank are ignored.
 - A quote is an ordinary character in a cell that doesn't begin with one, even if only a space comes
   before it. So the stage ` "won"` counts as open.
 - A row is ignored, and kept as it's written, if its id, owner and parent (for a deal, company) are all
@@ -90,7 +90,8 @@
 - `apply` looks for its next move from just after the plan's latest finished one, and then around from
   the top. That decides between two moves that want the same room.
 - A plan shows each tested field beside its rule's cell, as in `employees is 5200 (1000..)`. An
-  overtaken move's reason names only the fields that fail.
+  overtaken move's reason names only the fields that fail. One that fails though it hasn't changed is
+  given as `id is "001Gv7qj", which doesn't match 001Gv7qJ`.
 - Being overtaken isn't final. If the edit is undone, the move is valid again.
 - Nor is being undone. It lasts while something that the move handed over is back with the recorded
   owner, even if a later plan put it there. A change to a third rep alone isn't an undoing.

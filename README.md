@@ -38,6 +38,9 @@ an error, or 101 if its output can't be written.
 | reps.csv | rep, capacity, and optionally team | The most companies that the rep may have, and their one team or a blank. |
 | rules.csv | rep, and any columns of companies.csv | The rep may be a team, such as `team:west`. Any other cell is blank for anything, `West\|North` for either, or a range with its ends, such as `10..99` or `1000..`. |
 
+A word in a rule ignores case, except under `id`. A saved move that only matched by ignoring an id's
+case is overtaken.
+
 A family goes to the first rule that its top parent matches and that has a rep with room for all of it.
 Plans, approvals and a journal of every change are kept in plans/. Don't remove the journal, or the
 spare.csv that an interruption may leave, since they're how it knows what has moved.

@@ -73,6 +73,9 @@ fn fact_changes(move: Move, world: World) -> List<Text> {
       else return "the column {fact.column} is gone"
     if recheck.still_holds(fact, value) {
       none
+    } else if value == fact.value and fact.cell is some(cell) {
+      // A saved plan may have matched an id by ignoring its case.
+      "{fact.column} is \"{value}\", which doesn't match {cell}"
     } else {
       "{fact.column} was \"{fact.value}\", and is now \"{value}\""
     }

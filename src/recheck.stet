@@ -25,7 +25,11 @@ pub fn choice(move: Move, world: World) -> Text? {
 
 spec fn allows(fact: Fact, field: Text?) -> Bool {
   value = field else return false
-  if fact.cell is some(cell) { rules.cell_accepts(cell, value) } else { value == fact.value }
+  if fact.cell is some(cell) {
+    rules.cell_accepts(fact.column, cell, value)
+  } else {
+    value == fact.value
+  }
 }
 
 // `field` is the value that's in the file now, or none if its column is gone.
@@ -33,7 +37,11 @@ pub fn still_holds(fact: Fact, field: Text?) -> Bool {
   claim result == allows(fact, field)
 
   value = field else return false
-  if fact.cell is some(cell) { rules.passes_cell(cell, value) } else { value == fact.value }
+  if fact.cell is some(cell) {
+    rules.passes_cell(fact.column, cell, value)
+  } else {
+    value == fact.value
+  }
 }
 
 // All that a move assumes, apart from room.

@@ -36,9 +36,11 @@ fn parse_test(cell: Str) -> Test? {
 }
 
 // It's none if the test needs a number, and the value isn't one.
-spec fn Test.accepts(self, value: Text) -> Bool? {
+spec fn Test.accepts(self, column: Text, value: Text) -> Bool? {
   match self {
-    :one_of(words) => any word in words { word.equals_no_case_ascii(value) }
+    :one_of(words) => any word in words {
+      word == value or (column != "id" and word.equals_no_case_ascii(value))
+    }
     :between(low, high) => {
       if value == "" { return false }
       number = try Number.read(value)
@@ -48,8 +50,8 @@ spec fn Test.accepts(self, value: Text) -> Bool? {
 }
 
 spec fn Condition.outcome(self, companies: Companies, id: Text, owner: Text?) -> Bool? {
-  if @column == "owner" and owner is some(rep) { return @test.accepts(rep) }
-  @test.accepts(try companies.value(id, @column))
+  if @column == "owner" and owner is some(rep) { return @test.accepts(@column, rep) }
+  @test.accepts(@column, try companies.value(id, @column))
 }
 
 // A rule that's neither met nor ruled out depends on a number that can't be read.
@@ -75,10 +77,12 @@ pub spec fn rules_met(rules: [Rule], companies: Companies, id: Text) -> [Rule] {
 }
 
 // Returns none if the test needs a number, and the value isn't one.
-fn Test.passes(self, value: Str) -> Bool? {
-  claim result == @accepts(value)
+fn Test.passes(self, column: Str, value: Str) -> Bool? {
+  claim result == @accepts(column, value)
 
   match self {
+    // Two companies' ids may differ only in case.
+    :one_of(words) if column == "id" => words.any(word => word == value)
     :one_of(words) => words.any(word => word.equals_no_case_ascii(value))
     :between(low, high) => {
       if value.is_empty() { return false }
@@ -88,16 +92,16 @@ fn Test.passes(self, value: Str) -> Bool? {
   }
 }
 
-pub spec fn cell_accepts(cell: Text, value: Text) -> Bool {
-  parse_test(cell) is some(test) and test.accepts(value) == true
+pub spec fn cell_accepts(column: Text, cell: Text, value: Text) -> Bool {
+  parse_test(cell) is some(test) and test.accepts(column, value) == true
 }
 
 // Returns whether a value passes a cell that was copied from rules.csv. One that a range can't read
 // doesn't.
-pub fn passes_cell(cell: Str, value: Str) -> Bool {
-  claim result == cell_accepts(cell, value)
+pub fn passes_cell(column: Str, cell: Str, value: Str) -> Bool {
+  claim result == cell_accepts(column, cell, value)
 
-  parse_test(cell) is some(test) and test.passes(value) == true
+  parse_test(cell) is some(test) and test.passes(column, value) == true
 }
 
 pub fn read_rules(sheet: Sheet) -> List<Rule> {
@@ -161,7 +165,7 @@ fn Rule.verdict(self, companies: Companies, id: Str, owner: Text?) -> Verdict {
       companies.field(id, condition.column) else panic("the columns have been checked")
     }
 
-    match condition.test.passes(value) {
+    match condition.test.passes(condition.column, value) {
       some(true) => {}
       some(false) => return :not_met
       none => verdict = :unreadable(condition.column)
