@@ -221,6 +221,48 @@ test "nor does a new rep who has no capacity yet" with scenarios {
   })
 }
 
+test "nor does a line that looks empty, which is kept" with scenarios {
+  with_approved_plan(example, () => {
+    companies = example.companies.replace("\nbolt", "\n,,\nbolt") + "\t\n"
+    deals = example.deals + " \n"
+    write_files(Files {
+      companies,
+      deals,
+      rules: example.rules + "  ",
+      reps: " \n{example.reps}, , ,,\n",
+    })
+
+    expect run_command("crm apply q1") == CommandResult {
+      stdout: """
+        Moved acme (Acme Group) -> bob: 2 companies, 2 open deals
+        Moved bolt (Bolt Foods) -> dee: 1 company, 0 open deals
+        Moved core (Core Health) -> cy: 1 company, 1 open deal
+        Plan q1: 3 finished, 0 still valid, 0 overtaken
+
+        """,
+    }
+
+    expect contents("companies.csv")
+      == companies
+        .replace("Group,,ann", "Group,,bob")
+        .replace("acme,cy", "acme,bob")
+        .replace("Foods,,ann", "Foods,,dee")
+        .replace("Health,,bob", "Health,,cy")
+    expect contents("deals.csv")
+      == deals
+        .replace("d1,acme,ann", "d1,acme,bob")
+        .replace("acme-uk,cy", "acme-uk,bob")
+        .replace("core,bob", "core,cy")
+  })
+}
+
+test "a short row with something in it still stops the command" with scenarios {
+  with_files(Files { ..example, deals: example.deals + " \n ,acme\n" }, () => {
+    expect run_command("crm plan q1")
+      == refusal("deals.csv: line 7: a row has a different number of cells than the header")
+  })
+}
+
 test "to every command, a rep with a blank capacity is one who isn't listed" with scenarios {
   with_approved_plan(example, () => {
     (rep, capacity) = each(("ann", 5), ("bob", 3), ("cy", 3), ("dee", 3))
