@@ -143,3 +143,37 @@ test "a cell that does begin with one has to end with it" {
   expect problem_with("id,x\na,1\"\nb,\"2\n") == "a.csv: line 3: a quote isn't closed"
   expect problem_with("id,x\na,1\"\nb,\"2\"3\n").starts_with("a.csv: line 3: there's text after")
 }
+
+// Every line of up to four of these cells.
+fn short_lines() -> List<Text> {
+  cells: List<Text> = ["", " ", "\t", `" "`, "x"]
+  var lines = copy cells
+  for _ in 0..3 {
+    lines = cells + lines.flat_map(line => cells.map(cell => "{line},{cell}"))
+  }
+
+  lines
+}
+
+test "a line of blank cells is an empty line wherever it is, and any other needs every cell" {
+  (at, start, ending, last) =
+    (each(0..=3), each("", "\u{feff}"), each("\n", "\r\n"), each("", "\n"))
+  rows: List<Text> = ["id,owner", "a,ann", "b,cy"]
+  (above, below) = (
+    rows[..at].map(row => "{row}{ending}").join(""),
+    rows[at..].map(row => "{ending}{row}").join(""),
+  )
+  empty = parse("a.csv", "{start}{above}{below}{last}")
+  for line in short_lines() {
+    text = "{start}{above}{line}{below}{last}"
+    if not line.contains("x") {
+      sheet = parse("a.csv", text)
+      expect sheet.columns == empty.columns
+      expect sheet.rows.map(row => (row.line, row.cells))
+        == empty.rows.map(row => (row.line, row.cells))
+      expect with_owner(text, "a", "bob") == text.replace("ann", "bob").bytes
+    } else if line.count(",") != 1 {
+      expect problem_with(text).ends_with("a different number of cells than the header")
+    }
+  }
+}
