@@ -29,7 +29,8 @@
 - The customer files are two CSV files in a folder, companies.csv and deals.csv, which other people
   and programs go on editing.
 - Headings, stages and the words in rules ignore ASCII case, except for a word under `id`. Ids, reps,
-  teams and the prefix `team:` don't. Spaces around a cell and rows that are all blank are ignored.
+  teams and the prefix `team:` don't. Spaces around a cell are ignored.
+- A line whose cells are all blank is ignored and kept, however many it has, and even above the header.
 - A quote is an ordinary character in a cell that doesn't begin with one, even if only a space comes
   before it. So the stage ` "won"` counts as open.
 - A row is ignored, and kept as it's written, if its id, owner and parent (for a deal, company) are all

@@ -74,13 +74,17 @@ pub fn parse(file_name: Literal, bytes: [u8]) -> Sheet {
   {
     // A named_reader would refuse any repeated heading, even one that nothing here uses.
     var reader = csv.reader(text, ',')
-    if reader.next() { columns = reader.row.map(name => name.trim().lower_ascii()) }
     while reader.next() {
+      if reader.row.all(cell => cell.is_blank()) { continue }
+      if columns.is_empty() {
+        columns = reader.row.map(name => name.trim().lower_ascii())
+        continue
+      }
+
       if reader.row.size != columns.size {
         fail csv.ParseError { line: reader.line, kind: :wrong_cell_count }
       }
 
-      if reader.row.all(cell => cell.is_blank()) { continue }
       cells: List<Text> = reader.row.map(cell => "{cell.trim()}")
       rows.push(Row { line: reader.line, cells, source: [] })
     }
