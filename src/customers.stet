@@ -25,6 +25,7 @@ pub type Companies {
   tree: Tree,
 }
   claim @sheet.columns.get(@id_column) == "id"
+  claim @id_column == @sheet.columns.find_where(name => name == "id")
   claim @sheet.columns.get(@parent_column) == "parent"
   claim @sheet.columns.get(@owner_column) == "owner"
   claim @hold_column == @sheet.columns.find_where(name => name == "hold")
@@ -113,6 +114,7 @@ pub spec fn Companies.value(self, id: Text, column: Text) -> Text? {
 // Returns none if the company or the column is gone.
 pub fn Companies.field(self, id: Str, column: Str) -> Text? {
   claim result == @value(id, column)
+  claim if column == "id" and result is some(value) { value == id }
 
   row = @sheet.rows[try @row_of.get(id)]
   row.cells[try @sheet.columns.find_where(name => name == column)]

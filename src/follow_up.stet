@@ -70,21 +70,6 @@ spec fn is_redirected(top: Text, moves: [Move], world: World) -> Bool {
   }
 }
 
-fn redirected_among(tops: Set<Text>, moves: [Move], world: World) -> Set<Text> {
-  claim every top: Text {
-    result.has(top) == (tops.has(top) and is_redirected(top, moves, world))
-  }
-
-  var found = Set<Text>()
-  for move in moves {
-    for was in move.family.companies {
-      if tops.has(was.id) and has_new_first_rule(was, move, world) { found.add(was.id) }
-    }
-  }
-
-  found
-}
-
 spec fn has_hold(top: Text, world: World) -> Bool {
   any family: Family {
     family.top == top
@@ -97,6 +82,40 @@ fn is_on_hold(top: Str, world: World) -> Bool {
   claim result == has_hold(top, world)
 
   world.family(top) is some(family) and world.companies.has_hold_in(family)
+}
+
+// A family with a hold is left to the planner, which lists that instead.
+fn tops_to_leave(tops: Set<Text>, moves: [Move], world: World) -> Set<Text> {
+  claim every top: Text {
+    result.has(top)
+      == (tops.has(top) and is_redirected(top, moves, world) and not has_hold(top, world))
+  }
+
+  var found = Set<Text>()
+  for at, move in moves {
+    invariant every top: Text {
+      found.has(top)
+        == (tops.has(top) and is_redirected(top, moves[..at], world) and not has_hold(top, world))
+    }
+
+    for done, was in move.family.companies {
+      invariant every top: Text {
+        is_seen = is_redirected(top, moves[..at], world)
+          or move.family.companies[..done].any(
+            each => each.id == top and alters_first_rule(each, move, world)
+          )
+        found.has(top) == (tops.has(top) and is_seen and not has_hold(top, world))
+      }
+
+      if tops.has(was.id)
+          and has_new_first_rule(was, move, world)
+          and not is_on_hold(was.id, world) {
+        found.add(was.id)
+      }
+    }
+  }
+
+  found
 }
 
 // Plans afresh for each company of an overtaken or undone move, in whichever family it's in now.
@@ -127,15 +146,51 @@ pub fn draft(moves: [Move], standings: [Standing], world: World) -> Draft {
 
   ids = companies_to_cover(moves, standings, world)
   tops = Set.of(ids.filter_map(id => world.companies.top_parent_of(id)))
-  var staying = redirected_among(tops, moves, world)
-  staying.retain(top => not is_on_hold(top, world))  // The planner lists the hold instead.
-
-  rest = planner.draft(
-    world,
-    ids.filter(id => not (world.companies.top_parent_of(id) is some(top) and staying.has(top))),
-  )
+  staying = tops_to_leave(tops, moves, world)
+  others =
+    ids.filter(id => not (world.companies.top_parent_of(id) is some(top) and staying.has(top)))
+  var drafted = planner.draft(world, others)
+  spec rest = drafted
   listed = staying.map(top => LeftOut { company: top, reason: :owner_changed })
-  Draft { ..rest, left_out: planner.in_order(rest.left_out + listed) }
+  drafted.left_out = planner.in_order(drafted.left_out + listed)
+
+  prove every id in ids {
+    if world.companies.top_parent(id) is some(top) {
+      tops.has(top)
+        and staying.has(top) == (is_redirected(top, moves, world) and not has_hold(top, world))
+    }
+  }
+
+  prove every top in staying {
+    drafted.left_out.has(LeftOut { company: top, reason: :owner_changed })
+  }
+
+  prove every left in rest.left_out { drafted.left_out.has(left) }
+  prove every id in others { planner.covers(drafted, id, world) } by {
+    planner.more_listed(rest, drafted, id, world)
+  }
+
+  prove every move in rest.moves { not has_hold(move.family.top, world) } by {
+    moved_has_no_hold(move, rest.moves, world)
+  }
+
+  drafted
+}
+
+proof fn moved_has_no_hold(move: Move, moves: [Move], world: World) {
+  require moves.has(move), planner.are_justified(moves, world)
+  claim not has_hold(move.family.top, world)
+
+  prove recheck.facts_hold(move, world)
+  prove every family: Family {
+    if family.top == move.family.top and customers.is_family(family, world.companies, world.deals) {
+      family == move.family
+    }
+  } by {
+    if family.top == move.family.top and customers.is_family(family, world.companies, world.deals) {
+      customers.family_is_unique(family, move.family, world.companies, world.deals)
+    }
+  }
 }
 
 // The background is ignored, so that a plan which is under review isn't drafted again for it.

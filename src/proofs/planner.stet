@@ -80,3 +80,10 @@ proof fn owner_comes_first(move: Move, world: World, earlier: [Move], top: Compa
   prove world.roster.stands_for(top.owner, top.owner)
   prove move.passed_over.size == 0
 }
+
+// Listing more families leaves the others covered.
+pub proof fn more_listed(was: Draft, now: Draft, id: Text, world: World) {
+  require covers(was, id, world), now.moves == was.moves
+  require every left in was.left_out { now.left_out.has(left) }
+  claim covers(now, id, world)
+}
