@@ -77,8 +77,6 @@ proof fn owner_comes_first(move: Move, world: World, earlier: [Move], top: Compa
   customers.ids_are_unique(world.companies, world.deals)
   prove move.family.companies.has(top)
   owner_is_first_choice(met, move.family, world.roster, top)
-  prove world.roster.stands_for(top.owner, top.owner)
-  prove move.passed_over.size == 0
 }
 
 // Listing more families leaves the others covered.
