@@ -110,8 +110,8 @@
   somebody has given it to a third rep, or has moved its company after it by hand. The run that
   moved it takes it back even if companies.csv can't be read, but a later one needs that file.
 - If spare.csv has been written to since a kill, a move whose plan has been edited or removed isn't
-  finished, and a companies.csv that can't be read stops the command. If the spare is a version of
-  deals.csv, it counts as the one with the deals moved only if it has all of them with the new rep.
+  finished, and a plan or a companies.csv that can't be read stops the command. If the spare is a version
+  of deals.csv, it counts as the one with the deals moved only if it has all of them with the new rep.
 - A last line of the journal that a crash could have torn is dropped. Any other line that can't be
   read stops `plan`, `status`, `loads` and `apply`, and is left as it is.
 - Only one `apply` runs in a folder at a time, and a second is refused.

@@ -3,7 +3,7 @@
 // A rename would destroy an edit that came just before it. So the new version is written as a
 // spare, and then exchanged with the file in one system call. The spare is then whatever was really
 // replaced, and is put back if that isn't what was read. The spare also shows a later run whether
-// the exchange happened, however the file has been edited since, unless it has been written to too.
+// the exchange happened, however the file has been edited since, so long as nobody writes to it.
 import error
 import file_details
 import io
@@ -45,10 +45,7 @@ pub fn replace<E>(
   }
 
   name = change.file.file_name
-  copied = stage(space, name, change.now, at: spare) catch io.Error { reason: :missing, .. } {
-    return false
-  }
-
+  copied = stage(space, name, change.now, at: spare)
   swap = Swap {
     file: change.file,
     old_sha256: digest_of(change.was),
@@ -69,13 +66,12 @@ pub fn replace<E>(
   settle(space, edit journal, swap)
 }
 
-// Writes another version of a file, and returns the mode and owner that it copied. If an editor has
-// renamed the file away, it fails with `missing` and leaves nothing there.
+// Writes another version of a file, and returns the mode and owner that it copied.
 fn stage(space: Workspace, name: Str, bytes: [u8], at: Str) -> Access {
   var copied: Access? = none
   space.folder.stage_with(name, at: at, mode: 0o600, fill: add => {
     // The library copies nothing from a file that's missing for a moment, and doesn't say so.
-    original = space.folder.open(name)
+    original = space.open(name)
     copied = access.of(original)
     if access.at(space.folder, at) != copied {
       _ = file_details.copy_permissions(original, space.folder.open(at))
