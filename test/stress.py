@@ -108,6 +108,40 @@ def racing_writer():
     check_moved(folder, 100)
 
 
+def racing_chmods():
+    """Each chmod comes during a run, which is killed a little later."""
+    folder = approved_folder("modes", 60, 60)
+    paths = [Path(folder, "companies.csv"), Path(folder, "deals.csv")]
+    for mode in [0o600, 0o640, 0o660] * 10:
+        process = subprocess.Popen([PROGRAM, folder, "apply", "q1"], stdout=subprocess.DEVNULL)
+        time.sleep(random.uniform(0.005, 0.04))
+        for path in paths:
+            path.chmod(mode)
+        time.sleep(random.uniform(0, 0.02))
+        process.kill()
+        process.wait()
+        assert run(folder, "status", "q1").returncode == 0
+        assert [path.stat().st_mode & 0o7777 for path in paths] == [mode, mode]
+
+
+def kills_and_sed():
+    """sed -i saves each file anew, and a real disk may give it an inode that another has just freed."""
+    folder = approved_folder("sed", 200, 200)
+    for _ in range(30):
+        apply_until_killed(folder, "q1")
+        count = len(moved_families(folder, "companies.csv"))
+        paths = list(Path(folder).rglob("*.csv"))
+        random.shuffle(paths)
+        subprocess.run(["sed", "-i", "1s/$/ /", *paths], check=True)
+        if run(folder, "status", "q1").returncode != 0:
+            [conflict] = Path(folder).glob("*.conflict.csv")
+            conflict.unlink()
+
+        status = run(folder, "status", "q1").stdout
+        assert status.endswith(f": {count} finished, {200 - count} still valid, 0 overtaken\n"), status
+        check_moved(folder, count)
+
+
 def large_files():
     folder = approved_folder("many", 50_000, 20)
     assert run(folder, "apply", "q1").returncode == 0
@@ -171,8 +205,27 @@ def holds():
     assert moved_families(folder, "companies.csv") == {str(family) for family in range(1, 20, 2)}
 
 
+def large_trade():
+    """Every company of a plan that goes by owner is handed over by hand, without its deal."""
+    folder = approved_folder("trade", 50_000, 1)
+    Path(folder, "rules.csv").write_text("rep,owner\nbob,ann\nann,bob\n")
+    Path(folder, "reps.csv").write_text("rep,capacity\nann,150000\nbob,150000\n")
+    assert run(folder, "plan", "trade").returncode == 0
+    assert run(folder, "approve", "trade", "--by", "dana").returncode == 0
+    companies = Path(folder, "companies.csv")
+    companies.write_text(companies.read_text().replace(",ann,", ",bob,"))
+
+    result = run(folder, "apply", "trade")
+    left = re.findall(r"^Left as it is: (.*): the rules test its owner", result.stdout, re.M)
+    assert result.returncode == 1 and left == sorted(f"{family}-0" for family in range(50_000))
+    assert "\nNo follow-up plan" in result.stdout
+
+
 kills()
 racing_writer()
+racing_chmods()
+kills_and_sed()
 large_files()
 teams()
 holds()
+large_trade()
