@@ -4,6 +4,10 @@
 - **Should `apply` refuse a customer file whose owner it can't keep?** It doesn't, which is the one
   exception to rule 14. Linux only lets root give a file away, so a colleague's file becomes that of
   whoever runs `apply`. Refusing would let any colleague's save block every move, against rule 4.
+- **Should a follow-up also compare a family's later rules?** It only compares the first, as the ticket
+  says. Take `cy,`, `bob,ann` and `ann,bob` under `rep,owner`. If cy fills up after approval,
+  q1-followup-1 gives ann's family to bob. Its first rule is still cy's, so `apply q1` then offers to give
+  it back. Rule 16 holds for q1's own rep, but not for the one whom that follow-up approved.
 
 ## Rules that must always hold
 1. Nothing moves unless it's in the plan that was approved, exactly as it was approved.
@@ -30,7 +34,7 @@
   and programs go on editing.
 - Headings, stages and the words in rules ignore ASCII case, except for a word under `id`. Ids, reps,
   teams and the prefix `team:` don't. Spaces around a cell are ignored.
-- A line whose cells are all blank is ignored and kept, however many it has, and even above the header.
+- A line whose cells are all blank counts as empty however many it has, and even above the header.
 - A quote is an ordinary character in a cell that doesn't begin with one, even if only a space comes
   before it. So the stage ` "won"` counts as open.
 - A row is ignored, and kept as it's written, if its id, owner and parent (for a deal, company) are all

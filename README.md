@@ -39,7 +39,7 @@ an error, or 101 if its output can't be written.
 | rules.csv | rep, and any columns of companies.csv | The rep may be a team, such as `team:west`. Any other cell is blank for anything, `West\|North` for either, or a range with its ends, such as `10..99` or `1000..`. |
 
 A word in a rule ignores case, except under `id`. A saved move that only matched by ignoring an id's
-case is overtaken.
+case is overtaken. In any of the files, a line whose cells are all blank is ignored, and kept.
 
 A family goes to the first rule that its top parent matches and that has a rep with room for all of it.
 Plans, approvals and a journal of every change are kept in plans/. Don't remove the journal, or the
@@ -116,7 +116,8 @@ move passed over don't count. This goes for undone moves too, and a hold is list
     Left as it is: core: the rules test its owner, which has changed
 
 Such a family is left to be mended by hand, and may be split until then. A new plan goes by today's
-owners, so it would trade the books again.
+owners, so it would trade the books again. Only the first rule is compared, so if that rule's rep has
+no room now, a later rule on `owner` can still send the family back.
 
 ## Interruptions and other writers
 
@@ -143,7 +144,8 @@ owners, so it would trade the books again.
   One that slipped in just before the exchange is copied over just after it, or by the next command if
   `apply` is killed. So changing them on a spare.csv that's the old version counts as changing the file's.
   Only root may give a file away, so a colleague's file becomes yours. If you aren't in its group, it
-  loses that too, and its mode is narrowed.
+  loses that too, and its mode is narrowed. If a change slips in and is changed back before it has been
+  copied over, the first change stands.
 - It waits for a program that has a file open for writing, for up to `--wait` (30s). Linux only
   reveals that to the file's owner and root, so other users' scripts should take turns with it, as
   in `flock crm ./sync.sh`. Otherwise what they write to a file that has been replaced is lost.
@@ -169,7 +171,7 @@ Proved:
 - **Families, counts and rules.** A family is just the companies whose chain of parents ends at its top
   parent, and their open deals, each once. A rep's count is the number of companies that they own. A
   family's rules are those whose every cell its top parent passes, stopping at any rule that depends on
-  a number which can't be read.
+  a number which can't be read. A rule that lists words under `id` is only met by exactly those ids.
 - **When a move is made.** It's only begun if its plan is the one that was approved, the journal doesn't
   have it as finished, and its assumptions hold. The search for the next move misses none of those.
 - **What a move changes.** It gives its rep every company and open deal of its family, and changes no
@@ -202,8 +204,11 @@ Proved:
   with their count now and after the still valid moves. Making those moves doesn't change the counts
   that it foretells.
 - **Follow-up plans.** A follow-up is drafted by the same rules as a plan. It covers each family that now
-  has a company of an overtaken or undone move, and moves no other. If an earlier follow-up is offered
-  again, it has the same moves, but its list of holds and other families left may be out of date.
+  has a company of an overtaken or undone move, and moves no other. It has no move for a family whose
+  change of owner alters its first rule, and lists it for that unless it has a hold. That this keeps a
+  family from being moved just for reaching its approved rep is only tested, and only for first choices.
+  If an earlier follow-up is offered again, it has the same moves, but its list of holds and other
+  families left may be out of date.
 
 Checked on every move, straight from the rows: no company changes hands without its parent and its
 subsidiaries.
@@ -217,13 +222,15 @@ Only tested:
 - Reading a file only when it's whole.
 - Saving and loading plans, approvals and the journal, and that each command passes on the right ones.
 - That a move which is begun gets through. The claims would let it give up with an error.
-- Exchanging a file, telling afterward whether that happened, and the rest of what's said above about
-  kills, power cuts, errors and other writers.
+- Exchanging a file, keeping its mode and owner, telling afterward whether the exchange happened, and the
+  rest of what's said above about kills, power cuts, errors and other writers. A user who isn't root is
+  only tried on the simulated disk.
 - All that's printed and its order, including the warnings, "over by", why a team's member was chosen,
   why a family without a hold was left, and why a move was overtaken. That includes giving a hold in
   place of any other reason.
 
 The tests try kills, power cuts, disk errors, racing edits, slow saves and unusable files at each file
 operation on a simulated disk. They compare whole runs with a plain model (src/model.tests), with
-range rules, teams, holds, weekend edits, repeated interruptions, `loads`, undone moves and the
-follow-up plan. They also run the built program against real kills and a real racing writer.
+range rules, rules on `owner`, teams, holds, weekend edits, repeated interruptions, `loads`, undone moves
+and the follow-up plan. They also run the built program against real kills, a real racing writer, `chmod`
+and `sed -i`.

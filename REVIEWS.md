@@ -1,5 +1,8 @@
 # Reviews
 
+These findings below have been fixed since: the first review's bugs 1 and 2 and its rule on `id`, and the
+second's bugs 1 and 2 and its follow-up that reverses the plan. The rest are still open.
+
 ## 2027-01-09, of 361ad89 (holds)
 
 Tried on the built program:

@@ -118,8 +118,9 @@ fn tops_to_leave(tops: Set<Text>, moves: [Move], world: World) -> Set<Text> {
   found
 }
 
-// Plans afresh for each company of an overtaken or undone move, in whichever family it's in now.
-// The plan should have no valid moves left, since this sets no room aside for them.
+// Plans afresh for each company of an overtaken or undone move, in whichever family it's in now,
+// unless that family's change of owner has altered its first rule. The plan should have no valid
+// moves left, since this sets no room aside for them.
 pub fn draft(moves: [Move], standings: [Standing], world: World) -> Draft {
   claim planner.are_justified(result.moves, world) and planner.respects_owners(result.moves, world)
   claim every id: Text {
