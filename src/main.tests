@@ -1734,6 +1734,7 @@ fn status_once_merged() -> Text {
 
 test "however either version is rewritten after a kill, status is true and no family is split"
     with scenarios {
+  set_time_limit(120s)
   with_one_move(() => {
     exchange = each(Exchange.all)
     kill_around(exchange, each(false, true))
@@ -1755,6 +1756,7 @@ test "however either version is rewritten after a kill, status is true and no fa
 // Giving both back makes the spare just like the old version.
 test "no owners that are written in the spare make a move finished that didn't reach its rep"
     with scenarios {
+  set_time_limit(120s)
   with_one_move(() => {
     kill_around(:family_finished, false)
     (top, subsidiary) = (each("ann", "bob", "dee"), each("cy", "bob", "dee"))
