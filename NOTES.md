@@ -1,14 +1,5 @@
 # Notes
 
-## Open questions
-- **Should `apply` refuse a customer file whose owner it can't keep?** It doesn't, which is the one
-  exception to rule 14. Linux only lets root give a file away, so a colleague's file becomes that of
-  whoever runs `apply`. Refusing would let any colleague's save block every move, against rule 4.
-- **Should a follow-up also compare a family's later rules?** It only compares the first, as the ticket
-  says. Take `cy,`, `bob,ann` and `ann,bob` under `rep,owner`. If cy fills up after approval,
-  q1-followup-1 gives ann's family to bob. Its first rule is still cy's, so `apply q1` then offers to give
-  it back. Rule 16 holds for q1's own rep, but not for the one whom that follow-up approved.
-
 ## Rules that must always hold
 1. Nothing moves unless it's in the plan that was approved, exactly as it was approved.
 2. Nothing moves unless the facts recorded for that move are still true.
@@ -25,24 +16,30 @@
     often it's interrupted.
 12. A company's owner is never changed while it's on hold.
 13. If nothing is on hold, a `hold` column changes no answer.
-14. A customer file that `apply` replaces keeps the mode and owner that other people last gave it.
+14. A customer file that `apply` replaces keeps the mode and owner that other people last gave it. The
+    exception is a user who isn't root, since Linux only lets root give a file away. A colleague's file
+    becomes that user's, and if they aren't in its group, it loses that too and its mode is narrowed.
+    Refusing would let any colleague's save block every move, against rule 4.
 15. A move is never called finished unless its companies did reach the approved rep.
-16. A follow-up never moves a family just because it has reached its approved rep.
+16. A follow-up never moves a family just because it has reached its approved rep. The exception is a
+    move by a later rule, since only the family's first rule is compared. Take `cy,`, `bob,ann` and
+    `ann,bob` under `rep,owner`. If cy fills up after approval, q1-followup-1 gives ann's family to bob.
+    Its first rule is still cy's, so `apply q1` then offers to give it back.
 
 ## Other rules
 - The customer files are two CSV files in a folder, companies.csv and deals.csv, which other people
   and programs go on editing.
 - Headings, stages and the words in rules ignore ASCII case, except for a word under `id`. Ids, reps,
-  teams and the prefix `team:` don't. Spaces around a cell are ignored.
+  teams and the prefix `team:` don't. Spaces around a cell are ignored, but not after a closing quote.
 - A line whose cells are all blank counts as empty however many it has, and even above the header.
 - A quote is an ordinary character in a cell that doesn't begin with one, even if only a space comes
   before it. So the stage ` "won"` counts as open.
 - A row is ignored, and kept as it's written, if its id, owner and parent (for a deal, company) are all
   blank, or in reps.csv if its rep is blank.
-- Any other blank id stops the command. So does a repeated id, an unclosed quote, text after a closing
-  quote, as in `"Bolt" Foods`, a wrong number of cells, or a needed column that's missing or repeated,
-  including one that any rule tests. So does a file that's a symbolic link, and for `apply`, a customer
-  file that's read-only.
+- Any other blank id stops the command. So does a repeated id, an unclosed quote, anything after a
+  closing quote, even a space, a wrong number of cells, or a needed column that's missing or repeated,
+  including one that any rule tests. So does a file that's a symbolic link. A read-only customer file
+  stops `apply`, unless it's run by root, who replaces the file.
 - A second `team` column in reps.csv only stops the command if a rule names a team. Otherwise `loads`
   shows the first.
 - A company is on hold while its cell under `hold` isn't blank. Any text counts, even `no`, and is given
@@ -72,6 +69,7 @@
   family still goes to the rep who was approved. Nor is "no room with team:west", who is least full, or
   who else is on the team.
 - "No room with" lists each choice that was passed over, so two rules for one team list it twice.
+- A rule that was passed over can still overtake the move, if it needs a number that can't be read.
 - Passing over the top parent's owner doesn't pass over their team.
 - Families are placed in order of id, and every first choice is tried before any second choice.
 - A team's rule gives the top parent's owner as a choice, if they're on the team, and then the team.
