@@ -196,7 +196,7 @@ fn run(options: Options) -> u8 {
   0
 }
 
-fn main() -> u8 {
+pub fn main() -> u8 {
   options = cli.read<Options>("reassign") catch e { return cli.report(e) }
   (exit_code, received) = sockets.until_signal([:int, :term, :hup], grace, () => {
     run(options) catch e { io.report(2, "reassign: {e}") }

@@ -10,32 +10,18 @@ import server/scenarios {
   start_command, write_file,
 }
 import ./model { ModelMove, Outcome, WeekendEdit }
-import ./samples { Files, Sample }
+import ./plan { Plan }
+import ./samples { Files, Sample, example }
 import ./workspace { DataFile }
-
-fn with_files(files: Files, scene: fn()) {
-  scenarios.run(
-    main,
-    autostart: false,
-    files: [
-      ("crm/companies.csv", files.companies.bytes),
-      ("crm/deals.csv", files.deals.bytes),
-      ("crm/rules.csv", files.rules.bytes),
-      ("crm/reps.csv", files.reps.bytes),
-    ],
-    scene,
-  )
+import ./end_to_end/crm {
+  all_owners, contents, edit_file, example_owners_after, finished_count, in_crm, last_line, owners,
+  owners_after, owners_before, owners_between, refusal, set_hold, with_approved_plan, with_files,
+  with_older_plan, write_files,
 }
-
-fn contents(name: Str) -> Text { read_file("crm/{name}") else panic("{name} is missing") }
-
-fn edit_file(name: Str, from: Str, to: Str) {
-  expect contents(name).contains(from)
-  write_file("crm/{name}", contents(name).replace(from, to))
-}
-
-fn refusal(message: Str) -> CommandResult {
-  CommandResult { exit_code: 2, stderr: "reassign: {message}\n" }
+import ./end_to_end/interference {
+  Saving, acme_has_moved, apply_while, begin_saving, exchange_spare, half_move_warning, hold_open,
+  journal_text, kill_before, kill_halfway, most_file_operations, save_as_new, set_access,
+  with_one_move,
 }
 
 test "a plan shows the facts behind each move, and changes no customer file" with scenarios {
@@ -94,25 +80,6 @@ test "an approval names who gave it first" with scenarios {
   })
 }
 
-fn with_approved_plan(files: Files, scene: fn()) {
-  with_files(files, () => {
-    expect run_command("crm plan q1").exit_code == 0
-    expect run_command("crm approve q1 --by dana").exit_code == 0
-    scene()
-  })
-}
-
-// Returns each row's owner, which is its cell in this column.
-fn owners(name: Str, column: Size) -> Text {
-  contents(name).lines()[1..].map(line => line.split(',').list()[column]).join(" ")
-}
-
-// The companies' owners, and then the deals'.
-fn all_owners() -> Text { "{owners("companies.csv", 3)} / {owners("deals.csv", 2)}" }
-
-const owners_before = "ann cy ann bob / ann cy ann bob"
-const owners_after = "bob bob bob cy / bob bob ann cy"
-
 test "a plan isn't applied unless it's the one that was approved" with scenarios {
   with_files(Files {}, () => {
     expect run_command("crm plan q1").exit_code == 0
@@ -166,30 +133,6 @@ test "a second column with an unrelated heading doesn't block a move" with scena
     expect run_command("crm apply q1").exit_code == 0 and all_owners() == owners_after
   })
 }
-
-// The files in example/.
-const example = Files {
-  companies: """
-    id,name,parent,owner,region,employees,phone
-    acme,Acme Group,,ann,West,5200,555-0101
-    acme-uk,Acme UK,acme,cy,Europe,300,555-0102
-    bolt,Bolt Foods,,ann,West,80,555-0103
-    core,Core Health,,bob,East,950,555-0104
-
-    """,
-  deals: """
-    id,company,owner,stage,amount
-    d1,acme,ann,Proposal,120000
-    d2,acme-uk,cy,Discovery,30000
-    d3,acme,ann,Closed Won,75000
-    d4,core,bob,Negotiation,48000
-
-    """,
-  rules: "rep,region,employees\nbob,West|Northwest,1000..\ndee,West|Northwest,\ncy,East,\n",
-  reps: "rep,capacity\nann,5\nbob,3\ncy,3\ndee,3\n",
-}
-
-const example_owners_after = "bob bob dee cy / bob bob ann cy"
 
 test "a quote in a company's name doesn't block a move, and is kept" with scenarios {
   with_approved_plan(example, () => {
@@ -386,17 +329,6 @@ test "a saved move that only matched by ignoring an id's case is overtaken" with
     applied = run_command("crm apply q1")
     expect applied.stdout.starts_with("Overtaken: 001Gv7qj -> bob\n  {reason}\n")
     expect applied.exit_code == 1 and contents("companies.csv") == similar_ids.companies
-  })
-}
-
-const plan_without_cells: [u8] = embed "golden/plan_without_cells.json"
-
-// The example's plan, as it was saved before plans had the rules' cells.
-fn with_older_plan(scene: fn()) {
-  with_files(example, () => {
-    write_file("crm/plans/q1.json", plan_without_cells)
-    expect run_command("crm approve q1 --by dana").exit_code == 0
-    scene()
   })
 }
 
@@ -800,23 +732,6 @@ const before_holds = Files {
   reps: "rep,capacity\nann,5\nbob,3\ncy,1\n",
 }
 
-// Writes one company's hold, which is its last cell. It adds the column if that's missing.
-fn set_hold(id: Str, why: Str) {
-  var text = contents("companies.csv"), edited = ""
-  if not text.contains(",hold\n") {
-    text = text.replace("\n", ",\n")
-    text.insert(text.find('\n') else panic("it has a heading"), "hold")
-  }
-
-  for line in text.lines() {
-    edited.add(
-      if line.starts_with("{id},") { "{line.cut_last(',').0},{why}\n" } else { "{line}\n" }
-    )
-  }
-
-  write_file("crm/companies.csv", edited)
-}
-
 test "a hold overtakes a move until it's cleared, and changes nothing once that has finished"
     with scenarios {
   with_approved_plan(before_holds, () => {
@@ -1118,8 +1033,6 @@ test "status sorts the moves, and apply makes just the valid ones" with scenario
   })
 }
 
-fn last_line(command: Str) -> Text { run_command(command).stdout.lines().last() else "" }
-
 test "overtaken moves get a follow-up plan, which needs its own approval" with scenarios {
   with_approved_plan(Files {}, () => {
     edit_file("companies.csv", "West,111", "East,111")
@@ -1259,14 +1172,6 @@ test "it only leaves a family if its new owner changes its first rule" with scen
   })
 }
 
-// Each family is where it began or where the plan sends it, with its deals, in the plan's order.
-const owners_between = [
-  owners_before,
-  "bob bob ann bob / bob bob ann bob",
-  "bob bob bob bob / bob bob ann bob",
-  owners_after,
-]
-
 test "a signal stops apply between families, and it can be resumed" with scenarios {
   with_approved_plan(Files {}, () => {
     applying = start_command("crm apply q1")
@@ -1325,12 +1230,6 @@ test "no follow-up is drafted while valid moves are left, since they need their 
   })
 }
 
-fn finished_count() -> Size {
-  status = run_command("crm status q1")
-  expect status.exit_code == 0
-  status.stdout.count("Finished: ")
-}
-
 test "after a kill, a power cut or a failing disk, status tells the truth and apply resumes"
     with scenarios {
   set_time_limit(120s)
@@ -1354,31 +1253,6 @@ test "after a kill, a power cut or a failing disk, status tells the truth and ap
   })
 }
 
-// A plan that moves only acme, which keeps the tests that try every file operation short.
-fn with_one_move(scene: fn()) {
-  with_approved_plan(Files { rules: "rep,id\nbob,acme\n" }, scene)
-}
-
-const most_file_operations = 280
-
-// Runs apply, and does something else just before one of its file operations. Under `each`, it
-// tries them all. Returns apply's exit code.
-fn apply_while(interfere: concurrent fn(HostProcess)) -> Int {
-  operation = each(1..=most_file_operations)
-  applying = start_command("crm apply q1")
-  (exit_code, interfered) = sim.pause_at_file_operation(
-    operation,
-    1m,
-    () => applying.wait_for_exit(5m),
-    _ => interfere(applying),
-  )
-  if operation == most_file_operations { expect interfered is none }
-  if interfered is none { interfere(applying) }
-  exit_code else panic("apply didn't end")
-}
-
-fn acme_has_moved() -> Bool { owners("companies.csv", 3).starts_with("bob") }
-
 test "an unrelated edit at any instant is kept, and doesn't block the move" with scenarios {
   set_time_limit(120s)
   with_one_move(() => {
@@ -1399,29 +1273,6 @@ test "a subsidiary that's added at any instant is never left behind by the move"
     expect (exit_code, all_owners()) is (0, "bob bob ann bob bob / bob bob ann bob")
       | (1, "ann cy ann bob ann / ann cy ann bob")
   })
-}
-
-// How far an editor has got with saving a file.
-type Saving = emptied | heading_written | renamed_away
-
-// Returns the file if the editor has it open.
-fn begin_saving(name: Str, saving: Saving) -> io.File? {
-  heading = contents(name).lines()[0] + "\n"
-  main_host()
-    .run_function(
-      () => {
-        if saving is :renamed_away {
-          io.rename("crm/{name}", "crm/{name}~")
-          return none
-        }
-
-        file = io.open_to_write("crm/{name}")
-        file.resize(if saving is :emptied { 0 } else { heading.size })
-        file
-      } catch e {
-        panic("{e}")
-      }
-    )
 }
 
 // Begins a slow save, which changes nothing, just before one of a command's file operations.
@@ -1492,24 +1343,9 @@ test "a file isn't taken as whole because two saves were caught at the same poin
   })
 }
 
-fn in_crm<T: Owned>(act: fn(io.Folder) -> T fails io.Error) -> T {
-  main_host().run_function(() => act(io.Folder.open_to_edit("crm")) catch e { panic("{e}") })
-}
-
-fn set_access(name: Str, mode: Int?, owner: Int?) {
-  in_crm(crm => file_details.set_metadata(crm, name, mode: mode, user: owner, group: owner))
-}
-
 fn access(name: Str) -> Text {
   file = in_crm(crm => file_details.metadata_in(crm, name)) else panic("{name} is missing")
   "{file.mode.to_radix(8, 3)} {file.user}:{file.group}"
-}
-
-// Saves a new file under this name in one step, as an editor that renames does.
-fn save_as_new(name: Str, text: Str, mode: Int, owner: Int) {
-  write_file("crm/draft", text)
-  set_access("draft", mode, owner)
-  in_crm(crm => crm.rename("draft", name, durable: false))
 }
 
 // The file is missing from one of apply's operations until there's a spare, or apply has to wait.
@@ -1566,8 +1402,6 @@ test "a file keeps the mode and owner that it's given at any instant" with scena
   })
 }
 
-fn journal_text() -> Text { read_file("crm/plans/journal.jsonl") else "" }
-
 // The files are compared once more after each exchange is journaled. So an edit that comes before
 // that line has to stop the exchange, and only a later one may count as coming after the move.
 test "a relevant edit to any file stops a move that's under way" with scenarios {
@@ -1621,28 +1455,6 @@ test "a company that's put on hold at any instant keeps the owner that it has th
       == if acme_has_moved() { (0, owners_between[1]) } else { (1, owners_before) }
   })
 }
-
-fn hold_open(name: Str) -> io.File {
-  main_host().run_function(() => io.open_to_write("crm/{name}") catch e { panic("{e}") })
-}
-
-// Leaves acme's deals with bob, and its companies where they were.
-fn kill_halfway() {
-  applying = start_command("crm apply q1")
-  while owners("deals.csv", 2).starts_with("ann") { _ = tasks.sleep(100us) }
-  applying.signal(:kill)
-  expect all_owners() == "ann cy ann bob / bob bob ann bob"
-}
-
-// Kills a command once it has journaled this step's exchange, and before it has made it.
-fn kill_before(command: Str, step: Str) {
-  running = start_command(command)
-  while not journal_text().contains(step) { _ = tasks.sleep(100us) }
-  running.signal(:kill)
-}
-
-// Makes the exchange that a killed command was about to.
-fn exchange_spare(name: Str) { expect in_crm(crm => crm.swap("plans/spare.csv", name)) }
 
 test "a mode or an owner that's given while an edit is being put back is kept too" with scenarios {
   set_time_limit(120s)
@@ -1806,8 +1618,6 @@ fn make_trouble(name: Str, trouble: Trouble) -> io.File? {
   none
 }
 
-const half_move_warning = "deals may have moved ahead of its companies"
-
 test "whatever stops apply, it leaves no family split unless deals.csv is at fault, and then says so"
     with scenarios {
   set_time_limit(120s)
@@ -1915,13 +1725,6 @@ test "others can look and plan during an apply, and never see half a family" wit
 
 fn saved_moves(name: Str) -> List<ModelMove> {
   model.from_plan(json.decode<Plan>(contents("plans/{name}.json")).draft.moves)
-}
-
-fn write_files(files: Files) {
-  write_file("crm/companies.csv", files.companies)
-  write_file("crm/deals.csv", files.deals)
-  write_file("crm/rules.csv", files.rules)
-  write_file("crm/reps.csv", files.reps)
 }
 
 fn expect_files(sample: Sample) {

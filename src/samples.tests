@@ -29,6 +29,28 @@ pub data Files {
   reps: Text = "rep,capacity\nann,5\nbob,5\ncy,5\n",
 }
 
+// The files in example/.
+pub const example = Files {
+  companies: """
+    id,name,parent,owner,region,employees,phone
+    acme,Acme Group,,ann,West,5200,555-0101
+    acme-uk,Acme UK,acme,cy,Europe,300,555-0102
+    bolt,Bolt Foods,,ann,West,80,555-0103
+    core,Core Health,,bob,East,950,555-0104
+
+    """,
+  deals: """
+    id,company,owner,stage,amount
+    d1,acme,ann,Proposal,120000
+    d2,acme-uk,cy,Discovery,30000
+    d3,acme,ann,Closed Won,75000
+    d4,core,bob,Negotiation,48000
+
+    """,
+  rules: "rep,region,employees\nbob,West|Northwest,1000..\ndee,West|Northwest,\ncy,East,\n",
+  reps: "rep,capacity\nann,5\nbob,3\ncy,3\ndee,3\n",
+}
+
 pub fn Files.world(self) -> World {
   all_rules = rules.read_rules(sheet.parse("rules.csv", @rules))
   reps = sheet.parse("reps.csv", @reps)
