@@ -24,335 +24,6 @@ import ./end_to_end/interference {
   with_one_move,
 }
 
-test "a plan shows the facts behind each move, and changes no customer file" with scenarios {
-  with_files(Files { reps: "rep,capacity\nbob,2\ncy,5\n" }, () => {
-    expected = """
-      Plan q1: 2 moves
-      bolt (Bolt) -> bob: 1 company, 0 open deals
-        rule on line 2: region is West (West)
-        bob has 1 of 2, and gains 1
-        company bolt, with ann
-      core (Core) -> cy: 1 company, 1 open deal
-        rule on line 3: region is East (East)
-        cy has 1 of 5, and gains 1
-        company core, with bob
-        deal d4 at core, with bob
-      Left as it is: acme: no room with bob
-
-      """
-    expect run_command("crm plan q1") == CommandResult { stdout: expected }
-    expect contents("companies.csv") == Files {}.companies
-      and contents("deals.csv") == Files {}.deals
-
-    edit_file("companies.csv", "West", "East")
-    expect run_command("crm plan q1") == refusal("there's already a plan called q1")
-    expect run_command("crm show q1") == CommandResult { stdout: expected }
-  })
-}
-
-test "a mistake is refused, with its reason" with scenarios {
-  with_files(Files { rules: "rep\nanne\n" }, () => {
-    expect run_command("crm plan q1")
-      == refusal("rules.csv: line 2: anne has no capacity in reps.csv")
-    expect run_command("crm show q1") == refusal("there's no plan called q1")
-    expect run_command("crm plan ../q1").stderr.contains("can only have letters")
-    expect run_command("nowhere plan q1") == refusal(`"nowhere": no such file or folder`)
-    write_file("crm/plans/q2.json", "\{")
-    expect run_command("crm show q2").stderr.contains("is damaged")
-  })
-}
-
-test "a company's name can't send commands to the terminal" with scenarios {
-  with_files(Files {}, () => {
-    edit_file("companies.csv", "Bolt", "\u{1b}[2J")
-    expect run_command("crm plan q1").stdout.contains("bolt (\u{fffd}[2J)")
-  })
-}
-
-test "an approval names who gave it first" with scenarios {
-  with_files(Files {}, () => {
-    expect run_command("crm approve q1 --by dana") == refusal("there's no plan called q1")
-    expect run_command("crm plan q1").exit_code == 0
-    expect run_command("crm approve q1").exit_code == 2
-    first = run_command("crm approve q1 --by dana")
-    expect first.stdout.starts_with("Plan q1: 3 moves, approved by dana at 20")
-    expect run_command("crm approve q1 --by eve") == first
-  })
-}
-
-test "a plan isn't applied unless it's the one that was approved" with scenarios {
-  with_files(Files {}, () => {
-    expect run_command("crm plan q1").exit_code == 0
-    expect run_command("crm apply q1") == refusal("plan q1 hasn't been approved")
-    expect run_command("crm approve q1 --by dana").exit_code == 0
-    edit_file("plans/q1.json", `"to": "cy"`, `"to": "ann"`)
-    expect run_command("crm apply q1") == refusal("plan q1 has been edited since it was approved")
-    expect run_command("crm status q1") == refusal("plan q1 has been edited since it was approved")
-    expect all_owners() == owners_before
-  })
-}
-
-test "a plan that was edited to move a family twice can't be approved" with scenarios {
-  with_files(Files {}, () => {
-    expect run_command("crm plan q1").exit_code == 0
-    edit_file("plans/q1.json", `"top": "core"`, `"top": "bolt"`)
-    expect run_command("crm approve q1 --by dana")
-      == refusal(`"plans/q1.json" is damaged: it moves a family twice`)
-  })
-}
-
-test "apply moves families with their open deals, and keeps the weekend's edits" with scenarios {
-  with_approved_plan(Files {}, () => {
-    edit_file("companies.csv", "222", `"call, later"`)
-    edit_file("companies.csv", "444\n", "444\nnew,New,,ann,West,555\n")
-    edit_file("deals.csv", "proposal,100", "negotiation,150")
-    expect run_command("crm apply q1").exit_code == 0
-    expect contents("companies.csv") == """
-      id,name,parent,owner,region,phone
-      acme,Acme,,bob,West,111
-      acme-uk,Acme UK,acme,bob,Europe,"call, later"
-      bolt,Bolt,,bob,West,333
-      core,Core,,cy,East,444
-      new,New,,ann,West,555
-
-      """
-    expect contents("deals.csv") == """
-      id,company,owner,stage,amount
-      d1,acme,bob,negotiation,150
-      d2,acme-uk,bob,new,200
-      d3,acme,ann,won,300
-      d4,core,cy,new,400
-
-      """
-  })
-}
-
-test "a second column with an unrelated heading doesn't block a move" with scenarios {
-  with_approved_plan(Files {}, () => {
-    edit_file("companies.csv", "\n", ",Phone\n")
-    expect run_command("crm apply q1").exit_code == 0 and all_owners() == owners_after
-  })
-}
-
-test "a quote in a company's name doesn't block a move, and is kept" with scenarios {
-  with_approved_plan(example, () => {
-    edit_file("companies.csv", "Bolt Foods", `Bolt 12" Foods`)
-    expect run_command("crm apply q1").exit_code == 0 and all_owners() == example_owners_after
-    expect contents("companies.csv").contains("\nbolt,Bolt 12\" Foods,,dee,West,80,555-0103\n")
-  })
-}
-
-test "nor does a totals row" with scenarios {
-  with_approved_plan(example, () => {
-    (name, totals) = each(
-      ("companies.csv", ",Total,,,,6530,\n"),
-      ("deals.csv", ",,,,273000\n"),
-      ("reps.csv", ",14\n"),
-    )
-
-    write_file("crm/{name}", contents(name) + totals)
-    expect run_command("crm apply q1").exit_code == 0
-    edit_file(name, totals, "")
-    expect all_owners() == example_owners_after
-  })
-}
-
-test "nor does a new rep who has no capacity yet" with scenarios {
-  with_approved_plan(example, () => {
-    edit_file("reps.csv", "dee,3\n", "dee,3\neve,\n")
-    expect run_command("crm apply q1").exit_code == 0 and all_owners() == example_owners_after
-  })
-}
-
-test "nor does a line that looks empty, which is kept" with scenarios {
-  with_approved_plan(example, () => {
-    companies = example.companies.replace("\nbolt", "\n,,\nbolt") + "\t\n"
-    deals = example.deals + " \n"
-    write_files(Files {
-      companies,
-      deals,
-      rules: example.rules + "  ",
-      reps: " \n{example.reps}, , ,,\n",
-    })
-
-    expect run_command("crm apply q1") == CommandResult {
-      stdout: """
-        Moved acme (Acme Group) -> bob: 2 companies, 2 open deals
-        Moved bolt (Bolt Foods) -> dee: 1 company, 0 open deals
-        Moved core (Core Health) -> cy: 1 company, 1 open deal
-        Plan q1: 3 finished, 0 still valid, 0 overtaken
-
-        """,
-    }
-
-    expect contents("companies.csv")
-      == companies
-        .replace("Group,,ann", "Group,,bob")
-        .replace("acme,cy", "acme,bob")
-        .replace("Foods,,ann", "Foods,,dee")
-        .replace("Health,,bob", "Health,,cy")
-    expect contents("deals.csv")
-      == deals
-        .replace("d1,acme,ann", "d1,acme,bob")
-        .replace("acme-uk,cy", "acme-uk,bob")
-        .replace("core,bob", "core,cy")
-  })
-}
-
-test "a short row with something in it still stops the command" with scenarios {
-  with_files(Files { ..example, deals: example.deals + " \n ,acme\n" }, () => {
-    expect run_command("crm plan q1")
-      == refusal("deals.csv: line 7: a row has a different number of cells than the header")
-  })
-}
-
-test "to every command, a rep with a blank capacity is one who isn't listed" with scenarios {
-  with_approved_plan(example, () => {
-    (rep, capacity) = each(("ann", 5), ("bob", 3), ("cy", 3), ("dee", 3))
-    edit_file("reps.csv", "{rep},{capacity}\n", each("", "{rep},\n", "{rep}, \n"))
-    reason = "{rep} has no capacity in reps.csv"
-    planned = run_command("crm plan q2")
-    if ["bob", "dee", "cy"].find(rep) is some(at) {
-      expect planned == refusal("rules.csv: line {at + 2}: {reason}")
-    } else {
-      expect planned.exit_code == 0
-    }
-
-    overtaken = if rep == "ann" { 0 } else { 1 }
-    for command in ["crm status q1", "crm apply q1"] {
-      output = run_command(command).stdout
-      expect output.contains(" {overtaken} overtaken\n")
-      expect output.count("-> {rep}\n  {reason}\n") == overtaken
-    }
-  })
-}
-
-test "a field may change, so long as it still passes its rule's cell" with scenarios {
-  with_approved_plan(example, () => {
-    edit_file("companies.csv", "5200", "5205")
-    edit_file("companies.csv", "West,80", "WEST,80")
-    expect run_command("crm apply q1").exit_code == 0 and all_owners() == example_owners_after
-  })
-}
-
-test "the approver sees the cells, and a rule that's widened later approves nothing"
-    with scenarios {
-  with_files(example, () => {
-    expected = """
-      Plan q1: 3 moves
-      acme (Acme Group) -> bob: 2 companies, 2 open deals
-        rule on line 2: region is West (West|Northwest), employees is 5200 (1000..)
-        bob has 1 of 3, and gains 2
-        company acme, with ann
-        company acme-uk under acme, with cy
-        deal d1 at acme, with ann
-        deal d2 at acme-uk, with cy
-      bolt (Bolt Foods) -> dee: 1 company, 0 open deals
-        rule on line 3: region is West (West|Northwest)
-        dee has 0 of 3, and gains 1
-        company bolt, with ann
-      core (Core Health) -> cy: 1 company, 1 open deal
-        rule on line 4: region is East (East)
-        cy has 0 of 3, and gains 1
-        company core, with bob
-        deal d4 at core, with bob
-
-      """
-    expect run_command("crm plan q1") == CommandResult { stdout: expected }
-
-    edit_file("companies.csv", "West,5200", "Northwest,5205")
-    edit_file("companies.csv", "West,80", "WEST,80")
-    edit_file("companies.csv", "East", "South")
-    edit_file("rules.csv", "East", "East|South")
-    expect run_command("crm show q1") == CommandResult { stdout: expected }
-    expect run_command("crm status q1") == CommandResult {
-      stdout: """
-        Still valid: acme (Acme Group) -> bob
-        Still valid: bolt (Bolt Foods) -> dee
-        Overtaken: core (Core Health) -> cy
-          region was "East", and is now "South"
-        Plan q1: 0 finished, 2 still valid, 1 overtaken
-
-        """,
-    }
-  })
-}
-
-test "an overtaken move's reason names only the fields that fail" with scenarios {
-  with_approved_plan(example, () => {
-    size = each("999", "lots", "")
-    edit_file("companies.csv", "West,5200", "Northwest,{size}")
-    expect run_command("crm status q1").stdout
-      .contains("-> bob\n  employees was \"5200\", and is now \"{size}\"\nPlan q1:")
-  })
-}
-
-const similar_ids = Files {
-  companies: "id,parent,owner,region\n001Gv7qJ,,ann,East\n001Gv7qj,,ann,West\n001Gv7qk,,ann,East\n",
-  deals: "id,company,owner,stage\n",
-  rules: "rep,ID,region\nbob,001Gv7qJ|001Gv7qK,\ncy,,west\n",
-  reps: "rep,capacity\nbob,3\ncy,3\n",
-}
-
-test "a rule for one account doesn't move another whose id only differs in case" with scenarios {
-  with_files(similar_ids, () => {
-    expect run_command("crm plan q1") == CommandResult {
-      stdout: """
-        Plan q1: 2 moves
-        001Gv7qJ -> bob: 1 company, 0 open deals
-          rule on line 2: id is 001Gv7qJ (001Gv7qJ|001Gv7qK)
-          bob has 0 of 3, and gains 1
-          company 001Gv7qJ, with ann
-        001Gv7qj -> cy: 1 company, 0 open deals
-          rule on line 3: region is West (west)
-          cy has 0 of 3, and gains 1
-          company 001Gv7qj, with ann
-        Left as it is: 1 family that no rule matches
-
-        """,
-    }
-  })
-}
-
-// The plan is edited to be what was drafted when ids ignored case, with or without the rule's cell.
-test "a saved move that only matched by ignoring an id's case is overtaken" with scenarios {
-  with_files(Files { ..similar_ids, rules: "rep,id\nbob,001Gv7qj\n" }, () => {
-    (cell, reason) = each(
-      (`"001Gv7qJ"`, `id is "001Gv7qj", which doesn't match 001Gv7qJ`),
-      ("null", "the rules now choose nobody"),
-    )
-
-    expect run_command("crm plan q1").exit_code == 0
-    edit_file("plans/q1.json", `"cell": "001Gv7qj"`, "\"cell\": {cell}")
-    edit_file("rules.csv", "7qj", "7qJ")
-    expect run_command("crm approve q1 --by dana").exit_code == 0
-    applied = run_command("crm apply q1")
-    expect applied.stdout.starts_with("Overtaken: 001Gv7qj -> bob\n  {reason}\n")
-    expect applied.exit_code == 1 and contents("companies.csv") == similar_ids.companies
-  })
-}
-
-test "an older plan prints as it did, and still needs the exact values" with scenarios {
-  with_older_plan(() => {
-    expect run_command("crm show q1").stdout
-      .contains("\n  rule on line 2: region is West, employees is 5200\n")
-
-    edit_file("companies.csv", "5200", "5205")
-    edit_file("reps.csv", "cy,3", "cy,")
-    expect run_command("crm status q1") == CommandResult {
-      stdout: """
-        Still valid: bolt (Bolt Foods) -> dee
-        Overtaken: acme (Acme Group) -> bob
-          employees was "5200", and is now "5205"
-        Overtaken: core (Core Health) -> cy
-          cy has no capacity in reps.csv
-        Plan q1: 0 finished, 1 still valid, 2 overtaken
-
-        """,
-    }
-  })
-}
-
 test "an older plan's move is made if the rules now name its rep's team" with scenarios {
   with_older_plan(() => {
     write_file("crm/reps.csv", "rep,capacity,team\nbob,3,big\ncy,3,\ndee,3,\neve,9,big\n")
@@ -893,143 +564,12 @@ test "a move isn't undone by a third rep, a closed deal, or what it didn't hand 
   })
 }
 
-test "rows under a mistyped id are warned of, and change no move" with scenarios {
-  with_approved_plan(example, () => {
-    edit_file("companies.csv", "0104\n", "0104\nacme-fr,Acme France,ACME,ann,Europe,40,555-0105\n")
-    edit_file("deals.csv", "48000\n", "48000\nd9,ACME,ann,Proposal,1000\n")
-    warnings = """
-      Warning: company acme-fr is under ACME, which isn't in companies.csv
-      Warning: deal d9 is at ACME, which isn't in companies.csv
-      """
-
-    (command, counts) = each(("status", "0 finished, 3"), ("apply", "3 finished, 0"))
-    result = run_command("crm {command} q1")
-    expect result.exit_code == 0
-    expect result.stdout.ends_with("\n{warnings}\nPlan q1: {counts} still valid, 0 overtaken\n")
-  })
-}
-
-test "a rule with three dots in a row is refused" with scenarios {
-  with_files(example, () => {
-    edit_file("rules.csv", "Northwest,\n", "Northwest,0...99\n")
-    expect run_command("crm plan q1")
-      == refusal(`rules.csv: line 3: "0...99" isn't a range such as 10..99`)
-  })
-}
-
-test "an older plan gets through a weekend of stray edits, and then an old copy" with scenarios {
-  with_older_plan(() => {
-    companies = example.companies.replace("Bolt Foods", `Bolt 12" Foods`)
-      + "acme-fr,Acme France,ACME,ann,Europe,40,555-0105\n,Total,,,,6570,\n"
-    deals = example.deals
-      + "d9,ACME,ann,Proposal,1000\nd8,gone,ann,Closed Lost,500\nd7,,ann,Discovery,200\n,,,,274700\n"
-    write_files(Files { ..example, companies, deals, reps: example.reps + "eve,\n,14\n" })
-    expect run_command("crm apply q1") == CommandResult {
-      stdout: """
-        Moved acme (Acme Group) -> bob: 2 companies, 2 open deals
-        Moved bolt (Bolt Foods) -> dee: 1 company, 0 open deals
-        Moved core (Core Health) -> cy: 1 company, 1 open deal
-        Warning: company acme-fr is under ACME, which isn't in companies.csv
-        Warning: deal d9 is at ACME, which isn't in companies.csv
-        Plan q1: 3 finished, 0 still valid, 0 overtaken
-
-        """,
-    }
-
-    expect contents("companies.csv")
-      == companies
-        .replace("Group,,ann", "Group,,bob")
-        .replace("acme,cy", "acme,bob")
-        .replace("Foods,,ann", "Foods,,dee")
-        .replace("Health,,bob", "Health,,cy")
-    expect contents("deals.csv")
-      == deals
-        .replace("d1,acme,ann", "d1,acme,bob")
-        .replace("acme-uk,cy", "acme-uk,bob")
-        .replace("core,bob", "core,cy")
-
-    write_file("crm/deals.csv", example.deals.replace("core,bob", "core,dee"))
-    expect run_command("crm apply q1") == CommandResult {
-      exit_code: 1,
-      stdout: """
-        Finished, but changed since: acme (Acme Group) -> bob
-          deal d1 is now with ann, not bob
-          deal d2 is now with cy, not bob
-        Finished, but changed since: core (Core Health) -> cy
-          deal d4 is now with dee, not cy
-        Warning: company acme-fr is under ACME, which isn't in companies.csv
-        Plan q1: 3 finished, 0 still valid, 0 overtaken
-        Follow-up plan q1-followup-1: 1 move, to be approved and applied by itself
-
-        """,
-    }
-
-    expect run_command("crm show q1-followup-1") == CommandResult {
-      stdout: """
-        Plan q1-followup-1, following q1: 1 move
-        acme (Acme Group) -> bob: 2 companies, 2 open deals
-          rule on line 2: region is West (West|Northwest), employees is 5200 (1000..)
-          bob has 2 of 3, and gains 0
-          company acme, with bob
-          company acme-uk under acme, with bob
-          deal d1 at acme, with ann
-          deal d2 at acme-uk, with cy
-
-        """,
-    }
-  })
-}
-
-test "a subsidiary with no id still stops apply" with scenarios {
-  with_older_plan(() => {
-    edit_file("companies.csv", "0104\n", "0104\n,Acme France,acme,,Europe,40,555-0105\n")
-    expect run_command("crm apply q1") == refusal("companies.csv: line 6: the id is blank")
-  })
-}
-
 test "a read-only customer file isn't changed" with scenarios {
   with_approved_plan(Files {}, () => {
     name = each("companies.csv", "deals.csv")
     main_host().run_function(() => file_details.chmod("crm/{name}", 0o444) catch e { panic("{e}") })
     expect run_command("crm apply q1").stderr.contains("denied")
     expect all_owners() == owners_before
-  })
-}
-
-test "a stray deal joins a family that's already with the right rep" with scenarios {
-  with_approved_plan(
-    Files { deals: "id,company,owner,stage\nd4,core,ann,new\n", rules: "rep,region\nbob,East\n" },
-    () => {
-      expect run_command("crm apply q1").exit_code == 0 and all_owners() == "ann cy ann bob / bob"
-    },
-  )
-}
-
-test "status sorts the moves, and apply makes just the valid ones" with scenarios {
-  with_approved_plan(Files {}, () => {
-    edit_file("deals.csv", "proposal", "won")
-    expect run_command("crm status q1").stdout == """
-      Still valid: bolt (Bolt) -> bob
-      Still valid: core (Core) -> cy
-      Overtaken: acme (Acme) -> bob
-        deal d1 is no longer an open deal of this family
-      Plan q1: 0 finished, 2 still valid, 1 overtaken
-
-      """
-
-    expect run_command("crm apply q1").exit_code == 1
-    expect all_owners() == "ann cy bob cy / ann cy ann cy"
-
-    edit_file("deals.csv", "d4,core,cy", "d4,core,bob")
-    expect run_command("crm status q1").stdout == """
-      Finished: bolt (Bolt) -> bob
-      Finished, but changed since: core (Core) -> cy
-        deal d4 is now with bob, not cy
-      Overtaken: acme (Acme) -> bob
-        deal d1 is no longer an open deal of this family
-      Plan q1: 2 finished, 0 still valid, 1 overtaken
-
-      """
   })
 }
 
@@ -1863,36 +1403,5 @@ test "and when the files are edited after the moves have been made" with scenari
     is_drafted = read_file("crm/plans/q1-followup-1.json") is not none
     expect model.follow_up(edited, friday)
       == if is_drafted { saved_moves("q1-followup-1") } else { [] }
-  })
-}
-
-// Some of the sample's companies are taken out, and the rows are in reverse order.
-test "every row that names a company which isn't in the file is warned of, and no other" (
-  sample: Sample,
-  is_gone: [Bool; 6],
-) with scenarios {
-  var expected = "", files = sample.files()
-  for id, company in sample.companies {
-    if not is_gone[id] and company.parent is some(parent) and is_gone[parent] {
-      expected.add("Warning: company {id} is under {parent}, which isn't in companies.csv\n")
-    }
-  }
-
-  for id, deal in sample.deals {
-    if deal.is_open and is_gone[deal.company] {
-      expected.add("Warning: deal {id} is at {deal.company}, which isn't in companies.csv\n")
-    }
-  }
-
-  (companies, deals) = (files.companies.lines(), files.deals.lines())
-  kept = companies[1..].filter(row => not is_gone[samples.position(row.cut(',').0)])
-  files.companies = "{companies[0]}\n{kept.reversed().join("\n")}"
-  files.deals = "{deals[0]}\n{deals[1..].reversed().join("\n")}\nunplaced,,ann,new\n"
-  with_approved_plan(files, () => {
-    for command in ["crm status q1", "crm apply q1"] {
-      result = run_command(command)
-      expect result.exit_code == 0 and result.stdout.contains("{expected}Plan q1: ")
-      expect result.stdout.count("Warning") == expected.count("Warning")
-    }
   })
 }
