@@ -1,6 +1,5 @@
 // Which edits between approval and apply block a move, and which don't.
 import server/scenarios { CommandResult, run_command, write_file }
-import ../plan { Plan }
 import ../samples { Files, Sample, example }
 import ./crm {
   all_owners, contents, edit_file, example_owners_after, owners_after, refusal, with_approved_plan,
