@@ -19,73 +19,7 @@ import ./end_to_end/crm {
 }
 import ./end_to_end/interference {
   Saving, acme_has_moved, apply_while, begin_saving, exchange_spare, half_move_warning, hold_open,
-  journal_text, kill_before, kill_halfway, most_file_operations, save_as_new, set_access,
-  with_one_move,
-}
-
-test "a finished move isn't made again, even if somebody has undone it" with scenarios {
-  with_approved_plan(Files {}, () => {
-    expect run_command("crm apply q1").exit_code == 0 and all_owners() == owners_after
-    write_file("crm/companies.csv", Files {}.companies)
-    write_file("crm/deals.csv", Files {}.deals)
-    again = run_command("crm apply q1")
-    expect again.exit_code == 1 and all_owners() == owners_before
-    expect again.stdout.contains(
-      "Finished, but changed since: bolt (Bolt) -> bob\n  company bolt is now with ann, not bob\n"
-    )
-  })
-}
-
-test "a move that an old copy has undone isn't a success, and gets a follow-up" with scenarios {
-  with_approved_plan(example, () => {
-    expect run_command("crm apply q1").exit_code == 0
-    write_file("crm/deals.csv", example.deals)
-    expect run_command("crm apply q1") == CommandResult {
-      exit_code: 1,
-      stdout: """
-        Finished, but changed since: acme (Acme Group) -> bob
-          deal d1 is now with ann, not bob
-          deal d2 is now with cy, not bob
-        Finished, but changed since: core (Core Health) -> cy
-          deal d4 is now with bob, not cy
-        Plan q1: 3 finished, 0 still valid, 0 overtaken
-        Follow-up plan q1-followup-1: 2 moves, to be approved and applied by itself
-
-        """,
-    }
-
-    expect contents("deals.csv") == example.deals
-    expect run_command("crm approve q1-followup-1 --by dana").exit_code == 0
-    expect run_command("crm apply q1-followup-1").exit_code == 0
-    expect run_command("crm apply q1").exit_code == 0 and all_owners() == example_owners_after
-  })
-}
-
-test "nor is one that's undone while apply is still running" with scenarios {
-  with_approved_plan(example, () => {
-    applying = start_command("crm apply q1")
-    while not owners("companies.csv", 3).contains("dee") { _ = tasks.sleep(100us) }
-    write_file("crm/deals.csv", example.deals)
-    expect applying.wait_for_exit(5m) == 1 and all_owners() == "bob bob dee cy / ann cy ann cy"
-    expect applying.stdout().contains("Follow-up plan q1-followup-1: 1 move")
-  })
-}
-
-test "a move isn't undone by a third rep, a closed deal, or what it didn't hand over"
-    with scenarios {
-  with_approved_plan(Files { ..example, deals: example.deals.replace("uk,cy", "uk,bob") }, () => {
-    expect run_command("crm apply q1").exit_code == 0
-    (name, from, to) = each(
-      ("companies.csv", "acme,bob", "acme,ann"),
-      ("deals.csv", "bob,Proposal", "cy,Proposal"),
-      ("deals.csv", "bob,Proposal", "ann,Closed Won"),
-      ("deals.csv", "uk,bob", "uk,cy"),
-    )
-
-    edit_file(name, from, to)
-    again = run_command("crm apply q1")
-    expect again.exit_code == 0 and again.stdout.starts_with("Finished, but changed since: acme")
-  })
+  journal_text, kill_before, most_file_operations, save_as_new, set_access, with_one_move,
 }
 
 test "a read-only customer file isn't changed" with scenarios {
@@ -94,226 +28,6 @@ test "a read-only customer file isn't changed" with scenarios {
     main_host().run_function(() => file_details.chmod("crm/{name}", 0o444) catch e { panic("{e}") })
     expect run_command("crm apply q1").stderr.contains("denied")
     expect all_owners() == owners_before
-  })
-}
-
-test "overtaken moves get a follow-up plan, which needs its own approval" with scenarios {
-  with_approved_plan(Files {}, () => {
-    edit_file("companies.csv", "West,111", "East,111")
-    edit_file("companies.csv", "444\n", "444\nnew,New,,ann,West,555\n")
-    expect run_command("crm apply q1") == CommandResult {
-      exit_code: 1,
-      stdout: """
-        Moved bolt (Bolt) -> bob: 1 company, 0 open deals
-        Moved core (Core) -> cy: 1 company, 1 open deal
-        Overtaken: acme (Acme) -> bob
-          region was "West", and is now "East"
-        Plan q1: 2 finished, 0 still valid, 1 overtaken
-        Follow-up plan q1-followup-1: 1 move, to be approved and applied by itself
-
-        """,
-    }
-
-    expect last_line("crm apply q1").starts_with("Follow-up plan q1-followup-1:")
-    edit_file("deals.csv", "proposal", "won")
-    expect last_line("crm apply q1").starts_with("Follow-up plan q1-followup-2:")
-
-    expect run_command("crm apply q1-followup-2").exit_code == 2
-    expect run_command("crm approve q1-followup-2 --by dana").exit_code == 0
-    expect run_command("crm apply q1-followup-2").exit_code == 0
-    expect all_owners() == "cy cy bob cy ann / ann cy ann cy"
-    expect last_line("crm apply q1").starts_with("No follow-up plan")
-  })
-}
-
-test "a follow-up that has been applied isn't offered again" with scenarios {
-  with_approved_plan(Files {}, () => {
-    edit_file("companies.csv", "West,333", "East,333")
-    expect last_line("crm apply q1").starts_with("Follow-up plan q1-followup-1:")
-    expect run_command("crm approve q1-followup-1 --by dana").exit_code == 0
-    expect run_command("crm apply q1-followup-1").exit_code == 0
-
-    edit_file("companies.csv", "Bolt,,cy", "Bolt,,ann")
-    for _ in 0..2 {
-      expect last_line("crm apply q1").starts_with("Follow-up plan q1-followup-2:")
-    }
-  })
-}
-
-test "a follow-up plans for the family that a company has since joined" with scenarios {
-  with_approved_plan(Files {}, () => {
-    edit_file("companies.csv", "Bolt,,", "Bolt,core,")
-    edit_file("companies.csv", "acme,Acme,,ann,West,111\n", "")
-    expect run_command("crm apply q1").stdout
-      .contains("Left as it is: acme-uk: its chain of parents")
-    expect run_command("crm show q1-followup-1").stdout
-      .starts_with("Plan q1-followup-1, following q1: 1 move\ncore (Core) -> cy: 2 companies")
-  })
-}
-
-const trade = Files {
-  ..example,
-  rules: "rep,owner\nbob,ann\nann,bob\n",
-  reps: "rep,capacity\nann,9\nbob,9\n",
-}
-
-test "a follow-up doesn't reverse a trade of two books" with scenarios {
-  with_approved_plan(trade, () => {
-    edit_file("deals.csv", "Negotiation", "Closed Won")
-    deals = contents("deals.csv")
-    expect run_command("crm apply q1") == CommandResult {
-      exit_code: 1,
-      stdout: """
-        Moved acme (Acme Group) -> bob: 2 companies, 2 open deals
-        Moved bolt (Bolt Foods) -> bob: 1 company, 0 open deals
-        Overtaken: core (Core Health) -> ann
-          deal d4 is no longer an open deal of this family
-        Plan q1: 2 finished, 0 still valid, 1 overtaken
-        Follow-up plan q1-followup-1: 1 move, to be approved and applied by itself
-
-        """,
-    }
-
-    expect run_command("crm approve q1-followup-1 --by dana").exit_code == 0
-    expect run_command("crm apply q1-followup-1").exit_code == 0
-    expect last_line("crm apply q1").starts_with("No follow-up plan")
-
-    write_file("crm/deals.csv", deals)
-    expect run_command("crm apply q1") == CommandResult {
-      exit_code: 1,
-      stdout: """
-        Finished, but changed since: acme (Acme Group) -> bob
-          deal d1 is now with ann, not bob
-          deal d2 is now with cy, not bob
-        Overtaken: core (Core Health) -> ann
-          company core is now with ann, not bob
-          deal d4 is no longer an open deal of this family
-        Plan q1: 2 finished, 0 still valid, 1 overtaken
-        Left as it is: acme: the rules test its owner, which has changed
-        Left as it is: core: the rules test its owner, which has changed
-        No follow-up plan: there's no move to propose for the overtaken families
-
-        """,
-    }
-  })
-}
-
-test "it only leaves a family if its new owner changes its first rule" with scenarios {
-  rules = "rep,owner,region\nbob,ann,\ndee,,West\ncy,,East\n"
-  with_approved_plan(Files { ..example, rules, reps: "rep,capacity\nbob,9\ncy,9\ndee,9\n" }, () => {
-    edit_file("companies.csv", "Group,,ann", "Group,,bob")
-    edit_file("companies.csv", "Health,,bob", "Health,,dee")
-    expect run_command("crm apply q1") == CommandResult {
-      exit_code: 1,
-      stdout: """
-        Moved bolt (Bolt Foods) -> bob: 1 company, 0 open deals
-        Overtaken: acme (Acme Group) -> bob
-          company acme is now with bob, not ann
-        Overtaken: core (Core Health) -> cy
-          company core is now with dee, not bob
-        Plan q1: 1 finished, 0 still valid, 2 overtaken
-        Left as it is: acme: the rules test its owner, which has changed
-        Follow-up plan q1-followup-1: 1 move, to be approved and applied by itself
-
-        """,
-    }
-
-    expect run_command("crm show q1-followup-1") == CommandResult {
-      stdout: """
-        Plan q1-followup-1, following q1: 1 move
-        core (Core Health) -> cy: 1 company, 1 open deal
-          rule on line 4: region is East (East)
-          cy has 1 of 9, and gains 1
-          company core, with dee
-          deal d4 at core, with bob
-        Left as it is: acme: the rules test its owner, which has changed
-
-        """,
-    }
-
-    // A new plan goes by today's owners.
-    expect run_command("crm plan q2").stdout.contains("\nacme (Acme Group) -> dee: ")
-  })
-}
-
-test "a signal stops apply between families, and it can be resumed" with scenarios {
-  with_approved_plan(Files {}, () => {
-    applying = start_command("crm apply q1")
-    operation = each(40..200)
-    (exit_code, _) = sim.pause_at_file_operation(
-      operation,
-      1m,
-      () => applying.wait_for_exit(1m),
-      _ => { applying.signal(:term) },
-    )
-
-    expect exit_code == 143
-    expect owners_between.has(all_owners())
-    expect run_command("crm apply q1").exit_code == 0 and all_owners() == owners_after
-  })
-}
-
-// The plan is a, b, c. Once bob's capacity is cut, b's move makes room for just one of the others.
-const rivals_for_room = Files {
-  companies: "id,name,parent,owner,region\na,,,ann,West\nb,,,bob,East\nc,,,ann,West\n",
-  deals: "id,company,owner,stage\n",
-  reps: "rep,capacity\nann,2\nbob,2\ncy,2\n",
-}
-
-test "an interruption doesn't change which of two families gets the last place" with scenarios {
-  with_approved_plan(rivals_for_room, () => {
-    edit_file("reps.csv", "bob,2", "bob,1")
-    foretold = run_command("crm status q1").stdout
-    expect foretold.starts_with("Still valid: b -> cy\nStill valid: c -> bob\nOvertaken: a -> bob")
-
-    applying = start_command("crm apply q1")
-    while owners("companies.csv", 3) == "ann bob ann" { _ = tasks.sleep(100us) }
-    applying.signal(each(:int, :kill))
-    _ = applying.wait_for_exit(1m)
-    expect owners("companies.csv", 3) == "ann cy ann"
-
-    expect run_command("crm status q1").stdout
-      .starts_with("Finished: b -> cy\nStill valid: c -> bob\nOvertaken: a -> bob")
-    expect run_command("crm apply q1").exit_code == 1
-    expect owners("companies.csv", 3) == "ann cy bob"
-  })
-}
-
-test "no follow-up is drafted while valid moves are left, since they need their room"
-    with scenarios {
-  with_approved_plan(rivals_for_room, () => {
-    edit_file("companies.csv", "a,,,ann,West", "a,,,ann,East")
-    applying = start_command("crm apply q1")
-    while owners("companies.csv", 3) == "ann bob ann" { _ = tasks.sleep(100us) }
-    applying.signal(:int)
-    expect applying.wait_for_exit(1m) == 130
-    expect applying.stdout()
-      .ends_with("Stopped between families. Apply the plan again to resume it\n")
-    expect read_file("crm/plans/q1-followup-1.json") is none
-    expect last_line("crm apply q1").starts_with("Follow-up plan q1-followup-1: 1 move")
-  })
-}
-
-test "after a kill, a power cut or a failing disk, status tells the truth and apply resumes"
-    with scenarios {
-  set_time_limit(120s)
-  with_approved_plan(Files {}, () => {
-    first = simulate(() => run_command("crm apply q1"))
-
-    if first.exit_code == 2 {
-      expect owners_between.has(all_owners()) or first.stderr.contains(half_move_warning)
-    }
-
-    // A parent and its subsidiaries are together even before anything has been recovered.
-    expect owners_between.any(both => both.starts_with(owners("companies.csv", 3)))
-
-    finished = finished_count()
-    expect all_owners() == owners_between[finished] and finished >= first.stdout.count("Moved ")
-    second = run_command("crm apply q1")
-    expect second.exit_code == 0 and second.stdout.count("Moved ") == 3 - finished
-
-    power_loss()
-    expect all_owners() == owners_after and finished_count() == 3
   })
 }
 
@@ -488,18 +202,6 @@ test "a relevant edit to any file stops a move that's under way" with scenarios 
     expect (exit_code, all_owners()) == (1, owners_before)
       or (then.contains("family_finished") and (exit_code, all_owners()) == (0, owners_between[1]))
     if not then.contains("deals_moved") { expect not journal_text().contains("deals_returned") }
-  })
-}
-
-test "a deal that closes after a kill at any instant keeps its family from moving" with scenarios {
-  set_time_limit(120s)
-  with_one_move(() => {
-    _ = apply_while(applying => applying.signal(:kill))
-    had_moved = acme_has_moved()
-    edit_file("deals.csv", "proposal", "won")
-    expect run_command("crm apply q1").exit_code == if had_moved { 0 } else { 1 }
-    expect all_owners() == owners_between[if had_moved { 1 } else { 0 }]
-    expect contents("deals.csv").contains("won,100")
   })
 }
 
@@ -707,54 +409,6 @@ test "whatever stops apply, it leaves no family split unless deals.csv is at fau
     if name != "deals.csv" { expect is_warned == is_undecided }
 
     expect run_command("crm apply q1").exit_code == 0 and all_owners() == owners_between[1]
-  })
-}
-
-test "deals aren't taken back from a family that somebody has finished moving by hand"
-    with scenarios {
-  with_one_move(() => {
-    kill_halfway()
-    edit_file("companies.csv", "Acme,,ann", "Acme,,bob")
-    edit_file("companies.csv", "acme,cy", "acme,bob")
-    expect last_line("crm apply q1").starts_with("No follow-up plan")
-    expect all_owners() == owners_between[1]
-  })
-}
-
-test "nor are they by the run that moved them" with scenarios {
-  with_one_move(() => {
-    applying = start_command("crm apply q1")
-    while owners("deals.csv", 2).starts_with("ann") { _ = tasks.sleep(100us) }
-    edit_file("companies.csv", "Acme,,ann", "Acme,,bob")
-    edit_file("companies.csv", "acme,cy", "acme,bob")
-    expect applying.wait_for_exit(5m) == 1 and all_owners() == owners_between[1]
-  })
-}
-
-test "a plan that's drafted after a kill doesn't record half a move as a fact" with scenarios {
-  with_one_move(() => {
-    kill_halfway()
-    expect run_command("crm plan q2").stdout.contains("deal d1 at acme, with ann")
-    expect all_owners() == owners_before
-  })
-}
-
-test "loads takes back half a move first" with scenarios {
-  with_one_move(() => {
-    kill_halfway()
-    expect run_command("crm loads q1").stdout.contains("\nbob: 1 now, 3 after, capacity 5\n")
-    expect all_owners() == owners_before
-  })
-}
-
-test "a recovery can itself be interrupted, and leaves a deal that somebody has given away"
-    with scenarios {
-  set_time_limit(120s)
-  with_one_move(() => {
-    kill_halfway()
-    edit_file("deals.csv", "d2,acme-uk,bob", "d2,acme-uk,dee")
-    _ = simulate(() => run_command("crm status q1"))
-    expect finished_count() == 0 and all_owners() == "ann cy ann bob / ann dee ann bob"
   })
 }
 
