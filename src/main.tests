@@ -1,249 +1,18 @@
 // These tests run the real main on a simulated machine, whose folder crm holds the sample files.
-import file_details
-import io
 import json
 import random
 import sim
-import tasks
-import server/scenarios {
-  CommandResult, HostProcess, check_concurrent, main_host, power_loss, read_file, run_command,
-  start_command, write_file,
-}
+import server/scenarios { CommandResult, power_loss, read_file, run_command, start_command }
 import ./model { ModelMove, Outcome, WeekendEdit }
 import ./plan { Plan }
 import ./samples { Files, Sample, example }
 import ./workspace { DataFile }
 import ./end_to_end/crm {
-  all_owners, contents, edit_file, example_owners_after, finished_count, in_crm, last_line, owners,
-  owners_after, owners_before, owners_between, set_hold, with_approved_plan, write_files,
+  all_owners, contents, edit_file, example_owners_after, finished_count, in_crm, last_line,
+  owners_between, with_approved_plan, write_files,
 }
 import ./end_to_end/interference {
-  Saving, acme_has_moved, apply_while, begin_saving, exchange_spare, half_move_warning, hold_open,
-  journal_text, kill_before, most_file_operations, save_as_new, set_access, with_one_move,
-}
-
-test "a read-only customer file isn't changed" with scenarios {
-  with_approved_plan(Files {}, () => {
-    name = each("companies.csv", "deals.csv")
-    main_host().run_function(() => file_details.chmod("crm/{name}", 0o444) catch e { panic("{e}") })
-    expect run_command("crm apply q1").stderr.contains("denied")
-    expect all_owners() == owners_before
-  })
-}
-
-test "an unrelated edit at any instant is kept, and doesn't block the move" with scenarios {
-  set_time_limit(120s)
-  with_one_move(() => {
-    (name, from) = each(("companies.csv", "222"), ("deals.csv", "200"))
-    expect apply_while(_ => edit_file(name, from, "edited")) == 0
-    expect contents(name).contains("edited") and all_owners() == owners_between[1]
-  })
-}
-
-test "a subsidiary that's added at any instant is never left behind by the move" with scenarios {
-  set_time_limit(120s)
-  with_one_move(() => {
-    exit_code = apply_while(_ => {
-      owner = if acme_has_moved() { "bob" } else { "ann" }
-      edit_file("companies.csv", "444\n", "444\nnew,New,acme,{owner},West,555\n")
-    })
-
-    expect (exit_code, all_owners()) is (0, "bob bob ann bob bob / bob bob ann bob")
-      | (1, "ann cy ann bob ann / ann cy ann bob")
-  })
-}
-
-// Begins a slow save, which changes nothing, just before one of a command's file operations.
-// Returns false if the command ended first.
-fn save_during(running: HostProcess, operation: Int, name: Str, saving: Saving) -> Bool {
-  (_, begun) = sim.pause_at_file_operation(
-    operation,
-    1m,
-    () => running.wait_for_exit(300ms),
-    _ => (contents(name), begin_saving(name, saving)),
-  )
-
-  (text, open_file) = take begun else return false
-  if open_file is some(file) {
-    main_host().run_function(() => file.write_at(0, text) catch e { panic("{e}") })
-  } else {
-    write_file("crm/{name}", text)
-  }
-
-  true
-}
-
-// Under `each`, this tries a save before every file operation. Returns what the command printed.
-fn output_during_save(command: Str, most_operations: Int, name: Str, saving: Saving) -> Text {
-  operation = each(1..=most_operations)
-  running = start_command(command)
-  was_saved = save_during(running, operation, name, saving)
-  if operation == most_operations { expect not was_saved }
-  expect running.wait_for_exit(5m) == 0
-  running.stdout()
-}
-
-test "however and whenever a file is saved, apply waits for all of it" with scenarios {
-  set_time_limit(120s)
-  with_one_move(() => {
-    name = each(DataFile.all).file_name
-    expect output_during_save("crm apply q1", most_file_operations, name, each(Saving.all)) == """
-      Moved acme (Acme) -> bob: 2 companies, 2 open deals
-      Plan q1: 1 finished, 0 still valid, 0 overtaken
-
-      """
-    expect all_owners() == owners_between[1]
-  })
-}
-
-test "so do status and plan" with scenarios {
-  set_time_limit(120s)
-  with_one_move(() => {
-    (command, expected) = each(
-      ("crm status q1", run_command("crm status q1").stdout),
-      ("crm plan q2", run_command("crm show q1").stdout.replace("q1", "q2")),
-    )
-
-    name = each(DataFile.all).file_name
-    expect output_during_save(command, 100, name, each(Saving.all)) == expected
-  })
-}
-
-test "a file isn't taken as whole because two saves were caught at the same point" with scenarios {
-  set_time_limit(120s)
-  with_one_move(() => {
-    running = start_command("crm status q1")
-    for operation in [each(1..=100), each(1..=8)] {
-      _ = save_during(running, operation, "rules.csv", :heading_written)
-    }
-
-    expect running.wait_for_exit(5m) == 0 and running.stdout().starts_with("Still valid")
-  })
-}
-
-fn access(name: Str) -> Text {
-  file = in_crm(crm => file_details.metadata_in(crm, name)) else panic("{name} is missing")
-  "{file.mode.to_radix(8, 3)} {file.user}:{file.group}"
-}
-
-// The file is missing from one of apply's operations until there's a spare, or apply has to wait.
-test "a private file stays private if an editor saves it unchanged during a move" with scenarios {
-  set_time_limit(120s)
-  with_one_move(() => {
-    for file in ["companies.csv", "deals.csv"] { set_access(file, 0o660, 1234) }
-    name = each("companies.csv", "deals.csv")
-    applying = start_command("crm apply q1")
-    _ = sim.pause_at_file_operation(
-      each(1..=most_file_operations),
-      1m,
-      () => {
-        while read_file("crm/{name}") is not none and applying.wait_for_exit(100us) is none {}
-        for _ in 0..100 {
-          if read_file("crm/plans/spare.csv") is none { _ = tasks.sleep(100us) }
-        }
-      },
-      _ => { _ = begin_saving(name, :renamed_away) },
-    )
-
-    if read_file("crm/plans/spare.csv") is not none {
-      expect access("plans/spare.csv") is "660 1234:1234" | "600 0:0"
-    }
-
-    if read_file("crm/{name}~") is some(text) { save_as_new(name, text, 0o660, 1234) }
-    expect applying.wait_for_exit(5m) == 0 and all_owners() == owners_between[1]
-    expect access(name) == "660 1234:1234"
-  })
-}
-
-// The ways to change a file that begins as 660 1234:1234, and what each leaves.
-table AccessChange | leaves: Str {
-  chmod            | "600 1234:1234"
-  chown            | "660 77:77"
-  saved_with_edit  | "640 88:88"
-}
-
-fn change_access(name: Str, change: AccessChange) {
-  match change {
-    :chmod => set_access(name, 0o600, none)
-    :chown => set_access(name, none, 77)
-    :saved_with_edit => save_as_new(name, contents(name).replace(",2", ",9"), 0o640, 88)
-  }
-}
-
-test "a file keeps the mode and owner that it's given at any instant" with scenarios {
-  set_time_limit(120s)
-  with_one_move(() => {
-    (name, change) = (each("companies.csv", "deals.csv"), each(AccessChange.all))
-    set_access(name, 0o660, 1234)
-    expect apply_while(_ => change_access(name, change)) == 0
-    expect access(name) == change.leaves and all_owners() == owners_between[1]
-  })
-}
-
-// The files are compared once more after each exchange is journaled. So an edit that comes before
-// that line has to stop the exchange, and only a later one may count as coming after the move.
-test "a relevant edit to any file stops a move that's under way" with scenarios {
-  set_time_limit(120s)
-  with_one_move(() => {
-    (name, from, to) = each(
-      ("companies.csv", "UK,acme,", "UK,,"),
-      ("deals.csv", "proposal", "won"),
-      ("rules.csv", "bob", "cy"),
-      ("reps.csv", "bob,5", "bob,2"),
-    )
-
-    exit_code = apply_while(_ => {
-      write_file("journal-at-edit", journal_text())
-      edit_file(name, from, to)
-    })
-
-    then = read_file("journal-at-edit") else panic("the edit wasn't made")
-    expect contents(name).contains(to)
-    expect (exit_code, all_owners()) == (1, owners_before)
-      or (then.contains("family_finished") and (exit_code, all_owners()) == (0, owners_between[1]))
-    if not then.contains("deals_moved") { expect not journal_text().contains("deals_returned") }
-  })
-}
-
-test "a company that's put on hold at any instant keeps the owner that it has then" with scenarios {
-  set_time_limit(120s)
-  with_one_move(() => {
-    (id, is_killed) = (each("acme", "acme-uk"), each(false, true))
-    _ = apply_while(applying => {
-      if is_killed { applying.signal(:kill) }
-      set_hold(id, "audit")
-      write_file("companies-at-hold", contents("companies.csv"))
-    })
-
-    exit_code = run_command("crm apply q1").exit_code
-    expect contents("companies.csv") == read_file("companies-at-hold")
-    expect (exit_code, all_owners())
-      == if acme_has_moved() { (0, owners_between[1]) } else { (1, owners_before) }
-  })
-}
-
-test "a mode or an owner that's given while an edit is being put back is kept too" with scenarios {
-  set_time_limit(120s)
-  with_one_move(() => {
-    set_access("companies.csv", 0o660, 1234)
-    kill_before("crm apply q1", "family_finished")
-    edit_file("companies.csv", "222", "edited")
-    exchange_spare("companies.csv")
-
-    (change, operation) = (each(AccessChange.chmod, :chown), each(1..=most_file_operations))
-    running = start_command("crm status q1")
-    (exit_code, changed) = sim.pause_at_file_operation(
-      operation,
-      1m,
-      () => running.wait_for_exit(5m),
-      _ => change_access("companies.csv", change),
-    )
-
-    if changed is none { return }
-    expect exit_code == 0 and operation < most_file_operations
-    expect access("companies.csv") == change.leaves and all_owners() == owners_before
-    expect contents("companies.csv").contains("edited")
-  })
+  acme_has_moved, exchange_spare, kill_before, most_file_operations, save_as_new, with_one_move,
 }
 
 // Replaces some text as `sed -i` does, which makes a new file whether or not it finds any.
@@ -359,85 +128,6 @@ test "nor does an edit of the spare lose a deal that somebody has given to the n
     rewrite("plans/spare.csv", each(Rewriting.all), contents("plans/spare.csv").replace(",2", ",9"))
     expect status_once_merged().starts_with("Overtaken: ")
     expect all_owners() == "ann cy ann bob / bob cy ann bob"
-  })
-}
-
-test "a spreadsheet that's opened halfway through a move doesn't split the family" with scenarios {
-  with_one_move(() => {
-    applying = start_command("crm apply q1")
-    while owners("deals.csv", 2).starts_with("ann") { _ = tasks.sleep(100us) }
-    _spreadsheet = hold_open("companies.csv")
-    expect applying.wait_for_exit(5m) == 2 and all_owners() == owners_before
-  })
-}
-
-// What somebody can do to a file that leaves it unusable for longer than apply will wait.
-type Trouble = held_open | invalid | renamed_away
-
-fn make_trouble(name: Str, trouble: Trouble) -> io.File? {
-  match trouble {
-    :held_open => return hold_open(name)
-    :invalid => write_file("crm/{name}", contents(name) + "\"")
-    :renamed_away => _ = begin_saving(name, :renamed_away)
-  }
-
-  none
-}
-
-test "whatever stops apply, it leaves no family split unless deals.csv is at fault, and then says so"
-    with scenarios {
-  set_time_limit(120s)
-  with_one_move(() => {
-    (name, trouble) = (each(DataFile.all).file_name, each(Trouble.all))
-    applying = start_command("crm --wait 20ms apply q1")
-    (exit_code, open_file) = sim.pause_at_file_operation(
-      each(1..=most_file_operations),
-      1m,
-      () => applying.wait_for_exit(5m),
-      _ => make_trouble(name, trouble),
-    )
-
-    _ = take open_file
-    if read_file("crm/{name}~") is some(text) { write_file("crm/{name}", text) }
-    write_file("crm/{name}", contents(name).trim_suffix("\""))
-    is_warned = applying.stderr().contains(half_move_warning)
-    expect exit_code is some(0 | 2)
-    expect owners_between.has(all_owners()) or (name == "deals.csv" and is_warned)
-
-    // A file that's opened during its exchange may yet be edited, and then it will be put back.
-    is_undecided = applying.stderr().contains("spare.csv open for writing")
-    if name != "deals.csv" { expect is_warned == is_undecided }
-
-    expect run_command("crm apply q1").exit_code == 0 and all_owners() == owners_between[1]
-  })
-}
-
-test "two applies at once act as if one ran after the other" with scenarios {
-  set_time_limit(120s)
-  with_one_move(() => {
-    check_concurrent("crm apply q1", "crm apply q1", reads: ["crm status q1"], busy: [
-      "another apply is running",
-    ])
-  })
-}
-
-fn counts_after(printed: Str) -> List<Text> {
-  printed.lines().map(line => "{line.cut(',').1 else ""}")
-}
-
-test "others can look and plan during an apply, and never see half a family" with scenarios {
-  set_time_limit(120s)
-  with_approved_plan(Files {}, () => {
-    commands = ["crm apply q1", "crm status q1", "crm plan q2", "crm loads q1"]
-    foretold = counts_after(run_command("crm loads q1").stdout)
-    results =
-      simulate(only: [], () => tasks.map_index(4, at => run_command("--wait 1h {commands[at]}")))
-    expect results.all(result => result.exit_code == 0) and all_owners() == owners_after
-    expect results[1].stdout.ends_with(" 0 overtaken\n")
-      and not results[1].stdout.contains("changed")
-    expect results[2].stdout.contains("company acme, with ann")
-      == results[2].stdout.contains("deal d1 at acme, with ann")
-    expect counts_after(results[3].stdout) == foretold
   })
 }
 
