@@ -101,7 +101,7 @@ fn once_with_bob(rules: Str, region: Str = "West") -> Text {
   (drafted.moves.map(move => move.to) + report.left_out(drafted.left_out)).join("\n")
 }
 
-test "the rules that a move passed over don't count, but any other does" {
+test "a follow-up compares first rules, leaving out only those that the move passed over" {
   left = "Left as it is: a{reason}"
   expect once_with_bob("bob,ann|bob,\n") == "bob"
   expect once_with_bob("bob,ann,\n") == left

@@ -39,7 +39,7 @@ test "a torn last line is dropped" {
   expect open(folder).progress_of("abc").latest == "bolt"
 }
 
-test "damage further up is refused, and left as it is" {
+test "a journal that's damaged above its last line is refused, and left as it is" {
   folder = io.Folder.open_or_create("crm")
   var journal = open(folder)
   journal.record(folder, finish("acme"))

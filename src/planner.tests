@@ -87,7 +87,7 @@ test "a family stays with its top parent's owner, or is brought there, if they'r
   expect moves_for(Files { ..files, deals: "{files.deals}d,c,bob,new\n" }) == "b>ann c>ann"
 }
 
-test "it waits for a later family to make room with that owner, before it goes to the team" {
+test "a family waits for room with its top parent's owner before it goes to their team" {
   files = for_team("a,,ann\na2,a,bob\nb,,cy\nb2,b,ann\n", "ann,2,west\nbob,9,west\n")
   expect moves_for(files) == "b>bob a>ann"
 }

@@ -37,7 +37,7 @@ test "unrelated edits don't block a move" {
   expect acme_after("bob,5", "bob,3") == :still_valid
 }
 
-test "nor does sorting the rows, or moving the columns" {
+test "sorting the rows or moving the columns doesn't block a move" {
   standings = standings_after(Files {}, (edit files) => {
     files.deals = "stage,owner,id,company\nnew,bob,d4,core\nnew,cy,d2,acme-uk\nnew,ann,d1,acme\n"
     lines = files.companies.lines()
@@ -58,7 +58,7 @@ fn with_column(text: Str, heading: Str, is_first: Bool) -> Text {
 }
 
 // The files are only refused if there's no telling which of two columns to go by.
-test "nor does a new column, unless it has the heading of one that's used" {
+test "a new column doesn't block a move, unless it has the heading of one that's used" {
   heading = each(
     "",
     "notes",
@@ -126,7 +126,7 @@ fn with_acme_moved(files: Files) -> (Text, Text) {
 }
 
 // This tries every mix of blank cells, at each place in the file.
-test "nor does a row without an id, which is kept, unless it might be somebody's" {
+test "a row without an id is kept and doesn't block a move, unless it might be somebody's" {
   var files = Files {}, (companies, deals) = with_acme_moved(files), is_somebodys = false
   at = each(1..=5)
   match each(DataFile.companies, :deals, :reps) {
@@ -167,7 +167,7 @@ test "a change to the family or its open deals overtakes a move" {
   expect acme_after("d1,acme,ann", "d1,acme,bob") == changed
 }
 
-test "so does a change to the facts, the rules or the room" {
+test "a change to the facts, the rules or the room overtakes a move" {
   expect acme_after("West,111", "East,111") == :overtaken(:facts_changed)
   expect acme_after("bob,West", "cy,West") == :overtaken(:rules_changed)
   expect acme_after("bob,West", "ann,\nbob,West") == :overtaken(:rules_changed)

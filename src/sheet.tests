@@ -139,7 +139,7 @@ test "a cell that doesn't begin with a quote is read as it's written, and stays 
   }
 }
 
-test "a cell that does begin with one has to end with it" {
+test "a cell that begins with a quote has to end with one" {
   expect problem_with("id,x\na,1\"\nb,\"2\n") == "a.csv: line 3: a quote isn't closed"
   expect problem_with("id,x\na,1\"\nb,\"2\"3\n").starts_with("a.csv: line 3: there's text after")
 }

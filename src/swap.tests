@@ -66,7 +66,7 @@ test "an edit that slips in just before the exchange is put back" {
   expect space.folder.read_text("deals.csv") == "old, edited"
 }
 
-test "so is an edit of the new version, if a power cut undoes the exchange" {
+test "an edit of the new version is put back if a power cut undoes the exchange" {
   space = killed_before_exchange()
   space.folder.open_to_write(spare).add(", edited")
   expect recovered(space)

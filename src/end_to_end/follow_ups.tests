@@ -99,7 +99,7 @@ test "a move that an old copy has undone isn't a success, and gets a follow-up" 
   })
 }
 
-test "nor is one that's undone while apply is still running" with scenarios {
+test "a move that's undone while apply is still running isn't a success" with scenarios {
   with_approved_plan(example, () => {
     applying = start_command("crm apply q1")
     while not owners("companies.csv", 3).contains("dee") { _ = tasks.sleep(100us) }
@@ -173,7 +173,7 @@ test "a follow-up doesn't reverse a trade of two books" with scenarios {
   })
 }
 
-test "it only leaves a family if its new owner changes its first rule" with scenarios {
+test "a follow-up only leaves a family if its new owner changes its first rule" with scenarios {
   rules = "rep,owner,region\nbob,ann,\ndee,,West\ncy,,East\n"
   with_approved_plan(Files { ..example, rules, reps: "rep,capacity\nbob,9\ncy,9\ndee,9\n" }, () => {
     edit_file("companies.csv", "Group,,ann", "Group,,bob")

@@ -115,7 +115,8 @@ test "deals aren't taken back from a family that somebody has finished moving by
   })
 }
 
-test "nor are they by the run that moved them" with scenarios {
+test "the run that moved a family's deals leaves them if its companies follow by hand"
+    with scenarios {
   with_one_move(() => {
     applying = start_command("crm apply q1")
     while owners("deals.csv", 2).starts_with("ann") { _ = tasks.sleep(100us) }

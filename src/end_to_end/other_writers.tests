@@ -123,7 +123,7 @@ test "however and whenever a file is saved, apply waits for all of it" with scen
   })
 }
 
-test "so do status and plan" with scenarios {
+test "however and whenever a file is saved, status and plan wait for all of it" with scenarios {
   set_time_limit(120s)
   with_one_move(() => {
     (command, expected) = each(

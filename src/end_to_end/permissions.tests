@@ -80,7 +80,8 @@ test "a file keeps the mode and owner that it's given at any instant" with scena
   })
 }
 
-test "a mode or an owner that's given while an edit is being put back is kept too" with scenarios {
+test "a file keeps the mode or owner that it's given while an edit is being put back"
+    with scenarios {
   set_time_limit(120s)
   with_one_move(() => {
     set_access("companies.csv", 0o660, 1234)

@@ -111,7 +111,7 @@ test "no owners that are written in the spare make a move finished that didn't r
   })
 }
 
-test "nor does an edit of the spare lose a deal that somebody has given to the new rep"
+test "an edit of the spare doesn't lose a deal that somebody has given to the new rep"
     with scenarios {
   with_one_move(() => {
     is_returning = each(false, true)

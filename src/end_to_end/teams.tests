@@ -122,8 +122,7 @@ test "a plan lists the choices that it passed over, and they aren't assumptions"
   })
 }
 
-test "plan refuses a team with nobody, or its first member with no capacity, and others don't"
-    with scenarios {
+test "only plan refuses a team with nobody, or its first member with no capacity" with scenarios {
   with_approved_plan(example, () => {
     (team, problem) = each(
       ("west", "nobody is on team:west in reps.csv"),
@@ -141,7 +140,7 @@ test "plan refuses a team with nobody, or its first member with no capacity, and
   })
 }
 
-test "and so it does if reps.csv has no team column" with scenarios {
+test "plan refuses a rule for a team if reps.csv has no team column" with scenarios {
   with_files(Files { ..example, rules: "rep,region\nteam:west,West\n" }, () => {
     expect run_command("crm plan q1")
       == refusal("rules.csv: line 2: nobody is on team:west in reps.csv")

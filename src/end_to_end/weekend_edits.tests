@@ -101,7 +101,7 @@ test "a quote in a company's name doesn't block a move, and is kept" with scenar
   })
 }
 
-test "nor does a totals row" with scenarios {
+test "a totals row doesn't block a move, and is kept" with scenarios {
   with_approved_plan(example, () => {
     (name, totals) = each(
       ("companies.csv", ",Total,,,,6530,\n"),
@@ -116,14 +116,14 @@ test "nor does a totals row" with scenarios {
   })
 }
 
-test "nor does a new rep who has no capacity yet" with scenarios {
+test "a new rep who has no capacity yet doesn't block a move" with scenarios {
   with_approved_plan(example, () => {
     edit_file("reps.csv", "dee,3\n", "dee,3\neve,\n")
     expect run_command("crm apply q1").exit_code == 0 and all_owners() == example_owners_after
   })
 }
 
-test "nor does a line that looks empty, which is kept" with scenarios {
+test "a line that looks empty doesn't block a move, and is kept" with scenarios {
   with_approved_plan(example, () => {
     companies = example.companies.replace("\nbolt", "\n,,\nbolt") + "\t\n"
     deals = example.deals + " \n"
@@ -158,14 +158,14 @@ test "nor does a line that looks empty, which is kept" with scenarios {
   })
 }
 
-test "a short row with something in it still stops the command" with scenarios {
+test "a short row with something in it stops the command" with scenarios {
   with_files(Files { ..example, deals: example.deals + " \n ,acme\n" }, () => {
     expect run_command("crm plan q1")
       == refusal("deals.csv: line 7: a row has a different number of cells than the header")
   })
 }
 
-test "a subsidiary with no id still stops apply" with scenarios {
+test "a subsidiary with no id stops apply" with scenarios {
   with_older_plan(() => {
     edit_file("companies.csv", "0104\n", "0104\n,Acme France,acme,,Europe,40,555-0105\n")
     expect run_command("crm apply q1") == refusal("companies.csv: line 6: the id is blank")

@@ -106,7 +106,7 @@ test "whatever is edited, apply does what a model says, and what status foretold
   compare_with_model(friday, monday, interruptions.filter_map(interruption => interruption))
 }
 
-test "so it does when a busy plan is interrupted again and again" with scenarios {
+test "a busy plan that's interrupted again and again ends as a model says" with scenarios {
   set_time_limit(120s)
   var rng = random.new(each(0..100))
   has_holds = each(false, true)
@@ -129,7 +129,8 @@ test "so it does when a busy plan is interrupted again and again" with scenarios
   }
 }
 
-test "and when the files are edited after the moves have been made" with scenarios {
+test "if the files are edited after the moves, apply exits and follows up as a model says"
+    with scenarios {
   set_time_limit(120s)
   var rng = random.new(each(0..200))
   friday = samples.draw(edit rng)
