@@ -36,7 +36,7 @@ test "each kind of relevant edit is named" {
 }
 
 // The sample files, with these cells for acme, acme-uk and bolt in a column `hold`.
-fn with_holds(acme: Str, acme_uk: Str, bolt: Str) -> Files {
+fn with_hold_cells(acme: Str, acme_uk: Str, bolt: Str) -> Files {
   cells = ["hold", acme, acme_uk, bolt, ""]
   var companies = ""
   for at, line in Files {}.companies.lines() { companies.add("{line},{cells[at]}\n") }
@@ -54,13 +54,13 @@ test "each hold on one of the move's companies is given, in place of any other r
     ("bob,5", "bob,2"),
   )
 
-  expect why(from, to, with_holds("", "no", "")) == "company acme-uk is on hold (no)"
-  expect why(from, to, with_holds("audit", "0", "sale"))
+  expect why(from, to, with_hold_cells("", "no", "")) == "company acme-uk is on hold (no)"
+  expect why(from, to, with_hold_cells("audit", "0", "sale"))
     == "company acme is on hold (audit); company acme-uk is on hold (0)"
-  expect why(from, to, with_holds(" ", `""`, "sale")) == why(from, to)
+  expect why(from, to, with_hold_cells(" ", `""`, "sale")) == why(from, to)
 }
 
 test "a held company that joins the family overtakes the move as any other would" {
-  expect why("Bolt,,", "Bolt,acme,", with_holds("", "", "sale"))
+  expect why("Bolt,,", "Bolt,acme,", with_hold_cells("", "", "sale"))
     == "company bolt has joined the family"
 }

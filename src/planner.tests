@@ -123,7 +123,7 @@ test "what can't be planned is listed with its reason" {
 }
 
 // bob takes any family, and has room for two more companies.
-fn with_holds(companies: Str) -> Files {
+fn all_for_bob(companies: Str) -> Files {
   Files {
     companies: "id,parent,owner,hold\n{companies}",
     rules: "rep\nbob\n",
@@ -135,14 +135,14 @@ fn held(company: Str, why: Str) -> LeftOut { LeftOut { company, reason: :on_hold
 
 test "a hold on any company keeps its whole family, even if that one needs no new owner" {
   owner = each("ann", "bob")
-  expect draft_for(with_holds("a,,{owner},audit\nb,a,ann,\n"))
+  expect draft_for(all_for_bob("a,,{owner},audit\nb,a,ann,\n"))
     == Draft { left_out: [held("a", "audit")] }
-  expect draft_for(with_holds("a,,ann,\nb,a,{owner},audit\n"))
+  expect draft_for(all_for_bob("a,,ann,\nb,a,{owner},audit\n"))
     == Draft { left_out: [held("b", "audit")] }
 }
 
 test "each held company is listed by its own id, and its family takes no room" {
-  planned = draft_for(with_holds("z,a,ann,sale\na,,ann,audit\nb,,ann,\nc,,ann,\nd,,ann,\n"))
+  planned = draft_for(all_for_bob("z,a,ann,sale\na,,ann,audit\nb,,ann,\nc,,ann,\nd,,ann,\n"))
   expect planned.moves.map(move => move.family.top) == ["b", "c"]
   expect planned.left_out
     == [held("a", "audit"), LeftOut { company: "d", reason: :no_room(["bob"]) }, held("z", "sale")]

@@ -105,3 +105,29 @@ pub const owners_between = [
 ]
 
 pub const example_owners_after = "bob bob dee cy / bob bob ann cy"
+
+// A rep, and the ids of the companies and deals that they're given, with spaces between.
+pub data Gift { to: Text, ids: Text }
+
+pub const acme_to_bob = Gift { to: "bob", ids: "acme acme-uk d1 d2" }
+pub const bolt_to_dee = Gift { to: "dee", ids: "bolt" }
+pub const core_to_cy = Gift { to: "cy", ids: "core d4" }
+
+fn with_new_owners(text: Str, column: Size, gifts: [Gift]) -> Text {
+  text.split('\n')
+    .map(line => {
+      var cells: List<Text> = line.split(',').map(cell => "{cell}")
+      for gift in gifts {
+        if gift.ids.words().has(cells[0]) { cells[column] = gift.to }
+      }
+
+      cells.join(",")
+    })
+    .join("\n")
+}
+
+// Expects the customer files to be as in `start`, byte for byte, apart from these rows' owners.
+pub fn expect_moved(start: Files, gifts: [Gift]) {
+  expect contents("companies.csv") == with_new_owners(start.companies, 3, gifts)
+  expect contents("deals.csv") == with_new_owners(start.deals, 2, gifts)
+}

@@ -2,8 +2,8 @@
 import server/scenarios { CommandResult, run_command, write_file }
 import ../samples { Files, example }
 import ./crm {
-  all_owners, contents, edit_file, refusal, set_hold, with_approved_plan, with_files,
-  with_older_plan,
+  Gift, all_owners, contents, edit_file, expect_moved, refusal, set_hold, with_approved_plan,
+  with_files, with_older_plan,
 }
 
 const some_on_hold = Files {
@@ -151,9 +151,7 @@ test "a hold overtakes a move until it's cleared, and changes nothing once that 
         """,
     }
 
-    expect contents("companies.csv")
-      == companies.replace("Group,,ann", "Group,,bob").replace("acme,ann", "acme,bob")
-    expect contents("deals.csv") == before_holds.deals.replace("acme,ann", "acme,bob")
+    expect_moved(Files { ..before_holds, companies }, [Gift { to: "bob", ids: "acme acme-uk d1" }])
 
     set_hold("bolt", "")
     counts = "Plan q1: 3 finished, 0 still valid, 0 overtaken\n"

@@ -74,10 +74,16 @@ pub fn save_as_new(name: Str, text: Str, mode: Int, owner: Int) {
 
 pub fn journal_text() -> Text { read_file("crm/plans/journal.jsonl") else "" }
 
-// Leaves acme's deals with bob, and its companies where they were.
-pub fn kill_halfway() {
+// Starts apply, and returns it once acme's deals have moved ahead of its companies.
+pub fn apply_until_halfway() -> HostProcess {
   applying = start_command("crm apply q1")
   while owners("deals.csv", 2).starts_with("ann") { _ = tasks.sleep(100us) }
+  applying
+}
+
+// Leaves acme's deals with bob, and its companies where they were.
+pub fn kill_halfway() {
+  applying = apply_until_halfway()
   applying.signal(:kill)
   expect all_owners() == "ann cy ann bob / bob bob ann bob"
 }

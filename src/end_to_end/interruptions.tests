@@ -8,7 +8,7 @@ import ./crm {
   owners_between, with_approved_plan,
 }
 import ./interference {
-  acme_has_moved, apply_while, half_move_warning, kill_halfway, with_one_move,
+  acme_has_moved, apply_until_halfway, apply_while, half_move_warning, kill_halfway, with_one_move,
 }
 
 test "a signal stops apply between families, and it can be resumed" with scenarios {
@@ -118,8 +118,7 @@ test "deals aren't taken back from a family that somebody has finished moving by
 test "the run that moved a family's deals leaves them if its companies follow by hand"
     with scenarios {
   with_one_move(() => {
-    applying = start_command("crm apply q1")
-    while owners("deals.csv", 2).starts_with("ann") { _ = tasks.sleep(100us) }
+    applying = apply_until_halfway()
     edit_file("companies.csv", "Acme,,ann", "Acme,,bob")
     edit_file("companies.csv", "acme,cy", "acme,bob")
     expect applying.wait_for_exit(5m) == 1 and all_owners() == owners_between[1]

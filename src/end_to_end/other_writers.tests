@@ -8,12 +8,12 @@ import server/scenarios {
 import ../samples { Files }
 import ../workspace { DataFile }
 import ./crm {
-  all_owners, contents, edit_file, owners, owners_after, owners_before, owners_between, set_hold,
+  all_owners, contents, edit_file, owners_after, owners_before, owners_between, set_hold,
   with_approved_plan,
 }
 import ./interference {
-  Saving, acme_has_moved, apply_while, begin_saving, half_move_warning, hold_open, journal_text,
-  most_file_operations, with_one_move,
+  Saving, acme_has_moved, apply_until_halfway, apply_while, begin_saving, half_move_warning,
+  hold_open, journal_text, most_file_operations, with_one_move,
 }
 
 test "an unrelated edit at any instant is kept, and doesn't block the move" with scenarios {
@@ -150,8 +150,7 @@ test "a file isn't taken as whole because two saves were caught at the same poin
 
 test "a spreadsheet that's opened halfway through a move doesn't split the family" with scenarios {
   with_one_move(() => {
-    applying = start_command("crm apply q1")
-    while owners("deals.csv", 2).starts_with("ann") { _ = tasks.sleep(100us) }
+    applying = apply_until_halfway()
     _spreadsheet = hold_open("companies.csv")
     expect applying.wait_for_exit(5m) == 2 and all_owners() == owners_before
   })

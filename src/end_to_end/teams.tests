@@ -3,7 +3,8 @@ import io
 import server/scenarios { CommandResult, main_host, run_command, write_file }
 import ../samples { Files, example }
 import ./crm {
-  all_owners, contents, edit_file, owners, refusal, with_approved_plan, with_files, with_older_plan,
+  acme_to_bob, all_owners, core_to_cy, edit_file, expect_moved, owners, refusal, with_approved_plan,
+  with_files, with_older_plan,
 }
 
 const west_team = Files {
@@ -214,16 +215,7 @@ test "a plan from before there were teams is applied under them, and followed up
         """,
     }
 
-    expect contents("companies.csv")
-      == example.companies
-        .replace("Group,,ann", "Group,,bob")
-        .replace("acme,cy", "acme,bob")
-        .replace("Health,,bob", "Health,,cy")
-    expect contents("deals.csv")
-      == example.deals
-        .replace("ann,Proposal", "bob,Proposal")
-        .replace("acme-uk,cy", "acme-uk,bob")
-        .replace("core,bob", "core,cy")
+    expect_moved(example, [acme_to_bob, core_to_cy])
     expect run_command("crm show q1-followup-1").stdout
       .contains("\n  team:small, where fay would be least full\n")
   })

@@ -2,8 +2,8 @@
 import server/scenarios { CommandResult, run_command, write_file }
 import ../samples { Files, Sample, example }
 import ./crm {
-  all_owners, contents, edit_file, example_owners_after, owners_after, refusal, with_approved_plan,
-  with_files, with_older_plan, write_files,
+  acme_to_bob, all_owners, bolt_to_dee, contents, core_to_cy, edit_file, example_owners_after,
+  expect_moved, owners_after, refusal, with_approved_plan, with_files, with_older_plan, write_files,
 }
 
 test "apply moves families with their open deals, and keeps the weekend's edits" with scenarios {
@@ -125,15 +125,14 @@ test "a new rep who has no capacity yet doesn't block a move" with scenarios {
 
 test "a line that looks empty doesn't block a move, and is kept" with scenarios {
   with_approved_plan(example, () => {
-    companies = example.companies.replace("\nbolt", "\n,,\nbolt") + "\t\n"
-    deals = example.deals + " \n"
-    write_files(Files {
-      companies,
-      deals,
+    edited = Files {
+      companies: example.companies.replace("\nbolt", "\n,,\nbolt") + "\t\n",
+      deals: example.deals + " \n",
       rules: example.rules + "  ",
       reps: " \n{example.reps}, , ,,\n",
-    })
+    }
 
+    write_files(edited)
     expect run_command("crm apply q1") == CommandResult {
       stdout: """
         Moved acme (Acme Group) -> bob: 2 companies, 2 open deals
@@ -144,17 +143,7 @@ test "a line that looks empty doesn't block a move, and is kept" with scenarios 
         """,
     }
 
-    expect contents("companies.csv")
-      == companies
-        .replace("Group,,ann", "Group,,bob")
-        .replace("acme,cy", "acme,bob")
-        .replace("Foods,,ann", "Foods,,dee")
-        .replace("Health,,bob", "Health,,cy")
-    expect contents("deals.csv")
-      == deals
-        .replace("d1,acme,ann", "d1,acme,bob")
-        .replace("acme-uk,cy", "acme-uk,bob")
-        .replace("core,bob", "core,cy")
+    expect_moved(edited, [acme_to_bob, bolt_to_dee, core_to_cy])
   })
 }
 
@@ -246,7 +235,8 @@ test "an older plan gets through a weekend of stray edits, and then an old copy"
       + "acme-fr,Acme France,ACME,ann,Europe,40,555-0105\n,Total,,,,6570,\n"
     deals = example.deals
       + "d9,ACME,ann,Proposal,1000\nd8,gone,ann,Closed Lost,500\nd7,,ann,Discovery,200\n,,,,274700\n"
-    write_files(Files { ..example, companies, deals, reps: example.reps + "eve,\n,14\n" })
+    edited = Files { ..example, companies, deals, reps: example.reps + "eve,\n,14\n" }
+    write_files(edited)
     expect run_command("crm apply q1") == CommandResult {
       stdout: """
         Moved acme (Acme Group) -> bob: 2 companies, 2 open deals
@@ -259,17 +249,7 @@ test "an older plan gets through a weekend of stray edits, and then an old copy"
         """,
     }
 
-    expect contents("companies.csv")
-      == companies
-        .replace("Group,,ann", "Group,,bob")
-        .replace("acme,cy", "acme,bob")
-        .replace("Foods,,ann", "Foods,,dee")
-        .replace("Health,,bob", "Health,,cy")
-    expect contents("deals.csv")
-      == deals
-        .replace("d1,acme,ann", "d1,acme,bob")
-        .replace("acme-uk,cy", "acme-uk,bob")
-        .replace("core,bob", "core,cy")
+    expect_moved(edited, [acme_to_bob, bolt_to_dee, core_to_cy])
 
     write_file("crm/deals.csv", example.deals.replace("core,bob", "core,dee"))
     expect run_command("crm apply q1") == CommandResult {
