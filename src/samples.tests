@@ -51,6 +51,13 @@ pub const example = Files {
   reps: "rep,capacity\nann,5\nbob,3\ncy,3\ndee,3\n",
 }
 
+// The example under plainer rules, by which acme and bolt both go to bob, with room to spare.
+pub const by_region = Files {
+  ..example,
+  rules: "rep,region\nbob,West\ncy,East\n",
+  reps: "rep,capacity\nann,5\nbob,5\ncy,5\n",
+}
+
 pub fn Files.world(self) -> World {
   all_rules = rules.read_rules(sheet.parse("rules.csv", @rules))
   reps = sheet.parse("reps.csv", @reps)

@@ -93,18 +93,17 @@ pub fn owners(name: Str, column: Size) -> Text {
 // The companies' owners, and then the deals'.
 pub fn all_owners() -> Text { "{owners("companies.csv", 3)} / {owners("deals.csv", 2)}" }
 
+// The example's owners, before and after its plan is applied.
 pub const owners_before = "ann cy ann bob / ann cy ann bob"
-pub const owners_after = "bob bob bob cy / bob bob ann cy"
+pub const owners_after = "bob bob dee cy / bob bob ann cy"
 
 // Each family is where it began or where the plan sends it, with its deals, in the plan's order.
 pub const owners_between = [
   owners_before,
   "bob bob ann bob / bob bob ann bob",
-  "bob bob bob bob / bob bob ann bob",
+  "bob bob dee bob / bob bob ann bob",
   owners_after,
 ]
-
-pub const example_owners_after = "bob bob dee cy / bob bob ann cy"
 
 // A rep, and the ids of the companies and deals that they're given, with spaces between.
 pub data Gift { to: Text, ids: Text }

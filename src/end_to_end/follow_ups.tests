@@ -3,20 +3,20 @@ import tasks
 import server/scenarios { CommandResult, run_command, start_command, write_file }
 import ../samples { Files, example }
 import ./crm {
-  all_owners, contents, edit_file, example_owners_after, last_line, owners, owners_after,
-  owners_before, with_approved_plan,
+  all_owners, contents, edit_file, last_line, owners, owners_after, owners_before,
+  with_approved_plan,
 }
 
 test "overtaken moves get a follow-up plan, which needs its own approval" with scenarios {
-  with_approved_plan(Files {}, () => {
-    edit_file("companies.csv", "West,111", "East,111")
-    edit_file("companies.csv", "444\n", "444\nnew,New,,ann,West,555\n")
+  with_approved_plan(example, () => {
+    edit_file("companies.csv", "West,5200", "East,5200")
+    edit_file("companies.csv", "0104\n", "0104\nnew,New,,ann,West,10,555-0105\n")
     expect run_command("crm apply q1") == CommandResult {
       exit_code: 1,
       stdout: """
-        Moved bolt (Bolt) -> bob: 1 company, 0 open deals
-        Moved core (Core) -> cy: 1 company, 1 open deal
-        Overtaken: acme (Acme) -> bob
+        Moved bolt (Bolt Foods) -> dee: 1 company, 0 open deals
+        Moved core (Core Health) -> cy: 1 company, 1 open deal
+        Overtaken: acme (Acme Group) -> bob
           region was "West", and is now "East"
         Plan q1: 2 finished, 0 still valid, 1 overtaken
         Follow-up plan q1-followup-1: 1 move, to be approved and applied by itself
@@ -25,25 +25,25 @@ test "overtaken moves get a follow-up plan, which needs its own approval" with s
     }
 
     expect last_line("crm apply q1").starts_with("Follow-up plan q1-followup-1:")
-    edit_file("deals.csv", "proposal", "won")
+    edit_file("deals.csv", "Proposal", "won")
     expect last_line("crm apply q1").starts_with("Follow-up plan q1-followup-2:")
 
     expect run_command("crm apply q1-followup-2").exit_code == 2
     expect run_command("crm approve q1-followup-2 --by dana").exit_code == 0
     expect run_command("crm apply q1-followup-2").exit_code == 0
-    expect all_owners() == "cy cy bob cy ann / ann cy ann cy"
+    expect all_owners() == "cy cy dee cy ann / ann cy ann cy"
     expect last_line("crm apply q1").starts_with("No follow-up plan")
   })
 }
 
 test "a follow-up that has been applied isn't offered again" with scenarios {
-  with_approved_plan(Files {}, () => {
-    edit_file("companies.csv", "West,333", "East,333")
+  with_approved_plan(example, () => {
+    edit_file("companies.csv", "West,80", "East,80")
     expect last_line("crm apply q1").starts_with("Follow-up plan q1-followup-1:")
     expect run_command("crm approve q1-followup-1 --by dana").exit_code == 0
     expect run_command("crm apply q1-followup-1").exit_code == 0
 
-    edit_file("companies.csv", "Bolt,,cy", "Bolt,,ann")
+    edit_file("companies.csv", "Foods,,cy", "Foods,,ann")
     for _ in 0..2 {
       expect last_line("crm apply q1").starts_with("Follow-up plan q1-followup-2:")
     }
@@ -51,25 +51,26 @@ test "a follow-up that has been applied isn't offered again" with scenarios {
 }
 
 test "a follow-up plans for the family that a company has since joined" with scenarios {
-  with_approved_plan(Files {}, () => {
-    edit_file("companies.csv", "Bolt,,", "Bolt,core,")
-    edit_file("companies.csv", "acme,Acme,,ann,West,111\n", "")
+  with_approved_plan(example, () => {
+    edit_file("companies.csv", "Foods,,", "Foods,core,")
+    edit_file("companies.csv", "acme,Acme Group,,ann,West,5200,555-0101\n", "")
     expect run_command("crm apply q1").stdout
       .contains("Left as it is: acme-uk: its chain of parents")
-    expect run_command("crm show q1-followup-1").stdout
-      .starts_with("Plan q1-followup-1, following q1: 1 move\ncore (Core) -> cy: 2 companies")
+    expect run_command("crm show q1-followup-1").stdout.starts_with(
+      "Plan q1-followup-1, following q1: 1 move\ncore (Core Health) -> cy: 2 companies"
+    )
   })
 }
 
 test "a finished move isn't made again, even if somebody has undone it" with scenarios {
-  with_approved_plan(Files {}, () => {
+  with_approved_plan(example, () => {
     expect run_command("crm apply q1").exit_code == 0 and all_owners() == owners_after
-    write_file("crm/companies.csv", Files {}.companies)
-    write_file("crm/deals.csv", Files {}.deals)
+    write_file("crm/companies.csv", example.companies)
+    write_file("crm/deals.csv", example.deals)
     again = run_command("crm apply q1")
     expect again.exit_code == 1 and all_owners() == owners_before
     expect again.stdout.contains(
-      "Finished, but changed since: bolt (Bolt) -> bob\n  company bolt is now with ann, not bob\n"
+      "Finished, but changed since: bolt (Bolt Foods) -> dee\n  company bolt is now with ann, not dee\n"
     )
   })
 }
@@ -95,7 +96,7 @@ test "a move that an old copy has undone isn't a success, and gets a follow-up" 
     expect contents("deals.csv") == example.deals
     expect run_command("crm approve q1-followup-1 --by dana").exit_code == 0
     expect run_command("crm apply q1-followup-1").exit_code == 0
-    expect run_command("crm apply q1").exit_code == 0 and all_owners() == example_owners_after
+    expect run_command("crm apply q1").exit_code == 0 and all_owners() == owners_after
   })
 }
 

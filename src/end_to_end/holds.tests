@@ -1,6 +1,6 @@
 // Companies that are on hold.
 import server/scenarios { CommandResult, run_command, write_file }
-import ../samples { Files, example }
+import ../samples { Files, by_region, example }
 import ./crm {
   Gift, all_owners, contents, edit_file, expect_moved, refusal, set_hold, with_approved_plan,
   with_files, with_older_plan,
@@ -21,6 +21,7 @@ const some_on_hold = Files {
 
     """,
   deals: "id,company,owner,stage\nd1,acme,ann,Proposal\nd2,bolt,cy,Closed Won\n",
+  rules: by_region.rules,
   reps: "rep,capacity\nann,9\nbob,4\ncy,1\n",
 }
 
@@ -113,6 +114,7 @@ const before_holds = Files {
 
     """,
   deals: some_on_hold.deals,
+  rules: by_region.rules,
   reps: "rep,capacity\nann,5\nbob,3\ncy,1\n",
 }
 

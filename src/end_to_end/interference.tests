@@ -4,15 +4,21 @@ import io
 import sim
 import tasks
 import server/scenarios { HostProcess, main_host, read_file, start_command, write_file }
-import ../samples { Files }
+import ../samples { Files, by_region }
 import ./crm { all_owners, contents, in_crm, owners, with_approved_plan }
 
 // A plan that moves only acme, which keeps the tests that try every file operation short.
 pub fn with_one_move(scene: fn()) {
-  with_approved_plan(Files { rules: "rep,id\nbob,acme\n" }, scene)
+  with_approved_plan(Files { ..by_region, rules: "rep,id\nbob,acme\n" }, scene)
 }
 
 pub fn acme_has_moved() -> Bool { owners("companies.csv", 3).starts_with("bob") }
+
+// Returns either customer file's text, with a change to a number that no move depends on.
+pub fn with_unrelated_edit(text: Str) -> Text {
+  expect text.contains(",300")
+  text.replace(",300", ",900")
+}
 
 pub const most_file_operations = 280
 

@@ -2,7 +2,7 @@
 import sim
 import tasks
 import server/scenarios { power_loss, read_file, run_command, start_command }
-import ../samples { Files }
+import ../samples { Files, by_region, example }
 import ./crm {
   all_owners, contents, edit_file, finished_count, last_line, owners, owners_after, owners_before,
   owners_between, with_approved_plan,
@@ -12,7 +12,7 @@ import ./interference {
 }
 
 test "a signal stops apply between families, and it can be resumed" with scenarios {
-  with_approved_plan(Files {}, () => {
+  with_approved_plan(example, () => {
     applying = start_command("crm apply q1")
     operation = each(40..200)
     (exit_code, _) = sim.pause_at_file_operation(
@@ -32,6 +32,7 @@ test "a signal stops apply between families, and it can be resumed" with scenari
 const rivals_for_room = Files {
   companies: "id,name,parent,owner,region\na,,,ann,West\nb,,,bob,East\nc,,,ann,West\n",
   deals: "id,company,owner,stage\n",
+  rules: by_region.rules,
   reps: "rep,capacity\nann,2\nbob,2\ncy,2\n",
 }
 
@@ -72,7 +73,7 @@ test "no follow-up is drafted while valid moves are left, since they need their 
 test "after a kill, a power cut or a failing disk, status tells the truth and apply resumes"
     with scenarios {
   set_time_limit(120s)
-  with_approved_plan(Files {}, () => {
+  with_approved_plan(example, () => {
     first = simulate(() => run_command("crm apply q1"))
 
     if first.exit_code == 2 {
@@ -97,10 +98,10 @@ test "a deal that closes after a kill at any instant keeps its family from movin
   with_one_move(() => {
     _ = apply_while(applying => applying.signal(:kill))
     had_moved = acme_has_moved()
-    edit_file("deals.csv", "proposal", "won")
+    edit_file("deals.csv", "Proposal", "won")
     expect run_command("crm apply q1").exit_code == if had_moved { 0 } else { 1 }
     expect all_owners() == owners_between[if had_moved { 1 } else { 0 }]
-    expect contents("deals.csv").contains("won,100")
+    expect contents("deals.csv").contains("won,120000")
   })
 }
 
@@ -108,7 +109,7 @@ test "deals aren't taken back from a family that somebody has finished moving by
     with scenarios {
   with_one_move(() => {
     kill_halfway()
-    edit_file("companies.csv", "Acme,,ann", "Acme,,bob")
+    edit_file("companies.csv", "Group,,ann", "Group,,bob")
     edit_file("companies.csv", "acme,cy", "acme,bob")
     expect last_line("crm apply q1").starts_with("No follow-up plan")
     expect all_owners() == owners_between[1]
@@ -119,7 +120,7 @@ test "the run that moved a family's deals leaves them if its companies follow by
     with scenarios {
   with_one_move(() => {
     applying = apply_until_halfway()
-    edit_file("companies.csv", "Acme,,ann", "Acme,,bob")
+    edit_file("companies.csv", "Group,,ann", "Group,,bob")
     edit_file("companies.csv", "acme,cy", "acme,bob")
     expect applying.wait_for_exit(5m) == 1 and all_owners() == owners_between[1]
   })

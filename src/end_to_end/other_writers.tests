@@ -5,7 +5,7 @@ import tasks
 import server/scenarios {
   HostProcess, check_concurrent, main_host, read_file, run_command, start_command, write_file,
 }
-import ../samples { Files }
+import ../samples { example }
 import ../workspace { DataFile }
 import ./crm {
   all_owners, contents, edit_file, owners_after, owners_before, owners_between, set_hold,
@@ -19,7 +19,7 @@ import ./interference {
 test "an unrelated edit at any instant is kept, and doesn't block the move" with scenarios {
   set_time_limit(120s)
   with_one_move(() => {
-    (name, from) = each(("companies.csv", "222"), ("deals.csv", "200"))
+    (name, from) = each(("companies.csv", "555-0102"), ("deals.csv", "30000"))
     expect apply_while(_ => edit_file(name, from, "edited")) == 0
     expect contents(name).contains("edited") and all_owners() == owners_between[1]
   })
@@ -30,7 +30,7 @@ test "a subsidiary that's added at any instant is never left behind by the move"
   with_one_move(() => {
     exit_code = apply_while(_ => {
       owner = if acme_has_moved() { "bob" } else { "ann" }
-      edit_file("companies.csv", "444\n", "444\nnew,New,acme,{owner},West,555\n")
+      edit_file("companies.csv", "0104\n", "0104\nnew,New,acme,{owner},West,10,555-0105\n")
     })
 
     expect (exit_code, all_owners()) is (0, "bob bob ann bob bob / bob bob ann bob")
@@ -45,7 +45,7 @@ test "a relevant edit to any file stops a move that's under way" with scenarios 
   with_one_move(() => {
     (name, from, to) = each(
       ("companies.csv", "UK,acme,", "UK,,"),
-      ("deals.csv", "proposal", "won"),
+      ("deals.csv", "Proposal", "won"),
       ("rules.csv", "bob", "cy"),
       ("reps.csv", "bob,5", "bob,2"),
     )
@@ -115,7 +115,7 @@ test "however and whenever a file is saved, apply waits for all of it" with scen
   with_one_move(() => {
     name = each(DataFile.all).file_name
     expect output_during_save("crm apply q1", most_file_operations, name, each(Saving.all)) == """
-      Moved acme (Acme) -> bob: 2 companies, 2 open deals
+      Moved acme (Acme Group) -> bob: 2 companies, 2 open deals
       Plan q1: 1 finished, 0 still valid, 0 overtaken
 
       """
@@ -212,7 +212,7 @@ fn counts_after(printed: Str) -> List<Text> {
 
 test "others can look and plan during an apply, and never see half a family" with scenarios {
   set_time_limit(120s)
-  with_approved_plan(Files {}, () => {
+  with_approved_plan(example, () => {
     commands = ["crm apply q1", "crm status q1", "crm plan q2", "crm loads q1"]
     foretold = counts_after(run_command("crm loads q1").stdout)
     results =

@@ -3,17 +3,17 @@ import file_details
 import sim
 import tasks
 import server/scenarios { main_host, read_file, run_command, start_command }
-import ../samples { Files }
+import ../samples { example }
 import ./crm {
   all_owners, contents, edit_file, in_crm, owners_before, owners_between, with_approved_plan,
 }
 import ./interference {
   apply_while, begin_saving, exchange_spare, kill_before, most_file_operations, save_as_new,
-  set_access, with_one_move,
+  set_access, with_one_move, with_unrelated_edit,
 }
 
 test "a read-only customer file isn't changed" with scenarios {
-  with_approved_plan(Files {}, () => {
+  with_approved_plan(example, () => {
     name = each("companies.csv", "deals.csv")
     main_host().run_function(() => file_details.chmod("crm/{name}", 0o444) catch e { panic("{e}") })
     expect run_command("crm apply q1").stderr.contains("denied")
@@ -66,7 +66,7 @@ fn change_access(name: Str, change: AccessChange) {
   match change {
     :chmod => set_access(name, 0o600, none)
     :chown => set_access(name, none, 77)
-    :saved_with_edit => save_as_new(name, contents(name).replace(",2", ",9"), 0o640, 88)
+    :saved_with_edit => save_as_new(name, with_unrelated_edit(contents(name)), 0o640, 88)
   }
 }
 
@@ -86,7 +86,7 @@ test "a file keeps the mode or owner that it's given while an edit is being put 
   with_one_move(() => {
     set_access("companies.csv", 0o660, 1234)
     kill_before("crm apply q1", "family_finished")
-    edit_file("companies.csv", "222", "edited")
+    edit_file("companies.csv", "555-0102", "edited")
     exchange_spare("companies.csv")
 
     (change, operation) = (each(AccessChange.chmod, :chown), each(1..=most_file_operations))

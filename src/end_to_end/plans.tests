@@ -1,19 +1,19 @@
 // Drafting, showing and approving a plan.
 import server/scenarios { CommandResult, run_command, write_file }
-import ../samples { Files, example }
+import ../samples { Files, by_region, example }
 import ./crm {
   all_owners, contents, edit_file, owners_before, refusal, with_files, with_older_plan,
 }
 
 test "a plan shows the facts behind each move, and changes no customer file" with scenarios {
-  with_files(Files { reps: "rep,capacity\nbob,2\ncy,5\n" }, () => {
+  with_files(Files { ..by_region, reps: "rep,capacity\nbob,2\ncy,5\n" }, () => {
     expected = """
       Plan q1: 2 moves
-      bolt (Bolt) -> bob: 1 company, 0 open deals
+      bolt (Bolt Foods) -> bob: 1 company, 0 open deals
         rule on line 2: region is West (West)
         bob has 1 of 2, and gains 1
         company bolt, with ann
-      core (Core) -> cy: 1 company, 1 open deal
+      core (Core Health) -> cy: 1 company, 1 open deal
         rule on line 3: region is East (East)
         cy has 1 of 5, and gains 1
         company core, with bob
@@ -22,8 +22,7 @@ test "a plan shows the facts behind each move, and changes no customer file" wit
 
       """
     expect run_command("crm plan q1") == CommandResult { stdout: expected }
-    expect contents("companies.csv") == Files {}.companies
-      and contents("deals.csv") == Files {}.deals
+    expect contents("companies.csv") == example.companies and contents("deals.csv") == example.deals
 
     edit_file("companies.csv", "West", "East")
     expect run_command("crm plan q1") == refusal("there's already a plan called q1")
@@ -141,7 +140,7 @@ test "an older plan prints as it did, and still needs the exact values" with sce
 }
 
 test "a mistake is refused, with its reason" with scenarios {
-  with_files(Files { rules: "rep\nanne\n" }, () => {
+  with_files(Files { ..example, rules: "rep\nanne\n" }, () => {
     expect run_command("crm plan q1")
       == refusal("rules.csv: line 2: anne has no capacity in reps.csv")
     expect run_command("crm show q1") == refusal("there's no plan called q1")
@@ -161,14 +160,14 @@ test "a rule with three dots in a row is refused" with scenarios {
 }
 
 test "a company's name can't send commands to the terminal" with scenarios {
-  with_files(Files {}, () => {
-    edit_file("companies.csv", "Bolt", "\u{1b}[2J")
+  with_files(example, () => {
+    edit_file("companies.csv", "Bolt Foods", "\u{1b}[2J")
     expect run_command("crm plan q1").stdout.contains("bolt (\u{fffd}[2J)")
   })
 }
 
 test "an approval names who gave it first" with scenarios {
-  with_files(Files {}, () => {
+  with_files(example, () => {
     expect run_command("crm approve q1 --by dana") == refusal("there's no plan called q1")
     expect run_command("crm plan q1").exit_code == 0
     expect run_command("crm approve q1").exit_code == 2
@@ -179,7 +178,7 @@ test "an approval names who gave it first" with scenarios {
 }
 
 test "a plan isn't applied unless it's the one that was approved" with scenarios {
-  with_files(Files {}, () => {
+  with_files(example, () => {
     expect run_command("crm plan q1").exit_code == 0
     expect run_command("crm apply q1") == refusal("plan q1 hasn't been approved")
     expect run_command("crm approve q1 --by dana").exit_code == 0
@@ -191,7 +190,7 @@ test "a plan isn't applied unless it's the one that was approved" with scenarios
 }
 
 test "a plan that was edited to move a family twice can't be approved" with scenarios {
-  with_files(Files {}, () => {
+  with_files(example, () => {
     expect run_command("crm plan q1").exit_code == 0
     edit_file("plans/q1.json", `"top": "core"`, `"top": "bolt"`)
     expect run_command("crm approve q1 --by dana")

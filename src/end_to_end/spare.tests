@@ -1,11 +1,13 @@
 // Telling whether a move was made from the plans/spare.csv that a kill leaves.
 import server/scenarios { run_command }
-import ../samples { Files, example }
+import ../samples { example }
 import ../workspace { DataFile }
 import ./crm {
-  all_owners, contents, edit_file, example_owners_after, in_crm, owners_between, with_approved_plan,
+  all_owners, contents, edit_file, in_crm, owners_after, owners_between, with_approved_plan,
 }
-import ./interference { acme_has_moved, exchange_spare, kill_before, save_as_new, with_one_move }
+import ./interference {
+  acme_has_moved, exchange_spare, kill_before, save_as_new, with_one_move, with_unrelated_edit,
+}
 
 // Replaces some text as `sed -i` does, which makes a new file whether or not it finds any.
 fn sed(name: Str, from: Str, to: Str) {
@@ -28,7 +30,7 @@ test "after a kill and an edit of every CSV file, a move is finished just if it 
     expect run_command("crm status q1").stdout.starts_with("{label}: acme (Acme Group) -> bob\n")
     expect all_owners() == owners_between[if was_made { 1 } else { 0 }]
 
-    expect run_command("crm apply q1").exit_code == 0 and all_owners() == example_owners_after
+    expect run_command("crm apply q1").exit_code == 0 and all_owners() == owners_after
     expect contents("companies.csv").contains("555-0199")
   })
 }
@@ -78,9 +80,11 @@ test "however either version is rewritten after a kill, status is true and no fa
     exchange = each(Exchange.all)
     kill_around(exchange, each(false, true))
     had_moved = acme_has_moved()
-    (ours, spares, mark) = (each(Rewriting.all), each(Rewriting.all), each(",2", ",9"))
-    rewrite(exchange.file, ours, contents(exchange.file).replace(",2", mark))
-    rewrite("plans/spare.csv", spares, contents("plans/spare.csv").replace(",2", mark))
+    (ours, spares, is_edited) = (each(Rewriting.all), each(Rewriting.all), each(false, true))
+    for (name, rewriting) in [(exchange.file, ours), ("plans/spare.csv", spares)] {
+      text = contents(name)
+      rewrite(name, rewriting, if is_edited { with_unrelated_edit(text) } else { text })
+    }
 
     status = status_once_merged()
     expect status.starts_with(if acme_has_moved() { "Finished: " } else { "Still valid: " })
@@ -100,10 +104,11 @@ test "no owners that are written in the spare make a move finished that didn't r
     kill_around(:family_finished, false)
     (top, subsidiary) = (each("ann", "bob", "dee"), each("cy", "bob", "dee"))
     if (top, subsidiary) == ("bob", "bob") { return }
-    text =
-      Files {}.companies.replace("Acme,,ann", "Acme,,{top}").replace("acme,cy", "acme,{subsidiary}")
+    text = example.companies
+      .replace("Group,,ann", "Group,,{top}")
+      .replace("acme,cy", "acme,{subsidiary}")
     rewrite("plans/spare.csv", each(Rewriting.all), text)
-    rewrite("companies.csv", each(Rewriting.all), each(Files {}.companies, text))
+    rewrite("companies.csv", each(Rewriting.all), each(example.companies, text))
 
     companies = contents("companies.csv")
     expect status_once_merged().contains("Plan q1: 0 finished")
@@ -117,7 +122,11 @@ test "an edit of the spare doesn't lose a deal that somebody has given to the ne
     is_returning = each(false, true)
     kill_around(if is_returning { :deals_returned } else { :deals_moved }, is_returning)
     edit_file("deals.csv", "d1,acme,ann", "d1,acme,bob")
-    rewrite("plans/spare.csv", each(Rewriting.all), contents("plans/spare.csv").replace(",2", ",9"))
+    rewrite(
+      "plans/spare.csv",
+      each(Rewriting.all),
+      with_unrelated_edit(contents("plans/spare.csv")),
+    )
     expect status_once_merged().starts_with("Overtaken: ")
     expect all_owners() == "ann cy ann bob / bob cy ann bob"
   })

@@ -2,57 +2,57 @@
 import server/scenarios { CommandResult, run_command, write_file }
 import ../samples { Files, Sample, example }
 import ./crm {
-  acme_to_bob, all_owners, bolt_to_dee, contents, core_to_cy, edit_file, example_owners_after,
-  expect_moved, owners_after, refusal, with_approved_plan, with_files, with_older_plan, write_files,
+  acme_to_bob, all_owners, bolt_to_dee, contents, core_to_cy, edit_file, expect_moved, owners_after,
+  refusal, with_approved_plan, with_files, with_older_plan, write_files,
 }
 
 test "apply moves families with their open deals, and keeps the weekend's edits" with scenarios {
-  with_approved_plan(Files {}, () => {
-    edit_file("companies.csv", "222", `"call, later"`)
-    edit_file("companies.csv", "444\n", "444\nnew,New,,ann,West,555\n")
-    edit_file("deals.csv", "proposal,100", "negotiation,150")
+  with_approved_plan(example, () => {
+    edit_file("companies.csv", "555-0102", `"call, later"`)
+    edit_file("companies.csv", "0104\n", "0104\nnew,New,,ann,West,10,555-0105\n")
+    edit_file("deals.csv", "Proposal,120000", "Negotiation,150000")
     expect run_command("crm apply q1").exit_code == 0
     expect contents("companies.csv") == """
-      id,name,parent,owner,region,phone
-      acme,Acme,,bob,West,111
-      acme-uk,Acme UK,acme,bob,Europe,"call, later"
-      bolt,Bolt,,bob,West,333
-      core,Core,,cy,East,444
-      new,New,,ann,West,555
+      id,name,parent,owner,region,employees,phone
+      acme,Acme Group,,bob,West,5200,555-0101
+      acme-uk,Acme UK,acme,bob,Europe,300,"call, later"
+      bolt,Bolt Foods,,dee,West,80,555-0103
+      core,Core Health,,cy,East,950,555-0104
+      new,New,,ann,West,10,555-0105
 
       """
     expect contents("deals.csv") == """
       id,company,owner,stage,amount
-      d1,acme,bob,negotiation,150
-      d2,acme-uk,bob,new,200
-      d3,acme,ann,won,300
-      d4,core,cy,new,400
+      d1,acme,bob,Negotiation,150000
+      d2,acme-uk,bob,Discovery,30000
+      d3,acme,ann,Closed Won,75000
+      d4,core,cy,Negotiation,48000
 
       """
   })
 }
 
 test "status sorts the moves, and apply makes just the valid ones" with scenarios {
-  with_approved_plan(Files {}, () => {
-    edit_file("deals.csv", "proposal", "won")
+  with_approved_plan(example, () => {
+    edit_file("deals.csv", "Proposal", "won")
     expect run_command("crm status q1").stdout == """
-      Still valid: bolt (Bolt) -> bob
-      Still valid: core (Core) -> cy
-      Overtaken: acme (Acme) -> bob
+      Still valid: bolt (Bolt Foods) -> dee
+      Still valid: core (Core Health) -> cy
+      Overtaken: acme (Acme Group) -> bob
         deal d1 is no longer an open deal of this family
       Plan q1: 0 finished, 2 still valid, 1 overtaken
 
       """
 
     expect run_command("crm apply q1").exit_code == 1
-    expect all_owners() == "ann cy bob cy / ann cy ann cy"
+    expect all_owners() == "ann cy dee cy / ann cy ann cy"
 
     edit_file("deals.csv", "d4,core,cy", "d4,core,bob")
     expect run_command("crm status q1").stdout == """
-      Finished: bolt (Bolt) -> bob
-      Finished, but changed since: core (Core) -> cy
+      Finished: bolt (Bolt Foods) -> dee
+      Finished, but changed since: core (Core Health) -> cy
         deal d4 is now with bob, not cy
-      Overtaken: acme (Acme) -> bob
+      Overtaken: acme (Acme Group) -> bob
         deal d1 is no longer an open deal of this family
       Plan q1: 2 finished, 0 still valid, 1 overtaken
 
@@ -61,19 +61,17 @@ test "status sorts the moves, and apply makes just the valid ones" with scenario
 }
 
 test "a stray deal joins a family that's already with the right rep" with scenarios {
-  with_approved_plan(
-    Files { deals: "id,company,owner,stage\nd4,core,ann,new\n", rules: "rep,region\nbob,East\n" },
-    () => {
-      expect run_command("crm apply q1").exit_code == 0 and all_owners() == "ann cy ann bob / bob"
-    },
-  )
+  deals = "id,company,owner,stage\nd4,core,ann,new\n"
+  with_approved_plan(Files { ..example, deals, rules: "rep,region\nbob,East\n" }, () => {
+    expect run_command("crm apply q1").exit_code == 0 and all_owners() == "ann cy ann bob / bob"
+  })
 }
 
 test "a field may change, so long as it still passes its rule's cell" with scenarios {
   with_approved_plan(example, () => {
     edit_file("companies.csv", "5200", "5205")
     edit_file("companies.csv", "West,80", "WEST,80")
-    expect run_command("crm apply q1").exit_code == 0 and all_owners() == example_owners_after
+    expect run_command("crm apply q1").exit_code == 0 and all_owners() == owners_after
   })
 }
 
@@ -87,7 +85,7 @@ test "an overtaken move's reason names only the fields that fail" with scenarios
 }
 
 test "a second column with an unrelated heading doesn't block a move" with scenarios {
-  with_approved_plan(Files {}, () => {
+  with_approved_plan(example, () => {
     edit_file("companies.csv", "\n", ",Phone\n")
     expect run_command("crm apply q1").exit_code == 0 and all_owners() == owners_after
   })
@@ -96,7 +94,7 @@ test "a second column with an unrelated heading doesn't block a move" with scena
 test "a quote in a company's name doesn't block a move, and is kept" with scenarios {
   with_approved_plan(example, () => {
     edit_file("companies.csv", "Bolt Foods", `Bolt 12" Foods`)
-    expect run_command("crm apply q1").exit_code == 0 and all_owners() == example_owners_after
+    expect run_command("crm apply q1").exit_code == 0 and all_owners() == owners_after
     expect contents("companies.csv").contains("\nbolt,Bolt 12\" Foods,,dee,West,80,555-0103\n")
   })
 }
@@ -112,14 +110,14 @@ test "a totals row doesn't block a move, and is kept" with scenarios {
     write_file("crm/{name}", contents(name) + totals)
     expect run_command("crm apply q1").exit_code == 0
     edit_file(name, totals, "")
-    expect all_owners() == example_owners_after
+    expect all_owners() == owners_after
   })
 }
 
 test "a new rep who has no capacity yet doesn't block a move" with scenarios {
   with_approved_plan(example, () => {
     edit_file("reps.csv", "dee,3\n", "dee,3\neve,\n")
-    expect run_command("crm apply q1").exit_code == 0 and all_owners() == example_owners_after
+    expect run_command("crm apply q1").exit_code == 0 and all_owners() == owners_after
   })
 }
 
