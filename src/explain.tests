@@ -1,10 +1,10 @@
 import ./planner
 import ./progress { Progress }
-import ./samples { Files }
+import ./samples { Files, by_region }
 
 // Replaces some text in the sample files, and returns why acme's move is overtaken.
-fn why(from: Str, to: Str, start: Files = Files {}) -> Text {
-  moves = planner.draft(Files {}.world(), ["acme"]).moves
+fn why(from: Str, to: Str, start: Files = by_region) -> Text {
+  moves = planner.draft(by_region.world(), ["acme"]).moves
   now = Files {
     companies: start.companies.replace(from, to),
     deals: start.deals.replace(from, to),
@@ -18,16 +18,16 @@ fn why(from: Str, to: Str, start: Files = Files {}) -> Text {
 }
 
 test "each kind of relevant edit is named" {
-  expect why("Acme,,ann", "Acme,,") == "company acme is now with nobody, not ann"
-  expect why("Acme,,", "Acme,bolt,") == "company acme is now under bolt"
-  expect why("acme,Acme,,ann,West,111\n", "") == "company acme is gone"
-  expect why("Bolt,,", "Bolt,acme,") == "company bolt has joined the family"
+  expect why("Group,,ann", "Group,,") == "company acme is now with nobody, not ann"
+  expect why("Group,,", "Group,bolt,") == "company acme is now under bolt"
+  expect why("acme,Acme Group,,ann,West,5200,555-0101\n", "") == "company acme is gone"
+  expect why("Foods,,", "Foods,acme,") == "company bolt has joined the family"
   expect why("UK,acme,", "UK,,")
     == "company acme-uk is now independent; deal d2 is no longer an open deal of this family"
-  expect why("won", "reopened") == "deal d3 is open, and isn't in the plan"
+  expect why("Closed Won", "Reopened") == "deal d3 is open, and isn't in the plan"
   expect why("d1,acme,ann", "d1,acme-uk,cy")
     == "deal d1 is now at acme-uk; deal d1 is now with cy, not ann"
-  expect why("West,111", "East,111") == `region was "West", and is now "East"`
+  expect why("West,5200", "East,5200") == `region was "West", and is now "East"`
   expect why("bob,West", "cy,West") == "the rules now choose cy"
   expect why("bob,West", "team:west,West") == "the rules now choose team:west, and bob isn't on it"
   expect why("bob,West\n", "") == "the rules now choose nobody"
@@ -39,17 +39,17 @@ test "each kind of relevant edit is named" {
 fn with_hold_cells(acme: Str, acme_uk: Str, bolt: Str) -> Files {
   cells = ["hold", acme, acme_uk, bolt, ""]
   var companies = ""
-  for at, line in Files {}.companies.lines() { companies.add("{line},{cells[at]}\n") }
-  Files { companies }
+  for at, line in by_region.companies.lines() { companies.add("{line},{cells[at]}\n") }
+  Files { ..by_region, companies }
 }
 
 test "each hold on one of the move's companies is given, in place of any other reason" {
   (from, to) = each(
-    ("111", "999"),
+    ("555-0101", "555-0199"),
     ("UK,acme,", "UK,,"),
     ("UK,acme,", "UK,gone,"),
-    ("proposal", "won"),
-    ("West,111", "East,111"),
+    ("Proposal", "won"),
+    ("West,5200", "East,5200"),
     ("bob,West", "cy,West"),
     ("bob,5", "bob,2"),
   )
@@ -61,6 +61,6 @@ test "each hold on one of the move's companies is given, in place of any other r
 }
 
 test "a held company that joins the family overtakes the move as any other would" {
-  expect why("Bolt,,", "Bolt,acme,", with_hold_cells("", "", "sale"))
+  expect why("Foods,,", "Foods,acme,", with_hold_cells("", "", "sale"))
     == "company bolt has joined the family"
 }

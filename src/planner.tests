@@ -1,6 +1,6 @@
 import random
 import ./model
-import ./samples { Files, Rep, Sample }
+import ./samples { Files, Rep, Sample, by_region }
 
 fn draft_for(files: Files) -> Draft {
   now = files.world()
@@ -12,16 +12,17 @@ fn moves_for(files: Files) -> Text {
 }
 
 test "a family goes by its top parent, and the move records why" {
-  expect moves_for(Files {}) == "acme>bob bolt>bob core>cy"
-  move = draft_for(Files {}).moves[0]
+  expect moves_for(by_region) == "acme>bob bolt>bob core>cy"
+  move = draft_for(by_region).moves[0]
   expect move.family.companies.map(company => company.id) == ["acme", "acme-uk"]
   expect move.family.open_deals.map(deal => deal.id) == ["d1", "d2"]
   expect move.facts == [Fact { column: "region", value: "West", cell: "West" }]
-  expect move.background == Background { name: "Acme", rule_line: 2, load: 1, capacity: 5 }
+  expect move.background == Background { name: "Acme Group", rule_line: 2, load: 1, capacity: 5 }
 }
 
 test "a move waits for the one that makes room, in place of overflowing" {
   files = Files {
+    ..by_region,
     rules: "rep,region\nbob,West\ncy,East\nann,\n",
     reps: "rep,capacity\nann,5\nbob,3\ncy,5\n",
   }
@@ -31,14 +32,16 @@ test "a move waits for the one that makes room, in place of overflowing" {
 
 test "a family that doesn't fit goes whole to the next rule's rep, or stays" {
   reps = "rep,capacity\nann,5\nbob,1\ncy,5\n"
-  overflowed = draft_for(Files { rules: "rep,region\nbob,West\ncy,\n", reps }).moves.last()
+  overflowed =
+    draft_for(Files { ..by_region, rules: "rep,region\nbob,West\ncy,\n", reps }).moves.last()
   expect overflowed is some(move) and move.family.top == "acme" and move.passed_over == ["bob"]
-  expect draft_for(Files { reps }).left_out
+  expect draft_for(Files { ..by_region, reps }).left_out
     == [LeftOut { company: "acme", reason: :no_room(["bob"]) }]
 }
 
 test "a rep who is over capacity sheds only as much as they have to" {
   files = Files {
+    ..by_region,
     companies: "id,parent,owner\na,,ann\nb,,ann\nc,,ann\n",
     rules: "rep\nann\nbob\n",
     reps: "rep,capacity\nann,2\nbob,9\n",
@@ -49,6 +52,7 @@ test "a rep who is over capacity sheds only as much as they have to" {
 
 test "two full reps don't trade" {
   files = Files {
+    ..by_region,
     companies: "id,parent,owner,region\na,,cy,West\nb,,bob,East\n",
     reps: "rep,capacity\nbob,1\ncy,1\n",
   }
@@ -114,6 +118,7 @@ test "a rep who is named like a team is on none" {
 
 test "what can't be planned is listed with its reason" {
   files = Files {
+    ..by_region,
     companies: "id,parent,owner,size\na,a,ann,1\nb,gone,ann,1\nc,,ann,1\nd,,ann,big\n",
     rules: "rep,size\nbob,5..\n",
   }
@@ -125,6 +130,7 @@ test "what can't be planned is listed with its reason" {
 // bob takes any family, and has room for two more companies.
 fn all_for_bob(companies: Str) -> Files {
   Files {
+    ..by_region,
     companies: "id,parent,owner,hold\n{companies}",
     rules: "rep\nbob\n",
     reps: "rep,capacity\nbob,2\n",
@@ -150,6 +156,7 @@ test "each held company is listed by its own id, and its family takes no room" {
 
 test "a hold is listed in place of a number that can't be read, and for the whole family" {
   files = Files {
+    ..by_region,
     companies: "id,parent,owner,size,hold\na,,ann,big,\nb,a,ann,1,audit\nc,,ann,big,\n",
     rules: "rep,size\nbob,5..\n",
   }
@@ -160,12 +167,13 @@ test "a hold is listed in place of a number that can't be read, and for the whol
 
 test "a capacity has to be a whole number" {
   expect Files {
+    ..by_region,
     reps: "rep,capacity\nann,{each("-1", "1.5", "99999999999999999999")}\n",
   }.world() fails _
 }
 
 test "a rep can't be listed twice, even with no capacity" {
-  expect Files { reps: "rep,capacity\nann,{each("", "1")}\nann,\n" }.world() fails _
+  expect Files { ..by_region, reps: "rep,capacity\nann,{each("", "1")}\nann,\n" }.world() fails _
 }
 
 test "every move follows a rule and fits, and no family is left that could be placed" (

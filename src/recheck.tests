@@ -2,7 +2,7 @@ import random
 import ./follow_up
 import ./model
 import ./planner
-import ./samples { Files }
+import ./samples { Files, by_region }
 import ./workspace { DataFile }
 
 // Plans for one set of files, and returns each move's standing once they've been edited.
@@ -16,29 +16,29 @@ fn standings_after(start: Files, change: fn(edit Files)) -> List<Standing> {
 
 // Replaces some text in whichever of the sample files has it, and returns what becomes of acme.
 fn acme_after(from: Str, to: Str) -> Standing {
-  standings_after(Files {}, (edit files) => {
+  standings_after(by_region, (edit files) => {
     files.companies = files.companies.replace(from, to)
     files.deals = files.deals.replace(from, to)
     files.rules = files.rules.replace(from, to)
     files.reps = files.reps.replace(from, to)
-    expect files != Files {}
+    expect files != by_region
   })[0]
 }
 
 test "unrelated edits don't block a move" {
-  expect acme_after("111", "999") == :still_valid
+  expect acme_after("555-0101", "555-0199") == :still_valid
   expect acme_after("Acme UK", "Acme Ltd") == :still_valid
   expect acme_after("Europe", "Asia") == :still_valid  // Only the top parent's region counts.
-  expect acme_after("proposal,100", "negotiation,150") == :still_valid
-  expect acme_after("d3,acme,ann,won", "d3,acme,cy,lost") == :still_valid
+  expect acme_after("Proposal,120000", "Negotiation,150000") == :still_valid
+  expect acme_after("d3,acme,ann,Closed Won", "d3,acme,cy,lost") == :still_valid
   expect acme_after("d4,", "d9,acme,ann,won,1\nd4,") == :still_valid
-  expect acme_after("bolt,Bolt,,", "bolt,Bolt,bolt,") == :still_valid
+  expect acme_after("bolt,Bolt Foods,,", "bolt,Bolt Foods,bolt,") == :still_valid
   expect acme_after("bob,West", "ann,South\nbob,West|North") == :still_valid
   expect acme_after("bob,5", "bob,3") == :still_valid
 }
 
 test "sorting the rows or moving the columns doesn't block a move" {
-  standings = standings_after(Files {}, (edit files) => {
+  standings = standings_after(by_region, (edit files) => {
     files.deals = "stage,owner,id,company\nnew,bob,d4,core\nnew,cy,d2,acme-uk\nnew,ann,d1,acme\n"
     lines = files.companies.lines()
     files.companies = "{lines[0]}\n{lines[1..].reversed().join("\n")}"
@@ -77,7 +77,7 @@ test "a new column doesn't block a move, unless it has the heading of one that's
     "hold",
   )
   (written, is_first) = (each(heading, " {heading.upper_ascii()}"), each(true, false))
-  var files = Files {}
+  var files = by_region
   used: List<Text> = match each(DataFile.all) {
     :companies => {
       files.companies = with_column(files.companies, written, is_first)
@@ -100,7 +100,7 @@ test "a new column doesn't block a move, unless it has the heading of one that's
   if used.has(heading) {
     expect files.world() fails _
   } else {
-    expect standings_after(Files {}, (edit now) => now = copy files)
+    expect standings_after(by_region, (edit now) => now = copy files)
       == [:still_valid, :still_valid, :still_valid]
   }
 }
@@ -127,11 +127,11 @@ fn with_acme_moved(files: Files) -> (Text, Text) {
 
 // This tries every mix of blank cells, at each place in the file.
 test "a row without an id is kept and doesn't block a move, unless it might be somebody's" {
-  var files = Files {}, (companies, deals) = with_acme_moved(files), is_somebodys = false
+  var files = by_region, (companies, deals) = with_acme_moved(files), is_somebodys = false
   at = each(1..=5)
   match each(DataFile.companies, :deals, :reps) {
     :companies => {
-      row = row_filling(6, 2 * each(0..32))
+      row = row_filling(7, 2 * each(0..64))
       files.companies = with_row(files.companies, at, row)
       companies = with_row(companies, at, row)
       is_somebodys = row.split(',').list()[2..4].has("x")
@@ -148,7 +148,7 @@ test "a row without an id is kept and doesn't block a move, unless it might be s
   if is_somebodys {
     expect files.world() fails _
   } else {
-    expect standings_after(Files {}, (edit now) => now = copy files)
+    expect standings_after(by_region, (edit now) => now = copy files)
       == [:still_valid, :still_valid, :still_valid]
     expect with_acme_moved(files) == (companies, deals)
   }
@@ -158,17 +158,17 @@ test "a change to the family or its open deals overtakes a move" {
   changed = Standing.overtaken(:family_changed)
   expect acme_after("acme,cy,Europe", "acme,ann,Europe") == changed
   expect acme_after("UK,acme,", "UK,bolt,") == changed
-  expect acme_after("Bolt,,", "Bolt,acme-uk,") == changed
-  expect acme_after("Acme,,", "Acme,bolt,") == changed
-  expect acme_after("acme,Acme,,ann,West,111\n", "") == changed
-  expect acme_after("proposal", "won") == changed
-  expect acme_after("won", "reopened") == changed
+  expect acme_after("Foods,,", "Foods,acme-uk,") == changed
+  expect acme_after("Group,,", "Group,bolt,") == changed
+  expect acme_after("acme,Acme Group,,ann,West,5200,555-0101\n", "") == changed
+  expect acme_after("Proposal", "won") == changed
+  expect acme_after("Closed Won", "Reopened") == changed
   expect acme_after("d4,core", "d4,acme-uk") == changed
   expect acme_after("d1,acme,ann", "d1,acme,bob") == changed
 }
 
 test "a change to the facts, the rules or the room overtakes a move" {
-  expect acme_after("West,111", "East,111") == :overtaken(:facts_changed)
+  expect acme_after("West,5200", "East,5200") == :overtaken(:facts_changed)
   expect acme_after("bob,West", "cy,West") == :overtaken(:rules_changed)
   expect acme_after("bob,West", "ann,\nbob,West") == :overtaken(:rules_changed)
   expect acme_after("bob,5", "bob,1") == :overtaken(:no_room)
@@ -181,7 +181,7 @@ fn on_teams(ann: Str, bob: Str, cy: Str) -> Text {
 
 // Returns what becomes of acme's move to bob, once the first rule names this instead.
 fn acme_by_rule(name: Str, reps: Str) -> Standing {
-  standings_after(Files {}, (edit files) => {
+  standings_after(by_region, (edit files) => {
     files.rules = files.rules.replace("bob", name)
     files.reps = reps
   })[0]
@@ -196,7 +196,7 @@ test "the rules still choose a rep if they name exactly the team that the rep is
   expect acme_by_rule("team:west", on_teams(ann, each("", "east", "West"), cy)) == changed
   expect acme_by_rule(each("west", "Team:west", "cy"), on_teams(ann, "west", cy)) == changed
   expect acme_by_rule("team:", on_teams(ann, "", cy)) == changed
-  expect acme_by_rule("team:west", Files {}.reps) == changed
+  expect acme_by_rule("team:west", by_region.reps) == changed
 }
 
 test "a second team column only matters if a rule names a team" {
@@ -217,7 +217,11 @@ const size_cells: List<(Text, List<Text>)> = [
 ]
 
 fn with_size(size: Str, cell: Str) -> Files {
-  Files { companies: "id,parent,owner,size\na,,ann,{size}\n", rules: "rep,size\nbob,{cell}\n" }
+  Files {
+    ..by_region,
+    companies: "id,parent,owner,size\na,,ann,{size}\n",
+    rules: "rep,size\nbob,{cell}\n",
+  }
 }
 
 test "a move needs its field to pass the cell that was approved, and the rules to agree" {
@@ -239,25 +243,26 @@ test "a move needs its field to pass the cell that was approved, and the rules t
 }
 
 test "a field that only an earlier rule tests matters once that rule matches" {
-  start = Files { rules: "rep,region,phone\ncy,,900..\nbob,West,\n" }
+  start = Files { ..by_region, rules: "rep,region,employees\ncy,,9000..\nbob,West,\n" }
   expect standings_after(
     start,
-    (edit files) => files.companies = files.companies.replace("111", "112"),
+    (edit files) => files.companies = files.companies.replace("5200", "5201"),
   )[0] == :still_valid
   expect standings_after(
     start,
-    (edit files) => files.companies = files.companies.replace("111", "911"),
+    (edit files) => files.companies = files.companies.replace("5200", "9200"),
   )[0] == :overtaken(:rules_changed)
 }
 
 test "a move that needed another's room is overtaken with it" {
-  start = Files { reps: "rep,capacity\nbob,3\ncy,5\n" }  // The order is acme, core, bolt.
+  // The order is acme, core, bolt.
+  start = Files { ..by_region, reps: "rep,capacity\nbob,3\ncy,5\n" }
   expect standings_after(start, (edit files) => files.deals.add("d5,core,bob,new,1\n"))
     == [:still_valid, :overtaken(:family_changed), :overtaken(:no_room)]
 }
 
 test "a move can use room that a later one makes" {
-  expect standings_after(Files {}, (edit files) => files.reps = "rep,capacity\nbob,3\ncy,5\n")
+  expect standings_after(by_region, (edit files) => files.reps = "rep,capacity\nbob,3\ncy,5\n")
     == [:still_valid, :still_valid, :still_valid]
 }
 

@@ -8,47 +8,19 @@ import ./sheet
 import ./world { World }
 
 // The text of the four files.
-pub data Files {
-  companies: Text = """
-    id,name,parent,owner,region,phone
-    acme,Acme,,ann,West,111
-    acme-uk,Acme UK,acme,cy,Europe,222
-    bolt,Bolt,,ann,West,333
-    core,Core,,bob,East,444
+pub data Files { companies: Text, deals: Text, rules: Text, reps: Text }
 
-    """,
-  deals: Text = """
-    id,company,owner,stage,amount
-    d1,acme,ann,proposal,100
-    d2,acme-uk,cy,new,200
-    d3,acme,ann,won,300
-    d4,core,bob,new,400
+const example_companies: Str = embed "../example/companies.csv"
+const example_deals: Str = embed "../example/deals.csv"
+const example_rules: Str = embed "../example/rules.csv"
+const example_reps: Str = embed "../example/reps.csv"
 
-    """,
-  rules: Text = "rep,region\nbob,West\ncy,East\n",
-  reps: Text = "rep,capacity\nann,5\nbob,5\ncy,5\n",
-}
-
-// The files in example/.
+// The folder that README.md shows. Its plan gives acme to bob, bolt to dee and core to cy.
 pub const example = Files {
-  companies: """
-    id,name,parent,owner,region,employees,phone
-    acme,Acme Group,,ann,West,5200,555-0101
-    acme-uk,Acme UK,acme,cy,Europe,300,555-0102
-    bolt,Bolt Foods,,ann,West,80,555-0103
-    core,Core Health,,bob,East,950,555-0104
-
-    """,
-  deals: """
-    id,company,owner,stage,amount
-    d1,acme,ann,Proposal,120000
-    d2,acme-uk,cy,Discovery,30000
-    d3,acme,ann,Closed Won,75000
-    d4,core,bob,Negotiation,48000
-
-    """,
-  rules: "rep,region,employees\nbob,West|Northwest,1000..\ndee,West|Northwest,\ncy,East,\n",
-  reps: "rep,capacity\nann,5\nbob,3\ncy,3\ndee,3\n",
+  companies: example_companies,
+  deals: example_deals,
+  rules: example_rules,
+  reps: example_reps,
 }
 
 // The example under plainer rules, by which acme and bolt both go to bob, with room to spare.
