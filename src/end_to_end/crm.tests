@@ -125,8 +125,17 @@ fn with_new_owners(text: Str, column: Size, gifts: [Gift]) -> Text {
     .join("\n")
 }
 
+pub fn after_gifts(start: Files, gifts: [Gift]) -> Files {
+  Files {
+    ..start,
+    companies: with_new_owners(start.companies, 3, gifts),
+    deals: with_new_owners(start.deals, 2, gifts),
+  }
+}
+
 // Expects the customer files to be as in `start`, byte for byte, apart from these rows' owners.
 pub fn expect_moved(start: Files, gifts: [Gift]) {
-  expect contents("companies.csv") == with_new_owners(start.companies, 3, gifts)
-  expect contents("deals.csv") == with_new_owners(start.deals, 2, gifts)
+  expected = after_gifts(start, gifts)
+  expect contents("companies.csv") == expected.companies
+  expect contents("deals.csv") == expected.deals
 }

@@ -30,6 +30,53 @@ test "a plan shows the facts behind each move, and changes no customer file" wit
   })
 }
 
+test "a plan moves the families that it can, and says why it leaves each of the others"
+    with scenarios {
+  files = Files {
+    companies: """
+      id,name,parent,owner,region,employees,hold
+      acme,Acme Group,,ann,West,5200,
+      acme-uk,Acme UK,acme,cy,Europe,300,audit
+      bolt,Bolt Foods,,ann,West,"1,200",
+      core,Core Health,,ann,West,1000,
+      dart,Dart Labs,,ann,West,999.5,
+      echo,Echo Media,,ann,West,,
+      loop,Loop Ltd,loop,ann,West,5,audit
+
+      """,
+    deals: "id,company,owner,stage\nd1,acme,ann,Proposal\nd2,core,cy,Discovery\nd3,core,cy,won\n",
+    rules: "rep,region,employees\nbob,West,1000..\ndee,West,\n",
+    reps: "rep,capacity\nbob,3\ndee,3\n",
+  }
+
+  with_files(files, () => {
+    expect run_command("crm plan q1") == CommandResult {
+      stdout: """
+        Plan q1: 3 moves
+        core (Core Health) -> bob: 1 company, 1 open deal
+          rule on line 2: region is West (West), employees is 1000 (1000..)
+          bob has 0 of 3, and gains 1
+          company core, with ann
+          deal d2 at core, with cy
+        dart (Dart Labs) -> dee: 1 company, 0 open deals
+          rule on line 3: region is West (West)
+          dee has 0 of 3, and gains 1
+          company dart, with ann
+        echo (Echo Media) -> dee: 1 company, 0 open deals
+          rule on line 3: region is West (West)
+          dee has 1 of 3, and gains 1
+          company echo, with ann
+        Left as it is: loop: its chain of parents loops, or leads out of companies.csv
+        Left as it is: acme-uk: on hold (audit)
+        Left as it is: bolt: a rule needs a number in employees
+
+        """,
+    }
+
+    expect run_command("crm apply q1") == refusal("plan q1 hasn't been approved")
+  })
+}
+
 test "the approver sees the cells, and a rule that's widened later approves nothing"
     with scenarios {
   with_files(example, () => {
