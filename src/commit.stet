@@ -7,13 +7,12 @@ import error
 import io
 import ./approval { ApprovedPlan }
 import ./course
-import ./customers { Companies, Deals }
+import ./customers { Companies }
 import ./handovers
 import ./journal { Finish, Journal, Step }
 import ./recheck
-import ./sheet
 import ./swap { Replacement }
-import ./workspace { DataFile, Snapshot, Workspace }
+import ./workspace { DataFile, Snapshot, Workspace, parse_companies, parse_deals }
 import ./world
 
 fn save(
@@ -202,7 +201,7 @@ fn return_deals(
   ahead = copy journal.in_transit
   space.keep_trying(() => {
     was = space.read(:deals)
-    deals = Deals.of(sheet.parse(DataFile.deals.file_name, was))
+    deals = parse_deals(was)
     now = handovers.take_back(deals, ahead, read_companies()).sheet.bytes()
     swap.replace(
       space,
@@ -211,10 +210,6 @@ fn return_deals(
       () => true,
     )
   })
-}
-
-fn parse_companies(bytes: [u8]) -> Companies {
-  Companies.of(sheet.parse(DataFile.companies.file_name, bytes))
 }
 
 fn with_half_move_warning(problem: LogLine) -> error.Error {

@@ -1,10 +1,8 @@
 // Judges by the owners whether a file was exchanged, once somebody has written to the spare. Its
 // inode can't say, since a tool such as sed saves a new file, and Linux uses a freed inode again.
-import ./customers { Companies, Deals }
 import ./journal { Finish, Handover, Journal, Step }
 import ./plan_files { Name }
-import ./sheet
-import ./workspace { DataFile, Workspace }
+import ./workspace { Workspace, parse_companies, parse_deals }
 
 // Returns whether this version of companies.csv has every company of the move with its rep. There's
 // no telling if the plan has been removed or edited, and then it returns false.
@@ -13,13 +11,13 @@ pub fn has_arrived(space: Workspace, finish: Finish, bytes: [u8]) -> Bool {
   if saved.digest != finish.plan_sha256 { return false }
   move =
     saved.plan.draft.moves.first_where(move => move.family.top == finish.family) else return false
-  companies = Companies.of(sheet.parse(DataFile.companies.file_name, bytes))
+  companies = parse_companies(bytes)
   move.family.companies.all(company => companies.get(company.id)?.owner == move.to)
 }
 
 // A version of deals.csv that can't be read shows nothing.
 fn are_ahead(handovers: [Handover], bytes: [u8]) -> Bool {
-  deals = Deals.of(sheet.parse(DataFile.deals.file_name, bytes)) catch _ { return false }
+  deals = parse_deals(bytes) catch _ { return false }
   handovers.all(handover => deals.owner_of(handover.deal) == handover.to)
 }
 

@@ -1,10 +1,6 @@
 // Small worlds for the other tests.
 import random { Rng }
-import ./capacity
-import ./customers { Companies, Deals }
-import ./roster { Roster }
-import ./rules
-import ./sheet
+import ./workspace
 import ./world { World }
 
 // The text of the four files.
@@ -31,18 +27,12 @@ pub const by_region = Files {
 }
 
 pub fn Files.world(self) -> World {
-  all_rules = rules.read_rules(sheet.parse("rules.csv", @rules))
-  reps = sheet.parse("reps.csv", @reps)
-  parsed = World {
-    companies: Companies.of(sheet.parse("companies.csv", @companies)),
-    deals: Deals.of(sheet.parse("deals.csv", @deals)),
-    limits: capacity.read_limits(reps),
-    roster: Roster.of(reps, rules.name_a_team(all_rules)),
-    rules: all_rules,
-  }
-
-  rules.check_columns(parsed.rules, parsed.companies)
-  parsed
+  workspace.parse_world([
+    copy @companies.bytes,
+    copy @deals.bytes,
+    copy @rules.bytes,
+    copy @reps.bytes,
+  ])
 }
 
 pub type Rep = ann | bob | cy

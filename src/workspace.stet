@@ -120,20 +120,19 @@ pub fn Workspace.open(self, name: Str) -> io.File {
 
 pub fn Workspace.read(self, file: DataFile) -> List<u8> { @read_saved(file.file_name) }
 
-// The four files, and what they mean. `world` is always what `contents` would parse to.
-pub type Snapshot { pub readonly world: World, contents: [List<u8>; 4] }
+fn DataFile.parse(self, bytes: [u8]) -> Sheet { sheet.parse(@file_name, bytes) }
 
-fn parse(file: DataFile, contents: [List<u8>; 4]) -> Sheet {
-  sheet.parse(file.file_name, contents[Int(file)])
-}
+pub fn parse_companies(bytes: [u8]) -> Companies { Companies.of(DataFile.companies.parse(bytes)) }
+pub fn parse_deals(bytes: [u8]) -> Deals { Deals.of(DataFile.deals.parse(bytes)) }
 
-pub fn Workspace.snapshot(self) -> Snapshot {
-  contents = [@read(:companies), @read(:deals), @read(:rules), @read(:reps)]
-  companies = Companies.of(parse(:companies, contents))
-  deals = Deals.of(parse(:deals, contents))
-  all_rules = rules.read_rules(parse(:rules, contents))
-  reps = parse(:reps, contents)
-  now = World {
+// `contents` has the four files, in DataFile's order.
+pub fn parse_world(contents: [List<u8>; 4]) -> World {
+  [companies_csv, deals_csv, rules_csv, reps_csv] = contents
+  companies = parse_companies(companies_csv)
+  deals = parse_deals(deals_csv)
+  all_rules = rules.read_rules(DataFile.rules.parse(rules_csv))
+  reps = DataFile.reps.parse(reps_csv)
+  parsed = World {
     companies,
     deals,
     limits: capacity.read_limits(reps),
@@ -141,8 +140,16 @@ pub fn Workspace.snapshot(self) -> Snapshot {
     rules: all_rules,
   }
 
-  rules.check_columns(now.rules, now.companies)
-  Snapshot { world: now, contents }
+  rules.check_columns(parsed.rules, parsed.companies)
+  parsed
+}
+
+// The four files, and what they mean. `world` is always what `contents` would parse to.
+pub type Snapshot { pub readonly world: World, contents: [List<u8>; 4] }
+
+pub fn Workspace.snapshot(self) -> Snapshot {
+  contents = [@read(:companies), @read(:deals), @read(:rules), @read(:reps)]
+  Snapshot { world: parse_world(contents), contents }
 }
 
 // Reads the files again. It only parses them if they've changed.
