@@ -1,4 +1,6 @@
+import error
 import file_details
+import io
 import system { FakeDisk }
 
 with Fs, Disk, FileInfo, FileControl = FakeDisk.new()
@@ -17,7 +19,7 @@ fn old_to_new() -> Replacement { Replacement { file: :deals, was: "old", now: "n
 fn recovered(space: Workspace) -> Bool {
   var log = journal.open(space.folder)
   recover(space, edit log)
-  expect log.unsettled is none and not space.folder.exists(spare)
+  expect log.unsettled is none and not space.folder.exists(spare.path)
   not log.in_transit.is_empty()
 }
 
@@ -52,7 +54,7 @@ test "a file that's open for writing isn't replaced" {
 test "after a crash, later edits can't disguise whether the exchange happened" {
   (was_exchanged, later) = (each(true, false), each("old", "new", "edited"))
   space = killed_before_exchange()
-  if was_exchanged { exchange(space, "deals.csv") }
+  if was_exchanged { spare.exchange(space, "deals.csv") }
   space.folder.save("deals.csv", later)
   expect recovered(space) == was_exchanged
   expect space.folder.read_text("deals.csv") == later
@@ -61,14 +63,14 @@ test "after a crash, later edits can't disguise whether the exchange happened" {
 test "an edit that slips in just before the exchange is put back" {
   space = killed_before_exchange()
   space.folder.save("deals.csv", "old, edited")
-  exchange(space, "deals.csv")
+  spare.exchange(space, "deals.csv")
   expect not recovered(space)
   expect space.folder.read_text("deals.csv") == "old, edited"
 }
 
 test "an edit of the new version is put back if a power cut undoes the exchange" {
   space = killed_before_exchange()
-  space.folder.open_to_write(spare).add(", edited")
+  space.folder.open_to_write(spare.path).add(", edited")
   expect recovered(space)
   expect space.folder.read_text("deals.csv") == "new, edited"
 }
@@ -78,10 +80,10 @@ test "if both versions are edited, both are kept until a person has merged them"
   now = was.replace("ann", "bob")
   space = killed_before_exchange(was, now)
   space.folder.save("deals.csv", "{was} lead")
-  exchange(space, "deals.csv")
+  spare.exchange(space, "deals.csv")
   space.folder.open_to_write("deals.csv").add(" lead")
   was_put_back = each(true, false)
-  if was_put_back { exchange(space, "deals.csv") }
+  if was_put_back { spare.exchange(space, "deals.csv") }
 
   for _ in 0..2 { expect recovered(space) fails _ }
   expect ["deals.csv", "deals.conflict.csv"].map(name => space.folder.read_text(name)).sorted()
@@ -105,7 +107,7 @@ test "whichever version stays after a crash has the last mode, user and group th
   set_some(space, each(none, 0o600), each(none, 11), each(none, 12))
   if each(false, true) { space.folder.open_to_write("deals.csv").add(", edited") }
   (mode, user, group) = mode_and_owner(space)
-  if each(false, true) { exchange(space, "deals.csv") }
+  if each(false, true) { spare.exchange(space, "deals.csv") }
 
   later: (Int?, Int?, Int?) = (each(none, 0o2664), each(none, 21), each(none, 22))
   set_some(space, later.0, later.1, later.2)
@@ -115,7 +117,7 @@ test "whichever version stays after a crash has the last mode, user and group th
 
 test "a spare that never took the file's place passes nothing on to it" {
   space = killed_before_exchange()
-  file_details.set_metadata(space.folder, spare, mode: 0o644, user: 11, group: 12)
+  file_details.set_metadata(space.folder, spare.path, mode: 0o644, user: 11, group: 12)
   expect not recovered(space) and mode_and_owner(space) == (0o640, 0, 0)
 }
 
