@@ -4,9 +4,8 @@
 // spare, and then exchanged with the file in one system call. The spare is then whatever was really
 // replaced, and is put back if that isn't what was read. The spare also shows a later run whether
 // the exchange happened, however the file has been edited since, so long as nobody writes to it.
-import error
 import ./access
-import ./evidence
+import ./evidence { SpareState }
 import ./journal { Journal, Step, Swap }
 import ./plan_files { digest_of }
 import ./spare
@@ -63,26 +62,6 @@ pub fn replace<E>(
   settle(space, edit journal, swap)
 }
 
-fn digest_when_closed(space: Workspace, name: Str) -> Text { digest_of(space.read_saved(name)) }
-
-// Returns whether the spare is the file that was staged, with an edit that keeps its move.
-fn is_new_version(space: Workspace, swap: Swap) -> Bool {
-  if spare.stat(space).inode != swap.new_inode { return false }
-  :family_finished(finish) = swap.step else return true
-  evidence.has_arrived(space, finish, space.read_saved(spare.path)) catch error.Error(_) { false }
-}
-
-// `held` is the spare's digest. An edit could make it match the old version, but not its time.
-fn was_made(space: Workspace, journal: Journal, swap: Swap, held: Str) -> Bool {
-  if held == swap.new_sha256 { return false }
-  if held == swap.old_sha256
-      and (swap.old_modified is none or swap.old_modified == spare.stat(space).modified) {
-    return true
-  }
-
-  evidence.shows_made(space, journal, swap.step, space.read_saved(spare.path))
-}
-
 // Finds out whether the swap was made, and records that. A crash at any point leaves it safe to run
 // again.
 fn settle(space: Workspace, edit journal: Journal, swap: Swap) -> Bool {
@@ -94,30 +73,39 @@ fn settle(space: Workspace, edit journal: Journal, swap: Swap) -> Bool {
     }
   }
 
-  name = swap.file.file_name
-  known = [swap.old_sha256, swap.new_sha256]
-  var held = digest_when_closed(space, spare.path)
-  if not known.has(held) {
-    // The spare has an edit. It's either the old version, edited just before the exchange, or the
-    // new one, edited just before a power cut undid the exchange. It goes back in the file's place,
-    // unless the other version has been edited too.
-    other = if is_new_version(space, swap) { swap.old_sha256 } else { swap.new_sha256 }
-    if digest_when_closed(space, name) == other { spare.put_back(space, name, swap.new_access) }
-    held = digest_when_closed(space, spare.path)
-  }
+  state = put_back_if_edited(space, swap)
+  is_made = evidence.was_exchanged(space, journal, swap, state)
+  keep_changes_to_spare(space, swap, state, is_made)
 
-  is_made = was_made(space, journal, swap, held)
-  if not known.has(held) {
-    // Both versions have been edited, and only a person can merge them.
-    spare.keep_as_conflict(space, swap.file)
-  }
-
-  if is_made and swap.new_access is some(start) { spare.pass_on_access(space, name, start) }
   space.folder.sync_all(["", "plans"])
   journal.record(space.folder, if is_made { :done(swap.step) } else { :abandoned })
   spare.remove(space)
   spare.refuse_conflicts(space)
   is_made
+}
+
+// An edited spare is either the old version, edited just before the exchange, or the new one,
+// edited just before a power cut undid the exchange. This puts it in the file's place, unless the
+// file has been edited too. Returns the spare's state afterward.
+fn put_back_if_edited(space: Workspace, swap: Swap) -> SpareState {
+  state = evidence.spare_state(space, swap)
+  if state is not :edited { return state }
+  if evidence.is_file_unedited(space, swap) {
+    spare.put_back(space, swap.file.file_name, swap.new_access)
+  }
+
+  evidence.spare_state(space, swap)
+}
+
+// Keeps whatever others have done to the spare, since it's about to be removed.
+fn keep_changes_to_spare(space: Workspace, swap: Swap, state: SpareState, is_made: Bool) {
+  // Both versions have been edited, and only a person can merge them.
+  if state is :edited { spare.keep_as_conflict(space, swap.file) }
+
+  // The spare was the customer file, so a mode or an owner that it was given is meant for the file.
+  if is_made and swap.new_access is some(start) {
+    spare.pass_on_access(space, swap.file.file_name, start)
+  }
 }
 
 // Deals with whatever an interrupted `replace` left.
