@@ -4,6 +4,7 @@ part proofs/course
 
 import ./customers
 import ./plan { Move }
+import ./profile { Profile }
 import ./progress { Progress }
 import ./recheck { assumptions_hold }
 import ./rules

@@ -5,6 +5,7 @@ import ./journal { Journal }
 import ./plan { Draft, LeftOut, Move, Plan }
 import ./plan_files { Name, SavedPlan }
 import ./planner
+import ./profile { Profile }
 import ./recheck { Standing }
 import ./rules
 import ./world { World }
@@ -44,7 +45,8 @@ fn companies_to_cover(moves: [Move], standings: [Standing], world: World) -> Lis
 // meets first. A move records whom it passed over, so their rules are left out. But if it's only
 // the new owner that brings up such a rep, that rule wasn't passed over.
 spec fn alters_first_rule(was: Company, move: Move, world: World) -> Bool {
-  before = rules.rules_met_under(world.rules, world.companies, was.id, was.owner)
+  unmoved = Profile { companies: world.companies, id: was.id, supposed_owner: was.owner }
+  before = rules.met_by(world.rules, unmoved)
   now = rules.rules_met(world.rules, world.companies, was.id)
   skipped = move.passed_over.filter(name => before.any(rule => rule.rep == name))
   world.companies.value(was.id, "owner") != was.owner
@@ -56,7 +58,8 @@ fn has_new_first_rule(was: Company, move: Move, world: World) -> Bool {
   claim result == alters_first_rule(was, move, world)
 
   if world.companies.field(was.id, "owner") == was.owner { return false }
-  before = rules.matches(world.rules, world.companies, was.id, was.owner).rules
+  unmoved = Profile { companies: world.companies, id: was.id, supposed_owner: was.owner }
+  before = rules.matches(world.rules, unmoved).rules
   now = world.matches(was.id).rules
   skipped = move.passed_over.filter(name => before.any(rule => rule.rep == name))
   before.first_where(rule => not skipped.has(rule.rep))

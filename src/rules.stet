@@ -1,6 +1,7 @@
 // rules.csv, which says who should have a family, going by the fields of its top parent.
 import error
 import ./customers { Companies }
+import ./profile { Profile }
 import ./roster
 import ./sheet { Sheet }
 
@@ -49,31 +50,28 @@ spec fn Test.accepts(self, column: Text, value: Text) -> Bool? {
   }
 }
 
-spec fn Condition.outcome(self, companies: Companies, id: Text, owner: Text?) -> Bool? {
-  if @column == "owner" and owner is some(rep) { return @test.accepts(@column, rep) }
-  @test.accepts(@column, try companies.value(id, @column))
+spec fn Condition.outcome(self, profile: Profile) -> Bool? {
+  @test.accepts(@column, try profile.value(@column))
 }
 
 // A rule that's neither met nor ruled out depends on a number that can't be read.
-pub spec fn Rule.is_met(self, companies: Companies, id: Text, owner: Text?) -> Bool {
-  every condition in @conditions { condition.outcome(companies, id, owner) == true }
+pub spec fn Rule.is_met(self, profile: Profile) -> Bool {
+  every condition in @conditions { condition.outcome(profile) == true }
 }
 
-pub spec fn Rule.is_ruled_out(self, companies: Companies, id: Text, owner: Text?) -> Bool {
-  any condition in @conditions { condition.outcome(companies, id, owner) == false }
+pub spec fn Rule.is_ruled_out(self, profile: Profile) -> Bool {
+  any condition in @conditions { condition.outcome(profile) == false }
 }
 
-// The rules that the company meets, in order, as far as the first that can't be decided. With
-// an `owner`, it's those that it would meet if that were its owner.
-pub spec fn rules_met_under(rules: [Rule], companies: Companies, id: Text, owner: Text?) -> [Rule] {
-  decided = rules.find_where(
-    rule => not rule.is_met(companies, id, owner) and not rule.is_ruled_out(companies, id, owner)
-  ) else rules.size
-  rules[..decided].filter(rule => rule.is_met(companies, id, owner))
+// The rules that the profile meets, in order, as far as the first that can't be decided.
+pub spec fn met_by(rules: [Rule], profile: Profile) -> [Rule] {
+  decided = rules.find_where(rule => not rule.is_met(profile) and not rule.is_ruled_out(profile))
+    else rules.size
+  rules[..decided].filter(rule => rule.is_met(profile))
 }
 
 pub spec fn rules_met(rules: [Rule], companies: Companies, id: Text) -> [Rule] {
-  rules_met_under(rules, companies, id, none)
+  met_by(rules, Profile { companies, id })
 }
 
 // Returns none if the test needs a number, and the value isn't one.
@@ -146,25 +144,20 @@ pub fn check_columns(rules: [Rule], companies: Companies) {
 
 type Verdict = met | not_met | unreadable(column: Text)
 
-fn Rule.verdict(self, companies: Companies, id: Str, owner: Text?) -> Verdict {
-  claim (result is :met) == @is_met(companies, id, owner)
-  claim (result is :not_met) == @is_ruled_out(companies, id, owner)
+fn Rule.verdict(self, profile: Profile) -> Verdict {
+  claim (result is :met) == @is_met(profile)
+  claim (result is :not_met) == @is_ruled_out(profile)
 
   // A rule that lists accounts is never met by one that it doesn't list.
   claim every condition in @conditions {
     if result is :met and condition.column == "id" and condition.test is :one_of(words) {
-      words.has(id)
+      words.has(profile.id)
     }
   }
 
   var verdict = Verdict.met
   for condition in @conditions {
-    value: Text = if condition.column == "owner" and owner is some(rep) {
-      rep
-    } else {
-      companies.field(id, condition.column) else panic("the columns have been checked")
-    }
-
+    value = profile.field(condition.column) else panic("the columns have been checked")
     match condition.test.passes(condition.column, value) {
       some(true) => {}
       some(false) => return :not_met
@@ -175,15 +168,15 @@ fn Rule.verdict(self, companies: Companies, id: Str, owner: Text?) -> Verdict {
   verdict
 }
 
-// `id` has to be a company, and the rules have to have passed `check_columns`.
-pub fn matches(rules: [Rule], companies: Companies, id: Str, owner: Text? = none) -> Matches {
-  claim result.rules == rules_met_under(rules, companies, id, owner)
+// The company has to be in the file, and the rules have to have passed `check_columns`.
+pub fn matches(rules: [Rule], profile: Profile) -> Matches {
+  claim result.rules == met_by(rules, profile)
 
   var met = List<Rule>()
   for at, rule in rules {
-    invariant met == rules[..at].filter(earlier => earlier.is_met(companies, id, owner))
+    invariant met == rules[..at].filter(earlier => earlier.is_met(profile))
 
-    match rule.verdict(companies, id, owner) {
+    match rule.verdict(profile) {
       :met => met.push(rule)
       :not_met => {}
       :unreadable(column) => return Matches { rules: met, unreadable: column }
@@ -193,24 +186,18 @@ pub fn matches(rules: [Rule], companies: Companies, id: Str, owner: Text? = none
   Matches { rules: met, unreadable: none }
 }
 
-pub proof fn same_values_meet_the_same(rules: [Rule], one: Companies, other: Companies, id: Text) {
-  require every column: Text { one.value(id, column) == other.value(id, column) }
-  claim rules_met(rules, one, id) == rules_met(rules, other, id)
+pub proof fn same_values_meet_the_same(rules: [Rule], one: Profile, other: Profile) {
+  require every column: Text { one.value(column) == other.value(column) }
+  claim met_by(rules, one) == met_by(rules, other)
 
   prove every rule in rules {
-    rule.is_met(one, id, none) == rule.is_met(other, id, none)
-      and rule.is_ruled_out(one, id, none) == rule.is_ruled_out(other, id, none)
+    rule.is_met(one) == rule.is_met(other) and rule.is_ruled_out(one) == rule.is_ruled_out(other)
   }
 
   // Without these steps, the proof needs a long search.
-  prove rules.find_where(
-    rule => not rule.is_met(one, id, none) and not rule.is_ruled_out(one, id, none)
-  )
-    == rules.find_where(
-      rule => not rule.is_met(other, id, none) and not rule.is_ruled_out(other, id, none)
-    )
+  prove rules.find_where(rule => not rule.is_met(one) and not rule.is_ruled_out(one))
+    == rules.find_where(rule => not rule.is_met(other) and not rule.is_ruled_out(other))
   prove every end in 0..=rules.size {
-    rules[..end].filter(rule => rule.is_met(one, id, none))
-      == rules[..end].filter(rule => rule.is_met(other, id, none))
+    rules[..end].filter(rule => rule.is_met(one)) == rules[..end].filter(rule => rule.is_met(other))
   }
 }

@@ -5,7 +5,7 @@ fn reps_for(rules_text: Str, fields: Str) -> Text {
     companies_text = "id,parent,owner,region,size\na,,,{fields}"
     companies = Companies.of(sheet.parse("companies.csv", companies_text))
     check_columns(rules, companies)
-    found = matches(rules, companies, "a")
+    found = matches(rules, Profile { companies, id: "a" })
     found.rules.map(rule => rule.rep).join(" ") + (found.unreadable.map(name => "?{name}") else "")
   } catch e {
     "{e}"
@@ -86,6 +86,6 @@ test "a word matches in its exact case under id, and in any case under every oth
   rules = read_rules(sheet.parse("rules.csv", "rep,{heading}\nbob,{cell}\n"))
   text = "ID,parent,owner,region,id2\n{value},,{value},{value},{value}\n"
   companies = Companies.of(sheet.parse("companies.csv", text))
-  expect (matches(rules, companies, value).rules.size == 1)
+  expect (matches(rules, Profile { companies, id: value }).rules.size == 1)
     == (word == value or (column != "id" and word != "b"))
 }

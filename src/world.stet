@@ -2,6 +2,7 @@
 import ./capacity { Capacity, gain }
 import ./customers { Companies, Deals, Family }
 import ./plan { Move }
+import ./profile { Profile }
 import ./roster { Roster }
 import ./rules { Matches, Rule }
 
@@ -27,7 +28,9 @@ pub fn World.has_family(self, recorded: Family) -> Bool {
   family == recorded
 }
 
-pub fn World.matches(self, top: Str) -> Matches { rules.matches(@rules, @companies, top) }
+pub fn World.matches(self, top: Str) -> Matches {
+  rules.matches(@rules, Profile { companies: @companies, id: top })
+}
 
 // How many companies the rep would have after these moves.
 pub spec fn World.load(self, rep: Text, made: [Move]) -> Int {

@@ -17,7 +17,11 @@ proof fn other_facts_stay(now: World, was: World, move: Move, other: Move) {
     prove now.deals.are_open_at(other.family.companies, other.family.open_deals)
       == was.deals.are_open_at(other.family.companies, other.family.open_deals)
     customers.values_stay(now.companies, was.companies, top)
-    rules.same_values_meet_the_same(was.rules, now.companies, was.companies, top)
+    rules.same_values_meet_the_same(
+      was.rules,
+      Profile { companies: now.companies, id: top },
+      Profile { companies: was.companies, id: top },
+    )
   }
 }
 
