@@ -2,11 +2,12 @@
 part proofs/planner
 
 import ./capacity { Capacity, gain }
-import ./customers { Company, Family, Hold }
+import ./customers { Company, Family }
 import ./plan { Background, Draft, Fact, LeftOut, Move, Reason }
 import ./recheck
 import ./roster { Roster }
 import ./rules { Matches, Rule, rules_met }
+import ./triage { Triage, lists_broken_tree, lists_holds }
 import ./world { World }
 
 // The move records every field that the rule tests, with its value and the rule's cell.
@@ -95,20 +96,10 @@ spec fn deals_with(draft: Draft, family: Family, world: World) -> Bool {
     or (is_listed and fits_nowhere(family, world, draft.moves))
 }
 
-// Each of the family's held companies is listed, with its reason.
-spec fn lists_holds(left_out: [LeftOut], family: Family, world: World) -> Bool {
-  every company in family.companies {
-    if world.companies.value(company.id, "hold") is some(why) and why != "" {
-      left_out.has(LeftOut { company: company.id, reason: :on_hold(why) })
-    }
-  }
-}
-
 // The draft deals with this company's family, or lists its holds, or lists the company as having
 // none.
 pub spec fn covers(draft: Draft, id: Text, world: World) -> Bool {
-  top = world.companies.top_parent(id)
-    else return draft.left_out.any(left => left.company == id and left.reason is :broken_tree)
+  top = world.companies.top_parent(id) else return lists_broken_tree(draft.left_out, id)
   any family: Family {
     family.top == top
       and customers.is_family(family, world.companies, world.deals)
@@ -124,13 +115,13 @@ pub spec fn covers(draft: Draft, id: Text, world: World) -> Bool {
 data Choice { name: Text, rule: Size }
 data Candidate { family: Family, matches: Matches, choices: List<Choice> }
 
-fn Candidate.new(top: Str, world: World) -> Candidate {
-  claim result.is_true(world) and result.family.top == top
+fn Candidate.new(take family: Family, world: World) -> Candidate {
+  proved require customers.is_family(family, world.companies, world.deals)
+  claim result.is_true(world) and result.family == old family
 
-  family = world.family(top) else panic("a top parent has a family")
   owner = family.top_owner() else panic("a family has its top parent")
   team = world.roster.team_of(owner)
-  matches = world.matches(top)
+  matches = world.matches(family.top)
   var choices = List<Choice>()
   for at, rule in matches.rules {
     invariant choices.map(choice => choice.name)
@@ -304,50 +295,31 @@ fn place_all(candidates: [Candidate], world: World) -> (List<Move>, List<Size>) 
   (moves, waiting)
 }
 
-fn candidates_for(tops: Set<Text>, world: World) -> List<Candidate> {
-  claim every candidate in result { candidate.is_true(world) and tops.has(candidate.family.top) }
-  claim every top in tops { result.any(candidate => candidate.family.top == top) }
-  claim result.all_distinct(candidate => candidate.family.top)
+fn candidates_for(take families: List<Family>, world: World) -> List<Candidate> {
+  proved require every family in families {
+    customers.is_family(family, world.companies, world.deals)
+  }
 
-  tops.keys().sorted().map(top => Candidate(top, world))
+  claim result.size == (old families).size
+  claim every at, candidate in result {
+    candidate.is_true(world) and candidate.family == (old families)[at]
+  }
+
+  var candidates = List<Candidate>()
+  for family in take families { candidates.push(Candidate(family, world)) }
+  candidates
 }
 
-fn list_holds(candidates: [Candidate], world: World) -> List<LeftOut> {
-  claim every candidate in candidates { lists_holds(result, candidate.family, world) }
-  claim every left in result {
-    left.reason is :on_hold(why) and world.companies.is_held_for(left.company, why)
-  }
-
-  holds = candidates.flat_map(candidate => world.companies.holds_in(candidate.family))
-  prove every candidate in candidates {
-    every company in candidate.family.companies {
-      if world.companies.value(company.id, "hold") is some(why) and why != "" {
-        holds.has(Hold { company: company.id, why })
-      }
-    }
-  }
-
-  holds.map(hold => LeftOut { company: hold.company, reason: :on_hold(hold.why) })
-}
-
-fn draft_without_holds(candidates: [Candidate], world: World) -> Draft {
-  proved require every candidate in candidates { candidate.is_true(world) }
-  proved require every candidate in candidates { not world.companies.is_held(candidate.family) }
-  proved require candidates.all_distinct(candidate => candidate.family.top)
-  claim are_justified(result.moves, world)
-  claim every candidate in candidates { deals_with(result, candidate.family, world) }
-  claim every move in result.moves { candidates.any(candidate => candidate.family == move.family) }
-  claim every left in result.left_out {
-    not has_move(result.moves, left.company) and left.reason is not :on_hold(_)
-  }
-
-  (moves, unplaced) = place_all(candidates, world)
-  stuck = unplaced.map(at => LeftOut {
+// Returns the moves, and lists the families that couldn't be placed.
+fn place_families(take families: List<Family>, world: World) -> (List<Move>, List<LeftOut>) {
+  candidates = candidates_for(families, world)
+  (moves, waiting) = place_all(candidates, world)
+  unplaced = waiting.map(at => LeftOut {
     company: candidates[at].family.top,
     reason: candidates[at].why_not_placed(),
   })
 
-  Draft { moves, left_out: stuck }
+  (moves, unplaced)
 }
 
 // Companies that are in no family stay first, and the rest are in order of id.
@@ -371,47 +343,8 @@ pub fn draft(world: World, company_ids: [Text]) -> Draft {
     any id in company_ids { world.companies.top_parent(id) == move.family.top }
   }
 
-  var left_out = List<LeftOut>(), tops = Set<Text>()
-  for done, id in company_ids {
-    invariant every top: Text {
-      tops.has(top)
-        == any earlier in company_ids[..done] { world.companies.top_parent(earlier) == top }
-    }
-
-    invariant every left in left_out {
-      left.reason is :broken_tree and world.companies.top_parent(left.company) is none
-    }
-
-    invariant every earlier in company_ids[..done] {
-      world.companies.top_parent(earlier) is not none
-        or left_out.any(left => left.company == earlier and left.reason is :broken_tree)
-    }
-
-    if world.companies.top_parent_of(id) is some(top) {
-      tops.add(top)
-    } else {
-      left_out.push(LeftOut { company: id, reason: :broken_tree })
-    }
-  }
-
-  var candidates = candidates_for(tops, world)
-  spec all = candidates
-  held = list_holds(candidates, world)
-  candidates.retain(candidate => not world.companies.has_hold_in(candidate.family))
-  Draft { moves, left_out: stuck } = take draft_without_holds(candidates, world)
+  Triage { to_place, set_aside } = take triage.of(world, company_ids)
+  (moves, unplaced) = place_families(to_place, world)
   proof owners_come_first(moves, world)
-  prove every left in held { not has_move(moves, left.company) }
-
-  drafted = Draft { moves, left_out: in_order(left_out + stuck + held) }
-  prove every candidate in candidates { deals_with(drafted, candidate.family, world) }
-  prove every candidate in all { lists_holds(drafted.left_out, candidate.family, world) }
-  prove every candidate in all {
-    world.companies.is_held(candidate.family) or deals_with(drafted, candidate.family, world)
-  }
-
-  prove every id in company_ids { covers(drafted, id, world) } by {
-    if world.companies.top_parent(id) is some(top) { prove tops.has(top) }
-  }
-
-  drafted
+  Draft { moves, left_out: in_order(set_aside + unplaced) }
 }
