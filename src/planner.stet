@@ -163,8 +163,13 @@ fn taker(name: Str, family: Family, world: World, capacity: Capacity) -> Text? {
   if capacity.has_room(name, family) { name } else { none }
 }
 
-// Returns which of the candidate's first `count` choices is the first with room, and its rep.
-fn Candidate.first_with_room(self, count: Size, world: World, capacity: Capacity) -> (Size, Text)? {
+// Returns which of the candidate's allowed choices is the first with room, and its rep.
+fn Candidate.first_with_room(
+  self,
+  choices_allowed: Size,
+  world: World,
+  capacity: Capacity,
+) -> (Size, Text)? {
   claim every made: [Move] {
     if world.is_counted_by(capacity, made) {
       if result is some((at, rep)) {
@@ -172,13 +177,13 @@ fn Candidate.first_with_room(self, count: Size, world: World, capacity: Capacity
           and world.is_least_full(rep, @choices[at].name, @family, made)
           and every earlier in @choices[..at] { world.is_full(earlier.name, @family, made) }
       } else {
-        count < @choices.size
+        choices_allowed < @choices.size
           or every choice in @choices { world.is_full(choice.name, @family, made) }
       }
     }
   }
 
-  for at, choice in @choices.first_items(count) {
+  for at, choice in @choices.first_items(choices_allowed) {
     if taker(choice.name, @family, world, capacity) is some(rep) { return (at, rep) }
   }
 
@@ -222,7 +227,7 @@ fn Candidate.why_not_placed(self) -> Reason {
 // Places the family if one of its first few choices has room, and returns whether it did.
 fn Candidate.place(
   self,
-  choices: Size,
+  choices_allowed: Size,
   world: World,
   edit capacity: Capacity,
   edit moves: List<Move>,
@@ -237,9 +242,9 @@ fn Candidate.place(
       and moves == old moves + [move]
       and move.family == @family)
   claim if result { has_move(moves, @family.top) or is_settled(@family, world) }
-  claim if not result and choices >= @choices.size { fits_nowhere(@family, world, moves) }
+  claim if not result and choices_allowed >= @choices.size { fits_nowhere(@family, world, moves) }
 
-  (choice, rep) = @first_with_room(choices, world, capacity) else return false
+  (choice, rep) = @first_with_room(choices_allowed, world, capacity) else return false
   if @family.is_all_with(rep) { return true }
 
   move = @move(choice, rep, world, capacity)
@@ -267,13 +272,13 @@ fn place_all(candidates: [Candidate], world: World) -> (List<Move>, List<Size>) 
 
   // One move can make room for another, so nobody settles for a later choice until no family can be
   // placed by an earlier one.
-  var capacity = world.capacity(), choices = 1
-  while choices <= most_choices {
+  var capacity = world.capacity(), choices_allowed = 1
+  while choices_allowed <= most_choices {
     invariant are_justified(moves, world) and world.is_counted_by(capacity, moves)
     invariant accounts_for(candidates, waiting, moves, world)
 
     // The last pass placed nobody, so whoever is still waiting has been tried with every choice.
-    invariant if choices > most_choices {
+    invariant if choices_allowed > most_choices {
       every at in waiting { fits_nowhere(candidates[at].family, world, moves) }
     }
 
@@ -281,14 +286,16 @@ fn place_all(candidates: [Candidate], world: World) -> (List<Move>, List<Size>) 
     for done, at in waiting {
       invariant accounts_for(candidates, unplaced + waiting[done..], moves, world)
       invariant unplaced.size <= done
-      invariant if unplaced.size == done and choices == most_choices {
+      invariant if unplaced.size == done and choices_allowed == most_choices {
         every other in unplaced { fits_nowhere(candidates[other].family, world, moves) }
       }
 
-      if not candidates[at].place(choices, world, edit capacity, edit moves) { unplaced.push(at) }
+      if not candidates[at].place(choices_allowed, world, edit capacity, edit moves) {
+        unplaced.push(at)
+      }
     }
 
-    if unplaced.size == waiting.size { choices += 1 }
+    if unplaced.size == waiting.size { choices_allowed += 1 }
     waiting = unplaced
   }
 
