@@ -1,6 +1,6 @@
 // Drafts a new plan for the moves that were overtaken or undone. It needs its own approval.
 import io
-import ./customers { Company, Family }
+import ./customers { Company }
 import ./journal { Journal }
 import ./plan { Draft, LeftOut, Move, Plan }
 import ./plan_files { Name, SavedPlan }
@@ -41,10 +41,13 @@ fn companies_to_cover(moves: [Move], standings: [Standing], world: World) -> Lis
   ids
 }
 
-// The company has changed hands since the move recorded it, and that alone alters which rule it
-// meets first. A move records whom it passed over, so their rules are left out. But if it's only
-// the new owner that brings up such a rep, that rule wasn't passed over.
-spec fn alters_first_rule(was: Company, move: Move, world: World) -> Bool {
+// A company is redirected if it has changed hands since a move recorded it, and that alone alters
+// which rule it meets first. Going by the rules again could then undo what was approved, as when
+// two reps trade their books.
+//
+// A move records whom it passed over, so their rules are left out. But if it's only the new owner
+// that brings up such a rep, that rule wasn't passed over.
+spec fn is_redirected_since(move: Move, was: Company, world: World) -> Bool {
   unmoved = Profile { companies: world.companies, id: was.id, supposed_owner: was.owner }
   before = rules.met_by(world.rules, unmoved)
   now = rules.rules_met(world.rules, world.companies, was.id)
@@ -54,8 +57,8 @@ spec fn alters_first_rule(was: Company, move: Move, world: World) -> Bool {
       != now.first_where(rule => not skipped.has(rule.rep))
 }
 
-fn has_new_first_rule(was: Company, move: Move, world: World) -> Bool {
-  claim result == alters_first_rule(was, move, world)
+fn has_been_redirected(move: Move, was: Company, world: World) -> Bool {
+  claim result == is_redirected_since(move, was, world)
 
   if world.companies.field(was.id, "owner") == was.owner { return false }
   unmoved = Profile { companies: world.companies, id: was.id, supposed_owner: was.owner }
@@ -66,55 +69,35 @@ fn has_new_first_rule(was: Company, move: Move, world: World) -> Bool {
     != now.first_where(rule => not skipped.has(rule.rep))
 }
 
-// Going by the rules again could undo what was approved, as when two reps trade their books.
+// A family is redirected if its top parent is, whichever of the moves recorded that company.
 spec fn is_redirected(top: Text, moves: [Move], world: World) -> Bool {
   any move in moves {
-    any was in move.family.companies { was.id == top and alters_first_rule(was, move, world) }
+    any was in move.family.companies { was.id == top and is_redirected_since(move, was, world) }
   }
 }
 
-spec fn has_hold(top: Text, world: World) -> Bool {
-  any family: Family {
-    family.top == top
-      and customers.is_family(family, world.companies, world.deals)
-      and world.companies.is_held(family)
-  }
-}
-
-fn is_on_hold(top: Str, world: World) -> Bool {
-  claim result == has_hold(top, world)
-
-  world.family(top) is some(family) and world.companies.has_hold_in(family)
-}
-
-// A family with a hold is left to the planner, which lists that instead.
-fn tops_to_leave(tops: Set<Text>, moves: [Move], world: World) -> Set<Text> {
+// Returns which of these top parents' families are redirected.
+fn find_redirected(tops: Set<Text>, moves: [Move], world: World) -> Set<Text> {
   claim every top: Text {
-    result.has(top)
-      == (tops.has(top) and is_redirected(top, moves, world) and not has_hold(top, world))
+    result.has(top) == (tops.has(top) and is_redirected(top, moves, world))
   }
 
   var found = Set<Text>()
   for at, move in moves {
     invariant every top: Text {
-      found.has(top)
-        == (tops.has(top) and is_redirected(top, moves[..at], world) and not has_hold(top, world))
+      found.has(top) == (tops.has(top) and is_redirected(top, moves[..at], world))
     }
 
     for done, was in move.family.companies {
       invariant every top: Text {
         is_seen = is_redirected(top, moves[..at], world)
           or move.family.companies[..done].any(
-            each => each.id == top and alters_first_rule(each, move, world)
+            each => each.id == top and is_redirected_since(move, each, world)
           )
-        found.has(top) == (tops.has(top) and is_seen and not has_hold(top, world))
+        found.has(top) == (tops.has(top) and is_seen)
       }
 
-      if tops.has(was.id)
-          and has_new_first_rule(was, move, world)
-          and not is_on_hold(was.id, world) {
-        found.add(was.id)
-      }
+      if tops.has(was.id) and has_been_redirected(move, was, world) { found.add(was.id) }
     }
   }
 
@@ -122,16 +105,16 @@ fn tops_to_leave(tops: Set<Text>, moves: [Move], world: World) -> Set<Text> {
 }
 
 // Plans afresh for each company of an overtaken or undone move, in whichever family it's in now,
-// unless that family's change of owner has altered its first rule. The plan should have no valid
-// moves left, since this sets no room aside for them.
+// unless that family is redirected. The plan should have no valid moves left, since this sets no
+// room aside for them.
 pub fn draft(moves: [Move], standings: [Standing], world: World) -> Draft {
   claim planner.are_justified(result.moves, world) and planner.respects_owners(result.moves, world)
   claim every id: Text {
     if needs_follow_up(id, moves, standings, world) {
       if world.companies.top_parent(id) is some(top)
           and is_redirected(top, moves, world)
-          and not has_hold(top, world) {
-        result.left_out.has(LeftOut { company: top, reason: :owner_changed })
+          and not world.is_held(top) {
+        result.left_out.has(LeftOut { company: top, reason: :redirected })
       } else {
         planner.covers(result, id, world)
       }
@@ -150,51 +133,7 @@ pub fn draft(moves: [Move], standings: [Standing], world: World) -> Draft {
 
   ids = companies_to_cover(moves, standings, world)
   tops = Set.of(ids.filter_map(id => world.companies.top_parent_of(id)))
-  staying = tops_to_leave(tops, moves, world)
-  others =
-    ids.filter(id => not (world.companies.top_parent_of(id) is some(top) and staying.has(top)))
-  var drafted = planner.draft(world, others)
-  spec rest = drafted
-  listed = staying.map(top => LeftOut { company: top, reason: :owner_changed })
-  drafted.left_out = planner.in_order(drafted.left_out + listed)
-
-  prove every id in ids {
-    if world.companies.top_parent(id) is some(top) {
-      tops.has(top)
-        and staying.has(top) == (is_redirected(top, moves, world) and not has_hold(top, world))
-    }
-  }
-
-  prove every top in staying {
-    drafted.left_out.has(LeftOut { company: top, reason: :owner_changed })
-  }
-
-  prove every left in rest.left_out { drafted.left_out.has(left) }
-  prove every id in others { planner.covers(drafted, id, world) } by {
-    planner.more_listed(rest, drafted, id, world)
-  }
-
-  prove every move in rest.moves { not has_hold(move.family.top, world) } by {
-    moved_has_no_hold(move, rest.moves, world)
-  }
-
-  drafted
-}
-
-proof fn moved_has_no_hold(move: Move, moves: [Move], world: World) {
-  require moves.has(move), planner.are_justified(moves, world)
-  claim not has_hold(move.family.top, world)
-
-  prove recheck.facts_hold(move, world)
-  prove every family: Family {
-    if family.top == move.family.top and customers.is_family(family, world.companies, world.deals) {
-      family == move.family
-    }
-  } by {
-    if family.top == move.family.top and customers.is_family(family, world.companies, world.deals) {
-      customers.family_is_unique(family, move.family, world.companies, world.deals)
-    }
-  }
+  planner.draft(world, ids, redirected: find_redirected(tops, moves, world))
 }
 
 // The background is ignored, so that a plan which is under review isn't drafted again for it.

@@ -36,7 +36,7 @@ test "under rules on owner, a follow-up moves and lists the families that a mode
     drafted = follow_up_of(friday, outcome) else continue
     expect model.from_plan(drafted.moves) == model.follow_up(outcome, friday)
 
-    left = model.left_for_their_owners(outcome, friday)
+    left = model.redirected(outcome, friday)
     expect report.left_out(drafted.left_out).filter(line => line.ends_with(reason))
       == left.map(top => "Left as it is: {top}{reason}")
     for top in left {

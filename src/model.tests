@@ -262,7 +262,7 @@ fn tops_to_follow_up(outcome: Outcome, friday: Sample) -> List<Position> {
 }
 
 // Those of them that have no hold, and whose change of owner alone alters their first rule.
-pub fn left_for_their_owners(outcome: Outcome, friday: Sample) -> List<Position> {
+pub fn redirected(outcome: Outcome, friday: Sample) -> List<Position> {
   tops_to_follow_up(outcome, friday).filter(top => {
     move = (outcome.made + outcome.overtaken).first_where(move => friday.top_of(top) == move.top)
       else return false
@@ -279,7 +279,7 @@ pub fn left_for_their_owners(outcome: Outcome, friday: Sample) -> List<Position>
 }
 
 pub fn follow_up(outcome: Outcome, friday: Sample) -> List<ModelMove> {
-  left = left_for_their_owners(outcome, friday)
+  left = redirected(outcome, friday)
   draft(outcome.end, tops_to_follow_up(outcome, friday).filter(top => not left.has(top)))
 }
 

@@ -29,7 +29,10 @@ pub type Reason =
   | unreadable(column: Text)
   | broken_tree
   | on_hold(why: Text)
-  | owner_changed
+  | redirected
+
+// follow_up.stet says when a family is redirected. Saved plans have an older name for it.
+Reason is Json { redirected as "owner_changed" }
 
 pub data LeftOut { company: Text, reason: Reason }
 

@@ -330,17 +330,28 @@ fn place_families(take families: List<Family>, world: World) -> (List<Move>, Lis
 }
 
 // Companies that are in no family stay first, and the rest are in order of id.
-pub fn in_order(take listed: List<LeftOut>) -> List<LeftOut> {
+fn in_order(take listed: List<LeftOut>) -> List<LeftOut> {
   claim every left: LeftOut { result.has(left) == (old listed).has(left) }
 
   listed.sort_by(left => if left.reason is :broken_tree { "" } else { left.company[..] })
   listed
 }
 
-// Plans for the families that these companies are in.
-pub fn draft(world: World, company_ids: [Text]) -> Draft {
+// Plans for the families that these companies are in, and leaves any whose top parent is in
+// `redirected`. Only a follow-up has those.
+pub fn draft(world: World, company_ids: [Text], redirected: Set<Text> = Set()) -> Draft {
   claim are_justified(result.moves, world) and respects_owners(result.moves, world)
-  claim every id in company_ids { covers(result, id, world) }
+  claim every id in company_ids {
+    if world.companies.top_parent(id) is some(top)
+        and redirected.has(top)
+        and not world.is_held(top) {
+      result.left_out.has(LeftOut { company: top, reason: :redirected })
+    } else {
+      covers(result, id, world)
+    }
+  }
+
+  claim every move in result.moves { not redirected.has(move.family.top) }
   claim every left in result.left_out { not has_move(result.moves, left.company) }
   claim every left in result.left_out {
     if left.reason is :on_hold(why) { world.companies.is_held_for(left.company, why) }
@@ -350,7 +361,7 @@ pub fn draft(world: World, company_ids: [Text]) -> Draft {
     any id in company_ids { world.companies.top_parent(id) == move.family.top }
   }
 
-  Triage { to_place, set_aside } = take triage.of(world, company_ids)
+  Triage { to_place, set_aside } = take triage.of(world, company_ids, redirected)
   (moves, unplaced) = place_families(to_place, world)
   proof owners_come_first(moves, world)
   Draft { moves, left_out: in_order(set_aside + unplaced) }

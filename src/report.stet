@@ -64,7 +64,7 @@ pub fn left_out(companies: [LeftOut]) -> List<Text> {
       :unreadable(column) => "a rule needs a number in {column}"
       :broken_tree => "its chain of parents loops, or leads out of companies.csv"
       :on_hold(why) => "on hold ({why})"
-      :owner_changed => "the rules test its owner, which has changed"
+      :redirected => "the rules test its owner, which has changed"
     }
 
     lines.push("Left as it is: {left.company}: {why}")

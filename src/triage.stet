@@ -20,22 +20,27 @@ pub spec fn lists_holds(left_out: [LeftOut], family: Family, world: World) -> Bo
 }
 
 // The family is to be placed, unless it's listed with the reason why not.
-pub spec fn Triage.includes(self, family: Family, world: World) -> Bool {
+pub spec fn Triage.includes(self, family: Family, redirected: Set<Text>, world: World) -> Bool {
   if world.companies.is_held(family) {
     lists_holds(@set_aside, family, world)
+  } else if redirected.has(family.top) {
+    @set_aside.has(LeftOut { company: family.top, reason: :redirected })
   } else {
     @to_place.has(family)
   }
 }
 
-// Sorts out the families that these companies are in.
-pub fn of(world: World, company_ids: [Text]) -> Triage {
+// Sorts out the families that these companies are in. `redirected` has the top parents of those
+// that a follow-up has to leave. A hold is listed in place of that reason.
+pub fn of(world: World, company_ids: [Text], redirected: Set<Text>) -> Triage {
   (tops, broken_trees) = find_top_parents(company_ids, world)
   var sorted = Triage { to_place: [], set_aside: broken_trees }
   for top in tops.keys().sorted() {
     family = world.family(top) else panic("a top parent has a family")
     if world.companies.has_hold_in(family) {
       sorted.set_aside.append(list_holds(family, world))
+    } else if redirected.has(top) {
+      sorted.set_aside.push(LeftOut { company: top, reason: :redirected })
     } else {
       sorted.to_place.push(family)
     }

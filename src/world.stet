@@ -28,6 +28,15 @@ pub fn World.has_family(self, recorded: Family) -> Bool {
   family == recorded
 }
 
+// This top parent's family has a company that's on hold.
+pub spec fn World.is_held(self, top: Text) -> Bool {
+  any family: Family {
+    family.top == top
+      and customers.is_family(family, @companies, @deals)
+      and @companies.is_held(family)
+  }
+}
+
 pub fn World.matches(self, top: Str) -> Matches {
   rules.matches(@rules, Profile { companies: @companies, id: top })
 }

@@ -207,6 +207,8 @@ test "a follow-up only leaves a family if its new owner changes its first rule" 
         """,
     }
 
+    expect contents("plans/q1-followup-1.json").contains(`"reason": "owner_changed"`)
+
     // A new plan goes by today's owners.
     expect run_command("crm plan q2").stdout.contains("\nacme (Acme Group) -> dee: ")
   })

@@ -78,10 +78,3 @@ proof fn owner_comes_first(move: Move, world: World, earlier: [Move], top: Compa
   prove move.family.companies.has(top)
   owner_is_first_choice(met, move.family, world.roster, top)
 }
-
-// Listing more families leaves the others covered.
-pub proof fn more_listed(was: Draft, now: Draft, id: Text, world: World) {
-  require covers(was, id, world), now.moves == was.moves
-  require every left in was.left_out { now.left_out.has(left) }
-  claim covers(now, id, world)
-}
