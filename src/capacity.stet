@@ -1,24 +1,7 @@
-// reps.csv, which says how many companies each rep may have, beside how many they do have.
+// How many companies each rep may have, beside how many they do have.
 import ./customers { Company, Family }
-import ./sheet { Sheet }
 
 pub data Capacity { limits: Map<Text, Int>, loads: Map<Text, Int> }
-
-// A rep whose capacity is blank is left out, like one who isn't listed.
-pub fn read_limits(take sheet: Sheet) -> Map<Text, Int> {
-  capacity_column = sheet.column("capacity")
-  rep_column = sheet.column("rep")
-  sheet.ignore_blanks([rep_column])
-  var limits = Map<Text, Int>()
-  for rep, at in sheet.index_by(rep_column) {
-    row = sheet.rows[at]
-    if row.cells[capacity_column].is_empty() { continue }
-    limits[rep] = row.cells[capacity_column].parse_digits(10)
-      else fail sheet.problem(row, "the capacity isn't a whole number of companies")
-  }
-
-  limits
-}
 
 pub spec fn Capacity.count(self, rep: Text) -> Int { @loads.get(rep) else 0 }
 

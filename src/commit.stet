@@ -89,7 +89,7 @@ pub fn move_family(
 
   // By the rows' own count, the rep ends within their capacity, and nobody else gains a company.
   claim if succeeds and result {
-    snapshot.world.limits.get(planned.to) is some(limit)
+    snapshot.world.roster.limits.get(planned.to) is some(limit)
       and snapshot.world.companies.load(planned.to) <= limit
       and every other: Text {
         other == planned.to

@@ -86,7 +86,7 @@ fn check_reps(rule: Rule, world: World) {
     fail error.other("rules.csv: line {rule.line}: nobody is on {team} in reps.csv")
   }
 
-  if reps.first_where(rep => not world.limits.has(rep)) is some(rep) {
+  if reps.first_where(rep => not world.roster.limits.has(rep)) is some(rep) {
     fail error.other("rules.csv: line {rule.line}: {rep} has no capacity in reps.csv")
   }
 }

@@ -198,7 +198,7 @@ pub fn forecast(moves: [Move], progress: Progress, world: World) -> Forecast {
 
   // Nobody who's to be given a family ends up over capacity.
   claim every move in coming {
-    world.limits.get(move.to) is some(limit) and world.load(move.to, coming) <= limit
+    world.roster.limits.get(move.to) is some(limit) and world.load(move.to, coming) <= limit
   }
 
   var capacity = world.capacity(), moved = copy progress.finished, start = progress.position(moves)
@@ -213,7 +213,7 @@ pub fn forecast(moves: [Move], progress: Progress, world: World) -> Forecast {
 
     invariant every move in made {
       facts_hold(move, world)
-        and world.limits.get(move.to) is some(limit)
+        and world.roster.limits.get(move.to) is some(limit)
         and capacity.count(move.to) <= limit
     }
 

@@ -146,7 +146,7 @@ fn beside_capacity(count: Int, capacity: Int?) -> Text {
 pub fn balance(loads: [Load], world: World) -> List<Text> {
   loads.map(load => {
     team = world.roster.team_of(load.rep).map(name => " ({name})") else ""
-    capacity = beside_capacity(load.after, world.limits.get(load.rep))
+    capacity = beside_capacity(load.after, world.roster.limits.get(load.rep))
     "{load.rep}{team}: {load.now} now, {load.after} after, {capacity}"
   })
 }

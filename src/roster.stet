@@ -1,4 +1,5 @@
-// Who is in reps.csv, and on which team. A team goes by the name that rules use, such as team:west.
+// reps.csv, which gives each rep's capacity and team. A team goes by the name that rules use, such
+// as team:west.
 import ./sheet { Sheet }
 
 const team_prefix = "team:"
@@ -13,6 +14,8 @@ pub fn is_team(name: Str) -> Bool {
 
 pub type Roster {
   pub readonly reps: List<Text>,
+  // A rep whose capacity is blank is left out, like one who isn't listed.
+  pub readonly limits: Map<Text, Int>,
   teams: Map<Text, Text>,
   members: Map<Text, List<Text>>,
 }
@@ -27,17 +30,42 @@ spec fn are_same_teams(teams: Map<Text, Text>, members: Map<Text, List<Text>>) -
     }
 }
 
-// Unless a rule names a team, that column is an unrelated one, and so it may be repeated.
 pub fn Roster.of(take sheet: Sheet, is_team_named: Bool) -> Roster {
+  capacity_column = sheet.column("capacity")
   rep_column = sheet.column("rep")
   sheet.ignore_blanks([rep_column])
-  rows = sheet.index_by(rep_column)
-  reps = rows.keys()
-  team_column = sheet.columns.find("team") else return Roster { reps, teams: Map(), members: Map() }
-  if is_team_named { _ = sheet.column("team") }  // This fails if there are two.
+  row_of = sheet.index_by(rep_column)
+  limits = read_limits(sheet, row_of, capacity_column)
+  (teams, members) = read_teams(sheet, row_of, is_team_named)
+  Roster { reps: row_of.keys(), limits, teams, members }
+}
+
+fn read_limits(sheet: Sheet, row_of: Map<Text, Size>, capacity_column: Size) -> Map<Text, Int> {
+  var limits = Map<Text, Int>()
+  for rep, at in row_of {
+    row = sheet.rows[at]
+    if row.cells[capacity_column].is_empty() { continue }
+    limits[rep] = row.cells[capacity_column].parse_digits(10)
+      else fail sheet.problem(row, "the capacity isn't a whole number of companies")
+  }
+
+  limits
+}
+
+// Returns each rep's team, and each team's members. Unless a rule names a team, that column is an
+// unrelated one, and so it may be repeated.
+fn read_teams(
+  sheet: Sheet,
+  row_of: Map<Text, Size>,
+  is_team_named: Bool,
+) -> (Map<Text, Text>, Map<Text, List<Text>>) {
+  claim if succeeds { are_same_teams(result.0, result.1) }
 
   var teams = Map<Text, Text>(), members = Map<Text, List<Text>>()
-  for rep, at in rows {
+  team_column = sheet.columns.find("team") else return (teams, members)
+  if is_team_named { _ = sheet.column("team") }  // This fails if there are two.
+
+  for rep, at in row_of {
     invariant are_same_teams(teams, members)
     invariant every done, _ in teams { not _rest.has(done) }
 
@@ -49,7 +77,7 @@ pub fn Roster.of(take sheet: Sheet, is_team_named: Bool) -> Roster {
     members.get_or_insert(team, []).push(rep)
   }
 
-  Roster { reps, teams, members }
+  (teams, members)
 }
 
 pub spec fn Roster.is_on(self, rep: Text, team: Text) -> Bool { @teams.get(rep) == team }

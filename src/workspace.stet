@@ -2,7 +2,6 @@
 import error
 import io
 import tasks
-import ./capacity
 import ./customers { Companies, Deals, Family }
 import ./roster { Roster }
 import ./rules
@@ -131,17 +130,9 @@ pub fn parse_world(contents: [List<u8>; 4]) -> World {
   companies = parse_companies(companies_csv)
   deals = parse_deals(deals_csv)
   all_rules = rules.read_rules(DataFile.rules.parse(rules_csv))
-  reps = DataFile.reps.parse(reps_csv)
-  parsed = World {
-    companies,
-    deals,
-    limits: capacity.read_limits(reps),
-    roster: Roster.of(reps, rules.name_a_team(all_rules)),
-    rules: all_rules,
-  }
-
-  rules.check_columns(parsed.rules, parsed.companies)
-  parsed
+  reps = Roster.of(DataFile.reps.parse(reps_csv), rules.name_a_team(all_rules))
+  rules.check_columns(all_rules, companies)
+  World { companies, deals, rules: all_rules, roster: reps }
 }
 
 // The four files, and what they mean. `world` is always what `contents` would parse to.

@@ -6,13 +6,7 @@ import ./profile { Profile }
 import ./roster { Roster }
 import ./rules { Matches, Rule }
 
-pub data World {
-  companies: Companies,
-  deals: Deals,
-  rules: List<Rule>,
-  limits: Map<Text, Int>,
-  roster: Roster,
-}
+pub data World { companies: Companies, deals: Deals, rules: List<Rule>, roster: Roster }
 
 pub fn World.family(self, top: Str) -> Family? { customers.family_of(top, @companies, @deals) }
 
@@ -48,7 +42,8 @@ pub spec fn World.load(self, rep: Text, made: [Move]) -> Int {
 
 // Whether the rep could have the whole family after these moves.
 pub spec fn World.has_room(self, rep: Text, family: Family, made: [Move]) -> Bool {
-  @limits.get(rep) is some(limit) and @load(rep, made) + gain(rep, family.companies, rep) <= limit
+  @roster.limits.get(rep) is some(limit)
+    and @load(rep, made) + gain(rep, family.companies, rep) <= limit
 }
 
 // Nobody whom this rep's or team's name stands for could have the whole family.
@@ -61,8 +56,9 @@ pub spec fn World.is_full(self, name: Text, family: Family, made: [Move]) -> Boo
 // With the family, `rep` would have a smaller share of their capacity filled than `other` would
 // with it, or the same share and an earlier name.
 spec fn World.is_less_full(self, rep: Text, other: Text, family: Family, made: [Move]) -> Bool {
-  ours = (@load(rep, made) + gain(rep, family.companies, rep)) * (@limits.get(other) else 0)
-  theirs = (@load(other, made) + gain(other, family.companies, other)) * (@limits.get(rep) else 0)
+  ours = (@load(rep, made) + gain(rep, family.companies, rep)) * (@roster.limits.get(other) else 0)
+  theirs =
+    (@load(other, made) + gain(other, family.companies, other)) * (@roster.limits.get(rep) else 0)
   ours < theirs or (ours == theirs and rep < other)
 }
 
@@ -76,14 +72,14 @@ pub spec fn World.is_least_full(self, rep: Text, name: Text, family: Family, mad
 }
 
 pub spec fn World.is_counted_by(self, capacity: Capacity, made: [Move]) -> Bool {
-  identical(capacity.limits, @limits)
+  identical(capacity.limits, @roster.limits)
     and every rep: Text { capacity.count(rep) == @load(rep, made) }
 }
 
 pub fn World.capacity(self) -> Capacity {
   claim @is_counted_by(result, [])
 
-  Capacity { limits: @limits, loads: @companies.count_by_owner() }
+  Capacity { limits: @roster.limits, loads: @companies.count_by_owner() }
 }
 
 // The rep has this top parent and every company below it, and nothing else in the file has changed.
@@ -106,7 +102,6 @@ pub spec fn World.is_after(self, was: World, move: Move) -> Bool {
   has_given_companies(@companies, was.companies, move.family.top, move.to)
     and has_given_deals(@deals, was, move.family.top, move.to)
     and @rules == was.rules
-    and identical(@limits, was.limits)
     and identical(@roster, was.roster)
 }
 

@@ -34,7 +34,7 @@ proof fn same_onward(
   first: Move,
   made: [Move],
 ) {
-  require identical(now.limits, was.limits)
+  require identical(now.roster.limits, was.roster.limits)
   require every rep: Text { now.companies.load(rep) == was.load(rep, [first]) }
   require every at, move in moves {
     if waiting.get(at) == true {
