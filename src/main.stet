@@ -1,10 +1,8 @@
 // reassign FOLDER COMMAND PLAN
 import cli
-import error
 import io
 import printf
 import sockets
-import system
 import tasks
 import ./apply { Run }
 import ./approval { Approver }
@@ -18,11 +16,9 @@ import ./planner
 import ./progress { Progress }
 import ./recheck { Standing }
 import ./report
-import ./roster
-import ./rules { Rule }
+import ./rules
 import ./swap
 import ./workspace { Snapshot, Workspace }
-import ./world { World }
 
 // A customer file is only replaced to make an approved move, or to take back half of one.
 claim never uses swap.replace except [commit.move_family, commit.return_deals]
@@ -73,29 +69,11 @@ fn print(lines: [Text]) {
   for line in lines { Console.print(printf.replace_control_chars(line)) }
 }
 
-// Fails unless the rule names somebody, and everyone it names has a capacity.
-fn check_reps(rule: Rule, world: World) {
-  reps: List<Text> = if roster.is_team(rule.rep) {
-    world.roster.members_of(rule.rep).sorted()
-  } else {
-    [rule.rep]
-  }
-
-  if reps.is_empty() {
-    team = system.unquoted_line(rule.rep)
-    fail error.other("rules.csv: line {rule.line}: nobody is on {team} in reps.csv")
-  }
-
-  if reps.first_where(rep => not world.roster.limits.has(rep)) is some(rep) {
-    fail error.other("rules.csv: line {rule.line}: {rep} has no capacity in reps.csv")
-  }
-}
-
 fn draft_plan(space: Workspace, name: Name) -> List<Text> {
   _turn = space.take_turn()
   _ = commit.recover(space)
   snapshot = space.snapshot()
-  for rule in snapshot.world.rules { check_reps(rule, snapshot.world) }
+  rules.check_reps(snapshot.world.rules, snapshot.world.roster)
 
   draft = planner.draft(snapshot.world, snapshot.world.companies.ids())
   saved = plan_files.save(space.folder, name, Plan { drafted: Clock.now(), follows: none, draft })

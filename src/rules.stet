@@ -1,8 +1,9 @@
 // rules.csv, which says who should have a family, going by the fields of its top parent.
 import error
+import system
 import ./customers { Companies }
 import ./profile { Profile }
-import ./roster
+import ./roster { Roster, is_team }
 import ./sheet { Sheet }
 
 type Number = Decimal(4)
@@ -127,7 +128,7 @@ pub fn read_rules(sheet: Sheet) -> List<Rule> {
   rules
 }
 
-pub fn name_a_team(rules: [Rule]) -> Bool { rules.any(rule => roster.is_team(rule.rep)) }
+pub fn name_a_team(rules: [Rule]) -> Bool { rules.any(rule => is_team(rule.rep)) }
 
 pub fn check_columns(rules: [Rule], companies: Companies) {
   for rule in rules {
@@ -138,6 +139,26 @@ pub fn check_columns(rules: [Rule], companies: Companies) {
       }
 
       _ = companies.sheet.column(column)  // This fails if there are two.
+    }
+  }
+}
+
+// Fails unless each rule names somebody, and everyone it names has a capacity.
+pub fn check_reps(rules: [Rule], roster: Roster) {
+  for rule in rules {
+    reps: List<Text> = if is_team(rule.rep) {
+      roster.members_of(rule.rep).sorted()
+    } else {
+      [rule.rep]
+    }
+
+    if reps.is_empty() {
+      team = system.unquoted_line(rule.rep)
+      fail error.other("rules.csv: line {rule.line}: nobody is on {team} in reps.csv")
+    }
+
+    if reps.first_where(rep => not roster.limits.has(rep)) is some(rep) {
+      fail error.other("rules.csv: line {rule.line}: {rep} has no capacity in reps.csv")
     }
   }
 }
