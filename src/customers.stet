@@ -1,5 +1,5 @@
 // companies.csv and deals.csv, seen as corporate families.
-part proofs/customers
+part customers/deals, customers/holds, proofs/customers
 
 import json { Json }
 import ./sheet { Row, Sheet, is_index }
@@ -7,8 +7,6 @@ import ./tree { Link, Tree }
 
 // `parent` is blank for a top parent, and `owner` is blank if no rep has the company.
 pub data Company { id: Text, parent: Text, owner: Text }
-pub data Deal { id: Text, company: Text, owner: Text }
-pub data Hold { company: Text, why: Text }
 
 // A top parent with all its subsidiaries, at any depth. The lists are in order of id, so sorting
 // the files doesn't change a Family.
@@ -36,23 +34,6 @@ pub type Companies {
     @tree.links[at].id == row.cell(@id_column)
       and @tree.links[at].parent == row.cell(@parent_column)
   }
-
-pub type Deals {
-  pub readonly sheet: Sheet,
-  id_column: Size,
-  company_column: Size,
-  owner_column: Size,
-  stage_column: Size,
-  row_of: Map<Text, Size>,
-  // Each company's open deals, as rows.
-  open: Map<Text, List<Size>>,
-}
-  claim @sheet.columns.get(@id_column) == "id"
-  claim @sheet.columns.get(@company_column) == "company"
-  claim @sheet.columns.get(@owner_column) == "owner"
-  claim @sheet.columns.get(@stage_column) == "stage"
-  claim is_index(@row_of, @sheet.rows, @id_column)
-  claim lists_open(@open, @sheet.rows, @company_column, @stage_column)
 
 pub fn Companies.of(take sheet: Sheet) -> Companies {
   claim if succeeds {
@@ -120,43 +101,6 @@ pub fn Companies.field(self, id: Str, column: Str) -> Text? {
   row.cells[try @sheet.columns.find_where(name => name == column)]
 }
 
-pub spec fn Companies.is_held_for(self, id: Text, why: Text) -> Bool {
-  @value(id, "hold") == why and why != ""
-}
-
-pub spec fn Companies.is_held(self, family: Family) -> Bool {
-  any company in family.companies { @value(company.id, "hold") is some(why) and why != "" }
-}
-
-// Returns why the company is on hold, or none if it isn't or is gone.
-fn Companies.hold_on(self, id: Str) -> Text? {
-  claim result == if @value(id, "hold") == "" { none } else { @value(id, "hold") }
-
-  column = try @hold_column
-  why = @sheet.rows[try @row_of.get(id)].cells[column]
-  if why.is_empty() { none } else { why }
-}
-
-// A family stays together, so a hold on any of its companies keeps them all where they are.
-pub fn Companies.has_hold_in(self, family: Family) -> Bool {
-  claim result == @is_held(family)
-
-  family.companies.any(company => @hold_on(company.id) is not none)
-}
-
-pub fn Companies.holds_in(self, family: Family) -> List<Hold> {
-  claim every hold: Hold {
-    result.has(hold)
-      == (@is_held_for(hold.company, hold.why)
-        and family.companies.any(company => company.id == hold.company))
-  }
-
-  family.companies.filter_map(company => Hold {
-    company: company.id,
-    why: try @hold_on(company.id),
-  })
-}
-
 pub fn Companies.top_parent_of(self, id: Str) -> Text? {
   claim result == @top_parent(id)
 
@@ -219,17 +163,6 @@ pub spec fn Companies.differs_only_in_owners(self, was: Companies) -> Bool {
       == (was.id_column, was.parent_column, was.owner_column)
 }
 
-// Any row that had something under the heading `hold` has the owner that it had.
-pub spec fn Companies.keeps_held_owners(self, was: Companies) -> Bool {
-  every at, row in was.sheet.rows {
-    every column, heading in was.sheet.columns {
-      if heading == "hold" and row.cell(column) != "" {
-        @listed()[at].owner == was.listed()[at].owner
-      }
-    }
-  }
-}
-
 pub fn Companies.give(edit self, family: Family, rep: Str) {
   claim @differs_only_in_owners(old self)
   claim every row in 0..@sheet.rows.size {
@@ -262,103 +195,6 @@ pub fn Companies.give(edit self, family: Family, rep: Str) {
   }
 
   if not @splits_no_family(owners) { panic("a family that has just been rechecked is whole") }
-  @sheet.assign(@id_column, @owner_column, owners)
-}
-
-spec fn is_open_stage(stage: Text) -> Bool {
-  word = stage.lower_ascii()
-  word != "won" and word != "lost" and not word.starts_with("closed")
-}
-
-fn is_closed(stage: Str) -> Bool {
-  claim result == not is_open_stage(stage)
-
-  word = stage.lower_ascii()
-  word == "won" or word == "lost" or word.starts_with("closed")
-}
-
-spec fn lists_open(open: Map<Text, List<Size>>, rows: [Row], company: Size, stage: Size) -> Bool {
-  (every id, found in open {
-    found.all_distinct(at => at) and every at in found {
-      at < rows.size and rows[at].cell(company) == id and is_open_stage(rows[at].cell(stage))
-    }
-  })
-    and every at, row in rows {
-      if is_open_stage(row.cell(stage)) {
-        open.get(row.cell(company)) is some(found) and found.any(other => other == at)
-      }
-    }
-}
-
-pub fn Deals.of(take sheet: Sheet) -> Deals {
-  claim if succeeds {
-    result.sheet.lacks_only_blanks(old sheet, [
-      result.id_column,
-      result.company_column,
-      result.owner_column,
-    ])
-  }
-
-  id_column = sheet.column("id")
-  company_column = sheet.column("company")
-  owner_column = sheet.column("owner")
-  stage_column = sheet.column("stage")
-  sheet.ignore_blanks([id_column, company_column, owner_column])
-  row_of = sheet.index_by(id_column)
-  var open = Map<Text, List<Size>>()
-  for at, row in sheet.rows {
-    invariant lists_open(open, sheet.rows[..at], company_column, stage_column)
-
-    if is_closed(row.cells[stage_column]) { continue }
-    open.get_or_insert(row.cells[company_column], []).push(at)
-  }
-
-  Deals { sheet, id_column, company_column, owner_column, stage_column, row_of, open }
-}
-
-// Each deal as the file has it, open or closed, in the order of the rows.
-pub spec fn Deals.listed(self) -> [Deal] {
-  @sheet.rows.map(row => Deal {
-    id: row.cell(@id_column),
-    company: row.cell(@company_column),
-    owner: row.cell(@owner_column),
-  })
-}
-
-pub spec fn Deals.is_open(self, at: Int) -> Bool {
-  @sheet.rows.get(at) is some(row) and is_open_stage(row.cell(@stage_column))
-}
-
-// The deal may be open or closed.
-pub fn Deals.owner_of(self, id: Str) -> Text? {
-  claim result == @listed().first_where(deal => deal.id == id)?.owner
-
-  @sheet.rows[try @row_of.get(id)].cells[@owner_column]
-}
-
-pub fn Deals.owner_if_open(self, id: Str) -> Text? {
-  claim every owner: Text {
-    (result == owner)
-      == any at, deal in @listed() { deal.id == id and deal.owner == owner and @is_open(at) }
-  }
-
-  cells = @sheet.rows[try @row_of.get(id)].cells
-  if is_closed(cells[@stage_column]) { none } else { cells[@owner_column] }
-}
-
-pub spec fn Deals.differs_only_in_owners(self, was: Deals) -> Bool {
-  @sheet.differs_only_in(was.sheet, @owner_column)
-    and (@id_column, @company_column, @owner_column, @stage_column)
-      == (was.id_column, was.company_column, was.owner_column, was.stage_column)
-}
-
-// `owners` has the new owner for each deal's id.
-pub fn Deals.set_owners(edit self, owners: Map<Text, Text>) {
-  claim @differs_only_in_owners(old self)
-  claim every at, deal in (old self).listed() {
-    @listed()[at].owner == (owners.get(deal.id) else deal.owner)
-  }
-
   @sheet.assign(@id_column, @owner_column, owners)
 }
 
@@ -398,13 +234,6 @@ fn Companies.below(self, top: Str) -> List<Company>? {
   members = (try @tree.members_of(top)).map(row => @at(row))
   prove @are_below(top, members)
   members.sorted_by(company => company.id[..])
-}
-
-fn Deals.at(self, row: Size) -> Deal {
-  claim @listed().get(row) == result
-
-  cells = @sheet.rows[row].cells
-  Deal { id: cells[@id_column], company: cells[@company_column], owner: cells[@owner_column] }
 }
 
 fn Deals.open_at(self, members: [Company]) -> List<Deal> {
@@ -454,16 +283,6 @@ pub fn Companies.strays(self) -> List<Company> {
   }
 
   found.sorted_by(company => company.id[..])
-}
-
-// Returns the open deals whose company isn't in its file, in order of id.
-pub fn Deals.strays(self, companies: Companies) -> List<Deal> {
-  var found = List<Deal>()
-  for id, rows in @open {
-    if companies.is_unknown(id) { found.append(rows.map(row => @at(row))) }
-  }
-
-  found.sorted_by(deal => deal.id[..])
 }
 
 // Returns who has the top parent. It's blank if nobody does.
