@@ -136,18 +136,8 @@ pub fn Companies.count_by_owner(self) -> Map<Text, Int> {
   counts
 }
 
-spec fn Companies.owner_at(self, row: Int) -> Text? { @cell(row, @owner_column) }
-
-spec fn Companies.cell(self, row: Int, column: Int) -> Text? {
-  if 0 <= row < @sheet.rows.size and 0 <= column < @sheet.rows[row].cells.size {
-    @sheet.rows[row].cells[column]
-  } else {
-    none
-  }
-}
-
-spec fn Companies.is_parent_of(self, parent: Int, child: Int) -> Bool {
-  @cell(child, @parent_column) is some(id) and not id.is_empty() and @cell(parent, @id_column) == id
+spec fn Company.is_parent_of(self, other: Company) -> Bool {
+  other.parent != "" and other.parent == @id
 }
 
 pub spec fn Companies.differs_only_in_owners(self, was: Companies) -> Bool {
@@ -168,21 +158,16 @@ fn Companies.splits_no_family(self, moving: Map<Text, Text>) -> Bool {
 
 pub fn Companies.give(edit self, family: Family, rep: Str) {
   claim @differs_only_in_owners(old self)
-  claim every row in 0..@sheet.rows.size {
-    if (old self).cell(row, @id_column) is some(id)
-        and family.companies.any(company => company.id == id) {
-      @owner_at(row) == rep
-    } else {
-      @owner_at(row) == (old self).owner_at(row)
-    }
+  claim every at, was in (old self).listed() {
+    is_given = family.companies.any(company => company.id == was.id)
+    @listed()[at].owner == if is_given { rep } else { was.owner }
   }
 
   // Any company that gets a new owner gets this rep, and so do its parent and its subsidiaries.
-  claim every one in 0..@sheet.rows.size {
-    every other in 0..@sheet.rows.size {
-      if @owner_at(one) != (old self).owner_at(one)
-          and ((old self).is_parent_of(one, other) or (old self).is_parent_of(other, one)) {
-        @owner_at(one) == rep and @owner_at(other) == rep
+  claim every at, one in (old self).listed() {
+    every other_at, other in (old self).listed() {
+      if @listed()[at].owner != one.owner and (one.is_parent_of(other) or other.is_parent_of(one)) {
+        @listed()[at].owner == rep and @listed()[other_at].owner == rep
       }
     }
   }
