@@ -10,7 +10,7 @@ pub spec fn Profile.value(self, column: Text) -> Text? {
 }
 
 // Returns none if the company or the column is gone.
-pub fn Profile.field(self, column: Str) -> Text? {
+pub fn Profile.field(self, column: Str) -> Str? {
   claim result == @value(column)
   claim if column == "id" and result is some(value) { value == @id }
 

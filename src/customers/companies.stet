@@ -88,7 +88,7 @@ pub spec fn Companies.value(self, id: Text, column: Text) -> Text? {
 }
 
 // Returns none if the company or the column is gone.
-pub fn Companies.field(self, id: Str, column: Str) -> Text? {
+pub fn Companies.field(self, id: Str, column: Str) -> Str? {
   claim result == @value(id, column)
   claim if column == "id" and result is some(value) { value == id }
 
