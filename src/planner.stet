@@ -89,11 +89,11 @@ pub spec fn fits_nowhere(family: Family, world: World, made: [Move]) -> Bool {
 }
 
 // The family moves, or needs no move, or is listed and has nowhere to go.
-spec fn deals_with(draft: Draft, family: Family, world: World) -> Bool {
-  is_listed = draft.left_out.any(left => left.company == family.top)
-  has_move(draft.moves, family.top)
+spec fn deals_with(moves: [Move], left_out: [LeftOut], family: Family, world: World) -> Bool {
+  is_listed = left_out.any(left => left.company == family.top)
+  has_move(moves, family.top)
     or is_settled(family, world)
-    or (is_listed and fits_nowhere(family, world, draft.moves))
+    or (is_listed and fits_nowhere(family, world, moves))
 }
 
 // The draft deals with this company's family, or lists its holds, or lists the company as having
@@ -106,8 +106,24 @@ pub spec fn covers(draft: Draft, id: Text, world: World) -> Bool {
       and if world.companies.is_held(family) {
         lists_holds(draft.left_out, family, world)
       } else {
-        deals_with(draft, family, world)
+        deals_with(draft.moves, draft.left_out, family, world)
       }
+  }
+}
+
+// It covers the company, unless its family is redirected and has no hold. It then lists that.
+pub spec fn covers_unless_redirected(
+  draft: Draft,
+  id: Text,
+  redirected: Set<Text>,
+  world: World,
+) -> Bool {
+  if world.companies.top_parent(id) is some(top)
+      and redirected.has(top)
+      and not world.is_held(top) {
+    draft.left_out.has(LeftOut { company: top, reason: :redirected })
+  } else {
+    covers(draft, id, world)
   }
 }
 
@@ -319,6 +335,15 @@ fn candidates_for(take families: List<Family>, world: World) -> List<Candidate> 
 
 // Returns the moves, and lists the families that couldn't be placed.
 fn place_families(take families: List<Family>, world: World) -> (List<Move>, List<LeftOut>) {
+  proved require triage.are_families(families, world)
+  proved require every family in families { not world.companies.is_held(family) }
+  claim are_justified(result.0, world)
+  claim every family in old families { deals_with(result.0, result.1, family, world) }
+  claim every move in result.0 { (old families).has(move.family) }
+  claim every left in result.1 {
+    not has_move(result.0, left.company) and left.reason is not :on_hold(_)
+  }
+
   candidates = candidates_for(families, world)
   (moves, waiting) = place_all(candidates, world)
   unplaced = waiting.map(at => LeftOut {
@@ -341,16 +366,7 @@ fn in_order(take listed: List<LeftOut>) -> List<LeftOut> {
 // `redirected`. Only a follow-up has those.
 pub fn draft(world: World, company_ids: [Text], redirected: Set<Text> = Set()) -> Draft {
   claim are_justified(result.moves, world) and respects_owners(result.moves, world)
-  claim every id in company_ids {
-    if world.companies.top_parent(id) is some(top)
-        and redirected.has(top)
-        and not world.is_held(top) {
-      result.left_out.has(LeftOut { company: top, reason: :redirected })
-    } else {
-      covers(result, id, world)
-    }
-  }
-
+  claim every id in company_ids { covers_unless_redirected(result, id, redirected, world) }
   claim every move in result.moves { not redirected.has(move.family.top) }
   claim every left in result.left_out { not has_move(result.moves, left.company) }
   claim every left in result.left_out {
@@ -361,8 +377,14 @@ pub fn draft(world: World, company_ids: [Text], redirected: Set<Text> = Set()) -
     any id in company_ids { world.companies.top_parent(id) == move.family.top }
   }
 
-  Triage { to_place, set_aside } = take triage.of(world, company_ids, redirected)
+  sorted = triage.of(world, company_ids, redirected)
+  spec triaged = sorted
+  Triage { to_place, set_aside } = take sorted
   (moves, unplaced) = place_families(to_place, world)
-  proof owners_come_first(moves, world)
-  Draft { moves, left_out: in_order(set_aside + unplaced) }
+  drafted = Draft { moves, left_out: in_order(set_aside + unplaced) }
+
+  proof owners_come_first(drafted.moves, world)
+  proof set_aside_stay(triaged, drafted.moves, redirected, world)
+  proof all_are_covered(triaged, drafted, company_ids, redirected, world)
+  drafted
 }

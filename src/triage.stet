@@ -30,29 +30,90 @@ pub spec fn Triage.includes(self, family: Family, redirected: Set<Text>, world: 
   }
 }
 
-// Sorts out the families that these companies are in. `redirected` has the top parents of those
-// that a follow-up has to leave. A hold is listed in place of that reason.
-pub fn of(world: World, company_ids: [Text], redirected: Set<Text>) -> Triage {
-  (tops, broken_trees) = find_top_parents(company_ids, world)
-  var sorted = Triage { to_place: [], set_aside: broken_trees }
-  for top in tops.keys().sorted() {
-    family = world.family(top) else panic("a top parent has a family")
-    if world.companies.has_hold_in(family) {
-      sorted.set_aside.append(list_holds(family, world))
-    } else if redirected.has(top) {
-      sorted.set_aside.push(LeftOut { company: top, reason: :redirected })
-    } else {
-      sorted.to_place.push(family)
+// It includes this company's family, or lists the company as having none.
+pub spec fn Triage.covers(self, id: Text, redirected: Set<Text>, world: World) -> Bool {
+  top = world.companies.top_parent(id) else return lists_broken_tree(@set_aside, id)
+  any family: Family {
+    family.top == top
+      and customers.is_family(family, world.companies, world.deals)
+      and @includes(family, redirected, world)
+  }
+}
+
+// Each is a different family, just as the files have it.
+pub spec fn are_families(families: [Family], world: World) -> Bool {
+  families.all_distinct(family => family.top)
+    and every family in families { customers.is_family(family, world.companies, world.deals) }
+}
+
+// No family is to be placed that should have been set aside, and each reason that's given is true.
+pub spec fn Triage.is_right(self, redirected: Set<Text>, world: World) -> Bool {
+  are_families(@to_place, world)
+    and (every family in @to_place {
+      not world.companies.is_held(family) and not redirected.has(family.top)
+    })
+    and every left in @set_aside {
+      match left.reason {
+        :broken_tree => world.companies.top_parent(left.company) is none
+        :on_hold(why) => world.companies.is_held_for(left.company, why)
+        :redirected => redirected.has(left.company)
+        :no_rule | :no_room(_) | :unreadable(_) => false
+      }
     }
+}
+
+// Sorts out the families that these companies are in. `redirected` has the top parents of those
+// that a follow-up has to leave.
+pub fn of(world: World, company_ids: [Text], redirected: Set<Text>) -> Triage {
+  claim every id in company_ids { result.covers(id, redirected, world) }
+  claim result.is_right(redirected, world)
+  claim every family in result.to_place {
+    any id in company_ids { world.companies.top_parent(id) == family.top }
   }
 
-  sorted
+  (tops, broken_trees) = find_top_parents(company_ids, world)
+  families = families_of(tops, world)
+  spec all = families
+  var triage = sort_out(families, redirected, world)
+  triage.set_aside.append(broken_trees)
+
+  prove every family in all { triage.includes(family, redirected, world) }
+  prove every id in company_ids { triage.covers(id, redirected, world) } by {
+    if world.companies.top_parent(id) is some(top) { prove tops.has(top) }
+  }
+
+  triage
 }
 
 // Returns these companies' top parents, and lists each company that has none.
 fn find_top_parents(company_ids: [Text], world: World) -> (Set<Text>, List<LeftOut>) {
+  claim every top: Text {
+    result.0.has(top) == any id in company_ids { world.companies.top_parent(id) == top }
+  }
+
+  claim every left in result.1 {
+    left.reason is :broken_tree and world.companies.top_parent(left.company) is none
+  }
+
+  claim every id in company_ids {
+    world.companies.top_parent(id) is not none or lists_broken_tree(result.1, id)
+  }
+
   var tops = Set<Text>(), broken_trees = List<LeftOut>()
-  for id in company_ids {
+  for done, id in company_ids {
+    invariant every top: Text {
+      tops.has(top)
+        == any earlier in company_ids[..done] { world.companies.top_parent(earlier) == top }
+    }
+
+    invariant every left in broken_trees {
+      left.reason is :broken_tree and world.companies.top_parent(left.company) is none
+    }
+
+    invariant every earlier in company_ids[..done] {
+      world.companies.top_parent(earlier) is not none or lists_broken_tree(broken_trees, earlier)
+    }
+
     if world.companies.top_parent_of(id) is some(top) {
       tops.add(top)
     } else {
@@ -61,6 +122,42 @@ fn find_top_parents(company_ids: [Text], world: World) -> (Set<Text>, List<LeftO
   }
 
   (tops, broken_trees)
+}
+
+fn families_of(tops: Set<Text>, world: World) -> List<Family> {
+  claim are_families(result, world)
+  claim every family in result { tops.has(family.top) }
+  claim every top in tops { result.any(family => family.top == top) }
+
+  tops.keys().sorted().map(top => world.family(top) else panic("a top parent has a family"))
+}
+
+// A family that's both held and redirected is listed for its holds.
+fn sort_out(take families: List<Family>, redirected: Set<Text>, world: World) -> Triage {
+  proved require are_families(families, world)
+  claim result.is_right(redirected, world)
+  claim every family in old families { result.includes(family, redirected, world) }
+  claim every family in result.to_place { (old families).has(family) }
+
+  var triage = Triage { to_place: [], set_aside: [] }
+  for done, family in take families {
+    invariant triage.is_right(redirected, world)
+    invariant every earlier in (old families)[..done] {
+      triage.includes(earlier, redirected, world)
+    }
+
+    invariant every kept in triage.to_place { (old families)[..done].has(kept) }
+
+    if world.companies.has_hold_in(family) {
+      triage.set_aside.append(list_holds(family, world))
+    } else if redirected.has(family.top) {
+      triage.set_aside.push(LeftOut { company: family.top, reason: :redirected })
+    } else {
+      triage.to_place.push(family)
+    }
+  }
+
+  triage
 }
 
 fn list_holds(family: Family, world: World) -> List<LeftOut> {

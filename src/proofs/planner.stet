@@ -78,3 +78,54 @@ proof fn owner_comes_first(move: Move, world: World, earlier: [Move], top: Compa
   prove move.family.companies.has(top)
   owner_is_first_choice(met, move.family, world.roster, top)
 }
+
+proof fn set_aside_stay(triaged: Triage, moves: [Move], redirected: Set<Text>, world: World) {
+  require triaged.is_right(redirected, world)
+  require every move in moves { triaged.to_place.has(move.family) }
+  claim every left in triaged.set_aside { not has_move(moves, left.company) }
+
+  prove every family in triaged.to_place {
+    family.companies.any(company => company.id == family.top)
+  }
+}
+
+proof fn all_are_covered(
+  triaged: Triage,
+  drafted: Draft,
+  ids: [Text],
+  redirected: Set<Text>,
+  world: World,
+) {
+  require every id in ids { triaged.covers(id, redirected, world) }
+  require every left in triaged.set_aside { drafted.left_out.has(left) }
+  require every family in triaged.to_place {
+    deals_with(drafted.moves, drafted.left_out, family, world)
+  }
+
+  claim every id in ids { covers_unless_redirected(drafted, id, redirected, world) }
+
+  prove every family: Family {
+    if customers.is_family(family, world.companies, world.deals) {
+      world.is_held(family.top) == world.companies.is_held(family)
+    }
+  } by {
+    if customers.is_family(family, world.companies, world.deals) { held_by_top(family, world) }
+  }
+
+  prove every id in ids { covers_unless_redirected(drafted, id, redirected, world) } by {
+    prove triaged.covers(id, redirected, world)
+  }
+}
+
+proof fn held_by_top(family: Family, world: World) {
+  require customers.is_family(family, world.companies, world.deals)
+  claim world.is_held(family.top) == world.companies.is_held(family)
+
+  prove every other: Family {
+    if other.top == family.top and customers.is_family(other, world.companies, world.deals) {
+      other == family
+    }
+  } by {
+    customers.family_is_unique(other, family, world.companies, world.deals)
+  }
+}
