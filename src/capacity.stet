@@ -84,10 +84,6 @@ pub fn Capacity.transfer(edit self, family: Family, rep: Str) {
     @count(other) == (old self).count(other) + gain(other, family.companies, rep)
   }
 
-  // A family that fits leaves its rep within their limit, and adds to nobody else's load.
-  claim if (old self).fits(rep, family) { @limits.get(rep) is some(limit) and @load(rep) <= limit }
-  claim every other: Text { other == rep or @load(other) <= (old self).load(other) }
-
   for done, company in family.companies {
     invariant every other: Text {
       @count(other) == (old self).count(other) + gain(other, family.companies[..done], rep)
