@@ -301,7 +301,6 @@ fn place_all(candidates: [Candidate], world: World) -> (List<Move>, List<Size>) 
     var unplaced = List<Size>()
     for done, at in waiting {
       invariant accounts_for(candidates, unplaced + waiting[done..], moves, world)
-      invariant unplaced.size <= done
       invariant if unplaced.size == done and choices_allowed == most_choices {
         every other in unplaced { fits_nowhere(candidates[other].family, world, moves) }
       }

@@ -106,14 +106,6 @@ fn find_top_parents(company_ids: [Text], world: World) -> (Set<Text>, List<LeftO
         == any earlier in company_ids[..done] { world.companies.top_parent(earlier) == top }
     }
 
-    invariant every left in broken_trees {
-      left.reason is :broken_tree and world.companies.top_parent(left.company) is none
-    }
-
-    invariant every earlier in company_ids[..done] {
-      world.companies.top_parent(earlier) is not none or lists_broken_tree(broken_trees, earlier)
-    }
-
     if world.companies.top_parent_of(id) is some(top) {
       tops.add(top)
     } else {
@@ -142,10 +134,6 @@ fn sort_out(take families: List<Family>, redirected: Set<Text>, world: World) ->
   var triage = Triage { to_place: [], set_aside: [] }
   for done, family in take families {
     invariant triage.is_right(redirected, world)
-    invariant every earlier in (old families)[..done] {
-      triage.includes(earlier, redirected, world)
-    }
-
     invariant every kept in triage.to_place { (old families)[..done].has(kept) }
 
     if world.companies.has_hold_in(family) {

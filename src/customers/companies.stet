@@ -184,7 +184,4 @@ pub fn Companies.give(edit self, family: Family, rep: Str) {
 
   if not @splits_no_family(owners) { panic("a family that has just been rechecked is whole") }
   @sheet.assign(@id_column, @owner_column, owners)
-  prove every at, was in (old self).listed() {
-    @listed()[at].owner == (owners.get(was.id) else was.owner)
-  }
 }

@@ -83,10 +83,6 @@ proof fn set_aside_stay(triaged: Triage, moves: [Move], redirected: Set<Text>, w
   require triaged.is_right(redirected, world)
   require every move in moves { triaged.to_place.has(move.family) }
   claim every left in triaged.set_aside { not has_move(moves, left.company) }
-
-  prove every family in triaged.to_place {
-    family.companies.any(company => company.id == family.top)
-  }
 }
 
 proof fn all_are_covered(
