@@ -221,6 +221,51 @@ may also be kept for you to merge, as the next section describes.
   the file's. If a change is reversed before it has been copied over, the first change stands.
 - A read-only customer file stops `apply`, unless it's run by root. Root's `apply` replaces the file.
 
+## Known limits
+
+Some jobs are slow:
+
+- `apply` rewrites both customer files for each family. It moves about 70 families a second with 10,000
+  companies and 20,000 deals, and about 30 with five times as many.
+- With thousands of rules and a large companies.csv, `plan` and `status` can take minutes.
+- Many fallback rules for the same families make `plan` slow and use gigabytes of memory. One rule for a
+  team of those reps is fast.
+- Each move repeats its rule's cells, so lists of thousands of words in a cell make huge plans.
+- A trade of tens of thousands of companies between nearly full reps or teams can take `plan`, `status` or
+  `loads` minutes.
+
+Some mistakes pass with no warning:
+
+- Renaming the `hold` heading lifts every hold.
+- A no-break space, as pasted from a web page, counts as text. After `Won` it leaves the deal open, and
+  after the heading `hold` it lifts every hold.
+- If the files have different encodings, a name such as José counts as two reps, which can put that
+  rep over capacity. A rule for `Zürich` may not match.
+- A half-written file that nobody has open looks whole, which can also put a rep over capacity.
+- Plans are usually readable by everyone, even if the customer files aren't. They hold the companies'
+  names, owners and open deals, and the fields that the rules tested.
+- `approve` doesn't notice that a plan was edited after somebody reviewed it.
+- If the folder is replaced during `apply`, it goes on in the old one and reports success. A hard link to a
+  customer file keeps the old version.
+- If somebody sets a hold in an old copy of companies.csv and saves it over a finished move, the family's
+  deals stay with the new rep. `apply` doesn't mention them, and no follow-up mends it while the hold lasts.
+
+Some things can go wrong after a kill:
+
+- A family that somebody finishes moving by hand can lose a deal. If the deal's own company was already
+  with the new rep, the deal is still taken back.
+- If deals.csv is cut short when the next command runs, the deals that moved ahead are never taken back.
+- A journal that's cut short can stop `plan`, `status`, `loads` and `apply`. They say that spare.csv is
+  missing, and running them again doesn't help.
+
+Some plans are not what you might expect:
+
+- One family's second choice can take the room that another's first choice was waiting for.
+- A rep who is over capacity can't be given even a deal at their own company.
+- A follow-up that's offered again keeps its old "Left as it is" lines, so `show` may lack a new hold.
+- If you remove a plan and draft it again, remove its approval from plans/ too. Otherwise `status` and
+  `loads` refuse it as edited until it's approved again.
+
 ## What's proved, and what's only tested
 
 `stet prove` checks the proofs, and `stet test --scripts` runs the tests. The proofs are about the files'
