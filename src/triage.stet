@@ -30,14 +30,23 @@ pub spec fn Triage.includes(self, family: Family, redirected: Set<Text>, world: 
   }
 }
 
-// It includes this company's family, or lists the company as having none.
-pub spec fn Triage.covers(self, id: Text, redirected: Set<Text>, world: World) -> Bool {
-  top = world.companies.top_parent(id) else return lists_broken_tree(@set_aside, id)
+pub spec fn Triage.includes_family_of(
+  self,
+  top: Text,
+  redirected: Set<Text>,
+  world: World,
+) -> Bool {
   any family: Family {
     family.top == top
       and customers.is_family(family, world.companies, world.deals)
       and @includes(family, redirected, world)
   }
+}
+
+// It includes this company's family, or lists the company as having none.
+pub spec fn Triage.covers(self, id: Text, redirected: Set<Text>, world: World) -> Bool {
+  top = world.companies.top_parent(id) else return lists_broken_tree(@set_aside, id)
+  @includes_family_of(top, redirected, world)
 }
 
 // Each is a different family, just as the files have it.
@@ -72,12 +81,10 @@ pub fn of(world: World, company_ids: [Text], redirected: Set<Text>) -> Triage {
   }
 
   (tops, broken_trees) = find_top_parents(company_ids, world)
-  families = families_of(tops, world)
-  spec all = families
-  var triage = sort_out(families, redirected, world)
+  var triage = sort_out(tops.keys().sorted(), redirected, world)
   triage.set_aside.append(broken_trees)
 
-  prove every family in all { triage.includes(family, redirected, world) }
+  prove every top in tops { triage.includes_family_of(top, redirected, world) }
   prove every id in company_ids { triage.covers(id, redirected, world) } by {
     if world.companies.top_parent(id) is some(top) { prove tops.has(top) }
   }
@@ -116,30 +123,27 @@ fn find_top_parents(company_ids: [Text], world: World) -> (Set<Text>, List<LeftO
   (tops, broken_trees)
 }
 
-fn families_of(tops: Set<Text>, world: World) -> List<Family> {
-  claim are_families(result, world)
-  claim every family in result { tops.has(family.top) }
-  claim every top in tops { result.any(family => family.top == top) }
-
-  tops.keys().sorted().map(top => world.family(top) else panic("a top parent has a family"))
-}
-
 // A family that's both held and redirected is listed for its holds.
-fn sort_out(take families: List<Family>, redirected: Set<Text>, world: World) -> Triage {
-  proved require are_families(families, world)
+fn sort_out(tops: [Text], redirected: Set<Text>, world: World) -> Triage {
+  proved require tops.all_distinct(top => top)
   claim result.is_right(redirected, world)
-  claim every family in old families { result.includes(family, redirected, world) }
-  claim every family in result.to_place { (old families).has(family) }
+  claim every top in tops { result.includes_family_of(top, redirected, world) }
+  claim every family in result.to_place { tops.has(family.top) }
 
   var triage = Triage { to_place: [], set_aside: [] }
-  for done, family in take families {
+  for done, top in tops {
     invariant triage.is_right(redirected, world)
-    invariant every kept in triage.to_place { (old families)[..done].has(kept) }
+    invariant every earlier in tops[..done] {
+      triage.includes_family_of(earlier, redirected, world)
+    }
 
+    invariant every kept in triage.to_place { tops[..done].has(kept.top) }
+
+    family = world.family(top) else panic("a top parent has a family")
     if world.companies.has_hold_in(family) {
       triage.set_aside.append(list_holds(family, world))
-    } else if redirected.has(family.top) {
-      triage.set_aside.push(LeftOut { company: family.top, reason: :redirected })
+    } else if redirected.has(top) {
+      triage.set_aside.push(LeftOut { company: top, reason: :redirected })
     } else {
       triage.to_place.push(family)
     }
